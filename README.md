@@ -1,0 +1,3 @@
+# Regional Traffic Evacuation
+
+An HTTP service that tells edge sites how to split visitors among data centers.

@@ -1,0 +1,49 @@
+// Who is calling, and what they may do. Every caller has a bearer token from a setting.
+import settings
+import server/auth
+import server/config
+import server/http { SignedIn }
+
+pub const engineer_role = 1
+
+pub type Engineer = http.Staff<Text>
+
+pub type Tokens { engineers: config.Tokens, edges: config.Tokens, centers: config.Tokens }
+
+pub fn tokens_from_env() -> Tokens {
+  engineers = config.tokens_from_env("ENGINEER_TOKENS")
+  edges = if settings.has("EDGE_TOKENS") {
+    config.tokens_from_env("EDGE_TOKENS")
+  } else {
+    config.empty_tokens()
+  }
+
+  centers = if settings.has("CENTER_TOKENS") {
+    config.tokens_from_env("CENTER_TOKENS")
+  } else {
+    config.empty_tokens()
+  }
+
+  if engineers.overlaps(edges) or engineers.overlaps(centers) or edges.overlaps(centers) {
+    fail settings.invalid(
+      "ENGINEER_TOKENS",
+      "it, EDGE_TOKENS and CENTER_TOKENS can't share a token",
+    )
+  }
+
+  Tokens { engineers, edges, centers }
+}
+
+// Ids have a prefix, since an edge and a center in one city may well have the same name.
+pub fn Tokens.sign_in(self, request: http.SignInRequest) -> auth.SignIn<Text> {
+  if auth.verify_token(request.bearer(), @engineers) is some(proof) {
+    return auth.by_proof_lookup(proof, owner => :found("engineer:{owner.subject}", engineer_role))
+  }
+
+  if auth.verify_token(request.bearer(), @edges) is some(proof) {
+    return auth.by_proof_lookup(proof, owner => :found("edge:{owner.subject}", 0))
+  }
+
+  proof = auth.verify_token(request.bearer(), @centers)
+  auth.by_proof_lookup(proof, owner => :found("center:{owner.subject}", 0))
+}

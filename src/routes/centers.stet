@@ -1,0 +1,26 @@
+// The routes for data centers.
+import error
+import json { Json }
+import server/http { Request, Response }
+import server/verbs { Verbs }
+import ../callers { Engineer }
+import ../state { database }
+import ../topology { Center, Name, Rate, max_centers }
+
+pub fn add_routes(edit router: http.Router<Text>) { router.write("PUT /centers/:center", define) }
+
+data Definition is Json { region: Name, warming_limit: Rate }
+
+fn define(caller: Engineer, request: Request, center: Name, given: Definition) -> Response {
+  database.write(request, caller, (state, _) => {
+    Definition { region, warming_limit } = given
+    if state.centers.get(center) is some(known) {
+      state.centers.put(center, Center { ..known, region, warming_limit })
+    } else {
+      if state.centers.size() >= max_centers { fail error.conflict(code: "too_many_centers") }
+      state.centers.insert(center, Center { region, warming_limit })
+    }
+
+    http.empty(204)
+  })
+}

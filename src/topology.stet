@@ -1,0 +1,21 @@
+// The data centers, and what may be sent to each.
+
+pub const max_centers = 32
+
+// The name of a center, a region, an edge or a class of traffic. Capitals are refused, so that a
+// restriction can't miss a region because of how it's spelled.
+pub type Name = Text
+  where is_name(it), "must be 1 to 40 lower-case letters, digits, hyphens or underscores"
+
+fn is_name(text: Str) -> Bool {
+  1 <= text.size <= 40 and text.bytes.all(byte => byte is 'a'..='z' | '0'..='9' | '-' | '_')
+}
+
+// An amount of traffic, in requests a second.
+pub type Rate = Int where 0 <= it <= 1_000_000_000
+
+pub data Center {
+  region: Name,
+  warming_limit: Rate,  // The most that one step may add to its load.
+  capacity: Rate = 0,
+}
