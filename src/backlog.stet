@@ -1,0 +1,42 @@
+// The changes to one edge's load on one center that the edge hasn't confirmed.
+//
+// The edge may be using any version from the one that it last confirmed to the newest, and may skip
+// ahead at any time. So its load on the center is at most `leaving` more than planned, and can jump
+// by at most `arriving`.
+import server/store
+
+const max_moves = 16
+
+data Move { version: Int, added: Size, removed: Size }
+
+pub type Backlog { moves: List<Move> = [] }
+
+pub Backlog is store.Row
+
+pub fn Backlog.new() -> Backlog { Backlog {} }
+
+pub fn Backlog.is_empty(self) -> Bool { @moves.is_empty() }
+
+pub fn Backlog.arriving(self) -> Int { @moves.sum(move => move.added) }
+
+pub fn Backlog.leaving(self) -> Int { @moves.sum(move => move.removed) }
+
+// Notes that `version` changed the load by `change`. Versions have to come in order.
+pub fn Backlog.record(edit self, version: Int, change: Int) {
+  claim @arriving() == (old self).arriving() + max(change, 0)
+  claim @leaving() == (old self).leaving() + max(-change, 0)
+
+  var move = Move { version, added: max(change, 0), removed: max(-change, 0) }
+
+  // Merging two moves only holds the earlier one for longer. It's the newest that are merged, since
+  // an edge that's always far behind has to be able to release the oldest.
+  if @moves.size >= max_moves and @moves.pop() is some(last) {
+    move.added += last.added
+    move.removed += last.removed
+  }
+
+  @moves.push(move)
+}
+
+// The edge is using `version`, and will never go back to an earlier one.
+pub fn Backlog.confirm(edit self, version: Int) { @moves.retain(move => move.version > version) }
