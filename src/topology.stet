@@ -1,6 +1,7 @@
 // The data centers, and what may be sent to each.
 
 pub const max_centers = 32
+pub const max_classes = 8
 
 // The name of a center, a region, an edge or a class of traffic. Capitals are refused, so that a
 // restriction can't miss a region because of how it's spelled.
@@ -18,4 +19,18 @@ pub data Center {
   region: Name,
   warming_limit: Rate,  // The most that one step may add to its load.
   capacity: Rate = 0,
+}
+
+// A kind of traffic. If `regions` is none, it may go anywhere.
+pub data Class { regions: List<Name>? }
+
+// Centers and classes by their names.
+pub data Topology { centers: Map<Text, Center>, classes: Map<Text, Class> }
+
+// Whether the restrictions let this class be sent to this center. An unknown name never may be.
+pub fn Topology.permits(self, class_name: Str, center_name: Str) -> Bool {
+  class = @classes.get(class_name) else return false
+  center = @centers.get(center_name) else return false
+  regions = class.regions else return true
+  regions.has(center.region)
 }

@@ -1,0 +1,106 @@
+// An edge site: what it last reported, what it was told to do, and how much of that it has
+// confirmed.
+import server/store
+import ./backlog { Backlog }
+import ./split { Shares, Split }
+import ./topology { Rate, Topology }
+
+pub const max_edges = 256
+pub const max_delay_ms = 60_000
+
+pub type DelayMs = Int where 0 <= it <= max_delay_ms
+
+// These three are by the name of a class.
+pub type Demand = Map<Text, Rate>
+pub type Assignment = Map<Text, Shares>
+pub type Splits = Map<Text, Split>
+
+pub type Edge {
+  pub readonly delays: Map<Text, DelayMs> = Map(),  // It can't reach a center that isn't here.
+  pub readonly splits: Splits = Map(),
+  pub readonly version: Int = 0,  // The version of `splits`.
+  pub readonly confirmed: Int = 0,
+  backlogs: Map<Text, Backlog> = Map(),  // by center
+}
+
+pub Edge is store.Row
+
+pub fn Edge.new() -> Edge { Edge {} }
+
+pub fn load_on(splits: Splits, center: Str) -> Int {
+  var load = 0
+  for _, split in splits { load += split.rate_to(center) }
+  load
+}
+
+pub fn Edge.planned(self, center: Str) -> Int { load_on(@splits, center) }
+
+pub fn Edge.arriving(self, center: Str) -> Int { @backlogs.get(center)?.arriving() else 0 }
+
+pub fn Edge.leaving(self, center: Str) -> Int { @backlogs.get(center)?.leaving() else 0 }
+
+pub fn Edge.demand(self) -> Demand {
+  var demand: Demand = Map()
+  for class, split in @splits { demand[class] = split.demand }
+  demand
+}
+
+fn Edge.assignment(self) -> Assignment {
+  var assignment: Assignment = Map()
+  for class, split in @splits { assignment[class] = split.assigned }
+  assignment
+}
+
+// Splits `demand` as `wanted` says, as far as the restrictions and the edge's reach allow.
+pub fn Edge.fit(self, demand: Demand, wanted: Assignment, topology: Topology) -> Splits {
+  nearest_first = @delays.keys().sorted_by(center => @delays[center])
+  var splits: Splits = Map()
+  for class, rate in demand {
+    usable = nearest_first.filter(center => topology.permits(class, center))
+    splits[class] = Split.fit(rate, wanted.get(class) else Map(), usable)
+  }
+
+  splits
+}
+
+// Makes these the edge's splits. They only get the new version if they differ from the last.
+pub fn Edge.issue(edit self, take splits: Splits, topology: Topology, version: Int) {
+  for center, _ in topology.centers {
+    change = load_on(splits, center) - load_on(@splits, center)
+    if change != 0 {
+      @backlogs.get_or_insert(center, Backlog.new()).record(version, change)
+    }
+  }
+
+  if splits != @splits { @version = version }
+  @splits = splits
+}
+
+// Fits the splits to a new report. Only a step may raise a center's load, so any extra demand is
+// unserved until then.
+pub fn Edge.report(
+  edit self,
+  demand: Demand,
+  take delays: Map<Text, DelayMs>,
+  topology: Topology,
+  version: Int,
+) {
+  @delays = delays
+  splits = @fit(demand, @assignment(), topology)
+  @issue(splits, topology, version)
+}
+
+// Takes traffic away from the centers that the restrictions no longer permit.
+pub fn Edge.restrict(edit self, topology: Topology, version: Int) {
+  splits = @fit(@demand(), @assignment(), topology)
+  @issue(splits, topology, version)
+}
+
+// A confirmation that arrives after a later one changes nothing.
+pub fn Edge.confirm(edit self, version: Int) {
+  require version <= @version
+
+  @confirmed = max(@confirmed, version)
+  for _, edit backlog in @backlogs { backlog.confirm(version) }
+  @backlogs.retain((_, backlog) => not backlog.is_empty())
+}

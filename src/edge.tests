@@ -1,0 +1,75 @@
+import ./topology { Center, Class, Name }
+
+fn topology_with(regions: List<Name>?) -> Topology {
+  Topology {
+    centers: Map.of_pairs([
+      ("dublin", Center { region: "eu", warming_limit: 100 }),
+      ("ohio", Center { region: "us", warming_limit: 100 }),
+    ]),
+    classes: Map.of_pairs([("web", Class { regions })]),
+  }
+}
+
+const anywhere = topology_with(none)
+const delays: Map<Text, DelayMs> = Map.of_pairs([("ohio", 90), ("dublin", 10)])
+
+fn web(rate: Rate) -> Demand { Map.of_pairs([("web", rate)]) }
+
+fn shares(dublin: Rate, ohio: Rate) -> Assignment {
+  Map.of_pairs([("web", Map.of_pairs([("dublin", dublin), ("ohio", ohio)]))])
+}
+
+// It has confirmed version 2, which sends 60 to Dublin and 40 to Ohio.
+fn busy_edge() -> Edge {
+  var edge = Edge.new()
+  edge.report(web(100), delays, anywhere, 1)
+  edge.issue(edge.fit(web(100), shares(60, 40), anywhere), anywhere, 2)
+  edge.confirm(2)
+  edge
+}
+
+fn Edge.summary(self) -> (Int, Int, Int) {
+  (@planned("dublin"), @planned("ohio"), @splits["web"].unserved)
+}
+
+test "extra demand is unserved, and a fall comes off the slowest center" {
+  var edge = busy_edge()
+  edge.report(web(130), delays, anywhere, 3)
+  expect edge.summary() == (60, 40, 30)
+  edge.report(web(70), delays, anywhere, 4)
+  expect edge.summary() == (60, 10, 0)
+}
+
+test "a report that changes nothing keeps the version" {
+  var edge = busy_edge()
+  edge.report(web(100), delays, anywhere, 3)
+  expect edge.version == 2
+}
+
+test "a center that's left out of the delays gets nothing" {
+  var edge = busy_edge()
+  edge.report(web(100), Map.of_pairs([("ohio", 90)]), anywhere, 3)
+  expect edge.summary() == (0, 40, 60)
+}
+
+test "a class that's left out of a report still counts as leaving" {
+  var edge = busy_edge()
+  edge.report(Map(), delays, anywhere, 3)
+  expect edge.splits.is_empty() and edge.leaving("dublin") == 60
+}
+
+test "a tighter restriction applies at once" {
+  var edge = busy_edge()
+  edge.restrict(topology_with(some(["eu"])), 3)
+  expect edge.summary() == (60, 0, 40) and edge.version == 3
+}
+
+test "a move counts at both ends until it's confirmed" {
+  var edge = busy_edge()
+  edge.issue(edge.fit(web(100), shares(85, 15), anywhere), anywhere, 3)
+  edge.confirm(2)
+  expect (edge.arriving("dublin"), edge.leaving("ohio")) == (25, 25)
+  edge.confirm(3)
+  edge.confirm(1)
+  expect (edge.arriving("dublin"), edge.leaving("ohio"), edge.confirmed) == (0, 0, 3)
+}
