@@ -1,8 +1,11 @@
 // Who is calling, and what they may do. Every caller has a bearer token from a setting.
+import error
 import settings
 import server/auth
 import server/config
 import server/http { SignedIn }
+import server/verbs
+import ./topology { Name }
 
 pub const engineer_role = 1
 
@@ -46,4 +49,17 @@ pub fn Tokens.sign_in(self, request: http.SignInRequest) -> auth.SignIn<Text> {
 
   proof = auth.verify_token(request.bearer(), @centers)
   auth.by_proof_lookup(proof, owner => :found("center:{owner.subject}", 0))
+}
+
+// The edge that the path names, or an engineer acting for it.
+pub check ForEdge { pub by: http.SignedIn<Text>, pub edge: Name }
+
+pub data EdgePath { edge: Name }
+
+pub ForEdge is verbs.Caller<Text> {
+  checks = ["that edge or an engineer"]
+  fn admit(take by: http.SignedIn<Text>, given: EdgePath, edit _tx: verbs.NoDatabase) -> ForEdge {
+    if by.id != "edge:{given.edge}" and by.role < engineer_role { fail error.forbidden() }
+    ForEdge { by, edge: given.edge }
+  }
 }

@@ -9,10 +9,14 @@ import server/http
 import server/saved_state
 import ./callers
 import ./routes/centers
+import ./routes/classes
+import ./routes/edges
 import ./state { database }
 
 fn add_routes(edit router: http.Router<Text>) {
   centers.add_routes(edit router)
+  classes.add_routes(edit router)
+  edges.add_routes(edit router)
   router.health("/healthz", () => true)
 }
 
@@ -24,7 +28,7 @@ fn main() {
   http_config = http.Config {
     max_body: 65_536,
     staff_role: callers.engineer_role,
-    logged_params: ["center"],
+    logged_params: ["center", "class", "edge"],
   }
 
   // Check the settings first, since opening the data may upgrade it, and that can't be undone.

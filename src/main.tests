@@ -60,3 +60,80 @@ test "a bad center is refused, and so is one too many" {
     expect define_center("c0", "eu", 2).status() == 204
   })
 }
+
+// "web" may go anywhere, and "private" has to stay in the EU.
+fn define_classes() {
+  expect engineer().put("/classes/web", `{"regions":null}`).status() == 204
+  expect engineer().put("/classes/private", `{"regions":["eu"]}`).status() == 204
+}
+
+fn report_body(web: Int, private: Int) -> Text {
+  json
+    .object()
+    .object("demand", json.object().put("web", web).put("private", private))
+    .object("delays_ms", json.object().put("dublin", 10).put("lulea", 30).put("ohio", 90))
+    .finish()
+}
+
+fn paris_reports(web: Int, private: Int) -> Reply {
+  client("paris").put("/edges/paris/report", report_body(web, private))
+}
+
+fn paris_splits() -> Reply { client("paris").get("/edges/paris/splits") }
+
+fn paris_confirms(version: Int) -> Reply {
+  client("paris").post("/edges/paris/confirm", json.object().put("version", version).finish())
+}
+
+test "an edge reports, reads its splits and confirms them" {
+  with_server(() => {
+    define_classes()
+    expect paris_splits().status() == 404 and paris_confirms(0).status() == 404
+    reply = paris_reports(70, 30)
+    expect reply.json_at("splits.web") == `{"demand":70,"assigned":{},"unserved":70}`
+    expect paris_splits().body == reply.body
+    expect paris_confirms(reply.int_at("version") + 1).status() == 409
+    expect paris_confirms(reply.int_at("version")).status() == 204
+  })
+}
+
+test "only an edge or an engineer speaks for that edge" {
+  with_server(() => {
+    define_classes()
+    for (name, is_allowed) in [
+      ("paris", false),
+      ("dublin", false),
+      ("dublin-edge", true),
+      ("ann", true),
+    ] {
+      statuses = [
+        client(name).put("/edges/dublin/report", report_body(1, 1)).status(),
+        client(name).get("/edges/dublin/splits").status(),
+        client(name).post("/edges/dublin/confirm", `{"version":0}`).status(),
+      ]
+
+      expect statuses == if is_allowed { [200, 200, 204] } else { [403, 403, 403] }
+    }
+  })
+}
+
+test "a bad report is refused" {
+  with_server(() => {
+    expect paris_reports(1, 1).status() == 422
+    define_classes()
+    expect paris_reports(-1, 0).status() == 400 and paris_reports(1_000_000_001, 0).status() == 400
+    slow = `{"demand":{},"delays_ms":{"dublin":60001}}`
+    expect client("paris").put("/edges/paris/report", slow).status() == 400
+    expect paris_splits().status() == 404
+  })
+}
+
+test "a class has to say where it may go" {
+  with_server(() => {
+    for body in [`{}`, `{"regions":[]}`, `{"region":["eu"]}`, `{"regions":["EU"]}`] {
+      expect engineer().put("/classes/private", body).status() == 400
+    }
+
+    expect client("paris").put("/classes/private", `{"regions":null}`).status() == 403
+  })
+}

@@ -1,0 +1,31 @@
+// The routes for classes of traffic, and the regions that they're restricted to.
+import error
+import json { Json }
+import server/http { Request, Response }
+import server/verbs { Verbs }
+import ../callers { Engineer }
+import ../state { database }
+import ../topology { Class, Name, max_classes }
+
+pub fn add_routes(edit router: http.Router<Text>) { router.write("PUT /classes/:class", define) }
+
+type Regions = List<Name> where not it.is_empty(), "must name a region, or be null for anywhere"
+
+// `regions` has to be sent even if it's null, so that forgetting it can't lift a restriction.
+data Definition is Json { regions: Regions?? }
+
+fn define(caller: Engineer, request: Request, class: Name, given: Definition) -> Response {
+  regions = error.check_field("regions", given.regions, "is needed, and may be null for anywhere")
+  database.write(request, caller, (state, _) => {
+    state.classes.put(class, Class { regions })
+    if state.classes.size() > max_classes { fail error.conflict(code: "too_many_classes") }
+
+    known = state.topology()
+    version = state.new_version()
+    for name in state.edges.all().keys() {
+      _ = state.edges.update(name, edge => edge.restrict(known, version))
+    }
+
+    http.empty(204)
+  })
+}

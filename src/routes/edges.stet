@@ -1,0 +1,54 @@
+// The routes that edges call.
+import error
+import json { Json }
+import server/http { Request, Response }
+import server/verbs { Verbs }
+import ../callers { ForEdge }
+import ../edge { DelayMs, Demand, Edge, Splits, max_edges }
+import ../state { database }
+
+pub fn add_routes(edit router: http.Router<Text>) {
+  router.write("PUT /edges/:edge/report", report)
+  router.read("GET /edges/:edge/splits", show_splits)
+  router.write("POST /edges/:edge/confirm", confirm)
+}
+
+data Issued is Json { version: Int, splits: Splits }
+
+fn issued_to(edge: Edge) -> Issued { Issued { version: edge.version, splits: edge.splits } }
+
+data Report is Json { demand: Demand, delays_ms: Map<Text, DelayMs> }
+
+// An edge's first report adds it.
+fn report(caller: ForEdge, request: Request, given: Report) -> Response {
+  database.write(request, caller.by, (state, _) => {
+    if not given.demand.all((class, _) => state.classes.has(class)) {
+      fail error.new(422, "The demand names a class that isn't defined.", code: "unknown_class")
+    }
+
+    // An edge may measure a center before it's defined, or after it's removed.
+    delays = given.delays_ms.filter((center, _) => state.centers.has(center))
+    var edge = state.edges.get(caller.edge) else Edge.new()
+    version = state.new_version()
+    edge.report(given.demand, delays, state.topology(), version)
+    state.edges.put(caller.edge, edge)
+    if state.edges.size() > max_edges { fail error.conflict(code: "too_many_edges") }
+    http.json_of(200, issued_to(edge))
+  })
+}
+
+fn show_splits(caller: ForEdge, request: Request) -> Issued {
+  issued_to(error.found(database.read(request, state => state.edges.get(caller.edge))))
+}
+
+data Confirmation is Json { version: Size }
+
+fn confirm(caller: ForEdge, request: Request, given: Confirmation) -> Response {
+  database.write(request, caller.by, (state, _) => {
+    var edge = error.found(state.edges.get(caller.edge))
+    if given.version > edge.version { fail error.conflict(code: "version_not_issued") }
+    edge.confirm(given.version)
+    state.edges.put(caller.edge, edge)
+    http.empty(204)
+  })
+}
