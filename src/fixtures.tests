@@ -1,0 +1,49 @@
+// Helpers that set up a fleet, for the tests of steps and plans.
+import ./edge { DelayMs, Edge }
+import ./fleet { Fleet, Plan }
+import ./topology { Center, Class, Name, Rate, Topology }
+
+// Each center is a name, a region and a capacity. The class "web" may go anywhere, and "private"
+// has to stay in the EU.
+pub fn fleet_of(centers: [(Text, Name, Rate)], warming_limit: Rate) -> Fleet {
+  classes: Map<Text, Class> =
+    Map.of_pairs([("web", Class { regions: none }), ("private", Class { regions: some(["eu"]) })])
+
+  var named = Map<Text, Center>()
+  for (name, region, capacity) in centers {
+    named[name] = Center { region, capacity, warming_limit }
+  }
+
+  Fleet { topology: Topology { centers: named, classes }, edges: Map() }
+}
+
+pub fn next_version(fleet: Fleet) -> Int {
+  (fleet.edges.map((_, edge) => edge.version).max() else 0) + 1
+}
+
+pub fn report(
+  edit fleet: Fleet,
+  name: Str,
+  demand: List<(Text, Rate)>,
+  delays: List<(Text, DelayMs)>,
+) {
+  var edge = fleet.edges.get(name) else Edge.new()
+  edge.report(Map.of_pairs(demand), Map.of_pairs(delays), fleet.topology, next_version(fleet))
+  fleet.edges[name] = edge
+}
+
+pub fn confirm(edit fleet: Fleet, name: Str) {
+  edit edge = fleet.edges[name]
+  edge.confirm(edge.version)
+}
+
+// Each share is an edge, a class, a center and a rate.
+pub fn step_to(edit fleet: Fleet, shares: [(Text, Text, Text, Rate)]) {
+  var plan: Plan = Map()
+  for (name, class, center, rate) in shares {
+    plan.get_or_insert(name, Map()).get_or_insert(class, Map())[center] = rate
+  }
+
+  version = next_version(fleet)
+  fleet.take_step(plan, version)
+}

@@ -1,0 +1,60 @@
+// All of the edges and centers together, and the limits on one step.
+import ./edge { Assignment, Edge, Splits, load_on }
+import ./topology { Center, Topology }
+
+pub data Fleet { topology: Topology, edges: Map<Text, Edge> }
+
+// Where each edge's traffic should go, by the edge's name.
+pub type Plan = Map<Text, Assignment>
+
+pub fn Fleet.planned(self, center: Str) -> Int {
+  var total = 0
+  for _, edge in @edges { total += edge.planned(center) }
+  total
+}
+
+pub fn Fleet.arriving(self, center: Str) -> Int {
+  var total = 0
+  for _, edge in @edges { total += edge.arriving(center) }
+  total
+}
+
+pub fn Fleet.leaving(self, center: Str) -> Int {
+  var total = 0
+  for _, edge in @edges { total += edge.leaving(center) }
+  total
+}
+
+// How much the next step may add to a center, over all of the edges that gain there. What another
+// edge is told to take away makes no room until it confirms that it has.
+pub fn Fleet.room(self, name: Str) -> Size {
+  center = @topology.centers.get(name) else return 0
+  spare = center.capacity - @planned(name) - @leaving(name)
+  max(min(spare, center.warming_limit - @arriving(name)), 0)
+}
+
+// Issues as much of a plan as is safe. It may have been made before the latest reports, so nothing
+// in it is trusted. An edge whose part doesn't fit keeps the splits that it has.
+pub fn Fleet.take_step(edit self, plan: Plan, version: Int) {
+  var rooms = Map<Text, Int>()
+  for center, _ in @topology.centers { rooms[center] = @room(center) }
+
+  for name, wanted in plan {
+    edit edge = @edges.get(name) else continue
+    splits = edge.fit(edge.demand(), wanted, @topology)
+    rooms = rooms_left(rooms, edge.splits, splits) else continue
+    edge.issue(splits, @topology, version)
+  }
+}
+
+// Returns none if the change needs more room than a center has.
+fn rooms_left(rooms: Map<Text, Int>, before: Splits, after: Splits) -> Map<Text, Int>? {
+  var left = Map<Text, Int>()
+  for center, room in rooms {
+    gain = max(load_on(after, center) - load_on(before, center), 0)
+    if gain > room { return none }
+    left[center] = room - gain
+  }
+
+  left
+}

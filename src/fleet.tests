@@ -1,0 +1,52 @@
+import ./fixtures { confirm, fleet_of, report, step_to }
+import ./topology { Rate }
+
+fn two_edges(warming_limit: Rate) -> Fleet {
+  var fleet = fleet_of([("dublin", "eu", 100), ("ohio", "us", 100)], warming_limit)
+  for name in ["paris", "rome"] {
+    report(edit fleet, name, [("web", 100), ("private", 50)], [("dublin", 10), ("ohio", 90)])
+  }
+
+  fleet
+}
+
+test "edges share a center's warming limit" {
+  var fleet = two_edges(30)
+  rate: Rate = each(10, 11)
+  step_to(edit fleet, [("paris", "web", "dublin", 20), ("rome", "web", "dublin", rate)])
+  expect fleet.planned("dublin") == if rate == 10 { 30 } else { 20 }
+}
+
+test "a center isn't taken to be warm until its traffic is confirmed" {
+  var fleet = two_edges(30)
+  step_to(edit fleet, [("paris", "web", "dublin", 30)])
+  expect fleet.room("dublin") == 0
+  confirm(edit fleet, "paris")
+  expect fleet.room("dublin") == 30
+}
+
+test "capacity isn't given to another edge until the first has left" {
+  var fleet = two_edges(1000)
+  step_to(edit fleet, [("paris", "web", "dublin", 100)])
+  confirm(edit fleet, "paris")
+  for _ in 0..2 {
+    step_to(edit fleet, [("paris", "web", "ohio", 100), ("rome", "web", "dublin", 100)])
+    expect (fleet.planned("dublin"), fleet.leaving("dublin")) == (0, 100)
+  }
+
+  confirm(edit fleet, "paris")
+  step_to(edit fleet, [("rome", "web", "dublin", 100)])
+  expect fleet.planned("dublin") == 100
+}
+
+test "a plan that's out of date can't break a restriction or exceed the demand" {
+  var fleet = two_edges(1000)
+  step_to(edit fleet, [
+    ("paris", "private", "ohio", 50),
+    ("paris", "web", "gone", 50),
+    ("gone", "web", "ohio", 50),
+    ("rome", "private", "dublin", 80),
+  ])
+
+  expect (fleet.planned("dublin"), fleet.planned("ohio"), fleet.planned("gone")) == (50, 0, 0)
+}
