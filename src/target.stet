@@ -1,0 +1,63 @@
+// Works out where the traffic should end up, however many steps it takes to get there.
+import ./edge { DelayMs, max_delay_ms }
+import ./fleet { Fleet }
+import ./flow { Arc, Network, Node }
+import ./topology { Rate, max_centers }
+
+// One edge's traffic of one class, with the centers that it can reach and is permitted to use.
+pub data Stream { edge: Text, class: Text, demand: Rate, links: List<Link> }
+pub data Link { center: Text, delay_ms: DelayMs, current: Rate, target: Rate = 0 }
+
+// Moving a unit of traffic costs 1, so that a tie leaves it where it is. Any exchange of traffic
+// passes each center at most once, so each of these outweighs all that the one before can save.
+const ms_cost = max_centers + 1
+const newcomer_cost = (max_centers + 1) * (max_delay_ms * ms_cost + 1)
+
+// Returns every stream with its targets. They serve as much as the centers' capacities allow, don't
+// drop anyone to serve someone else, and within that have the least total delay.
+pub fn solve(fleet: Fleet) -> List<Stream> {
+  var network = Network.new(), centers = Map<Text, Node>()
+  for name, center in fleet.topology.centers {
+    centers[name] = network.add_node()
+    network.add_arc(centers[name], flow.sink, center.capacity, 0)
+  }
+
+  var streams = list_streams(fleet)
+  arcs = streams.map(stream => add_stream(edit network, stream, centers))
+  solution = network.solve()
+  for i, edit stream in streams {
+    for j, edit link in stream.links { link.target = solution.total_on(arcs[i][j]) }
+  }
+
+  streams
+}
+
+fn list_streams(fleet: Fleet) -> List<Stream> {
+  var streams = List<Stream>()
+  for name, edge in fleet.edges {
+    for class, split in edge.splits {
+      links = edge.delays
+        .filter((center, _) => fleet.topology.permits(class, center))
+        .map((center, delay_ms) => Link { center, delay_ms, current: split.rate_to(center) })
+
+      streams.push(Stream { edge: name, class, demand: split.demand, links })
+    }
+  }
+
+  streams
+}
+
+// Returns the arcs that stand for each of the stream's links.
+fn add_stream(edit network: Network, stream: Stream, centers: Map<Text, Node>) -> List<[Arc; 2]> {
+  node = network.add_node()
+  served = stream.links.sum(link => link.current)
+  network.add_arc(flow.source, node, served, 0)
+  network.add_arc(flow.source, node, stream.demand - served, newcomer_cost)
+  stream.links.map(link => {
+    cost = link.delay_ms * ms_cost
+    [
+      network.add_arc(node, centers[link.center], link.current, cost),
+      network.add_arc(node, centers[link.center], stream.demand, cost + 1),
+    ]
+  })
+}
