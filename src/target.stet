@@ -8,6 +8,10 @@ import ./topology { Rate, max_centers }
 pub data Stream { edge: Text, class: Text, demand: Rate, links: List<Link> }
 pub data Link { center: Text, delay_ms: DelayMs, current: Rate, target: Rate = 0 }
 
+pub fn Link.surplus(self) -> Rate { max(@current - @target, 0) }
+
+pub fn Link.shortfall(self) -> Rate { max(@target - @current, 0) }
+
 // Moving a unit of traffic costs 1, so that a tie leaves it where it is. Any exchange of traffic
 // passes each center at most once, so each of these outweighs all that the one before can save.
 const ms_cost = max_centers + 1

@@ -1,0 +1,51 @@
+import ./fixtures { confirm, fleet_of, next_version, report, step_to }
+
+fn step(edit fleet: Fleet) {
+  plan = next_step(fleet)
+  version = next_version(fleet)
+  fleet.take_step(plan, version)
+}
+
+// Takes steps that every edge confirms, and returns the centers' loads after each.
+fn run(edit fleet: Fleet, steps: Size) -> List<List<Int>> {
+  List.filled_by(steps, _ => {
+    step(edit fleet)
+    for name in fleet.edges.keys() { confirm(edit fleet, name) }
+    fleet.topology.centers.map((name, _) => fleet.planned(name))
+  })
+}
+
+fn paris_reports(edit fleet: Fleet, web: Int, private: Int) {
+  report(edit fleet, "paris", [("web", web), ("private", private)], [("dublin", 10), ("ohio", 90)])
+}
+
+fn two_centers() -> Fleet { fleet_of([("dublin", "eu", 100), ("ohio", "us", 100)], 30) }
+
+test "a slower center helps out while the nearest warms up" {
+  var fleet = two_centers()
+  paris_reports(edit fleet, 100, 0)
+  expect run(edit fleet, 5) == [[30, 30], [60, 40], [90, 10], [100, 0], [100, 0]]
+}
+
+test "other traffic moves out of a full center before restricted traffic moves in" {
+  var fleet = two_centers()
+  paris_reports(edit fleet, 100, 0)
+  _ = run(edit fleet, 4)
+  paris_reports(edit fleet, 100, 50)
+  expect run(edit fleet, 4) == [[70, 30], [80, 50], [100, 50], [100, 50]]
+}
+
+test "a center that loses capacity is relieved in one step" {
+  var fleet = two_centers()
+  paris_reports(edit fleet, 100, 0)
+  _ = run(edit fleet, 4)
+  fleet.topology.centers["dublin"].capacity = 20
+  expect run(edit fleet, 3) == [[20, 30], [20, 60], [20, 80]]
+}
+
+test "steps wait for an edge to confirm" {
+  var fleet = two_centers()
+  paris_reports(edit fleet, 100, 0)
+  for _ in 0..3 { step(edit fleet) }
+  expect (fleet.planned("dublin"), fleet.planned("ohio")) == (30, 30)
+}
