@@ -63,3 +63,20 @@ pub ForEdge is verbs.Caller<Text> {
     ForEdge { by, edge: given.edge }
   }
 }
+
+// The center that the path names, or an engineer acting for it.
+pub check ForCenter { pub by: http.SignedIn<Text>, pub center: Name }
+
+pub data CenterPath { center: Name }
+
+pub ForCenter is verbs.Caller<Text> {
+  checks = ["that center or an engineer"]
+  fn admit(
+    take by: http.SignedIn<Text>,
+    given: CenterPath,
+    edit _tx: verbs.NoDatabase,
+  ) -> ForCenter {
+    if by.id != "center:{given.center}" and by.role < engineer_role { fail error.forbidden() }
+    ForCenter { by, center: given.center }
+  }
+}

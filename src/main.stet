@@ -12,18 +12,21 @@ import ./routes/centers
 import ./routes/classes
 import ./routes/edges
 import ./state { database }
+import ./stepper
 
-fn add_routes(edit router: http.Router<Text>) {
+fn add_routes(edit router: http.Router<Text>, step_interval: Duration) {
   centers.add_routes(edit router)
   classes.add_routes(edit router)
   edges.add_routes(edit router)
   router.health("/healthz", () => true)
+  router.background(() => stepper.run(step_interval))
 }
 
 fn main() {
   system.private_file_modes()  // so that this machine's other users can't read what it saves
   host = settings.host("HOST") else "127.0.0.1"
   port = settings.port("PORT") else 8080
+  step_interval = Duration.from_seconds(settings.int("STEP_SECONDS", min: 1) else 10)
   tokens = callers.tokens_from_env()
   http_config = http.Config {
     max_body: 65_536,
@@ -41,7 +44,7 @@ fn main() {
         http_config,
         request => tokens.sign_in(request),
         http.coded_errors,
-        add_routes,
+        router => add_routes(edit router, step_interval),
         store: database.upkeep(),
       )
     })

@@ -1,6 +1,9 @@
 // These tests run the real server on a simulated network, disk and clock.
 import json
-import server/scenarios { Reply, TestClient, anonymous, as_user, kill, start }
+import tasks
+import server/scenarios {
+  Reply, TestClient, anonymous, as_user, kill, move_clock, power_loss, start, wait,
+}
 
 with scenarios
 
@@ -135,5 +138,97 @@ test "a class has to say where it may go" {
     }
 
     expect client("paris").put("/classes/private", `{"regions":null}`).status() == 403
+  })
+}
+
+fn add_center(name: Str, region: Str, capacity: Int) {
+  expect define_center(name, region, 30).status() == 204
+  body = json.object().put("capacity", capacity).finish()
+  expect engineer().put("/centers/{name}/report", body).status() == 204
+}
+
+// Dublin and Ohio can each take 100, and warm up by 30 a step. The scene starts between two steps.
+fn with_two_centers(scene: fn()) {
+  with_server(() => {
+    define_classes()
+    add_center("dublin", "eu", 100)
+    add_center("ohio", "us", 100)
+    wait(3s)
+    scene()
+  })
+}
+
+// Waits for each step, and has Paris confirm it. Returns the last splits.
+fn follow_steps(count: Int) -> Reply {
+  for _ in 0..count {
+    wait(10s)
+    expect paris_confirms(paris_splits().int_at("version")).status() == 204
+  }
+
+  paris_splits()
+}
+
+fn web_shares(splits: Reply) -> Text { splits.json_at("splits.web.assigned") }
+
+test "only a center or an engineer reports its capacity" {
+  with_two_centers(() => {
+    body = `{"capacity":5}`
+    expect client("dublin").put("/centers/dublin/report", body).status() == 204
+    expect client("dublin").put("/centers/ohio/report", body).status() == 403
+    expect client("dublin-edge").put("/centers/dublin/report", body).status() == 403
+    expect engineer().put("/centers/mars/report", body).status() == 404
+  })
+}
+
+test "traffic moves to the nearest center a step at a time" {
+  with_two_centers(() => {
+    _ = paris_reports(80, 0)
+    expect web_shares(follow_steps(1)) == `{"dublin":30,"ohio":30}`
+    expect web_shares(follow_steps(1)) == `{"dublin":60,"ohio":20}`
+    expect web_shares(follow_steps(1)) == `{"dublin":80}`
+    expect paris_reports(85, 0).int_at("splits.web.unserved") == 5
+  })
+}
+
+test "a new restriction doesn't wait for a step" {
+  with_two_centers(() => {
+    _ = paris_reports(80, 0)
+    _ = follow_steps(1)
+    expect engineer().put("/classes/web", `{"regions":["us"]}`).status() == 204
+    expect paris_splits().json_at("splits.web")
+      == `{"demand":80,"assigned":{"ohio":30},"unserved":50}`
+  })
+}
+
+test "neither a restart nor a change of date brings the next step forward" {
+  with_two_centers(() => {
+    _ = paris_reports(80, 0)
+    first = follow_steps(1)
+    move_clock(1h)
+    wait(2s)
+    power_loss()
+    start([])
+    wait(3s)
+    expect paris_splits().body == first.body
+    expect web_shares(follow_steps(1)) == `{"dublin":60,"ohio":20}`
+  })
+}
+
+test "whatever fails, a step that was seen is kept, and isn't added to until it's confirmed" {
+  with_two_centers(() => {
+    _ = paris_reports(80, 0)
+    seen = simulate(() => {
+      wait(8s)
+      paris_splits()
+    })
+
+    power_loss()
+    start([])
+    if seen.end is :status(200) {
+      expect paris_splits().int_at("version") >= seen.int_at("version")
+    }
+
+    wait(25s)
+    expect web_shares(paris_splits()) == `{"dublin":30,"ohio":30}`
   })
 }

@@ -2,12 +2,14 @@
 import server/saved_state { Tx }
 import server/store
 import ./edge { Edge }
+import ./fleet { Fleet, Plan }
 import ./topology { Center, Class, Topology }
 
 pub type State {
   pub centers: store.Table<Text, Center> = store.Table(),
   pub classes: store.Table<Text, Class> = store.Table(),
   pub edges: store.Table<Text, Edge> = store.Table(),
+  pub readonly steps_taken: Int = 0,
   last_version: Int = 0,
 }
 
@@ -19,6 +21,19 @@ pub fn State.topology(self) -> Topology {
   Topology { centers: @centers.all().to_map(), classes: @classes.all().to_map() }
 }
 
+pub fn State.fleet(self) -> Fleet {
+  Fleet { topology: @topology(), edges: @edges.all().to_map() }
+}
+
+pub fn State.take_step(edit self, plan: Plan) {
+  var stepped = @fleet()
+  stepped.take_step(plan, @new_version())
+  @steps_taken += 1
+  for name, site in stepped.edges {
+    if @edges.get(name) != site { @edges.put(name, site) }
+  }
+}
+
 // All edges share one counter, so that if one is removed and comes back, a late confirmation of an
 // old version can't be taken for a new one.
 pub fn State.new_version(edit self) -> Int {
@@ -26,10 +41,10 @@ pub fn State.new_version(edit self) -> Int {
   @last_version
 }
 
-// The rules don't call the code that they check, so that one slip can't get past both.
+// The rules don't call `Topology.permits` or `Fleet.room`, so that one slip can't get past both.
 pub State is saved_state.Stored {
   fn rules(before: State, after: State, edit tx: Tx) {
-    State { centers, classes, edges, last_version: _ } = after
+    State { centers, classes, edges, steps_taken: _, last_version: _ } = after
 
     stay_put = centers.all_changes(before.centers, (_, old_center, new_center) => {
       old_center is none or new_center is none or old_center?.region == new_center?.region
@@ -49,6 +64,10 @@ pub State is saved_state.Stored {
       })
 
     tx.guard_rule("restricted traffic stays in its regions", in_regions)
+
+    in_limits =
+      centers.all().to_list().all(((name, center)) => keeps_to_limits(before, after, name, center))
+    tx.guard_rule("only a step raises a center's load, and only within its limits", in_limits)
   }
 }
 
@@ -58,4 +77,21 @@ fn State.keeps_to_regions(self, site: Edge) -> Bool {
     regions = class.regions else return true
     split.assigned.all((to, _) => @centers.get(to) is some(center) and regions.has(center.region))
   })
+}
+
+fn keeps_to_limits(before: State, after: State, name: Str, center: Center) -> Bool {
+  rise = after.edges.total_change(before.edges, site => site.planned(name))
+  if rise <= 0 { return true }
+
+  var worst_load = 0, worst_jump = 0
+  for row in after.edges.all() {
+    site = row.value()
+    worst_load += site.planned(name) + site.leaving(name)
+    worst_jump += site.arriving(name)
+  }
+
+  after.steps_taken == before.steps_taken + 1
+    and rise <= center.warming_limit
+    and worst_jump <= center.warming_limit
+    and worst_load <= center.capacity
 }

@@ -3,11 +3,14 @@ import error
 import json { Json }
 import server/http { Request, Response }
 import server/verbs { Verbs }
-import ../callers { Engineer }
+import ../callers { Engineer, ForCenter }
 import ../state { database }
 import ../topology { Center, Name, Rate, max_centers }
 
-pub fn add_routes(edit router: http.Router<Text>) { router.write("PUT /centers/:center", define) }
+pub fn add_routes(edit router: http.Router<Text>) {
+  router.write("PUT /centers/:center", define)
+  router.write("PUT /centers/:center/report", report)
+}
 
 data Definition is Json { region: Name, warming_limit: Rate }
 
@@ -19,6 +22,18 @@ fn define(caller: Engineer, request: Request, center: Name, given: Definition) -
     } else {
       if state.centers.size() >= max_centers { fail error.conflict(code: "too_many_centers") }
       state.centers.insert(center, Center { region, warming_limit })
+    }
+
+    http.empty(204)
+  })
+}
+
+data Report is Json { capacity: Rate }
+
+fn report(caller: ForCenter, request: Request, given: Report) -> Response {
+  database.write(request, caller.by, (state, _) => {
+    if not state.centers.update(caller.center, center => { center.capacity = given.capacity }) {
+      fail error.not_found()
     }
 
     http.empty(204)
