@@ -11,6 +11,7 @@ import ./callers
 import ./routes/centers
 import ./routes/classes
 import ./routes/edges
+import ./routes/status
 import ./state { database }
 import ./stepper
 
@@ -18,6 +19,7 @@ fn add_routes(edit router: http.Router<Text>, step_interval: Duration) {
   centers.add_routes(edit router)
   classes.add_routes(edit router)
   edges.add_routes(edit router)
+  status.add_routes(edit router)
   router.health("/healthz", () => true)
   router.background(() => stepper.run(step_interval))
 }

@@ -232,3 +232,22 @@ test "whatever fails, a step that was seen is kept, and isn't added to until it'
     expect web_shares(paris_splits()) == `{"dublin":30,"ohio":30}`
   })
 }
+
+fn fleet_status() -> Reply { engineer().get("/status") }
+
+test "the status shows traffic that's on the move, and who hasn't confirmed it" {
+  with_two_centers(() => {
+    _ = paris_reports(80, 0)
+    _ = follow_steps(1)
+    expect fleet_status().int_at("edges.paris.unserved") == 20
+    wait(10s)
+    shown = fleet_status()
+    expect shown.int_at("steps_taken") == 2
+    expect shown.int_at("centers.dublin.planned") == 60
+    expect shown.int_at("centers.dublin.arriving") == 30
+    expect shown.int_at("centers.ohio.leaving") == 10
+    expect shown.int_at("edges.paris.confirmed") < shown.int_at("edges.paris.version")
+    expect shown.json_at("classes") == `{"private":{"regions":["eu"]},"web":{"regions":null}}`
+    expect client("paris").get("/status").status() == 403
+  })
+}

@@ -1,0 +1,70 @@
+// What engineers see of the whole fleet.
+import json { Json }
+import server/http { Request }
+import server/verbs { Verbs }
+import ../callers { Engineer }
+import ../edge { Edge }
+import ../fleet { Fleet }
+import ../state { database }
+import ../topology { Center, Name }
+
+pub fn add_routes(edit router: http.Router<Text>) { router.read("GET /status", show) }
+
+data Status is Json {
+  steps_taken: Int,
+  centers: Map<Text, CenterStatus> = Map(),
+  classes: Map<Text, ClassStatus> = Map(),
+  edges: Map<Text, EdgeStatus> = Map(),
+}
+
+data CenterStatus {
+  region: Name,
+  capacity: Int,
+  warming_limit: Int,
+  planned: Int,
+  arriving: Int,
+  leaving: Int,
+}
+
+data ClassStatus { regions: List<Name>? }
+ClassStatus is Json { writes_null = true }
+
+data EdgeStatus { version: Int, confirmed: Int, demand: Int, unserved: Int }
+
+fn show(_: Engineer, request: Request) -> Status {
+  database.read(request, state => {
+    fleet = state.fleet()
+    var status = Status { steps_taken: state.steps_taken }
+    for name, center in fleet.topology.centers {
+      status.centers[name] = center_status(fleet, name, center)
+    }
+
+    for name, class in fleet.topology.classes {
+      status.classes[name] = ClassStatus { regions: class.regions }
+    }
+
+    for name, edge in fleet.edges { status.edges[name] = edge_status(edge) }
+    status
+  })
+}
+
+fn center_status(fleet: Fleet, name: Str, center: Center) -> CenterStatus {
+  CenterStatus {
+    region: center.region,
+    capacity: center.capacity,
+    warming_limit: center.warming_limit,
+    planned: fleet.planned(name),
+    arriving: fleet.arriving(name),
+    leaving: fleet.leaving(name),
+  }
+}
+
+fn edge_status(edge: Edge) -> EdgeStatus {
+  splits = edge.splits.values()
+  EdgeStatus {
+    version: edge.version,
+    confirmed: edge.confirmed,
+    demand: splits.sum(split => split.demand),
+    unserved: splits.sum(split => split.unserved),
+  }
+}
