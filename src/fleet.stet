@@ -29,6 +29,7 @@ pub fn Fleet.leaving(self, center: Str) -> Int {
 // edge is told to take away makes no room until it confirms that it has.
 pub fn Fleet.room(self, name: Str) -> Size {
   center = @topology.centers.get(name) else return 0
+  if @topology.is_evacuated(name) { return 0 }
   spare = center.capacity - @planned(name) - @leaving(name)
   max(min(spare, center.warming_limit - @arriving(name)), 0)
 }

@@ -11,6 +11,7 @@ import ./callers
 import ./routes/centers
 import ./routes/classes
 import ./routes/edges
+import ./routes/evacuations
 import ./routes/status
 import ./state { database }
 import ./stepper
@@ -19,6 +20,7 @@ fn add_routes(edit router: http.Router<Text>, step_interval: Duration) {
   centers.add_routes(edit router)
   classes.add_routes(edit router)
   edges.add_routes(edit router)
+  evacuations.add_routes(edit router)
   status.add_routes(edit router)
   router.health("/healthz", () => true)
   router.background(() => stepper.run(step_interval))
@@ -33,7 +35,7 @@ fn main() {
   http_config = http.Config {
     max_body: 65_536,
     staff_role: callers.engineer_role,
-    logged_params: ["center", "class", "edge"],
+    logged_params: ["center", "class", "edge", "region"],
   }
 
   // Check the settings first, since opening the data may upgrade it, and that can't be undone.

@@ -251,3 +251,50 @@ test "the status shows traffic that's on the move, and who hasn't confirmed it" 
     expect client("paris").get("/status").status() == 403
   })
 }
+
+test "a region is emptied through a power loss, and its restricted traffic never leaves" {
+  with_two_centers(() => {
+    _ = paris_reports(50, 20)
+    expect web_shares(follow_steps(3)) == `{"dublin":50}`
+    expect engineer().put("/regions/eu/evacuation", "").status() == 204
+    power_loss()
+    start([])
+    wait(3s)
+
+    for expected in [`{"dublin":20,"ohio":30}`, `{"ohio":50}`] {
+      splits = follow_steps(1)
+      expect web_shares(splits) == expected
+      expect splits.json_at("splits.private") == `{"demand":20,"assigned":{},"unserved":20}`
+    }
+
+    expect engineer().delete("/regions/eu/evacuation").status() == 204
+    splits = follow_steps(1)
+    expect splits.json_at("splits.private.assigned") == `{"dublin":20}`
+    expect web_shares(splits) == `{"dublin":10,"ohio":40}`
+  })
+}
+
+test "a center is evacuated until both its own evacuation and its region's have ended" {
+  with_two_centers(() => {
+    paths = ["/centers/dublin/evacuation", "/regions/eu/evacuation"]
+    first = each(0, 1)
+    for path in paths {
+      expect client("dublin").put(path, "").status() == 403
+      expect engineer().put(path, "").status() == 204
+      expect client("dublin").delete(path).status() == 403
+    }
+
+    expect engineer().delete(paths[first]).status() == 204
+    expect fleet_status().json_at("centers.dublin.is_evacuated") == "true"
+    expect engineer().delete(paths[1 - first]).status() == 204
+    expect fleet_status().json_at("centers.dublin.is_evacuated") == "false"
+  })
+}
+
+test "a misspelled evacuation is refused" {
+  with_two_centers(() => {
+    for path in ["/centers/dubln/evacuation", "/regions/europe/evacuation"] {
+      expect engineer().put(path, "").status() == 404 and engineer().delete(path).status() == 404
+    }
+  })
+}

@@ -10,6 +10,7 @@ import ./target { Stream }
 const move_cost = 1
 const ms_cost = 2
 const off_target_cost = 3 * (max_delay_ms + 1) * ms_cost
+const evacuated_cost = 3 * off_target_cost
 
 // Traffic that stays at a center flows to `inside`. New traffic has to pass through `gate`.
 data CenterNodes { gate: Node, inside: Node }
@@ -51,7 +52,7 @@ fn add_stream(
   stream.links.map(link => {
     center = centers[link.center]
     on_target = link.delay_ms * ms_cost
-    off_target = on_target + off_target_cost
+    off_target = on_target + if link.is_evacuated { evacuated_cost } else { off_target_cost }
     [
       network.add_arc(node, center.inside, min(link.current, link.target), on_target),
       network.add_arc(node, center.inside, link.surplus(), off_target),

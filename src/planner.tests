@@ -49,3 +49,19 @@ test "steps wait for an edge to confirm" {
   for _ in 0..3 { step(edit fleet) }
   expect (fleet.planned("dublin"), fleet.planned("ohio")) == (30, 30)
 }
+
+test "an evacuation goes at the pace that the others warm up, and drops nobody" {
+  var fleet = two_centers()
+  paris_reports(edit fleet, 100, 0)
+  _ = run(edit fleet, 4)
+  fleet.topology.evacuated_regions.add("eu")
+  expect run(edit fleet, 4) == [[70, 30], [40, 60], [10, 90], [0, 100]]
+}
+
+test "every center that has room helps to empty an evacuated one" {
+  var fleet = fleet_of([("dublin", "eu", 100), ("lulea", "eu", 100), ("ohio", "us", 100)], 30)
+  report(edit fleet, "paris", [("web", 100)], [("dublin", 10), ("lulea", 30), ("ohio", 90)])
+  _ = run(edit fleet, 4)
+  fleet.topology.centers["dublin"].is_evacuated = true
+  expect run(edit fleet, 4) == [[40, 30, 30], [0, 60, 40], [0, 90, 10], [0, 100, 0]]
+}

@@ -9,6 +9,7 @@ pub type State {
   pub centers: store.Table<Text, Center> = store.Table(),
   pub classes: store.Table<Text, Class> = store.Table(),
   pub edges: store.Table<Text, Edge> = store.Table(),
+  pub evacuated_regions: Set<Text> = Set(),
   pub readonly steps_taken: Int = 0,
   last_version: Int = 0,
 }
@@ -18,7 +19,11 @@ pub State is store.Tables
 pub const database = saved_state.Database<State>.new()
 
 pub fn State.topology(self) -> Topology {
-  Topology { centers: @centers.all().to_map(), classes: @classes.all().to_map() }
+  Topology {
+    centers: @centers.all().to_map(),
+    classes: @classes.all().to_map(),
+    evacuated_regions: @evacuated_regions,
+  }
 }
 
 pub fn State.fleet(self) -> Fleet {
@@ -44,7 +49,7 @@ pub fn State.new_version(edit self) -> Int {
 // The rules don't call `Topology.permits` or `Fleet.room`, so that one slip can't get past both.
 pub State is saved_state.Stored {
   fn rules(before: State, after: State, edit tx: Tx) {
-    State { centers, classes, edges, steps_taken: _, last_version: _ } = after
+    State { centers, classes, edges, evacuated_regions: _, steps_taken: _, last_version: _ } = after
 
     stay_put = centers.all_changes(before.centers, (_, old_center, new_center) => {
       old_center is none or new_center is none or old_center?.region == new_center?.region
@@ -91,6 +96,8 @@ fn keeps_to_limits(before: State, after: State, name: Str, center: Center) -> Bo
   }
 
   after.steps_taken == before.steps_taken + 1
+    and not center.is_evacuated
+    and not after.evacuated_regions.has(center.region)
     and rise <= center.warming_limit
     and worst_jump <= center.warming_limit
     and worst_load <= center.capacity

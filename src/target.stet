@@ -6,7 +6,14 @@ import ./topology { Rate, max_centers }
 
 // One edge's traffic of one class, with the centers that it can reach and is permitted to use.
 pub data Stream { edge: Text, class: Text, demand: Rate, links: List<Link> }
-pub data Link { center: Text, delay_ms: DelayMs, current: Rate, target: Rate = 0 }
+
+pub data Link {
+  center: Text,
+  delay_ms: DelayMs,
+  is_evacuated: Bool,
+  current: Rate,
+  target: Rate = 0,
+}
 
 pub fn Link.surplus(self) -> Rate { max(@current - @target, 0) }
 
@@ -15,7 +22,8 @@ pub fn Link.shortfall(self) -> Rate { max(@target - @current, 0) }
 // Moving a unit of traffic costs 1, so that a tie leaves it where it is. Any exchange of traffic
 // passes each center at most once, so each of these outweighs all that the one before can save.
 const ms_cost = max_centers + 1
-const newcomer_cost = (max_centers + 1) * (max_delay_ms * ms_cost + 1)
+const evacuee_cost = (max_centers + 1) * (max_delay_ms * ms_cost + 1)
+const newcomer_cost = 2 * evacuee_cost
 
 // Returns every stream with its targets. They serve as much as the centers' capacities allow, don't
 // drop anyone to serve someone else, and within that have the least total delay.
@@ -23,7 +31,9 @@ pub fn solve(fleet: Fleet) -> List<Stream> {
   var network = Network.new(), centers = Map<Text, Node>()
   for name, center in fleet.topology.centers {
     centers[name] = network.add_node()
-    network.add_arc(centers[name], flow.sink, center.capacity, 0)
+    if not fleet.topology.is_evacuated(name) {
+      network.add_arc(centers[name], flow.sink, center.capacity, 0)
+    }
   }
 
   var streams = list_streams(fleet)
@@ -42,7 +52,12 @@ fn list_streams(fleet: Fleet) -> List<Stream> {
     for class, split in edge.splits {
       links = edge.delays
         .filter((center, _) => fleet.topology.permits(class, center))
-        .map((center, delay_ms) => Link { center, delay_ms, current: split.rate_to(center) })
+        .map((center, delay_ms) => Link {
+          center,
+          delay_ms,
+          is_evacuated: fleet.topology.is_evacuated(center),
+          current: split.rate_to(center),
+        })
 
       streams.push(Stream { edge: name, class, demand: split.demand, links })
     }
@@ -55,7 +70,9 @@ fn list_streams(fleet: Fleet) -> List<Stream> {
 fn add_stream(edit network: Network, stream: Stream, centers: Map<Text, Node>) -> List<[Arc; 2]> {
   node = network.add_node()
   served = stream.links.sum(link => link.current)
-  network.add_arc(flow.source, node, served, 0)
+  evacuees = stream.links.sum(link => if link.is_evacuated { link.current } else { 0 })
+  network.add_arc(flow.source, node, served - evacuees, 0)
+  network.add_arc(flow.source, node, evacuees, evacuee_cost)
   network.add_arc(flow.source, node, stream.demand - served, newcomer_cost)
   stream.links.map(link => {
     cost = link.delay_ms * ms_cost

@@ -77,3 +77,13 @@ test "the target is as good as a search of every placement" (
   delay = links.sum(link => link.target * link.delay_ms)
   expect (unserved, delay) == best_by_search(sites, dublin, ohio)
 }
+
+test "evacuated visitors come after those who are settled, and before new ones" {
+  var fleet = two_centers()
+  report(edit fleet, "settled", [("web", 70)], [("ohio", 60_000)])
+  report(edit fleet, "evacuated", [("web", 50)], [("dublin", 0), ("ohio", 30_000)])
+  report(edit fleet, "new", [("web", 50)], [("ohio", 0)])
+  step_to(edit fleet, [("settled", "web", "ohio", 70), ("evacuated", "web", "dublin", 50)])
+  fleet.topology.centers["dublin"].is_evacuated = true
+  expect targets(fleet) == [[70], [0, 30], [0]]
+}

@@ -19,13 +19,18 @@ pub data Center {
   region: Name,
   warming_limit: Rate,  // The most that one step may add to its load.
   capacity: Rate = 0,
+  is_evacuated: Bool = false,  // Its region may be too, so ask `Topology.is_evacuated`.
 }
 
 // A kind of traffic. If `regions` is none, it may go anywhere.
 pub data Class { regions: List<Name>? }
 
 // Centers and classes by their names.
-pub data Topology { centers: Map<Text, Center>, classes: Map<Text, Class> }
+pub data Topology {
+  centers: Map<Text, Center>,
+  classes: Map<Text, Class>,
+  evacuated_regions: Set<Text> = Set(),
+}
 
 // Whether the restrictions let this class be sent to this center. An unknown name never may be.
 pub fn Topology.permits(self, class_name: Str, center_name: Str) -> Bool {
@@ -33,4 +38,13 @@ pub fn Topology.permits(self, class_name: Str, center_name: Str) -> Bool {
   center = @centers.get(center_name) else return false
   regions = class.regions else return true
   regions.has(center.region)
+}
+
+pub fn Topology.is_evacuated(self, name: Str) -> Bool {
+  @centers.get(name) is some(center)
+    and (center.is_evacuated or @evacuated_regions.has(center.region))
+}
+
+pub fn Topology.centers_in(self, region: Str) -> List<Text> {
+  @centers.filter((_, center) => center.region == region).keys()
 }

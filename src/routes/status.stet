@@ -12,6 +12,7 @@ pub fn add_routes(edit router: http.Router<Text>) { router.read("GET /status", s
 
 data Status is Json {
   steps_taken: Int,
+  evacuated_regions: List<Text>,
   centers: Map<Text, CenterStatus> = Map(),
   classes: Map<Text, ClassStatus> = Map(),
   edges: Map<Text, EdgeStatus> = Map(),
@@ -21,6 +22,7 @@ data CenterStatus {
   region: Name,
   capacity: Int,
   warming_limit: Int,
+  is_evacuated: Bool,
   planned: Int,
   arriving: Int,
   leaving: Int,
@@ -34,7 +36,11 @@ data EdgeStatus { version: Int, confirmed: Int, demand: Int, unserved: Int }
 fn show(_: Engineer, request: Request) -> Status {
   database.read(request, state => {
     fleet = state.fleet()
-    var status = Status { steps_taken: state.steps_taken }
+    var status = Status {
+      steps_taken: state.steps_taken,
+      evacuated_regions: state.evacuated_regions.keys().sorted(),
+    }
+
     for name, center in fleet.topology.centers {
       status.centers[name] = center_status(fleet, name, center)
     }
@@ -53,6 +59,7 @@ fn center_status(fleet: Fleet, name: Str, center: Center) -> CenterStatus {
     region: center.region,
     capacity: center.capacity,
     warming_limit: center.warming_limit,
+    is_evacuated: fleet.topology.is_evacuated(name),
     planned: fleet.planned(name),
     arriving: fleet.arriving(name),
     leaving: fleet.leaving(name),
