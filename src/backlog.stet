@@ -40,3 +40,9 @@ pub fn Backlog.record(edit self, version: Int, change: Int) {
 
 // The edge is using `version`, and will never go back to an earlier one.
 pub fn Backlog.confirm(edit self, version: Int) { @moves.retain(move => move.version > version) }
+
+// For when the newest version has taken back all that was arriving, so that skipping to it can't
+// raise the load. What was leaving still counts.
+pub fn Backlog.forget_arrivals(edit self) {
+  for edit move in @moves { move.added = 0 }
+}

@@ -20,6 +20,8 @@ pub type Edge {
   pub readonly splits: Splits = Map(),
   pub readonly version: Int = 0,  // The version of `splits`.
   pub readonly confirmed: Int = 0,
+  // How many steps had been taken when it last reported or confirmed.
+  pub last_heard_step: Int = 0,
   backlogs: Map<Text, Backlog> = Map(),  // by center
 }
 
@@ -103,4 +105,23 @@ pub fn Edge.confirm(edit self, version: Int) {
   @confirmed = max(@confirmed, version)
   for _, edit backlog in @backlogs { backlog.confirm(version) }
   @backlogs.retain((_, backlog) => not backlog.is_empty())
+}
+
+// Takes back every rise that the edge hasn't confirmed, so that a dead edge can't hold a center's
+// warming limit for ever. It may have made those rises, so they go on holding capacity.
+pub fn Edge.withdraw_arrivals(edit self, topology: Topology, version: Int) {
+  var wanted = @assignment()
+  for center, backlog in @backlogs {
+    var excess = backlog.arriving()
+    for _, edit shares in wanted {
+      rate = shares.get(center) else continue
+      cut = min(rate, excess)
+      shares[center] = rate - cut
+      excess -= cut
+    }
+  }
+
+  splits = @fit(@demand(), wanted, topology)
+  @issue(splits, topology, version)
+  for _, edit backlog in @backlogs { backlog.forget_arrivals() }
 }

@@ -2,7 +2,9 @@
 import ./edge { Assignment, Edge, Splits, load_on }
 import ./topology { Center, Topology }
 
-pub data Fleet { topology: Topology, edges: Map<Text, Edge> }
+const silent_after_steps = 12
+
+pub data Fleet { topology: Topology, edges: Map<Text, Edge>, steps_taken: Int = 0 }
 
 // Where each edge's traffic should go, by the edge's name.
 pub type Plan = Map<Text, Assignment>
@@ -23,6 +25,21 @@ pub fn Fleet.leaving(self, center: Str) -> Int {
   var total = 0
   for _, edge in @edges { total += edge.leaving(center) }
   total
+}
+
+// A silent edge is left out of plans, since it probably wouldn't follow them.
+pub fn Fleet.is_silent(self, edge: Edge) -> Bool {
+  @steps_taken - edge.last_heard_step >= silent_after_steps
+}
+
+// A center's capacity, less what silent edges may be using.
+pub fn Fleet.plannable_capacity(self, center: Str) -> Int {
+  var left: Int = @topology.centers[center].capacity
+  for _, edge in @edges {
+    if @is_silent(edge) { left -= edge.planned(center) + edge.leaving(center) }
+  }
+
+  max(left, 0)
 }
 
 // How much the next step may add to a center, over all of the edges that gain there. What another
@@ -58,4 +75,12 @@ fn rooms_left(rooms: Map<Text, Int>, before: Splits, after: Splits) -> Map<Text,
   }
 
   left
+}
+
+// Counts a step, and frees the warming limit that silent edges hold for the next one.
+pub fn Fleet.end_step(edit self, version: Int) {
+  @steps_taken += 1
+  for name in @edges.keys() {
+    if @is_silent(@edges[name]) { @edges[name].withdraw_arrivals(@topology, version) }
+  }
 }

@@ -298,3 +298,26 @@ test "a misspelled evacuation is refused" {
     }
   })
 }
+
+test "a silent edge keeps what it confirmed, and is planned for again once it's heard from" {
+  with_two_centers(() => {
+    _ = paris_reports(0, 100)
+    _ = follow_steps(1)
+    wait(110s)
+    expect fleet_status().json_at("edges.paris.is_silent") == "false"
+    expect paris_splits().json_at("splits.private.assigned") == `{"dublin":60}`
+    wait(30s)
+    expect fleet_status().json_at("edges.paris.is_silent") == "true"
+    splits = paris_splits()
+    expect splits.json_at("splits.private.assigned") == `{"dublin":30}`
+
+    _ = if each(true, false) {
+      paris_reports(0, 100)
+    } else {
+      paris_confirms(splits.int_at("version"))
+    }
+
+    wait(10s)
+    expect paris_splits().json_at("splits.private.assigned") == `{"dublin":60}`
+  })
+}

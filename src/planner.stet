@@ -18,11 +18,11 @@ data CenterNodes { gate: Node, inside: Node }
 pub fn next_step(fleet: Fleet) -> Plan {
   streams = target.solve(fleet)
   var network = Network.new(), centers = Map<Text, CenterNodes>()
-  for name, center in fleet.topology.centers {
+  for name, _ in fleet.topology.centers {
     gate = network.add_node()
     inside = network.add_node()
     network.add_arc(gate, inside, fleet.room(name), move_cost)
-    network.add_arc(inside, flow.sink, center.capacity, 0)
+    network.add_arc(inside, flow.sink, fleet.plannable_capacity(name), 0)
     centers[name] = CenterNodes { gate, inside }
   }
 

@@ -4,6 +4,7 @@ fn step(edit fleet: Fleet) {
   plan = next_step(fleet)
   version = next_version(fleet)
   fleet.take_step(plan, version)
+  fleet.end_step(version + 1)
 }
 
 // Takes steps that every edge confirms, and returns the centers' loads after each.
@@ -64,4 +65,20 @@ test "every center that has room helps to empty an evacuated one" {
   _ = run(edit fleet, 4)
   fleet.topology.centers["dublin"].is_evacuated = true
   expect run(edit fleet, 4) == [[40, 30, 30], [0, 60, 40], [0, 90, 10], [0, 100, 0]]
+}
+
+test "a dead edge gives up the warming limit, but not the capacity that it may be using" {
+  var fleet = fleet_of([("dublin", "eu", 100)], 30)
+  report(edit fleet, "dead", [("web", 30)], [("dublin", 1)])
+  step(edit fleet)
+
+  served = List.filled_by(16, _ => {
+    report(edit fleet, "paris", [("web", 100)], [("dublin", 10)])
+    step(edit fleet)
+    confirm(edit fleet, "paris")
+    fleet.edges["paris"].planned("dublin")
+  })
+
+  expect served == List.filled(11, 0) + [30, 60, 70, 70, 70]
+  expect (fleet.edges["dead"].planned("dublin"), fleet.leaving("dublin")) == (0, 30)
 }

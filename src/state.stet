@@ -27,13 +27,14 @@ pub fn State.topology(self) -> Topology {
 }
 
 pub fn State.fleet(self) -> Fleet {
-  Fleet { topology: @topology(), edges: @edges.all().to_map() }
+  Fleet { topology: @topology(), edges: @edges.all().to_map(), steps_taken: @steps_taken }
 }
 
 pub fn State.take_step(edit self, plan: Plan) {
   var stepped = @fleet()
   stepped.take_step(plan, @new_version())
-  @steps_taken += 1
+  stepped.end_step(@new_version())
+  @steps_taken = stepped.steps_taken
   for name, site in stepped.edges {
     if @edges.get(name) != site { @edges.put(name, site) }
   }

@@ -29,10 +29,10 @@ const newcomer_cost = 2 * evacuee_cost
 // drop anyone to serve someone else, and within that have the least total delay.
 pub fn solve(fleet: Fleet) -> List<Stream> {
   var network = Network.new(), centers = Map<Text, Node>()
-  for name, center in fleet.topology.centers {
+  for name, _ in fleet.topology.centers {
     centers[name] = network.add_node()
     if not fleet.topology.is_evacuated(name) {
-      network.add_arc(centers[name], flow.sink, center.capacity, 0)
+      network.add_arc(centers[name], flow.sink, fleet.plannable_capacity(name), 0)
     }
   }
 
@@ -49,6 +49,7 @@ pub fn solve(fleet: Fleet) -> List<Stream> {
 fn list_streams(fleet: Fleet) -> List<Stream> {
   var streams = List<Stream>()
   for name, edge in fleet.edges {
+    if fleet.is_silent(edge) { continue }
     for class, split in edge.splits {
       links = edge.delays
         .filter((center, _) => fleet.topology.permits(class, center))

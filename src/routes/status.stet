@@ -31,7 +31,7 @@ data CenterStatus {
 data ClassStatus { regions: List<Name>? }
 ClassStatus is Json { writes_null = true }
 
-data EdgeStatus { version: Int, confirmed: Int, demand: Int, unserved: Int }
+data EdgeStatus { version: Int, confirmed: Int, is_silent: Bool, demand: Int, unserved: Int }
 
 fn show(_: Engineer, request: Request) -> Status {
   database.read(request, state => {
@@ -49,7 +49,7 @@ fn show(_: Engineer, request: Request) -> Status {
       status.classes[name] = ClassStatus { regions: class.regions }
     }
 
-    for name, edge in fleet.edges { status.edges[name] = edge_status(edge) }
+    for name, edge in fleet.edges { status.edges[name] = edge_status(fleet, edge) }
     status
   })
 }
@@ -66,11 +66,12 @@ fn center_status(fleet: Fleet, name: Str, center: Center) -> CenterStatus {
   }
 }
 
-fn edge_status(edge: Edge) -> EdgeStatus {
+fn edge_status(fleet: Fleet, edge: Edge) -> EdgeStatus {
   splits = edge.splits.values()
   EdgeStatus {
     version: edge.version,
     confirmed: edge.confirmed,
+    is_silent: fleet.is_silent(edge),
     demand: splits.sum(split => split.demand),
     unserved: splits.sum(split => split.unserved),
   }
