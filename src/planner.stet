@@ -9,7 +9,8 @@ import ./target { Stream }
 // The costs of a unit of traffic, from what matters least to what matters most.
 const move_cost = 1
 const ms_cost = 2
-const off_target_cost = 3 * (max_delay_ms + 1) * ms_cost
+const blocking_cost = (max_delay_ms + 1) * ms_cost
+const off_target_cost = 3 * blocking_cost
 const evacuated_cost = 3 * off_target_cost
 
 // Traffic that stays at a center flows to `inside`. New traffic has to pass through `gate`.
@@ -17,12 +18,15 @@ data CenterNodes { gate: Node, inside: Node }
 
 pub fn next_step(fleet: Fleet) -> Plan {
   streams = target.solve(fleet)
+  to_clear = space_to_clear(fleet, streams)
   var network = Network.new(), centers = Map<Text, CenterNodes>()
   for name, _ in fleet.topology.centers {
     gate = network.add_node()
     inside = network.add_node()
     network.add_arc(gate, inside, fleet.room(name), move_cost)
-    network.add_arc(inside, flow.sink, fleet.plannable_capacity(name), 0)
+    space = to_clear.get(name) else 0
+    network.add_arc(inside, flow.sink, fleet.plannable_capacity(name) - space, 0)
+    network.add_arc(inside, flow.sink, space, blocking_cost)
     centers[name] = CenterNodes { gate, inside }
   }
 
@@ -60,4 +64,38 @@ fn add_stream(
       network.add_arc(node, center.gate, stream.demand, off_target),
     ]
   })
+}
+
+// Full centers that should trade traffic would each wait for the other to make room. This finds
+// them, and how much space each should clear by sending traffic on a detour to some other center.
+fn space_to_clear(fleet: Fleet, streams: [Stream]) -> Map<Text, Int> {
+  var present = Map<Text, Int>(), waiting = Map<Text, Int>()
+  for stream in streams {
+    for link in stream.links {
+      present.get_or_insert(link.center, 0) += link.current
+      waiting.get_or_insert(link.center, 0) += link.shortfall()
+    }
+  }
+
+  var stuck = Map<Text, Int>()
+  for name, rate in waiting {
+    needed = min(rate, fleet.topology.centers[name].warming_limit)
+    if present[name] + needed > fleet.plannable_capacity(name) { stuck[name] = needed }
+  }
+
+  // A center isn't stuck if some of its traffic is bound for a center that isn't.
+  loop {
+    count = stuck.size
+    for stream in streams {
+      if not stream.links.any(link => link.shortfall() > 0 and not stuck.has(link.center)) {
+        continue
+      }
+
+      for link in stream.links {
+        if link.surplus() > 0 { stuck.swap_remove(link.center) }
+      }
+    }
+
+    if stuck.size == count { return stuck }
+  }
 }

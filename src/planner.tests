@@ -82,3 +82,17 @@ test "a dead edge gives up the warming limit, but not the capacity that it may b
   expect served == List.filled(11, 0) + [30, 60, 70, 70, 70]
   expect (fleet.edges["dead"].planned("dublin"), fleet.leaving("dublin")) == (0, 30)
 }
+
+test "two full centers trade traffic by way of a third" {
+  capacity: Int = each(60, 61)
+  var fleet = fleet_of([("dublin", "eu", capacity), ("ohio", "us", 60), ("tokyo", "jp", 60)], 30)
+  report(edit fleet, "paris", [("web", 60)], [("dublin", 10), ("ohio", 90), ("tokyo", 200)])
+  report(edit fleet, "miami", [("web", 60)], [("dublin", 90), ("ohio", 10), ("tokyo", 150)])
+  for rate in [30, 60] {
+    step_to(edit fleet, [("paris", "web", "ohio", rate), ("miami", "web", "dublin", rate)])
+    for name in ["paris", "miami"] { confirm(edit fleet, name) }
+  }
+
+  expect run(edit fleet, 6).all(loads => loads.sum() == 120)
+  expect fleet.edges["paris"].planned("dublin") == 60 and fleet.edges["miami"].planned("ohio") == 60
+}
