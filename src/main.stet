@@ -12,6 +12,7 @@ import ./routes/centers
 import ./routes/classes
 import ./routes/edges
 import ./routes/evacuations
+import ./routes/previews
 import ./routes/status
 import ./state { database }
 import ./stepper
@@ -21,6 +22,7 @@ fn add_routes(edit router: http.Router<Text>, step_interval: Duration) {
   classes.add_routes(edit router)
   edges.add_routes(edit router)
   evacuations.add_routes(edit router)
+  previews.add_routes(edit router)
   status.add_routes(edit router)
   router.health("/healthz", () => true)
   router.background(() => stepper.run(step_interval))

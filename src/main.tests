@@ -58,6 +58,7 @@ test "a bad center is refused, and so is one too many" {
     expect define_center("Dublin", "eu", 100).status() == 404
     expect define_center("dublin", "EU", 100).status() == 400
     expect define_center("dublin", "eu", -1).status() == 400
+    expect define_center("dublin", "eu", 0).status() == 400
     for i in 0..32 { expect define_center("c{i}", "eu", 1).status() == 204 }
     expect define_center("dublin", "eu", 1).status() == 409
     expect define_center("c0", "eu", 2).status() == 204
@@ -319,5 +320,47 @@ test "a silent edge keeps what it confirmed, and is planned for again once it's 
 
     wait(10s)
     expect paris_splits().json_at("splits.private.assigned") == `{"dublin":60}`
+  })
+}
+
+test "a preview changes nothing, and foretells both a failure and an evacuation" {
+  with_two_centers(() => {
+    _ = paris_reports(70, 20)
+    before = follow_steps(4)
+    shown = engineer().get("/centers/dublin/preview")
+    expect shown.json_at("now.loads") == `{"dublin":90,"ohio":0}`
+    expect shown.json_at("after_first_step.unserved_by_class") == `{"private":20,"web":40}`
+    expect shown.json_at("settled.unserved_by_class") == `{"private":20,"web":0}`
+    expect shown.json_at("settled.mean_delay_ms").to_float() == 90.0
+    expect shown.int_at("min_steps") == 3
+    expect engineer().get("/regions/eu/preview").body == shown.body
+    expect follow_steps(1).body == before.body
+
+    if each(true, false) {
+      expect client("dublin").put("/centers/dublin/report", `{"capacity":0}`).status() == 204
+      _ = follow_steps(1)
+      expect fleet_status().int_at("edges.paris.unserved")
+        == shown.int_at("after_first_step.unserved")
+    } else {
+      expect engineer().put("/centers/dublin/evacuation", "").status() == 204
+      _ = follow_steps(1)
+    }
+
+    _ = follow_steps(2)
+    expect fleet_status().int_at("centers.ohio.planned") == shown.int_at("settled.loads.ohio")
+    expect fleet_status().int_at("edges.paris.unserved") == shown.int_at("settled.unserved")
+  })
+}
+
+test "a preview is for engineers, needs a known name, and counts silent edges" {
+  with_two_centers(() => {
+    expect client("dublin").get("/centers/dublin/preview").status() == 403
+    expect engineer().get("/centers/mars/preview").status() == 404
+    expect engineer().get("/regions/mars/preview").status() == 404
+    expect engineer().get("/regions/eu/preview").json_at("now.mean_delay_ms") == "null"
+    _ = paris_reports(0, 20)
+    _ = follow_steps(1)
+    wait(3m)
+    expect engineer().get("/regions/eu/preview").int_at("settled.unserved") == 20
   })
 }

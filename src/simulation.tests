@@ -25,7 +25,7 @@ fn new_world(seed: u32) -> World {
   ]
 
   var world = World {
-    fleet: fleet_of(regions, 0),
+    fleet: fleet_of(regions, 1),
     sites: List.filled_by(edge_count, i => Site { name: "e{i}", versions: [(0, Map())] }),
     rng: random.new(seed),
   }

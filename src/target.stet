@@ -46,7 +46,8 @@ pub fn solve(fleet: Fleet) -> List<Stream> {
   streams
 }
 
-fn list_streams(fleet: Fleet) -> List<Stream> {
+// Returns every stream, with targets of 0.
+pub fn list_streams(fleet: Fleet) -> List<Stream> {
   var streams = List<Stream>()
   for name, edge in fleet.edges {
     if fleet.is_silent(edge) { continue }

@@ -15,9 +15,12 @@ fn is_name(text: Str) -> Bool {
 // An amount of traffic, in requests a second.
 pub type Rate = Int where 0 <= it <= 1_000_000_000
 
+// A center that could never warm up would count toward a target that no step could reach.
+pub type WarmingLimit = Rate where it >= 1
+
 pub data Center {
   region: Name,
-  warming_limit: Rate,  // The most that one step may add to its load.
+  warming_limit: WarmingLimit,  // The most that one step may add to its load.
   capacity: Rate = 0,
   is_evacuated: Bool = false,  // Its region may be too, so ask `Topology.is_evacuated`.
 }

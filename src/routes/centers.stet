@@ -5,14 +5,14 @@ import server/http { Request, Response }
 import server/verbs { Verbs }
 import ../callers { Engineer, ForCenter }
 import ../state { database }
-import ../topology { Center, Name, Rate, max_centers }
+import ../topology { Center, Name, Rate, WarmingLimit, max_centers }
 
 pub fn add_routes(edit router: http.Router<Text>) {
   router.write("PUT /centers/:center", define)
   router.write("PUT /centers/:center/report", report)
 }
 
-data Definition is Json { region: Name, warming_limit: Rate }
+data Definition is Json { region: Name, warming_limit: WarmingLimit }
 
 fn define(caller: Engineer, request: Request, center: Name, given: Definition) -> Response {
   database.write(request, caller, (state, _) => {
