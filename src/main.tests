@@ -364,3 +364,43 @@ test "a preview is for engineers, needs a known name, and counts silent edges" {
     expect engineer().get("/regions/eu/preview").int_at("settled.unserved") == 20
   })
 }
+
+test "a center can't be removed until the last edge has confirmed leaving it" {
+  with_two_centers(() => {
+    _ = paris_reports(20, 0)
+    _ = follow_steps(1)
+    expect engineer().put("/centers/dublin/evacuation", "").status() == 204
+    expect engineer().delete("/centers/dublin").status() == 409
+    wait(10s)
+    expect engineer().delete("/centers/dublin").status() == 409
+    _ = follow_steps(1)
+    expect client("dublin").delete("/centers/dublin").status() == 403
+    expect engineer().delete("/centers/dublin").status() == 204
+    expect web_shares(follow_steps(1)) == `{"ohio":20}`
+    expect web_shares(paris_reports(20, 0)) == `{"ohio":20}`
+  })
+}
+
+test "removing an edge frees its capacity and its classes" {
+  with_two_centers(() => {
+    _ = paris_reports(20, 0)
+    _ = follow_steps(1)
+    expect engineer().delete("/classes/web").status() == 409
+    expect client("paris").delete("/edges/paris").status() == 403
+    expect engineer().delete("/edges/paris").status() == 204
+    expect fleet_status().int_at("centers.dublin.planned") == 0
+    expect engineer().delete("/classes/web").status() == 204
+  })
+}
+
+test "a confirmation from before an edge was removed releases nothing" {
+  with_two_centers(() => {
+    _ = paris_reports(20, 0)
+    version = follow_steps(1).int_at("version")
+    expect engineer().delete("/edges/paris").status() == 204
+    _ = paris_reports(20, 0)
+    wait(10s)
+    _ = paris_confirms(version)
+    expect fleet_status().int_at("centers.dublin.arriving") == 20
+  })
+}

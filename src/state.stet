@@ -62,6 +62,27 @@ pub State is saved_state.Stored {
       message: "A center can't change region.",
     )
 
+    none_stranded = centers.all_changes(before.centers, (name, _, new_center) => {
+      new_center is not none
+        or edges.all().values().all(site => site.planned(name) + site.leaving(name) == 0)
+    })
+
+    tx.guard_rule(
+      "a center in use is never removed",
+      none_stranded,
+      message: "Edges may still be sending to it.",
+    )
+
+    none_reported = classes.all_changes(before.classes, (name, _, new_class) => {
+      new_class is not none or edges.all().values().all(site => not site.splits.has(name))
+    })
+
+    tx.guard_rule(
+      "a class in use is never removed",
+      none_reported,
+      message: "Edges still report it.",
+    )
+
     in_regions = edges.all_changes(before.edges, (_, _, new_edge) => {
       after.keeps_to_regions(new_edge else return true)
     })

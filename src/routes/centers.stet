@@ -10,6 +10,7 @@ import ../topology { Center, Name, Rate, WarmingLimit, max_centers }
 pub fn add_routes(edit router: http.Router<Text>) {
   router.write("PUT /centers/:center", define)
   router.write("PUT /centers/:center/report", report)
+  router.write("DELETE /centers/:center", remove)
 }
 
 data Definition is Json { region: Name, warming_limit: WarmingLimit }
@@ -36,6 +37,15 @@ fn report(caller: ForCenter, request: Request, given: Report) -> Response {
       fail error.not_found()
     }
 
+    http.empty(204)
+  })
+}
+
+// `State.rules` refuses this while any edge may still be sending to the center.
+fn remove(caller: Engineer, request: Request, center: Name) -> Response {
+  database.write(request, caller, (state, _) => {
+    if not state.centers.has(center) { fail error.not_found() }
+    state.centers.remove(center)
     http.empty(204)
   })
 }

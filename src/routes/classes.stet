@@ -7,7 +7,10 @@ import ../callers { Engineer }
 import ../state { database }
 import ../topology { Class, Name, max_classes }
 
-pub fn add_routes(edit router: http.Router<Text>) { router.write("PUT /classes/:class", define) }
+pub fn add_routes(edit router: http.Router<Text>) {
+  router.write("PUT /classes/:class", define)
+  router.write("DELETE /classes/:class", remove)
+}
 
 type Regions = List<Name> where not it.is_empty(), "must name a region, or be null for anywhere"
 
@@ -26,6 +29,15 @@ fn define(caller: Engineer, request: Request, class: Name, given: Definition) ->
       _ = state.edges.update(name, edge => edge.restrict(known, version))
     }
 
+    http.empty(204)
+  })
+}
+
+// `State.rules` refuses this while the class is in any edge's last report.
+fn remove(caller: Engineer, request: Request, class: Name) -> Response {
+  database.write(request, caller, (state, _) => {
+    if not state.classes.has(class) { fail error.not_found() }
+    state.classes.remove(class)
     http.empty(204)
   })
 }

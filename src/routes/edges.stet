@@ -3,14 +3,16 @@ import error
 import json { Json }
 import server/http { Request, Response }
 import server/verbs { Verbs }
-import ../callers { ForEdge }
+import ../callers { Engineer, ForEdge }
 import ../edge { DelayMs, Demand, Edge, Splits, max_edges }
 import ../state { database }
+import ../topology { Name }
 
 pub fn add_routes(edit router: http.Router<Text>) {
   router.write("PUT /edges/:edge/report", report)
   router.read("GET /edges/:edge/splits", show_splits)
   router.write("POST /edges/:edge/confirm", confirm)
+  router.write("DELETE /edges/:edge", remove)
 }
 
 data Issued is Json { version: Int, splits: Splits }
@@ -51,6 +53,15 @@ fn confirm(caller: ForEdge, request: Request, given: Confirmation) -> Response {
     edge.confirm(given.version)
     edge.last_heard_step = state.steps_taken
     state.edges.put(caller.edge, edge)
+    http.empty(204)
+  })
+}
+
+// This frees the edge's capacity at once, so it's the engineer's word that the edge has stopped.
+fn remove(caller: Engineer, request: Request, edge: Name) -> Response {
+  database.write(request, caller, (state, _) => {
+    if not state.edges.has(edge) { fail error.not_found() }
+    state.edges.remove(edge)
     http.empty(204)
   })
 }
