@@ -53,6 +53,12 @@ fn Edge.assignment(self) -> Assignment {
   assignment
 }
 
+pub fn Edge.can_follow(self, wanted: Assignment, topology: Topology) -> Bool {
+  wanted.all((class, shares) => {
+    shares.all((center, _) => @delays.has(center) and topology.permits(class, center))
+  })
+}
+
 // Splits `demand` as `wanted` says, as far as the restrictions and the edge's reach allow.
 pub fn Edge.fit(self, demand: Demand, wanted: Assignment, topology: Topology) -> Splits {
   nearest_first = @delays.keys().sorted_by(center => @delays[center])

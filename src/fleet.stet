@@ -59,6 +59,9 @@ pub fn Fleet.take_step(edit self, plan: Plan, version: Int) {
 
   for name, wanted in plan {
     edit edge = @edges.get(name) else continue
+
+    // Half of a move, with its destination taken out, would drop visitors.
+    if not edge.can_follow(wanted, @topology) { continue }
     splits = edge.fit(edge.demand(), wanted, @topology)
     rooms = rooms_left(rooms, edge.splits, splits) else continue
     edge.issue(splits, @topology, version)

@@ -50,3 +50,11 @@ test "a plan that's out of date can't break a restriction or exceed the demand" 
 
   expect (fleet.planned("dublin"), fleet.planned("ohio"), fleet.planned("gone")) == (50, 0, 0)
 }
+
+test "a move is skipped if its destination went out of reach after it was planned" {
+  var fleet = two_edges(1000)
+  step_to(edit fleet, [("paris", "web", "ohio", 100)])
+  report(edit fleet, "paris", [("web", 100)], [("ohio", 90)])
+  step_to(edit fleet, [("paris", "web", "dublin", 100)])
+  expect fleet.planned("ohio") == 100
+}

@@ -2,7 +2,8 @@
 import json
 import tasks
 import server/scenarios {
-  Reply, TestClient, anonymous, as_user, kill, move_clock, power_loss, start, wait,
+  Reply, TestClient, anonymous, as_user, becomes_true, kill, move_clock, power_loss, set_disk_fault,
+  start, wait,
 }
 
 with scenarios
@@ -402,5 +403,33 @@ test "a confirmation from before an edge was removed releases nothing" {
     wait(10s)
     _ = paris_confirms(version)
     expect fleet_status().int_at("centers.dublin.arriving") == 20
+  })
+}
+
+// The slow disk keeps the callers' changes from being seen until the step has been planned.
+test "callers who act together during a step all get what they asked for" {
+  with_two_centers(() => {
+    _ = paris_reports(80, 20)
+    _ = follow_steps(1)
+    expect fleet_status().int_at("centers.ohio.planned") == 30
+    wait(6s)
+    set_disk_fault(:slow(2s))
+    statuses = simulate(only: [], () => tasks.map_index(4, i => {
+      reply = match i {
+        0 => paris_reports(65, 3)
+        1 => client("dublin-edge").put("/edges/dublin/report", report_body(9, 9))
+        2 => engineer().put("/centers/ohio/evacuation", "")
+        else => engineer().put("/classes/web", `{"regions":["us"]}`)
+      }
+
+      reply.status()
+    }))
+
+    set_disk_fault(:ok)
+    expect statuses == [200, 200, 204, 204]
+    expect becomes_true(5s, () => fleet_status().int_at("steps_taken") == 2)
+    expect paris_splits().json_at("splits.web")
+      == `{"demand":65,"assigned":{"ohio":30},"unserved":35}`
+    expect paris_splits().int_at("splits.private.demand") == 3
   })
 }
