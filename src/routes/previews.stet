@@ -8,8 +8,11 @@ import ../state { database }
 import ../topology { Name }
 
 pub fn add_routes(edit router: http.Router<Text>) {
-  router.read("GET /centers/:center/preview", without_center)
-  router.read("GET /regions/:region/preview", without_region)
+  // The largest fleet takes more than a request's usual CPU time.
+  router.with(http.Options { cpu: 10s }, group => {
+    group.read("GET /centers/:center/preview", without_center)
+    group.read("GET /regions/:region/preview", without_region)
+  })
 }
 
 fn without_center(_: Engineer, request: Request, center: Name) -> Preview {
