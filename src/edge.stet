@@ -29,6 +29,28 @@ pub Edge is store.Row
 
 pub fn Edge.new() -> Edge { Edge {} }
 
+// Every class that was reported is accounted for exactly, and no other is.
+pub spec fn adds_up_to(splits: Splits, demand: Demand) -> Bool {
+  (every class, _ in demand { splits.has(class) }) and every class, split in splits {
+    demand.get(class) is some(rate) and split.assigned.values().sum() + split.unserved == rate
+  }
+}
+
+pub spec fn has_same_demand(a: Splits, b: Splits) -> Bool {
+  every class: Text { a.get(class)?.demand == b.get(class)?.demand }
+}
+
+// No restricted class has a share outside its regions.
+pub spec fn stays_in_regions(splits: Splits, topology: Topology) -> Bool {
+  every name, split in splits {
+    if topology.classes.get(name) is some(class) and class.regions is some(regions) {
+      every to, _ in split.assigned {
+        topology.centers.get(to) is some(center) and regions.has(center.region)
+      }
+    }
+  }
+}
+
 pub fn load_on(splits: Splits, center: Str) -> Int {
   var load = 0
   for _, split in splits { load += split.rate_to(center) }
@@ -42,6 +64,8 @@ pub fn Edge.arriving(self, center: Str) -> Int { @backlogs.get(center)?.arriving
 pub fn Edge.leaving(self, center: Str) -> Int { @backlogs.get(center)?.leaving() else 0 }
 
 pub fn Edge.demand(self) -> Demand {
+  claim every class: Text { result.get(class) == @splits.get(class)?.demand }
+
   var demand: Demand = Map()
   for class, split in @splits { demand[class] = split.demand }
   demand
@@ -61,6 +85,9 @@ pub fn Edge.can_follow(self, wanted: Assignment, topology: Topology) -> Bool {
 
 // Splits `demand` as `wanted` says, as far as the restrictions and the edge's reach allow.
 pub fn Edge.fit(self, demand: Demand, wanted: Assignment, topology: Topology) -> Splits {
+  claim adds_up_to(result, demand)
+  claim stays_in_regions(result, topology)
+
   nearest_first = @delays.keys().sorted_by(center => @delays[center])
   var splits: Splits = Map()
   for class, rate in demand {
@@ -73,6 +100,8 @@ pub fn Edge.fit(self, demand: Demand, wanted: Assignment, topology: Topology) ->
 
 // Makes these the edge's splits. They only get the new version if they differ from the last.
 pub fn Edge.issue(edit self, take splits: Splits, topology: Topology, version: Int) {
+  claim identical(@splits, old splits)
+
   for center, _ in topology.centers {
     change = load_on(splits, center) - load_on(@splits, center)
     if change != 0 {
@@ -93,6 +122,9 @@ pub fn Edge.report(
   topology: Topology,
   version: Int,
 ) {
+  claim adds_up_to(@splits, demand)
+  claim stays_in_regions(@splits, topology)
+
   @delays = delays
   splits = @fit(demand, @assignment(), topology)
   @issue(splits, topology, version)
@@ -100,6 +132,9 @@ pub fn Edge.report(
 
 // Takes traffic away from the centers that the restrictions no longer permit.
 pub fn Edge.restrict(edit self, topology: Topology, version: Int) {
+  claim has_same_demand(@splits, old @splits)
+  claim stays_in_regions(@splits, topology)
+
   splits = @fit(@demand(), @assignment(), topology)
   @issue(splits, topology, version)
 }
@@ -116,6 +151,9 @@ pub fn Edge.confirm(edit self, version: Int) {
 // Takes back every rise that the edge hasn't confirmed, so that a dead edge can't hold a center's
 // warming limit for ever. It may have made those rises, so they go on holding capacity.
 pub fn Edge.withdraw_arrivals(edit self, topology: Topology, version: Int) {
+  claim has_same_demand(@splits, old @splits)
+  claim stays_in_regions(@splits, topology)
+
   var wanted = @assignment()
   for center, backlog in @backlogs {
     var excess = backlog.arriving()

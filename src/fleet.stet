@@ -1,5 +1,5 @@
 // All of the edges and centers together, and the limits on one step.
-import ./edge { Assignment, Edge, Splits, load_on }
+import ./edge { Assignment, Edge, Splits, has_same_demand, load_on, stays_in_regions }
 import ./topology { Center, Topology }
 
 const silent_after_steps = 12
@@ -51,13 +51,29 @@ pub fn Fleet.room(self, name: Str) -> Size {
   max(min(spare, center.warming_limit - @arriving(name)), 0)
 }
 
+spec fn Fleet.keeps_demand_of(self, before: Fleet) -> Bool {
+  every name, was in before.edges {
+    @edges.get(name) is some(edge) and has_same_demand(edge.splits, was.splits)
+  }
+}
+
+spec fn Fleet.keeps_to_regions(self) -> Bool {
+  every _, edge in @edges { stays_in_regions(edge.splits, @topology) }
+}
+
 // Issues as much of a plan as is safe. It may have been made before the latest reports, so nothing
 // in it is trusted. An edge whose part doesn't fit keeps the splits that it has.
 pub fn Fleet.take_step(edit self, plan: Plan, version: Int) {
+  claim @keeps_demand_of(old self)
+  claim if (old self).keeps_to_regions() { @keeps_to_regions() }
+
   var rooms = Map<Text, Int>()
   for center, _ in @topology.centers { rooms[center] = @room(center) }
 
   for name, wanted in plan {
+    invariant @keeps_demand_of(old self)
+    invariant if (old self).keeps_to_regions() { @keeps_to_regions() }
+
     edit edge = @edges.get(name) else continue
 
     // Half of a move, with its destination taken out, would drop visitors.
@@ -82,6 +98,9 @@ fn rooms_left(rooms: Map<Text, Int>, before: Splits, after: Splits) -> Map<Text,
 
 // Counts a step, and frees the warming limit that silent edges hold for the next one.
 pub fn Fleet.end_step(edit self, version: Int) {
+  claim @keeps_demand_of(old self)
+  claim if (old self).keeps_to_regions() { @keeps_to_regions() }
+
   @steps_taken += 1
   for name in @edges.keys() {
     if @is_silent(@edges[name]) { @edges[name].withdraw_arrivals(@topology, version) }
