@@ -17,14 +17,27 @@ pub fn Backlog.new() -> Backlog { Backlog {} }
 
 pub fn Backlog.is_empty(self) -> Bool { @moves.is_empty() }
 
-pub fn Backlog.arriving(self) -> Int { @moves.sum(move => move.added) }
+// Each `exact_` function is a total as claims see it, where it can't overflow.
+pub spec fn Backlog.exact_arriving(self) -> Int { @moves.sum(move => move.added) }
 
-pub fn Backlog.leaving(self) -> Int { @moves.sum(move => move.removed) }
+pub fn Backlog.arriving(self) -> Int {
+  claim result == @exact_arriving()
+
+  @moves.sum(move => move.added)
+}
+
+pub spec fn Backlog.exact_leaving(self) -> Int { @moves.sum(move => move.removed) }
+
+pub fn Backlog.leaving(self) -> Int {
+  claim result == @exact_leaving()
+
+  @moves.sum(move => move.removed)
+}
 
 // Notes that `version` changed the load by `change`. Versions have to come in order.
 pub fn Backlog.record(edit self, version: Int, change: Int) {
-  claim @arriving() == (old self).arriving() + max(change, 0)
-  claim @leaving() == (old self).leaving() + max(-change, 0)
+  claim @exact_arriving() == (old self).exact_arriving() + max(change, 0)
+  claim @exact_leaving() == (old self).exact_leaving() + max(-change, 0)
 
   var move = Move { version, added: max(change, 0), removed: max(-change, 0) }
 

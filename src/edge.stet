@@ -51,7 +51,23 @@ pub spec fn stays_in_regions(splits: Splits, topology: Topology) -> Bool {
   }
 }
 
+pub spec fn exact_load_on(splits: Splits, center: Str) -> Int {
+  splits.values().sum(split => split.assigned.get(center) else 0)
+}
+
+pub spec fn Edge.exact_arriving(self, center: Str) -> Int {
+  claim result >= 0
+
+  @backlogs.get(center)?.exact_arriving() else 0
+}
+
+pub spec fn Edge.exact_leaving(self, center: Str) -> Int {
+  @backlogs.get(center)?.exact_leaving() else 0
+}
+
 pub fn load_on(splits: Splits, center: Str) -> Int {
+  claim result == exact_load_on(splits, center)
+
   var load = 0
   for _, split in splits { load += split.rate_to(center) }
   load
@@ -59,9 +75,17 @@ pub fn load_on(splits: Splits, center: Str) -> Int {
 
 pub fn Edge.planned(self, center: Str) -> Int { load_on(@splits, center) }
 
-pub fn Edge.arriving(self, center: Str) -> Int { @backlogs.get(center)?.arriving() else 0 }
+pub fn Edge.arriving(self, center: Str) -> Int {
+  claim result == @exact_arriving(center)
 
-pub fn Edge.leaving(self, center: Str) -> Int { @backlogs.get(center)?.leaving() else 0 }
+  @backlogs.get(center)?.arriving() else 0
+}
+
+pub fn Edge.leaving(self, center: Str) -> Int {
+  claim result == @exact_leaving(center)
+
+  @backlogs.get(center)?.leaving() else 0
+}
 
 pub fn Edge.demand(self) -> Demand {
   claim every class: Text { result.get(class) == @splits.get(class)?.demand }
@@ -98,11 +122,31 @@ pub fn Edge.fit(self, demand: Demand, wanted: Assignment, topology: Topology) ->
   splits
 }
 
+// A rise counts as arriving, and a fall as leaving.
+pub spec fn Edge.has_recorded(self, before: Edge, center: Str, rise: Int) -> Bool {
+  @exact_arriving(center) == before.exact_arriving(center) + max(rise, 0)
+    and @exact_leaving(center) == before.exact_leaving(center) + max(-rise, 0)
+}
+
 // Makes these the edge's splits. They only get the new version if they differ from the last.
 pub fn Edge.issue(edit self, take splits: Splits, topology: Topology, version: Int) {
   claim identical(@splits, old splits)
+  claim every center, _ in topology.centers {
+    rise = exact_load_on(@splits, center) - exact_load_on(old @splits, center)
+    @has_recorded(old self, center, rise)
+  }
 
   for center, _ in topology.centers {
+    invariant every name, _ in topology.centers {
+      rise = if _rest.has(name) {
+        0
+      } else {
+        exact_load_on(splits, name) - exact_load_on(@splits, name)
+      }
+
+      @has_recorded(old self, name, rise)
+    }
+
     change = load_on(splits, center) - load_on(@splits, center)
     if change != 0 {
       @backlogs.get_or_insert(center, Backlog.new()).record(version, change)

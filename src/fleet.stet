@@ -1,5 +1,7 @@
 // All of the edges and centers together, and the limits on one step.
-import ./edge { Assignment, Edge, Splits, has_same_demand, load_on, stays_in_regions }
+import ./edge {
+  Assignment, Edge, Splits, exact_load_on, has_same_demand, load_on, stays_in_regions,
+}
 import ./topology { Center, Topology }
 
 const silent_after_steps = 12
@@ -9,19 +11,42 @@ pub data Fleet { topology: Topology, edges: Map<Text, Edge>, steps_taken: Int = 
 // Where each edge's traffic should go, by the edge's name.
 pub type Plan = Map<Text, Assignment>
 
+// How much more each center may be given in this step.
+type Rooms = Map<Text, Size>
+
+spec fn Fleet.exact_planned(self, center: Str) -> Int {
+  @edges.values().sum(edge => exact_load_on(edge.splits, center))
+}
+
 pub fn Fleet.planned(self, center: Str) -> Int {
+  claim result == @exact_planned(center)
+
   var total = 0
   for _, edge in @edges { total += edge.planned(center) }
   total
 }
 
+spec fn Fleet.exact_arriving(self, center: Str) -> Int {
+  claim result >= 0
+
+  @edges.values().sum(edge => edge.exact_arriving(center))
+}
+
 pub fn Fleet.arriving(self, center: Str) -> Int {
+  claim result == @exact_arriving(center)
+
   var total = 0
   for _, edge in @edges { total += edge.arriving(center) }
   total
 }
 
+spec fn Fleet.exact_leaving(self, center: Str) -> Int {
+  @edges.values().sum(edge => edge.exact_leaving(center))
+}
+
 pub fn Fleet.leaving(self, center: Str) -> Int {
+  claim result == @exact_leaving(center)
+
   var total = 0
   for _, edge in @edges { total += edge.leaving(center) }
   total
@@ -42,9 +67,20 @@ pub fn Fleet.plannable_capacity(self, center: Str) -> Int {
   max(left, 0)
 }
 
+spec fn Fleet.can_absorb(self, name: Str, gain: Int) -> Bool {
+  if gain > 0 and @topology.centers.get(name) is some(center) {
+    not center.is_evacuated
+      and not @topology.evacuated_regions.has(center.region)
+      and @exact_arriving(name) + gain <= center.warming_limit
+      and @exact_planned(name) + @exact_leaving(name) + gain <= center.capacity
+  }
+}
+
 // How much the next step may add to a center, over all of the edges that gain there. What another
 // edge is told to take away makes no room until it confirms that it has.
 pub fn Fleet.room(self, name: Str) -> Size {
+  claim @can_absorb(name, result)
+
   center = @topology.centers.get(name) else return 0
   if @topology.is_evacuated(name) { return 0 }
   spare = center.capacity - @planned(name) - @leaving(name)
@@ -61,32 +97,103 @@ spec fn Fleet.keeps_to_regions(self) -> Bool {
   every _, edge in @edges { stays_in_regions(edge.splits, @topology) }
 }
 
-// Issues as much of a plan as is safe. It may have been made before the latest reports, so nothing
-// in it is trusted. An edge whose part doesn't fit keeps the splits that it has.
-pub fn Fleet.take_step(edit self, plan: Plan, version: Int) {
-  claim @keeps_demand_of(old self)
-  claim if (old self).keeps_to_regions() { @keeps_to_regions() }
-
-  var rooms = Map<Text, Int>()
-  for center, _ in @topology.centers { rooms[center] = @room(center) }
-
-  for name, wanted in plan {
-    invariant @keeps_demand_of(old self)
-    invariant if (old self).keeps_to_regions() { @keeps_to_regions() }
-
-    edit edge = @edges.get(name) else continue
-
-    // Half of a move, with its destination taken out, would drop visitors.
-    if not edge.can_follow(wanted, @topology) { continue }
-    splits = edge.fit(edge.demand(), wanted, @topology)
-    rooms = rooms_left(rooms, edge.splits, splits) else continue
-    edge.issue(splits, @topology, version)
+// A center's planned load only rises if it isn't evacuated, and then within both of its limits,
+// counting the traffic that edges on old splits may still send it or may yet move to it.
+spec fn Fleet.is_safe_step_from(self, before: Fleet) -> Bool {
+  every name, center in before.topology.centers {
+    rise = @exact_planned(name) - before.exact_planned(name)
+    if rise > 0 or @exact_arriving(name) > before.exact_arriving(name) {
+      not center.is_evacuated
+        and not before.topology.evacuated_regions.has(center.region)
+        and rise <= center.warming_limit
+        and @exact_arriving(name) <= center.warming_limit
+        and @exact_planned(name) + @exact_leaving(name) <= center.capacity
+    }
   }
 }
 
+// The edges that were given more at this center since `before` were given `gain` between them.
+spec fn Fleet.has_gained(self, before: Fleet, center: Str, gain: Int) -> Bool {
+  @exact_arriving(center) == before.exact_arriving(center) + gain
+    and @exact_planned(center) <= before.exact_planned(center) + gain
+    and @exact_planned(center) + @exact_leaving(center)
+      == before.exact_planned(center) + before.exact_leaving(center) + gain
+}
+
+// Each center has gained exactly the room that it has lost.
+spec fn Fleet.has_spent(self, before: Fleet, rooms_before: Rooms, rooms: Rooms) -> Bool {
+  every center, _ in before.topology.centers {
+    if rooms_before.get(center) is some(room) {
+      rooms.get(center) is some(left) and @has_gained(before, center, room - left)
+    }
+  }
+}
+
+// Issues as much of a plan as is safe. It may have been made before the latest reports, so nothing
+// in it is trusted. An edge whose part doesn't fit keeps the splits that it has.
+pub fn Fleet.take_step(edit self, plan: Plan, version: Int) {
+  claim @is_safe_step_from(old self)
+  claim @keeps_demand_of(old self)
+  claim if (old self).keeps_to_regions() { @keeps_to_regions() }
+
+  var rooms = @rooms()
+  spec first_rooms = rooms
+  for name, wanted in plan {
+    invariant @has_spent(old self, first_rooms, rooms)
+    invariant @keeps_demand_of(old self)
+    invariant if (old self).keeps_to_regions() { @keeps_to_regions() }
+
+    @issue_if_it_fits(name, wanted, edit rooms, version)
+  }
+}
+
+fn Fleet.rooms(self) -> Rooms {
+  claim every center, _ in @topology.centers {
+    result.get(center) is some(room) and @can_absorb(center, room)
+  }
+
+  var rooms: Rooms = Map()
+  for center, _ in @topology.centers {
+    invariant every name, _ in @topology.centers {
+      _rest.has(name) or (rooms.get(name) is some(room) and @can_absorb(name, room))
+    }
+
+    rooms[center] = @room(center)
+  }
+
+  rooms
+}
+
+fn Fleet.issue_if_it_fits(
+  edit self,
+  name: Str,
+  wanted: Assignment,
+  edit rooms: Rooms,
+  version: Int,
+) {
+  claim @has_spent(old self, old rooms, rooms)
+  claim @keeps_demand_of(old self)
+  claim if (old self).keeps_to_regions() { @keeps_to_regions() }
+
+  edit edge = @edges.get(name) else return
+
+  // Half of a move, with its destination taken out, would drop visitors.
+  if not edge.can_follow(wanted, @topology) { return }
+  splits = edge.fit(edge.demand(), wanted, @topology)
+  rooms = rooms_left(rooms, edge.splits, splits) else return
+  edge.issue(splits, @topology, version)
+}
+
 // Returns none if the change needs more room than a center has.
-fn rooms_left(rooms: Map<Text, Int>, before: Splits, after: Splits) -> Map<Text, Int>? {
-  var left = Map<Text, Int>()
+fn rooms_left(rooms: Rooms, before: Splits, after: Splits) -> Rooms? {
+  claim if result is some(rest) {
+    every center, room in rooms {
+      rise = exact_load_on(after, center) - exact_load_on(before, center)
+      rest.get(center) is some(spare) and spare == room - max(rise, 0)
+    }
+  }
+
+  var left: Rooms = Map()
   for center, room in rooms {
     gain = max(load_on(after, center) - load_on(before, center), 0)
     if gain > room { return none }
