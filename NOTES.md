@@ -1,8 +1,10 @@
 # Notes
 
 ## Open questions about the spec
-- **What happens to evacuated traffic that has nowhere to go?** It becomes unserved, so that an evacuation really empties the center. A preview shows how much that would be. Traffic that does have somewhere to go stays put until that center has warmed up.
-- **May a rise in demand be served before the next step?** No. Only a step raises a center's load, so the extra is unserved until then.
+- **What happens to evacuated traffic that has nowhere to go?** It becomes unserved at the next step, so that an evacuation really empties the center. A preview shows how much that would be. Traffic that does have somewhere to go stays put until that center has warmed up.
+- **May a rise in demand be served before the next step?** No. Only a step raises a center's load, so the extra is unserved until then. Splits are rates and not fractions, and what an edge does with unserved visitors is up to it.
+- **How long should steps allow for an edge that isn't heard from?** Its share of capacity is held until it returns or an engineer removes it, even on an evacuated center. Its share of the warming limits is freed after 12 steps, by taking back the rises that it hadn't confirmed, which are unserved until it's planned for again. An edge that keeps calling but never confirms a new version holds both, and can stall the others. `GET /status` shows which edges are behind.
+- **Does a center's report expire?** No. Its last capacity stands until it, or an engineer, reports another.
 
 ## Rules that must always hold
 1. An edge's assigned and unserved traffic add up exactly to the demand that it last reported.
@@ -12,3 +14,17 @@
 5. An evacuated center gets no more traffic, and it empties without dropping visitors whom the other centers have room for.
 6. The splits settle on serving as many visitors as possible, with low delay.
 7. A split that an edge was given, and an evacuation that was accepted, survive a crash.
+
+## Other rules
+- When capacity is short, visitors who are settled come first, then those being evacuated, and then new ones. Delay decides within each group, and no class outranks another.
+- A tie in delay moves nothing.
+- Traffic may use a slower center while its own warms up, or so that two full centers can trade. If it has nowhere to go meanwhile, the trade isn't made.
+- If a center reports less capacity than its load, the next step sheds the excess, even if it can't be placed yet. So to fail a center at once, report a capacity of 0.
+- A fall in demand comes off the edge's slowest centers first, at once.
+- A center that's left out of an edge's delays is out of its reach, and loses that edge's traffic at once. A delay to an unknown center is ignored, and demand in an unknown class gets 422.
+- A tighter restriction changes every split at once, but an edge only obeys it once it has fetched the new version.
+- A center stays evacuated until both its own evacuation and its region's have ended. A center that's added to an evacuated region is evacuated too. A center can't change region.
+- Removing an edge frees its capacity at once. It comes back, with nothing assigned, if it reports again.
+- Versions rise but skip numbers. Confirming an older one changes nothing, and one above the edge's newest gets 409.
+- After a restart, the first step waits a whole interval.
+- Names are 1 to 40 lower-case letters, digits, hyphens or underscores. A rate is at most 1,000,000,000, a warming limit at least 1, and a delay at most 60,000 ms. One edge, center or class over the largest fleet gets 409.
