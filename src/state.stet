@@ -106,9 +106,20 @@ fn State.keeps_to_regions(self, site: Edge) -> Bool {
   })
 }
 
+// Each edge is judged by itself, since one that's told to leave a center may not have left yet.
+fn is_raised(before: Edge, after: Edge, center: Str) -> Bool {
+  rise = after.planned(center) - before.planned(center)
+  rise > 0
+    or rise + after.leaving(center) > before.leaving(center)
+    or after.arriving(center) > before.arriving(center)
+}
+
 fn keeps_to_limits(before: State, after: State, name: Str, center: Center) -> Bool {
-  rise = after.edges.total_change(before.edges, site => site.planned(name))
-  if rise <= 0 { return true }
+  none_raised = after.edges.all_changes(before.edges, (_, old_edge, new_edge) => {
+    not is_raised(old_edge else Edge.new(), new_edge else return true, name)
+  })
+
+  if none_raised { return true }
 
   var worst_load = 0, worst_jump = 0
   for row in after.edges.all() {
@@ -117,6 +128,7 @@ fn keeps_to_limits(before: State, after: State, name: Str, center: Center) -> Bo
     worst_jump += site.arriving(name)
   }
 
+  rise = after.edges.total_change(before.edges, site => site.planned(name))
   after.steps_taken == before.steps_taken + 1
     and not center.is_evacuated
     and not after.evacuated_regions.has(center.region)

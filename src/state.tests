@@ -66,8 +66,53 @@ test "a step can't exceed the capacity, counting what's still leaving" {
   expect allows(before, after) == (rate == 10)
 }
 
+// Counts all that was done since `before` as this many steps.
+fn State.as_steps_from(take self, before: State, count: Int) -> State {
+  @steps_taken = before.steps_taken + count
+  self
+}
+
 test "nothing but a step raises a load" {
-  var after = one_center().sending("paris", 1)
-  after.steps_taken = 0
+  after = one_center().sending("paris", 1).as_steps_from(one_center(), 0)
   expect not allows(one_center(), after)
+}
+
+// Rome is given this much of what Paris has, so Ohio's planned load doesn't rise.
+fn State.handed_over(self, rate: Rate, steps: Int) -> State {
+  (copy self).sending("paris", 0).sending("rome", rate).as_steps_from(self, steps)
+}
+
+test "telling one edge to leave makes no room for another" {
+  rate: Rate = each(10, 11)
+  before = one_center().sending("paris", 90).confirmed_by("paris")
+  expect allows(before, before.handed_over(rate, steps: 1)) == (rate == 10)
+}
+
+test "telling one edge to leave doesn't stretch the warming limit" {
+  rate: Rate = each(30, 31)
+  before = one_center().sending("paris", 50).confirmed_by("paris")
+  expect allows(before, before.handed_over(rate, steps: 1)) == (rate == 30)
+}
+
+test "nothing but a step hands one edge's share to another" {
+  before = one_center().sending("paris", 50).confirmed_by("paris")
+  expect not allows(before, before.handed_over(1, steps: 0))
+}
+
+test "an evacuated center may lose traffic, but no edge gains there" {
+  var before = one_center().sending("paris", 50).confirmed_by("paris")
+  if each(true, false) {
+    before.evacuated_regions.add("us")
+  } else {
+    expect before.centers.update("ohio", center => { center.is_evacuated = true })
+  }
+
+  rate: Rate = each(0, 1)
+  expect allows(before, before.handed_over(rate, steps: 1)) == (rate == 0)
+}
+
+test "a rise counts even if the same step takes it back" {
+  rate: Rate = each(30, 31)
+  after = one_center().sending("paris", rate).sending("paris", 0).as_steps_from(one_center(), 1)
+  expect allows(one_center(), after) == (rate == 30)
 }
