@@ -6,18 +6,25 @@ import ./fixtures { confirm, fleet_of, next_version, report }
 import ./fleet { Fleet }
 import ./planner
 import ./target
-import ./topology { Rate }
+import ./topology { Class, Name, Rate }
 
 const centers: List<Text> = ["dublin", "lulea", "ohio", "utah"]
+const regions: List<Name> = ["eu", "us"]
 const edge_count = 4
 
 // An edge, as it knows itself. `versions[0]` is the one in use, and the rest were issued since.
-data Site { name: Text, web: Rate = 0, private: Rate = 0, versions: List<(Int, Splits)> }
+data Site {
+  name: Text,
+  web: Rate = 0,
+  private: Rate = 0,
+  versions: List<(Int, Splits)> = [(0, Map())],
+  cut_off_until_step: Int = 0,
+}
 
-data World { fleet: Fleet, sites: List<Site>, rng: random.Rng }
+data World { fleet: Fleet, sites: List<Site>, rng: random.Rng, has_rare_events: Bool = true }
 
 fn new_world(seed: u32) -> World {
-  regions: List<(Text, topology.Name, Rate)> = [
+  places: List<(Text, Name, Rate)> = [
     ("dublin", "eu", 0),
     ("lulea", "eu", 0),
     ("ohio", "us", 0),
@@ -25,8 +32,8 @@ fn new_world(seed: u32) -> World {
   ]
 
   var world = World {
-    fleet: fleet_of(regions, 1),
-    sites: List.filled_by(edge_count, i => Site { name: "e{i}", versions: [(0, Map())] }),
+    fleet: fleet_of(places, 1),
+    sites: List.filled_by(edge_count, i => Site { name: "e{i}" }),
     rng: random.new(seed),
   }
 
@@ -65,6 +72,32 @@ fn World.worst_jump(self, center: Str) -> Int {
   })
 }
 
+// These two don't ask `Topology`, which is among the code that's being judged.
+fn World.is_evacuated(self, name: Str) -> Bool {
+  center = @fleet.topology.centers[name]
+  center.is_evacuated or @fleet.topology.evacuated_regions.has(center.region)
+}
+
+fn World.permits(self, class: Str, center: Str) -> Bool {
+  allowed = @fleet.topology.classes[class].regions else regions
+  allowed.has(@fleet.topology.centers[center].region)
+}
+
+// The most that the edges could do to a center, and what each of them has been told to send it.
+data Exposure { load: Int, jump: Int, newest: List<Int> }
+
+fn World.exposure(self, center: Str) -> Exposure {
+  Exposure {
+    load: @worst_load(center),
+    jump: @worst_jump(center),
+    newest: @sites.map(site => site.loads(center)[site.versions.size - 1]),
+  }
+}
+
+fn Exposure.is_raised_from(self, before: Exposure) -> Bool {
+  @load > before.load or @jump > before.jump or any i, load in @newest { load > before.newest[i] }
+}
+
 fn World.send_report(edit self, i: Int) {
   edit site = @sites[i]
   site.web = @rng.below(120)
@@ -81,7 +114,7 @@ fn World.step(edit self, is_plan_stale: Bool) {
   plan = planner.next_step(@fleet)
   if is_plan_stale { @disturb() }
 
-  before = centers.map(center => @worst_load(center))
+  before = centers.map(center => @exposure(center))
   version = next_version(@fleet)
   @fleet.take_step(plan, version)
   @fleet.end_step(version + 1)
@@ -89,8 +122,11 @@ fn World.step(edit self, is_plan_stale: Bool) {
 
   for i, name in centers {
     center = @fleet.topology.centers[name]
-    expect @worst_load(name)
-      <= max(before[i], if center.is_evacuated { 0 } else { center.capacity })
+    after = @exposure(name)
+    if after.is_raised_from(before[i]) {
+      expect not @is_evacuated(name)
+      expect after.load <= center.capacity and after.jump <= center.warming_limit
+    }
   }
 }
 
@@ -98,30 +134,59 @@ fn World.step(edit self, is_plan_stale: Bool) {
 fn World.disturb(edit self) {
   i = @rng.below(edge_count)
   center = centers[@rng.below(centers.size)]
-  before = centers.map(name => @worst_load(name))
-  match @rng.below(10) {
+  can_call = @fleet.steps_taken >= @sites[i].cut_off_until_step
+  before = centers.map(name => @exposure(name))
+  match @rng.below(if @has_rare_events { 12 } else { 10 }) {
     0 => @fleet.topology.centers[center].capacity = @rng.below(250)
     1 => @fleet.topology.centers[center].is_evacuated = @rng.below(3) == 0
-    2..=3 => @send_report(i)
-    else => {
-      edit site = @sites[i]
-      skipped = @rng.below(site.versions.size)
-      site.versions.remove_range(0, skipped)
-      if @rng.below(4) > 0 {
-        @fleet.edges[site.name].confirm(site.versions[0].0)
-        @fleet.edges[site.name].last_heard_step = @fleet.steps_taken
-      }
-    }
+    2..=3 => if can_call { @send_report(i) }
+    4..=9 => @switch(i, can_call)
+    else => @rare_event(i, center)
   }
 
   @observe()
-  for at, name in centers { expect @worst_load(name) <= before[at] }
+  for at, name in centers { expect not @exposure(name).is_raised_from(before[at]) }
+}
+
+// The edge switches to any of the versions that it was given, and usually confirms it.
+fn World.switch(edit self, i: Int, can_call: Bool) {
+  edit site = @sites[i]
+  edit edge = @fleet.edges.get(site.name) else return
+  skipped = @rng.below(site.versions.size)
+  site.versions.remove_range(0, skipped)
+  if @rng.below(4) > 0 and can_call {
+    edge.confirm(site.versions[0].0)
+    edge.last_heard_step = @fleet.steps_taken
+  }
+}
+
+fn World.rare_event(edit self, i: Int, center: Str) {
+  region = regions[@rng.below(regions.size)]
+  match @rng.below(10) {
+    0..=1 => @restrict(if @rng.below(2) == 0 { "web" } else { "private" }, region)
+    2..=3 => @fleet.topology.centers[center].warming_limit = 1 + @rng.below(50)
+    4 => @fleet.topology.evacuated_regions.add(region)
+    5..=7 => @fleet.topology.evacuated_regions.swap_remove(region)
+    8 => @sites[i].cut_off_until_step = @fleet.steps_taken + 8 + @rng.below(12)
+    else => {
+      // An edge is only removed once it has stopped. It comes back if it reports again.
+      @fleet.edges.swap_remove(@sites[i].name)
+      @sites[i] = Site { name: @sites[i].name }
+    }
+  }
+}
+
+fn World.restrict(edit self, class: Str, region: Name) {
+  choices: List<List<Name>?> = [none, some([region]), some(regions)]
+  @fleet.topology.classes[class] = Class { regions: choices[@rng.below(choices.size)] }
+  version = next_version(@fleet)
+  for _, edit edge in @fleet.edges { edge.restrict(@fleet.topology, version) }
 }
 
 // Notes any new versions, and checks the rules that hold at all times.
 fn World.observe(edit self) {
   for edit site in @sites {
-    edge = @fleet.edges[site.name]
+    edge = @fleet.edges.get(site.name) else continue
     if site.versions.last()?.0 != edge.version { site.versions.push((edge.version, edge.splits)) }
     expect site.versions.last()?.1 == edge.splits
 
@@ -133,13 +198,11 @@ fn World.observe(edit self) {
     for (class, demand) in [("web", site.web), ("private", site.private)] {
       expect edge.splits[class].assigned.values().sum() + edge.splits[class].unserved == demand
     }
-
-    expect edge.splits["private"].assigned.all(
-      (center, _) => center == "dublin" or center == "lulea"
-    )
   }
 
-  for name, center in @fleet.topology.centers { expect @worst_jump(name) <= center.warming_limit }
+  for _, edge in @fleet.edges {
+    for class, split in edge.splits { expect split.assigned.all((to, _) => @permits(class, to)) }
+  }
 }
 
 fn World.run_wild(edit self, steps: Int) {
@@ -154,7 +217,7 @@ fn World.run_wild(edit self, steps: Int) {
 fn World.catch_up(edit self) {
   for edit site in @sites {
     site.versions.remove_range(0, site.versions.size - 1)
-    confirm(edit @fleet, site.name)
+    if @fleet.edges.has(site.name) { confirm(edit @fleet, site.name) }
   }
 }
 
@@ -163,8 +226,7 @@ test "edges that lag never push a center past its capacity or its warming limit"
   world.run_wild(40)
 }
 
-fn expect_to_settle(seed: u32) {
-  var world = new_world(seed)
+fn expect_to_settle(take world: World) {
   world.run_wild(10)
   world.catch_up()
   goal = target.solve(world.fleet)
@@ -206,9 +268,10 @@ fn expect_to_settle(seed: u32) {
 }
 
 test "once things are calm, the steps reach the target without dropping anyone" (seed: u32) {
-  expect_to_settle(seed)
+  expect_to_settle(new_world(seed))
 }
 
 test "it settles with no spare capacity, with an overloaded center, and with one spare unit" {
-  expect_to_settle(each(30, 784, 2176))
+  // These seeds only lead to those fleets without the rare events.
+  expect_to_settle(World { ..new_world(each(30, 784, 2176)), has_rare_events: false })
 }
