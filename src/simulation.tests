@@ -4,6 +4,7 @@ import random
 import ./edge { DelayMs, Splits }
 import ./fixtures { confirm, fleet_of, next_version, report }
 import ./fleet { Fleet }
+import ./model { Model }
 import ./planner
 import ./target
 import ./topology { Class, Name, Rate }
@@ -72,17 +73,6 @@ fn World.worst_jump(self, center: Str) -> Int {
   })
 }
 
-// These two don't ask `Topology`, which is among the code that's being judged.
-fn World.is_evacuated(self, name: Str) -> Bool {
-  center = @fleet.topology.centers[name]
-  center.is_evacuated or @fleet.topology.evacuated_regions.has(center.region)
-}
-
-fn World.permits(self, class: Str, center: Str) -> Bool {
-  allowed = @fleet.topology.classes[class].regions else regions
-  allowed.has(@fleet.topology.centers[center].region)
-}
-
 // The most that the edges could do to a center, and what each of them has been told to send it.
 data Exposure { load: Int, jump: Int, newest: List<Int> }
 
@@ -115,19 +105,29 @@ fn World.step(edit self, is_plan_stale: Bool) {
   if is_plan_stale { @disturb() }
 
   before = centers.map(center => @exposure(center))
+  start = Model.of(@fleet)
   version = next_version(@fleet)
   @fleet.take_step(plan, version)
   @fleet.end_step(version + 1)
   @observe()
+  if not is_plan_stale and not @fleet.edges.any((_, edge) => @fleet.is_silent(edge)) {
+    expect_nobody_dropped(start, Model.of(@fleet))
+  }
 
   for i, name in centers {
     center = @fleet.topology.centers[name]
     after = @exposure(name)
     if after.is_raised_from(before[i]) {
-      expect not @is_evacuated(name)
+      expect not model.is_evacuated(@fleet, name)
       expect after.load <= center.capacity and after.jump <= center.warming_limit
     }
   }
+}
+
+// Only what's over a center's capacity may be dropped before there's room for it elsewhere.
+fn expect_nobody_dropped(before: Model, after: Model) {
+  expect before.needlessly_dropped(after, traffic => traffic.served()) <= before.overload()
+  expect before.needlessly_dropped(after, traffic => traffic.settled()) <= before.overload()
 }
 
 // Makes something other than a step happen.
@@ -201,7 +201,9 @@ fn World.observe(edit self) {
   }
 
   for _, edge in @fleet.edges {
-    for class, split in edge.splits { expect split.assigned.all((to, _) => @permits(class, to)) }
+    for class, split in edge.splits {
+      expect split.assigned.all((to, _) => model.permits(@fleet, class, to))
+    }
   }
 }
 
@@ -230,11 +232,7 @@ fn expect_to_settle(take world: World) {
   world.run_wild(10)
   world.catch_up()
   goal = target.solve(world.fleet)
-
-  // Only what's over a center's capacity may be dropped before there's room for it elsewhere.
-  overload = centers.sum(
-    name => max(world.fleet.planned(name) - world.fleet.topology.centers[name].capacity, 0)
-  )
+  start = Model.of(world.fleet)
 
   // With one unit of spare capacity, a trade takes two steps for each unit of traffic.
   var steps = 0
@@ -250,9 +248,16 @@ fn expect_to_settle(take world: World) {
       max(promised - (split.demand - split.unserved), 0)
     })
 
-    expect dropped <= overload
+    expect dropped <= start.overload()
+    expect_nobody_dropped(start, Model.of(world.fleet))
     if next_version(world.fleet) == version { break }
   }
+
+  end = Model.of(world.fleet)
+  expect end.overload() == 0
+  expect end.traffic.all(traffic => traffic.settled() == traffic.served())
+  expect end.traffic.sum(traffic => traffic.served()) == end.most_served(traffic => traffic.demand)
+  expect not end.can_lower_delay()
 
   settled = target.solve(world.fleet)
   links = settled.flat_map(stream => stream.links)
@@ -263,7 +268,7 @@ fn expect_to_settle(take world: World) {
   // Full centers can't trade traffic that has nowhere else to go, since that would drop some of it.
   for stream in settled {
     expect stream.links.all(link => link.current == link.target)
-      or stream.links.all(link => world.fleet.room(link.center) == 0)
+      or stream.links.all(link => link.is_evacuated or end.spare(link.center) == 0)
   }
 }
 

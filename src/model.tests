@@ -1,0 +1,113 @@
+// Says how well a small fleet could be served, by trying every case. It only reads the fleet's
+// fields, so it shares no mistakes with the planner, the flow solver or `Fleet.room`.
+import ./fleet { Fleet }
+
+// One edge's traffic of one class. `delays` has just the centers where it may end up.
+pub data Traffic { demand: Int, sent: Map<Text, Int>, delays: Map<Text, Int> }
+
+pub data Model { traffic: List<Traffic>, capacities: Map<Text, Int> }
+
+pub fn is_evacuated(fleet: Fleet, name: Str) -> Bool {
+  center = fleet.topology.centers[name]
+  center.is_evacuated or fleet.topology.evacuated_regions.has(center.region)
+}
+
+pub fn permits(fleet: Fleet, class: Str, center: Str) -> Bool {
+  regions = fleet.topology.classes[class].regions else return true
+  regions.has(fleet.topology.centers[center].region)
+}
+
+pub fn Model.of(fleet: Fleet) -> Model {
+  var model = Model { traffic: [], capacities: Map() }
+  for name, center in fleet.topology.centers { model.capacities[name] = center.capacity }
+  for _, edge in fleet.edges {
+    for class, split in edge.splits {
+      var traffic = Traffic { demand: split.demand, sent: Map(), delays: Map() }
+      for to, rate in split.assigned { traffic.sent[to] = rate }
+      for to, delay in edge.delays {
+        if permits(fleet, class, to) and not is_evacuated(fleet, to) { traffic.delays[to] = delay }
+      }
+
+      model.traffic.push(traffic)
+    }
+  }
+
+  model
+}
+
+pub fn Traffic.served(self) -> Int { @sent.values().sum() }
+
+// What's served and isn't being evacuated.
+pub fn Traffic.settled(self) -> Int { @delays.keys().sum(center => @sent.get(center) else 0) }
+
+pub fn Model.spare(self, center: Str) -> Int {
+  @capacities[center] - @traffic.sum(traffic => traffic.sent.get(center) else 0)
+}
+
+pub fn Model.overload(self) -> Int { @capacities.keys().sum(center => max(-@spare(center), 0)) }
+
+// The most of `wanted` that any splits could serve. No splits serve more than the capacity of some
+// centers plus the traffic that can go to any other, and the best serve the least of those sums.
+pub fn Model.most_served(self, wanted: fn(Traffic) -> Int) -> Int {
+  var groups: List<List<Text>> = [[]]
+  for center, _ in @capacities { groups.append(groups.map(group => group + [center])) }
+  bounds = groups.map(group => {
+    can_escape = @traffic.filter(traffic => traffic.delays.any((to, _) => not group.has(to)))
+    group.sum(center => @capacities[center]) + can_escape.sum(wanted)
+  })
+
+  bounds.min() else panic("there's always the empty group")
+}
+
+// How many of these visitors would have a place in the best splits, but aren't served `later`.
+pub fn Model.needlessly_dropped(self, later: Model, visitors: fn(Traffic) -> Int) -> Int {
+  var kept = 0
+  for i, traffic in @traffic { kept += min(visitors(traffic), later.traffic[i].served()) }
+  @most_served(visitors) - kept
+}
+
+// Whether some visitors could each move to another center, with less delay in all. A trade among
+// full centers only counts if one of those visitors has somewhere else to go meanwhile.
+pub fn Model.can_lower_delay(self) -> Bool {
+  @capacities.any((center, _) => @can_finish_moves([center], 0, false))
+}
+
+// A visitor has moved from each center in `path` to the next, so the last has one too many.
+fn Model.can_finish_moves(self, path: List<Text>, added_delay: Int, has_detour: Bool) -> Bool {
+  from = path[path.size - 1]
+  if added_delay < 0 and @spare(from) > 0 { return true }
+  @traffic.filter(traffic => traffic.sent.has(from)).any(traffic => {
+    can_trade = has_detour or traffic.delays.any((to, _) => @spare(to) > 0)
+    traffic.delays.any((to, delay) => {
+      total = added_delay + delay - traffic.delays[from]
+      if path.has(to) {
+        to == path[0] and total < 0 and can_trade
+      } else {
+        @can_finish_moves(path + [to], total, can_trade)
+      }
+    })
+  })
+}
+
+// Paris and Miami each want 60, and each is sending this much to the center that's far from it.
+fn crossed(paris: Int, miami: Int, capacity: Int) -> Model {
+  Model {
+    traffic: [("ohio", "dublin", paris), ("dublin", "ohio", miami)].map(((far, near, rate)) => {
+      Traffic {
+        demand: 60,
+        sent: Map.of_pairs([(far, rate)]),
+        delays: Map.of_pairs([(near, 10), (far, 90)]),
+      }
+    }),
+    capacities: Map.of_pairs([("dublin", capacity), ("ohio", capacity)]),
+  }
+}
+
+test "the model notices visitors who could be served, were dropped or could be nearer" {
+  expect crossed(0, 0, capacity: 50).most_served(traffic => traffic.demand) == 100
+  expect crossed(0, 0, capacity: 70).most_served(traffic => traffic.demand) == 120
+
+  full = crossed(60, 60, capacity: 60)
+  expect full.needlessly_dropped(crossed(45, 60, capacity: 60), traffic => traffic.served()) == 15
+  expect not full.can_lower_delay() and crossed(60, 60, capacity: 61).can_lower_delay()
+}
