@@ -19,7 +19,7 @@
 - When capacity is short, visitors who are settled come first, then those being evacuated, and then new ones. Delay decides within each group, and no class outranks another.
 - A tie in delay moves nothing.
 - Traffic may use a slower center while its own warms up, or so that two full centers can trade. If it has nowhere to go meanwhile, the trade isn't made.
-- If a center reports less capacity than its load, the next step sheds the excess, even if it can't be placed yet. So to fail a center at once, report a capacity of 0.
+- If a center reports less capacity than its load, the next step sheds the excess, even if it can't be placed yet. It comes off the edges that were heard from last, and then off silent ones, though those only obey once they return. So to fail a center at once, report a capacity of 0.
 - A fall in demand comes off the edge's slowest centers first, at once.
 - A center that's left out of an edge's delays is out of its reach, and loses that edge's traffic at once. A delay to an unknown center is ignored, and demand in an unknown class gets 422.
 - A tighter restriction changes every split at once, but an edge only obeys it once it has fetched the new version.

@@ -15,6 +15,9 @@ pub type Demand = Map<Text, Rate>
 pub type Assignment = Map<Text, Shares>
 pub type Splits = Map<Text, Split>
 
+// An amount of traffic for each center.
+pub type Amounts = Map<Text, Size>
+
 pub type Edge {
   pub readonly delays: Map<Text, DelayMs> = Map(),  // It can't reach a center that isn't here.
   pub readonly splits: Splits = Map(),
@@ -38,6 +41,12 @@ pub spec fn adds_up_to(splits: Splits, demand: Demand) -> Bool {
 
 pub spec fn has_same_demand(a: Splits, b: Splits) -> Bool {
   every class: Text { a.get(class)?.demand == b.get(class)?.demand }
+}
+
+spec fn has_no_new_center(after: Splits, before: Splits) -> Bool {
+  every class, split in after {
+    before.get(class) is some(was) and every to, _ in split.assigned { was.assigned.has(to) }
+  }
 }
 
 // No restricted class has a share outside its regions.
@@ -190,6 +199,52 @@ pub fn Edge.confirm(edit self, version: Int) {
   @confirmed = max(@confirmed, version)
   for _, edit backlog in @backlogs { backlog.confirm(version) }
   @backlogs.retain((_, backlog) => not backlog.is_empty())
+}
+
+// Returns how much of `amount` it couldn't cut, for lack of traffic on the center.
+fn cut(edit splits: Splits, center: Str, amount: Size) -> Size {
+  claim exact_load_on(splits, center) == exact_load_on(old splits, center) - (amount - result)
+  claim result == max(amount - exact_load_on(old splits, center), 0)
+  claim every other: Text {
+    other == center or exact_load_on(splits, other) == exact_load_on(old splits, other)
+  }
+
+  claim has_same_demand(splits, old splits)
+  claim has_no_new_center(splits, old splits)
+
+  var left = amount
+  for _, edit split in splits { left -= split.cut(center, left) }
+  left
+}
+
+// Leaves as much of `excess` unserved as the edge was sending, and returns the rest.
+pub fn Edge.shed(edit self, excess: Amounts, topology: Topology, version: Int) -> Amounts {
+  claim every center: Text {
+    load = exact_load_on(old @splits, center)
+    amount = excess.get(center) else 0
+    exact_load_on(@splits, center) == max(load - amount, 0)
+      and (result.get(center) else 0) == max(amount - load, 0)
+  }
+
+  claim has_same_demand(@splits, old @splits)
+  claim if stays_in_regions(old @splits, topology) { stays_in_regions(@splits, topology) }
+
+  var splits = @splits, left: Amounts = Map()
+  for center, amount in excess {
+    invariant every name: Text {
+      load = exact_load_on(@splits, name)
+      done = if _rest.has(name) { 0 } else { excess.get(name) else 0 }
+      exact_load_on(splits, name) == max(load - done, 0)
+        and (left.get(name) else 0) == max(done - load, 0)
+    }
+
+    invariant has_no_new_center(splits, @splits)
+
+    left[center] = cut(edit splits, center, amount)
+  }
+
+  @issue(splits, topology, version)
+  left
 }
 
 // Takes back every rise that the edge hasn't confirmed, so that a dead edge can't hold a center's

@@ -1,9 +1,10 @@
 // All of the edges and centers together, and the limits on one step.
 import ./edge {
-  Assignment, Edge, Splits, exact_load_on, has_same_demand, load_on, stays_in_regions,
+  Amounts, Assignment, Edge, Splits, exact_load_on, has_same_demand, load_on, stays_in_regions,
 }
 import ./topology { Center, Topology }
 
+pub const versions_per_step = 3
 const silent_after_steps = 12
 
 pub data Fleet { topology: Topology, edges: Map<Text, Edge>, steps_taken: Int = 0 }
@@ -204,7 +205,7 @@ fn rooms_left(rooms: Rooms, before: Splits, after: Splits) -> Rooms? {
 }
 
 // Counts a step, and frees the warming limit that silent edges hold for the next one.
-pub fn Fleet.end_step(edit self, version: Int) {
+fn Fleet.end_step(edit self, version: Int) {
   claim @keeps_demand_of(old self)
   claim if (old self).keeps_to_regions() { @keeps_to_regions() }
 
@@ -212,4 +213,75 @@ pub fn Fleet.end_step(edit self, version: Int) {
   for name in @edges.keys() {
     if @is_silent(@edges[name]) { @edges[name].withdraw_arrivals(@topology, version) }
   }
+}
+
+// How much more is planned for each center than it has capacity for.
+fn Fleet.excess(self) -> Amounts {
+  claim every name: Text {
+    over = if @topology.centers.get(name) is some(center) {
+      @exact_planned(name) - center.capacity
+    } else {
+      0
+    }
+
+    (result.get(name) else 0) == max(over, 0)
+  }
+
+  var excess: Amounts = Map()
+  for name, center in @topology.centers {
+    over = @planned(name) - center.capacity
+    if over > 0 { excess[name] = over }
+  }
+
+  excess
+}
+
+// The planner relieves a center too, but not of silent edges, nor of a loss that came after it had
+// planned. The edges that were heard from last give way first, since they're the likeliest to obey.
+fn Fleet.shed_excess(edit self, version: Int) {
+  claim every name, center in @topology.centers {
+    @exact_planned(name) == min((old self).exact_planned(name), center.capacity)
+  }
+
+  claim @keeps_demand_of(old self)
+  claim if (old self).keeps_to_regions() { @keeps_to_regions() }
+
+  var excess = @excess()
+  if excess.is_empty() { return }
+  names = @edges.keys().sorted_by(name => -@edges[name].last_heard_step)
+  for done, name in names {
+    invariant every key, _ in @edges { names.has(key) }
+    invariant every to, center in @topology.centers {
+      @exact_planned(to) - (excess.get(to) else 0)
+        == min((old self).exact_planned(to), center.capacity)
+    }
+
+    invariant every to: Text {
+      (excess.get(to) else 0) == 0 or every i in 0..done {
+        @edges.get(names[i]) is some(edge) and exact_load_on(edge.splits, to) == 0
+      }
+    }
+
+    excess = @edges[name].shed(excess, @topology, version)
+  }
+
+  prove every to, _ in @topology.centers {
+    if (excess.get(to) else 0) > 0 { @exact_planned(to) == 0 }
+  } by {
+    prove if (excess.get(to) else 0) > 0 {
+      every _, edge in @edges { exact_load_on(edge.splits, to) == 0 }
+    }
+  }
+}
+
+// Takes a whole step. Each of its parts may change an edge, so it uses `versions_per_step`
+// versions, starting at `version`.
+pub fn Fleet.step(edit self, plan: Plan, version: Int) {
+  claim every name, center in @topology.centers { @exact_planned(name) <= center.capacity }
+  claim @keeps_demand_of(old self)
+  claim if (old self).keeps_to_regions() { @keeps_to_regions() }
+
+  @take_step(plan, version)
+  @end_step(version + 1)
+  @shed_excess(version + 2)
 }

@@ -1,4 +1,4 @@
-import ./fixtures { confirm, fleet_of, report, step_to }
+import ./fixtures { confirm, fleet_of, next_version, report, step_to }
 import ./topology { Rate }
 
 fn two_edges(warming_limit: Rate) -> Fleet {
@@ -57,4 +57,22 @@ test "a move is skipped if its destination went out of reach after it was planne
   report(edit fleet, "paris", [("web", 100)], [("ohio", 90)])
   step_to(edit fleet, [("paris", "web", "dublin", 100)])
   expect fleet.planned("ohio") == 100
+}
+
+test "a step sheds just what's over capacity, from the edge that was heard from last" {
+  var fleet = two_edges(1000)
+  step_to(edit fleet, [("paris", "web", "dublin", 60), ("rome", "private", "dublin", 40)])
+  fleet.steps_taken += 1
+  (heard, other) = each(("paris", "rome"), ("rome", "paris"))
+  confirm(edit fleet, heard)
+
+  // The plan says nothing of the loss, as if it had been made before it.
+  fleet.topology.centers["dublin"].capacity = each(90, 30)
+  before = fleet.edges[other].planned("dublin")
+  version = next_version(fleet)
+  fleet.step(Map(), version)
+
+  capacity = fleet.topology.centers["dublin"].capacity
+  expect (fleet.planned("dublin"), fleet.leaving("dublin")) == (capacity, 100 - capacity)
+  expect fleet.edges[other].planned("dublin") == min(before, capacity)
 }

@@ -324,6 +324,25 @@ test "a silent edge keeps what it confirmed, and is planned for again once it's 
   })
 }
 
+test "a silent edge keeps its share of an evacuated center, but only as far as there's capacity" {
+  with_two_centers(() => {
+    _ = paris_reports(0, 80)
+    _ = follow_steps(3)
+    wait(130s)
+    expect engineer().put("/centers/dublin/evacuation", "").status() == 204
+    wait(20s)
+    expect paris_splits().json_at("splits.private.assigned") == `{"dublin":80}`
+
+    for (capacity, assigned) in [(50, `{"dublin":50}`), (0, `{}`)] {
+      body = json.object().put("capacity", capacity).finish()
+      expect client("dublin").put("/centers/dublin/report", body).status() == 204
+      wait(10s)
+      expect paris_splits().json_at("splits.private.assigned") == assigned
+      expect fleet_status().int_at("centers.dublin.leaving") == 80 - capacity
+    }
+  })
+}
+
 test "a preview changes nothing, and foretells both a failure and an evacuation" {
   with_two_centers(() => {
     _ = paris_reports(70, 20)

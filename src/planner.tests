@@ -3,8 +3,7 @@ import ./fixtures { confirm, fleet_of, next_version, report, step_to }
 fn step(edit fleet: Fleet) {
   plan = next_step(fleet)
   version = next_version(fleet)
-  fleet.take_step(plan, version)
-  fleet.end_step(version + 1)
+  fleet.step(plan, version)
 }
 
 // Takes steps that every edge confirms, and returns the centers' loads after each.

@@ -107,8 +107,7 @@ fn World.step(edit self, is_plan_stale: Bool) {
   before = centers.map(center => @exposure(center))
   start = Model.of(@fleet)
   version = next_version(@fleet)
-  @fleet.take_step(plan, version)
-  @fleet.end_step(version + 1)
+  @fleet.step(plan, version)
   @observe()
   if not is_plan_stale and not @fleet.edges.any((_, edge) => @fleet.is_silent(edge)) {
     expect_nobody_dropped(start, Model.of(@fleet))
@@ -117,6 +116,7 @@ fn World.step(edit self, is_plan_stale: Bool) {
   for i, name in centers {
     center = @fleet.topology.centers[name]
     after = @exposure(name)
+    expect after.newest.sum() <= center.capacity
     if after.is_raised_from(before[i]) {
       expect not model.is_evacuated(@fleet, name)
       expect after.load <= center.capacity and after.jump <= center.warming_limit

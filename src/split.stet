@@ -35,3 +35,20 @@ pub fn Split.fit(demand: Rate, wanted: Shares, usable: [Text]) -> Split {
 }
 
 pub fn Split.rate_to(self, center: Str) -> Rate { @assigned.get(center) else 0 }
+
+// Leaves up to `most` of a center's share unserved, and returns how much that was.
+pub fn Split.cut(edit self, center: Str, most: Size) -> Rate {
+  claim result == min((old self).rate_to(center), most) and @demand == old @demand
+  claim @rate_to(center) == (old self).rate_to(center) - result
+  claim every other: Text {
+    other == center or @rate_to(other) == (old self).rate_to(other)
+  }
+
+  claim every name, _ in @assigned { (old @assigned).has(name) }
+
+  share = @rate_to(center)
+  rate = min(share, most)
+  if rate == share { @assigned.swap_remove(center) } else { @assigned[center] = share - rate }
+  @unserved += rate
+  rate
+}

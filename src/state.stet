@@ -2,7 +2,7 @@
 import server/saved_state { Tx }
 import server/store
 import ./edge { Edge }
-import ./fleet { Fleet, Plan }
+import ./fleet { Fleet, Plan, versions_per_step }
 import ./topology { Center, Class, Topology }
 
 pub type State {
@@ -32,8 +32,8 @@ pub fn State.fleet(self) -> Fleet {
 
 pub fn State.take_step(edit self, plan: Plan) {
   var stepped = @fleet()
-  stepped.take_step(plan, @new_version())
-  stepped.end_step(@new_version())
+  stepped.step(plan, @last_version + 1)
+  @last_version += versions_per_step
   @steps_taken = stepped.steps_taken
   for name, site in stepped.edges {
     if @edges.get(name) != site { @edges.put(name, site) }
