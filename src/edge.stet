@@ -43,7 +43,7 @@ pub spec fn has_same_demand(a: Splits, b: Splits) -> Bool {
   every class: Text { a.get(class)?.demand == b.get(class)?.demand }
 }
 
-spec fn has_no_new_center(after: Splits, before: Splits) -> Bool {
+pub spec fn has_no_new_center(after: Splits, before: Splits) -> Bool {
   every class, split in after {
     before.get(class) is some(was) and every to, _ in split.assigned { was.assigned.has(to) }
   }
@@ -137,16 +137,33 @@ pub spec fn Edge.has_recorded(self, before: Edge, center: Str, rise: Int) -> Boo
     and @exact_leaving(center) == before.exact_leaving(center) + max(-rise, 0)
 }
 
+// Adds each center that the splits send to.
+fn add_centers(edit centers: Set<Text>, splits: Splits) {
+  claim every center: Text {
+    centers.has(center) or (not (old centers).has(center) and exact_load_on(splits, center) == 0)
+  }
+
+  for _, split in splits {
+    for center, _ in split.assigned { centers.add(center) }
+  }
+}
+
 // Makes these the edge's splits. They only get the new version if they differ from the last.
-pub fn Edge.issue(edit self, take splits: Splits, topology: Topology, version: Int) {
+pub fn Edge.issue(edit self, take splits: Splits, version: Int) {
+  // Or else confirming the splits that it has now would count as confirming these.
+  require version > @version
+
   claim identical(@splits, old splits)
-  claim every center, _ in topology.centers {
+  claim every center: Text {
     rise = exact_load_on(@splits, center) - exact_load_on(old @splits, center)
     @has_recorded(old self, center, rise)
   }
 
-  for center, _ in topology.centers {
-    invariant every name, _ in topology.centers {
+  var centers = Set<Text>()
+  add_centers(edit centers, @splits)
+  add_centers(edit centers, splits)
+  for center in centers {
+    invariant every name: Text {
       rise = if _rest.has(name) {
         0
       } else {
@@ -180,7 +197,7 @@ pub fn Edge.report(
 
   @delays = delays
   splits = @fit(demand, @assignment(), topology)
-  @issue(splits, topology, version)
+  @issue(splits, version)
 }
 
 // Takes traffic away from the centers that the restrictions no longer permit.
@@ -189,7 +206,7 @@ pub fn Edge.restrict(edit self, topology: Topology, version: Int) {
   claim stays_in_regions(@splits, topology)
 
   splits = @fit(@demand(), @assignment(), topology)
-  @issue(splits, topology, version)
+  @issue(splits, version)
 }
 
 // A confirmation that arrives after a later one changes nothing.
@@ -218,7 +235,7 @@ fn cut(edit splits: Splits, center: Str, amount: Size) -> Size {
 }
 
 // Leaves as much of `excess` unserved as the edge was sending, and returns the rest.
-pub fn Edge.shed(edit self, excess: Amounts, topology: Topology, version: Int) -> Amounts {
+pub fn Edge.shed(edit self, excess: Amounts, version: Int) -> Amounts {
   claim every center: Text {
     load = exact_load_on(old @splits, center)
     amount = excess.get(center) else 0
@@ -227,7 +244,7 @@ pub fn Edge.shed(edit self, excess: Amounts, topology: Topology, version: Int) -
   }
 
   claim has_same_demand(@splits, old @splits)
-  claim if stays_in_regions(old @splits, topology) { stays_in_regions(@splits, topology) }
+  claim has_no_new_center(@splits, old @splits)
 
   var splits = @splits, left: Amounts = Map()
   for center, amount in excess {
@@ -243,28 +260,23 @@ pub fn Edge.shed(edit self, excess: Amounts, topology: Topology, version: Int) -
     left[center] = cut(edit splits, center, amount)
   }
 
-  @issue(splits, topology, version)
+  @issue(splits, version)
   left
 }
 
 // Takes back every rise that the edge hasn't confirmed, so that a dead edge can't hold a center's
 // warming limit for ever. It may have made those rises, so they go on holding capacity.
-pub fn Edge.withdraw_arrivals(edit self, topology: Topology, version: Int) {
-  claim has_same_demand(@splits, old @splits)
-  claim stays_in_regions(@splits, topology)
-
-  var wanted = @assignment()
-  for center, backlog in @backlogs {
-    var excess = backlog.arriving()
-    for _, edit shares in wanted {
-      rate = shares.get(center) else continue
-      cut = min(rate, excess)
-      shares[center] = rate - cut
-      excess -= cut
-    }
+pub fn Edge.withdraw_arrivals(edit self, version: Int) {
+  claim every center: Text {
+    exact_load_on(@splits, center)
+      == max(exact_load_on(old @splits, center) - (old self).exact_arriving(center), 0)
   }
 
-  splits = @fit(@demand(), wanted, topology)
-  @issue(splits, topology, version)
+  claim has_same_demand(@splits, old @splits)
+  claim has_no_new_center(@splits, old @splits)
+
+  var rises: Amounts = Map()
+  for center, backlog in @backlogs { rises[center] = backlog.arriving() }
+  _ = @shed(rises, version)
   for _, edit backlog in @backlogs { backlog.forget_arrivals() }
 }

@@ -23,7 +23,7 @@ fn shares(dublin: Rate, ohio: Rate) -> Assignment {
 fn busy_edge() -> Edge {
   var edge = Edge.new()
   edge.report(web(100), delays, anywhere, 1)
-  edge.issue(edge.fit(web(100), shares(60, 40), anywhere), anywhere, 2)
+  edge.issue(edge.fit(web(100), shares(60, 40), anywhere), 2)
   edge.confirm(2)
   edge
 }
@@ -66,10 +66,18 @@ test "a tighter restriction applies at once" {
 
 test "a move counts at both ends until it's confirmed" {
   var edge = busy_edge()
-  edge.issue(edge.fit(web(100), shares(85, 15), anywhere), anywhere, 3)
+  edge.issue(edge.fit(web(100), shares(85, 15), anywhere), 3)
   edge.confirm(2)
   expect (edge.arriving("dublin"), edge.leaving("ohio")) == (25, 25)
   edge.confirm(3)
   edge.confirm(1)
   expect (edge.arriving("dublin"), edge.leaving("ohio"), edge.confirmed) == (0, 0, 3)
+}
+
+test "withdrawing takes back just the rises, which then count as leaving" {
+  var edge = busy_edge()
+  edge.issue(edge.fit(web(100), shares(85, 15), anywhere), 3)
+  edge.withdraw_arrivals(4)
+  expect edge.summary() == (60, 15, 25) and edge.version == 4
+  expect (edge.arriving("dublin"), edge.leaving("dublin"), edge.leaving("ohio")) == (0, 25, 25)
 }

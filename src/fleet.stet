@@ -182,7 +182,7 @@ fn Fleet.issue_if_it_fits(
   if not edge.can_follow(wanted, @topology) { return }
   splits = edge.fit(edge.demand(), wanted, @topology)
   rooms = rooms_left(rooms, edge.splits, splits) else return
-  edge.issue(splits, @topology, version)
+  edge.issue(splits, version)
 }
 
 // Returns none if the change needs more room than a center has.
@@ -211,7 +211,7 @@ fn Fleet.end_step(edit self, version: Int) {
 
   @steps_taken += 1
   for name in @edges.keys() {
-    if @is_silent(@edges[name]) { @edges[name].withdraw_arrivals(@topology, version) }
+    if @is_silent(@edges[name]) { @edges[name].withdraw_arrivals(version) }
   }
 }
 
@@ -262,7 +262,7 @@ fn Fleet.shed_excess(edit self, version: Int) {
       }
     }
 
-    excess = @edges[name].shed(excess, @topology, version)
+    excess = @edges[name].shed(excess, version)
   }
 
   prove every to, _ in @topology.centers {

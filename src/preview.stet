@@ -36,7 +36,7 @@ pub fn of_losing(take fleet: Fleet, lost: [Text]) -> Preview {
 
   for name in lost { fleet.topology.centers[name].capacity = 0 }
   plan = planner.next_step(fleet)
-  fleet.take_step(plan, version: 0)
+  fleet.take_step(plan, version: Int.max_value())  // It only has to be a new version.
   after_first_step = outcome(fleet, target.list_streams(fleet), link => link.current)
   Preview { now, after_first_step, settled, min_steps: steps.max() else 0 }
 }

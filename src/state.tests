@@ -16,7 +16,7 @@ fn State.sending(take self, name: Str, rate: Rate) -> State {
   wanted: edge.Assignment = Map.of_pairs([("web", Map.of_pairs([("ohio", rate)]))])
   version = @new_version()
   site.report(demand, Map.of_pairs([("ohio", 5)]), @topology(), version)
-  site.issue(site.fit(demand, wanted, one_center().topology()), @topology(), version)
+  site.issue(site.fit(demand, wanted, one_center().topology()), @new_version())
   @edges.put(name, site)
   @steps_taken += 1
   self
