@@ -34,10 +34,29 @@ pub fn Backlog.leaving(self) -> Int {
   @moves.sum(move => move.removed)
 }
 
+// These two count only the changes that an edge on `version` hasn't made.
+pub spec fn Backlog.arriving_after(self, version: Int) -> Int {
+  claim 0 <= result <= @exact_arriving()
+
+  @moves.sum(move => if move.version > version { move.added } else { 0 })
+}
+
+pub spec fn Backlog.leaving_after(self, version: Int) -> Int {
+  claim 0 <= result <= @exact_leaving()
+
+  @moves.sum(move => if move.version > version { move.removed } else { 0 })
+}
+
 // Notes that `version` changed the load by `change`. Versions have to come in order.
 pub fn Backlog.record(edit self, version: Int, change: Int) {
   claim @exact_arriving() == (old self).exact_arriving() + max(change, 0)
   claim @exact_leaving() == (old self).exact_leaving() + max(-change, 0)
+  claim every using: Int {
+    if using < version {
+      @arriving_after(using) >= (old self).arriving_after(using) + max(change, 0)
+        and @leaving_after(using) >= (old self).leaving_after(using) + max(-change, 0)
+    }
+  }
 
   var move = Move { version, added: max(change, 0), removed: max(-change, 0) }
 
@@ -52,10 +71,24 @@ pub fn Backlog.record(edit self, version: Int, change: Int) {
 }
 
 // The edge is using `version`, and will never go back to an earlier one.
-pub fn Backlog.confirm(edit self, version: Int) { @moves.retain(move => move.version > version) }
+pub fn Backlog.confirm(edit self, version: Int) {
+  claim @exact_arriving() == (old self).arriving_after(version)
+  claim @exact_leaving() == (old self).leaving_after(version)
+  claim every using: Int {
+    if using >= version {
+      @arriving_after(using) == (old self).arriving_after(using)
+        and @leaving_after(using) == (old self).leaving_after(using)
+    }
+  }
+
+  @moves.retain(move => move.version > version)
+}
 
 // For when the newest version has taken back all that was arriving, so that skipping to it can't
 // raise the load. What was leaving still counts.
 pub fn Backlog.forget_arrivals(edit self) {
+  claim @exact_arriving() == 0 and @exact_leaving() == (old self).exact_leaving()
+  claim every using: Int { @leaving_after(using) == (old self).leaving_after(using) }
+
   for edit move in @moves { move.added = 0 }
 }

@@ -5,6 +5,8 @@ import ./backlog { Backlog }
 import ./split { Shares, Split }
 import ./topology { Rate, Topology }
 
+part proofs/lagging
+
 pub const max_edges = 256
 pub const max_delay_ms = 60_000
 
@@ -24,9 +26,11 @@ pub type Edge {
   pub readonly version: Int = 0,  // The version of `splits`.
   pub readonly confirmed: Int = 0,
   // How many steps had been taken when it last reported or confirmed.
-  pub last_heard_step: Int = 0,
+  pub readonly last_heard_step: Int = 0,
   backlogs: Map<Text, Backlog> = Map(),  // by center
 }
+  claim every method { @follows(old self) }
+  claim every method except [withdraw_arrivals] { @keeps_arrivals_of(old self) }
 
 pub Edge is store.Row
 
@@ -72,6 +76,47 @@ pub spec fn Edge.exact_arriving(self, center: Str) -> Int {
 
 pub spec fn Edge.exact_leaving(self, center: Str) -> Int {
   @backlogs.get(center)?.exact_leaving() else 0
+}
+
+pub spec fn Edge.arriving_after(self, center: Str, version: Int) -> Int {
+  claim 0 <= result <= @exact_arriving(center)
+
+  @backlogs.get(center)?.arriving_after(version) else 0
+}
+
+pub spec fn Edge.leaving_after(self, center: Str, version: Int) -> Int {
+  claim 0 <= result <= @exact_leaving(center)
+
+  @backlogs.get(center)?.leaving_after(version) else 0
+}
+
+// The most and the least that the backlogs allow for its sending a center, if it's using `version`.
+pub spec fn Edge.most_sent(self, center: Str, version: Int) -> Int {
+  exact_load_on(@splits, center) + @leaving_after(center, version)
+}
+
+pub spec fn Edge.least_sent(self, center: Str, version: Int) -> Int {
+  max(exact_load_on(@splits, center) - @arriving_after(center, version), 0)
+}
+
+// It still allows for all that `before` did, in each version that the edge may still be using.
+// proofs/lagging.stet proves what that means for the traffic that the edge really sends.
+pub spec fn Edge.follows(self, before: Edge) -> Bool {
+  @version >= before.version and @confirmed >= before.confirmed and every center: Text, using: Int {
+    if @confirmed <= using <= before.version {
+      @most_sent(center, using) >= before.most_sent(center, using)
+        and @least_sent(center, using) <= before.least_sent(center, using)
+    }
+  }
+}
+
+// A rise goes on counting as arriving until it's confirmed, even if a later version undoes it.
+pub spec fn Edge.keeps_arrivals_of(self, before: Edge) -> Bool {
+  every center: Text, using: Int {
+    if @confirmed <= using <= before.version {
+      @arriving_after(center, using) >= before.arriving_after(center, using)
+    }
+  }
 }
 
 pub fn load_on(splits: Splits, center: Str) -> Int {
@@ -173,6 +218,19 @@ pub fn Edge.issue(edit self, take splits: Splits, version: Int) {
       @has_recorded(old self, name, rise)
     }
 
+    invariant every name: Text, using: Int {
+      rise = if _rest.has(name) {
+        0
+      } else {
+        exact_load_on(splits, name) - exact_load_on(@splits, name)
+      }
+
+      if using < version {
+        @arriving_after(name, using) >= (old self).arriving_after(name, using) + max(rise, 0)
+          and @leaving_after(name, using) >= (old self).leaving_after(name, using) + max(-rise, 0)
+      }
+    }
+
     change = load_on(splits, center) - load_on(@splits, center)
     if change != 0 {
       @backlogs.get_or_insert(center, Backlog.new()).record(version, change)
@@ -209,9 +267,17 @@ pub fn Edge.restrict(edit self, topology: Topology, version: Int) {
   @issue(splits, version)
 }
 
+pub fn Edge.mark_heard(edit self, step: Int) { @last_heard_step = step }
+
 // A confirmation that arrives after a later one changes nothing.
 pub fn Edge.confirm(edit self, version: Int) {
   require version <= @version
+
+  claim identical(@splits, old @splits) and @confirmed == max(old @confirmed, version)
+  claim every center: Text {
+    @exact_arriving(center) == (old self).arriving_after(center, version)
+      and @exact_leaving(center) == (old self).leaving_after(center, version)
+  }
 
   @confirmed = max(@confirmed, version)
   for _, edit backlog in @backlogs { backlog.confirm(version) }

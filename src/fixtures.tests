@@ -29,14 +29,14 @@ pub fn report(
 ) {
   var edge = fleet.edges.get(name) else Edge.new()
   edge.report(Map.of_pairs(demand), Map.of_pairs(delays), fleet.topology, next_version(fleet))
-  edge.last_heard_step = fleet.steps_taken
+  edge.mark_heard(fleet.steps_taken)
   fleet.edges[name] = edge
 }
 
 pub fn confirm(edit fleet: Fleet, name: Str) {
   edit edge = fleet.edges[name]
   edge.confirm(edge.version)
-  edge.last_heard_step = fleet.steps_taken
+  edge.mark_heard(fleet.steps_taken)
 }
 
 // Each share is an edge, a class, a center and a rate.

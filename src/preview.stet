@@ -24,7 +24,7 @@ pub Outcome is Json { writes_null = true }
 
 pub fn of_losing(take fleet: Fleet, lost: [Text]) -> Preview {
   // A silent edge's visitors would be affected too.
-  for _, edit edge in fleet.edges { edge.last_heard_step = fleet.steps_taken }
+  for _, edit edge in fleet.edges { edge.mark_heard(fleet.steps_taken) }
   for name in lost { fleet.topology.centers[name].is_evacuated = true }
 
   streams = target.solve(fleet)

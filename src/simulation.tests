@@ -156,7 +156,7 @@ fn World.switch(edit self, i: Int, can_call: Bool) {
   site.versions.remove_range(0, skipped)
   if @rng.below(4) > 0 and can_call {
     edge.confirm(site.versions[0].0)
-    edge.last_heard_step = @fleet.steps_taken
+    edge.mark_heard(@fleet.steps_taken)
   }
 }
 

@@ -33,7 +33,7 @@ fn report(caller: ForEdge, request: Request, given: Report) -> Response {
     var edge = state.edges.get(caller.edge) else Edge.new()
     version = state.new_version()
     edge.report(given.demand, delays, state.topology(), version)
-    edge.last_heard_step = state.steps_taken
+    edge.mark_heard(state.steps_taken)
     state.edges.put(caller.edge, edge)
     if state.edges.size() > max_edges { fail error.conflict(code: "too_many_edges") }
     http.json_of(200, issued_to(edge))
@@ -51,7 +51,7 @@ fn confirm(caller: ForEdge, request: Request, given: Confirmation) -> Response {
     var edge = error.found(state.edges.get(caller.edge))
     if given.version > edge.version { fail error.conflict(code: "version_not_issued") }
     edge.confirm(given.version)
-    edge.last_heard_step = state.steps_taken
+    edge.mark_heard(state.steps_taken)
     state.edges.put(caller.edge, edge)
     http.empty(204)
   })
