@@ -3,6 +3,7 @@
 import server/store
 import ./backlog { Backlog }
 import ./split { Shares, Split }
+import ./sums { sum_le_by_key }
 import ./topology { Rate, Topology }
 
 part proofs/lagging
@@ -31,6 +32,9 @@ pub type Edge {
 }
   claim every method { @follows(old self) }
   claim every method except [withdraw_arrivals] { @keeps_arrivals_of(old self) }
+  claim every method except [issue] {
+    every center: Text { not @adds_to(old self, center) }
+  }
 
 pub Edge is store.Row
 
@@ -119,6 +123,14 @@ pub spec fn Edge.keeps_arrivals_of(self, before: Edge) -> Bool {
   }
 }
 
+// It has more planned for the center than `before`, or may send it more, or may move more to it.
+pub spec fn Edge.adds_to(self, before: Edge, center: Str) -> Bool {
+  rise = exact_load_on(@splits, center) - exact_load_on(before.splits, center)
+  rise > 0
+    or rise + @exact_leaving(center) > before.exact_leaving(center)
+    or @exact_arriving(center) > before.exact_arriving(center)
+}
+
 pub fn load_on(splits: Splits, center: Str) -> Int {
   claim result == exact_load_on(splits, center)
 
@@ -150,6 +162,8 @@ pub fn Edge.demand(self) -> Demand {
 }
 
 fn Edge.assignment(self) -> Assignment {
+  claim every class: Text { identical(result.get(class), @splits.get(class)?.assigned) }
+
   var assignment: Assignment = Map()
   for class, split in @splits { assignment[class] = split.assigned }
   assignment
@@ -165,6 +179,11 @@ pub fn Edge.can_follow(self, wanted: Assignment, topology: Topology) -> Bool {
 pub fn Edge.fit(self, demand: Demand, wanted: Assignment, topology: Topology) -> Splits {
   claim adds_up_to(result, demand)
   claim stays_in_regions(result, topology)
+  claim every class, split in result {
+    every center: Text {
+      split.rate_to(center) <= (wanted.get(class)?.get(center) else 0)
+    }
+  }
 
   nearest_first = @delays.keys().sorted_by(center => @delays[center])
   var splits: Splits = Map()
@@ -174,6 +193,19 @@ pub fn Edge.fit(self, demand: Demand, wanted: Assignment, topology: Topology) ->
   }
 
   splits
+}
+
+// Fits the splits that it has to `demand`, which can only lower a load.
+fn Edge.refit(self, demand: Demand, topology: Topology) -> Splits {
+  claim adds_up_to(result, demand)
+  claim stays_in_regions(result, topology)
+  claim every center: Text {
+    exact_load_on(result, center) <= exact_load_on(@splits, center)
+  } by {
+    sum_le_by_key(result, @splits, split => split.assigned.get(center) else 0)
+  }
+
+  @fit(demand, @assignment(), topology)
 }
 
 // A rise counts as arriving, and a fall as leaving.
@@ -254,7 +286,7 @@ pub fn Edge.report(
   claim stays_in_regions(@splits, topology)
 
   @delays = delays
-  splits = @fit(demand, @assignment(), topology)
+  splits = @refit(demand, topology)
   @issue(splits, version)
 }
 
@@ -263,7 +295,7 @@ pub fn Edge.restrict(edit self, topology: Topology, version: Int) {
   claim has_same_demand(@splits, old @splits)
   claim stays_in_regions(@splits, topology)
 
-  splits = @fit(@demand(), @assignment(), topology)
+  splits = @refit(@demand(), topology)
   @issue(splits, version)
 }
 

@@ -2,6 +2,7 @@
 import ./edge {
   Amounts, Assignment, Edge, Splits, exact_load_on, has_same_demand, load_on, stays_in_regions,
 }
+import ./sums { sum_le_by_key }
 import ./topology { Center, Topology }
 
 pub const versions_per_step = 3
@@ -98,17 +99,55 @@ spec fn Fleet.keeps_to_regions(self) -> Bool {
   every _, edge in @edges { stays_in_regions(edge.splits, @topology) }
 }
 
-// A center's planned load only rises if it isn't evacuated, and then within both of its limits,
+// Each edge is judged by itself, since one that's told to leave a center may not have left yet.
+pub spec fn Fleet.adds_nothing(self, before: Fleet, center: Str) -> Bool {
+  every name, edge in @edges {
+    before.edges.get(name) is some(was) and not edge.adds_to(was, center)
+  }
+}
+
+proof fn totals_dont_rise(before: Fleet, after: Fleet, center: Str) {
+  require after.adds_nothing(before, center)
+
+  claim after.exact_planned(center) <= before.exact_planned(center)
+  claim after.exact_arriving(center) <= before.exact_arriving(center)
+  claim after.exact_planned(center) + after.exact_leaving(center)
+    <= before.exact_planned(center) + before.exact_leaving(center)
+
+  sum_le_by_key(after.edges, before.edges, edge => exact_load_on(edge.splits, center))
+  sum_le_by_key(after.edges, before.edges, edge => edge.exact_arriving(center))
+  sum_le_by_key(after.edges, before.edges, edge => {
+    exact_load_on(edge.splits, center) + edge.exact_leaving(center)
+  })
+}
+
+// An edge is only given more at a center that isn't evacuated, and then within both of its limits,
 // counting the traffic that edges on old splits may still send it or may yet move to it.
-spec fn Fleet.is_safe_step_from(self, before: Fleet) -> Bool {
+pub spec fn Fleet.is_safe_step_from(self, before: Fleet) -> Bool {
   every name, center in before.topology.centers {
     rise = @exact_planned(name) - before.exact_planned(name)
-    if rise > 0 or @exact_arriving(name) > before.exact_arriving(name) {
+    if rise > 0 or not @adds_nothing(before, name) {
       not center.is_evacuated
         and not before.topology.evacuated_regions.has(center.region)
         and rise <= center.warming_limit
         and @exact_arriving(name) <= center.warming_limit
         and @exact_planned(name) + @exact_leaving(name) <= center.capacity
+    }
+  }
+}
+
+proof fn stays_safe(before: Fleet, safe: Fleet, after: Fleet) {
+  require safe.is_safe_step_from(before)
+  require every center: Text { after.adds_nothing(safe, center) }
+
+  claim after.is_safe_step_from(before) by {
+    prove every center, _ in before.topology.centers {
+      after.exact_planned(center) <= safe.exact_planned(center)
+        and after.exact_arriving(center) <= safe.exact_arriving(center)
+        and after.exact_planned(center) + after.exact_leaving(center)
+          <= safe.exact_planned(center) + safe.exact_leaving(center)
+    } by {
+      totals_dont_rise(safe, after, center)
     }
   }
 }
@@ -119,6 +158,8 @@ spec fn Fleet.has_gained(self, before: Fleet, center: Str, gain: Int) -> Bool {
     and @exact_planned(center) <= before.exact_planned(center) + gain
     and @exact_planned(center) + @exact_leaving(center)
       == before.exact_planned(center) + before.exact_leaving(center) + gain
+    and gain >= 0
+    and (gain > 0 or @adds_nothing(before, center))
 }
 
 // Each center has gained exactly the room that it has lost.
@@ -206,6 +247,7 @@ fn rooms_left(rooms: Rooms, before: Splits, after: Splits) -> Rooms? {
 
 // Counts a step, and frees the warming limit that silent edges hold for the next one.
 fn Fleet.end_step(edit self, version: Int) {
+  claim every center: Text { @adds_nothing(old self, center) }
   claim @keeps_demand_of(old self)
   claim if (old self).keeps_to_regions() { @keeps_to_regions() }
 
@@ -239,6 +281,7 @@ fn Fleet.excess(self) -> Amounts {
 // The planner relieves a center too, but not of silent edges, nor of a loss that came after it had
 // planned. The edges that were heard from last give way first, since they're the likeliest to obey.
 fn Fleet.shed_excess(edit self, version: Int) {
+  claim every center: Text { @adds_nothing(old self, center) }
   claim every name, center in @topology.centers {
     @exact_planned(name) == min((old self).exact_planned(name), center.capacity)
   }
@@ -277,11 +320,14 @@ fn Fleet.shed_excess(edit self, version: Int) {
 // Takes a whole step. Each of its parts may change an edge, so it uses `versions_per_step`
 // versions, starting at `version`.
 pub fn Fleet.step(edit self, plan: Plan, version: Int) {
+  claim @is_safe_step_from(old self)
   claim every name, center in @topology.centers { @exact_planned(name) <= center.capacity }
   claim @keeps_demand_of(old self)
   claim if (old self).keeps_to_regions() { @keeps_to_regions() }
 
   @take_step(plan, version)
+  spec issued = self
   @end_step(version + 1)
   @shed_excess(version + 2)
+  proof stays_safe(old self, issued, self)
 }
