@@ -32,6 +32,7 @@ pub type Edge {
 }
   claim every method { @follows(old self) }
   claim every method except [withdraw_arrivals] { @keeps_arrivals_of(old self) }
+  claim every method except [confirm] { @confirmed == old @confirmed }
   claim every method except [issue] {
     every center: Text { not @adds_to(old self, center) }
   }

@@ -6,7 +6,7 @@ import ./sums { sum_le_by_key }
 import ./topology { Center, Topology }
 
 pub const versions_per_step = 3
-const silent_after_steps = 12
+pub const silent_after_steps = 12
 
 pub data Fleet { topology: Topology, edges: Map<Text, Edge>, steps_taken: Int = 0 }
 
@@ -16,7 +16,7 @@ pub type Plan = Map<Text, Assignment>
 // How much more each center may be given in this step.
 type Rooms = Map<Text, Size>
 
-spec fn Fleet.exact_planned(self, center: Str) -> Int {
+pub spec fn Fleet.exact_planned(self, center: Str) -> Int {
   @edges.values().sum(edge => exact_load_on(edge.splits, center))
 }
 
@@ -28,7 +28,7 @@ pub fn Fleet.planned(self, center: Str) -> Int {
   total
 }
 
-spec fn Fleet.exact_arriving(self, center: Str) -> Int {
+pub spec fn Fleet.exact_arriving(self, center: Str) -> Int {
   claim result >= 0
 
   @edges.values().sum(edge => edge.exact_arriving(center))
@@ -42,7 +42,7 @@ pub fn Fleet.arriving(self, center: Str) -> Int {
   total
 }
 
-spec fn Fleet.exact_leaving(self, center: Str) -> Int {
+pub spec fn Fleet.exact_leaving(self, center: Str) -> Int {
   @edges.values().sum(edge => edge.exact_leaving(center))
 }
 
@@ -95,6 +95,17 @@ spec fn Fleet.keeps_demand_of(self, before: Fleet) -> Bool {
   }
 }
 
+// Each edge still allows for its old splits, and only a silent one has had its arrivals withdrawn.
+pub spec fn Fleet.follows(self, before: Fleet) -> Bool {
+  identical(@topology, before.topology) and every name, edge in @edges {
+    before.edges.get(name) is some(was)
+      and edge.follows(was)
+      and edge.confirmed == was.confirmed
+      and edge.last_heard_step == was.last_heard_step
+      and (edge.keeps_arrivals_of(was) or @steps_taken - was.last_heard_step >= silent_after_steps)
+  }
+}
+
 spec fn Fleet.keeps_to_regions(self) -> Bool {
   every _, edge in @edges { stays_in_regions(edge.splits, @topology) }
 }
@@ -134,6 +145,10 @@ pub spec fn Fleet.is_safe_step_from(self, before: Fleet) -> Bool {
         and @exact_planned(name) + @exact_leaving(name) <= center.capacity
     }
   }
+}
+
+pub spec fn Fleet.is_within_capacity(self) -> Bool {
+  every name, center in @topology.centers { @exact_planned(name) <= center.capacity }
 }
 
 proof fn stays_safe(before: Fleet, safe: Fleet, after: Fleet) {
@@ -176,6 +191,7 @@ spec fn Fleet.has_spent(self, before: Fleet, rooms_before: Rooms, rooms: Rooms) 
 pub fn Fleet.take_step(edit self, plan: Plan, version: Int) {
   claim @is_safe_step_from(old self)
   claim @keeps_demand_of(old self)
+  claim @follows(old self) and @steps_taken == old @steps_taken
   claim if (old self).keeps_to_regions() { @keeps_to_regions() }
 
   var rooms = @rooms()
@@ -183,6 +199,7 @@ pub fn Fleet.take_step(edit self, plan: Plan, version: Int) {
   for name, wanted in plan {
     invariant @has_spent(old self, first_rooms, rooms)
     invariant @keeps_demand_of(old self)
+    invariant @follows(old self)
     invariant if (old self).keeps_to_regions() { @keeps_to_regions() }
 
     @issue_if_it_fits(name, wanted, edit rooms, version)
@@ -215,6 +232,7 @@ fn Fleet.issue_if_it_fits(
 ) {
   claim @has_spent(old self, old rooms, rooms)
   claim @keeps_demand_of(old self)
+  claim @follows(old self) and @steps_taken == old @steps_taken
   claim if (old self).keeps_to_regions() { @keeps_to_regions() }
 
   edit edge = @edges.get(name) else return
@@ -249,6 +267,7 @@ fn rooms_left(rooms: Rooms, before: Splits, after: Splits) -> Rooms? {
 fn Fleet.end_step(edit self, version: Int) {
   claim every center: Text { @adds_nothing(old self, center) }
   claim @keeps_demand_of(old self)
+  claim @follows(old self) and @steps_taken == old @steps_taken + 1
   claim if (old self).keeps_to_regions() { @keeps_to_regions() }
 
   @steps_taken += 1
@@ -287,6 +306,7 @@ fn Fleet.shed_excess(edit self, version: Int) {
   }
 
   claim @keeps_demand_of(old self)
+  claim @follows(old self) and @steps_taken == old @steps_taken
   claim if (old self).keeps_to_regions() { @keeps_to_regions() }
 
   var excess = @excess()
@@ -321,8 +341,9 @@ fn Fleet.shed_excess(edit self, version: Int) {
 // versions, starting at `version`.
 pub fn Fleet.step(edit self, plan: Plan, version: Int) {
   claim @is_safe_step_from(old self)
-  claim every name, center in @topology.centers { @exact_planned(name) <= center.capacity }
+  claim @is_within_capacity()
   claim @keeps_demand_of(old self)
+  claim @follows(old self) and @steps_taken == old @steps_taken + 1
   claim if (old self).keeps_to_regions() { @keeps_to_regions() }
 
   @take_step(plan, version)

@@ -1,9 +1,12 @@
 // The stored data, and the rules that every change to it has to pass.
 import server/saved_state { Tx }
 import server/store
-import ./edge { Edge }
-import ./fleet { Fleet, Plan, versions_per_step }
+import ./edge { Edge, exact_load_on }
+import ./fleet { Fleet, Plan, silent_after_steps, versions_per_step }
+import ./sums { entries_sum_le, sum_le_by_key }
 import ./topology { Center, Class, Topology }
+
+part proofs/saving
 
 pub type State {
   pub centers: store.Table<Text, Center> = store.Table(),
@@ -19,6 +22,10 @@ pub State is store.Tables
 pub const database = saved_state.Database<State>.new()
 
 pub fn State.topology(self) -> Topology {
+  claim every name: Text { identical(result.centers.get(name), @centers.row(name)) }
+  claim every name: Text { identical(result.classes.get(name), @classes.row(name)) }
+  claim identical(result.evacuated_regions, @evacuated_regions)
+
   Topology {
     centers: @centers.all().to_map(),
     classes: @classes.all().to_map(),
@@ -30,14 +37,75 @@ pub fn State.fleet(self) -> Fleet {
   Fleet { topology: @topology(), edges: @edges.all().to_map(), steps_taken: @steps_taken }
 }
 
+spec fn State.total(self, amount: fn(Edge) -> Int) -> Int {
+  @edges.contents().entry_list().sum(entry => amount(entry.value))
+}
+
+spec fn State.planned(self, center: Str) -> Int {
+  @total(site => exact_load_on(site.splits, center))
+}
+
+spec fn State.arriving(self, center: Str) -> Int { @total(site => site.exact_arriving(center)) }
+
+spec fn State.leaving(self, center: Str) -> Int { @total(site => site.exact_leaving(center)) }
+
+spec fn State.adds_nothing(self, before: State, center: Str) -> Bool {
+  every name: Text {
+    if @edges.row(name) is some(site) {
+      not site.adds_to(before.edges.row(name) else Edge.new(), center)
+    }
+  }
+}
+
+// No center is left over its capacity. One where any edge gains isn't evacuated, and is within both
+// of its limits whichever splits the edges are using.
+spec fn State.is_safe_step_from(self, before: State) -> Bool {
+  every name: Text {
+    if @centers.row(name) is some(center) {
+      @planned(name) <= center.capacity
+        and (@adds_nothing(before, name)
+          or (not center.is_evacuated
+            and not @evacuated_regions.has(center.region)
+            and @planned(name) - before.planned(name) <= center.warming_limit
+            and @arriving(name) <= center.warming_limit
+            and @planned(name) + @leaving(name) <= center.capacity))
+    }
+  }
+}
+
+// Each edge still allows for its old splits, and only a silent one has had its arrivals withdrawn.
+spec fn State.follows(self, before: State) -> Bool {
+  every name: Text {
+    if @edges.row(name) is some(site) and before.edges.row(name) is some(was) {
+      site.follows(was)
+        and (site.keeps_arrivals_of(was)
+          or @steps_taken - was.last_heard_step >= silent_after_steps)
+    }
+  }
+}
+
 pub fn State.take_step(edit self, plan: Plan) {
+  claim @steps_taken == old @steps_taken + 1
+  claim @follows(old self) and @is_safe_step_from(old self)
+
   var stepped = @fleet()
+  spec loaded = stepped
   stepped.step(plan, @last_version + 1)
   @last_version += versions_per_step
   @steps_taken = stepped.steps_taken
   for name, site in stepped.edges {
+    invariant every key: Text {
+      if stepped.edges.has(key) and not _rest.has(key) {
+        @edges.row(key) == stepped.edges.get(key)
+      } else {
+        identical(@edges.row(key), (old @edges).row(key))
+      }
+    }
+
     if @edges.get(name) != site { @edges.put(name, site) }
   }
+
+  proof step_is_saved(old self, self, loaded, stepped)
 }
 
 // All edges share one counter, so that if one is removed and comes back, a late confirmation of an
@@ -95,6 +163,16 @@ pub State is saved_state.Stored {
     in_limits =
       centers.all().to_list().all(((name, center)) => keeps_to_limits(before, after, name, center))
     tx.guard_rule("only a step raises a center's load, and only within its limits", in_limits)
+
+    // These never run. They're proved of every change that a route or the stepper can make.
+    if not tx.skips_proof {
+      proved require after.follows(before)
+      proved require if after.steps_taken == before.steps_taken {
+        every center: Text { after.adds_nothing(before, center) }
+      } else {
+        after.is_safe_step_from(before)
+      }
+    }
   }
 }
 

@@ -12,7 +12,7 @@ pub proof fn sum_le_by_key<V: Copy>(a: Map<Text, V>, b: Map<Text, V>, f: fn(V) -
   entries_sum_le(a.entry_list(), SpecMap.of(b), f)
 }
 
-proof fn entries_sum_le<V: Copy>(a: [MapEntry<Text, V>], b: SpecMap<Text, V>, f: fn(V) -> Int) {
+pub proof fn entries_sum_le<V: Copy>(a: [MapEntry<Text, V>], b: SpecMap<Text, V>, f: fn(V) -> Int) {
   require a.all_distinct(entry => entry.key)
   require every key: Text {
     if b.get(key) is some(value) { f(value) >= 0 }

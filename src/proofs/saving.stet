@@ -1,0 +1,97 @@
+// Carries what's proved of a Fleet over to the table that its edges are saved in.
+part of state
+
+spec fn State.has_edges_of(self, stepped: Fleet) -> Bool {
+  every name: Text { @edges.row(name) == stepped.edges.get(name) }
+}
+
+// Edges that are equal have the same loads, though their Maps may be in different orders.
+proof fn equal_edges_agree(a: Edge, b: Edge) {
+  require a == b
+
+  claim every center: Text {
+    exact_load_on(a.splits, center) == exact_load_on(b.splits, center)
+  } by {
+    sum_le_by_key(a.splits, b.splits, split => split.assigned.get(center) else 0)
+    sum_le_by_key(b.splits, a.splits, split => split.assigned.get(center) else 0)
+  }
+
+  claim every center: Text { not a.adds_to(b, center) }
+  claim every was: Edge {
+    if b.follows(was) { a.follows(was) }
+  }
+
+  claim every was: Edge {
+    if b.keeps_arrivals_of(was) { a.keeps_arrivals_of(was) }
+  }
+}
+
+proof fn total_agrees(state: State, stepped: Fleet, amount: fn(Edge) -> Int) {
+  require every site: Edge { amount(site) >= 0 }
+  require state.has_edges_of(stepped)
+  require every name, site in stepped.edges {
+    state.edges.row(name) is some(row) and amount(row) == amount(site)
+  }
+
+  claim state.total(amount) == stepped.edges.values().sum(amount)
+
+  entries_sum_le(state.edges.contents().entry_list(), SpecMap.of(stepped.edges), amount)
+  entries_sum_le(stepped.edges.entry_list(), state.edges.contents(), amount)
+}
+
+proof fn totals_agree(state: State, stepped: Fleet, center: Str) {
+  require state.has_edges_of(stepped)
+
+  claim state.planned(center) == stepped.exact_planned(center)
+  claim state.arriving(center) == stepped.exact_arriving(center)
+  claim state.leaving(center) == stepped.exact_leaving(center)
+
+  prove every name, site in stepped.edges {
+    state.edges.row(name) is some(row)
+      and exact_load_on(row.splits, center) == exact_load_on(site.splits, center)
+  } by {
+    if state.edges.row(name) is some(row) { equal_edges_agree(row, site) }
+  }
+
+  total_agrees(state, stepped, site => exact_load_on(site.splits, center))
+  total_agrees(state, stepped, site => site.exact_arriving(center))
+  total_agrees(state, stepped, site => site.exact_leaving(center))
+}
+
+proof fn step_is_saved(before: State, after: State, loaded: Fleet, stepped: Fleet) {
+  require every name: Text { identical(before.edges.row(name), loaded.edges.get(name)) }
+  require every name: Text {
+    identical(after.centers.row(name), loaded.topology.centers.get(name))
+  }
+
+  require identical(after.evacuated_regions, loaded.topology.evacuated_regions)
+  require after.has_edges_of(stepped), after.steps_taken == stepped.steps_taken
+  require stepped.follows(loaded), stepped.is_safe_step_from(loaded), stepped.is_within_capacity()
+
+  claim after.follows(before)
+  claim after.is_safe_step_from(before)
+
+  prove every name, site in stepped.edges {
+    after.edges.row(name) is some(row)
+      and before.edges.row(name) is some(was)
+      and row.follows(was)
+      and (row.keeps_arrivals_of(was) or not site.keeps_arrivals_of(was))
+      and every center: Text { not row.adds_to(site, center) }
+  } by {
+    if after.edges.row(name) is some(row) { equal_edges_agree(row, site) }
+  }
+
+  prove every center: Text {
+    before.planned(center) == loaded.exact_planned(center)
+      and after.planned(center) == stepped.exact_planned(center)
+      and after.arriving(center) == stepped.exact_arriving(center)
+      and after.leaving(center) == stepped.exact_leaving(center)
+  } by {
+    totals_agree(before, loaded, center)
+    totals_agree(after, stepped, center)
+  }
+
+  prove every center: Text {
+    if stepped.adds_nothing(loaded, center) { after.adds_nothing(before, center) }
+  }
+}
