@@ -134,6 +134,7 @@ pub spec fn Edge.adds_to(self, before: Edge, center: Str) -> Bool {
 
 pub fn load_on(splits: Splits, center: Str) -> Int {
   claim result == exact_load_on(splits, center)
+  claim result > 0 or every _, split in splits { not split.assigned.has(center) }
 
   var load = 0
   for _, split in splits { load += split.rate_to(center) }

@@ -106,7 +106,7 @@ pub spec fn Fleet.follows(self, before: Fleet) -> Bool {
   }
 }
 
-spec fn Fleet.keeps_to_regions(self) -> Bool {
+pub spec fn Fleet.keeps_to_regions(self) -> Bool {
   every _, edge in @edges { stays_in_regions(edge.splits, @topology) }
 }
 

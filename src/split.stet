@@ -12,6 +12,7 @@ pub type Split {
   pub readonly unserved: Rate,
 }
   claim @assigned.values().sum() + @unserved == @demand
+  claim every _, rate in @assigned { rate > 0 }
 
 pub Split is Json
 pub Split is store.Row

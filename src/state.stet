@@ -1,7 +1,7 @@
 // The stored data, and the rules that every change to it has to pass.
 import server/saved_state { Tx }
 import server/store
-import ./edge { Edge, exact_load_on }
+import ./edge { Edge, exact_load_on, stays_in_regions }
 import ./fleet { Fleet, Plan, silent_after_steps, versions_per_step }
 import ./sums { entries_sum_le, sum_le_by_key }
 import ./topology { Center, Class, Topology }
@@ -84,7 +84,45 @@ spec fn State.follows(self, before: State) -> Bool {
   }
 }
 
+// No restricted class has a share outside its regions.
+spec fn State.is_in_regions(self) -> Bool {
+  every name: Text {
+    if @edges.row(name) is some(site) {
+      every key, split in site.splits {
+        if @classes.row(key) is some(class) and class.regions is some(regions) {
+          every to, _ in split.assigned {
+            @centers.row(to) is some(center) and regions.has(center.region)
+          }
+        }
+      }
+    }
+  }
+}
+
+pub proof fn new_state_is_in_regions() { claim State {}.is_in_regions() }
+
+// Fits every edge to the restrictions as they are now.
+pub fn State.restrict_edges(edit self) {
+  claim @is_in_regions()
+  claim @follows(old self) and @steps_taken == old @steps_taken
+  claim every center: Text { @adds_nothing(old self, center) }
+
+  known = @topology()
+  version = @new_version()
+  names = @edges.all().keys()
+  for done, name in names {
+    invariant every i in 0..done {
+      @edges.row(names[i]) is some(site) and stays_in_regions(site.splits, known)
+    }
+
+    invariant every key: Text { (@edges.row(key) is none) == ((old @edges).row(key) is none) }
+
+    _ = @edges.update(name, site => site.restrict(known, version))
+  }
+}
+
 pub fn State.take_step(edit self, plan: Plan) {
+  claim if (old self).is_in_regions() { @is_in_regions() }
   claim @steps_taken == old @steps_taken + 1
   claim @follows(old self) and @is_safe_step_from(old self)
 
@@ -106,6 +144,8 @@ pub fn State.take_step(edit self, plan: Plan) {
   }
 
   proof step_is_saved(old self, self, loaded, stepped)
+  proof regions_agree(old self, loaded)
+  proof regions_agree(self, stepped)
 }
 
 // All edges share one counter, so that if one is removed and comes back, a late confirmation of an
@@ -130,11 +170,7 @@ pub State is saved_state.Stored {
       message: "A center can't change region.",
     )
 
-    none_stranded = centers.all_changes(before.centers, (name, _, new_center) => {
-      new_center is not none
-        or edges.all().values().all(site => site.planned(name) + site.leaving(name) == 0)
-    })
-
+    none_stranded = after.strands_nothing(before)
     tx.guard_rule(
       "a center in use is never removed",
       none_stranded,
@@ -166,6 +202,10 @@ pub State is saved_state.Stored {
 
     // These never run. They're proved of every change that a route or the stepper can make.
     if not tx.skips_proof {
+      proved require if before.is_in_regions() and stay_put and none_stranded {
+        after.is_in_regions()
+      }
+
       proved require after.follows(before)
       proved require if after.steps_taken == before.steps_taken {
         every center: Text { after.adds_nothing(before, center) }
@@ -174,6 +214,32 @@ pub State is saved_state.Stored {
       }
     }
   }
+}
+
+spec fn State.has_no_share_of(self, center: Str) -> Bool {
+  every name: Text {
+    if @edges.row(name) is some(site) {
+      site.exact_leaving(center) == 0
+        and every _, split in site.splits { not split.assigned.has(center) }
+    }
+  }
+}
+
+fn State.is_unused(self, center: Str) -> Bool {
+  claim result == @has_no_share_of(center)
+
+  @edges.all().values().all(site => site.planned(center) + site.leaving(center) == 0)
+}
+
+// No edge may still be sending to a center that has been removed.
+fn State.strands_nothing(self, before: State) -> Bool {
+  claim if result {
+    every name: Text {
+      before.centers.row(name) is none or @centers.row(name) is not none or @has_no_share_of(name)
+    }
+  }
+
+  before.centers.all().keys().all(name => @centers.has(name) or @is_unused(name))
 }
 
 fn State.keeps_to_regions(self, site: Edge) -> Bool {

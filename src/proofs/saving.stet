@@ -95,3 +95,17 @@ proof fn step_is_saved(before: State, after: State, loaded: Fleet, stepped: Flee
     if stepped.adds_nothing(loaded, center) { after.adds_nothing(before, center) }
   }
 }
+
+proof fn regions_agree(state: State, stepped: Fleet) {
+  require state.has_edges_of(stepped)
+  require every name: Text {
+    identical(state.centers.row(name), stepped.topology.centers.get(name))
+  }
+
+  require every name: Text {
+    identical(state.classes.row(name), stepped.topology.classes.get(name))
+  }
+
+  claim if state.is_in_regions() { stepped.keeps_to_regions() }
+  claim if stepped.keeps_to_regions() { state.is_in_regions() }
+}

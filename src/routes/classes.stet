@@ -23,12 +23,7 @@ fn define(caller: Engineer, request: Request, class: Name, given: Definition) ->
     state.classes.put(class, Class { regions })
     if state.classes.size() > max_classes { fail error.conflict(code: "too_many_classes") }
 
-    known = state.topology()
-    version = state.new_version()
-    for name in state.edges.all().keys() {
-      _ = state.edges.update(name, edge => edge.restrict(known, version))
-    }
-
+    state.restrict_edges()
     http.empty(204)
   })
 }
