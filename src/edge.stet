@@ -177,10 +177,33 @@ pub fn Edge.can_follow(self, wanted: Assignment, topology: Topology) -> Bool {
   })
 }
 
+// A class only has unserved traffic if every center that it may use has all that `wanted` gives it.
+pub spec fn Edge.serves(self, splits: Splits, wanted: Assignment, topology: Topology) -> Bool {
+  every class, split in splits {
+    if split.unserved > 0 and wanted.get(class) is some(shares) {
+      every center, rate in shares {
+        if @delays.has(center) and topology.permits(class, center) { split.rate_to(center) == rate }
+      }
+    }
+  }
+}
+
+// The same, of the shares that it had `before`.
+pub spec fn Edge.keeps_serving(self, before: Splits, topology: Topology) -> Bool {
+  every class, split in @splits {
+    if split.unserved > 0 and before.get(class) is some(was) {
+      every center, rate in was.assigned {
+        if @delays.has(center) and topology.permits(class, center) { split.rate_to(center) == rate }
+      }
+    }
+  }
+}
+
 // Splits `demand` as `wanted` says, as far as the restrictions and the edge's reach allow.
 pub fn Edge.fit(self, demand: Demand, wanted: Assignment, topology: Topology) -> Splits {
   claim adds_up_to(result, demand)
   claim stays_in_regions(result, topology)
+  claim @serves(result, wanted, topology)
   claim every class, split in result {
     every center: Text {
       split.rate_to(center) <= (wanted.get(class)?.get(center) else 0)
@@ -285,6 +308,7 @@ pub fn Edge.report(
   version: Int,
 ) {
   claim adds_up_to(@splits, demand)
+  claim identical(@delays, old delays) and @keeps_serving(old @splits, topology)
   claim stays_in_regions(@splits, topology)
 
   @delays = delays
@@ -295,6 +319,7 @@ pub fn Edge.report(
 // Takes traffic away from the centers that the restrictions no longer permit.
 pub fn Edge.restrict(edit self, topology: Topology, version: Int) {
   claim has_same_demand(@splits, old @splits)
+  claim identical(@delays, old @delays) and @keeps_serving(old @splits, topology)
   claim stays_in_regions(@splits, topology)
 
   splits = @refit(@demand(), topology)

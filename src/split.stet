@@ -23,6 +23,9 @@ pub fn Split.fit(demand: Rate, wanted: Shares, usable: [Text]) -> Split {
   claim result.demand == demand
   claim every center, _ in result.assigned { usable.has(center) }
   claim every center: Text { result.rate_to(center) <= (wanted.get(center) else 0) }
+  claim if result.unserved > 0 {
+    every center in usable { result.rate_to(center) == (wanted.get(center) else 0) }
+  }
 
   var assigned: Shares = Map(), unserved: Rate = demand
   for center in usable {

@@ -37,6 +37,11 @@ pub data Topology {
 
 // Whether the restrictions let this class be sent to this center. An unknown name never may be.
 pub fn Topology.permits(self, class_name: Str, center_name: Str) -> Bool {
+  claim result
+    == (@classes.get(class_name) is some(class)
+      and @centers.get(center_name) is some(center)
+      and (class.regions is none or class.regions?.has(center.region) == true))
+
   class = @classes.get(class_name) else return false
   center = @centers.get(center_name) else return false
   regions = class.regions else return true
