@@ -3,7 +3,7 @@
 import server/store
 import ./backlog { Backlog }
 import ./split { Shares, Split }
-import ./sums { sum_le_by_key }
+import ./sums { sum_le_across, sum_le_by_key }
 import ./topology { Rate, Topology }
 
 part proofs/lagging
@@ -71,6 +71,20 @@ pub spec fn stays_in_regions(splits: Splits, topology: Topology) -> Bool {
 
 pub spec fn exact_load_on(splits: Splits, center: Str) -> Int {
   splits.values().sum(split => split.assigned.get(center) else 0)
+}
+
+pub spec fn wanted_load_on(wanted: Assignment, center: Str) -> Int {
+  wanted.values().sum(shares => shares.get(center) else 0)
+}
+
+// Each class has the shares that were wanted for it, unless they're more than its demand.
+pub spec fn carries_out(splits: Splits, wanted: Assignment) -> Bool {
+  every class, split in splits {
+    every center: Text {
+      rate = wanted.get(class)?.get(center) else 0
+      split.rate_to(center) <= rate and (split.rate_to(center) == rate or split.unserved == 0)
+    }
+  }
 }
 
 pub spec fn Edge.exact_arriving(self, center: Str) -> Int {
@@ -171,7 +185,15 @@ fn Edge.assignment(self) -> Assignment {
   assignment
 }
 
+pub spec fn Edge.may_use(self, wanted: Assignment, topology: Topology) -> Bool {
+  every class, shares in wanted {
+    every center, _ in shares { @delays.has(center) and topology.permits(class, center) }
+  }
+}
+
 pub fn Edge.can_follow(self, wanted: Assignment, topology: Topology) -> Bool {
+  claim result == @may_use(wanted, topology)
+
   wanted.all((class, shares) => {
     shares.all((center, _) => @delays.has(center) and topology.permits(class, center))
   })
@@ -208,6 +230,17 @@ pub fn Edge.fit(self, demand: Demand, wanted: Assignment, topology: Topology) ->
     every center: Text {
       split.rate_to(center) <= (wanted.get(class)?.get(center) else 0)
     }
+  }
+
+  claim every center: Text {
+    exact_load_on(result, center) <= wanted_load_on(wanted, center)
+  } by {
+    sum_le_across(
+      result,
+      wanted,
+      split => split.assigned.get(center) else 0,
+      shares => shares.get(center) else 0,
+    )
   }
 
   nearest_first = @delays.keys().sorted_by(center => @delays[center])

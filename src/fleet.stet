@@ -1,6 +1,7 @@
 // All of the edges and centers together, and the limits on one step.
 import ./edge {
-  Amounts, Assignment, Edge, Splits, exact_load_on, has_same_demand, load_on, stays_in_regions,
+  Amounts, Assignment, Edge, Splits, carries_out, wanted_load_on, exact_load_on, has_same_demand,
+  load_on, stays_in_regions,
 }
 import ./sums { sum_le_by_key }
 import ./topology { Center, Topology }
@@ -54,6 +55,10 @@ pub fn Fleet.leaving(self, center: Str) -> Int {
   total
 }
 
+spec fn Fleet.counts_as_silent(self, edge: Edge) -> Bool {
+  @steps_taken - edge.last_heard_step >= silent_after_steps
+}
+
 // A silent edge is left out of plans, since it probably wouldn't follow them.
 pub fn Fleet.is_silent(self, edge: Edge) -> Bool {
   @steps_taken - edge.last_heard_step >= silent_after_steps
@@ -82,6 +87,7 @@ spec fn Fleet.can_absorb(self, name: Str, gain: Int) -> Bool {
 // edge is told to take away makes no room until it confirms that it has.
 pub fn Fleet.room(self, name: Str) -> Size {
   claim @can_absorb(name, result)
+  claim if @topology.centers.has(name) { not @can_absorb(name, result + 1) }
 
   center = @topology.centers.get(name) else return 0
   if @topology.is_evacuated(name) { return 0 }
@@ -102,7 +108,7 @@ pub spec fn Fleet.follows(self, before: Fleet) -> Bool {
       and edge.follows(was)
       and edge.confirmed == was.confirmed
       and edge.last_heard_step == was.last_heard_step
-      and (edge.keeps_arrivals_of(was) or @steps_taken - was.last_heard_step >= silent_after_steps)
+      and (edge.keeps_arrivals_of(was) or @counts_as_silent(was))
   }
 }
 
@@ -186,6 +192,31 @@ spec fn Fleet.has_spent(self, before: Fleet, rooms_before: Rooms, rooms: Rooms) 
   }
 }
 
+// How much more than it has now an edge would be given at a center.
+spec fn Fleet.gain(self, name: Str, wanted: Assignment, center: Str) -> Int {
+  claim result >= 0
+
+  edge = @edges.get(name) else return 0
+  max(wanted_load_on(wanted, center) - exact_load_on(edge.splits, center), 0)
+}
+
+spec fn Fleet.total_gain(self, parts: [MapEntry<Text, Assignment>], center: Str) -> Int {
+  claim result >= 0
+
+  parts.sum(part => @gain(part.key, part.value, center))
+}
+
+// Each edge may use the centers that the plan gives it, and each center can absorb all that it
+// gains.
+spec fn Fleet.allows(self, plan: Plan) -> Bool {
+  (every name, wanted in plan {
+    if @edges.get(name) is some(edge) { edge.may_use(wanted, @topology) }
+  })
+    and every center, _ in @topology.centers {
+      @can_absorb(center, @total_gain(plan.entry_list(), center))
+    }
+}
+
 // Issues as much of a plan as is safe. It may have been made before the latest reports, so nothing
 // in it is trusted. An edge whose part doesn't fit keeps the splits that it has.
 pub fn Fleet.take_step(edit self, plan: Plan, version: Int) {
@@ -194,19 +225,61 @@ pub fn Fleet.take_step(edit self, plan: Plan, version: Int) {
   claim @follows(old self) and @steps_taken == old @steps_taken
   claim if (old self).keeps_to_regions() { @keeps_to_regions() }
 
+  claim every name, was in old @edges { plan.has(name) or identical(@edges.get(name), some(was)) }
+  claim if (old self).allows(plan) {
+    every name, edge in @edges {
+      if plan.get(name) is some(wanted) { carries_out(edge.splits, wanted) }
+    }
+  }
+
   var rooms = @rooms()
   spec first_rooms = rooms
+  spec var done = 0
+  spec parts = plan.entry_list()
   for name, wanted in plan {
+    invariant 0 <= done <= parts.size
+      and every i, part in parts { _rest.has(part.key) == (i >= done) }
+    invariant every key, was in old @edges {
+      (plan.has(key) and not _rest.has(key)) or identical(@edges.get(key), some(was))
+    }
+
+    invariant every center, _ in rooms { @topology.centers.has(center) }
+    invariant if (old self).allows(plan) {
+      every center, room in rooms { room >= (old self).total_gain(parts[done..], center) }
+    }
+
+    invariant if (old self).allows(plan) {
+      every key, edge in @edges {
+        if plan.get(key) is some(part) and not _rest.has(key) { carries_out(edge.splits, part) }
+      }
+    }
+
     invariant @has_spent(old self, first_rooms, rooms)
     invariant @keeps_demand_of(old self)
     invariant @follows(old self)
     invariant if (old self).keeps_to_regions() { @keeps_to_regions() }
 
+    prove done < parts.size and parts[done].key == name and identical(parts[done].value, wanted)
+    prove identical(@edges.get(name), (old @edges).get(name))
+    prove every center: Text {
+      @gain(name, wanted, center) == (old self).gain(name, wanted, center)
+    }
+
+    prove every center: Text {
+      (old self).total_gain(parts[done..], center)
+        == @gain(name, wanted, center) + (old self).total_gain(parts[done + 1..], center)
+    }
+
     @issue_if_it_fits(name, wanted, edit rooms, version)
+    spec done += 1
   }
 }
 
 fn Fleet.rooms(self) -> Rooms {
+  claim every center, room in result {
+    @topology.centers.has(center) and not @can_absorb(center, room + 1)
+  }
+
   claim every center, _ in @topology.centers {
     result.get(center) is some(room) and @can_absorb(center, room)
   }
@@ -231,6 +304,17 @@ fn Fleet.issue_if_it_fits(
   version: Int,
 ) {
   claim @has_spent(old self, old rooms, rooms)
+  claim every key, was in old @edges { key == name or identical(@edges.get(key), some(was)) }
+  claim every center, left in rooms {
+    (old rooms).get(center) is some(room) and left >= room - (old self).gain(name, wanted, center)
+  }
+
+  claim if (old @edges).get(name) is some(was)
+      and was.may_use(wanted, @topology)
+      and (every center, room in old rooms { (old self).gain(name, wanted, center) <= room }) {
+    @edges.get(name) is some(edge) and carries_out(edge.splits, wanted)
+  }
+
   claim @keeps_demand_of(old self)
   claim @follows(old self) and @steps_taken == old @steps_taken
   claim if (old self).keeps_to_regions() { @keeps_to_regions() }
@@ -246,6 +330,16 @@ fn Fleet.issue_if_it_fits(
 
 // Returns none if the change needs more room than a center has.
 fn rooms_left(rooms: Rooms, before: Splits, after: Splits) -> Rooms? {
+  claim if result is none {
+    any center, room in rooms {
+      exact_load_on(after, center) - exact_load_on(before, center) > room
+    }
+  }
+
+  claim if result is some(rest) {
+    every center, _ in rest { rooms.has(center) }
+  }
+
   claim if result is some(rest) {
     every center, room in rooms {
       rise = exact_load_on(after, center) - exact_load_on(before, center)
@@ -265,6 +359,10 @@ fn rooms_left(rooms: Rooms, before: Splits, after: Splits) -> Rooms? {
 
 // Counts a step, and frees the warming limit that silent edges hold for the next one.
 fn Fleet.end_step(edit self, version: Int) {
+  claim every name, edge in @edges {
+    @counts_as_silent(edge) or identical((old @edges).get(name), some(edge))
+  }
+
   claim every center: Text { @adds_nothing(old self, center) }
   claim @keeps_demand_of(old self)
   claim @follows(old self) and @steps_taken == old @steps_taken + 1
@@ -278,6 +376,7 @@ fn Fleet.end_step(edit self, version: Int) {
 
 // How much more is planned for each center than it has capacity for.
 fn Fleet.excess(self) -> Amounts {
+  claim if @is_within_capacity() { result.is_empty() }
   claim every name: Text {
     over = if @topology.centers.get(name) is some(center) {
       @exact_planned(name) - center.capacity
@@ -300,6 +399,7 @@ fn Fleet.excess(self) -> Amounts {
 // The planner relieves a center too, but not of silent edges, nor of a loss that came after it had
 // planned. The edges that were heard from last give way first, since they're the likeliest to obey.
 fn Fleet.shed_excess(edit self, version: Int) {
+  claim if (old self).is_within_capacity() { identical(self, old self) }
   claim every center: Text { @adds_nothing(old self, center) }
   claim every name, center in @topology.centers {
     @exact_planned(name) == min((old self).exact_planned(name), center.capacity)
@@ -346,9 +446,35 @@ pub fn Fleet.step(edit self, plan: Plan, version: Int) {
   claim @follows(old self) and @steps_taken == old @steps_taken + 1
   claim if (old self).keeps_to_regions() { @keeps_to_regions() }
 
+  // A step that refused every plan, or dropped visitors by itself, would meet the claims above.
+  claim if (old self).allows(plan) and (old self).is_within_capacity() {
+    every name, edge in @edges {
+      @counts_as_silent(edge)
+        or if plan.get(name) is some(wanted) {
+          carries_out(edge.splits, wanted)
+        } else {
+          identical((old @edges).get(name), some(edge))
+        }
+    }
+  }
+
   @take_step(plan, version)
   spec issued = self
   @end_step(version + 1)
+  prove every center, _ in @topology.centers {
+    @exact_planned(center) <= issued.exact_planned(center)
+  } by {
+    totals_dont_rise(issued, self, center)
+  }
+
+  prove if (old self).is_within_capacity() { issued.is_within_capacity() }
+  prove if (old self).is_within_capacity() { @is_within_capacity() }
   @shed_excess(version + 2)
+  prove if (old self).is_within_capacity() {
+    every name, edge in @edges {
+      @counts_as_silent(edge) or identical(issued.edges.get(name), some(edge))
+    }
+  }
+
   proof stays_safe(old self, issued, self)
 }

@@ -35,8 +35,8 @@ proof fn total_agrees(state: State, stepped: Fleet, amount: fn(Edge) -> Int) {
 
   claim state.total(amount) == stepped.edges.values().sum(amount)
 
-  entries_sum_le(state.edges.contents().entry_list(), SpecMap.of(stepped.edges), amount)
-  entries_sum_le(stepped.edges.entry_list(), state.edges.contents(), amount)
+  entries_sum_le(state.edges.contents().entry_list(), SpecMap.of(stepped.edges), amount, amount)
+  entries_sum_le(stepped.edges.entry_list(), state.edges.contents(), amount, amount)
 }
 
 proof fn totals_agree(state: State, stepped: Fleet, center: Str) {
