@@ -452,3 +452,91 @@ test "callers who act together during a step all get what they asked for" {
     expect paris_splits().int_at("splits.private.demand") == 3
   })
 }
+
+type Action =
+  | report(edge: Bool, web: u8, private: u8)
+  | confirm(edge: Bool)
+  | set_capacity(center: Bool, capacity: u8)
+  | set_warming_limit(center: Bool, limit: u8)
+  | restrict(region: Bool?)
+  | evacuate(region: Bool, is_on: Bool)
+  | remove(edge: Bool)
+  | fall_silent
+  | crash
+
+fn edge_path(edge: Bool) -> Text {
+  if edge { "/edges/paris" } else { "/edges/rome" }
+}
+
+fn center_named(is_eu: Bool) -> Text {
+  if is_eu { "dublin" } else { "ohio" }
+}
+
+fn region_named(is_eu: Bool) -> Text {
+  if is_eu { "eu" } else { "us" }
+}
+
+// The pause starts when a step ends, so steps are a little over 10 seconds apart.
+fn expect_steps(count: Int) {
+  before = fleet_status().int_at("steps_taken")
+  for taken in 1..=count {
+    wait(9900ms)
+    expect becomes_true(1s, () => fleet_status().int_at("steps_taken") == before + taken)
+  }
+}
+
+fn perform(action: Action) {
+  match action {
+    :report(edge, web, private) => {
+      expect engineer().put("{edge_path(edge)}/report", report_body(web, private)).status() == 200
+    }
+    :confirm(edge) => {
+      issued = engineer().get("{edge_path(edge)}/splits")
+      if issued.status() == 404 { return }
+      body = json.object().put("version", issued.int_at("version")).finish()
+      expect engineer().post("{edge_path(edge)}/confirm", body).status() == 204
+    }
+    :set_capacity(center, capacity) => {
+      body = json.object().put("capacity", Int(capacity)).finish()
+      expect engineer().put("/centers/{center_named(center)}/report", body).status() == 204
+    }
+    :set_warming_limit(center, limit) => {
+      expect define_center(center_named(center), region_named(center), Int(limit) + 1).status()
+        == 204
+    }
+    :restrict(region) => {
+      regions = if region is some(is_eu) { "[\"{region_named(is_eu)}\"]" } else { "null" }
+      expect engineer().put("/classes/web", "\{\"regions\":{regions}\}").status() == 204
+    }
+    :evacuate(region, is_on) => {
+      path = "/regions/{region_named(region)}/evacuation"
+      expect (if is_on { engineer().put(path, "") } else { engineer().delete(path) }).status()
+        == 204
+    }
+    :remove(edge) => {
+      is_known = engineer().get("{edge_path(edge)}/splits").status() == 200
+      expect engineer().delete(edge_path(edge)).status() == if is_known { 204 } else { 404 }
+    }
+    :fall_silent => expect_steps(12)
+    :crash => {
+      paths = ["/status", "/edges/paris/splits", "/edges/rome/splits"]
+      before = paths.map(path => engineer().get(path).body)
+      power_loss()
+      start([])
+      wait(3s)
+      expect paths.map(path => engineer().get(path).body) == before
+    }
+  }
+}
+
+// A rule in `State.rules` that was too strict would refuse a request here, or stop the steps.
+test "every fair request and step is saved, and a crash loses none" (actions: List<Action>) {
+  with_two_centers(() => {
+    perform(:report(true, 90, 40))
+    perform(:report(false, 60, 20))
+    for action in actions {
+      perform(action)
+      expect_steps(1)
+    }
+  })
+}
