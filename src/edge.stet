@@ -434,7 +434,14 @@ pub fn Edge.withdraw_arrivals(edit self, version: Int) {
   claim has_no_new_center(@splits, old @splits)
 
   var rises: Amounts = Map()
-  for center, backlog in @backlogs { rises[center] = backlog.arriving() }
+  for center, backlog in @backlogs {
+    invariant every name: Text {
+      (rises.get(name) else 0) == if _rest.has(name) { 0 } else { @exact_arriving(name) }
+    }
+
+    rises[center] = backlog.arriving()
+  }
+
   _ = @shed(rises, version)
   for _, edit backlog in @backlogs { backlog.forget_arrivals() }
 }

@@ -285,13 +285,7 @@ fn Fleet.rooms(self) -> Rooms {
   }
 
   var rooms: Rooms = Map()
-  for center, _ in @topology.centers {
-    invariant every name, _ in @topology.centers {
-      _rest.has(name) or (rooms.get(name) is some(room) and @can_absorb(name, room))
-    }
-
-    rooms[center] = @room(center)
-  }
+  for center, _ in @topology.centers { rooms[center] = @room(center) }
 
   rooms
 }

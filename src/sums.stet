@@ -46,8 +46,5 @@ pub proof fn entries_sum_le<A: Copy, B: Copy>(
 
   claim a.sum(entry => f(entry.value)) <= b.entry_list().sum(entry => g(entry.value))
 
-  if a.last() is some(last) {
-    entries_sum_le(a[..a.size - 1], b.without(last.key), f, g)
-    map_sum_without(b.entry_list(), last.key, entry => g(entry.value))
-  }
+  if a.last() is some(last) { entries_sum_le(a[..a.size - 1], b.without(last.key), f, g) }
 }

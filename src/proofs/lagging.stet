@@ -32,7 +32,6 @@ pub proof fn any_switch_is_covered(history: [Edge], used: Int, next: Int, now: I
   claim exact_load_on(history[next].splits, center) - exact_load_on(history[used].splits, center)
     <= history[now].exact_arriving(center)
 
-  never_goes_back(history, used, next)
   never_goes_back(history, next, now)
   stays_in_bounds(history, used, next, center)
   stays_arriving(history, next, now, center, history[used].version)
@@ -55,10 +54,7 @@ proof fn stays_in_bounds(history: [Edge], used: Int, now: Int, center: Str) {
     <= exact_load_on(history[used].splits, center)
     <= history[now].most_sent(center, history[used].version)
 
-  if used < now {
-    never_goes_back(history, used, now - 1)
-    stays_in_bounds(history, used, now - 1, center)
-  }
+  if used < now { stays_in_bounds(history, used, now - 1, center) }
 }
 
 proof fn stays_arriving(history: [Edge], from: Int, now: Int, center: Str, using: Int) {

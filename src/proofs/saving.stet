@@ -90,10 +90,6 @@ proof fn step_is_saved(before: State, after: State, loaded: Fleet, stepped: Flee
     totals_agree(before, loaded, center)
     totals_agree(after, stepped, center)
   }
-
-  prove every center: Text {
-    if stepped.adds_nothing(loaded, center) { after.adds_nothing(before, center) }
-  }
 }
 
 proof fn regions_agree(state: State, stepped: Fleet) {
