@@ -3,12 +3,12 @@
 ## Open questions about the spec
 - **What happens to evacuated traffic that has nowhere to go?** It becomes unserved at the next step, so that an evacuation really empties the center. A preview shows how much that would be. Traffic that does have somewhere to go stays put until that center has warmed up.
 - **May a rise in demand be served before the next step?** No. Only a step raises a center's load, so the extra is unserved until then. Splits are rates and not fractions, and what an edge does with unserved visitors is up to it.
-- **How long should steps allow for an edge that isn't heard from?** Its share of capacity is held until it returns or an engineer removes it, even on an evacuated center. Its share of the warming limits is freed after 12 steps, by taking back the rises that it hadn't confirmed, which are unserved until it's planned for again. An edge that keeps calling but never confirms a new version holds both, and can stall the others. `GET /status` shows which edges are behind.
+- **How long should steps allow for an edge that isn't heard from?** Its share of capacity is held until it returns or an engineer removes it, even on an evacuated center. Its splits are only cut there if the center reports too little capacity for them. Its share of the warming limits is freed after 12 steps, by taking back the rises that it hadn't confirmed, which are unserved until it's planned for again. An edge that keeps calling but never confirms a new version holds both, and can stall the others. `GET /status` shows which edges are behind.
 - **Does a center's report expire?** No. Its last capacity stands until it, or an engineer, reports another.
 
 ## Rules that must always hold
 1. An edge's assigned and unserved traffic add up exactly to the demand that it last reported.
-2. No step raises a center's planned load beyond its capacity, or by more than its warming limit. Nothing but a step raises it at all.
+2. No step raises a center's planned load beyond its capacity, or by more than its warming limit. Nothing but a step raises it at all, and no step leaves it above its capacity.
 3. Edges that are still using old splits can't push a center past either limit.
 4. Traffic that's restricted to certain regions is never assigned anywhere else, even during an evacuation.
 5. An evacuated center gets no more traffic, and it empties without dropping visitors whom the other centers have room for.
@@ -20,6 +20,8 @@
 - A tie in delay moves nothing.
 - Traffic may use a slower center while its own warms up, or so that two full centers can trade. If it has nowhere to go meanwhile, the trade isn't made.
 - If a center reports less capacity than its load, the next step sheds the excess, even if it can't be placed yet. It comes off the edges that were heard from last, and then off silent ones, though those only obey once they return. So to fail a center at once, report a capacity of 0.
+- A lower warming limit, or an evacuation, stops further rises. An edge may still make those that it was given before.
+- A silent edge loses the sum of its unconfirmed rises, even those that a later step undid, so it can be left with less than it confirmed.
 - A fall in demand comes off the edge's slowest centers first, at once.
 - A center that's left out of an edge's delays is out of its reach, and loses that edge's traffic at once. A delay to an unknown center is ignored, and demand in an unknown class gets 422.
 - A tighter restriction changes every split at once, but an edge only obeys it once it has fetched the new version.

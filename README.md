@@ -59,19 +59,32 @@ An engineer may call all of them.
 | `GET /status` | | Every center, class and edge. A center is empty when `planned` and `leaving` are both 0 |
 | `GET /healthz` | anyone | |
 
-An edge should report, switch to the splits that it gets, and confirm them, at least once a step. The limits rely on two things: it never goes back to an older version, and after 12 steps without a report or a confirmation, it reports before it switches again.
+An edge should report, switch to the splits that it gets, and confirm them, at least once a step. The limits rely on two things: it never goes back to an older version, and after 12 steps without a report or a confirmation, it reports before it switches again, and then skips any version older than the reply's.
 
 ## What's checked
 
-**Proved,** of the functions that take a report, apply a restriction and issue a step:
-- Each class's assigned and unserved traffic add up exactly to the reported demand.
-- No restricted class is assigned to a center outside its regions.
-- Whatever the planner proposes, issuing it doesn't raise an evacuated center's planned load. It raises another's only if planned plus leaving traffic stays within its capacity, and both the rise and all arriving traffic stay within its warming limit.
+**Proved of every change that a route or the stepper saves,** taking the store's own code on trust:
+- In each split, assigned and unserved traffic add up exactly to its demand.
+- No restricted class is assigned to a center outside its regions. This starts from an empty store, and relies on the first two run-time checks below.
+- Nothing but a step gives any edge more at a center, whether as planned load, as planned plus leaving, or as arriving.
+- After a step, whatever the planner proposed, no center's planned load is over its capacity. If any edge gained at a center, then that isn't evacuated, its planned plus leaving traffic is within its capacity, and both the rise and all arriving traffic are within its warming limit.
+- An edge goes on being allowed for in every version from the one that it last confirmed. Whichever of those it's using, it sends a center no more than its planned plus leaving traffic, and switching to a later one adds no more than its arriving traffic. The one exception is a switch that a silent edge has promised not to make.
 
-**Checked at run time,** before any change is saved: the restrictions and those limits again, and that nothing but a step raises a center's planned load.
+Those proofs take a confirmation, and an engineer's removal of an edge, at their word. They say nothing of an edge that breaks the two promises above. And a center that lowers a limit can be over it until its edges catch up.
+
+**Proved of the functions that take a report, apply a restriction and take a step:**
+- An edge's splits have exactly the demand that it reported, and a restriction or a step doesn't change that.
+- A report or a restriction leaves a class with unserved traffic only if it keeps all of its share of each center that it may still use.
+- If no center is over its capacity, and the plan is within the limits, the restrictions and the edges' reach, then every edge that isn't silent gets its part, as far as it has the demand. One that the plan leaves out is left alone.
+- The cut that ends a step takes just what's over a center's capacity.
+
+That the routes give those functions what was sent, and reply with what was saved, is only tested.
+
+**Checked at run time,** before any change is saved: that a center stays in its region, that a center or a class that's in use isn't removed, and the restrictions and the limits on a gain again, by separate code.
 
 **Only tested:**
-- That arriving and leaving traffic cover whatever lagging and silent edges really send (random runs).
-- That the target serves the most traffic at the least delay (against a search of small cases), that steps reach it, and that an evacuation drops nobody who has somewhere to go. The proofs would pass a service that served nobody.
+- The planner. The proofs would pass one that served nobody, or that dropped every evacuated visitor. Random runs with lagging and silent edges, restrictions, evacuations and removals check that steps settle on serving the most traffic, that no exchange which could be made would lower the delay, and that nobody is dropped who has somewhere to go. They judge by a model that shares no code with the planner, and look for dropped visitors only in steps with a fresh plan and no silent edge.
+- That the run-time checks refuse no fair request or step.
+- The pause between steps, when an edge counts as heard from, and which edges give way when a center is over its capacity.
 - Previews, the routes and who may call them, races, and crashes.
 - The largest fleet: 256 edges, 32 centers and 8 classes. A preview of that takes about a third of a second.
