@@ -18,7 +18,7 @@
 ## Other rules
 - When capacity is short, visitors who are settled come first, then those being evacuated, and then new ones. Delay decides within each group, and no class outranks another.
 - A tie in delay moves nothing.
-- Traffic may use a slower center while its own warms up, or so that two full centers can trade. If it has nowhere to go meanwhile, the trade isn't made.
+- Traffic may use a slower center while its own warms up, or so that two full centers can trade. If it has nowhere to go meanwhile, the trade isn't made: no other traffic is moved aside for it, and no second-best trade is sought.
 - If a center reports less capacity than its load, the next step sheds the excess, even if it can't be placed yet. It comes off the edges that were heard from last, and then off silent ones, though those only obey once they return. So to fail a center at once, report a capacity of 0.
 - A lower warming limit, or an evacuation, stops further rises. An edge may still make those that it was given before.
 - A silent edge loses the sum of its unconfirmed rises, even those that a later step undid, so it can be left with less than it confirmed.

@@ -83,7 +83,7 @@ That the routes give those functions what was sent, and reply with what was save
 **Checked at run time,** before any change is saved: that a center stays in its region, that a center or a class that's in use isn't removed, and the restrictions and the limits on a gain again, by separate code.
 
 **Only tested:**
-- The planner. The proofs would pass one that served nobody, or that dropped every evacuated visitor. Random runs with lagging and silent edges, restrictions, evacuations and removals check that steps settle on serving the most traffic, that no exchange which could be made would lower the delay, and that nobody is dropped who has somewhere to go. They judge by a model that shares no code with the planner, and look for dropped visitors only in steps with a fresh plan and no silent edge.
+- The planner. The proofs would pass one that served nobody, or that dropped every evacuated visitor. Random runs with lagging and silent edges, restrictions, evacuations and removals check that steps settle on serving the most traffic, at the least delay unless that takes a trade which NOTES.md rules out, and that nobody is dropped who has somewhere to go. They judge by a model that shares no code with the planner, and look for dropped visitors only in steps with a fresh plan and no silent edge.
 - That the run-time checks refuse no fair request or step.
 - The pause between steps, when an edge counts as heard from, and which edges give way when a center is over its capacity.
 - Previews, the routes and who may call them, races, and crashes.

@@ -66,24 +66,26 @@ pub fn Model.needlessly_dropped(self, later: Model, visitors: fn(Traffic) -> Int
   @most_served(visitors) - kept
 }
 
-// Whether some visitors could each move to another center, with less delay in all. A trade among
-// full centers only counts if one of those visitors has somewhere else to go meanwhile.
-pub fn Model.can_lower_delay(self) -> Bool {
-  @capacities.any((center, _) => @can_finish_moves([center], 0, false))
+pub fn Model.has_detour(self, traffic: Traffic) -> Bool {
+  traffic.delays.any((to, _) => @spare(to) > 0)
+}
+
+// Whether some of the `movers` could each go to another center, with less delay in all.
+pub fn Model.can_lower_delay(self, movers: fn(Traffic) -> Bool) -> Bool {
+  @capacities.any((center, _) => @can_finish_moves([center], 0, @traffic.filter(movers)))
 }
 
 // A visitor has moved from each center in `path` to the next, so the last has one too many.
-fn Model.can_finish_moves(self, path: List<Text>, added_delay: Int, has_detour: Bool) -> Bool {
+fn Model.can_finish_moves(self, path: List<Text>, added_delay: Int, movers: [Traffic]) -> Bool {
   from = path[path.size - 1]
   if added_delay < 0 and @spare(from) > 0 { return true }
-  @traffic.filter(traffic => traffic.sent.has(from)).any(traffic => {
-    can_trade = has_detour or traffic.delays.any((to, _) => @spare(to) > 0)
+  movers.filter(traffic => (traffic.sent.get(from) else 0) > 0).any(traffic => {
     traffic.delays.any((to, delay) => {
       total = added_delay + delay - traffic.delays[from]
       if path.has(to) {
-        to == path[0] and total < 0 and can_trade
+        to == path[0] and total < 0
       } else {
-        @can_finish_moves(path + [to], total, can_trade)
+        @can_finish_moves(path + [to], total, movers)
       }
     })
   })
@@ -109,5 +111,6 @@ test "the model notices visitors who could be served, were dropped or could be n
 
   full = crossed(60, 60, capacity: 60)
   expect full.needlessly_dropped(crossed(45, 60, capacity: 60), traffic => traffic.served()) == 15
-  expect not full.can_lower_delay() and crossed(60, 60, capacity: 61).can_lower_delay()
+  expect full.can_lower_delay(_ => true) and not full.traffic.any(it => full.has_detour(it))
+  expect not crossed(0, 0, capacity: 60).can_lower_delay(_ => true)
 }

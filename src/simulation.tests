@@ -257,7 +257,11 @@ fn expect_to_settle(take world: World) {
   expect end.overload() == 0
   expect end.traffic.all(traffic => traffic.settled() == traffic.served())
   expect end.traffic.sum(traffic => traffic.served()) == end.most_served(traffic => traffic.demand)
-  expect not end.can_lower_delay()
+  expect not end.can_lower_delay(traffic => end.has_detour(traffic))
+
+  // The delay is the least possible, unless that takes a trade of traffic that has no detour.
+  is_blocked = end.can_lower_delay(traffic => not end.has_detour(traffic))
+  expect is_blocked or not end.can_lower_delay(_ => true)
 
   settled = target.solve(world.fleet)
   links = settled.flat_map(stream => stream.links)
@@ -279,4 +283,8 @@ test "once things are calm, the steps reach the target without dropping anyone" 
 test "it settles with no spare capacity, with an overloaded center, and with one spare unit" {
   // These seeds only lead to those fleets without the rare events.
   expect_to_settle(World { ..new_world(each(30, 784, 2176)), has_rare_events: false })
+}
+
+test "it settles when the best trade is blocked, though a lesser one could be made" {
+  expect_to_settle(new_world(2913568306))
 }
