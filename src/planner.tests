@@ -43,6 +43,16 @@ test "a center that loses capacity is relieved in one step" {
   expect run(edit fleet, 3) == [[20, 30], [20, 60], [20, 80]]
 }
 
+test "a center that fails takes nobody's place at a healthy one" {
+  var fleet = two_centers()
+  paris_reports(edit fleet, 100, 0)
+  report(edit fleet, "lima", [("web", 100)], [("ohio", 120)])
+  expect run(edit fleet, 8)[7] == [100, 100]
+  fleet.topology.centers["dublin"].capacity = 0
+  expect run(edit fleet, 2) == [[0, 100], [0, 100]]
+  expect fleet.edges["lima"].planned("ohio") == 100
+}
+
 test "steps wait for an edge to confirm" {
   var fleet = two_centers()
   paris_reports(edit fleet, 100, 0)
