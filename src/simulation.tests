@@ -102,15 +102,17 @@ fn World.send_report(edit self, i: Int) {
 
 fn World.step(edit self, is_plan_stale: Bool) {
   plan = planner.next_step(@fleet)
+  were_healthy = centers.filter(center => is_healthy(@fleet, center))
   if is_plan_stale { @disturb() }
 
   before = centers.map(center => @exposure(center))
-  start = Model.of(@fleet)
+  start = @fleet
   version = next_version(@fleet)
   @fleet.step(plan, version)
   @observe()
+  expect_visitors_kept(start, @fleet, were_healthy.filter(center => is_healthy(start, center)))
   if not is_plan_stale and not @fleet.edges.any((_, edge) => @fleet.is_silent(edge)) {
-    expect_nobody_dropped(start, Model.of(@fleet))
+    expect_nobody_dropped(Model.of(start), Model.of(@fleet))
   }
 
   for i, name in centers {
@@ -120,6 +122,26 @@ fn World.step(edit self, is_plan_stale: Bool) {
     if after.is_raised_from(before[i]) {
       expect not model.is_evacuated(@fleet, name)
       expect after.load <= center.capacity and after.jump <= center.warming_limit
+    }
+  }
+}
+
+// It isn't evacuated, and has the capacity for its load and for what silent edges may still send.
+fn is_healthy(fleet: Fleet, center: Str) -> Bool {
+  load = fleet.edges.values().sum(edge => {
+    sent_to(edge.splits, center) + if fleet.is_silent(edge) { edge.leaving(center) } else { 0 }
+  })
+
+  load <= fleet.topology.centers[center].capacity and not model.is_evacuated(fleet, center)
+}
+
+// Whatever has happened to other centers, a step drops no visitor who was at a healthy one.
+fn expect_visitors_kept(before: Fleet, after: Fleet, healthy: [Text]) {
+  for name, edge in after.edges {
+    if after.is_silent(edge) { continue }
+    for class, split in edge.splits {
+      was = before.edges[name].splits[class]
+      expect split.assigned.values().sum() >= healthy.sum(center => was.rate_to(center))
     }
   }
 }
@@ -226,6 +248,18 @@ fn World.catch_up(edit self) {
 test "edges that lag never push a center past its capacity or its warming limit" (seed: u32) {
   var world = new_world(seed)
   world.run_wild(40)
+}
+
+test "as centers fail one by one, the others keep their visitors" (seed: u32) {
+  var world = new_world(seed)
+  for center in centers {
+    for _ in 0..10 {
+      world.step(false)
+      world.catch_up()
+    }
+
+    world.fleet.topology.centers[center].capacity = 0
+  }
 }
 
 fn expect_to_settle(take world: World) {
