@@ -14,12 +14,13 @@
 5. An evacuated center gets no more traffic, and it empties without dropping visitors whom the other centers have room for.
 6. The splits settle on serving as many visitors as possible, with low delay.
 7. A split that an edge was given, and an evacuation that was accepted, survive a crash.
+8. Whatever happens to other centers, a step drops no visitor whose own center is within its capacity and isn't evacuated, unless their edge is silent.
 
 ## Other rules
-- When capacity is short, visitors who are settled come first, then those being evacuated, and then new ones. Delay decides within each group, and no class outranks another.
+- When capacity is short, visitors who are settled come first, then those being evacuated, then those whose center has lost the capacity for them, and then new ones. Delay decides within each group, and no class outranks another.
 - A tie in delay moves nothing.
 - Traffic may use a slower center while its own warms up, or so that two full centers can trade. If it has nowhere to go meanwhile, the trade isn't made: no other traffic is moved aside for it, and no second-best trade is sought.
-- If a center reports less capacity than its load, the next step sheds the excess, even if it can't be placed yet. It comes off the edges that were heard from last, and then off silent ones, though those only obey once they return. So to fail a center at once, report a capacity of 0.
+- If a center reports less capacity than its load, the next step sheds the excess, even if it can't be placed yet. The plan chooses whose, by where else they can go and by delay. Any that the plan didn't know of comes off the edges that were heard from last. Silent edges give way last, and only obey once they return. So to fail a center at once, report a capacity of 0.
 - A lower warming limit, or an evacuation, stops further rises. An edge may still make those that it was given before.
 - A silent edge loses the sum of its unconfirmed rises, even those that a later step undid, so it can be left with less than it confirmed.
 - A fall in demand comes off the edge's slowest centers first, at once.

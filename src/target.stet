@@ -23,18 +23,17 @@ pub fn Link.shortfall(self) -> Rate { max(@target - @current, 0) }
 // passes each center at most once, so each of these outweighs all that the one before can save.
 const ms_cost = max_centers + 1
 const evacuee_cost = (max_centers + 1) * (max_delay_ms * ms_cost + 1)
-const newcomer_cost = 2 * evacuee_cost
+const excess_cost = 2 * evacuee_cost
+const newcomer_cost = 3 * evacuee_cost
+
+// Visitors come from the `origin` of the center that serves them now, and go to a `destination`.
+data CenterNodes { origin: Node, destination: Node }
 
 // Returns every stream with its targets. They serve as much as the centers' capacities allow, don't
 // drop anyone to serve someone else, and within that have the least total delay.
 pub fn solve(fleet: Fleet) -> List<Stream> {
-  var network = Network.new(), centers = Map<Text, Node>()
-  for name, _ in fleet.topology.centers {
-    centers[name] = network.add_node()
-    if not fleet.topology.is_evacuated(name) {
-      network.add_arc(centers[name], flow.sink, fleet.plannable_capacity(name), 0)
-    }
-  }
+  var network = Network.new(), centers = Map<Text, CenterNodes>()
+  for name, _ in fleet.topology.centers { centers[name] = add_center(edit network, fleet, name) }
 
   var streams = list_streams(fleet)
   arcs = streams.map(stream => add_stream(edit network, stream, centers))
@@ -68,19 +67,39 @@ pub fn list_streams(fleet: Fleet) -> List<Stream> {
   streams
 }
 
+// Only as many of a center's visitors count as settled as it has capacity for. The excess is about
+// to be shed, so it mustn't take the place of anyone who could go on being served.
+fn add_center(edit network: Network, fleet: Fleet, name: Str) -> CenterNodes {
+  origin = network.add_node()
+  destination = network.add_node()
+  capacity = fleet.plannable_capacity(name)
+  if fleet.topology.is_evacuated(name) {
+    network.add_arc(flow.source, origin, capacity, evacuee_cost)
+  } else {
+    network.add_arc(flow.source, origin, capacity, 0)
+    network.add_arc(destination, flow.sink, capacity, 0)
+  }
+
+  network.add_arc(flow.source, origin, fleet.planned(name), excess_cost)
+  CenterNodes { origin, destination }
+}
+
 // Returns the arcs that stand for each of the stream's links.
-fn add_stream(edit network: Network, stream: Stream, centers: Map<Text, Node>) -> List<[Arc; 2]> {
+fn add_stream(
+  edit network: Network,
+  stream: Stream,
+  centers: Map<Text, CenterNodes>,
+) -> List<[Arc; 2]> {
   node = network.add_node()
   served = stream.links.sum(link => link.current)
-  evacuees = stream.links.sum(link => if link.is_evacuated { link.current } else { 0 })
-  network.add_arc(flow.source, node, served - evacuees, 0)
-  network.add_arc(flow.source, node, evacuees, evacuee_cost)
   network.add_arc(flow.source, node, stream.demand - served, newcomer_cost)
   stream.links.map(link => {
+    center = centers[link.center]
+    if link.current > 0 { network.add_arc(center.origin, node, link.current, 0) }
     cost = link.delay_ms * ms_cost
     [
-      network.add_arc(node, centers[link.center], link.current, cost),
-      network.add_arc(node, centers[link.center], stream.demand, cost + 1),
+      network.add_arc(node, center.destination, link.current, cost),
+      network.add_arc(node, center.destination, stream.demand, cost + 1),
     ]
   })
 }

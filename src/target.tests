@@ -87,3 +87,26 @@ test "evacuated visitors come after those who are settled, and before new ones" 
   fleet.topology.centers["dublin"].is_evacuated = true
   expect targets(fleet) == [[70], [0, 30], [0]]
 }
+
+test "a failed center's visitors come after evacuated ones, and before new ones" {
+  var fleet = fleet_of([("dublin", "eu", 100), ("lulea", "eu", 100), ("ohio", "us", 100)], 1000)
+  report(edit fleet, "evacuated", [("web", 70)], [("dublin", 0), ("ohio", 60_000)])
+  report(edit fleet, "failed", [("web", 50)], [("lulea", 0), ("ohio", 30_000)])
+  report(edit fleet, "new", [("web", 50)], [("ohio", 0)])
+  step_to(edit fleet, [("evacuated", "web", "dublin", 70), ("failed", "web", "lulea", 50)])
+  fleet.topology.centers["dublin"].is_evacuated = true
+  fleet.topology.centers["lulea"].is_evacuated = each(true, false)
+  fleet.topology.centers["lulea"].capacity = 0
+  expect targets(fleet) == [[0, 70], [0, 30], [0]]
+}
+
+test "the costliest flow that the limits allow is solved" {
+  most: Rate = 1_000_000_000
+  names = List.filled_by(max_centers, i => "c{i}")
+  var fleet = fleet_of(names.map(name => (name, topology.Name("eu"), most)), 1)
+  for name in names {
+    report(edit fleet, name, [("web", most)], [(name, max_delay_ms)])
+  }
+
+  expect targets(fleet).all(rates => rates == [most])
+}
