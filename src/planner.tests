@@ -76,6 +76,27 @@ test "every center that has room helps to empty an evacuated one" {
   expect run(edit fleet, 4) == [[40, 30, 30], [0, 60, 40], [0, 90, 10], [0, 100, 0]]
 }
 
+test "delays that waver by a millisecond don't hold up an evacuation" {
+  var fleet = fleet_of(
+    [("dublin", "eu", 60), ("lulea", "eu", 60), ("ohio", "us", 999), ("utah", "us", 999)],
+    30,
+  )
+  report(edit fleet, "paris", [("private", 60)], [("dublin", 10), ("lulea", 30)])
+  report(edit fleet, "oslo", [("web", 60)], [("lulea", 10), ("ohio", 90)])
+  expect run(edit fleet, 6)[5] == [60, 60, 0, 0]
+
+  // Oslo has to move to Ohio to make way for Paris, but Dallas or Omaha always wants to as well.
+  for turn in 0..10 {
+    (a, b) = if turn % 2 == 0 { (30, 31) } else { (31, 30) }
+    report(edit fleet, "dallas", [("web", 60)], [("ohio", a), ("utah", b)])
+    report(edit fleet, "omaha", [("web", 60)], [("ohio", b), ("utah", a)])
+    if turn == 4 { fleet.topology.centers["dublin"].is_evacuated = true }
+    _ = run(edit fleet, 1)
+  }
+
+  expect fleet.edges["paris"].planned("lulea") == 60
+}
+
 test "a dead edge gives up the warming limit, but not the capacity that it may be using" {
   var fleet = fleet_of([("dublin", "eu", 100)], 30)
   report(edit fleet, "dead", [("web", 30)], [("dublin", 1)])
