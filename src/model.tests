@@ -59,6 +59,13 @@ pub fn Model.most_served(self, wanted: fn(Traffic) -> Int) -> Int {
   bounds.min() else panic("there's always the empty group")
 }
 
+// As many are served as can be, and none at a center that's evacuated or over its capacity.
+pub fn Model.has_placed_everyone(self) -> Bool {
+  @overload() == 0
+    and @traffic.all(traffic => traffic.settled() == traffic.served())
+    and @traffic.sum(traffic => traffic.served()) == @most_served(traffic => traffic.demand)
+}
+
 // How many of these visitors would have a place in the best splits, but aren't served `later`.
 pub fn Model.needlessly_dropped(self, later: Model, visitors: fn(Traffic) -> Int) -> Int {
   var kept = 0

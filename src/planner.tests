@@ -1,4 +1,6 @@
+import ./edge { DelayMs }
 import ./fixtures { confirm, fleet_of, next_version, report, step_to }
+import ./topology { Center, Rate }
 
 fn step(edit fleet: Fleet) {
   plan = next_step(fleet)
@@ -95,6 +97,64 @@ test "delays that waver by a millisecond don't hold up an evacuation" {
   }
 
   expect fleet.edges["paris"].planned("lulea") == 60
+}
+
+type Amount = Int where 1 <= it <= 40
+
+// An edge that can only move from one center to the next, and that next center's warming limit.
+data Hop { delay_ms: DelayMs, warming_limit: Amount }
+type Chain = List<Hop> where 1 <= it.size <= 4
+type Upset = evacuation | failure | new_demand
+
+// Each edge but the first fills a center of its own, and only the last center has capacity to
+// spare. Two rivals would each be nearer to that one at every other step.
+fn report_chain(edit fleet: Fleet, hops: Chain, first_demand: Rate, rival_gain: DelayMs) {
+  for i, hop in hops {
+    demand = if i == 0 { first_demand } else { 40 }
+    report(edit fleet, "e{i}", [("web", demand)], [("c{i}", 0), ("c{i + 1}", max(hop.delay_ms, 1))])
+  }
+
+  for i in 0..2 {
+    (near, far) = if (fleet.steps_taken + i) % 2 == 0 {
+      ("c{hops.size}", "other")
+    } else {
+      ("other", "c{hops.size}")
+    }
+
+    report(edit fleet, "rival{i}", [("web", 100)], [(near, 0), (far, rival_gain)])
+  }
+}
+
+test "traffic makes way at the pace of the warming limits, whatever else could lower a delay" (
+  hops: Chain,
+  upset: Upset,
+  waiting: Amount,
+  rival_gain: DelayMs,
+) {
+  var fleet = fleet_of([("other", "us", 999), ("c{hops.size}", "us", 999)], 999)
+  for i in 0..hops.size {
+    fleet.topology.centers["c{i}"] = Center { region: "us", warming_limit: 999, capacity: 40 }
+  }
+
+  report_chain(edit fleet, hops, if upset is :new_demand { 0 } else { waiting }, rival_gain)
+  _ = run(edit fleet, 1)
+  for i, hop in hops {
+    fleet.topology.centers["c{i + 1}"].warming_limit = hop.warming_limit
+  }
+
+  if upset is :evacuation {
+    fleet.topology.centers["c0"].is_evacuated = true
+  } else {
+    fleet.topology.centers["c0"].capacity = 0
+  }
+
+  for _ in 0..hops.sum(hop => waiting.ceil_div(hop.warming_limit)) {
+    report_chain(edit fleet, hops, waiting, rival_gain)
+    _ = run(edit fleet, 1)
+  }
+
+  expect fleet.edges["e0"].planned("c1") == waiting
+  expect fleet.edges.all((_, site) => site.splits["web"].unserved == 0)
 }
 
 test "a dead edge gives up the warming limit, but not the capacity that it may be using" {

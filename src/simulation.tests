@@ -262,6 +262,27 @@ test "as centers fail one by one, the others keep their visitors" (seed: u32) {
   }
 }
 
+test "evacuations finish and the most are served, though the delays never settle" (seed: u32) {
+  var world = new_world(seed)
+  world.run_wild(10)
+  while not Model.of(world.fleet).has_placed_everyone() {
+    expect world.fleet.steps_taken <= 2000
+    for name, site in copy world.fleet.edges {
+      delays = site.delays.map((center, _) => (center, DelayMs(world.rng.below(200))))
+      report(
+        edit world.fleet,
+        name,
+        site.splits.map((class, split) => (class, split.demand)),
+        delays,
+      )
+    }
+
+    world.observe()
+    world.catch_up()
+    world.step(false)
+  }
+}
+
 fn expect_to_settle(take world: World) {
   world.run_wild(10)
   world.catch_up()
@@ -288,9 +309,7 @@ fn expect_to_settle(take world: World) {
   }
 
   end = Model.of(world.fleet)
-  expect end.overload() == 0
-  expect end.traffic.all(traffic => traffic.settled() == traffic.served())
-  expect end.traffic.sum(traffic => traffic.served()) == end.most_served(traffic => traffic.demand)
+  expect end.has_placed_everyone()
   expect not end.can_lower_delay(traffic => end.has_detour(traffic))
 
   // The delay is the least possible, unless that takes a trade of traffic that has no detour.
