@@ -18,6 +18,7 @@
 
 ## Other rules
 - When capacity is short, visitors who are settled come first, then those being evacuated, then those whose center has lost the capacity for them, and then new ones. Delay decides within each group, and no class outranks another.
+- When a warming limit is short, unserved visitors come first, then those being evacuated, then traffic that has to make way for either, and then traffic that would only lower its delay.
 - A tie in delay moves nothing.
 - Traffic may use a slower center while its own warms up, or so that two full centers can trade. If it has nowhere to go meanwhile, the trade isn't made: no other traffic is moved aside for it, and no second-best trade is sought.
 - If a center reports less capacity than its load, the next step sheds the excess, even if it can't be placed yet. The plan chooses whose, by where else they can go and by delay. Any that the plan didn't know of comes off the edges that were heard from last. Silent edges give way last, and only obey once they return. So to fail a center at once, report a capacity of 0.

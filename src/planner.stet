@@ -11,23 +11,29 @@ const move_cost = 1
 const ms_cost = 2
 const blocking_cost = (max_delay_ms + 1) * ms_cost
 const off_target_cost = 3 * blocking_cost
-const evacuated_cost = 3 * off_target_cost
+const in_the_way_cost = 4 * off_target_cost
+const evacuated_cost = 3 * in_the_way_cost
 
-// Traffic that stays at a center flows to `inside`. New traffic has to pass through `gate`.
-data CenterNodes { gate: Node, inside: Node }
+// Traffic that stays at a center flows to `stay`. New traffic has to pass through `gate`.
+data CenterNodes { gate: Node, stay: Node }
 
 pub fn next_step(fleet: Fleet) -> Plan {
   streams = target.solve(fleet)
+  may_stay = traffic_that_may_stay(fleet, streams)
   to_clear = space_to_clear(fleet, streams)
   var network = Network.new(), centers = Map<Text, CenterNodes>()
   for name, _ in fleet.topology.centers {
     gate = network.add_node()
+    stay = network.add_node()
     inside = network.add_node()
+    capacity = fleet.plannable_capacity(name)
     network.add_arc(gate, inside, fleet.room(name), move_cost)
+    network.add_arc(stay, inside, may_stay.get(name) else 0, 0)
+    network.add_arc(stay, inside, capacity, in_the_way_cost)
     space = to_clear.get(name) else 0
-    network.add_arc(inside, flow.sink, fleet.plannable_capacity(name) - space, 0)
+    network.add_arc(inside, flow.sink, capacity - space, 0)
     network.add_arc(inside, flow.sink, space, blocking_cost)
-    centers[name] = CenterNodes { gate, inside }
+    centers[name] = CenterNodes { gate, stay }
   }
 
   arcs = streams.map(stream => add_stream(edit network, stream, centers))
@@ -58,12 +64,38 @@ fn add_stream(
     on_target = link.delay_ms * ms_cost
     off_target = on_target + if link.is_evacuated { evacuated_cost } else { off_target_cost }
     [
-      network.add_arc(node, center.inside, min(link.current, link.target), on_target),
-      network.add_arc(node, center.inside, link.surplus(), off_target),
+      network.add_arc(node, center.stay, min(link.current, link.target), on_target),
+      network.add_arc(node, center.stay, link.surplus(), off_target),
       network.add_arc(node, center.gate, link.shortfall(), on_target),
       network.add_arc(node, center.gate, stream.demand, off_target),
     ]
   })
+}
+
+// How much of each center's traffic stays, if as little as possible moves to make way for evacuated
+// and unserved visitors. The rest has to move before any that would only lower its delay, or else
+// delays that kept changing could use up the warming limits at every step.
+fn traffic_that_may_stay(fleet: Fleet, streams: [Stream]) -> Map<Text, Int> {
+  var network = Network.new(), centers = Map<Text, Node>()
+  for name, _ in fleet.topology.centers {
+    centers[name] = network.add_node()
+    network.add_arc(centers[name], flow.sink, fleet.plannable_capacity(name), 0)
+  }
+
+  var staying = Map<Text, List<Arc>>()
+  for stream in streams {
+    node = network.add_node()
+    network.add_arc(flow.source, node, stream.links.sum(link => link.target), 0)
+    for link in stream.links {
+      if link.is_evacuated { continue }
+      arc = network.add_arc(node, centers[link.center], link.current, 0)
+      staying.get_or_insert(link.center, []).push(arc)
+      network.add_arc(node, centers[link.center], stream.demand, move_cost)
+    }
+  }
+
+  solution = network.solve()
+  Map.of_pairs(staying.map((name, arcs) => (name, solution.total_on(arcs))))
 }
 
 // Full centers that should trade traffic would each wait for the other to make room. This finds
