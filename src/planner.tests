@@ -99,6 +99,19 @@ test "delays that waver by a millisecond don't hold up an evacuation" {
   expect fleet.edges["paris"].planned("lulea") == 60
 }
 
+test "dips in demand don't undo an evacuation" {
+  var fleet = two_centers()
+  paris_reports(edit fleet, 100, 0)
+  _ = run(edit fleet, 4)
+  fleet.topology.evacuated_regions.add("eu")
+  for _ in 0..4 {
+    for web in [70, 100] { paris_reports(edit fleet, web, 0) }
+    expect run(edit fleet, 1)[0].sum() == 100
+  }
+
+  expect fleet.planned("dublin") == 0
+}
+
 type Amount = Int where 1 <= it <= 40
 
 // An edge that can only move from one center to the next, and that next center's warming limit.
