@@ -40,6 +40,29 @@ test "extra demand is unserved, and a fall comes off the slowest center" {
   expect edge.summary() == (60, 10, 0)
 }
 
+data Place { share: u8, delay_ms: DelayMs, is_evacuated: Bool, is_in_eu: Bool }
+
+test "a fall in demand takes all that it can off evacuated centers" (places: [Place; 4], fall: u8) {
+  var known = Topology { ..anywhere, evacuated_regions: Set.of(["eu"]) }
+  var reach = Map<Text, DelayMs>(), sent: Shares = Map(), evacuated = List<Text>()
+  for i, place in places {
+    name = "c{i}"
+    region: Name = if place.is_in_eu { "eu" } else { "us" }
+    known.centers[name] = Center { region, warming_limit: 1, is_evacuated: place.is_evacuated }
+    reach[name] = place.delay_ms
+    sent[name] = place.share
+    if place.is_evacuated or place.is_in_eu { evacuated.push(name) }
+  }
+
+  total = sent.values().sum()
+  var edge = Edge.new()
+  edge.report(web(total), reach, known, 1)
+  edge.issue(edge.fit(web(total), Map.of_pairs([("web", sent)]), known), 2)
+  edge.report(web(max(total - fall, 0)), reach, known, 3)
+  expect evacuated.sum(name => edge.planned(name))
+    == max(evacuated.sum(name => sent[name]) - fall, 0)
+}
+
 test "a report that changes nothing keeps the version" {
   var edge = busy_edge()
   edge.report(web(100), delays, anywhere, 3)
