@@ -24,7 +24,7 @@
 - If a center reports less capacity than its load, the next step sheds the excess, even if it can't be placed yet. The plan chooses whose, by where else they can go and by delay. Any that the plan didn't know of comes off the edges that were heard from last. Silent edges give way last, and only obey once they return. So to fail a center at once, report a capacity of 0.
 - A lower warming limit, or an evacuation, stops further rises. An edge may still make those that it was given before.
 - A silent edge loses the sum of its unconfirmed rises, even those that a later step undid, so it can be left with less than it confirmed.
-- A fall in demand comes off the edge's slowest centers first, at once.
+- A fall in demand comes off evacuated centers first, and then off the edge's slowest, at once.
 - A center that's left out of an edge's delays is out of its reach, and loses that edge's traffic at once. A delay to an unknown center is ignored, and demand in an unknown class gets 422.
 - A tighter restriction changes every split at once, but an edge only obeys it once it has fetched the new version.
 - A center stays evacuated until both its own evacuation and its region's have ended. A center that's added to an evacuated region is evacuated too. A center can't change region.

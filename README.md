@@ -38,7 +38,7 @@ Everything goes to Dublin. Now see what losing it would do, and evacuate it:
 
 The reply has a `version` and these `splits`. Ohio gets another 30 once Paris confirms that version.
 
-    "web":     {"demand":70,"assigned":{"dublin":40,"ohio":30},"unserved":0}
+    "web":     {"demand":70,"assigned":{"ohio":30,"dublin":40},"unserved":0}
     "private": {"demand":20,"assigned":{},"unserved":20}
 
 ## Routes

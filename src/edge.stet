@@ -243,10 +243,11 @@ pub fn Edge.fit(self, demand: Demand, wanted: Assignment, topology: Topology) ->
     )
   }
 
-  nearest_first = @delays.keys().sorted_by(center => @delays[center])
+  // A fall in demand comes off the last of these, so that it can't undo an evacuation.
+  best_first = @delays.keys().sorted_by(center => (topology.is_evacuated(center), @delays[center]))
   var splits: Splits = Map()
   for class, rate in demand {
-    usable = nearest_first.filter(center => topology.permits(class, center))
+    usable = best_first.filter(center => topology.permits(class, center))
     splits[class] = Split.fit(rate, wanted.get(class) else Map(), usable)
   }
 

@@ -263,7 +263,7 @@ test "a region is emptied through a power loss, and its restricted traffic never
     start([])
     wait(3s)
 
-    for expected in [`{"dublin":20,"ohio":30}`, `{"ohio":50}`] {
+    for expected in [`{"ohio":30,"dublin":20}`, `{"ohio":50}`] {
       splits = follow_steps(1)
       expect web_shares(splits) == expected
       expect splits.json_at("splits.private") == `{"demand":20,"assigned":{},"unserved":20}`

@@ -106,6 +106,7 @@ test "dips in demand don't undo an evacuation" {
   fleet.topology.evacuated_regions.add("eu")
   for _ in 0..4 {
     for web in [70, 100] { paris_reports(edit fleet, web, 0) }
+    confirm(edit fleet, "paris")
     expect run(edit fleet, 1)[0].sum() == 100
   }
 
