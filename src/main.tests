@@ -385,6 +385,22 @@ test "a preview is for engineers, needs a known name, and counts silent edges" {
   })
 }
 
+test "a preview doesn't count on capacity that a silent edge is holding" {
+  with_two_centers(() => {
+    dead = `{"demand":{"web":30},"delays_ms":{"ohio":5}}`
+    expect engineer().put("/edges/dead/report", dead).status() == 200
+    wait(10s)
+    expect engineer().put("/edges/dead/report", dead.replace("30", "0")).status() == 200
+    _ = paris_reports(90, 0)
+    expect web_shares(follow_steps(13)) == `{"dublin":90}`
+
+    shown = engineer().get("/centers/dublin/preview")
+    expect engineer().put("/centers/dublin/evacuation", "").status() == 204
+    expect follow_steps(4).int_at("splits.web.unserved") == 20
+    expect shown.int_at("settled.unserved") == 20
+  })
+}
+
 test "a center can't be removed until the last edge has confirmed leaving it" {
   with_two_centers(() => {
     _ = paris_reports(20, 0)
