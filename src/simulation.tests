@@ -6,6 +6,7 @@ import ./fixtures { confirm, fleet_of, next_version, report }
 import ./fleet { Fleet }
 import ./model { Model }
 import ./planner
+import ./preview
 import ./target
 import ./topology { Class, Name, Rate }
 
@@ -281,6 +282,45 @@ test "evacuations finish and the most are served, though the delays never settle
     world.catch_up()
     world.step(false)
   }
+}
+
+// Takes a step, which every edge confirms unless it's silent.
+fn World.step_without_silent(edit self) {
+  @step(false)
+  for edit site in @sites {
+    if @fleet.is_silent(@fleet.edges.get(site.name) else continue) { continue }
+    site.versions.remove_range(0, site.versions.size - 1)
+    confirm(edit @fleet, site.name)
+  }
+}
+
+test "a preview says what a failure then does, whichever edges are silent" (seed: u32) {
+  var world = new_world(seed)
+  world.run_wild(5)
+  for edit site in world.sites {
+    if world.rng.below(3) == 0 { site.cut_off_until_step = Int.max_value() }
+  }
+
+  world.run_wild(15)
+  lost = centers.filter(_ => world.rng.below(3) == 0)
+  shown = preview.of_losing(world.fleet, lost)
+  expect centers.all(center => shown.now.loads[center] == world.fleet.planned(center))
+
+  for center in lost { world.fleet.topology.centers[center].capacity = 0 }
+  world.step_without_silent()
+  expect centers.all(center => shown.after_first_step.loads[center] == world.fleet.planned(center))
+
+  var steps = 1, version = 0
+  while version != next_version(world.fleet) {
+    version = next_version(world.fleet)
+    world.step_without_silent()
+    steps += 1
+    expect steps <= 2000
+  }
+
+  end = Model.of(world.fleet)
+  expect shown.settled.served == end.traffic.sum(traffic => traffic.served())
+  expect shown.settled.unserved == end.traffic.sum(traffic => traffic.demand - traffic.served())
 }
 
 fn expect_to_settle(take world: World) {
