@@ -1,14 +1,14 @@
 // What would happen if some centers were lost, worked out on a copy of the fleet.
 import json { Json }
-import ./fleet { Fleet }
+import ./fleet { Fleet, versions_per_step }
 import ./planner
-import ./target { Link, Stream }
+import ./target { Stream }
 
 pub data Preview is Json {
   now: Outcome,
   // If the centers fail at once, and the others have had one step to warm up.
   after_first_step: Outcome,
-  settled: Outcome,  // Where the steps lead, whether the centers fail or are evacuated.
+  settled: Outcome,  // Where the steps lead from there.
   min_steps: Int,    // The warming limits allow no fewer steps than this to get there.
 }
 
@@ -22,34 +22,34 @@ pub data Outcome {
 
 pub Outcome is Json { writes_null = true }
 
+// Silent edges count, and are taken to stay silent, so they neither move nor make way.
 pub fn of_losing(take fleet: Fleet, lost: [Text]) -> Preview {
-  // A silent edge's visitors would be affected too.
-  for _, edit edge in fleet.edges { edge.mark_heard(fleet.steps_taken) }
-  for name in lost { fleet.topology.centers[name].is_evacuated = true }
+  now = outcome(fleet, target.list_streams(fleet, _ => true))
 
-  streams = target.solve(fleet)
-  now = outcome(fleet, streams, link => link.current)
-  settled = outcome(fleet, streams, link => link.target)
+  for name in lost { fleet.topology.centers[name].capacity = 0 }
+  plan = planner.next_step(fleet)
+  fleet.step(plan, version: Int.max_value() - versions_per_step)  // They only have to be new.
+  after_first_step = outcome(fleet, target.list_streams(fleet, _ => true))
+
+  silent = target.list_streams(fleet, edge => fleet.is_silent(edge))
+  settled = outcome(fleet, target.solve(fleet) + silent)
   steps = fleet.topology.centers.map((name, center) => {
     max(settled.loads[name] - now.loads[name], 0).ceil_div(center.warming_limit)
   })
 
-  for name in lost { fleet.topology.centers[name].capacity = 0 }
-  plan = planner.next_step(fleet)
-  fleet.take_step(plan, version: Int.max_value())  // It only has to be a new version.
-  after_first_step = outcome(fleet, target.list_streams(fleet), link => link.current)
   Preview { now, after_first_step, settled, min_steps: steps.max() else 0 }
 }
 
-fn outcome(fleet: Fleet, streams: [Stream], rate_on: fn(Link) -> Int) -> Outcome {
+// The outcome if every stream is on its targets.
+fn outcome(fleet: Fleet, streams: [Stream]) -> Outcome {
   var loads = Map<Text, Int>(), unserved_by_class = Map<Text, Int>(), total_delay = 0
   for name, _ in fleet.topology.centers { loads[name] = 0 }
   for name, _ in fleet.topology.classes { unserved_by_class[name] = 0 }
   for stream in streams {
-    unserved_by_class[stream.class] += stream.demand - stream.links.sum(rate_on)
+    unserved_by_class[stream.class] += stream.demand - stream.links.sum(link => link.target)
     for link in stream.links {
-      loads[link.center] += rate_on(link)
-      total_delay += rate_on(link) * link.delay_ms
+      loads[link.center] += link.target
+      total_delay += link.target * link.delay_ms
     }
   }
 

@@ -1,5 +1,5 @@
 // Works out where the traffic should end up, however many steps it takes to get there.
-import ./edge { DelayMs, max_delay_ms }
+import ./edge { DelayMs, Edge, max_delay_ms }
 import ./fleet { Fleet }
 import ./flow { Arc, Network, Node }
 import ./topology { Rate, max_centers }
@@ -7,13 +7,7 @@ import ./topology { Rate, max_centers }
 // One edge's traffic of one class, with the centers that it can reach and is permitted to use.
 pub data Stream { edge: Text, class: Text, demand: Rate, links: List<Link> }
 
-pub data Link {
-  center: Text,
-  delay_ms: DelayMs,
-  is_evacuated: Bool,
-  current: Rate,
-  target: Rate = 0,
-}
+pub data Link { center: Text, delay_ms: DelayMs, is_evacuated: Bool, current: Rate, target: Rate }
 
 pub fn Link.surplus(self) -> Rate { max(@current - @target, 0) }
 
@@ -35,7 +29,7 @@ pub fn solve(fleet: Fleet) -> List<Stream> {
   var network = Network.new(), centers = Map<Text, CenterNodes>()
   for name, _ in fleet.topology.centers { centers[name] = add_center(edit network, fleet, name) }
 
-  var streams = list_streams(fleet)
+  var streams = list_streams(fleet, edge => not fleet.is_silent(edge))
   arcs = streams.map(stream => add_stream(edit network, stream, centers))
   solution = network.solve()
   for i, edit stream in streams {
@@ -45,11 +39,11 @@ pub fn solve(fleet: Fleet) -> List<Stream> {
   streams
 }
 
-// Returns every stream, with targets of 0.
-pub fn list_streams(fleet: Fleet) -> List<Stream> {
+// Returns the streams of the chosen edges, with targets that leave them where they are.
+pub fn list_streams(fleet: Fleet, is_chosen: fn(Edge) -> Bool) -> List<Stream> {
   var streams = List<Stream>()
   for name, edge in fleet.edges {
-    if fleet.is_silent(edge) { continue }
+    if not is_chosen(edge) { continue }
     for class, split in edge.splits {
       links = edge.delays
         .filter((center, _) => fleet.topology.permits(class, center))
@@ -58,6 +52,7 @@ pub fn list_streams(fleet: Fleet) -> List<Stream> {
           delay_ms,
           is_evacuated: fleet.topology.is_evacuated(center),
           current: split.rate_to(center),
+          target: split.rate_to(center),
         })
 
       streams.push(Stream { edge: name, class, demand: split.demand, links })
