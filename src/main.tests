@@ -441,6 +441,22 @@ test "a confirmation from before an edge was removed releases nothing" {
   })
 }
 
+test "what an edge or a center sends is always acted on, even under a used idempotency key" {
+  with_two_centers(() => {
+    paris = client("paris").with_header("idempotency-key", "a-key-that-is-used-again")
+    dublin = client("dublin").with_header("idempotency-key", "a-key-that-is-used-again")
+    for capacity in [50, 60] {
+      reply = paris.put("/edges/paris/report", report_body(80, 0))
+      expect reply.body == paris_splits().body
+      confirmation = json.object().put("version", reply.int_at("version")).finish()
+      expect paris.post("/edges/paris/confirm", confirmation).status() == 204
+      report = json.object().put("capacity", capacity).finish()
+      expect dublin.put("/centers/dublin/report", report).status() == 204
+      wait(10s)
+    }
+  })
+}
+
 // The slow disk keeps the callers' changes from being seen until the step has been planned.
 test "callers who act together during a step all get what they asked for" {
   with_two_centers(() => {
