@@ -31,5 +31,6 @@
 - Removing an edge frees its capacity at once. It comes back, with nothing assigned, if it reports again.
 - Versions rise but skip numbers. Confirming an older one changes nothing, and one above the edge's newest gets 409.
 - A preview is of a failure right now. Silent edges stay silent, and its first step is taken before anything more is confirmed. An evacuation ends with as many served, apart from the share that silent edges keep.
+- Reports and confirmations ignore an `idempotency-key` header. Any other write that repeats one within a day gets the first reply.
 - After a restart, the first step waits a whole interval.
 - Names are 1 to 40 lower-case letters, digits, hyphens or underscores. A rate is at most 1,000,000,000, a warming limit at least 1, and a delay at most 60,000 ms. One edge, center or class over the largest fleet gets 409.

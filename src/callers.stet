@@ -4,6 +4,7 @@ import settings
 import server/auth
 import server/config
 import server/http { SignedIn }
+import server/rules
 import server/verbs
 import ./topology { Name }
 
@@ -51,8 +52,14 @@ pub fn Tokens.sign_in(self, request: http.SignInRequest) -> auth.SignIn<Text> {
   auth.by_proof_lookup(proof, owner => :found("center:{owner.subject}", 0))
 }
 
+// Edges and centers write all day, and their writes are safe to repeat. Keeping their idempotency
+// keys would fill the memory, and answer a repeated report with old splits.
+fn reporter(by: http.SignedIn<Text>) -> rules.Actor<Text> {
+  rules.caller(by).ignore_idempotency_key()
+}
+
 // The edge that the path names, or an engineer acting for it.
-pub check ForEdge { pub by: http.SignedIn<Text>, pub edge: Name }
+pub check ForEdge { pub by: rules.Actor<Text>, pub edge: Name }
 
 pub data EdgePath { edge: Name }
 
@@ -60,12 +67,12 @@ pub ForEdge is verbs.Caller<Text> {
   checks = ["that edge or an engineer"]
   fn admit(take by: http.SignedIn<Text>, given: EdgePath, edit _tx: verbs.NoDatabase) -> ForEdge {
     if by.id != "edge:{given.edge}" and by.role < engineer_role { fail error.forbidden() }
-    ForEdge { by, edge: given.edge }
+    ForEdge { by: reporter(by), edge: given.edge }
   }
 }
 
 // The center that the path names, or an engineer acting for it.
-pub check ForCenter { pub by: http.SignedIn<Text>, pub center: Name }
+pub check ForCenter { pub by: rules.Actor<Text>, pub center: Name }
 
 pub data CenterPath { center: Name }
 
@@ -77,6 +84,6 @@ pub ForCenter is verbs.Caller<Text> {
     edit _tx: verbs.NoDatabase,
   ) -> ForCenter {
     if by.id != "center:{given.center}" and by.role < engineer_role { fail error.forbidden() }
-    ForCenter { by, center: given.center }
+    ForCenter { by: reporter(by), center: given.center }
   }
 }
