@@ -143,6 +143,15 @@ test "a class has to say where it may go" {
   })
 }
 
+test "a class may name as many regions as there can be, and no more" {
+  with_server(() => {
+    for (count, expected) in [(32, 204), (33, 400)] {
+      body = json.object().put("regions", List.filled_by(count, i => "r{i}")).finish()
+      expect engineer().put("/classes/private", body).status() == expected
+    }
+  })
+}
+
 fn add_center(name: Str, region: Str, capacity: Int) {
   expect define_center(name, region, 30).status() == 204
   body = json.object().put("capacity", capacity).finish()
