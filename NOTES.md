@@ -33,4 +33,4 @@
 - A preview is of a failure right now. Silent edges stay silent, and its first step is taken before anything more is confirmed. An evacuation ends with as many served, apart from the share that silent edges keep.
 - Reports and confirmations ignore an `idempotency-key` header. Any other write that repeats one within a day gets the first reply.
 - After a restart, the first step waits a whole interval.
-- Names are 1 to 40 lower-case letters, digits, hyphens or underscores. A rate is at most 1,000,000,000, a warming limit at least 1, and a delay at most 60,000 ms. One edge, center or class over the largest fleet gets 409.
+- Names are 1 to 40 lower-case letters, digits, hyphens or underscores. A rate is at most 1,000,000,000, a warming limit at least 1, and a delay at most 60,000 ms. A class names at most 32 regions, which needn't have centers yet. One edge, center or class over the largest fleet gets 409.

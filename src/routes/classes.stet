@@ -5,14 +5,16 @@ import server/http { Request, Response }
 import server/verbs { Verbs }
 import ../callers { Engineer }
 import ../state { database }
-import ../topology { Class, Name, max_classes }
+import ../topology { Class, Name, max_centers, max_classes }
 
 pub fn add_routes(edit router: http.Router<Text>) {
   router.write("PUT /classes/:class", define)
   router.write("DELETE /classes/:class", remove)
 }
 
-type Regions = List<Name> where not it.is_empty(), "must name a region, or be null for anywhere"
+// There can't be more regions than centers.
+type Regions = List<Name>
+  where 1 <= it.size <= max_centers, "must name 1 to 32 regions, or be null for anywhere"
 
 // `regions` has to be sent even if it's null, so that forgetting it can't lift a restriction.
 data Definition is Json { regions: Regions?? }
