@@ -450,6 +450,16 @@ test "a confirmation from before an edge was removed releases nothing" {
   })
 }
 
+test "an edge that comes back with no demand gets a newer version" {
+  with_two_centers(() => {
+    _ = paris_reports(20, 0)
+    version = follow_steps(1).int_at("version")
+    expect engineer().delete("/edges/paris").status() == 204
+    reply = client("paris").put("/edges/paris/report", `{"demand":{},"delays_ms":{}}`)
+    expect reply.int_at("version") > version
+  })
+}
+
 test "what an edge or a center sends is always acted on, even under a used idempotency key" {
   with_two_centers(() => {
     paris = client("paris").with_header("idempotency-key", "a-key-that-is-used-again")
