@@ -84,6 +84,15 @@ spec fn State.follows(self, before: State) -> Bool {
   }
 }
 
+// An edge that's added may have been here before, and would ignore a version older than its last.
+spec fn State.starts_edges_ahead_of(self, before: State) -> Bool {
+  every name: Text {
+    if @edges.row(name) is some(site) and before.edges.row(name) is none {
+      site.version > before.last_version
+    }
+  }
+}
+
 // No restricted class has a share outside its regions.
 spec fn State.is_in_regions(self) -> Bool {
   every name: Text {
@@ -106,6 +115,9 @@ pub fn State.restrict_edges(edit self) {
   claim @is_in_regions()
   claim @follows(old self) and @steps_taken == old @steps_taken
   claim every center: Text { @adds_nothing(old self, center) }
+  claim every name: Text {
+    (@edges.row(name) is none) == ((old @edges).row(name) is none)
+  }
 
   known = @topology()
   version = @new_version()
@@ -125,6 +137,9 @@ pub fn State.take_step(edit self, plan: Plan) {
   claim if (old self).is_in_regions() { @is_in_regions() }
   claim @steps_taken == old @steps_taken + 1
   claim @follows(old self) and @is_safe_step_from(old self)
+  claim every name: Text {
+    (@edges.row(name) is none) == ((old @edges).row(name) is none)
+  }
 
   var stepped = @fleet()
   spec loaded = stepped
@@ -207,6 +222,7 @@ pub State is saved_state.Stored {
       }
 
       proved require after.follows(before)
+      proved require after.starts_edges_ahead_of(before)
       proved require if after.steps_taken == before.steps_taken {
         every center: Text { after.adds_nothing(before, center) }
       } else {
