@@ -284,7 +284,8 @@ fn add_centers(edit centers: Set<Text>, splits: Splits) {
   }
 }
 
-// Makes these the edge's splits. They only get the new version if they differ from the last.
+// Makes these the edge's splits. They only get the new version if they're its first, or differ from
+// the last.
 pub fn Edge.issue(edit self, take splits: Splits, version: Int) {
   // Or else confirming the splits that it has now would count as confirming these.
   require version > @version
@@ -328,7 +329,7 @@ pub fn Edge.issue(edit self, take splits: Splits, version: Int) {
     }
   }
 
-  if splits != @splits { @version = version }
+  if @version == 0 or splits != @splits { @version = version }
   @splits = splits
 }
 
