@@ -104,3 +104,11 @@ test "withdrawing takes back just the rises, which then count as leaving" {
   expect edge.summary() == (60, 15, 25) and edge.version == 4
   expect (edge.arriving("dublin"), edge.leaving("dublin"), edge.leaving("ohio")) == (0, 25, 25)
 }
+
+test "withdrawing doesn't take back a rise that's already been undone" {
+  var edge = busy_edge()
+  edge.issue(edge.fit(web(130), shares(60, 70), anywhere), 3)
+  edge.report(web(100), delays, anywhere, 4)
+  edge.withdraw_arrivals(5)
+  expect edge.summary() == (60, 40, 0)
+}
