@@ -112,3 +112,23 @@ test "withdrawing doesn't take back a rise that's already been undone" {
   edge.withdraw_arrivals(5)
   expect edge.summary() == (60, 40, 0)
 }
+
+// A backlog keeps this many changes apart.
+type Changes = List<(u8, u8)> where it.size <= 16
+
+test "withdrawing leaves the least that the edge may be sending" (changes: Changes, choice: u8) {
+  var edge = busy_edge(), sent: List<(Int, Int)> = [(60, 40)]
+  for i, (dublin, ohio) in changes {
+    edge.issue(edge.fit(web(999), shares(dublin, ohio), anywhere), 3 + i)
+    if i == choice % 16 {
+      edge.confirm(edge.version)
+      sent.clear()
+    }
+
+    sent.push((dublin, ohio))
+  }
+
+  edge.withdraw_arrivals(99)
+  expect edge.planned("dublin") == sent.map(loads => loads.0).min()
+  expect edge.planned("ohio") == sent.map(loads => loads.1).min()
+}
