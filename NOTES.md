@@ -23,7 +23,7 @@
 - Traffic may use a slower center while its own warms up, or so that two full centers can trade. If it has nowhere to go meanwhile, the trade isn't made: no other traffic is moved aside for it, and no second-best trade is sought.
 - If a center reports less capacity than its load, the next step sheds the excess, even if it can't be placed yet. The plan chooses whose, by where else they can go and by delay. Any that the plan didn't know of comes off the edges that were heard from last. Silent edges give way last, and only obey once they return. So to fail a center at once, report a capacity of 0.
 - A lower warming limit, or an evacuation, stops further rises. An edge may still make those that it was given before.
-- A silent edge loses the sum of its unconfirmed rises, even those that a later step undid, so it can be left with less than it confirmed.
+- At each center, a silent edge is left with the least that any of its versions sent there, from the one that it confirmed. So a move that it hadn't confirmed becomes unserved. It may be left with less after more than 16 unconfirmed changes.
 - A fall in demand comes off evacuated centers first, and then off the edge's slowest, at once.
 - A center that's left out of an edge's delays is out of its reach, and loses that edge's traffic at once. A delay to an unknown center is ignored, and demand in an unknown class gets 422.
 - A tighter restriction changes every split at once, but an edge only obeys it once it has fetched the new version.

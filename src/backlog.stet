@@ -47,6 +47,57 @@ pub spec fn Backlog.leaving_after(self, version: Int) -> Int {
   @moves.sum(move => if move.version > version { move.removed } else { 0 })
 }
 
+// How far the load may be above its lowest point. A merged move may have fallen before it rose.
+spec fn rise_over(moves: [Move]) -> Int {
+  claim 0 <= result <= moves.sum(move => move.added)
+
+  last = moves.last() else return 0
+  max(rise_over(moves[..moves.size - 1]) - last.removed, 0) + last.added
+}
+
+pub spec fn Backlog.exact_rise(self) -> Int { rise_over(@moves) }
+
+// What's arriving, less any of it that later changes have undone.
+pub fn Backlog.rise(self) -> Int {
+  claim result == @exact_rise()
+
+  var rise = 0
+  for i, move in @moves {
+    invariant rise == rise_over(@moves[..i])
+
+    rise = max(rise - move.removed, 0) + move.added
+  }
+
+  rise
+}
+
+// The same, for an edge on `version`.
+spec fn rise_since(moves: [Move], version: Int) -> Int {
+  claim 0 <= result <= rise_over(moves)
+  claim result <= moves.sum(move => if move.version > version { move.added } else { 0 })
+
+  last = moves.last() else return 0
+  if last.version <= version { return 0 }
+  max(rise_since(moves[..moves.size - 1], version) - last.removed, 0) + last.added
+}
+
+pub spec fn Backlog.rise_after(self, version: Int) -> Int {
+  claim 0 <= result <= min(@exact_rise(), @arriving_after(version))
+
+  rise_since(@moves, version)
+}
+
+proof fn confirming_keeps_later_rises(moves: [Move], confirmed: Int, using: Int) {
+  require confirmed <= using
+
+  claim rise_since(moves.filter(move => move.version > confirmed), using)
+    >= rise_since(moves, using)
+
+  if moves.size > 0 {
+    confirming_keeps_later_rises(moves[..moves.size - 1], confirmed, using)
+  }
+}
+
 // Notes that `version` changed the load by `change`. Versions have to come in order.
 pub fn Backlog.record(edit self, version: Int, change: Int) {
   claim @exact_arriving() == (old self).exact_arriving() + max(change, 0)
@@ -56,6 +107,10 @@ pub fn Backlog.record(edit self, version: Int, change: Int) {
       @arriving_after(using) >= (old self).arriving_after(using) + max(change, 0)
         and @leaving_after(using) >= (old self).leaving_after(using) + max(-change, 0)
     }
+  }
+
+  claim every using: Int {
+    if using < version { @rise_after(using) >= (old self).rise_after(using) + change }
   }
 
   var move = Move { version, added: max(change, 0), removed: max(-change, 0) }
@@ -81,10 +136,16 @@ pub fn Backlog.confirm(edit self, version: Int) {
     }
   }
 
+  claim every using: Int {
+    if using >= version { @rise_after(using) >= (old self).rise_after(using) }
+  } by {
+    if using >= version { confirming_keeps_later_rises(old @moves, version, using) }
+  }
+
   @moves.retain(move => move.version > version)
 }
 
-// For when the newest version has taken back all that was arriving, so that skipping to it can't
+// For when the newest version has taken back the whole `rise`, so that skipping to it can't
 // raise the load. What was leaving still counts.
 pub fn Backlog.forget_arrivals(edit self) {
   claim @exact_arriving() == 0 and @exact_leaving() == (old self).exact_leaving()

@@ -17,6 +17,7 @@ test "it covers every version that the edge may be using" (start: [u8; 20], even
 
     for using in confirmed..loads.size {
       expect loads[using] <= loads[loads.size - 1] + backlog.leaving()
+      expect loads[using] >= loads[loads.size - 1] - backlog.rise()
       expect loads[using..].all(later => later - loads[using] <= backlog.arriving())
     }
 

@@ -109,13 +109,21 @@ pub spec fn Edge.leaving_after(self, center: Str, version: Int) -> Int {
   @backlogs.get(center)?.leaving_after(version) else 0
 }
 
+pub spec fn Edge.exact_rise(self, center: Str) -> Int { @backlogs.get(center)?.exact_rise() else 0 }
+
+pub spec fn Edge.rise_after(self, center: Str, version: Int) -> Int {
+  claim 0 <= result <= min(@exact_rise(center), @arriving_after(center, version))
+
+  @backlogs.get(center)?.rise_after(version) else 0
+}
+
 // The most and the least that the backlogs allow for its sending a center, if it's using `version`.
 pub spec fn Edge.most_sent(self, center: Str, version: Int) -> Int {
   exact_load_on(@splits, center) + @leaving_after(center, version)
 }
 
 pub spec fn Edge.least_sent(self, center: Str, version: Int) -> Int {
-  max(exact_load_on(@splits, center) - @arriving_after(center, version), 0)
+  max(exact_load_on(@splits, center) - @rise_after(center, version), 0)
 }
 
 // It still allows for all that `before` did, in each version that the edge may still be using.
@@ -320,6 +328,7 @@ pub fn Edge.issue(edit self, take splits: Splits, version: Int) {
       if using < version {
         @arriving_after(name, using) >= (old self).arriving_after(name, using) + max(rise, 0)
           and @leaving_after(name, using) >= (old self).leaving_after(name, using) + max(-rise, 0)
+          and @rise_after(name, using) >= (old self).rise_after(name, using) + rise
       }
     }
 
@@ -424,12 +433,12 @@ pub fn Edge.shed(edit self, excess: Amounts, version: Int) -> Amounts {
   left
 }
 
-// Takes back every rise that the edge hasn't confirmed, so that a dead edge can't hold a center's
-// warming limit for ever. It may have made those rises, so they go on holding capacity.
+// Cuts each load to the least that the edge may be sending, so that a dead edge can't hold a
+// center's warming limit for ever. It may have made its rises, so they go on holding capacity.
 pub fn Edge.withdraw_arrivals(edit self, version: Int) {
   claim every center: Text {
     exact_load_on(@splits, center)
-      == max(exact_load_on(old @splits, center) - (old self).exact_arriving(center), 0)
+      == max(exact_load_on(old @splits, center) - (old self).exact_rise(center), 0)
   }
 
   claim has_same_demand(@splits, old @splits)
@@ -438,10 +447,10 @@ pub fn Edge.withdraw_arrivals(edit self, version: Int) {
   var rises: Amounts = Map()
   for center, backlog in @backlogs {
     invariant every name: Text {
-      (rises.get(name) else 0) == if _rest.has(name) { 0 } else { @exact_arriving(name) }
+      (rises.get(name) else 0) == if _rest.has(name) { 0 } else { @exact_rise(name) }
     }
 
-    rises[center] = backlog.arriving()
+    rises[center] = backlog.rise()
   }
 
   _ = @shed(rises, version)
