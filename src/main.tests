@@ -191,6 +191,26 @@ test "only a center or an engineer reports its capacity" {
   })
 }
 
+test "no edge or center may use an engineer's route, even on itself" {
+  with_two_centers(() => {
+    caller = client(each("dublin", "dublin-edge"))
+    expect client("dublin-edge").put("/edges/dublin/report", report_body(1, 1)).status() == 200
+    before = fleet_status().body
+    for path in ["/status", "/centers/dublin/preview", "/regions/eu/preview"] {
+      expect caller.get(path).status() == 403
+    }
+
+    for path in [
+      "/centers/dublin", "/classes/web", "/centers/dublin/evacuation", "/regions/eu/evacuation",
+    ] {
+      expect caller.put(path, "").status() == 403 and caller.delete(path).status() == 403
+    }
+
+    expect caller.delete("/edges/dublin").status() == 403
+    expect fleet_status().body == before
+  })
+}
+
 test "traffic moves to the nearest center a step at a time" {
   with_two_centers(() => {
     _ = paris_reports(80, 0)
