@@ -66,6 +66,7 @@ An edge should report, switch to the splits that it gets, and confirm them, at l
 **Proved of every change that a route or the stepper saves,** taking the store's own code on trust:
 - In each split, assigned and unserved traffic add up exactly to its demand.
 - No restricted class is assigned to a center outside its regions. This starts from an empty store, and relies on the first two run-time checks below.
+- An edge that's added, or added again, starts on a version above the counter that all versions come from.
 - Nothing but a step gives any edge more at a center, whether as planned load, as planned plus leaving, or as arriving.
 - After a step, whatever the planner proposed, no center's planned load is over its capacity. If any edge gained at a center, then that isn't evacuated, its planned plus leaving traffic is within its capacity, and both the rise and all arriving traffic are within its warming limit.
 - An edge goes on being allowed for in every version from the one that it last confirmed. Whichever of those it's using, it sends a center no more than its planned plus leaving traffic, and switching to a later one adds no more than its arriving traffic. The one exception is a switch that a silent edge has promised not to make.
@@ -83,8 +84,11 @@ That the routes give those functions what was sent, and reply with what was save
 **Checked at run time,** before any change is saved: that a center stays in its region, that a center or a class that's in use isn't removed, and the restrictions and the limits on a gain again, by separate code.
 
 **Only tested:**
-- The planner. The proofs would pass one that served nobody, or that dropped every evacuated visitor. Random runs with lagging and silent edges, restrictions, evacuations and removals check that steps settle on serving the most traffic, at the least delay unless that takes a trade which NOTES.md rules out, and that nobody is dropped who has somewhere to go. They judge by a model that shares no code with the planner, and look for dropped visitors only in steps with a fresh plan and no silent edge.
+- The planner. The proofs would pass one that served nobody, or that dropped every evacuated visitor. Random runs with lagging and silent edges, restrictions, evacuations and removals check that steps settle on serving the most traffic, at the least delay unless that takes a trade which NOTES.md rules out, and that nobody is dropped who has somewhere to go. They judge by a model that shares no code with the planner. Every step has to keep the visitors of healthy centers, but other dropped visitors are looked for only in steps with a fresh plan and no silent edge.
+- That evacuations finish while delays keep changing, and that a fall in demand comes off evacuated centers first.
+- That a silent edge loses no more than it has to.
 - That the run-time checks refuse no fair request or step.
 - The pause between steps, when an edge counts as heard from, and which edges give way when a center is over its capacity.
-- Previews, the routes and who may call them, races, and crashes.
-- The largest fleet: 256 edges, 32 centers and 8 classes. A preview of that takes about a third of a second.
+- Previews, whose first step and final totals are compared with real failures in the random runs.
+- The routes and who may call them, races, and crashes.
+- The largest fleet: 256 edges, 32 centers and 8 classes. A preview of that takes about half a second.
