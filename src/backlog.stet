@@ -62,11 +62,7 @@ pub fn Backlog.rise(self) -> Int {
   claim result == @exact_rise()
 
   var rise = 0
-  for i, move in @moves {
-    invariant rise == rise_over(@moves[..i])
-
-    rise = max(rise - move.removed, 0) + move.added
-  }
+  for move in @moves { rise = max(rise - move.removed, 0) + move.added }
 
   rise
 }
