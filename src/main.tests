@@ -482,13 +482,13 @@ test "an edge that comes back with no demand gets a newer version" {
 
 test "what an edge or a center sends is always acted on, even under a used idempotency key" {
   with_two_centers(() => {
-    paris = client("paris").with_header("idempotency-key", "a-key-that-is-used-again")
+    edge = client("paris").with_header("idempotency-key", "a-key-that-is-used-again")
     dublin = client("dublin").with_header("idempotency-key", "a-key-that-is-used-again")
     for capacity in [50, 60] {
-      reply = paris.put("/edges/paris/report", report_body(80, 0))
+      reply = edge.put("/edges/paris/report", report_body(80, 0))
       expect reply.body == paris_splits().body
       confirmation = json.object().put("version", reply.int_at("version")).finish()
-      expect paris.post("/edges/paris/confirm", confirmation).status() == 204
+      expect edge.post("/edges/paris/confirm", confirmation).status() == 204
       report = json.object().put("capacity", capacity).finish()
       expect dublin.put("/centers/dublin/report", report).status() == 204
       wait(10s)
@@ -608,6 +608,116 @@ test "every fair request and step is saved, and a crash loses none" (actions: Li
     for action in actions {
       perform(action)
       expect_steps(1)
+    }
+  })
+}
+
+// An edge's demand, and its delay to each center that it can reach.
+data Site { name: Text, web: Int, delays: List<(Text, Int)> }
+
+const paris = Site { name: "paris", web: 300, delays: [("dublin", 10), ("ohio", 90)] }
+
+fn near_ohio(name: Str, web: Int) -> Site { Site { name, web, delays: [("ohio", 20)] } }
+
+// Returns the version that it's given.
+fn Site.report(self) -> ignorable Int {
+  body = json
+    .object()
+    .object("demand", json.object().put("web", @web))
+    .put("delays_ms", Map.of_pairs(@delays))
+    .finish()
+
+  engineer().put("/edges/{@name}/report", body).int_at("version")
+}
+
+fn Site.confirm(self, version: Int) {
+  body = json.object().put("version", version).finish()
+  expect engineer().post("/edges/{@name}/confirm", body).status() == 204
+}
+
+fn Site.keep_up(self) { @confirm(@report()) }
+
+fn Site.shares(self) -> Text { web_shares(engineer().get("/edges/{@name}/splits")) }
+
+fn Site.is_silent(self) -> Bool { fleet_status().json_at("edges.{@name}.is_silent") == "true" }
+
+fn Site.unserved(self) -> Int { fleet_status().int_at("edges.{@name}.unserved") }
+
+fn planned_at(center: Str) -> Int { fleet_status().int_at("centers.{center}.planned") }
+
+fn steps_taken() -> Int { fleet_status().int_at("steps_taken") }
+
+fn set_center(name: Str, capacity: Int, warming_limit: Int) {
+  expect define_center(name, "earth", warming_limit).status() == 204
+  body = json.object().put("capacity", capacity).finish()
+  expect engineer().put("/centers/{name}/report", body).status() == 204
+}
+
+fn evacuate_dublin() {
+  expect engineer().put("/centers/dublin/evacuation", "").status() == 204
+}
+
+// Waits for one step, which these sites report and confirm both before and after.
+fn step_with(sites: [Site]) {
+  for site in sites { site.keep_up() }
+  before = steps_taken()
+  expect becomes_true(61s, () => steps_taken() > before) and steps_taken() == before + 1
+  for site in sites { site.keep_up() }
+}
+
+// Dublin and Ohio can each take 1,000, and Ohio warms up by 30 a step. Paris has confirmed 300 at
+// Dublin. The scene starts just after a step.
+fn with_paris_in_dublin(scene: fn()) {
+  with_server(() => {
+    define_classes()
+    set_center("dublin", capacity: 1000, warming_limit: 1000)
+    set_center("ohio", capacity: 1000, warming_limit: 30)
+    step_with([paris])
+    expect paris.shares() == `{"dublin":300}`
+    scene()
+  })
+}
+
+test "an edge that reports but never confirms holds up an evacuation for only 12 steps" {
+  with_paris_in_dublin(() => {
+    (restarts, confirms_zero) = each((false, false), (true, false), (false, true))
+    boston = near_ohio("boston", 30)
+    boston.report()
+    step_with([paris])
+    expect boston.shares() == `{"ohio":30}`
+    evacuate_dublin()
+
+    for step in 2..=22 {
+      boston.report()
+      if confirms_zero { boston.confirm(0) }
+      step_with([paris])
+      expect boston.is_silent() == (step >= 12)
+      expect planned_at("dublin") == 300 - 30 * max(step - 12, 0)
+      if step == 12 {
+        expect boston.unserved() == 30 and fleet_status().int_at("centers.ohio.arriving") == 0
+      }
+
+      if restarts and step == 6 {
+        power_loss()
+        start([])
+      }
+    }
+
+    step_with([paris, boston])
+    expect boston.shares() == `{"ohio":30}`
+  })
+}
+
+test "an edge that always confirms five steps late is never silent" {
+  with_paris_in_dublin(() => {
+    var versions = List<Int>()
+    for step in 0..25 {
+      boston = near_ohio("boston", 30 - step)
+      versions.push(boston.report())
+      if step >= 5 { boston.confirm(versions[step - 5]) }
+      step_with([paris])
+      if step == 0 { evacuate_dublin() }
+      expect not boston.is_silent()
     }
   })
 }
