@@ -139,23 +139,28 @@ fn report_chain(edit fleet: Fleet, hops: Chain, first_demand: Rate, rival_gain: 
   }
 }
 
+fn settled_chain(hops: Chain, first_demand: Rate, rival_gain: DelayMs) -> Fleet {
+  var fleet = fleet_of([("other", "us", 9999), ("c{hops.size}", "us", 9999)], 999)
+  for i in 0..hops.size {
+    fleet.topology.centers["c{i}"] = Center { region: "us", warming_limit: 999, capacity: 40 }
+  }
+
+  report_chain(edit fleet, hops, first_demand, rival_gain)
+  _ = run(edit fleet, 1)
+  for i, hop in hops {
+    fleet.topology.centers["c{i + 1}"].warming_limit = hop.warming_limit
+  }
+
+  fleet
+}
+
 test "traffic makes way at the pace of the warming limits, whatever else could lower a delay" (
   hops: Chain,
   upset: Upset,
   waiting: Amount,
   rival_gain: DelayMs,
 ) {
-  var fleet = fleet_of([("other", "us", 999), ("c{hops.size}", "us", 999)], 999)
-  for i in 0..hops.size {
-    fleet.topology.centers["c{i}"] = Center { region: "us", warming_limit: 999, capacity: 40 }
-  }
-
-  report_chain(edit fleet, hops, if upset is :new_demand { 0 } else { waiting }, rival_gain)
-  _ = run(edit fleet, 1)
-  for i, hop in hops {
-    fleet.topology.centers["c{i + 1}"].warming_limit = hop.warming_limit
-  }
-
+  var fleet = settled_chain(hops, if upset is :new_demand { 0 } else { waiting }, rival_gain)
   if upset is :evacuation {
     fleet.topology.centers["c0"].is_evacuated = true
   } else {
@@ -169,6 +174,55 @@ test "traffic makes way at the pace of the warming limits, whatever else could l
 
   expect fleet.edges["e0"].planned("c1") == waiting
   expect fleet.edges.all((_, site) => site.splits["web"].unserved == 0)
+}
+
+type Lag = Int where 0 <= it <= 15
+type Habit = never_confirms | repeats_its_last | confirms_late(Lag)
+
+// An edge that has nothing at the evacuated center, and reports at every step.
+data Bystander { demand: u8, habit: Habit, delays: [DelayMs?; 3] }
+
+// It always reaches the last center. `versions` are those that its reports have been given.
+fn Bystander.call(self, edit fleet: Fleet, name: Str, hops: Chain, edit versions: List<Int>) {
+  var delays: List<(Text, DelayMs)> = [("c{hops.size}", 50)]
+  for i in 1..hops.size {
+    if fleet.topology.is_evacuated("c0") and @delays[i - 1] is some(delay) {
+      delays.push(("c{i}", delay))
+    }
+  }
+
+  report(edit fleet, name, [("web", @demand)], delays)
+  edit site = fleet.edges[name]
+  versions.push(site.version)
+  match @habit {
+    :never_confirms => {}
+    :repeats_its_last => site.confirm(site.confirmed)
+    :confirms_late(lag) => site.confirm(versions.get(versions.size - 1 - lag) else 0)
+  }
+}
+
+test "an evacuation finishes, whatever other edges report or fail to confirm" (
+  hops: Chain,
+  waiting: Amount,
+  rival_gain: DelayMs,
+  bystanders: [Bystander; 2],
+  head_start: Lag,
+) {
+  var fleet = settled_chain(hops, waiting, rival_gain)
+  var versions = List.filled(bystanders.size, List<Int>()), was_held = false
+  prompt = fleet.edges.keys()
+  while fleet.planned("c0") > 0 {
+    expect fleet.steps_taken <= 500
+    if fleet.steps_taken > head_start { fleet.topology.centers["c0"].is_evacuated = true }
+    for i, bystander in bystanders { bystander.call(edit fleet, "b{i}", hops, edit versions[i]) }
+    report_chain(edit fleet, hops, waiting, rival_gain)
+    step(edit fleet)
+    for name in prompt { confirm(edit fleet, name) }
+
+    // Evacuated visitors only have nowhere to go if a silent edge holds some of the chain.
+    if any i in 1..hops.size { fleet.plannable_capacity("c{i}") < 40 } { was_held = true }
+    expect was_held or fleet.edges["e0"].splits["web"].unserved == 0
+  }
 }
 
 test "a dead edge gives up the warming limit, but not the capacity that it may be using" {

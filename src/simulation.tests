@@ -2,7 +2,7 @@
 // versions and fall silent. It judges by what the edges really send, and not by the backlogs.
 import random
 import ./edge { DelayMs, Splits }
-import ./fixtures { confirm, fleet_of, next_version, report }
+import ./fixtures { fleet_of, next_version, report }
 import ./fleet { Fleet }
 import ./model { Model }
 import ./planner
@@ -21,6 +21,45 @@ data Site {
   private: Rate = 0,
   versions: List<(Int, Splits)> = [(0, Map())],
   cut_off_until_step: Int = 0,
+  stops_confirming_until_step: Int = 0,
+  confirmed: Int = 0,
+  // The steps since it was heard from, and those for which it has confirmed nothing new, though it
+  // had something to confirm.
+  quiet_steps: Int = 0,
+  unconfirmed_steps: Int = 0,
+  // Its newest version when the last step ended, and the oldest that it may switch to after the
+  // next.
+  newest_at_step: Int = 0,
+  oldest_allowed: Int = 0,
+}
+
+fn Site.newest(self) -> Int { @versions[@versions.size - 1].0 }
+
+fn Site.confirm(edit self, edit fleet: Fleet, version: Int) {
+  edit edge = fleet.edges.get(@name) else return
+  edge.confirm(version)
+  edge.mark_heard(fleet.steps_taken)
+  @quiet_steps = 0
+  if version > @confirmed {
+    @confirmed = version
+    @unconfirmed_steps = 0
+  }
+}
+
+fn Site.catch_up(edit self, edit fleet: Fleet) {
+  @versions.remove_range(0, @versions.size - 1)
+  @confirm(edit fleet, @newest())
+}
+
+// Drops the versions that README.md's promises no longer let it switch to, now that a step has
+// ended. One that has stopped confirming may still use any that it could have fetched a step ago.
+fn Site.keep_promises(edit self) {
+  if @unconfirmed_steps >= 12 { @oldest_allowed = @newest_at_step }
+  @versions = [@versions[0]] + @versions[1..].filter(((version, _)) => version >= @oldest_allowed)
+
+  // Those are too old after the next step, even if it confirms something before then.
+  @newest_at_step = @newest()
+  if @unconfirmed_steps >= 12 { @oldest_allowed = @newest() }
 }
 
 data World { fleet: Fleet, sites: List<Site>, rng: random.Rng, has_rare_events: Bool = true }
@@ -98,6 +137,7 @@ fn World.send_report(edit self, i: Int) {
     if @rng.below(8) > 0 { delays.push((center, @rng.below(200))) }
   }
 
+  site.quiet_steps = 0
   report(edit @fleet, site.name, [("web", site.web), ("private", site.private)], delays)
 }
 
@@ -109,8 +149,14 @@ fn World.step(edit self, is_plan_stale: Bool) {
   before = centers.map(center => @exposure(center))
   start = @fleet
   version = next_version(@fleet)
+  for edit site in @sites {
+    site.quiet_steps += 1
+    if site.newest() > site.confirmed { site.unconfirmed_steps += 1 }
+  }
+
   @fleet.step(plan, version)
   @observe()
+  for edit site in @sites { site.keep_promises() }
   expect_visitors_kept(start, @fleet, were_healthy.filter(center => is_healthy(start, center)))
   if not is_plan_stale and not @fleet.edges.any((_, edge) => @fleet.is_silent(edge)) {
     expect_nobody_dropped(Model.of(start), Model.of(@fleet))
@@ -173,13 +219,13 @@ fn World.disturb(edit self) {
 
 // The edge switches to any of the versions that it was given, and usually confirms it.
 fn World.switch(edit self, i: Int, can_call: Bool) {
+  if not @fleet.edges.has(@sites[i].name) { return }
   edit site = @sites[i]
-  edit edge = @fleet.edges.get(site.name) else return
   skipped = @rng.below(site.versions.size)
   site.versions.remove_range(0, skipped)
   if @rng.below(4) > 0 and can_call {
-    edge.confirm(site.versions[0].0)
-    edge.mark_heard(@fleet.steps_taken)
+    is_stuck = @fleet.steps_taken < site.stops_confirming_until_step
+    site.confirm(edit @fleet, if is_stuck { site.confirmed } else { site.versions[0].0 })
   }
 }
 
@@ -212,9 +258,10 @@ fn World.observe(edit self) {
     edge = @fleet.edges.get(site.name) else continue
     if site.versions.last()?.0 != edge.version { site.versions.push((edge.version, edge.splits)) }
     expect site.versions.last()?.1 == edge.splits
+    expect @fleet.is_silent(edge) == (site.quiet_steps >= 12 or site.unconfirmed_steps >= 12)
 
-    // An edge that has been silent may only switch to the newest version.
-    if @fleet.is_silent(edge) and site.versions.size > 2 {
+    // An edge that hasn't been heard from may only switch to the newest version.
+    if site.quiet_steps >= 12 and site.versions.size > 2 {
       site.versions.remove_range(1, site.versions.size - 1)
     }
 
@@ -240,14 +287,17 @@ fn World.run_wild(edit self, steps: Int) {
 }
 
 fn World.catch_up(edit self) {
-  for edit site in @sites {
-    site.versions.remove_range(0, site.versions.size - 1)
-    if @fleet.edges.has(site.name) { confirm(edit @fleet, site.name) }
-  }
+  for edit site in @sites { site.catch_up(edit @fleet) }
 }
 
 test "edges that lag never push a center past its capacity or its warming limit" (seed: u32) {
   var world = new_world(seed)
+  world.run_wild(40)
+}
+
+test "nor do edges that report but stop confirming, which fall silent" (seed: u32) {
+  var world = new_world(seed)
+  for edit site in world.sites { site.stops_confirming_until_step = world.rng.below(30) }
   world.run_wild(40)
 }
 
@@ -278,6 +328,7 @@ test "evacuations finish and the most are served, though the delays never settle
       )
     }
 
+    for edit site in world.sites { site.quiet_steps = 0 }
     world.observe()
     world.catch_up()
     world.step(false)
@@ -289,8 +340,7 @@ fn World.step_without_silent(edit self) {
   @step(false)
   for edit site in @sites {
     if @fleet.is_silent(@fleet.edges.get(site.name) else continue) { continue }
-    site.versions.remove_range(0, site.versions.size - 1)
-    confirm(edit @fleet, site.name)
+    site.catch_up(edit @fleet)
   }
 }
 
@@ -299,6 +349,7 @@ test "a preview says what a failure then does, whichever edges are silent" (seed
   world.run_wild(5)
   for edit site in world.sites {
     if world.rng.below(3) == 0 { site.cut_off_until_step = Int.max_value() }
+    if world.rng.below(4) == 0 { site.stops_confirming_until_step = Int.max_value() }
   }
 
   world.run_wild(15)
