@@ -4,7 +4,6 @@
 - **What happens to evacuated traffic that has nowhere to go?** It becomes unserved at the next step, so that an evacuation really empties the center. A preview shows how much that would be. Traffic that does have somewhere to go stays put until that center has warmed up.
 - **May a rise in demand be served before the next step?** No. Only a step raises a center's load, so the extra is unserved until then. Splits are rates and not fractions, and what an edge does with unserved visitors is up to it.
 - **How long should steps allow for an edge that isn't heard from?** Its share of capacity is held until it returns or an engineer removes it, even on an evacuated center. Its splits are only cut there if the center reports too little capacity for them. Its share of the warming limits is freed after 12 steps, by taking back the rises that it hadn't confirmed, which are unserved until it's planned for again. Fetching splits doesn't count as being heard from, so an edge that only fetches is never evacuated. The alternative is to leave its share of an evacuated center unserved.
-- **Should an edge that reports but never confirms be treated as silent?** It isn't. Its rises add up, even those that were undone, so a small edge can come to hold a center's whole warming limit, and stall an evacuation until it's mended or removed. `GET /status` shows which edges are behind. Treating it as silent would free the limit, but it would have to promise to skip its older versions, and would get no new traffic.
 - **Should an evacuation get a warming limit before new demand does?** It doesn't, since evacuated visitors are served while they wait. But one edge's fall makes no room for another's rise, so demand that wavers by a whole warming limit at each step stalls an evacuation, though the center's load is level. The alternative is to reserve some of the limit, and leave more new demand unserved.
 - **How small a gain in delay is worth a move?** Any. So a millisecond's noise between two full centers can keep sending traffic on a much slower detour. The alternative is a least gain, or a time within which a detour has to pay off.
 - **May visitors be dropped for a moment so that two full centers can trade?** No, so if their traffic has no detour it stays at the far center, however slow. No other traffic is moved aside for it, and no second-best trade is sought.
@@ -14,7 +13,7 @@
 ## Rules that must always hold
 1. An edge's assigned and unserved traffic add up exactly to the demand that it last reported.
 2. No step raises a center's planned load beyond its capacity, or by more than its warming limit. Nothing but a step raises it at all, and no step leaves it above its capacity.
-3. Edges that are still using old splits can't push a center past either limit.
+3. Edges that keep README.md's promises never push a center past either limit, even if they're still using old splits.
 4. Traffic that's restricted to certain regions is never assigned anywhere else, even during an evacuation.
 5. An evacuated center gets no more traffic, and it empties without dropping visitors whom the other centers have room for.
 6. The splits settle on serving as many visitors as possible, with low delay.
@@ -28,6 +27,7 @@
 - Traffic may use a slower center while its own warms up, to make way for visitors who have no place, or so that two full centers can trade.
 - If a center reports less capacity than its load, the next step sheds the excess, even if it can't be placed yet. The plan chooses whose, by where else they can go and by delay. Any that the plan didn't know of comes off the edges that were heard from last. Silent edges give way last, and only obey once they return. So to fail a center at once, report a capacity of 0.
 - A lower warming limit, or an evacuation, stops further rises. An edge may still make those that it was given before.
+- An edge is silent after 12 steps without being heard from. It's also silent, however often it reports, once it has had a version to confirm for 12 steps without confirming anything new. The step that issues a version isn't one of the 12. Only confirming a version above its last starts that count again, and a restart doesn't. A silent edge's reports still take effect.
 - At each center, a silent edge is left with the least that any of its versions sent there, from the one that it confirmed. So a move that it hadn't confirmed becomes unserved. It may be left with less after more than 16 unconfirmed changes.
 - A fall in demand comes off evacuated centers first, and then off the edge's slowest, at once.
 - A center that's left out of an edge's delays is out of its reach, and loses that edge's traffic at once. A delay to an unknown center is ignored, and demand in an unknown class gets 422.

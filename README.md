@@ -59,7 +59,12 @@ An engineer may call all of them.
 | `GET /status` | | Every center, class and edge. A center is empty when `planned` and `leaving` are both 0 |
 | `GET /healthz` | anyone | |
 
-An edge should report, switch to the splits that it gets, and confirm them, at least once a step. The limits rely on two things: it never goes back to an older version, and after 12 steps without a report or a confirmation, it reports before it switches again, and then skips any version older than the reply's.
+An edge should report, switch to the splits that it gets, and confirm them, at least once a step. One that isn't heard from for 12 steps, or that's behind and confirms nothing new for as long, is *silent*: it gets no more traffic, and loses the rises that it hadn't confirmed. The limits rely on three promises from each edge:
+1. It never goes back to an older version.
+2. After 12 steps without a report or a confirmation, it reports before it switches again, and then skips any version older than the reply's.
+3. Once it has had a version to confirm for 12 steps without confirming anything new, it switches only to splits that it fetched within the last step, that is, less than `STEP_SECONDS` ago. That holds, whatever it confirms, until it's using splits that it fetched after those 12 steps.
+
+An edge that only ever switches to the reply to a report that it has just made keeps the last two without counting steps.
 
 ## What's checked
 
@@ -70,8 +75,9 @@ An edge should report, switch to the splits that it gets, and confirm them, at l
 - Nothing but a step gives any edge more at a center, whether as planned load, as planned plus leaving, or as arriving.
 - After a step, whatever the planner proposed, no center's planned load is over its capacity. If any edge gained at a center, then that isn't evacuated, its planned plus leaving traffic is within its capacity, and both the rise and all arriving traffic are within its warming limit.
 - An edge goes on being allowed for in every version from the one that it last confirmed. Whichever of those it's using, it sends a center no more than its planned plus leaving traffic, and switching to a later one adds no more than its arriving traffic. The one exception is a switch that a silent edge has promised not to make.
+- An edge's count of steps without a new confirmation rises by one at each step that finds it with a version to confirm, up to 12, and only a new confirmation clears it.
 
-Those proofs take a confirmation, and an engineer's removal of an edge, at their word. They say nothing of an edge that breaks the two promises above. And a center that lowers a limit can be over it until its edges catch up.
+Those proofs take a confirmation, and an engineer's removal of an edge, at their word. They say nothing of an edge that breaks the promises above. And a center that lowers a limit can be over it until its edges catch up.
 
 **Proved of the functions that take a report, apply a restriction and take a step:**
 - An edge's splits have exactly the demand that it reported, and a restriction or a step doesn't change that.
@@ -85,6 +91,7 @@ That the routes give those functions what was sent, and reply with what was save
 
 **Only tested:**
 - The planner. The proofs would pass one that served nobody, or that dropped every evacuated visitor. Random runs with lagging and silent edges, restrictions, evacuations and removals check that steps settle on serving the most traffic, at the least delay unless that takes a trade which NOTES.md rules out, and that nobody is dropped who has somewhere to go. They judge by a model that shares no code with the planner. Every step has to keep the visitors of healthy centers, but other dropped visitors are looked for only in steps with a fresh plan and no silent edge.
+- That the promises cover every switch that a silent edge can make.
 - That evacuations finish while delays keep changing, and that a fall in demand comes off evacuated centers first.
 - That a silent edge loses no more than it has to.
 - That the run-time checks refuse no fair request or step.

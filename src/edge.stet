@@ -10,6 +10,7 @@ part proofs/lagging
 
 pub const max_edges = 256
 pub const max_delay_ms = 60_000
+pub const silent_after_steps = 12
 
 pub type DelayMs = Int where 0 <= it <= max_delay_ms
 
@@ -29,10 +30,13 @@ pub type Edge {
   // How many steps had been taken when it last reported or confirmed.
   pub readonly last_heard_step: Int = 0,
   backlogs: Map<Text, Backlog> = Map(),  // by center
+  // For how many steps it has had a version to confirm, and has confirmed nothing new.
+  pub readonly steps_behind: Int = 0,
 }
   claim every method { @follows(old self) }
   claim every method except [withdraw_arrivals] { @keeps_arrivals_of(old self) }
   claim every method except [confirm] { @confirmed == old @confirmed }
+  claim every method except [confirm, count_step] { @steps_behind == old @steps_behind }
   claim every method except [issue] {
     every center: Text { not @adds_to(old self, center) }
   }
@@ -372,17 +376,41 @@ pub fn Edge.restrict(edit self, topology: Topology, version: Int) {
 
 pub fn Edge.mark_heard(edit self, step: Int) { @last_heard_step = step }
 
+// The count stops once it's silent, so that a dead edge isn't saved again at every step.
+pub spec fn Edge.steps_behind_after(self, steps: Int) -> Int {
+  if steps > 0 and @version > @confirmed {
+    min(@steps_behind + steps, silent_after_steps)
+  } else {
+    @steps_behind
+  }
+}
+
+pub spec fn Edge.differs_only_in_count(self, other: Edge) -> Bool {
+  identical(self, Edge { ..other, steps_behind: @steps_behind })
+}
+
+pub fn Edge.count_step(edit self) {
+  claim @steps_behind == (old self).steps_behind_after(1) and @differs_only_in_count(old self)
+
+  if @version > @confirmed { @steps_behind = min(@steps_behind + 1, silent_after_steps) }
+}
+
 // A confirmation that arrives after a later one changes nothing.
 pub fn Edge.confirm(edit self, version: Int) {
   require version <= @version
 
   claim identical(@splits, old @splits) and @confirmed == max(old @confirmed, version)
+  claim @steps_behind == if version > old @confirmed { 0 } else { old @steps_behind }
   claim every center: Text {
     @exact_arriving(center) == (old self).arriving_after(center, version)
       and @exact_leaving(center) == (old self).leaving_after(center, version)
   }
 
-  @confirmed = max(@confirmed, version)
+  if version > @confirmed {
+    @confirmed = version
+    @steps_behind = 0
+  }
+
   for _, edit backlog in @backlogs { backlog.confirm(version) }
   @backlogs.retain((_, backlog) => not backlog.is_empty())
 }

@@ -1,13 +1,12 @@
 // All of the edges and centers together, and the limits on one step.
 import ./edge {
   Amounts, Assignment, Edge, Splits, carries_out, wanted_load_on, exact_load_on, has_same_demand,
-  load_on, stays_in_regions,
+  load_on, silent_after_steps, stays_in_regions,
 }
 import ./sums { sum_le_by_key }
 import ./topology { Center, Topology }
 
 pub const versions_per_step = 3
-pub const silent_after_steps = 12
 
 pub data Fleet { topology: Topology, edges: Map<Text, Edge>, steps_taken: Int = 0 }
 
@@ -57,11 +56,13 @@ pub fn Fleet.leaving(self, center: Str) -> Int {
 
 spec fn Fleet.counts_as_silent(self, edge: Edge) -> Bool {
   @steps_taken - edge.last_heard_step >= silent_after_steps
+    or edge.steps_behind >= silent_after_steps
 }
 
 // A silent edge is left out of plans, since it probably wouldn't follow them.
 pub fn Fleet.is_silent(self, edge: Edge) -> Bool {
   @steps_taken - edge.last_heard_step >= silent_after_steps
+    or edge.steps_behind >= silent_after_steps
 }
 
 // A center's capacity, less what silent edges may be using.
@@ -108,7 +109,8 @@ pub spec fn Fleet.follows(self, before: Fleet) -> Bool {
       and edge.follows(was)
       and edge.confirmed == was.confirmed
       and edge.last_heard_step == was.last_heard_step
-      and (edge.keeps_arrivals_of(was) or @counts_as_silent(was))
+      and edge.steps_behind == was.steps_behind_after(@steps_taken - before.steps_taken)
+      and (edge.keeps_arrivals_of(was) or @counts_as_silent(edge))
   }
 }
 
@@ -351,18 +353,58 @@ fn rooms_left(rooms: Rooms, before: Splits, after: Splits) -> Rooms? {
   left
 }
 
-// Counts a step, and frees the warming limit that silent edges hold for the next one.
-fn Fleet.end_step(edit self, version: Int) {
+spec fn Fleet.has_same_splits(self, other: Fleet) -> Bool {
+  identical(@topology, other.topology)
+    and (every name, _ in other.edges { @edges.has(name) })
+    and every name, edge in @edges {
+      other.edges.get(name) is some(was) and edge.differs_only_in_count(was)
+    }
+}
+
+// This comes first, so that a step doesn't count against a version that it issues itself.
+fn Fleet.count_step(edit self) {
+  claim @has_same_splits(old self) and @keeps_demand_of(old self)
+  claim @follows(old self) and @steps_taken == old @steps_taken + 1
+  claim if (old self).keeps_to_regions() { @keeps_to_regions() }
+
+  @steps_taken += 1
+  for _, edit edge in @edges { edge.count_step() }
+}
+
+proof fn counting_moves_nothing(before: Fleet, after: Fleet, plan: Plan) {
+  require after.has_same_splits(before)
+
+  claim if before.is_within_capacity() { after.is_within_capacity() }
+  claim if before.allows(plan) { after.allows(plan) }
+  claim every later: Fleet {
+    if later.is_safe_step_from(after) { later.is_safe_step_from(before) }
+  }
+
+  prove every center: Text {
+    after.exact_planned(center) == before.exact_planned(center)
+      and after.exact_arriving(center) == before.exact_arriving(center)
+      and after.exact_leaving(center) == before.exact_leaving(center)
+  } by {
+    totals_dont_rise(before, after, center)
+    totals_dont_rise(after, before, center)
+  }
+
+  prove every center: Text {
+    after.total_gain(plan.entry_list(), center) == before.total_gain(plan.entry_list(), center)
+  }
+}
+
+// Frees the warming limit that silent edges hold for the next step.
+fn Fleet.withdraw_from_silent(edit self, version: Int) {
   claim every name, edge in @edges {
     @counts_as_silent(edge) or identical((old @edges).get(name), some(edge))
   }
 
   claim every center: Text { @adds_nothing(old self, center) }
   claim @keeps_demand_of(old self)
-  claim @follows(old self) and @steps_taken == old @steps_taken + 1
+  claim @follows(old self) and @steps_taken == old @steps_taken
   claim if (old self).keeps_to_regions() { @keeps_to_regions() }
 
-  @steps_taken += 1
   for name in @edges.keys() {
     if @is_silent(@edges[name]) { @edges[name].withdraw_arrivals(version) }
   }
@@ -391,7 +433,8 @@ fn Fleet.excess(self) -> Amounts {
 }
 
 // The planner relieves a center too, but not of silent edges, nor of a loss that came after it had
-// planned. The edges that were heard from last give way first, since they're the likeliest to obey.
+// planned. The edges that were heard from last give way first, since they're the likeliest to obey,
+// and silent ones last.
 fn Fleet.shed_excess(edit self, version: Int) {
   claim if (old self).is_within_capacity() { identical(self, old self) }
   claim every center: Text { @adds_nothing(old self, center) }
@@ -405,7 +448,7 @@ fn Fleet.shed_excess(edit self, version: Int) {
 
   var excess = @excess()
   if excess.is_empty() { return }
-  names = @edges.keys().sorted_by(name => -@edges[name].last_heard_step)
+  names = @edges.keys().sorted_by(name => (@is_silent(@edges[name]), -@edges[name].last_heard_step))
   for done, name in names {
     invariant every key, _ in @edges { names.has(key) }
     invariant every to, center in @topology.centers {
@@ -431,16 +474,14 @@ fn Fleet.shed_excess(edit self, version: Int) {
   }
 }
 
-// Takes a whole step. Each of its parts may change an edge, so it uses `versions_per_step`
-// versions, starting at `version`.
-pub fn Fleet.step(edit self, plan: Plan, version: Int) {
+// Issues the plan, and then the cuts that silence and lost capacity call for.
+fn Fleet.issue_step(edit self, plan: Plan, version: Int) {
   claim @is_safe_step_from(old self)
   claim @is_within_capacity()
   claim @keeps_demand_of(old self)
-  claim @follows(old self) and @steps_taken == old @steps_taken + 1
+  claim @follows(old self) and @steps_taken == old @steps_taken
   claim if (old self).keeps_to_regions() { @keeps_to_regions() }
 
-  // A step that refused every plan, or dropped visitors by itself, would meet the claims above.
   claim if (old self).allows(plan) and (old self).is_within_capacity() {
     every name, edge in @edges {
       @counts_as_silent(edge)
@@ -454,7 +495,7 @@ pub fn Fleet.step(edit self, plan: Plan, version: Int) {
 
   @take_step(plan, version)
   spec issued = self
-  @end_step(version + 1)
+  @withdraw_from_silent(version + 1)
   prove every center, _ in @topology.centers {
     @exact_planned(center) <= issued.exact_planned(center)
   } by {
@@ -471,4 +512,30 @@ pub fn Fleet.step(edit self, plan: Plan, version: Int) {
   }
 
   proof stays_safe(old self, issued, self)
+}
+
+// Takes a whole step. Each of its parts may change an edge, so it uses `versions_per_step`
+// versions, starting at `version`.
+pub fn Fleet.step(edit self, plan: Plan, version: Int) {
+  claim @is_safe_step_from(old self)
+  claim @is_within_capacity()
+  claim @keeps_demand_of(old self)
+  claim @follows(old self) and @steps_taken == old @steps_taken + 1
+  claim if (old self).keeps_to_regions() { @keeps_to_regions() }
+
+  // A step that refused every plan, or dropped visitors by itself, would meet the claims above.
+  claim if (old self).allows(plan) and (old self).is_within_capacity() {
+    every name, edge in @edges {
+      @counts_as_silent(edge)
+        or if plan.get(name) is some(wanted) {
+          carries_out(edge.splits, wanted)
+        } else {
+          (old @edges).get(name) is some(was) and edge.differs_only_in_count(was)
+        }
+    }
+  }
+
+  @count_step()
+  proof counting_moves_nothing(old self, self, plan)
+  @issue_step(plan, version)
 }

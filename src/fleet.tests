@@ -59,6 +59,21 @@ test "a move is skipped if its destination went out of reach after it was planne
   expect fleet.planned("ohio") == 100
 }
 
+test "an edge that's silent gives way last, however lately it reported" {
+  var fleet = two_edges(1000)
+  step_to(edit fleet, [("paris", "web", "dublin", 60), ("rome", "web", "dublin", 40)])
+  for name in ["paris", "rome"] { confirm(edit fleet, name) }
+  for step in 1..=12 {
+    confirm(edit fleet, "rome")
+    if step == 12 { fleet.topology.centers["dublin"].capacity = 90 }
+    report(edit fleet, "paris", [("web", 100 + step)], [("dublin", 10)])
+    version = next_version(fleet)
+    fleet.step(Map(), version)
+  }
+
+  expect fleet.edges.map((_, edge) => edge.planned("dublin")) == [60, 30]
+}
+
 test "a step sheds just what's over capacity, from the edge that was heard from last" {
   var fleet = two_edges(1000)
   step_to(edit fleet, [("paris", "web", "dublin", 60), ("rome", "private", "dublin", 40)])

@@ -330,7 +330,7 @@ test "a misspelled evacuation is refused" {
   })
 }
 
-test "a silent edge keeps what it confirmed, and is planned for again once it's heard from" {
+test "a silent edge keeps what it confirmed, and is planned for again once it confirms more" {
   with_two_centers(() => {
     _ = paris_reports(0, 100)
     _ = follow_steps(1)
@@ -342,14 +342,25 @@ test "a silent edge keeps what it confirmed, and is planned for again once it's 
     splits = paris_splits()
     expect splits.json_at("splits.private.assigned") == `{"dublin":30}`
 
-    _ = if each(true, false) {
-      paris_reports(0, 100)
-    } else {
-      paris_confirms(splits.int_at("version"))
-    }
-
+    _ = paris_reports(0, 100)
+    wait(10s)
+    expect paris_splits().body == splits.body
+    _ = paris_confirms(splits.int_at("version"))
     wait(10s)
     expect paris_splits().json_at("splits.private.assigned") == `{"dublin":60}`
+  })
+}
+
+test "a silent edge that has nothing to confirm is planned for again once it's heard from" {
+  with_two_centers(() => {
+    _ = paris_reports(0, 20)
+    version = follow_steps(1).int_at("version")
+    wait(130s)
+    expect fleet_status().json_at("edges.paris.is_silent") == "true"
+    _ = if each(true, false) { paris_reports(0, 20) } else { paris_confirms(version) }
+    expect engineer().put("/centers/dublin/evacuation", "").status() == 204
+    wait(10s)
+    expect paris_splits().json_at("splits.private.assigned") == `{}`
   })
 }
 

@@ -1,8 +1,8 @@
 // The stored data, and the rules that every change to it has to pass.
 import server/saved_state { Tx }
 import server/store
-import ./edge { Edge, exact_load_on, stays_in_regions }
-import ./fleet { Fleet, Plan, silent_after_steps, versions_per_step }
+import ./edge { Edge, exact_load_on, silent_after_steps, stays_in_regions }
+import ./fleet { Fleet, Plan, versions_per_step }
 import ./sums { entries_sum_le, sum_le_by_key }
 import ./topology { Center, Class, Topology }
 
@@ -74,12 +74,17 @@ spec fn State.is_safe_step_from(self, before: State) -> Bool {
 }
 
 // Each edge still allows for its old splits, and only a silent one has had its arrivals withdrawn.
+// Only steps count against an edge that's behind, and only a new confirmation clears that count.
 spec fn State.follows(self, before: State) -> Bool {
   every name: Text {
     if @edges.row(name) is some(site) and before.edges.row(name) is some(was) {
+      steps = @steps_taken - before.steps_taken
       site.follows(was)
+        and site.steps_behind
+          == (if site.confirmed > was.confirmed { 0 } else { was.steps_behind_after(steps) })
         and (site.keeps_arrivals_of(was)
-          or @steps_taken - was.last_heard_step >= silent_after_steps)
+          or @steps_taken - was.last_heard_step >= silent_after_steps
+          or site.steps_behind >= silent_after_steps)
     }
   }
 }

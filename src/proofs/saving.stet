@@ -66,6 +66,7 @@ proof fn step_is_saved(before: State, after: State, loaded: Fleet, stepped: Flee
 
   require identical(after.evacuated_regions, loaded.topology.evacuated_regions)
   require after.has_edges_of(stepped), after.steps_taken == stepped.steps_taken
+  require before.steps_taken == loaded.steps_taken
   require stepped.follows(loaded), stepped.is_safe_step_from(loaded), stepped.is_within_capacity()
 
   claim after.follows(before)
