@@ -732,3 +732,38 @@ test "an edge that always confirms five steps late is never silent" {
     }
   })
 }
+
+test "an evacuation gets half of a warming limit while other edges' demand wavers" {
+  with_paris_in_dublin(() => {
+    for _ in 0..8 {
+      step_with([paris, near_ohio("boston", 100), near_ohio("denver", 130)])
+    }
+
+    expect planned_at("ohio") == 230
+    evacuate_dublin()
+
+    for step in 1..=20 {
+      boston = near_ohio("boston", if step % 2 == 1 { 130 } else { 100 })
+      denver = near_ohio("denver", 230 - boston.web)
+      step_with([paris, boston, denver])
+      expect planned_at("dublin") == 300 - 15 * step
+      expect paris.unserved() == 0 and boston.unserved() + denver.unserved() == 15
+    }
+  })
+}
+
+test "an evacuation's half is rounded up, and unserved visitors get what it leaves" {
+  with_paris_in_dublin(() => {
+    (web, is_evacuated, for_paris, for_boston) = each(
+      (300, true, `{"ohio":16,"dublin":284}`, `{"ohio":15}`),
+      (5, true, `{"ohio":5}`, `{"ohio":26}`),
+      (300, false, `{"dublin":300}`, `{"ohio":31}`),
+    )
+
+    set_center("ohio", capacity: 1000, warming_limit: 31)
+    if is_evacuated { evacuate_dublin() }
+    boston = near_ohio("boston", 100)
+    step_with([Site { ..paris, web }, boston])
+    expect (paris.shares(), boston.shares()) == (for_paris, for_boston)
+  })
+}
