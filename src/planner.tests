@@ -179,8 +179,8 @@ test "traffic makes way at the pace of the warming limits, whatever else could l
 type Lag = Int where 0 <= it <= 15
 type Habit = never_confirms | repeats_its_last | confirms_late(Lag)
 
-// An edge that has nothing at the evacuated center, and reports at every step.
-data Bystander { demand: u8, habit: Habit, delays: [DelayMs?; 3] }
+// An edge that has nothing at the evacuated center, and reports each of its demands in turn.
+data Bystander { demands: [u8; 3], habit: Habit, delays: [DelayMs?; 3] }
 
 // It always reaches the last center. `versions` are those that its reports have been given.
 fn Bystander.call(self, edit fleet: Fleet, name: Str, hops: Chain, edit versions: List<Int>) {
@@ -191,7 +191,7 @@ fn Bystander.call(self, edit fleet: Fleet, name: Str, hops: Chain, edit versions
     }
   }
 
-  report(edit fleet, name, [("web", @demand)], delays)
+  report(edit fleet, name, [("web", @demands[versions.size % 3])], delays)
   edit site = fleet.edges[name]
   versions.push(site.version)
   match @habit {
@@ -222,6 +222,72 @@ test "an evacuation finishes, whatever other edges report or fail to confirm" (
     // Evacuated visitors only have nowhere to go if a silent edge holds some of the chain.
     if any i in 1..hops.size { fleet.plannable_capacity("c{i}") < 40 } { was_held = true }
     expect was_held or fleet.edges["e0"].splits["web"].unserved == 0
+  }
+}
+
+test "traffic that makes way for an evacuation gets half of a limit that new visitors want" (
+  hops: Chain,
+  waiting: Amount,
+  rival_gain: DelayMs,
+) {
+  var fleet = settled_chain(hops, waiting, rival_gain)
+  fleet.topology.centers["c0"].is_evacuated = true
+  last = "c{hops.size}"
+  limit = fleet.topology.centers[last].warming_limit
+  for taken in 1..=waiting.ceil_div(limit.ceil_div(2)) {
+    report_chain(edit fleet, hops, waiting, rival_gain)
+    report(edit fleet, "crowd", [("web", 5000)], [(last, 0)])
+    _ = run(edit fleet, 1)
+    moved = min(taken * limit.ceil_div(2), waiting)
+    expect fleet.edges["e{hops.size - 1}"].planned(last) == moved
+    expect fleet.edges["crowd"].planned(last) == taken * limit - moved
+  }
+}
+
+// An edge, and its delay to each of three centers that it may not be able to reach.
+data Claimant { demand: Amount, delays: [DelayMs?; 3] }
+
+fn Claimant.links(self) -> List<(Text, DelayMs)> {
+  [0, 1, 2].filter_map(i => @delays[i].map(delay => (Text("c{i}"), delay)))
+}
+
+test "evacuated and unserved visitors each get half of a limit, and what the others leave" (
+  limits: [Amount; 3],
+  evacuees: [Claimant; 2],
+  newcomers: [Claimant; 2],
+) {
+  var fleet = fleet_of([("lost", "eu", 999)], 999)
+  for i, limit in limits {
+    fleet.topology.centers["c{i}"] = Center { region: "us", warming_limit: limit, capacity: 999 }
+  }
+
+  for i, it in evacuees {
+    report(edit fleet, "e{i}", [("web", it.demand)], [("lost", 0)])
+  }
+
+  _ = run(edit fleet, 1)
+  fleet.topology.centers["lost"].is_evacuated = true
+  for i, it in evacuees {
+    report(edit fleet, "e{i}", [("web", it.demand)], it.links() + [("lost", 0)])
+  }
+
+  for i, it in newcomers { report(edit fleet, "n{i}", [("web", it.demand)], it.links()) }
+  step(edit fleet)
+
+  moving = [fleet.edges["e0"], fleet.edges["e1"]]
+  new = [fleet.edges["n0"], fleet.edges["n1"]]
+  expect moving.all(site => site.splits["web"].unserved == 0 or site.delays.size == 1)
+  for i, limit in limits {
+    center = "c{i}"
+    if moving.any(site => site.delays.has(center) and site.planned("lost") > 0) {
+      expect moving.sum(site => site.planned(center)) >= limit.ceil_div(2)
+      expect fleet.planned(center) == limit
+    }
+
+    if new.any(site => site.delays.has(center) and site.splits["web"].unserved > 0) {
+      expect new.sum(site => site.planned(center)) >= limit / 2
+      expect fleet.planned(center) == limit
+    }
   }
 }
 
