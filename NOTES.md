@@ -4,10 +4,10 @@
 - **What happens to evacuated traffic that has nowhere to go?** It becomes unserved at the next step, so that an evacuation really empties the center. A preview shows how much that would be. Traffic that does have somewhere to go stays put until that center has warmed up.
 - **May a rise in demand be served before the next step?** No. Only a step raises a center's load, so the extra is unserved until then. Splits are rates and not fractions, and what an edge does with unserved visitors is up to it.
 - **How long should steps allow for an edge that isn't heard from?** Its share of capacity is held until it returns or an engineer removes it, even on an evacuated center. Its splits are only cut there if the center reports too little capacity for them. Its share of the warming limits is freed after 12 steps, by taking back the rises that it hadn't confirmed, which are unserved until it's planned for again. Fetching splits doesn't count as being heard from, so an edge that only fetches is never evacuated. The alternative is to leave its share of an evacuated center unserved.
-- **Should an evacuation get a warming limit before new demand does?** It doesn't, since evacuated visitors are served while they wait. But one edge's fall makes no room for another's rise, so demand that wavers by a whole warming limit at each step stalls an evacuation, though the center's load is level. The alternative is to reserve some of the limit, and leave more new demand unserved.
 - **How small a gain in delay is worth a move?** Any. So a millisecond's noise between two full centers can keep sending traffic on a much slower detour. The alternative is a least gain, or a time within which a detour has to pay off.
 - **May visitors be dropped for a moment so that two full centers can trade?** No, so if their traffic has no detour it stays at the far center, however slow. No other traffic is moved aside for it, and no second-best trade is sought.
 - **Is a warming limit for each step, or for any period of that length?** For each step. If an edge switches and confirms just before a step, and switches again just after it, the center gets twice its limit within moments. The alternative is to hold a rise for a step after it's confirmed, at half the pace.
+- **Are visitors still "being served" once their center has lost the capacity for them?** No. They count as unserved, so if a center fails during another's evacuation, they come first for only half of each warming limit. The alternative is to put them ahead of the evacuation for one step, which centers whose capacity wavers could use to stall it.
 - **Does a center's report expire?** No. Its last capacity stands until it, or an engineer, reports another.
 
 ## Rules that must always hold
@@ -15,14 +15,15 @@
 2. No step raises a center's planned load beyond its capacity, or by more than its warming limit. Nothing but a step raises it at all, and no step leaves it above its capacity.
 3. Edges that keep README.md's promises never push a center past either limit, even if they're still using old splits.
 4. Traffic that's restricted to certain regions is never assigned anywhere else, even during an evacuation.
-5. An evacuated center gets no more traffic, and it empties without dropping visitors whom the other centers have room for.
+5. An evacuated center gets no more traffic, and it empties without dropping visitors whom the other centers have room for. An evacuation finishes if they have room that no silent edge holds, and its own edges keep confirming, whatever other edges report or fail to confirm.
 6. The splits settle on serving as many visitors as possible, with low delay.
 7. A split that an edge was given, and an evacuation that was accepted, survive a crash.
 8. Whatever happens to other centers, a step drops no visitor whose own center is within its capacity and isn't evacuated, unless their edge is silent.
 
 ## Other rules
 - When capacity is short, visitors who are settled come first, then those being evacuated, then those whose center has lost the capacity for them, and then new ones. Delay decides within each group, and no class outranks another.
-- When a warming limit is short, unserved visitors come first, then those being evacuated, then traffic that has to make way for either, and then traffic that would only lower its delay.
+- While an evacuated center has traffic that could move, that traffic, and then any that has to make way for it, has first call on half of what a step may add to each center, rounded up. Nobody who is being served is dropped for this.
+- For the rest of a warming limit, and any of that half that's left, unserved visitors come first, then those being evacuated, then traffic that has to make way for either, and then traffic that would only lower its delay.
 - A tie in delay moves nothing.
 - Traffic may use a slower center while its own warms up, to make way for visitors who have no place, or so that two full centers can trade.
 - If a center reports less capacity than its load, the next step sheds the excess, even if it can't be placed yet. The plan chooses whose, by where else they can go and by delay. Any that the plan didn't know of comes off the edges that were heard from last. Silent edges give way last, and only obey once they return. So to fail a center at once, report a capacity of 0.

@@ -92,7 +92,7 @@ That the routes give those functions what was sent, and reply with what was save
 **Only tested:**
 - The planner. The proofs would pass one that served nobody, or that dropped every evacuated visitor. Random runs with lagging and silent edges, restrictions, evacuations and removals check that steps settle on serving the most traffic, at the least delay unless that takes a trade which NOTES.md rules out, and that nobody is dropped who has somewhere to go. They judge by a model that shares no code with the planner. Every step has to keep the visitors of healthy centers, but other dropped visitors are looked for only in steps with a fresh plan and no silent edge.
 - That the promises cover every switch that a silent edge can make.
-- That evacuations finish while delays keep changing, and that a fall in demand comes off evacuated centers first.
+- That evacuations finish while delays and demand keep changing, and while other edges confirm late or never. That they get their half of each warming limit, and that a fall in demand comes off evacuated centers first.
 - That a silent edge loses no more than it has to.
 - That the run-time checks refuse no fair request or step.
 - The pause between steps, when an edge counts as heard from, and which edges give way when a center is over its capacity.

@@ -2,6 +2,7 @@
 // gain as much as it has room for. The planner only proposes: `Fleet.take_step` decides what's
 // safe.
 import ./edge { max_delay_ms }
+import ./first_call
 import ./fleet { Fleet, Plan }
 import ./flow { Arc, Network, Node }
 import ./target { Stream }
@@ -18,7 +19,9 @@ const evacuated_cost = 3 * in_the_way_cost
 data CenterNodes { gate: Node, stay: Node }
 
 pub fn next_step(fleet: Fleet) -> Plan {
-  streams = target.solve(fleet)
+  var streams = target.solve(fleet)
+  first_call.make_moves(fleet, edit streams)
+  rooms = rooms_left(fleet, streams)
   may_stay = traffic_that_may_stay(fleet, streams)
   to_clear = space_to_clear(fleet, streams)
   var network = Network.new(), centers = Map<Text, CenterNodes>()
@@ -27,7 +30,7 @@ pub fn next_step(fleet: Fleet) -> Plan {
     stay = network.add_node()
     inside = network.add_node()
     capacity = fleet.plannable_capacity(name)
-    network.add_arc(gate, inside, fleet.room(name), move_cost)
+    network.add_arc(gate, inside, rooms[name], move_cost)
     network.add_arc(stay, inside, may_stay.get(name) else 0, 0)
     network.add_arc(stay, inside, capacity, in_the_way_cost)
     space = to_clear.get(name) else 0
@@ -50,6 +53,16 @@ pub fn next_step(fleet: Fleet) -> Plan {
   plan
 }
 
+fn rooms_left(fleet: Fleet, streams: [Stream]) -> Map<Text, Int> {
+  var rooms = Map<Text, Int>()
+  for name, _ in fleet.topology.centers { rooms[name] = fleet.room(name) }
+  for stream in streams {
+    for link in stream.links { rooms[link.center] -= link.moved_in }
+  }
+
+  rooms
+}
+
 // Returns the arcs that stand for each of the stream's links. Traffic may go off target, since it's
 // better served by a slower center than not at all while its own warms up.
 fn add_stream(
@@ -57,15 +70,18 @@ fn add_stream(
   stream: Stream,
   centers: Map<Text, CenterNodes>,
 ) -> List<[Arc; 4]> {
+  // A stream stays where it has just been moved to, or the room that it took would be wasted.
+  held = stream.links.sum(link => if link.moved_in > 0 { link.current } else { 0 })
   node = network.add_node()
-  network.add_arc(flow.source, node, stream.links.sum(link => link.target), 0)
+  network.add_arc(flow.source, node, stream.total_target() - held, 0)
   stream.links.map(link => {
     center = centers[link.center]
+    holder = if link.moved_in > 0 { flow.source } else { node }
     on_target = link.delay_ms * ms_cost
     off_target = on_target + if link.is_evacuated { evacuated_cost } else { off_target_cost }
     [
-      network.add_arc(node, center.stay, min(link.current, link.target), on_target),
-      network.add_arc(node, center.stay, link.surplus(), off_target),
+      network.add_arc(holder, center.stay, min(link.current, link.target), on_target),
+      network.add_arc(holder, center.stay, link.surplus(), off_target),
       network.add_arc(node, center.gate, link.shortfall(), on_target),
       network.add_arc(node, center.gate, stream.demand, off_target),
     ]
@@ -85,7 +101,7 @@ fn traffic_that_may_stay(fleet: Fleet, streams: [Stream]) -> Map<Text, Int> {
   var staying = Map<Text, List<Arc>>()
   for stream in streams {
     node = network.add_node()
-    network.add_arc(flow.source, node, stream.links.sum(link => link.target), 0)
+    network.add_arc(flow.source, node, stream.total_target(), 0)
     for link in stream.links {
       if link.is_evacuated { continue }
       arc = network.add_arc(node, centers[link.center], link.current, 0)

@@ -104,13 +104,13 @@ test "dips in demand don't undo an evacuation" {
   paris_reports(edit fleet, 100, 0)
   _ = run(edit fleet, 4)
   fleet.topology.evacuated_regions.add("eu")
-  for _ in 0..4 {
+  loads = List.filled_by(4, _ => {
     for web in [70, 100] { paris_reports(edit fleet, web, 0) }
     confirm(edit fleet, "paris")
-    expect run(edit fleet, 1)[0].sum() == 100
-  }
+    run(edit fleet, 1)[0]
+  })
 
-  expect fleet.planned("dublin") == 0
+  expect loads == [[55, 30], [25, 60], [0, 90], [0, 100]]
 }
 
 type Amount = Int where 1 <= it <= 40
@@ -201,7 +201,7 @@ fn Bystander.call(self, edit fleet: Fleet, name: Str, hops: Chain, edit versions
   }
 }
 
-test "an evacuation finishes, whatever other edges report or fail to confirm" (
+fn expect_evacuation_to_finish(
   hops: Chain,
   waiting: Amount,
   rival_gain: DelayMs,
@@ -223,6 +223,21 @@ test "an evacuation finishes, whatever other edges report or fail to confirm" (
     if any i in 1..hops.size { fleet.plannable_capacity("c{i}") < 40 } { was_held = true }
     expect was_held or fleet.edges["e0"].splits["web"].unserved == 0
   }
+}
+
+test "an evacuation finishes, whatever other edges report or fail to confirm" (
+  hops: Chain,
+  waiting: Amount,
+  rival_gain: DelayMs,
+  bystanders: [Bystander; 2],
+  head_start: Lag,
+) {
+  expect_evacuation_to_finish(hops, waiting, rival_gain, bystanders, head_start)
+}
+
+test "an evacuation finishes, though other edges keep falling silent and coming back" {
+  late = Bystander { demands: [6; 3], habit: :confirms_late(12), delays: [none, none, none] }
+  expect_evacuation_to_finish([Hop { delay_ms: 0, warming_limit: 1 }], 1, 0, [late, late], 0)
 }
 
 test "traffic that makes way for an evacuation gets half of a limit that new visitors want" (

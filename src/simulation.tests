@@ -335,6 +335,31 @@ test "evacuations finish and the most are served, though the delays never settle
   }
 }
 
+test "evacuations finish, though every edge's demand and delays keep changing" (seed: u32) {
+  var world = new_world(seed)
+  world.run_wild(10)
+  lost = centers[world.rng.below(centers.size)]
+  world.fleet.topology.centers[lost].is_evacuated = true
+
+  floors = copy world.sites  // A fall below these would empty the center without any step.
+  while world.fleet.planned(lost) > 0 {
+    expect world.fleet.steps_taken <= 2000
+    for i, edit site in world.sites {
+      if not world.fleet.edges.has(site.name) { continue }
+      site.web = floors[i].web + world.rng.below(200)
+      site.private = floors[i].private + world.rng.below(200)
+      site.quiet_steps = 0
+      reach = world.fleet.edges[site.name].delays.keys()
+      delays = reach.map(center => (center, DelayMs(world.rng.below(200))))
+      report(edit world.fleet, site.name, [("web", site.web), ("private", site.private)], delays)
+    }
+
+    world.observe()
+    world.catch_up()
+    world.step(false)
+  }
+}
+
 // Takes a step, which every edge confirms unless it's silent.
 fn World.step_without_silent(edit self) {
   @step(false)

@@ -7,7 +7,16 @@ import ./topology { Rate, max_centers }
 // One edge's traffic of one class, with the centers that it can reach and is permitted to use.
 pub data Stream { edge: Text, class: Text, demand: Rate, links: List<Link> }
 
-pub data Link { center: Text, delay_ms: DelayMs, is_evacuated: Bool, current: Rate, target: Rate }
+pub fn Stream.total_target(self) -> Int { @links.sum(link => link.target) }
+
+pub data Link {
+  center: Text,
+  delay_ms: DelayMs,
+  is_evacuated: Bool,
+  current: Rate,
+  target: Rate,
+  moved_in: Rate = 0,  // How much of `current` an evacuation's first call has just moved here.
+}
 
 pub fn Link.surplus(self) -> Rate { max(@current - @target, 0) }
 
