@@ -767,3 +767,41 @@ test "an evacuation's half is rounded up, and unserved visitors get what it leav
     expect (paris.shares(), boston.shares()) == (for_paris, for_boston)
   })
 }
+
+fn paris_at(dublin_ms: Int, ohio_ms: Int) -> Site {
+  Site { ..paris, delays: [("dublin", dublin_ms), ("ohio", ohio_ms)] }
+}
+
+test "a move has to save more than 5 ms" {
+  with_paris_in_dublin(() => {
+    step_with([paris_at(15, 10)])
+    expect paris.shares() == `{"dublin":300}`
+    step_with([paris_at(16, 10)])
+    expect paris.shares() == `{"ohio":30,"dublin":270}`
+  })
+}
+
+fn trader(name: Str, dublin_ms: Int, cork_ms: Int) -> Site {
+  Site { name, web: 100, delays: [("dublin", dublin_ms), ("cork", cork_ms), ("ohio", 200)] }
+}
+
+test "a trade has to save more than 5 ms for each request that it moves" {
+  with_server(() => {
+    define_classes()
+    for name in ["dublin", "cork", "ohio"] { set_center(name, capacity: 100, warming_limit: 100) }
+    step_with([trader("paris", 10, 11), trader("rome", 11, 10)])
+
+    rome = trader("rome", 10, 11)
+    for dublin_ms in [11, 11, 19, 19] {
+      step_with([trader("paris", dublin_ms, 10), rome])
+      expect (paris.shares(), rome.shares()) == (`{"dublin":100}`, `{"cork":100}`)
+    }
+
+    for _ in 0..4 {
+      step_with([trader("paris", 20, 10), rome])
+      expect paris.unserved() == 0 and rome.unserved() == 0
+    }
+
+    expect (paris.shares(), rome.shares()) == (`{"cork":100}`, `{"dublin":100}`)
+  })
+}
