@@ -77,25 +77,46 @@ pub fn Model.has_detour(self, traffic: Traffic) -> Bool {
   traffic.delays.any((to, _) => @spare(to) > 0)
 }
 
-// Whether some of the `movers` could each go to another center, with less delay in all.
-pub fn Model.can_lower_delay(self, movers: fn(Traffic) -> Bool) -> Bool {
-  @capacities.any((center, _) => @can_finish_moves([center], 0, @traffic.filter(movers)))
+// Whether some of the `movers` could each go to another center, and save more than `least_gain` for
+// each of them.
+pub fn Model.can_lower_delay(self, least_gain: Int, movers: fn(Traffic) -> Bool) -> Bool {
+  @capacities.any(
+    (center, _) => @can_finish_moves([center], 0, least_gain, @traffic.filter(movers))
+  )
 }
 
 // A visitor has moved from each center in `path` to the next, so the last has one too many.
-fn Model.can_finish_moves(self, path: List<Text>, added_delay: Int, movers: [Traffic]) -> Bool {
+fn Model.can_finish_moves(
+  self,
+  path: List<Text>,
+  saved: Int,
+  least_gain: Int,
+  movers: [Traffic],
+) -> Bool {
   from = path[path.size - 1]
-  if added_delay < 0 and @spare(from) > 0 { return true }
+  if saved > least_gain * (path.size - 1) and @spare(from) > 0 { return true }
   movers.filter(traffic => (traffic.sent.get(from) else 0) > 0).any(traffic => {
     traffic.delays.any((to, delay) => {
-      total = added_delay + delay - traffic.delays[from]
+      total = saved + traffic.delays[from] - delay
       if path.has(to) {
-        to == path[0] and total < 0
+        to == path[0] and total > least_gain * path.size
       } else {
-        @can_finish_moves(path + [to], total, movers)
+        @can_finish_moves(path + [to], total, least_gain, movers)
       }
     })
   })
+}
+
+// Whether those who are at another center `later`, if any, save more than `least_gain` each.
+pub fn Traffic.gains_enough(self, later: Traffic, least_gain: Int) -> Bool {
+  var moved = 0, saved = 0
+  for center, delay in @delays {
+    fall = (@sent.get(center) else 0) - (later.sent.get(center) else 0)
+    moved += max(fall, 0)
+    saved += fall * delay
+  }
+
+  moved == 0 or saved > least_gain * moved
 }
 
 // Paris and Miami each want 60, and each is sending this much to the center that's far from it.
@@ -118,6 +139,7 @@ test "the model notices visitors who could be served, were dropped or could be n
 
   full = crossed(60, 60, capacity: 60)
   expect full.needlessly_dropped(crossed(45, 60, capacity: 60), traffic => traffic.served()) == 15
-  expect full.can_lower_delay(_ => true) and not full.traffic.any(it => full.has_detour(it))
-  expect not crossed(0, 0, capacity: 60).can_lower_delay(_ => true)
+  expect full.can_lower_delay(0, _ => true) and not full.traffic.any(it => full.has_detour(it))
+  expect full.can_lower_delay(79, _ => true) and not full.can_lower_delay(80, _ => true)
+  expect not crossed(0, 0, capacity: 60).can_lower_delay(0, _ => true)
 }

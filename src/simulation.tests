@@ -426,11 +426,11 @@ fn expect_to_settle(take world: World) {
 
   end = Model.of(world.fleet)
   expect end.has_placed_everyone()
-  expect not end.can_lower_delay(traffic => end.has_detour(traffic))
+  expect not end.can_lower_delay(0, traffic => end.has_detour(traffic))
 
   // The delay is the least possible, unless that takes a trade of traffic that has no detour.
-  is_blocked = end.can_lower_delay(traffic => not end.has_detour(traffic))
-  expect is_blocked or not end.can_lower_delay(_ => true)
+  is_blocked = end.can_lower_delay(0, traffic => not end.has_detour(traffic))
+  expect is_blocked or not end.can_lower_delay(0, _ => true)
 
   settled = target.solve(world.fleet)
   links = settled.flat_map(stream => stream.links)
@@ -456,4 +456,48 @@ test "it settles with no spare capacity, with an overloaded center, and with one
 
 test "it settles when the best trade is blocked, though a lesser one could be made" {
   expect_to_settle(new_world(2913568306))
+}
+
+// Takes a step that every edge confirms, and returns whether it changed anything.
+fn World.take_calm_step(edit self) -> Bool {
+  version = next_version(@fleet)
+  @step(false)
+  @catch_up()
+  next_version(@fleet) != version
+}
+
+// Lets the steps settle, and then gives every edge new delays that are below `bound`.
+fn World.settle_and_stir(edit self, bound: Int) {
+  while @take_calm_step() { expect @fleet.steps_taken <= 2000 }
+  for name, site in copy @fleet.edges {
+    delays = site.delays.map((center, _) => (center, DelayMs(@rng.below(bound))))
+    report(edit @fleet, name, site.splits.map((class, split) => (class, split.demand)), delays)
+  }
+
+  @observe()
+}
+
+test "nothing moves unless some move or trade is worth the least gain" (seed: u32) {
+  least_gain = 5
+  var world = new_world(seed)
+  for _ in 0..5 {
+    world.settle_and_stir(2 * least_gain + 3)
+    if not Model.of(world.fleet).can_lower_delay(least_gain, _ => true) {
+      expect not world.take_calm_step()
+    }
+  }
+}
+
+test "where no center is full, each edge's move is worth the least gain by itself" (seed: u32) {
+  least_gain = 5
+  var world = new_world(seed)
+  for _, edit center in world.fleet.topology.centers { center.capacity = 9999 }
+  for _ in 0..3 {
+    world.settle_and_stir(4 * least_gain + 3)
+    before = Model.of(world.fleet)
+    _ = world.take_calm_step()
+    for i, after in Model.of(world.fleet).traffic {
+      expect before.traffic[i].gains_enough(after, least_gain)
+    }
+  }
 }
