@@ -4,7 +4,7 @@
 - **What happens to evacuated traffic that has nowhere to go?** It becomes unserved at the next step, so that an evacuation really empties the center. A preview shows how much that would be. Traffic that does have somewhere to go stays put until that center has warmed up.
 - **May a rise in demand be served before the next step?** No. Only a step raises a center's load, so the extra is unserved until then. Splits are rates and not fractions, and what an edge does with unserved visitors is up to it.
 - **How long should steps allow for an edge that isn't heard from?** Its share of capacity is held until it returns or an engineer removes it, even on an evacuated center. Its splits are only cut there if the center reports too little capacity for them. Its share of the warming limits is freed after 12 steps, by taking back the rises that it hadn't confirmed, which are unserved until it's planned for again. Fetching splits doesn't count as being heard from, so an edge that only fetches is never evacuated. The alternative is to leave its share of an evacuated center unserved.
-- **How small a gain in delay is worth a move?** Any. So a millisecond's noise between two full centers can keep sending traffic on a much slower detour. The alternative is a least gain, or a time within which a detour has to pay off.
+- **Should traffic that was only meant to pass through a center always move on?** It doesn't, since each step judges moves afresh. Traffic on a detour, or waiting for a nearer center to warm up, stays where it is unless moving on is worth the least gain. So a trade can end up saving less than it was judged to. And a preview's `settled` takes those who still wait after the first step straight to their best centers, so it has the right totals, but the real steps may spread them more widely, and so finish before `min_steps`. The alternative is to save where each move was bound.
 - **May visitors be dropped for a moment so that two full centers can trade?** No, so if their traffic has no detour it stays at the far center, however slow. No other traffic is moved aside for it, and no second-best trade is sought.
 - **Is a warming limit for each step, or for any period of that length?** For each step. If an edge switches and confirms just before a step, and switches again just after it, the center gets twice its limit within moments. The alternative is to hold a rise for a step after it's confirmed, at half the pace.
 - **Are visitors still "being served" once their center has lost the capacity for them?** No. They count as unserved, so if a center fails during another's evacuation, they come first for only half of each warming limit. The alternative is to put them ahead of the evacuation for one step, which centers whose capacity wavers could use to stall it.
@@ -19,12 +19,13 @@
 6. The splits settle on serving as many visitors as possible, with low delay.
 7. A split that an edge was given, and an evacuation that was accepted, survive a crash.
 8. Whatever happens to other centers, a step drops no visitor whose own center is within its capacity and isn't evacuated, unless their edge is silent.
+9. While nobody is unserved, evacuated or on a detour, nothing moves unless it's worth the least gain.
 
 ## Other rules
 - When capacity is short, visitors who are settled come first, then those being evacuated, then those whose center has lost the capacity for them, and then new ones. Delay decides within each group, and no class outranks another.
 - While an evacuated center has traffic that could move, that traffic, and then any that has to make way for it, has first call on half of what a step may add to each center, rounded up. Nobody who is being served is dropped for this.
 - For the rest of a warming limit, and any of that half that's left, unserved visitors come first, then those being evacuated, then traffic that has to make way for either, and then traffic that would only lower its delay.
-- A tie in delay moves nothing.
+- A move that only lowers delay has to save more than `LEAST_GAIN_MS` for each request moved, so a tie moves nothing even at 0. Moves that depend on each other, such as a trade, are judged together, from where the traffic is to where it would end up, whatever detour it takes. The setting never holds back unserved or evacuated visitors, or traffic that has to make way for them. Previews follow it too.
 - Traffic may use a slower center while its own warms up, to make way for visitors who have no place, or so that two full centers can trade.
 - If a center reports less capacity than its load, the next step sheds the excess, even if it can't be placed yet. The plan chooses whose, by where else they can go and by delay. Any that the plan didn't know of comes off the edges that were heard from last. Silent edges give way last, and only obey once they return. So to fail a center at once, report a capacity of 0.
 - A lower warming limit, or an evacuation, stops further rises. An edge may still make those that it was given before.

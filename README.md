@@ -15,6 +15,7 @@ Edges report demand and delays, and centers report capacity. Every few seconds t
 | `ENGINEER_TOKENS` | Required. Bearer tokens, as `name:token,name:token` |
 | `EDGE_TOKENS`, `CENTER_TOKENS` | The same. Each token speaks only for the edge or the center that it names |
 | `STEP_SECONDS` | The pause between steps, 10 by default |
+| `LEAST_GAIN_MS` | A move that only lowers delay has to save more than this for each request moved. A whole number from 0 to 60,000, and 5 by default |
 | `HOST`, `PORT`, `DATA` | Where it listens and keeps its data: 127.0.0.1, 8080 and data/ by default |
 | `HOSTS` | The names that it answers to, when it isn't only for this machine |
 
@@ -55,7 +56,7 @@ An engineer may call all of them.
 | `PUT /classes/K` | | The `regions` that a class is restricted to, or null for anywhere |
 | `DELETE /edges/E`, `/centers/C`, `/classes/K` | | Removes it. A center or a class that's in use gets 409 |
 | `PUT` or `DELETE /centers/C/evacuation`, `/regions/R/evacuation` | | Starts or ends an evacuation |
-| `GET /centers/C/preview`, `/regions/R/preview` | | Loads, unserved traffic and mean delay `now`, `after_first_step` of a sudden loss, and once `settled`, with `min_steps`, a lower bound on the steps that takes |
+| `GET /centers/C/preview`, `/regions/R/preview` | | Loads, unserved traffic and mean delay `now`, `after_first_step` of a sudden loss, and once `settled`, with `min_steps`, a lower bound on the steps that it takes to reach those loads. Real steps serve as many, but may leave some at a center that isn't worth moving from |
 | `GET /status` | | Every center, class and edge. A center is empty when `planned` and `leaving` are both 0 |
 | `GET /healthz` | anyone | |
 
@@ -90,7 +91,7 @@ That the routes give those functions what was sent, and reply with what was save
 **Checked at run time,** before any change is saved: that a center stays in its region, that a center or a class that's in use isn't removed, and the restrictions and the limits on a gain again, by separate code.
 
 **Only tested:**
-- The planner. The proofs would pass one that served nobody, or that dropped every evacuated visitor. Random runs with lagging and silent edges, restrictions, evacuations and removals check that steps settle on serving the most traffic, at the least delay unless that takes a trade which NOTES.md rules out, and that nobody is dropped who has somewhere to go. They judge by a model that shares no code with the planner. Every step has to keep the visitors of healthy centers, but other dropped visitors are looked for only in steps with a fresh plan and no silent edge.
+- The planner. The proofs would pass one that served nobody, or that dropped every evacuated visitor. Random runs with lagging and silent edges, restrictions, evacuations and removals check that steps settle on serving the most traffic, and that nobody is dropped who has somewhere to go. They also check that no move worth the least gain is left, which at 0 means the least delay, unless that takes a trade which NOTES.md rules out, and that a settled fleet stays put when no move is worth it. They judge by a model that shares no code with the planner. Every step has to keep the visitors of healthy centers, but other dropped visitors are looked for only in steps with a fresh plan and no silent edge.
 - That the promises cover every switch that a silent edge can make.
 - That evacuations finish while delays and demand keep changing, and while other edges confirm late or never. That they get their half of each warming limit, and that a fall in demand comes off evacuated centers first.
 - That a silent edge loses no more than it has to.

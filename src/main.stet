@@ -8,6 +8,7 @@ import server/config
 import server/http
 import server/saved_state
 import ./callers
+import ./edge { DelayMs, max_delay_ms }
 import ./routes/centers
 import ./routes/classes
 import ./routes/edges
@@ -17,15 +18,15 @@ import ./routes/status
 import ./state { database }
 import ./stepper
 
-fn add_routes(edit router: http.Router<Text>, step_interval: Duration) {
+fn add_routes(edit router: http.Router<Text>, step_interval: Duration, least_gain: DelayMs) {
   centers.add_routes(edit router)
   classes.add_routes(edit router)
   edges.add_routes(edit router)
   evacuations.add_routes(edit router)
-  previews.add_routes(edit router)
+  previews.add_routes(edit router, least_gain)
   status.add_routes(edit router)
   router.health("/healthz", () => true)
-  router.background(() => stepper.run(step_interval))
+  router.background(() => stepper.run(step_interval, least_gain))
 }
 
 fn main() {
@@ -33,6 +34,7 @@ fn main() {
   host = settings.host("HOST") else "127.0.0.1"
   port = settings.port("PORT") else 8080
   step_interval = Duration.from_seconds(settings.int("STEP_SECONDS", min: 1) else 10)
+  least_gain = settings.int("LEAST_GAIN_MS", min: 0, max: max_delay_ms) else 5
   tokens = callers.tokens_from_env()
   http_config = http.Config {
     max_body: 65_536,
@@ -50,7 +52,7 @@ fn main() {
         http_config,
         request => tokens.sign_in(request),
         http.coded_errors,
-        router => add_routes(edit router, step_interval),
+        router => add_routes(edit router, step_interval, least_gain),
         store: database.upkeep(),
       )
     })

@@ -2,8 +2,8 @@
 import json
 import tasks
 import server/scenarios {
-  Reply, TestClient, anonymous, as_user, becomes_true, kill, move_clock, power_loss, set_disk_fault,
-  start, wait,
+  Reply, TestClient, anonymous, as_user, becomes_true, kill, move_clock, power_loss, run_command,
+  set_disk_fault, start, wait,
 }
 
 with scenarios
@@ -803,5 +803,43 @@ test "a trade has to save more than 5 ms for each request that it moves" {
     }
 
     expect (paris.shares(), rome.shares()) == (`{"cork":100}`, `{"dublin":100}`)
+  })
+}
+
+test "with a least gain of 0, every gain counts" {
+  with_paris_in_dublin(() => {
+    start(["LEAST_GAIN_MS=0"])
+    step_with([paris_at(11, 10)])
+    expect paris.shares() == `{"ohio":30,"dublin":270}`
+  })
+}
+
+test "the largest least gain doesn't hold back an evacuation" {
+  with_paris_in_dublin(() => {
+    start(["LEAST_GAIN_MS=60000"])
+    evacuate_dublin()
+    for step in 1..=10 {
+      step_with([paris])
+      expect planned_at("ohio") == 30 * step and paris.unserved() == 0
+    }
+  })
+}
+
+test "a preview follows the least gain" {
+  with_paris_in_dublin(() => {
+    (least_gain, first, settled) = each((6, 30, 300), (7, 0, 0))
+    start(["LEAST_GAIN_MS={least_gain}"])
+    expect define_center("cork", "eu", 1).status() == 204
+    paris_at(17, 10).keep_up()
+    shown = engineer().get(each("/centers/cork/preview", "/regions/eu/preview"))
+    expect shown.int_at("after_first_step.loads.ohio") == first
+    expect shown.int_at("settled.loads.ohio") == settled
+  })
+}
+
+test "a bad least gain stops the server from starting" {
+  with_server(() => {
+    kill()
+    expect run_command("LEAST_GAIN_MS={each("-1", "60001", "2.5", "soon")}").exit_code == 2
   })
 }

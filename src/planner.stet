@@ -1,7 +1,7 @@
 // Plans one step toward the target, as a second minimum-cost flow in which each center can only
 // gain as much as it has room for. The planner only proposes: `Fleet.take_step` decides what's
 // safe.
-import ./edge { max_delay_ms }
+import ./edge { DelayMs, max_delay_ms }
 import ./first_call
 import ./fleet { Fleet, Plan }
 import ./flow { Arc, Network, Node }
@@ -10,7 +10,7 @@ import ./target { Stream }
 // The costs of a unit of traffic, from what matters least to what matters most.
 const move_cost = 1
 const ms_cost = 2
-const blocking_cost = (max_delay_ms + 1) * ms_cost
+const blocking_cost = (2 * max_delay_ms + 1) * ms_cost  // more than a delay and a least gain
 const off_target_cost = 3 * blocking_cost
 const in_the_way_cost = 4 * off_target_cost
 const evacuated_cost = 3 * in_the_way_cost
@@ -18,8 +18,9 @@ const evacuated_cost = 3 * in_the_way_cost
 // Traffic that stays at a center flows to `stay`. New traffic has to pass through `gate`.
 data CenterNodes { gate: Node, stay: Node }
 
-pub fn next_step(fleet: Fleet) -> Plan {
-  var streams = target.solve(fleet)
+// A move that only lowers delay has to save more than `least_gain` for each request.
+pub fn next_step(fleet: Fleet, least_gain: DelayMs) -> Plan {
+  var streams = target.solve(fleet, least_gain)
   first_call.make_moves(fleet, edit streams)
   rooms = rooms_left(fleet, streams)
   may_stay = traffic_that_may_stay(fleet, streams)
@@ -30,7 +31,7 @@ pub fn next_step(fleet: Fleet) -> Plan {
     stay = network.add_node()
     inside = network.add_node()
     capacity = fleet.plannable_capacity(name)
-    network.add_arc(gate, inside, rooms[name], move_cost)
+    network.add_arc(gate, inside, rooms[name], move_cost + least_gain * ms_cost)
     network.add_arc(stay, inside, may_stay.get(name) else 0, 0)
     network.add_arc(stay, inside, capacity, in_the_way_cost)
     space = to_clear.get(name) else 0

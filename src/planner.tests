@@ -1,17 +1,16 @@
-import ./edge { DelayMs }
 import ./fixtures { confirm, fleet_of, next_version, report, step_to }
 import ./topology { Center, Rate }
 
-fn step(edit fleet: Fleet) {
-  plan = next_step(fleet)
+fn step(edit fleet: Fleet, least_gain: DelayMs = 0) {
+  plan = next_step(fleet, least_gain)
   version = next_version(fleet)
   fleet.step(plan, version)
 }
 
 // Takes steps that every edge confirms, and returns the centers' loads after each.
-fn run(edit fleet: Fleet, steps: Size) -> List<List<Int>> {
+fn run(edit fleet: Fleet, steps: Size, least_gain: DelayMs = 0) -> List<List<Int>> {
   List.filled_by(steps, _ => {
-    step(edit fleet)
+    step(edit fleet, least_gain)
     for name in fleet.edges.keys() { confirm(edit fleet, name) }
     fleet.topology.centers.map((name, _) => fleet.planned(name))
   })
@@ -159,6 +158,7 @@ test "traffic makes way at the pace of the warming limits, whatever else could l
   upset: Upset,
   waiting: Amount,
   rival_gain: DelayMs,
+  least_gain: DelayMs,
 ) {
   var fleet = settled_chain(hops, if upset is :new_demand { 0 } else { waiting }, rival_gain)
   if upset is :evacuation {
@@ -169,7 +169,7 @@ test "traffic makes way at the pace of the warming limits, whatever else could l
 
   for _ in 0..hops.sum(hop => waiting.ceil_div(hop.warming_limit)) {
     report_chain(edit fleet, hops, waiting, rival_gain)
-    _ = run(edit fleet, 1)
+    _ = run(edit fleet, 1, least_gain)
   }
 
   expect fleet.edges["e0"].planned("c1") == waiting
@@ -270,6 +270,7 @@ test "evacuated and unserved visitors each get half of a limit, and what the oth
   limits: [Amount; 3],
   evacuees: [Claimant; 2],
   newcomers: [Claimant; 2],
+  least_gain: DelayMs,
 ) {
   var fleet = fleet_of([("lost", "eu", 999)], 999)
   for i, limit in limits {
@@ -287,7 +288,7 @@ test "evacuated and unserved visitors each get half of a limit, and what the oth
   }
 
   for i, it in newcomers { report(edit fleet, "n{i}", [("web", it.demand)], it.links()) }
-  step(edit fleet)
+  step(edit fleet, least_gain)
 
   moving = [fleet.edges["e0"], fleet.edges["e1"]]
   new = [fleet.edges["n0"], fleet.edges["n1"]]
@@ -334,4 +335,14 @@ test "two full centers trade traffic by way of a third" {
 
   expect run(edit fleet, 6).all(loads => loads.sum() == 120)
   expect fleet.edges["paris"].planned("dublin") == 60 and fleet.edges["miami"].planned("ohio") == 60
+}
+
+test "a trade is judged by where it ends, however slow its detour and large the least gain" {
+  var fleet = fleet_of([("dublin", "eu", 60), ("ohio", "us", 60), ("tokyo", "jp", 60)], 60)
+  report(edit fleet, "paris", [("web", 60)], [("dublin", 0), ("ohio", 60_000)])
+  report(edit fleet, "miami", [("web", 60)], [("dublin", 2), ("ohio", 0), ("tokyo", 60_000)])
+  step_to(edit fleet, [("paris", "web", "ohio", 60), ("miami", "web", "dublin", 60)])
+  for name in ["paris", "miami"] { confirm(edit fleet, name) }
+  expect run(edit fleet, 1, least_gain: 30_001) == [[60, 60, 0]]
+  expect run(edit fleet, 3, least_gain: 30_000) == [[0, 60, 60], [60, 0, 60], [60, 60, 0]]
 }

@@ -1,5 +1,6 @@
 // What would happen if some centers were lost, worked out on a copy of the fleet.
 import json { Json }
+import ./edge { DelayMs }
 import ./fleet { Fleet, versions_per_step }
 import ./planner
 import ./target { Stream }
@@ -23,16 +24,16 @@ pub data Outcome {
 pub Outcome is Json { writes_null = true }
 
 // Silent edges count, and are taken to stay silent, so they neither move nor make way.
-pub fn of_losing(take fleet: Fleet, lost: [Text]) -> Preview {
+pub fn of_losing(take fleet: Fleet, lost: [Text], least_gain: DelayMs) -> Preview {
   now = outcome(fleet, target.list_streams(fleet, _ => true))
 
   for name in lost { fleet.topology.centers[name].capacity = 0 }
-  plan = planner.next_step(fleet)
+  plan = planner.next_step(fleet, least_gain)
   fleet.step(plan, version: Int.max_value() - versions_per_step)  // They only have to be new.
   after_first_step = outcome(fleet, target.list_streams(fleet, _ => true))
 
   silent = target.list_streams(fleet, edge => fleet.is_silent(edge))
-  settled = outcome(fleet, target.solve(fleet) + silent)
+  settled = outcome(fleet, target.solve(fleet, least_gain) + silent)
   steps = fleet.topology.centers.map((name, center) => {
     max(settled.loads[name] - now.loads[name], 0).ceil_div(center.warming_limit)
   })

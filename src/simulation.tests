@@ -62,9 +62,18 @@ fn Site.keep_promises(edit self) {
   if @unconfirmed_steps >= 12 { @oldest_allowed = @newest() }
 }
 
-data World { fleet: Fleet, sites: List<Site>, rng: random.Rng, has_rare_events: Bool = true }
+data World {
+  fleet: Fleet,
+  sites: List<Site>,
+  rng: random.Rng,
+  least_gain: DelayMs,
+  has_rare_events: Bool = true,
+}
 
-fn new_world(seed: u32) -> World {
+// Most delays here are below 200 ms, so it's the small gains that matter.
+type Gain = DelayMs where it <= 100 or it == 60_000
+
+fn new_world(seed: u32, least_gain: DelayMs = 0) -> World {
   places: List<(Text, Name, Rate)> = [
     ("dublin", "eu", 0),
     ("lulea", "eu", 0),
@@ -76,6 +85,7 @@ fn new_world(seed: u32) -> World {
     fleet: fleet_of(places, 1),
     sites: List.filled_by(edge_count, i => Site { name: "e{i}" }),
     rng: random.new(seed),
+    least_gain,
   }
 
   for _, edit center in world.fleet.topology.centers {
@@ -142,7 +152,7 @@ fn World.send_report(edit self, i: Int) {
 }
 
 fn World.step(edit self, is_plan_stale: Bool) {
-  plan = planner.next_step(@fleet)
+  plan = planner.next_step(@fleet, @least_gain)
   were_healthy = centers.filter(center => is_healthy(@fleet, center))
   if is_plan_stale { @disturb() }
 
@@ -290,19 +300,25 @@ fn World.catch_up(edit self) {
   for edit site in @sites { site.catch_up(edit @fleet) }
 }
 
-test "edges that lag never push a center past its capacity or its warming limit" (seed: u32) {
-  var world = new_world(seed)
+test "edges that lag never push a center past its capacity or its warming limit" (
+  seed: u32,
+  least_gain: Gain,
+) {
+  var world = new_world(seed, least_gain)
   world.run_wild(40)
 }
 
-test "nor do edges that report but stop confirming, which fall silent" (seed: u32) {
-  var world = new_world(seed)
+test "nor do edges that report but stop confirming, which fall silent" (
+  seed: u32,
+  least_gain: Gain,
+) {
+  var world = new_world(seed, least_gain)
   for edit site in world.sites { site.stops_confirming_until_step = world.rng.below(30) }
   world.run_wild(40)
 }
 
-test "as centers fail one by one, the others keep their visitors" (seed: u32) {
-  var world = new_world(seed)
+test "as centers fail one by one, the others keep their visitors" (seed: u32, least_gain: Gain) {
+  var world = new_world(seed, least_gain)
   for center in centers {
     for _ in 0..10 {
       world.step(false)
@@ -313,8 +329,11 @@ test "as centers fail one by one, the others keep their visitors" (seed: u32) {
   }
 }
 
-test "evacuations finish and the most are served, though the delays never settle" (seed: u32) {
-  var world = new_world(seed)
+test "evacuations finish and the most are served, though the delays never settle" (
+  seed: u32,
+  least_gain: Gain,
+) {
+  var world = new_world(seed, least_gain)
   world.run_wild(10)
   while not Model.of(world.fleet).has_placed_everyone() {
     expect world.fleet.steps_taken <= 2000
@@ -335,8 +354,11 @@ test "evacuations finish and the most are served, though the delays never settle
   }
 }
 
-test "evacuations finish, though every edge's demand and delays keep changing" (seed: u32) {
-  var world = new_world(seed)
+test "evacuations finish, though every edge's demand and delays keep changing" (
+  seed: u32,
+  least_gain: Gain,
+) {
+  var world = new_world(seed, least_gain)
   world.run_wild(10)
   lost = centers[world.rng.below(centers.size)]
   world.fleet.topology.centers[lost].is_evacuated = true
@@ -369,8 +391,11 @@ fn World.step_without_silent(edit self) {
   }
 }
 
-test "a preview says what a failure then does, whichever edges are silent" (seed: u32) {
-  var world = new_world(seed)
+test "a preview says what a failure then does, whichever edges are silent" (
+  seed: u32,
+  least_gain: Gain,
+) {
+  var world = new_world(seed, least_gain)
   world.run_wild(5)
   for edit site in world.sites {
     if world.rng.below(3) == 0 { site.cut_off_until_step = Int.max_value() }
@@ -379,7 +404,7 @@ test "a preview says what a failure then does, whichever edges are silent" (seed
 
   world.run_wild(15)
   lost = centers.filter(_ => world.rng.below(3) == 0)
-  shown = preview.of_losing(world.fleet, lost)
+  shown = preview.of_losing(world.fleet, lost, least_gain)
   expect centers.all(center => shown.now.loads[center] == world.fleet.planned(center))
 
   for center in lost { world.fleet.topology.centers[center].capacity = 0 }
@@ -402,7 +427,7 @@ test "a preview says what a failure then does, whichever edges are silent" (seed
 fn expect_to_settle(take world: World) {
   world.run_wild(10)
   world.catch_up()
-  goal = target.solve(world.fleet)
+  goal = target.solve(world.fleet, world.least_gain)
   start = Model.of(world.fleet)
 
   // With one unit of spare capacity, a trade takes two steps for each unit of traffic.
@@ -426,13 +451,14 @@ fn expect_to_settle(take world: World) {
 
   end = Model.of(world.fleet)
   expect end.has_placed_everyone()
-  expect not end.can_lower_delay(0, traffic => end.has_detour(traffic))
+  expect not end.can_lower_delay(world.least_gain, traffic => end.has_detour(traffic))
 
-  // The delay is the least possible, unless that takes a trade of traffic that has no detour.
-  is_blocked = end.can_lower_delay(0, traffic => not end.has_detour(traffic))
-  expect is_blocked or not end.can_lower_delay(0, _ => true)
+  // No worthwhile move is left, so at 0 the delay is the least possible, unless that takes a trade
+  // of traffic that has no detour.
+  is_blocked = end.can_lower_delay(world.least_gain, traffic => not end.has_detour(traffic))
+  expect is_blocked or not end.can_lower_delay(world.least_gain, _ => true)
 
-  settled = target.solve(world.fleet)
+  settled = target.solve(world.fleet, world.least_gain)
   links = settled.flat_map(stream => stream.links)
   expect links.sum(link => link.current)
     == goal.flat_map(stream => stream.links).sum(link => link.target)
@@ -447,6 +473,10 @@ fn expect_to_settle(take world: World) {
 
 test "once things are calm, the steps reach the target without dropping anyone" (seed: u32) {
   expect_to_settle(new_world(seed))
+}
+
+test "with a least gain, they leave no move that's worth it" (seed: u32, least_gain: Gain) {
+  expect_to_settle(new_world(seed, least_gain))
 }
 
 test "it settles with no spare capacity, with an overloaded center, and with one spare unit" {
@@ -477,23 +507,27 @@ fn World.settle_and_stir(edit self, bound: Int) {
   @observe()
 }
 
-test "nothing moves unless some move or trade is worth the least gain" (seed: u32) {
-  least_gain = 5
-  var world = new_world(seed)
+test "nothing moves unless some move or trade is worth the least gain" (
+  seed: u32,
+  least_gain: Gain,
+) {
+  var world = new_world(seed, least_gain)
   for _ in 0..5 {
-    world.settle_and_stir(2 * least_gain + 3)
+    world.settle_and_stir(min(2 * least_gain + 3, 60_000))
     if not Model.of(world.fleet).can_lower_delay(least_gain, _ => true) {
       expect not world.take_calm_step()
     }
   }
 }
 
-test "where no center is full, each edge's move is worth the least gain by itself" (seed: u32) {
-  least_gain = 5
-  var world = new_world(seed)
+test "where no center is full, each edge's move is worth the least gain by itself" (
+  seed: u32,
+  least_gain: Gain,
+) {
+  var world = new_world(seed, least_gain)
   for _, edit center in world.fleet.topology.centers { center.capacity = 9999 }
   for _ in 0..3 {
-    world.settle_and_stir(4 * least_gain + 3)
+    world.settle_and_stir(min(4 * least_gain + 3, 60_000))
     before = Model.of(world.fleet)
     _ = world.take_calm_step()
     for i, after in Model.of(world.fleet).traffic {

@@ -22,10 +22,11 @@ pub fn Link.surplus(self) -> Rate { max(@current - @target, 0) }
 
 pub fn Link.shortfall(self) -> Rate { max(@target - @current, 0) }
 
-// Moving a unit of traffic costs 1, so that a tie leaves it where it is. Any exchange of traffic
-// passes each center at most once, so each of these outweighs all that the one before can save.
+// Moving a unit of traffic costs the least gain plus 1, so that a tie leaves it where it is. Any
+// exchange of traffic passes each center at most once, so each of these outweighs all that the one
+// before can save, even with a least gain as large as any delay.
 const ms_cost = max_centers + 1
-const evacuee_cost = (max_centers + 1) * (max_delay_ms * ms_cost + 1)
+const evacuee_cost = (max_centers + 1) * (2 * max_delay_ms * ms_cost + 1)
 const excess_cost = 2 * evacuee_cost
 const newcomer_cost = 3 * evacuee_cost
 
@@ -33,13 +34,14 @@ const newcomer_cost = 3 * evacuee_cost
 data CenterNodes { origin: Node, destination: Node }
 
 // Returns every stream with its targets. They serve as much as the centers' capacities allow, don't
-// drop anyone to serve someone else, and within that have the least total delay.
-pub fn solve(fleet: Fleet) -> List<Stream> {
+// drop anyone to serve someone else, and within that have the least total delay, counting
+// `least_gain` more for each request that moves.
+pub fn solve(fleet: Fleet, least_gain: DelayMs) -> List<Stream> {
   var network = Network.new(), centers = Map<Text, CenterNodes>()
   for name, _ in fleet.topology.centers { centers[name] = add_center(edit network, fleet, name) }
 
   var streams = list_streams(fleet, edge => not fleet.is_silent(edge))
-  arcs = streams.map(stream => add_stream(edit network, stream, centers))
+  arcs = streams.map(stream => add_stream(edit network, stream, centers, least_gain))
   solution = network.solve()
   for i, edit stream in streams {
     for j, edit link in stream.links { link.target = solution.total_on(arcs[i][j]) }
@@ -93,6 +95,7 @@ fn add_stream(
   edit network: Network,
   stream: Stream,
   centers: Map<Text, CenterNodes>,
+  least_gain: DelayMs,
 ) -> List<[Arc; 2]> {
   node = network.add_node()
   served = stream.links.sum(link => link.current)
@@ -103,7 +106,7 @@ fn add_stream(
     cost = link.delay_ms * ms_cost
     [
       network.add_arc(node, center.destination, link.current, cost),
-      network.add_arc(node, center.destination, stream.demand, cost + 1),
+      network.add_arc(node, center.destination, stream.demand, cost + least_gain * ms_cost + 1),
     ]
   })
 }

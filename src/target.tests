@@ -1,7 +1,7 @@
 import ./fixtures { fleet_of, report, step_to }
 
-fn targets(fleet: Fleet) -> List<List<Int>> {
-  solve(fleet).map(stream => stream.links.map(link => Int(link.target)))
+fn targets(fleet: Fleet, least_gain: DelayMs = 0) -> List<List<Int>> {
+  solve(fleet, least_gain).map(stream => stream.links.map(link => Int(link.target)))
 }
 
 fn two_centers() -> Fleet { fleet_of([("dublin", "eu", 100), ("ohio", "us", 100)], 1000) }
@@ -17,7 +17,7 @@ test "traffic that can go anywhere makes way for restricted traffic" {
   var fleet = two_centers()
   report(edit fleet, "paris", [("web", 100), ("private", 130)], [("dublin", 0), ("ohio", 60_000)])
   step_to(edit fleet, [("paris", "web", "dublin", 100)])
-  expect targets(fleet) == [[0, 100], [100]]
+  expect targets(fleet, each(0, 60_000)) == [[0, 100], [100]]
 }
 
 test "visitors aren't dropped to serve nearer ones" {
@@ -25,7 +25,7 @@ test "visitors aren't dropped to serve nearer ones" {
   report(edit fleet, "paris", [("web", 100)], [("dublin", 0)])
   report(edit fleet, "perth", [("web", 80)], [("dublin", 60_000)])
   step_to(edit fleet, [("perth", "web", "dublin", 80)])
-  expect targets(fleet) == [[20], [80]]
+  expect targets(fleet, each(0, 60_000)) == [[20], [80]]
 }
 
 test "a tie moves nothing" {
@@ -72,7 +72,7 @@ test "the target is as good as a search of every placement" (
     )
   }
 
-  links = solve(fleet).flat_map(stream => stream.links)
+  links = solve(fleet, 0).flat_map(stream => stream.links)
   unserved = sites.sum(site => site.demand) - links.sum(link => link.target)
   delay = links.sum(link => link.target * link.delay_ms)
   expect (unserved, delay) == best_by_search(sites, dublin, ohio)
@@ -85,7 +85,7 @@ test "evacuated visitors come after those who are settled, and before new ones" 
   report(edit fleet, "new", [("web", 50)], [("ohio", 0)])
   step_to(edit fleet, [("settled", "web", "ohio", 70), ("evacuated", "web", "dublin", 50)])
   fleet.topology.centers["dublin"].is_evacuated = true
-  expect targets(fleet) == [[70], [0, 30], [0]]
+  expect targets(fleet, each(0, 60_000)) == [[70], [0, 30], [0]]
 }
 
 test "a failed center's visitors come after evacuated ones, and before new ones" {
@@ -97,7 +97,7 @@ test "a failed center's visitors come after evacuated ones, and before new ones"
   fleet.topology.centers["dublin"].is_evacuated = true
   fleet.topology.centers["lulea"].is_evacuated = each(true, false)
   fleet.topology.centers["lulea"].capacity = 0
-  expect targets(fleet) == [[0, 70], [0, 30], [0]]
+  expect targets(fleet, each(0, 60_000)) == [[0, 70], [0, 30], [0]]
 }
 
 test "the costliest flow that the limits allow is solved" {
@@ -108,5 +108,5 @@ test "the costliest flow that the limits allow is solved" {
     report(edit fleet, name, [("web", most)], [(name, max_delay_ms)])
   }
 
-  expect targets(fleet).all(rates => rates == [most])
+  expect targets(fleet, each(0, 60_000)).all(rates => rates == [most])
 }
