@@ -843,3 +843,23 @@ test "a bad least gain stops the server from starting" {
     expect run_command("LEAST_GAIN_MS={each("-1", "60001", "2.5", "soon")}").exit_code == 2
   })
 }
+
+test "a center that reports no capacity doesn't bring a step forward" {
+  with_paris_in_dublin(() => {
+    start(["STEP_SECONDS=60"])
+    evacuate_dublin()
+    wait(55s)
+    step_with([paris])
+    expect paris.shares() == `{"ohio":30,"dublin":270}`
+
+    (steps, splits) = (steps_taken(), paris_splits().body)
+    for _ in 0..3 {
+      expect client("dublin").put("/centers/dublin/report", `{"capacity":0}`).status() == 204
+      wait(18s)
+      expect (steps_taken(), paris_splits().body) == (steps, splits)
+    }
+
+    wait(7s)
+    expect steps_taken() == steps + 1 and paris.shares() == `{"ohio":60}`
+  })
+}
