@@ -20,6 +20,7 @@
 7. A split that an edge was given, and an evacuation that was accepted, survive a crash.
 8. Whatever happens to other centers, a step drops no visitor whose own center is within its capacity and isn't evacuated, unless their edge is silent.
 9. While nobody is unserved, evacuated or on a detour, nothing moves unless it's worth the least gain.
+10. Only the passing of `STEP_SECONDS` brings a step.
 
 ## Other rules
 - When capacity is short, visitors who are settled come first, then those being evacuated, then those whose center has lost the capacity for them, and then new ones. Delay decides within each group, and no class outranks another.

@@ -88,6 +88,8 @@ Those proofs take a confirmation, and an engineer's removal of an edge, at their
 
 That the routes give those functions what was sent, and reply with what was saved, is only tested.
 
+**Proved of the whole program:** only the stepper takes steps, and it pauses before each one. That there's one stepper, and that its pause lasts `STEP_SECONDS`, is only tested.
+
 **Checked at run time,** before any change is saved: that a center stays in its region, that a center or a class that's in use isn't removed, and the restrictions and the limits on a gain again, by separate code.
 
 **Only tested:**
@@ -96,7 +98,7 @@ That the routes give those functions what was sent, and reply with what was save
 - That evacuations finish while delays and demand keep changing, and while other edges confirm late or never. That they get their half of each warming limit, and that a fall in demand comes off evacuated centers first.
 - That a silent edge loses no more than it has to.
 - That the run-time checks refuse no fair request or step.
-- The pause between steps, when an edge counts as heard from, and which edges give way when a center is over its capacity.
+- When an edge counts as heard from, and which edges give way when a center is over its capacity.
 - Previews, whose first step and final totals are compared with real failures in the random runs.
 - The routes and who may call them, races, and crashes.
 - The largest fleet: 256 edges, 32 centers and 8 classes. A preview of that takes about half a second.

@@ -8,3 +8,5 @@ limits src/main.stet
   may edit ($DATA or data) including $MORE_DATA
   // The proofs in State.rules cover every change.
   nobody may use saved_state.Tx.skip_proof
+  // A second stepper would double the pace.
+  only src/main may use src/stepper.run

@@ -9,14 +9,20 @@ import server/http
 import server/saved_state
 import ./callers
 import ./edge { DelayMs, max_delay_ms }
+import ./fleet { Fleet }
+import ./preview
 import ./routes/centers
 import ./routes/classes
 import ./routes/edges
 import ./routes/evacuations
 import ./routes/previews
 import ./routes/status
-import ./state { database }
+import ./state { State, database }
 import ./stepper
+
+// Only the passing of STEP_SECONDS brings a step, or else a warming limit would mean nothing.
+claim never uses State.take_step except [stepper.run]
+claim never uses Fleet.take_step except [State.take_step, preview.of_losing]
 
 fn add_routes(edit router: http.Router<Text>, step_interval: Duration, least_gain: DelayMs) {
   centers.add_routes(edit router)
