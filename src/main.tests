@@ -863,3 +863,18 @@ test "a center that reports no capacity doesn't bring a step forward" {
     expect steps_taken() == steps + 1 and paris.shares() == `{"ohio":60}`
   })
 }
+
+test "defining a class again doesn't count as hearing from an edge" {
+  with_paris_in_dublin(() => {
+    boston = near_ohio("boston", 30)
+    step_with([paris, boston])
+    expect boston.shares() == `{"ohio":30}`
+    for step in 1..=12 {
+      step_with([paris])
+      define_classes()
+      expect boston.is_silent() == (step == 12)
+    }
+
+    expect fleet_status().int_at("edges.boston.demand") == 30
+  })
+}
