@@ -21,6 +21,7 @@
 8. Whatever happens to other centers, a step drops no visitor whose own center is within its capacity and isn't evacuated, unless their edge is silent.
 9. While nobody is unserved, evacuated or on a detour, nothing moves unless it's worth the least gain.
 10. Only the passing of `STEP_SECONDS` brings a step.
+11. Only an edge's own report or confirmation counts as hearing from it, and only its report changes its demand. An engineer may send either for it.
 
 ## Other rules
 - When capacity is short, visitors who are settled come first, then those being evacuated, then those whose center has lost the capacity for them, and then new ones. Delay decides within each group, and no class outranks another.

@@ -88,7 +88,9 @@ Those proofs take a confirmation, and an engineer's removal of an edge, at their
 
 That the routes give those functions what was sent, and reply with what was saved, is only tested.
 
-**Proved of the whole program:** only the stepper takes steps, and it pauses before each one. That there's one stepper, and that its pause lasts `STEP_SECONDS`, is only tested.
+**Proved of the whole program:**
+- Only the stepper takes steps, and it pauses before each one. That there's one stepper, and that its pause lasts `STEP_SECONDS`, is only tested.
+- Only the routes for a report and a confirmation count as hearing from an edge, and only the first changes its demand. Neither does so for any edge but the one in its path.
 
 **Checked at run time,** before any change is saved: that a center stays in its region, that a center or a class that's in use isn't removed, and the restrictions and the limits on a gain again, by separate code.
 
@@ -98,7 +100,7 @@ That the routes give those functions what was sent, and reply with what was save
 - That evacuations finish while delays and demand keep changing, and while other edges confirm late or never. That they get their half of each warming limit, and that a fall in demand comes off evacuated centers first.
 - That a silent edge loses no more than it has to.
 - That the run-time checks refuse no fair request or step.
-- When an edge counts as heard from, and which edges give way when a center is over its capacity.
+- That an edge is silent in the status, in plans and in previews just when it should be, and which edges give way when a center is over its capacity.
 - Previews, whose first step and final totals are compared with real failures in the random runs.
 - The routes and who may call them, races, and crashes.
 - The largest fleet: 256 edges, 32 centers and 8 classes. A preview of that takes about half a second.

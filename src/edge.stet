@@ -37,6 +37,8 @@ pub type Edge {
   claim every method except [withdraw_arrivals] { @keeps_arrivals_of(old self) }
   claim every method except [confirm] { @confirmed == old @confirmed }
   claim every method except [confirm, count_step] { @steps_behind == old @steps_behind }
+  claim every method except [mark_heard] { @last_heard_step == old @last_heard_step }
+  claim every method except [issue, report] { has_same_demand(@splits, old @splits) }
   claim every method except [issue] {
     every center: Text { not @adds_to(old self, center) }
   }

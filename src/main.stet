@@ -8,7 +8,7 @@ import server/config
 import server/http
 import server/saved_state
 import ./callers
-import ./edge { DelayMs, max_delay_ms }
+import ./edge { DelayMs, Edge, max_delay_ms }
 import ./fleet { Fleet }
 import ./preview
 import ./routes/centers
@@ -23,6 +23,14 @@ import ./stepper
 // Only the passing of STEP_SECONDS brings a step, or else a warming limit would mean nothing.
 claim never uses State.take_step except [stepper.run]
 claim never uses Fleet.take_step except [State.take_step, preview.of_losing]
+
+// Only an edge's own report or confirmation counts as hearing from it, and only its report changes
+// its demand. Each of State's methods that edits an edge claims what it leaves alone.
+claim never uses State.take_report except [edges.report]
+claim never uses State.take_confirmation except [edges.confirm]
+claim never uses Edge.mark_heard except [State.take_report, State.take_confirmation]
+claim never uses Edge.confirm except [State.take_confirmation]
+claim never uses Edge.issue except [State.take_report, Edge.restrict, Fleet.step]
 
 fn add_routes(edit router: http.Router<Text>, step_interval: Duration, least_gain: DelayMs) {
   centers.add_routes(edit router)

@@ -1,7 +1,10 @@
 // The stored data, and the rules that every change to it has to pass.
 import server/saved_state { Tx }
 import server/store
-import ./edge { Edge, exact_load_on, silent_after_steps, stays_in_regions }
+import ./callers { ForEdge }
+import ./edge {
+  DelayMs, Demand, Edge, exact_load_on, has_same_demand, silent_after_steps, stays_in_regions,
+}
 import ./fleet { Fleet, Plan, versions_per_step }
 import ./sums { entries_sum_le, sum_le_by_key }
 import ./topology { Center, Class, Topology }
@@ -11,7 +14,7 @@ part proofs/saving
 pub type State {
   pub centers: store.Table<Text, Center> = store.Table(),
   pub classes: store.Table<Text, Class> = store.Table(),
-  pub edges: store.Table<Text, Edge> = store.Table(),
+  pub readonly edges: store.Table<Text, Edge> = store.Table(),
   pub evacuated_regions: Set<Text> = Set(),
   pub readonly steps_taken: Int = 0,
   last_version: Int = 0,
@@ -115,8 +118,58 @@ spec fn State.is_in_regions(self) -> Bool {
 
 pub proof fn new_state_is_in_regions() { claim State {}.is_in_regions() }
 
+// If the edge is here, it was `before` too, and had the same demand.
+spec fn State.keeps_demand(self, before: State, name: Str) -> Bool {
+  if @edges.row(name) is some(site) {
+    before.edges.row(name) is some(was) and has_same_demand(site.splits, was.splits)
+  }
+}
+
+// Nor has it been heard from since.
+spec fn State.has_no_word_from(self, before: State, name: Str) -> Bool {
+  @keeps_demand(before, name)
+    and if @edges.row(name) is some(site) {
+      site.last_heard_step == before.edges.row(name)?.last_heard_step
+    }
+}
+
+// An edge's first report adds it.
+pub fn State.take_report(
+  edit self,
+  caller: ForEdge,
+  demand: Demand,
+  take delays: Map<Text, DelayMs>,
+) {
+  claim every name: Text { name == caller.edge or @has_no_word_from(old self, name) }
+  claim @edges.row(caller.edge)?.last_heard_step == @steps_taken
+
+  var site = @edges.get(caller.edge) else Edge.new()
+  version = @new_version()
+  site.report(demand, delays, @topology(), version)
+  site.mark_heard(@steps_taken)
+  @edges.put(caller.edge, site)
+}
+
+pub fn State.take_confirmation(edit self, caller: ForEdge, version: Int) {
+  claim every name: Text { name == caller.edge or @has_no_word_from(old self, name) }
+  claim @edges.row(caller.edge)?.last_heard_step == @steps_taken
+  claim @keeps_demand(old self, caller.edge)
+
+  var site = @edges.get(caller.edge) else panic("an unknown edge has no version to confirm")
+  site.confirm(version)
+  site.mark_heard(@steps_taken)
+  @edges.put(caller.edge, site)
+}
+
+pub fn State.remove_edge(edit self, removed: Str) {
+  claim every name: Text { @has_no_word_from(old self, name) }
+
+  @edges.remove(removed)
+}
+
 // Fits every edge to the restrictions as they are now.
 pub fn State.restrict_edges(edit self) {
+  claim every name: Text { @has_no_word_from(old self, name) }
   claim @is_in_regions()
   claim @follows(old self) and @steps_taken == old @steps_taken
   claim every center: Text { @adds_nothing(old self, center) }
@@ -139,6 +192,7 @@ pub fn State.restrict_edges(edit self) {
 }
 
 pub fn State.take_step(edit self, plan: Plan) {
+  claim every name: Text { @has_no_word_from(old self, name) }
   claim if (old self).is_in_regions() { @is_in_regions() }
   claim @steps_taken == old @steps_taken + 1
   claim @follows(old self) and @is_safe_step_from(old self)
@@ -170,7 +224,7 @@ pub fn State.take_step(edit self, plan: Plan) {
 
 // All edges share one counter, so that if one is removed and comes back, a late confirmation of an
 // old version can't be taken for a new one.
-pub fn State.new_version(edit self) -> Int {
+fn State.new_version(edit self) -> Int {
   @last_version += 1
   @last_version
 }

@@ -21,7 +21,6 @@ fn issued_to(edge: Edge) -> Issued { Issued { version: edge.version, splits: edg
 
 data Report is Json { demand: Demand, delays_ms: Map<Text, DelayMs> }
 
-// An edge's first report adds it.
 fn report(caller: ForEdge, request: Request, given: Report) -> Response {
   database.write(request, caller.by, (state, _) => {
     if not given.demand.all((class, _) => state.classes.has(class)) {
@@ -30,13 +29,9 @@ fn report(caller: ForEdge, request: Request, given: Report) -> Response {
 
     // An edge may measure a center before it's defined, or after it's removed.
     delays = given.delays_ms.filter((center, _) => state.centers.has(center))
-    var edge = state.edges.get(caller.edge) else Edge.new()
-    version = state.new_version()
-    edge.report(given.demand, delays, state.topology(), version)
-    edge.mark_heard(state.steps_taken)
-    state.edges.put(caller.edge, edge)
+    state.take_report(caller, given.demand, delays)
     if state.edges.size() > max_edges { fail error.conflict(code: "too_many_edges") }
-    http.json_of(200, issued_to(edge))
+    http.json_of(200, issued_to(error.found(state.edges.get(caller.edge))))
   })
 }
 
@@ -48,11 +43,9 @@ data Confirmation is Json { version: Size }
 
 fn confirm(caller: ForEdge, request: Request, given: Confirmation) -> Response {
   database.write(request, caller.by, (state, _) => {
-    var edge = error.found(state.edges.get(caller.edge))
+    edge = error.found(state.edges.get(caller.edge))
     if given.version > edge.version { fail error.conflict(code: "version_not_issued") }
-    edge.confirm(given.version)
-    edge.mark_heard(state.steps_taken)
-    state.edges.put(caller.edge, edge)
+    state.take_confirmation(caller, given.version)
     http.empty(204)
   })
 }
@@ -61,7 +54,7 @@ fn confirm(caller: ForEdge, request: Request, given: Confirmation) -> Response {
 fn remove(caller: Engineer, request: Request, edge: Name) -> Response {
   database.write(request, caller, (state, _) => {
     if not state.edges.has(edge) { fail error.not_found() }
-    state.edges.remove(edge)
+    state.remove_edge(edge)
     http.empty(204)
   })
 }
