@@ -19,6 +19,7 @@ REGIONS = {f"center-{i}".ljust(40, "x"): f"region-{i % 8}" for i in range(32)}
 CLASSES = [f"class-{i}".ljust(40, "x") for i in range(8)]
 EDGES = [f"edge-{i}".ljust(40, "x") for i in range(256)]
 RESTRICTED = {CLASSES[0]: ["region-0", "region-1"]}
+BUSY = list(REGIONS)[2]
 
 # Every edge ranks the centers in much the same order, so they compete for the same ones.
 rng = random.Random(1)
@@ -95,6 +96,13 @@ def is_emptied(status):
     return all(center["planned"] + center["leaving"] == 0 for center in evacuated)
 
 
+def is_emptied_as_demand_grows(status):
+    for demand in DEMAND.values():
+        for name in CLASSES:
+            demand[name] += rng.randrange(1000)
+    return status["centers"][BUSY]["planned"] == 0
+
+
 server = start()
 try:
     for center, region in REGIONS.items():
@@ -116,6 +124,16 @@ try:
     server.wait()
     server = start()
     run_until("emptied the region", is_emptied)
+
+    # Every edge has unserved visitors, who want the same warming limits as the evacuation.
+    assert not is_emptied_as_demand_grows(call("GET", "/status"))
+    for edge in EDGES:
+        report_and_confirm(edge)
+    call("PUT", f"/centers/{BUSY}/evacuation", expected=204)
+    began = time.monotonic()
+    assert call("GET", "/regions/region-7/preview")["now"]["served"] > 0
+    print(f"previewed during an evacuation in {time.monotonic() - began:.1f} s")
+    run_until("emptied a center as demand grew", is_emptied_as_demand_grows)
 
     # This one change rewrites every edge.
     RESTRICTED[CLASSES[1]] = ["region-7"]
