@@ -1,14 +1,8 @@
 # Notes
 
 ## Open questions about the spec
-- **What happens to evacuated traffic that has nowhere to go?** It becomes unserved at the next step, so that an evacuation really empties the center. A preview shows how much that would be. Traffic that does have somewhere to go stays put until that center has warmed up.
-- **May a rise in demand be served before the next step?** No. Only a step raises a center's load, so the extra is unserved until then. Splits are rates and not fractions, and what an edge does with unserved visitors is up to it.
-- **How long should steps allow for an edge that isn't heard from?** Its share of capacity is held until it returns or an engineer removes it, even on an evacuated center. Its splits are only cut there if the center reports too little capacity for them. Its share of the warming limits is freed after 12 steps, by taking back the rises that it hadn't confirmed, which are unserved until it's planned for again. Fetching splits doesn't count as being heard from, so an edge that only fetches is never evacuated. The alternative is to leave its share of an evacuated center unserved.
 - **Should traffic that was only meant to pass through a center always move on?** It doesn't, since each step judges moves afresh. Traffic on a detour, or waiting for a nearer center to warm up, stays where it is unless moving on is worth the least gain. So a trade can end up saving less than it was judged to. And a preview's `settled` takes those who still wait after the first step straight to their best centers, so it has the right totals, but the real steps may spread them more widely, and so finish before `min_steps`. The alternative is to save where each move was bound.
-- **May visitors be dropped for a moment so that two full centers can trade?** No, so if their traffic has no detour it stays at the far center, however slow. No other traffic is moved aside for it, and no second-best trade is sought.
-- **Is a warming limit for each step, or for any period of that length?** For each step. If an edge switches and confirms just before a step, and switches again just after it, the center gets twice its limit within moments. The alternative is to hold a rise for a step after it's confirmed, at half the pace.
 - **Are visitors still "being served" once their center has lost the capacity for them?** No. They count as unserved, so if a center fails during another's evacuation, they come first for only half of each warming limit. The alternative is to put them ahead of the evacuation for one step, which centers whose capacity wavers could use to stall it.
-- **Does a center's report expire?** No. Its last capacity stands until it, or an engineer, reports another.
 
 ## Rules that must always hold
 1. An edge's assigned and unserved traffic add up exactly to the demand that it last reported.
@@ -25,14 +19,20 @@
 
 ## Other rules
 - When capacity is short, visitors who are settled come first, then those being evacuated, then those whose center has lost the capacity for them, and then new ones. Delay decides within each group, and no class outranks another.
+- Evacuated traffic that has nowhere to go becomes unserved at the next step, so that an evacuation really empties the center. Traffic that does have somewhere to go stays put until that center has warmed up.
+- A rise in demand is unserved until a step places it. Splits are rates and not fractions, and what an edge does with unserved visitors is up to it.
+- A warming limit is for each step, and not for any period of that length. If an edge switches and confirms just before a step, and switches again just after it, the center gets twice its limit within moments.
 - While an evacuated center has traffic that could move, that traffic, and then any that has to make way for it, has first call on half of what a step may add to each center, rounded up. Nobody who is being served is dropped for this.
 - For the rest of a warming limit, and any of that half that's left, unserved visitors come first, then those being evacuated, then traffic that has to make way for either, and then traffic that would only lower its delay.
 - A move that only lowers delay has to save more than `LEAST_GAIN_MS` for each request moved, so a tie moves nothing even at 0. Moves that depend on each other, such as a trade, are judged together, from where the traffic is to where it would end up, whatever detour it takes. The setting never holds back unserved or evacuated visitors, or traffic that has to make way for them. Previews follow it too.
 - Traffic may use a slower center while its own warms up, to make way for visitors who have no place, or so that two full centers can trade.
-- If a center reports less capacity than its load, the next step sheds the excess, even if it can't be placed yet. The plan chooses whose, by where else they can go and by delay. Any that the plan didn't know of comes off the edges that were heard from last. Silent edges give way last, and only obey once they return. So to fail a center at once, report a capacity of 0.
+- Nobody is dropped for a trade, so if two full centers' traffic has no detour, it stays at the far center, however slow. No other traffic is moved aside for it, and no second-best trade is sought.
+- A center's report doesn't expire. Its last capacity stands until it, or an engineer, reports another.
+- If a center reports less capacity than its load, the next step sheds the excess, even if it can't be placed yet. The plan chooses whose, by where else they can go and by delay. Any that the plan didn't know of comes off the edges that were heard from last. Silent edges give way last, and may not obey until their silence ends. So to fail a center at once, report a capacity of 0.
 - A lower warming limit, or an evacuation, stops further rises. An edge may still make those that it was given before.
 - An edge is silent after 12 steps without being heard from. It's also silent, however often it reports, once it has had a version to confirm for 12 steps without confirming anything new. The step that issues a version isn't one of the 12. Only confirming a version above its last starts that count again, and a restart doesn't. A silent edge's reports still take effect.
-- At each center, a silent edge is left with the least that any of its versions sent there, from the one that it confirmed. So a move that it hadn't confirmed becomes unserved. It may be left with less after more than 16 unconfirmed changes.
+- A silent edge keeps its share of capacity until its silence ends or an engineer removes it, even on an evacuated center. That share is only cut if the center reports too little capacity for it. Fetching splits doesn't count as being heard from, so an edge that only fetches is never evacuated.
+- A silent edge's share of the warming limits is freed, by taking back the rises that it hadn't confirmed. At each center, it's left with the least that any of its versions sent there, from the one that it confirmed. So a move that it hadn't confirmed becomes unserved. It may be left with less after more than 16 unconfirmed changes.
 - A fall in demand comes off evacuated centers first, and then off the edge's slowest, at once.
 - A center that's left out of an edge's delays is out of its reach, and loses that edge's traffic at once. A delay to an unknown center is ignored, and demand in an unknown class gets 422.
 - A tighter restriction changes every split at once, but an edge only obeys it once it has fetched the new version.

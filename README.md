@@ -76,14 +76,14 @@ An edge that only ever switches to the reply to a report that it has just made k
 - Nothing but a step gives any edge more at a center, whether as planned load, as planned plus leaving, or as arriving.
 - After a step, whatever the planner proposed, no center's planned load is over its capacity. If any edge gained at a center, then that isn't evacuated, its planned plus leaving traffic is within its capacity, and both the rise and all arriving traffic are within its warming limit.
 - An edge goes on being allowed for in every version from the one that it last confirmed. Whichever of those it's using, it sends a center no more than its planned plus leaving traffic, and switching to a later one adds no more than its arriving traffic. The one exception is a switch that a silent edge has promised not to make.
-- An edge's count of steps without a new confirmation rises by one at each step that finds it with a version to confirm, up to 12, and only a new confirmation clears it.
+- An edge's count of steps without a new confirmation rises by one at each step that finds it with a version to confirm, up to 12. A new confirmation clears it, and nothing else changes it.
 
 Those proofs take a confirmation, and an engineer's removal of an edge, at their word. They say nothing of an edge that breaks the promises above. And a center that lowers a limit can be over it until its edges catch up.
 
 **Proved of the functions that take a report, apply a restriction and take a step:**
 - An edge's splits have exactly the demand that it reported, and a restriction or a step doesn't change that.
 - A report or a restriction leaves a class with unserved traffic only if it keeps all of its share of each center that it may still use.
-- If no center is over its capacity, and the plan is within the limits, the restrictions and the edges' reach, then every edge that isn't silent gets its part, as far as it has the demand. One that the plan leaves out is left alone.
+- If no center is over its capacity, and the plan is within the limits, the restrictions and the edges' reach, then every edge that isn't silent gets its part, as far as it has the demand. One that the plan leaves out keeps its splits.
 - The cut that ends a step takes just what's over a center's capacity.
 
 That the routes give those functions what was sent, and reply with what was saved, is only tested.
@@ -103,4 +103,4 @@ That the routes give those functions what was sent, and reply with what was save
 - That an edge is silent in the status, in plans and in previews just when it should be, and which edges give way when a center is over its capacity.
 - Previews, whose first step and final totals are compared with real failures in the random runs.
 - The routes and who may call them, races, and crashes.
-- The largest fleet: 256 edges, 32 centers and 8 classes. A preview of that takes about half a second.
+- The largest fleet: 256 edges, 32 centers and 8 classes. A preview of that takes up to a second.
