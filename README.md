@@ -103,4 +103,4 @@ That the routes give those functions what was sent, and reply with what was save
 - That an edge is silent in the status, in plans and in previews just when it should be, and which edges give way when a center is over its capacity.
 - Previews, whose first step and final totals are compared with real failures in the random runs.
 - The routes and who may call them, races, and crashes.
-- The largest fleet: 256 edges, 32 centers and 8 classes. A preview of that takes up to a second.
+- The largest fleet: 256 edges, 32 centers and 8 classes. A preview of that takes about a second.
