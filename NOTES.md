@@ -1,45 +1,57 @@
 # Notes
 
 ## Open questions about the spec
-- **Should traffic that was only meant to pass through a center always move on?** It doesn't, since each step judges moves afresh. Traffic on a detour, or waiting for a nearer center to warm up, stays where it is unless moving on is worth the least gain. So a trade can end up saving less than it was judged to. And a preview's `settled` takes those who still wait after the first step straight to their best centers, so it has the right totals, but the real steps may spread them more widely, and so finish before `min_steps`. The alternative is to save where each move was bound.
-- **Are visitors still "being served" once their center has lost the capacity for them?** No. They count as unserved, so if a center fails during another's evacuation, they come first for only half of each warming limit. The alternative is to put them ahead of the evacuation for one step, which centers whose capacity wavers could use to stall it.
+- **Does a silent edge keep its headroom when the center is evacuated, or has more than its warming limit?** No. The ticket says that such an edge keeps its headroom, but also that an evacuated center loses all of it, and that no step leaves more than the limit. Those two win, though for the limit a silent edge gives way last. What it loses counts as leaving, so it still holds the capacity.
+- **Whose headroom is taken back, when only some has to go?** Every edge that isn't silent loses the same proportion of what it has at that center. The alternative is to take it first from those that could get it elsewhere.
 
 ## Rules that must always hold
 1. An edge's assigned and unserved traffic add up exactly to the demand that it last reported.
-2. No step raises a center's planned load beyond its capacity, or by more than its warming limit. Nothing but a step raises it at all, and no step leaves it above its capacity.
-3. Edges that keep README.md's promises never push a center past either limit, even if they're still using old splits.
-4. Traffic that's restricted to certain regions is never assigned anywhere else, even during an evacuation.
-5. An evacuated center gets no more traffic, and it empties without dropping visitors whom the other centers have room for. An evacuation finishes if they have room that no silent edge holds, and its own edges keep confirming, whatever other edges report or fail to confirm.
+2. No step raises a center's planned load, which includes headroom, beyond its capacity, or by more than its warming limit. Nothing but a step raises it at all, and no step leaves it above its capacity.
+3. Edges that keep README.md's promises never push a center past either limit, even if they're still using old splits. Nor do they push it past its capacity by using all of their headroom. But such a surge can come on top of a step's rise.
+4. Traffic that's restricted to certain regions is never assigned or given headroom anywhere else, even during an evacuation.
+5. An evacuated center gets no more traffic, has no headroom, and it empties without dropping visitors whom the other centers have room for. An evacuation finishes if they have room that no silent edge holds, and its own edges keep confirming, whatever other edges report or fail to confirm.
 6. The splits settle on serving as many visitors as possible, with low delay.
 7. A split that an edge was given, and an evacuation that was accepted, survive a crash.
 8. Whatever happens to other centers, a step drops no visitor whose own center is within its capacity and isn't evacuated, unless their edge is silent.
 9. While nobody is unserved, evacuated or on a detour, nothing moves unless it's worth the least gain.
 10. Only the passing of `STEP_SECONDS` brings a step.
 11. Only an edge's own report or confirmation counts as hearing from it, and only its report changes its demand. An engineer may send either for it.
+12. No split has both unserved visitors and headroom.
+13. No step leaves a center with more headroom than its warming limit.
+14. Headroom never costs a visitor a place. Steps settle on serving as many as without it, and evacuations still finish, unless a silent edge holds the room.
 
 ## Other rules
 - When capacity is short, visitors who are settled come first, then those being evacuated, then those whose center has lost the capacity for them, and then new ones. Delay decides within each group, and no class outranks another.
 - Evacuated traffic that has nowhere to go becomes unserved at the next step, so that an evacuation really empties the center. Traffic that does have somewhere to go stays put until that center has warmed up.
-- A rise in demand is unserved until a step places it. Splits are rates and not fractions, and what an edge does with unserved visitors is up to it.
+- A rise in demand that headroom doesn't cover is unserved until a step places it. Splits are rates and not fractions, and what an edge does with unserved visitors is up to it.
 - A warming limit is for each step, and not for any period of that length. If an edge switches and confirms just before a step, and switches again just after it, the center gets twice its limit within moments.
 - While an evacuated center has traffic that could move, that traffic, and then any that has to make way for it, has first call on half of what a step may add to each center, rounded up. Nobody who is being served is dropped for this.
 - For the rest of a warming limit, and any of that half that's left, unserved visitors come first, then those being evacuated, then traffic that has to make way for either, and then traffic that would only lower its delay.
 - A move that only lowers delay has to save more than `LEAST_GAIN_MS` for each request moved, so a tie moves nothing even at 0. Moves that depend on each other, such as a trade, are judged together, from where the traffic is to where it would end up, whatever detour it takes. The setting never holds back unserved or evacuated visitors, or traffic that has to make way for them. Previews follow it too.
+- Visitors whose center has lost the capacity for them count as unserved. So if a center fails during another's evacuation, they come first for only half of each warming limit.
+- Each step judges moves afresh. Traffic on a detour, or waiting for a nearer center to warm up, stays where it is unless moving on is worth the least gain. So a trade can end up saving less than it was judged to.
 - Traffic may use a slower center while its own warms up, to make way for visitors who have no place, or so that two full centers can trade.
 - Nobody is dropped for a trade, so if two full centers' traffic has no detour, it stays at the far center, however slow. No other traffic is moved aside for it, and no second-best trade is sought.
 - A center's report doesn't expire. Its last capacity stands until it, or an engineer, reports another.
-- If a center reports less capacity than its load, the next step sheds the excess, even if it can't be placed yet. The plan chooses whose, by where else they can go and by delay. Any that the plan didn't know of comes off the edges that were heard from last. Silent edges give way last, and may not obey until their silence ends. So to fail a center at once, report a capacity of 0.
+- If a center reports less capacity than its load, the next step sheds the excess, even if it can't be placed yet. Headroom goes before any visitor. The plan chooses whose visitors: first those who have headroom elsewhere, and then by where else they can go and by delay. Any that the plan didn't know of comes off the edges that were heard from last. Silent edges give way last, and may not obey until their silence ends. So to fail a center at once, report a capacity of 0.
 - A lower warming limit, or an evacuation, stops further rises. An edge may still make those that it was given before.
 - An edge is silent after 12 steps without being heard from. It's also silent, however often it reports, once it has had a version to confirm for 12 steps without confirming anything new. The step that issues a version isn't one of the 12. Only confirming a version above its last starts that count again, and a restart doesn't. A silent edge's reports still take effect.
-- A silent edge keeps its share of capacity until its silence ends or an engineer removes it, even on an evacuated center. That share is only cut if the center reports too little capacity for it. Fetching splits doesn't count as being heard from, so an edge that only fetches is never evacuated.
+- A silent edge keeps its share of capacity, including its headroom, until its silence ends or an engineer removes it, even on an evacuated center. That share is only cut if the center reports too little capacity for it. Whenever it's cut, its headroom goes before its own visitors. Fetching splits doesn't count as being heard from, so an edge that only fetches is never evacuated.
 - A silent edge's share of the warming limits is freed, by taking back the rises that it hadn't confirmed. At each center, it's left with the least that any of its versions sent there, from the one that it confirmed. So a move that it hadn't confirmed becomes unserved. It may be left with less after more than 16 unconfirmed changes.
-- A fall in demand comes off evacuated centers first, and then off the edge's slowest, at once.
-- A center that's left out of an edge's delays is out of its reach, and loses that edge's traffic at once. A delay to an unknown center is ignored, and demand in an unknown class gets 422.
+- A fall in demand comes off evacuated centers first, and then off the edge's slowest, at once. It stays there as headroom, as far as that's wanted and the center isn't evacuated. So a center can have more headroom than its warming limit until the next step.
+- An edge wants its class's percentage of its demand as headroom, rounded up. Any excess goes at once, slowest center first.
+- Unserved visitors use their own split's headroom at once, nearest center first, whatever left them unserved. Nobody else uses it, so it doesn't speed up a move.
+- A step grants headroom only from the warming limit that visitors leave over, and from capacity that they won't need. They need what they'd use once the steps have settled, and what they'd use at the next step if every edge confirmed and there were no headroom. Headroom that's in that capacity is taken back, and they get it once the edge confirms.
+- Each edge asks its nearest usable center for the headroom that it lacks in each class. A center with too little shares it in proportion to what they lack, to within 1, and they ask their next nearest for the rest. A center is usable if it's in reach, permitted and not evacuated, even if it's full, so it answers those who ask it first before those who were turned away elsewhere. For headroom, equal delays always go by name.
+- After that, headroom moves, slowest first, to a center with room that's nearer by more than the least gain. That room is shared in the same way. None is taken back just to give others headroom.
+- A center that's left out of an edge's delays is out of its reach, and loses that edge's traffic and headroom at once. A delay to an unknown center is ignored, and demand in an unknown class gets 422.
 - A tighter restriction changes every split at once, but an edge only obeys it once it has fetched the new version.
 - A center stays evacuated until both its own evacuation and its region's have ended. A center that's added to an evacuated region is evacuated too. A center can't change region.
 - Removing an edge frees its capacity at once. It comes back, with nothing assigned, if it reports again.
 - Versions rise but skip numbers. Confirming an older one changes nothing, and one above the edge's newest gets 409.
 - A preview is of a failure right now. Silent edges stay silent, and its first step is taken before anything more is confirmed. An evacuation ends with as many served, apart from the share that silent edges keep.
+- A preview's `settled` takes those who still wait after the first step straight to their best centers. So it has the right totals, but the real steps may spread them more widely, and so finish before `min_steps`.
+- A preview's totals and loads count only visitors. Its `after_first_step` and `min_steps` allow for the headroom that those who lose their place would use, and for no other.
 - Reports and confirmations ignore an `idempotency-key` header. Any other write that repeats one within a day gets the first reply.
 - After a restart, the first step waits a whole interval.
 - Names are 1 to 40 lower-case letters, digits, hyphens or underscores. A rate is at most 1,000,000,000, a warming limit at least 1, and a delay at most 60,000 ms. A class names at most 32 regions, which needn't have centers yet. One edge, center or class over the largest fleet gets 409.
