@@ -278,7 +278,8 @@ test "the status shows traffic that's on the move, and who hasn't confirmed it" 
     expect shown.int_at("centers.dublin.arriving") == 30
     expect shown.int_at("centers.ohio.leaving") == 10
     expect shown.int_at("edges.paris.confirmed") < shown.int_at("edges.paris.version")
-    expect shown.json_at("classes") == `{"private":{"regions":["eu"]},"web":{"regions":null}}`
+    expect shown.json_at("classes")
+      == `{"private":{"regions":["eu"],"headroom_percent":0},"web":{"regions":null,"headroom_percent":0}}`
     expect client("paris").get("/status").status() == 403
   })
 }
@@ -876,5 +877,28 @@ test "defining a class again doesn't count as hearing from an edge" {
     }
 
     expect fleet_status().int_at("edges.boston.demand") == 30
+  })
+}
+
+fn define_web(percent: Str, regions: Str = "null") -> Reply {
+  engineer().put("/classes/web", "\{\"regions\":{regions},\"headroom_percent\":{percent}\}")
+}
+
+test "a class's headroom is a whole percentage, which is 0 if it's left out" {
+  with_server(() => {
+    for percent in ["0", "100", "20"] {
+      expect define_web(percent).status() == 204
+      expect fleet_status().json_at("classes.web.headroom_percent") == percent
+    }
+
+    before = fleet_status().body
+    for percent in ["101", "-1", "2.5", "null", `"5"`] {
+      expect define_web(percent).status() == 400
+    }
+
+    expect fleet_status().body == before
+
+    define_classes()
+    expect fleet_status().int_at("classes.web.headroom_percent") == 0
   })
 }

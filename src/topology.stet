@@ -25,8 +25,10 @@ pub data Center {
   is_evacuated: Bool = false,  // Its region may be too, so ask `Topology.is_evacuated`.
 }
 
+pub type Percent = Int where 0 <= it <= 100
+
 // A kind of traffic. If `regions` is none, it may go anywhere.
-pub data Class { regions: List<Name>? }
+pub data Class { regions: List<Name>?, headroom_percent: Percent = 0 }
 
 // Centers and classes by their names.
 pub data Topology {

@@ -1,11 +1,11 @@
-// The routes for classes of traffic, and the regions that they're restricted to.
+// The routes for classes of traffic, with their restrictions and the headroom that they want.
 import error
 import json { Json }
 import server/http { Request, Response }
 import server/verbs { Verbs }
 import ../callers { Engineer }
 import ../state { database }
-import ../topology { Class, Name, max_centers, max_classes }
+import ../topology { Class, Name, Percent, max_centers, max_classes }
 
 pub fn add_routes(edit router: http.Router<Text>) {
   router.write("PUT /classes/:class", define)
@@ -17,12 +17,12 @@ type Regions = List<Name>
   where 1 <= it.size <= max_centers, "must name 1 to 32 regions, or be null for anywhere"
 
 // `regions` has to be sent even if it's null, so that forgetting it can't lift a restriction.
-data Definition is Json { regions: Regions?? }
+data Definition is Json { regions: Regions??, headroom_percent: Percent = 0 }
 
 fn define(caller: Engineer, request: Request, class: Name, given: Definition) -> Response {
   regions = error.check_field("regions", given.regions, "is needed, and may be null for anywhere")
   database.write(request, caller, (state, _) => {
-    state.classes.put(class, Class { regions })
+    state.classes.put(class, Class { regions, headroom_percent: given.headroom_percent })
     if state.classes.size() > max_classes { fail error.conflict(code: "too_many_classes") }
 
     state.restrict_edges()

@@ -28,7 +28,7 @@ data CenterStatus {
   leaving: Int,
 }
 
-data ClassStatus { regions: List<Name>? }
+data ClassStatus { regions: List<Name>?, headroom_percent: Int }
 ClassStatus is Json { writes_null = true }
 
 data EdgeStatus { version: Int, confirmed: Int, is_silent: Bool, demand: Int, unserved: Int }
@@ -46,7 +46,10 @@ fn show(_: Engineer, request: Request) -> Status {
     }
 
     for name, class in fleet.topology.classes {
-      status.classes[name] = ClassStatus { regions: class.regions }
+      status.classes[name] = ClassStatus {
+        regions: class.regions,
+        headroom_percent: class.headroom_percent,
+      }
     }
 
     for name, edge in fleet.edges { status.edges[name] = edge_status(fleet, edge) }
