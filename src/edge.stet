@@ -2,7 +2,7 @@
 // confirmed.
 import server/store
 import ./backlog { Backlog }
-import ./split { Shares, Split }
+import ./split { Allotment, Split, nearest_first }
 import ./sums { sum_le_across, sum_le_by_key }
 import ./topology { Rate, Topology }
 
@@ -16,7 +16,7 @@ pub type DelayMs = Int where 0 <= it <= max_delay_ms
 
 // These three are by the name of a class.
 pub type Demand = Map<Text, Rate>
-pub type Assignment = Map<Text, Shares>
+pub type Assignment = Map<Text, Allotment>
 pub type Splits = Map<Text, Split>
 
 // An amount of traffic for each center.
@@ -60,35 +60,38 @@ pub spec fn has_same_demand(a: Splits, b: Splits) -> Bool {
 
 pub spec fn has_no_new_center(after: Splits, before: Splits) -> Bool {
   every class, split in after {
-    before.get(class) is some(was) and every to, _ in split.assigned { was.assigned.has(to) }
+    before.get(class) is some(was)
+      and every to: Text { split.load_on(to) == 0 or was.load_on(to) > 0 }
   }
 }
 
-// No restricted class has a share outside its regions.
+// No restricted class has a share or headroom outside its regions.
 pub spec fn stays_in_regions(splits: Splits, topology: Topology) -> Bool {
   every name, split in splits {
     if topology.classes.get(name) is some(class) and class.regions is some(regions) {
-      every to, _ in split.assigned {
-        topology.centers.get(to) is some(center) and regions.has(center.region)
+      every to: Text {
+        split.load_on(to) == 0
+          or (topology.centers.get(to) is some(center) and regions.has(center.region))
       }
     }
   }
 }
 
+// A load is all that the splits let an edge send, so it includes their headroom.
 pub spec fn exact_load_on(splits: Splits, center: Str) -> Int {
-  splits.values().sum(split => split.assigned.get(center) else 0)
+  splits.values().sum(split => split.load_on(center))
 }
 
 pub spec fn wanted_load_on(wanted: Assignment, center: Str) -> Int {
-  wanted.values().sum(shares => shares.get(center) else 0)
+  wanted.values().sum(shares => shares.load_on(center))
 }
 
 // Each class has the shares that were wanted for it, unless they're more than its demand.
 pub spec fn carries_out(splits: Splits, wanted: Assignment) -> Bool {
   every class, split in splits {
     every center: Text {
-      rate = wanted.get(class)?.get(center) else 0
-      split.rate_to(center) <= rate and (split.rate_to(center) == rate or split.unserved == 0)
+      load = wanted.get(class)?.load_on(center) else 0
+      split.load_on(center) <= load and (split.rate_to(center) == load or split.unserved == 0)
     }
   }
 }
@@ -162,10 +165,10 @@ pub spec fn Edge.adds_to(self, before: Edge, center: Str) -> Bool {
 
 pub fn load_on(splits: Splits, center: Str) -> Int {
   claim result == exact_load_on(splits, center)
-  claim result > 0 or every _, split in splits { not split.assigned.has(center) }
+  claim result > 0 or every _, split in splits { split.load_on(center) == 0 }
 
   var load = 0
-  for _, split in splits { load += split.rate_to(center) }
+  for _, split in splits { load += split.load_on(center) }
   load
 }
 
@@ -192,16 +195,23 @@ pub fn Edge.demand(self) -> Demand {
 }
 
 fn Edge.assignment(self) -> Assignment {
-  claim every class: Text { identical(result.get(class), @splits.get(class)?.assigned) }
+  claim every class: Text {
+    identical(result.get(class), @splits.get(class)?.allotment())
+  }
 
   var assignment: Assignment = Map()
-  for class, split in @splits { assignment[class] = split.assigned }
+  for class, split in @splits { assignment[class] = split.allotment() }
   assignment
+}
+
+pub fn Edge.may_keep_headroom(self, class: Str, center: Str, topology: Topology) -> Bool {
+  @delays.has(center) and topology.permits(class, center) and not topology.is_evacuated(center)
 }
 
 pub spec fn Edge.may_use(self, wanted: Assignment, topology: Topology) -> Bool {
   every class, shares in wanted {
-    every center, _ in shares { @delays.has(center) and topology.permits(class, center) }
+    (every center, _ in shares.assigned { @delays.has(center) and topology.permits(class, center) })
+      and every center, _ in shares.headroom { @may_keep_headroom(class, center, topology) }
   }
 }
 
@@ -209,17 +219,30 @@ pub fn Edge.can_follow(self, wanted: Assignment, topology: Topology) -> Bool {
   claim result == @may_use(wanted, topology)
 
   wanted.all((class, shares) => {
-    shares.all((center, _) => @delays.has(center) and topology.permits(class, center))
+    shares.assigned.all((center, _) => @delays.has(center) and topology.permits(class, center))
+      and shares.headroom.all((center, _) => @may_keep_headroom(class, center, topology))
   })
+}
+
+// The split's visitors fill all of `shares` that it may use, including the headroom.
+spec fn Edge.fills(self, class: Str, split: Split, shares: Allotment, topology: Topology) -> Bool {
+  every center, _ in @delays {
+    if topology.permits(class, center) {
+      split.rate_to(center)
+        == if topology.is_evacuated(center) {
+          shares.rate_to(center)
+        } else {
+          shares.load_on(center)
+        }
+    }
+  }
 }
 
 // A class only has unserved traffic if every center that it may use has all that `wanted` gives it.
 pub spec fn Edge.serves(self, splits: Splits, wanted: Assignment, topology: Topology) -> Bool {
   every class, split in splits {
     if split.unserved > 0 and wanted.get(class) is some(shares) {
-      every center, rate in shares {
-        if @delays.has(center) and topology.permits(class, center) { split.rate_to(center) == rate }
-      }
+      @fills(class, split, shares, topology)
     }
   }
 }
@@ -228,9 +251,7 @@ pub spec fn Edge.serves(self, splits: Splits, wanted: Assignment, topology: Topo
 pub spec fn Edge.keeps_serving(self, before: Splits, topology: Topology) -> Bool {
   every class, split in @splits {
     if split.unserved > 0 and before.get(class) is some(was) {
-      every center, rate in was.assigned {
-        if @delays.has(center) and topology.permits(class, center) { split.rate_to(center) == rate }
-      }
+      @fills(class, split, was.allotment(), topology)
     }
   }
 }
@@ -242,27 +263,27 @@ pub fn Edge.fit(self, demand: Demand, wanted: Assignment, topology: Topology) ->
   claim @serves(result, wanted, topology)
   claim every class, split in result {
     every center: Text {
-      split.rate_to(center) <= (wanted.get(class)?.get(center) else 0)
+      split.load_on(center) <= (wanted.get(class)?.load_on(center) else 0)
     }
   }
 
   claim every center: Text {
     exact_load_on(result, center) <= wanted_load_on(wanted, center)
   } by {
-    sum_le_across(
-      result,
-      wanted,
-      split => split.assigned.get(center) else 0,
-      shares => shares.get(center) else 0,
-    )
+    sum_le_across(result, wanted, split => split.load_on(center), shares => shares.load_on(center))
   }
 
   // A fall in demand comes off the last of these, so that it can't undo an evacuation.
   best_first = @delays.keys().sorted_by(center => (topology.is_evacuated(center), @delays[center]))
+  in_service =
+    nearest_first(best_first.filter(center => not topology.is_evacuated(center)), @delays)
   var splits: Splits = Map()
   for class, rate in demand {
     usable = best_first.filter(center => topology.permits(class, center))
-    splits[class] = Split.fit(rate, wanted.get(class) else Map(), usable)
+    open = in_service.filter(center => topology.permits(class, center))
+    most_headroom = topology.wanted_headroom(class, rate)
+    splits[class] =
+      Split.fit(rate, wanted.get(class) else Allotment {}, usable, open, most_headroom)
   }
 
   splits
@@ -275,7 +296,7 @@ fn Edge.refit(self, demand: Demand, topology: Topology) -> Splits {
   claim every center: Text {
     exact_load_on(result, center) <= exact_load_on(@splits, center)
   } by {
-    sum_le_by_key(result, @splits, split => split.assigned.get(center) else 0)
+    sum_le_by_key(result, @splits, split => split.load_on(center))
   }
 
   @fit(demand, @assignment(), topology)
@@ -295,6 +316,7 @@ fn add_centers(edit centers: Set<Text>, splits: Splits) {
 
   for _, split in splits {
     for center, _ in split.assigned { centers.add(center) }
+    for center, _ in split.headroom { centers.add(center) }
   }
 }
 
@@ -348,8 +370,8 @@ pub fn Edge.issue(edit self, take splits: Splits, version: Int) {
   @splits = splits
 }
 
-// Fits the splits to a new report. Only a step may raise a center's load, so any extra demand is
-// unserved until then.
+// Fits the splits to a new report. Only a step may raise a center's load, so any extra demand
+// that the headroom doesn't cover is unserved until then.
 pub fn Edge.report(
   edit self,
   demand: Demand,
@@ -366,7 +388,8 @@ pub fn Edge.report(
   @issue(splits, version)
 }
 
-// Takes traffic away from the centers that the restrictions no longer permit.
+// Takes traffic away from the centers that the restrictions no longer permit, and any headroom
+// that's no longer wanted or allowed.
 pub fn Edge.restrict(edit self, topology: Topology, version: Int) {
   claim has_same_demand(@splits, old @splits)
   claim identical(@delays, old @delays) and @keeps_serving(old @splits, topology)
@@ -418,7 +441,7 @@ pub fn Edge.confirm(edit self, version: Int) {
 }
 
 // Returns how much of `amount` it couldn't cut, for lack of traffic on the center.
-fn cut(edit splits: Splits, center: Str, amount: Size) -> Size {
+fn cut(edit splits: Splits, center: Str, amount: Size, delays: Map<Text, DelayMs>) -> Size {
   claim exact_load_on(splits, center) == exact_load_on(old splits, center) - (amount - result)
   claim result == max(amount - exact_load_on(old splits, center), 0)
   claim every other: Text {
@@ -429,7 +452,7 @@ fn cut(edit splits: Splits, center: Str, amount: Size) -> Size {
   claim has_no_new_center(splits, old splits)
 
   var left = amount
-  for _, edit split in splits { left -= split.cut(center, left) }
+  for _, edit split in splits { left -= split.cut(center, left, delays) }
   left
 }
 
@@ -456,7 +479,7 @@ pub fn Edge.shed(edit self, excess: Amounts, version: Int) -> Amounts {
 
     invariant has_no_new_center(splits, @splits)
 
-    left[center] = cut(edit splits, center, amount)
+    left[center] = cut(edit splits, center, amount, @delays)
   }
 
   @issue(splits, version)

@@ -1,4 +1,5 @@
-import ./topology { Center, Class, Name }
+import ./split { Shares }
+import ./topology { Center, Class, Name, Percent }
 
 fn topology_with(regions: List<Name>?) -> Topology {
   Topology {
@@ -16,7 +17,9 @@ const delays: Map<Text, DelayMs> = Map.of_pairs([("ohio", 90), ("dublin", 10)])
 fn web(rate: Rate) -> Demand { Map.of_pairs([("web", rate)]) }
 
 fn shares(dublin: Rate, ohio: Rate) -> Assignment {
-  Map.of_pairs([("web", Map.of_pairs([("dublin", dublin), ("ohio", ohio)]))])
+  Map.of_pairs([
+    ("web", Allotment { assigned: Map.of_pairs([("dublin", dublin), ("ohio", ohio)]) }),
+  ])
 }
 
 // It has confirmed version 2, which sends 60 to Dublin and 40 to Ohio.
@@ -57,7 +60,7 @@ test "a fall in demand takes all that it can off evacuated centers" (places: [Pl
   total = sent.values().sum()
   var edge = Edge.new()
   edge.report(web(total), reach, known, 1)
-  edge.issue(edge.fit(web(total), Map.of_pairs([("web", sent)]), known), 2)
+  edge.issue(edge.fit(web(total), Map.of_pairs([("web", Allotment { assigned: sent })]), known), 2)
   edge.report(web(max(total - fall, 0)), reach, known, 3)
   expect evacuated.sum(name => edge.planned(name))
     == max(evacuated.sum(name => sent[name]) - fall, 0)
@@ -131,4 +134,47 @@ test "withdrawing leaves the least that the edge may be sending" (changes: Chang
   edge.withdraw_arrivals(99)
   expect edge.planned("dublin") == sent.map(loads => loads.0).min()
   expect edge.planned("ohio") == sent.map(loads => loads.1).min()
+}
+
+fn wanting(percent: Percent) -> Topology {
+  Topology {
+    ..anywhere,
+    classes: Map.of_pairs([("web", Class { regions: none, headroom_percent: percent })]),
+  }
+}
+
+// It has confirmed version 2, which sends 100 to Dublin and has 20 of headroom at Ohio.
+fn edge_with_headroom() -> Edge {
+  var edge = Edge.new(), wanted = shares(100, 0)
+  wanted["web"].headroom["ohio"] = 20
+  edge.report(web(100), delays, wanting(20), 1)
+  edge.issue(edge.fit(web(100), wanted, wanting(20)), 2)
+  edge.confirm(2)
+  edge
+}
+
+test "headroom is part of the load, so using it takes no warming" {
+  var edge = edge_with_headroom()
+  expect edge.summary() == (100, 20, 0)
+  edge.report(web(130), delays, wanting(20), 3)
+  expect edge.summary() == (100, 20, 10) and edge.version == 3 and edge.arriving("ohio") == 0
+}
+
+test "headroom that's no longer wanted or permitted counts as leaving" {
+  var edge = edge_with_headroom()
+  edge.restrict(wanting(5), 3)
+  expect (edge.planned("ohio"), edge.leaving("ohio")) == (5, 15)
+
+  var restricted = wanting(20)
+  restricted.classes["web"].regions = some(["eu"])
+  edge.restrict(restricted, 4)
+  expect (edge.planned("ohio"), edge.leaving("ohio")) == (0, 20)
+}
+
+test "of two centers that are as near, the first by name has its headroom used first" {
+  var edge = edge_with_headroom()
+  tied: Map<Text, DelayMs> = Map.of_pairs([("ohio", 10), ("dublin", 10)])
+  edge.report(web(90), tied, wanting(100), 3)
+  edge.report(web(95), tied, wanting(100), 4)
+  expect edge.splits["web"].assigned == Map.of_pairs([("dublin", 95)])
 }

@@ -1,6 +1,7 @@
 // Helpers that set up a fleet, for the tests of steps and plans.
 import ./edge { DelayMs, Edge }
 import ./fleet { Fleet, Plan }
+import ./split { Allotment }
 import ./topology { Center, Class, Name, Rate, Topology }
 
 // Each center is a name, a region and a capacity. The class "web" may go anywhere, and "private"
@@ -43,7 +44,7 @@ pub fn confirm(edit fleet: Fleet, name: Str) {
 pub fn step_to(edit fleet: Fleet, shares: [(Text, Text, Text, Rate)]) {
   var plan: Plan = Map()
   for (name, class, center, rate) in shares {
-    plan.get_or_insert(name, Map()).get_or_insert(class, Map())[center] = rate
+    plan.get_or_insert(name, Map()).get_or_insert(class, Allotment {}).assigned[center] = rate
   }
 
   version = next_version(fleet)

@@ -95,7 +95,7 @@ test "an edge reports, reads its splits and confirms them" {
     define_classes()
     expect paris_splits().status() == 404 and paris_confirms(0).status() == 404
     reply = paris_reports(70, 30)
-    expect reply.json_at("splits.web") == `{"demand":70,"assigned":{},"unserved":70}`
+    expect reply.json_at("splits.web") == `{"demand":70,"assigned":{},"headroom":{},"unserved":70}`
     expect paris_splits().body == reply.body
     expect paris_confirms(reply.int_at("version") + 1).status() == 409
     expect paris_confirms(reply.int_at("version")).status() == 204
@@ -227,7 +227,7 @@ test "a new restriction doesn't wait for a step" {
     _ = follow_steps(1)
     expect engineer().put("/classes/web", `{"regions":["us"]}`).status() == 204
     expect paris_splits().json_at("splits.web")
-      == `{"demand":80,"assigned":{"ohio":30},"unserved":50}`
+      == `{"demand":80,"assigned":{"ohio":30},"headroom":{},"unserved":50}`
   })
 }
 
@@ -296,7 +296,8 @@ test "a region is emptied through a power loss, and its restricted traffic never
     for expected in [`{"ohio":30,"dublin":20}`, `{"ohio":50}`] {
       splits = follow_steps(1)
       expect web_shares(splits) == expected
-      expect splits.json_at("splits.private") == `{"demand":20,"assigned":{},"unserved":20}`
+      expect splits.json_at("splits.private")
+        == `{"demand":20,"assigned":{},"headroom":{},"unserved":20}`
     }
 
     expect engineer().delete("/regions/eu/evacuation").status() == 204
@@ -531,7 +532,7 @@ test "callers who act together during a step all get what they asked for" {
     expect statuses == [200, 200, 204, 204]
     expect becomes_true(5s, () => fleet_status().int_at("steps_taken") == 2)
     expect paris_splits().json_at("splits.web")
-      == `{"demand":65,"assigned":{"ohio":30},"unserved":35}`
+      == `{"demand":65,"assigned":{"ohio":30},"headroom":{},"unserved":35}`
     expect paris_splits().int_at("splits.private.demand") == 3
   })
 }

@@ -5,6 +5,7 @@ import ./edge { DelayMs, max_delay_ms }
 import ./first_call
 import ./fleet { Fleet, Plan }
 import ./flow { Arc, Network, Node }
+import ./split { Allotment }
 import ./target { Stream }
 
 // The costs of a unit of traffic, from what matters least to what matters most.
@@ -44,10 +45,10 @@ pub fn next_step(fleet: Fleet, least_gain: DelayMs) -> Plan {
   solution = network.solve()
   var plan: Plan = Map()
   for i, stream in streams {
-    edit shares = plan.get_or_insert(stream.edge, Map()).get_or_insert(stream.class, Map())
+    edit shares = plan.get_or_insert(stream.edge, Map()).get_or_insert(stream.class, Allotment {})
     for j, link in stream.links {
       rate = solution.total_on(arcs[i][j])
-      if rate > 0 { shares[link.center] = rate }
+      if rate > 0 { shares.assigned[link.center] = rate }
     }
   }
 

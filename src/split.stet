@@ -1,58 +1,136 @@
 // How one edge divides one class of traffic among the centers.
 import json { Json }
 import server/store
+import ./edge { DelayMs }
 import ./topology { Rate }
 
 // Traffic by the name of the center that it goes to.
 pub type Shares = Map<Text, Rate>
 
+// The shares that a split is meant to have.
+pub data Allotment { assigned: Shares = Map(), headroom: Shares = Map() }
+
+pub fn Allotment.rate_to(self, center: Str) -> Rate { @assigned.get(center) else 0 }
+
+pub fn Allotment.load_on(self, center: Str) -> Size {
+  @rate_to(center) + (@headroom.get(center) else 0)
+}
+
 pub type Split {
   pub readonly demand: Rate,
   pub readonly assigned: Shares,
+  pub readonly headroom: Shares = Map(),  // What the edge may send as well, without asking first.
   pub readonly unserved: Rate,
 }
   claim @assigned.values().sum() + @unserved == @demand
   claim every _, rate in @assigned { rate > 0 }
+  claim every _, rate in @headroom { rate > 0 }
+  claim @unserved == 0 or @headroom.is_empty()
 
 pub Split is Json
 pub Split is store.Row
 
+// Equal delays go by name.
+pub fn nearest_first(centers: [Text], delays: Map<Text, DelayMs>) -> List<Text> {
+  centers.sorted_by(center => (delays[center], center[..]))
+}
+
 // Assigns as much of `wanted` as `demand` calls for, to the centers in `usable` alone. If there's
 // less demand than was wanted, it's the last of those centers that get less.
-pub fn Split.fit(demand: Rate, wanted: Shares, usable: [Text]) -> Split {
+//
+// What that leaves of the centers in `open` serves any other demand, and then up to `most_headroom`
+// of it stays as headroom. Both start from the first of those centers.
+pub fn Split.fit(
+  demand: Rate,
+  wanted: Allotment,
+  usable: [Text],
+  open: [Text],
+  most_headroom: Rate,
+) -> Split {
   claim result.demand == demand
-  claim every center, _ in result.assigned { usable.has(center) }
-  claim every center: Text { result.rate_to(center) <= (wanted.get(center) else 0) }
-  claim if result.unserved > 0 {
-    every center in usable { result.rate_to(center) == (wanted.get(center) else 0) }
+  claim every center, _ in result.assigned { usable.has(center) or open.has(center) }
+  claim every center, _ in result.headroom { open.has(center) }
+  claim every center: Text { result.load_on(center) <= wanted.load_on(center) }
+  claim result.headroom.values().sum() <= most_headroom
+  claim if result.unserved > 0 or result.headroom.values().sum() < most_headroom {
+    every center in open { result.load_on(center) == wanted.load_on(center) }
+  }
+
+  // Only those who would be unserved use headroom.
+  claim if result.unserved > 0
+      or any center, rate in result.assigned { rate > wanted.rate_to(center) } {
+    every center in usable { result.rate_to(center) >= wanted.rate_to(center) }
   }
 
   var assigned: Shares = Map(), unserved: Rate = demand
   for center in usable {
-    rate = min(wanted.get(center) else 0, unserved)
+    rate = min(wanted.rate_to(center), unserved)
     if rate == 0 or assigned.has(center) { continue }
     assigned[center] = rate
     unserved -= rate
   }
 
-  Split { demand, assigned, unserved }
+  var headroom: Shares = Map(), lacking: Rate = most_headroom
+  for center in open {
+    (rate, held) = (assigned.get(center) else 0, headroom.get(center) else 0)
+    spare = wanted.load_on(center) - rate - held
+    used = min(spare, unserved)
+    kept = min(spare - used, lacking)
+    if used > 0 { assigned[center] = rate + used }
+    if kept > 0 { headroom[center] = held + kept }
+    unserved -= used
+    lacking -= kept
+  }
+
+  Split { demand, assigned, headroom, unserved }
 }
+
+pub fn Split.allotment(self) -> Allotment { Allotment { assigned: @assigned, headroom: @headroom } }
 
 pub fn Split.rate_to(self, center: Str) -> Rate { @assigned.get(center) else 0 }
 
-// Leaves up to `most` of a center's share unserved, and returns how much that was.
-pub fn Split.cut(edit self, center: Str, most: Size) -> Rate {
-  claim result == min((old self).rate_to(center), most) and @demand == old @demand
-  claim @rate_to(center) == (old self).rate_to(center) - result
+pub fn Split.headroom_at(self, center: Str) -> Rate { @headroom.get(center) else 0 }
+
+// The most that it lets the edge send to a center.
+pub fn Split.load_on(self, center: Str) -> Size { @rate_to(center) + @headroom_at(center) }
+
+// Takes up to `most` from a center's share, and returns how much that was.
+fn lower(edit shares: Shares, center: Str, most: Size) -> Rate {
+  share = shares.get(center) else return 0
+  rate = min(share, most)
+  if rate == share { shares.swap_remove(center) } else { shares[center] = share - rate }
+  rate
+}
+
+// Takes away up to `most` of the headroom at a center, and returns how much that was.
+pub fn Split.cut_headroom(edit self, center: Str, most: Size) -> Rate {
+  claim result == min((old self).headroom_at(center), most)
+  claim identical(self, Split { ..old self, headroom: @headroom })
+  claim @headroom_at(center) == (old self).headroom_at(center) - result
   claim every other: Text {
-    other == center or @rate_to(other) == (old self).rate_to(other)
+    other == center or @headroom_at(other) == (old self).headroom_at(other)
   }
 
-  claim every name, _ in @assigned { (old @assigned).has(name) }
+  lower(edit @headroom, center, most)
+}
 
-  share = @rate_to(center)
-  rate = min(share, most)
-  if rate == share { @assigned.swap_remove(center) } else { @assigned[center] = share - rate }
-  @unserved += rate
-  rate
+// Takes up to `most` off a center's load, headroom first, and returns how much that was. Visitors
+// who lose their place use the headroom at other centers.
+pub fn Split.cut(edit self, center: Str, most: Size, delays: Map<Text, DelayMs>) -> Size {
+  claim result == min((old self).load_on(center), most) and @demand == old @demand
+  claim @load_on(center) == (old self).load_on(center) - result
+  claim every other: Text {
+    other == center or @load_on(other) == (old self).load_on(other)
+  }
+
+  taken = @cut_headroom(center, most)
+  dropped = lower(edit @assigned, center, most - taken)
+  @unserved += dropped
+  for name in nearest_first(@headroom.keys(), delays) {
+    used = lower(edit @headroom, name, @unserved)
+    if used > 0 { @assigned[name] = (@assigned.get(name) else 0) + used }
+    @unserved -= used
+  }
+
+  taken + dropped
 }

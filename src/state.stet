@@ -101,14 +101,15 @@ spec fn State.starts_edges_ahead_of(self, before: State) -> Bool {
   }
 }
 
-// No restricted class has a share outside its regions.
+// No restricted class has a share or headroom outside its regions.
 spec fn State.is_in_regions(self) -> Bool {
   every name: Text {
     if @edges.row(name) is some(site) {
       every key, split in site.splits {
         if @classes.row(key) is some(class) and class.regions is some(regions) {
-          every to, _ in split.assigned {
-            @centers.row(to) is some(center) and regions.has(center.region)
+          every to: Text {
+            split.load_on(to) == 0
+              or (@centers.row(to) is some(center) and regions.has(center.region))
           }
         }
       }
@@ -295,7 +296,7 @@ spec fn State.has_no_share_of(self, center: Str) -> Bool {
   every name: Text {
     if @edges.row(name) is some(site) {
       site.exact_leaving(center) == 0
-        and every _, split in site.splits { not split.assigned.has(center) }
+        and every _, split in site.splits { split.load_on(center) == 0 }
     }
   }
 }
@@ -321,7 +322,8 @@ fn State.keeps_to_regions(self, site: Edge) -> Bool {
   site.splits.all((name, split) => {
     class = @classes.get(name) else return false
     regions = class.regions else return true
-    split.assigned.all((to, _) => @centers.get(to) is some(center) and regions.has(center.region))
+    used = split.assigned.keys() + split.headroom.keys()
+    used.all(to => @centers.get(to) is some(center) and regions.has(center.region))
   })
 }
 

@@ -1,5 +1,6 @@
 // Each test breaks a rule in `State.rules` on purpose, so that it's noticed if the rule is weakened
 // or removed.
+import ./split { Allotment }
 import ./topology { Name, Rate }
 
 fn one_center() -> State {
@@ -13,7 +14,8 @@ fn one_center() -> State {
 fn State.sending(take self, name: Str, rate: Rate) -> State {
   var site = @edges.get(name) else Edge.new()
   demand: edge.Demand = Map.of_pairs([("web", 1000)])
-  wanted: edge.Assignment = Map.of_pairs([("web", Map.of_pairs([("ohio", rate)]))])
+  wanted: edge.Assignment =
+    Map.of_pairs([("web", Allotment { assigned: Map.of_pairs([("ohio", rate)]) })])
   version = @new_version()
   site.report(demand, Map.of_pairs([("ohio", 5)]), @topology(), version)
   site.issue(site.fit(demand, wanted, one_center().topology()), @new_version())

@@ -50,6 +50,16 @@ pub fn Topology.permits(self, class_name: Str, center_name: Str) -> Bool {
   regions.has(center.region)
 }
 
+// The headroom that an edge with this demand wants in a class.
+pub fn Topology.wanted_headroom(self, class_name: Str, demand: Rate) -> Rate {
+  claim if @classes.get(class_name) is some(class) {
+    0 <= 100 * result - demand * class.headroom_percent < 100
+  }
+
+  class = @classes.get(class_name) else return 0
+  (demand * class.headroom_percent).ceil_div(100)
+}
+
 pub fn Topology.is_evacuated(self, name: Str) -> Bool {
   @centers.get(name) is some(center)
     and (center.is_evacuated or @evacuated_regions.has(center.region))

@@ -12,8 +12,8 @@ proof fn equal_edges_agree(a: Edge, b: Edge) {
   claim every center: Text {
     exact_load_on(a.splits, center) == exact_load_on(b.splits, center)
   } by {
-    sum_le_by_key(a.splits, b.splits, split => split.assigned.get(center) else 0)
-    sum_le_by_key(b.splits, a.splits, split => split.assigned.get(center) else 0)
+    sum_le_by_key(a.splits, b.splits, split => split.load_on(center))
+    sum_le_by_key(b.splits, a.splits, split => split.load_on(center))
   }
 
   claim every center: Text { not a.adds_to(b, center) }
