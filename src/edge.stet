@@ -82,6 +82,10 @@ pub spec fn exact_load_on(splits: Splits, center: Str) -> Int {
   splits.values().sum(split => split.load_on(center))
 }
 
+pub spec fn exact_headroom_at(splits: Splits, center: Str) -> Int {
+  splits.values().sum(split => split.headroom_at(center))
+}
+
 pub spec fn wanted_load_on(wanted: Assignment, center: Str) -> Int {
   wanted.values().sum(shares => shares.load_on(center))
 }
@@ -173,6 +177,14 @@ pub fn load_on(splits: Splits, center: Str) -> Int {
 }
 
 pub fn Edge.planned(self, center: Str) -> Int { load_on(@splits, center) }
+
+pub fn Edge.headroom(self, center: Str) -> Int {
+  claim result == exact_headroom_at(@splits, center)
+
+  var total = 0
+  for _, split in @splits { total += split.headroom_at(center) }
+  total
+}
 
 pub fn Edge.arriving(self, center: Str) -> Int {
   claim result == @exact_arriving(center)

@@ -1,7 +1,7 @@
 // All of the edges and centers together, and the limits on one step.
 import ./edge {
-  Amounts, Assignment, Edge, Splits, carries_out, wanted_load_on, exact_load_on, has_same_demand,
-  load_on, silent_after_steps, stays_in_regions,
+  exact_headroom_at, Amounts, Assignment, Edge, Splits, carries_out, wanted_load_on, exact_load_on,
+  has_same_demand, load_on, silent_after_steps, stays_in_regions,
 }
 import ./sums { sum_le_by_key }
 import ./topology { Center, Topology }
@@ -25,6 +25,19 @@ pub fn Fleet.planned(self, center: Str) -> Int {
 
   var total = 0
   for _, edge in @edges { total += edge.planned(center) }
+  total
+}
+
+// The part of a center's planned load that's headroom.
+pub spec fn Fleet.exact_headroom(self, center: Str) -> Int {
+  @edges.values().sum(edge => exact_headroom_at(edge.splits, center))
+}
+
+pub fn Fleet.headroom(self, center: Str) -> Int {
+  claim result == @exact_headroom(center)
+
+  var total = 0
+  for _, edge in @edges { total += edge.headroom(center) }
   total
 }
 

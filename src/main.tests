@@ -903,3 +903,36 @@ test "a class's headroom is a whole percentage, which is 0 if it's left out" {
     expect fleet_status().int_at("classes.web.headroom_percent") == 0
   })
 }
+
+fn paris_with(web: Int) -> Site { Site { ..paris, web } }
+
+fn Site.split(self) -> Text {
+  engineer().get("/edges/{@name}/splits").json_at("splits.web")
+}
+
+fn Site.headroom(self) -> Text {
+  engineer().get("/edges/{@name}/splits").json_at("splits.web.headroom")
+}
+
+// A center's planned load, and its headroom, arriving and leaving traffic.
+fn load_at(center: Str) -> List<Int> {
+  shown = fleet_status()
+  ["planned", "headroom", "arriving", "leaving"].map(
+    part => shown.int_at("centers.{center}.{part}")
+  )
+}
+
+test "a fall in demand stays as headroom, until the center is evacuated" {
+  with_paris_in_dublin(() => {
+    expect define_web("20").status() == 204
+    paris_with(100).keep_up()
+    expect paris.headroom() == `{"dublin":20}` and load_at("dublin") == [120, 20, 0, 0]
+    expect fleet_status().int_at("edges.paris.headroom") == 20
+
+    path = each("/centers/dublin/evacuation", "/regions/earth/evacuation")
+    expect engineer().put(path, "").status() == 204
+    expect paris.headroom() == `{}` and load_at("dublin") == [100, 0, 0, 20]
+    paris_with(90).report()
+    expect paris.headroom() == `{}` and load_at("dublin") == [90, 0, 0, 30]
+  })
+}

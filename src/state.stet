@@ -168,7 +168,7 @@ pub fn State.remove_edge(edit self, removed: Str) {
   @edges.remove(removed)
 }
 
-// Fits every edge to the restrictions as they are now.
+// Fits every edge to the classes and the evacuations as they are now.
 pub fn State.restrict_edges(edit self) {
   claim every name: Text { @has_no_word_from(old self, name) }
   claim @is_in_regions()
@@ -271,6 +271,9 @@ pub State is saved_state.Stored {
 
     tx.guard_rule("restricted traffic stays in its regions", in_regions)
 
+    cleared = centers.all().keys().all(name => keeps_clear(before, after, name))
+    tx.guard_rule("an evacuated center has no headroom", cleared)
+
     in_limits =
       centers.all().to_list().all(((name, center)) => keeps_to_limits(before, after, name, center))
     tx.guard_rule("only a step raises a center's load, and only within its limits", in_limits)
@@ -325,6 +328,23 @@ fn State.keeps_to_regions(self, site: Edge) -> Bool {
     used = split.assigned.keys() + split.headroom.keys()
     used.all(to => @centers.get(to) is some(center) and regions.has(center.region))
   })
+}
+
+fn State.has_evacuated(self, name: Str) -> Bool {
+  @centers.get(name) is some(center)
+    and (center.is_evacuated or @evacuated_regions.has(center.region))
+}
+
+fn keeps_clear(before: State, after: State, center: Str) -> Bool {
+  if not after.has_evacuated(center) { return true }
+  if not before.has_evacuated(center) {
+    return after.edges.all().values().all(site => site.headroom(center) == 0)
+  }
+
+  after.edges.all_changes(
+    before.edges,
+    (_, _, new_edge) => (new_edge?.headroom(center) else 0) == 0,
+  )
 }
 
 // Each edge is judged by itself, since one that's told to leave a center may not have left yet.

@@ -118,3 +118,52 @@ test "a rise counts even if the same step takes it back" {
   after = one_center().sending("paris", rate).sending("paris", 0).as_steps_from(one_center(), 1)
   expect allows(one_center(), after) == (rate == 30)
 }
+
+// Paris's demand falls from 20 to 10, which leaves 10 of headroom at Ohio.
+fn State.with_headroom(take self) -> State {
+  var known = one_center().topology()
+  known.classes["web"].headroom_percent = 100
+  version = @new_version()
+  expect @edges.update("paris", site => {
+    site.report(Map.of_pairs([("web", 10)]), copy site.delays, known, version)
+  })
+
+  expect @fleet().headroom("ohio") == 10
+  self
+}
+
+fn State.evacuated(take self, is_whole_region: Bool) -> State {
+  if is_whole_region {
+    @evacuated_regions.add("us")
+  } else {
+    expect @centers.update("ohio", center => { center.is_evacuated = true })
+  }
+
+  self
+}
+
+test "an evacuated center neither keeps headroom nor gets any" {
+  is_whole_region = each(true, false)
+  busy = one_center().sending("paris", 20)
+  (spare, evacuated) = ((copy busy).with_headroom(), (copy busy).evacuated(is_whole_region))
+  both = (copy spare).evacuated(is_whole_region)
+  expect allows(busy, spare) and allows(busy, evacuated)
+  expect not allows(spare, both) and not allows(evacuated, both)
+}
+
+test "a restriction can't leave headroom outside its regions" {
+  var before = one_center().sending("paris", 20), known = one_center().topology()
+  known.classes["web"].headroom_percent = 100
+  known.centers["utah"] = Center { region: "west", warming_limit: 30, capacity: 100 }
+  before.centers.put("utah", known.centers["utah"])
+  var site = before.edges.get("paris") else panic("it has just been added")
+  wanted = Allotment {
+    ..site.splits["web"].allotment(),
+    headroom: Map.of_pairs([("utah", each(0, 5))]),
+  }
+
+  site.report(Map.of_pairs([("web", 20)]), Map.of_pairs([("ohio", 5), ("utah", 9)]), known, 8)
+  site.issue(site.fit(site.demand(), Map.of_pairs([("web", wanted)]), known), 9)
+  before.edges.put("paris", site)
+  expect allows(before, (copy before).restricted_to("us")) == (wanted.headroom["utah"] == 0)
+}

@@ -50,6 +50,11 @@ pub fn Topology.permits(self, class_name: Str, center_name: Str) -> Bool {
   regions.has(center.region)
 }
 
+// If no class does, then no split has any.
+pub fn Topology.wants_headroom(self) -> Bool {
+  @classes.any((_, class) => class.headroom_percent > 0)
+}
+
 // The headroom that an edge with this demand wants in a class.
 pub fn Topology.wanted_headroom(self, class_name: Str, demand: Rate) -> Rate {
   claim if @classes.get(class_name) is some(class) {

@@ -4,7 +4,7 @@ import error
 import server/http { Request, Response }
 import server/verbs { Verbs }
 import ../callers { Engineer }
-import ../state { database }
+import ../state { State, database }
 import ../topology { Name }
 
 pub fn add_routes(edit router: http.Router<Text>) {
@@ -28,8 +28,14 @@ fn set_evacuated(caller: Engineer, request: Request, name: Str, is_evacuated: Bo
       fail error.not_found()
     }
 
+    if is_evacuated { clear_headroom(edit state) }
     http.empty(204)
   })
+}
+
+// An evacuated center's visitors wait for the steps, but its headroom goes at once.
+fn clear_headroom(edit state: State) {
+  if state.topology().wants_headroom() { state.restrict_edges() }
 }
 
 // A region with no centers is refused, since a misspelled evacuation mustn't seem to have worked.
@@ -37,6 +43,7 @@ fn evacuate_region(caller: Engineer, request: Request, region: Name) -> Response
   database.write(request, caller, (state, _) => {
     if state.topology().centers_in(region).is_empty() { fail error.not_found() }
     state.evacuated_regions.add(region)
+    clear_headroom(edit state)
     http.empty(204)
   })
 }

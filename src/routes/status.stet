@@ -24,6 +24,7 @@ data CenterStatus {
   warming_limit: Int,
   is_evacuated: Bool,
   planned: Int,
+  headroom: Int,
   arriving: Int,
   leaving: Int,
 }
@@ -31,7 +32,14 @@ data CenterStatus {
 data ClassStatus { regions: List<Name>?, headroom_percent: Int }
 ClassStatus is Json { writes_null = true }
 
-data EdgeStatus { version: Int, confirmed: Int, is_silent: Bool, demand: Int, unserved: Int }
+data EdgeStatus {
+  version: Int,
+  confirmed: Int,
+  is_silent: Bool,
+  demand: Int,
+  headroom: Int,
+  unserved: Int,
+}
 
 fn show(_: Engineer, request: Request) -> Status {
   database.read(request, state => {
@@ -64,6 +72,7 @@ fn center_status(fleet: Fleet, name: Str, center: Center) -> CenterStatus {
     warming_limit: center.warming_limit,
     is_evacuated: fleet.topology.is_evacuated(name),
     planned: fleet.planned(name),
+    headroom: fleet.headroom(name),
     arriving: fleet.arriving(name),
     leaving: fleet.leaving(name),
   }
@@ -76,6 +85,7 @@ fn edge_status(fleet: Fleet, edge: Edge) -> EdgeStatus {
     confirmed: edge.confirmed,
     is_silent: fleet.is_silent(edge),
     demand: splits.sum(split => split.demand),
+    headroom: splits.sum(split => split.headroom.values().sum()),
     unserved: splits.sum(split => split.unserved),
   }
 }
