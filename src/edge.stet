@@ -58,6 +58,36 @@ pub spec fn has_same_demand(a: Splits, b: Splits) -> Bool {
   every class: Text { a.get(class)?.demand == b.get(class)?.demand }
 }
 
+// Only their headroom may differ.
+pub spec fn has_same_visitors(a: Splits, b: Splits) -> Bool {
+  every class: Text {
+    a.get(class)?.demand == b.get(class)?.demand
+      and a.get(class)?.unserved == b.get(class)?.unserved
+      and identical(a.get(class)?.assigned, b.get(class)?.assigned)
+  }
+}
+
+pub spec fn has_no_more_load(after: Splits, before: Splits) -> Bool {
+  every class, split in after {
+    before.get(class) is some(was) and every to: Text { split.load_on(to) <= was.load_on(to) }
+  }
+}
+
+// `after` has lost as much of `excess` as `before` had in headroom, and `left` is the rest.
+pub spec fn has_lost_headroom(
+  after: Splits,
+  before: Splits,
+  excess: Amounts,
+  left: Amounts,
+) -> Bool {
+  has_same_visitors(after, before) and has_no_more_load(after, before) and every center: Text {
+    taken = min(exact_headroom_at(before, center), excess.get(center) else 0)
+    exact_headroom_at(after, center) == exact_headroom_at(before, center) - taken
+      and exact_load_on(after, center) == exact_load_on(before, center) - taken
+      and (left.get(center) else 0) == (excess.get(center) else 0) - taken
+  }
+}
+
 pub spec fn has_no_new_center(after: Splits, before: Splits) -> Bool {
   every class, split in after {
     before.get(class) is some(was)
@@ -452,6 +482,53 @@ pub fn Edge.confirm(edit self, version: Int) {
   @backlogs.retain((_, backlog) => not backlog.is_empty())
 }
 
+// Returns how much of `amount` it couldn't cut, for lack of headroom at the center.
+fn cut_headroom_at(edit splits: Splits, center: Str, amount: Size) -> Size {
+  claim result == max(amount - exact_headroom_at(old splits, center), 0)
+  claim every name: Text {
+    taken = if name == center { amount - result } else { 0 }
+    exact_headroom_at(splits, name) == exact_headroom_at(old splits, name) - taken
+      and exact_load_on(splits, name) == exact_load_on(old splits, name) - taken
+  }
+
+  claim has_same_visitors(splits, old splits) and has_no_more_load(splits, old splits)
+
+  var left = amount
+  for _, edit split in splits { left -= split.cut_headroom(center, left) }
+  left
+}
+
+fn cut_headroom(edit splits: Splits, excess: Amounts) -> Amounts {
+  claim has_lost_headroom(splits, old splits, excess, result)
+
+  var left: Amounts = Map()
+  for center, amount in excess {
+    invariant every name: Text {
+      done = if _rest.has(name) { 0 } else { excess.get(name) else 0 }
+      taken = min(exact_headroom_at(old splits, name), done)
+      exact_headroom_at(splits, name) == exact_headroom_at(old splits, name) - taken
+        and exact_load_on(splits, name) == exact_load_on(old splits, name) - taken
+        and (left.get(name) else 0) == done - taken
+    }
+
+    invariant has_same_visitors(splits, old splits) and has_no_more_load(splits, old splits)
+
+    left[center] = cut_headroom_at(edit splits, center, amount)
+  }
+
+  left
+}
+
+// Takes as much of `excess` as it can out of the edge's headroom, and returns the rest.
+pub fn Edge.shed_headroom(edit self, excess: Amounts, version: Int) -> Amounts {
+  claim has_lost_headroom(@splits, old @splits, excess, result)
+
+  var splits = @splits
+  left = cut_headroom(edit splits, excess)
+  @issue(splits, version)
+  left
+}
+
 // Returns how much of `amount` it couldn't cut, for lack of traffic on the center.
 fn cut(edit splits: Splits, center: Str, amount: Size, delays: Map<Text, DelayMs>) -> Size {
   claim exact_load_on(splits, center) == exact_load_on(old splits, center) - (amount - result)
@@ -468,7 +545,8 @@ fn cut(edit splits: Splits, center: Str, amount: Size, delays: Map<Text, DelayMs
   left
 }
 
-// Leaves as much of `excess` unserved as the edge was sending, and returns the rest.
+// Takes as much of `excess` as it can off the edge's loads, and returns the rest. The headroom goes
+// from every center first, so that no visitor is moved into any that's about to be cut.
 pub fn Edge.shed(edit self, excess: Amounts, version: Int) -> Amounts {
   claim every center: Text {
     load = exact_load_on(old @splits, center)
@@ -481,10 +559,12 @@ pub fn Edge.shed(edit self, excess: Amounts, version: Int) -> Amounts {
   claim has_no_new_center(@splits, old @splits)
 
   var splits = @splits, left: Amounts = Map()
-  for center, amount in excess {
+  visitors = cut_headroom(edit splits, excess)
+  spec trimmed = splits
+  for center, amount in visitors {
     invariant every name: Text {
-      load = exact_load_on(@splits, name)
-      done = if _rest.has(name) { 0 } else { excess.get(name) else 0 }
+      load = exact_load_on(trimmed, name)
+      done = if _rest.has(name) { 0 } else { visitors.get(name) else 0 }
       exact_load_on(splits, name) == max(load - done, 0)
         and (left.get(name) else 0) == max(done - load, 0)
     }

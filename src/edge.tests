@@ -178,3 +178,19 @@ test "of two centers that are as near, the first by name has its headroom used f
   edge.report(web(95), tied, wanting(100), 4)
   expect edge.splits["web"].assigned == Map.of_pairs([("dublin", 95)])
 }
+
+test "withdrawing takes headroom in any class before visitors, who use what's left" {
+  var known = wanting(100), edge = edge_with_headroom()
+  known.classes["api"] = known.classes["web"]
+  demand: Demand = Map.of_pairs([("web", 100), ("api", 30)])
+  var wanted = edge.assignment()
+  wanted["api"] = Allotment {
+    assigned: Map.of_pairs([("dublin", 30)]),
+    headroom: Map.of_pairs([("dublin", 5)]),
+  }
+
+  edge.issue(edge.fit(demand, wanted, known), 3)
+  edge.withdraw_arrivals(4)
+  expect edge.summary() == (100, 20, 10) and edge.splits["api"].unserved == 0
+  expect edge.splits.all((_, split) => split.headroom.is_empty())
+}

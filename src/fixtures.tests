@@ -2,7 +2,7 @@
 import ./edge { DelayMs, Edge }
 import ./fleet { Fleet, Plan }
 import ./split { Allotment }
-import ./topology { Center, Class, Name, Rate, Topology }
+import ./topology { Center, Class, Name, Percent, Rate, Topology }
 
 // Each center is a name, a region and a capacity. The class "web" may go anywhere, and "private"
 // has to stay in the EU.
@@ -49,4 +49,19 @@ pub fn step_to(edit fleet: Fleet, shares: [(Text, Text, Text, Rate)]) {
 
   version = next_version(fleet)
   fleet.take_step(plan, version)
+}
+
+pub fn want_headroom(edit fleet: Fleet, percent: Percent) {
+  for _, edit class in fleet.topology.classes { class.headroom_percent = percent }
+}
+
+// Gives an edge headroom in a class, whatever the limits, and has it confirm that.
+pub fn grant(edit fleet: Fleet, name: Str, class: Str, center: Str, rate: Rate) {
+  version = next_version(fleet)
+  edit edge = fleet.edges[name]
+  var wanted = Map.of_pairs(edge.splits.map((key, split) => (key, split.allotment())))
+  wanted[class].headroom[center] = rate
+  edge.issue(edge.fit(edge.demand(), wanted, fleet.topology), version)
+  expect edge.splits[class].headroom_at(center) == rate
+  confirm(edit fleet, name)
 }

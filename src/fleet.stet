@@ -1,12 +1,13 @@
 // All of the edges and centers together, and the limits on one step.
 import ./edge {
   exact_headroom_at, Amounts, Assignment, Edge, Splits, carries_out, wanted_load_on, exact_load_on,
-  has_same_demand, load_on, silent_after_steps, stays_in_regions,
+  has_same_demand, has_same_visitors, has_no_more_load, load_on, silent_after_steps,
+  stays_in_regions,
 }
 import ./sums { sum_le_by_key }
 import ./topology { Center, Topology }
 
-pub const versions_per_step = 3
+pub const versions_per_step = 5
 
 pub data Fleet { topology: Topology, edges: Map<Text, Edge>, steps_taken: Int = 0 }
 
@@ -170,6 +171,11 @@ pub spec fn Fleet.is_safe_step_from(self, before: Fleet) -> Bool {
 
 pub spec fn Fleet.is_within_capacity(self) -> Bool {
   every name, center in @topology.centers { @exact_planned(name) <= center.capacity }
+}
+
+// A surge could use all of a center's headroom at once.
+pub spec fn Fleet.can_warm_for_headroom(self) -> Bool {
+  every name, center in @topology.centers { @exact_headroom(name) <= center.warming_limit }
 }
 
 proof fn stays_safe(before: Fleet, safe: Fleet, after: Fleet) {
@@ -445,9 +451,61 @@ fn Fleet.excess(self) -> Amounts {
   excess
 }
 
+// How much more headroom each center has than its warming limit.
+fn Fleet.excess_headroom(self) -> Amounts {
+  claim if @can_warm_for_headroom() { result.is_empty() }
+  claim every name, center in @topology.centers {
+    (result.get(name) else 0) == max(@exact_headroom(name) - center.warming_limit, 0)
+  }
+
+  var excess: Amounts = Map()
+  for name, center in @topology.centers {
+    over = @headroom(name) - center.warming_limit
+    if over > 0 { excess[name] = over }
+  }
+
+  excess
+}
+
+// The edges that were heard from last give way first, since they're the likeliest to obey, and
+// silent ones last.
+fn Fleet.first_to_give_way(self) -> List<Text> {
+  claim every name, _ in @edges { result.has(name) }
+
+  @edges.keys().sorted_by(name => (@is_silent(@edges[name]), -@edges[name].last_heard_step))
+}
+
+// Each edge has the visitors that it had `before`, and no more headroom.
+spec fn Fleet.keeps_visitors_of(self, before: Fleet) -> Bool {
+  every name, edge in @edges {
+    before.edges.get(name) is some(was)
+      and has_same_visitors(edge.splits, was.splits)
+      and has_no_more_load(edge.splits, was.splits)
+  }
+}
+
+// Takes `excess` out of these edges' headroom, in turn, as far as they have any.
+fn Fleet.shed_headroom(edit self, names: [Text], excess: Amounts, version: Int) {
+  claim if excess.is_empty() { identical(self, old self) }
+  claim every center: Text { @adds_nothing(old self, center) }
+  claim if (every name, _ in old @edges { names.has(name) }) {
+    every center: Text {
+      @exact_headroom(center)
+        == max((old self).exact_headroom(center) - (excess.get(center) else 0), 0)
+    }
+  }
+
+  claim @keeps_visitors_of(old self) and @keeps_demand_of(old self)
+  claim @follows(old self) and @steps_taken == old @steps_taken
+  claim if (old self).keeps_to_regions() { @keeps_to_regions() }
+
+  if excess.is_empty() { return }
+  var left = excess
+  for name in names { left = @edges[name].shed_headroom(left, version) }
+}
+
 // The planner relieves a center too, but not of silent edges, nor of a loss that came after it had
-// planned. The edges that were heard from last give way first, since they're the likeliest to obey,
-// and silent ones last.
+// planned.
 fn Fleet.shed_excess(edit self, version: Int) {
   claim if (old self).is_within_capacity() { identical(self, old self) }
   claim every center: Text { @adds_nothing(old self, center) }
@@ -461,7 +519,7 @@ fn Fleet.shed_excess(edit self, version: Int) {
 
   var excess = @excess()
   if excess.is_empty() { return }
-  names = @edges.keys().sorted_by(name => (@is_silent(@edges[name]), -@edges[name].last_heard_step))
+  names = @first_to_give_way()
   for done, name in names {
     invariant every key, _ in @edges { names.has(key) }
     invariant every to, center in @topology.centers {
@@ -487,10 +545,30 @@ fn Fleet.shed_excess(edit self, version: Int) {
   }
 }
 
-// Issues the plan, and then the cuts that silence and lost capacity call for.
+// Cuts each center's load to its capacity, and its headroom to its warming limit. Headroom goes
+// before any visitor, except that a silent edge's only goes before its own.
+fn Fleet.cut_to_limits(edit self, version: Int) {
+  claim @is_within_capacity() and @can_warm_for_headroom()
+  claim if (old self).is_within_capacity() { @keeps_visitors_of(old self) }
+  claim if (old self).is_within_capacity() and (old self).can_warm_for_headroom() {
+    identical(self, old self)
+  }
+
+  claim every center: Text { @adds_nothing(old self, center) }
+  claim @keeps_demand_of(old self)
+  claim @follows(old self) and @steps_taken == old @steps_taken
+  claim if (old self).keeps_to_regions() { @keeps_to_regions() }
+
+  listening = @first_to_give_way().filter(name => not @is_silent(@edges[name]))
+  @shed_headroom(listening, @excess(), version)
+  @shed_excess(version + 1)
+  @shed_headroom(@first_to_give_way(), @excess_headroom(), version + 2)
+}
+
+// Issues the plan, and then the cuts that silence and lowered limits call for.
 fn Fleet.issue_step(edit self, plan: Plan, version: Int) {
   claim @is_safe_step_from(old self)
-  claim @is_within_capacity()
+  claim @is_within_capacity() and @can_warm_for_headroom()
   claim @keeps_demand_of(old self)
   claim @follows(old self) and @steps_taken == old @steps_taken
   claim if (old self).keeps_to_regions() { @keeps_to_regions() }
@@ -501,7 +579,7 @@ fn Fleet.issue_step(edit self, plan: Plan, version: Int) {
         or if plan.get(name) is some(wanted) {
           carries_out(edge.splits, wanted)
         } else {
-          identical((old @edges).get(name), some(edge))
+          (old @edges).get(name) is some(was) and has_same_visitors(edge.splits, was.splits)
         }
     }
   }
@@ -517,10 +595,13 @@ fn Fleet.issue_step(edit self, plan: Plan, version: Int) {
 
   prove if (old self).is_within_capacity() { issued.is_within_capacity() }
   prove if (old self).is_within_capacity() { @is_within_capacity() }
-  @shed_excess(version + 2)
+  @cut_to_limits(version + 2)
   prove if (old self).is_within_capacity() {
     every name, edge in @edges {
-      @counts_as_silent(edge) or identical(issued.edges.get(name), some(edge))
+      @counts_as_silent(edge)
+        or (issued.edges.get(name) is some(was)
+          and has_same_visitors(edge.splits, was.splits)
+          and has_no_more_load(edge.splits, was.splits))
     }
   }
 
@@ -531,7 +612,7 @@ fn Fleet.issue_step(edit self, plan: Plan, version: Int) {
 // versions, starting at `version`.
 pub fn Fleet.step(edit self, plan: Plan, version: Int) {
   claim @is_safe_step_from(old self)
-  claim @is_within_capacity()
+  claim @is_within_capacity() and @can_warm_for_headroom()
   claim @keeps_demand_of(old self)
   claim @follows(old self) and @steps_taken == old @steps_taken + 1
   claim if (old self).keeps_to_regions() { @keeps_to_regions() }
@@ -543,7 +624,7 @@ pub fn Fleet.step(edit self, plan: Plan, version: Int) {
         or if plan.get(name) is some(wanted) {
           carries_out(edge.splits, wanted)
         } else {
-          (old @edges).get(name) is some(was) and edge.differs_only_in_count(was)
+          (old @edges).get(name) is some(was) and has_same_visitors(edge.splits, was.splits)
         }
     }
   }

@@ -1,4 +1,4 @@
-import ./fixtures { confirm, fleet_of, next_version, report, step_to }
+import ./fixtures { confirm, fleet_of, grant, next_version, report, step_to, want_headroom }
 import ./topology { Rate }
 
 fn two_edges(warming_limit: Rate) -> Fleet {
@@ -90,4 +90,61 @@ test "a step sheds just what's over capacity, from the edge that was heard from 
   capacity = fleet.topology.centers["dublin"].capacity
   expect (fleet.planned("dublin"), fleet.leaving("dublin")) == (capacity, 100 - capacity)
   expect fleet.edges[other].planned("dublin") == min(before, capacity)
+}
+
+// Paris and Rome each have 30 at Dublin, and 20 of headroom there. Paris has 10 more at Ohio.
+fn with_headroom() -> Fleet {
+  var fleet = fleet_of([("dublin", "eu", 100), ("ohio", "us", 100)], 1000)
+  want_headroom(edit fleet, 100)
+  for name in ["paris", "rome"] {
+    report(edit fleet, name, [("web", 30)], [("dublin", 10), ("ohio", 90)])
+    step_to(edit fleet, [(name, "web", "dublin", 30)])
+    grant(edit fleet, name, "web", "dublin", 20)
+  }
+
+  grant(edit fleet, "paris", "web", "ohio", 10)
+  fleet
+}
+
+fn silence_paris(edit fleet: Fleet) {
+  fleet.steps_taken += 12
+  confirm(edit fleet, "rome")
+}
+
+// Takes a step with an empty plan, and returns each edge's visitors and headroom at Dublin.
+fn cut_at_dublin(edit fleet: Fleet) -> List<(Int, Int)> {
+  version = next_version(fleet)
+  fleet.step(Map(), version)
+  fleet.edges.map((_, edge) => (Int(edge.splits["web"].rate_to("dublin")), edge.headroom("dublin")))
+}
+
+test "at a center that's over its capacity, every edge's headroom goes before any visitor" {
+  var fleet = with_headroom()
+  fleet.topology.centers["dublin"].capacity = 65
+  expect cut_at_dublin(edit fleet) == [(30, 0), (30, 5)]
+  fleet.topology.centers["dublin"].capacity = 56
+  expect cut_at_dublin(edit fleet) == [(26, 0), (30, 0)]
+  expect fleet.edges["paris"].splits["web"].rate_to("ohio") == 4
+}
+
+test "a silent edge's headroom goes after others' visitors, and before its own" {
+  var fleet = with_headroom()
+  silence_paris(edit fleet)
+  for (capacity, paris, rome) in [
+    (60, (30, 20), (10, 0)),
+    (35, (30, 5), (0, 0)),
+    (25, (25, 0), (0, 0)),
+  ] {
+    fleet.topology.centers["dublin"].capacity = capacity
+    expect cut_at_dublin(edit fleet) == [paris, rome]
+  }
+}
+
+test "headroom over a warming limit is cut whatever the plan, and a silent edge's last" {
+  var fleet = with_headroom()
+  silence_paris(edit fleet)
+  for (limit, paris, rome) in [(40, 20, 20), (25, 20, 5), (15, 15, 0)] {
+    fleet.topology.centers["dublin"].warming_limit = limit
+    expect cut_at_dublin(edit fleet) == [(30, paris), (30, rome)]
+  }
 }
