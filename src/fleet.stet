@@ -15,7 +15,7 @@ pub data Fleet { topology: Topology, edges: Map<Text, Edge>, steps_taken: Int = 
 pub type Plan = Map<Text, Assignment>
 
 // How much more each center may be given in this step.
-type Rooms = Map<Text, Size>
+pub type Rooms = Map<Text, Size>
 
 pub spec fn Fleet.exact_planned(self, center: Str) -> Int {
   @edges.values().sum(edge => exact_load_on(edge.splits, center))
@@ -87,6 +87,15 @@ pub fn Fleet.plannable_capacity(self, center: Str) -> Int {
   }
 
   max(left, 0)
+}
+
+pub fn Fleet.silent_headroom(self, center: Str) -> Int {
+  var total = 0
+  for _, edge in @edges {
+    if @is_silent(edge) { total += edge.headroom(center) }
+  }
+
+  total
 }
 
 spec fn Fleet.can_absorb(self, name: Str, gain: Int) -> Bool {
@@ -296,7 +305,7 @@ pub fn Fleet.take_step(edit self, plan: Plan, version: Int) {
   }
 }
 
-fn Fleet.rooms(self) -> Rooms {
+pub fn Fleet.rooms(self) -> Rooms {
   claim every center, room in result {
     @topology.centers.has(center) and not @can_absorb(center, room + 1)
   }
@@ -335,12 +344,23 @@ fn Fleet.issue_if_it_fits(
   claim if (old self).keeps_to_regions() { @keeps_to_regions() }
 
   edit edge = @edges.get(name) else return
-
-  // Half of a move, with its destination taken out, would drop visitors.
-  if not edge.can_follow(wanted, @topology) { return }
-  splits = edge.fit(edge.demand(), wanted, @topology)
-  rooms = rooms_left(rooms, edge.splits, splits) else return
+  splits = fitting_splits(edge, wanted, @topology, edit rooms) else return
   edge.issue(splits, version)
+}
+
+// Returns the splits that an edge's part gives it, and takes the room that they need. Returns none
+// if the part doesn't fit.
+pub fn fitting_splits(
+  edge: Edge,
+  wanted: Assignment,
+  topology: Topology,
+  edit rooms: Rooms,
+) -> Splits? {
+  // Half of a move, with its destination taken out, would drop visitors.
+  if not edge.can_follow(wanted, topology) { return none }
+  splits = edge.fit(edge.demand(), wanted, topology)
+  rooms = try rooms_left(rooms, edge.splits, splits)
+  splits
 }
 
 // Returns none if the change needs more room than a center has.

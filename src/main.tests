@@ -936,3 +936,63 @@ test "a fall in demand stays as headroom, until the center is evacuated" {
     expect paris.headroom() == `{}` and load_at("dublin") == [90, 0, 0, 30]
   })
 }
+
+// Dublin and Ohio can each take 1,000, and warm up by 100 a step. The class wants 20% of headroom.
+fn with_headroom(scene: fn()) {
+  with_server(() => {
+    for (name, region) in [("dublin", "eu"), ("ohio", "us")] {
+      expect define_center(name, region, 100).status() == 204
+      set_capacity(name, 1000)
+    }
+
+    expect define_web("20").status() == 204
+    scene()
+  })
+}
+
+fn set_capacity(center: Str, capacity: Int) {
+  body = json.object().put("capacity", capacity).finish()
+  expect engineer().put("/centers/{center}/report", body).status() == 204
+}
+
+fn set_ohio_limit(limit: Int) { expect define_center("ohio", "us", limit).status() == 204 }
+
+test "edges share headroom in proportion, up to the center's warming limit" {
+  with_headroom(() => {
+    (boston, denver) = (near_ohio("boston", 100), near_ohio("denver", 200))
+    expect define_web("0").status() == 204
+    for _ in 0..3 { step_with([boston, denver]) }
+    set_ohio_limit(30)
+    before = (boston.report(), denver.report())
+    expect define_web("20").status() == 204
+    expect (boston.report(), denver.report()) == before and load_at("ohio") == [300, 0, 0, 0]
+
+    for _ in 0..3 {
+      step_with([boston, denver])
+      expect (boston.headroom(), denver.headroom()) == (`{"ohio":10}`, `{"ohio":20}`)
+    }
+
+    set_ohio_limit(15)
+    step_with([boston, denver])
+    expect load_at("ohio") == [315, 15, 0, 0]
+    expect boston.unserved() == 0 and denver.unserved() == 0
+  })
+}
+
+test "an edge that falls silent loses the headroom that it hadn't confirmed" {
+  with_headroom(() => {
+    boston = near_ohio("boston", 100)
+    expect define_web("0").status() == 204
+    step_with([boston])
+    expect define_web("20").status() == 204
+    for _ in 1..=12 {
+      step_with([])
+      boston.report()
+      expect load_at("ohio") == [120, 20, 20, 0] and not boston.is_silent()
+    }
+
+    step_with([])
+    expect boston.is_silent() and load_at("ohio") == [100, 0, 0, 20]
+    expect boston.split() == `{"demand":100,"assigned":{"ohio":100},"headroom":{},"unserved":0}`
+  })
+}

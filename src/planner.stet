@@ -19,8 +19,15 @@ const evacuated_cost = 3 * in_the_way_cost
 // Traffic that stays at a center flows to `stay`. New traffic has to pass through `gate`.
 data CenterNodes { gate: Node, stay: Node }
 
+// The visitors' part of a step, which `headroom.complete` finishes.
+pub data Proposal {
+  // It leaves headroom where it is, since visitors may be using that by the time of the step.
+  plan: Plan,
+  needs: Map<Text, Int>,  // How much of each center's capacity visitors will need.
+}
+
 // A move that only lowers delay has to save more than `least_gain` for each request.
-pub fn next_step(fleet: Fleet, least_gain: DelayMs) -> Plan {
+pub fn next_step(fleet: Fleet, least_gain: DelayMs) -> Proposal {
   var streams = target.solve(fleet, least_gain)
   first_call.make_moves(fleet, edit streams)
   rooms = rooms_left(fleet, streams)
@@ -43,16 +50,18 @@ pub fn next_step(fleet: Fleet, least_gain: DelayMs) -> Plan {
 
   arcs = streams.map(stream => add_stream(edit network, stream, centers))
   solution = network.solve()
-  var plan: Plan = Map()
+  var plan: Plan = Map(), needs = Map<Text, Int>()
   for i, stream in streams {
     edit shares = plan.get_or_insert(stream.edge, Map()).get_or_insert(stream.class, Allotment {})
     for j, link in stream.links {
       rate = solution.total_on(arcs[i][j])
       if rate > 0 { shares.assigned[link.center] = rate }
+      if link.headroom > 0 { shares.headroom[link.center] = link.headroom }
+      needs.get_or_insert(link.center, 0) += link.target
     }
   }
 
-  plan
+  Proposal { plan, needs }
 }
 
 fn rooms_left(fleet: Fleet, streams: [Stream]) -> Map<Text, Int> {

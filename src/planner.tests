@@ -1,8 +1,9 @@
 import ./fixtures { confirm, fleet_of, next_version, report, step_to }
+import ./headroom
 import ./topology { Center, Rate }
 
 fn step(edit fleet: Fleet, least_gain: DelayMs = 0) {
-  plan = next_step(fleet, least_gain)
+  plan = headroom.complete(fleet, next_step(fleet, least_gain))
   version = next_version(fleet)
   fleet.step(plan, version)
 }

@@ -2,6 +2,7 @@
 import json { Json }
 import ./edge { DelayMs }
 import ./fleet { Fleet, versions_per_step }
+import ./headroom
 import ./planner
 import ./target { Stream }
 
@@ -28,7 +29,7 @@ pub fn of_losing(take fleet: Fleet, lost: [Text], least_gain: DelayMs) -> Previe
   now = outcome(fleet, target.list_streams(fleet, _ => true))
 
   for name in lost { fleet.topology.centers[name].capacity = 0 }
-  plan = planner.next_step(fleet, least_gain)
+  plan = headroom.complete(fleet, planner.next_step(fleet, least_gain))
   fleet.step(plan, version: Int.max_value() - versions_per_step)  // They only have to be new.
   after_first_step = outcome(fleet, target.list_streams(fleet, _ => true))
 

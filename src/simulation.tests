@@ -4,6 +4,7 @@ import random
 import ./edge { DelayMs, Splits }
 import ./fixtures { fleet_of, next_version, report }
 import ./fleet { Fleet }
+import ./headroom
 import ./model { Model }
 import ./planner
 import ./preview
@@ -152,7 +153,7 @@ fn World.send_report(edit self, i: Int) {
 }
 
 fn World.step(edit self, is_plan_stale: Bool) {
-  plan = planner.next_step(@fleet, @least_gain)
+  proposal = planner.next_step(@fleet, @least_gain)
   were_healthy = centers.filter(center => is_healthy(@fleet, center))
   if is_plan_stale { @disturb() }
 
@@ -164,6 +165,7 @@ fn World.step(edit self, is_plan_stale: Bool) {
     if site.newest() > site.confirmed { site.unconfirmed_steps += 1 }
   }
 
+  plan = headroom.complete(@fleet, proposal)
   @fleet.step(plan, version)
   @observe()
   for edit site in @sites { site.keep_promises() }

@@ -5,7 +5,9 @@ import ./callers { ForEdge }
 import ./edge {
   DelayMs, Demand, Edge, exact_load_on, has_same_demand, silent_after_steps, stays_in_regions,
 }
-import ./fleet { Fleet, Plan, versions_per_step }
+import ./fleet { Fleet, versions_per_step }
+import ./headroom
+import ./planner { Proposal }
 import ./sums { entries_sum_le, sum_le_by_key }
 import ./topology { Center, Class, Topology }
 
@@ -192,7 +194,7 @@ pub fn State.restrict_edges(edit self) {
   }
 }
 
-pub fn State.take_step(edit self, plan: Plan) {
+pub fn State.take_step(edit self, proposal: Proposal) {
   claim every name: Text { @has_no_word_from(old self, name) }
   claim if (old self).is_in_regions() { @is_in_regions() }
   claim @steps_taken == old @steps_taken + 1
@@ -203,6 +205,7 @@ pub fn State.take_step(edit self, plan: Plan) {
 
   var stepped = @fleet()
   spec loaded = stepped
+  plan = headroom.complete(stepped, proposal)
   stepped.step(plan, @last_version + 1)
   @last_version += versions_per_step
   @steps_taken = stepped.steps_taken

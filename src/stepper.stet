@@ -24,6 +24,6 @@ fn has_waited(interval: Duration) -> Bool { tasks.sleep(interval) is :woke }
 fn step(least_gain: DelayMs) {
   // Planning is done outside the change, so that reports don't wait for it.
   fleet = database.state().fleet()
-  plan = cores.compute(() => planner.next_step(fleet, least_gain)) else return
-  database.change(rules.no_caller(), (state, _) => state.take_step(plan))
+  proposal = cores.compute(() => planner.next_step(fleet, least_gain)) else return
+  database.change(rules.no_caller(), (state, _) => state.take_step(proposal))
 }

@@ -15,6 +15,7 @@ pub data Link {
   is_evacuated: Bool,
   current: Rate,
   target: Rate,
+  headroom: Rate,
   moved_in: Rate = 0,  // How much of `current` an evacuation's first call has just moved here.
 }
 
@@ -64,6 +65,7 @@ pub fn list_streams(fleet: Fleet, is_chosen: fn(Edge) -> Bool) -> List<Stream> {
           is_evacuated: fleet.topology.is_evacuated(center),
           current: split.rate_to(center),
           target: split.rate_to(center),
+          headroom: split.headroom_at(center),
         })
 
       streams.push(Stream { edge: name, class, demand: split.demand, links })

@@ -1,0 +1,70 @@
+import ./fixtures { confirm, fleet_of, next_version, report, want_headroom }
+import ./planner
+
+fn apply(edit fleet: Fleet, proposal: Proposal) {
+  plan = complete(fleet, proposal)
+  version = next_version(fleet)
+  fleet.step(plan, version)
+}
+
+// Takes steps that every edge confirms.
+fn run(edit fleet: Fleet, steps: Int) {
+  for _ in 0..steps {
+    apply(edit fleet, planner.next_step(fleet, 5))
+    for name in fleet.edges.keys() { confirm(edit fleet, name) }
+  }
+}
+
+fn headroom_of(fleet: Fleet, name: Str) -> List<Int> {
+  fleet.topology.centers.map((center, _) => fleet.edges[name].headroom(center))
+}
+
+fn three_centers() -> Fleet {
+  fleet_of([("cork", "eu", 1000), ("dublin", "eu", 1000), ("ohio", "us", 1000)], 1000)
+}
+
+test "those whom a center can't satisfy ask their next nearest, after those who asked it first" {
+  var fleet = three_centers()
+  report(edit fleet, "paris", [("web", 100)], [("cork", 10), ("dublin", 20), ("ohio", 90)])
+  report(edit fleet, "rome", [("web", 300)], [("cork", 10), ("ohio", 90)])
+  report(edit fleet, "oslo", [("private", 50)], [("dublin", 20), ("ohio", 10)])
+  run(edit fleet, 1)
+  want_headroom(edit fleet, 20)
+  fleet.topology.centers["cork"].capacity = 420
+  fleet.topology.centers["dublin"].warming_limit = 14
+  run(edit fleet, 1)
+  expect fleet.edges.keys().map(name => headroom_of(fleet, name))
+    == [[5, 4, 11], [15, 0, 45], [0, 10, 0]]
+}
+
+test "equal delays go by name" {
+  var fleet = three_centers()
+  want_headroom(edit fleet, 20)
+  report(edit fleet, "azores", [("web", 101)], [("ohio", 40), ("dublin", 40), ("cork", 41)])
+  run(edit fleet, 2)
+  expect headroom_of(fleet, "azores") == [0, 21, 0]
+}
+
+test "none is taken back just to give others headroom" {
+  var fleet = three_centers()
+  want_headroom(edit fleet, 20)
+  fleet.topology.centers["ohio"].warming_limit = 20
+  for name in ["boston", "denver"] {
+    report(edit fleet, name, [("web", 100)], [("ohio", 20)])
+    run(edit fleet, 8)
+  }
+
+  expect (headroom_of(fleet, "boston"), headroom_of(fleet, "denver")) == ([0, 0, 20], [0, 0, 0])
+}
+
+test "headroom takes no room from visitors, even if there's less than when the step was planned" {
+  var fleet = three_centers()
+  report(edit fleet, "boston", [("web", 100)], [("ohio", 20)])
+  run(edit fleet, 1)
+  want_headroom(edit fleet, 20)
+  report(edit fleet, "denver", [("web", 25)], [("ohio", 20)])
+  proposal = planner.next_step(fleet, 5)
+  fleet.topology.centers["ohio"].warming_limit = 30
+  apply(edit fleet, proposal)
+  expect fleet.edges["denver"].splits["web"].unserved == 0 and fleet.headroom("ohio") == 5
+}
