@@ -16,11 +16,25 @@ data Place { center: Text, delay_ms: DelayMs, headroom: Rate }
 
 fn Holder.held(self) -> Int { @places.sum(place => place.headroom) }
 
+fn Holder.held_beyond(self, delay_ms: Int) -> Int {
+  @places.sum(place => if place.delay_ms > delay_ms { place.headroom } else { 0 })
+}
+
+// Whatever that gives it beyond what it wants comes off its slowest centers.
+fn Holder.receive(edit self, rank: Int, rate: Int) {
+  @places[rank].headroom += rate
+  var left = @wanted
+  for edit place in @places {
+    place.headroom = min(place.headroom, left)
+    left -= place.headroom
+  }
+}
+
 // An amount for every center.
 type ByCenter = Map<Text, Int>
 
 // Returns the plan for the whole step.
-pub fn complete(fleet: Fleet, proposal: Proposal) -> Plan {
+pub fn complete(fleet: Fleet, proposal: Proposal, least_gain: DelayMs) -> Plan {
   if not fleet.topology.wants_headroom() { return proposal.plan }
 
   var holders = List<Holder>(), rooms = fleet.rooms()
@@ -45,6 +59,11 @@ pub fn complete(fleet: Fleet, proposal: Proposal) -> Plan {
   }))
 
   ask_in_turn(edit holders, edit offers, (holder, _) => holder.wanted - holder.held())
+  ask_in_turn(
+    edit holders,
+    edit offers,
+    (holder, place) => holder.held_beyond(place.delay_ms + least_gain),
+  )
   plan_of(holders)
 }
 
@@ -104,7 +123,7 @@ fn ask_in_turn(edit holders: [Holder], edit offers: ByCenter, ask: fn(Holder, Pl
       asks = queue.map(i => Rate(ask(holders[i], holders[i].places[rank])))
       shares = share_out(offers[center], asks)
       offers[center] -= shares.sum()
-      for at, i in queue { holders[i].places[rank].headroom += shares[at] }
+      for at, i in queue { holders[i].receive(rank, shares[at]) }
     }
   }
 }

@@ -1,8 +1,8 @@
-import ./fixtures { confirm, fleet_of, next_version, report, want_headroom }
+import ./fixtures { confirm, fleet_of, grant, next_version, report, want_headroom }
 import ./planner
 
 fn apply(edit fleet: Fleet, proposal: Proposal) {
-  plan = complete(fleet, proposal)
+  plan = complete(fleet, proposal, 5)
   version = next_version(fleet)
   fleet.step(plan, version)
 }
@@ -67,4 +67,44 @@ test "headroom takes no room from visitors, even if there's less than when the s
   fleet.topology.centers["ohio"].warming_limit = 30
   apply(edit fleet, proposal)
   expect fleet.edges["denver"].splits["web"].unserved == 0 and fleet.headroom("ohio") == 5
+}
+
+test "the slowest headroom moves first, into what's left once others have what they lack" {
+  var fleet = three_centers()
+  report(edit fleet, "paris", [("web", 100)], [("cork", 10), ("dublin", 20), ("ohio", 90)])
+  report(edit fleet, "rome", [("web", 50)], [("cork", 10)])
+  run(edit fleet, 1)
+  want_headroom(edit fleet, 20)
+  for center in ["dublin", "ohio"] { grant(edit fleet, "paris", "web", center, 10) }
+  fleet.topology.centers["cork"].warming_limit = 23
+  run(edit fleet, 1)
+  expect (headroom_of(fleet, "paris"), headroom_of(fleet, "rome")) == ([13, 7, 0], [10, 0, 0])
+}
+
+test "headroom doesn't speed up a move or an evacuation" {
+  var fleet = three_centers()
+  want_headroom(edit fleet, 20)
+  report(edit fleet, "paris", [("web", 100)], [("dublin", 10), ("ohio", 90)])
+  run(edit fleet, 1)
+  report(edit fleet, "paris", [("web", 100)], [("dublin", 90), ("ohio", 10)])
+  grant(edit fleet, "paris", "web", "ohio", 20)
+  fleet.topology.centers["ohio"].warming_limit = 30
+  fleet.topology.centers["dublin"].is_evacuated = each(false, true)
+  run(edit fleet, 1)
+  expect fleet.edges["paris"].splits["web"].rate_to("ohio") == 30
+  expect headroom_of(fleet, "paris") == [0, 0, 20]
+}
+
+test "visitors who use headroom while a step is being planned keep their place" {
+  var fleet = three_centers()
+  want_headroom(edit fleet, 20)
+  report(edit fleet, "paris", [("web", 100)], [("dublin", 10), ("ohio", 90)])
+  run(edit fleet, 1)
+  report(edit fleet, "rome", [("web", 25)], [("dublin", 10)])
+  fleet.topology.centers["dublin"].capacity = 130
+  proposal = planner.next_step(fleet, 5)
+  report(edit fleet, "paris", [("web", 115)], [("dublin", 10), ("ohio", 90)])
+  fleet.topology.centers["dublin"].is_evacuated = each(false, true)
+  apply(edit fleet, proposal)
+  expect fleet.edges["paris"].splits["web"].unserved == 0
 }

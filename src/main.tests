@@ -996,3 +996,133 @@ test "an edge that falls silent loses the headroom that it hadn't confirmed" {
     expect boston.split() == `{"demand":100,"assigned":{"ohio":100},"headroom":{},"unserved":0}`
   })
 }
+
+// Paris has confirmed 100 assigned and 20 of headroom, all at Dublin.
+fn with_paris_settled(scene: fn()) {
+  with_headroom(() => {
+    for _ in 0..2 { step_with([paris_with(100)]) }
+    scene()
+  })
+}
+
+test "headroom is granted where there's warming to spare, and then moves nearer" {
+  with_headroom(() => {
+    step_with([paris_with(100)])
+    expect (paris.shares(), paris.headroom()) == (`{"dublin":100}`, `{"ohio":20}`)
+    step_with([paris_with(100)])
+    for _ in 0..2 {
+      expect paris.split()
+        == `{"demand":100,"assigned":{"dublin":100},"headroom":{"dublin":20},"unserved":0}`
+      expect load_at("dublin") == [120, 20, 0, 0]
+      power_loss()
+      start([])
+    }
+  })
+}
+
+test "headroom only moves to save more than the least gain" {
+  with_headroom(() => {
+    (ohio_ms, expected) = each((15, `{"ohio":20}`), (16, `{"dublin":20}`))
+    for _ in 0..3 { step_with([Site { ..paris_at(10, ohio_ms), web: 100 }]) }
+    expect paris.headroom() == expected
+  })
+}
+
+test "a class that leaves the percentage out gets no headroom" {
+  with_headroom(() => {
+    define_classes()
+    for _ in 0..2 { step_with([paris_with(100)]) }
+    expect paris.headroom() == `{}` and planned_at("dublin") == 100
+  })
+}
+
+test "headroom serves a rise at once, and a fall gives it back" {
+  with_paris_settled(() => {
+    for (web, assigned, headroom, unserved, load) in [
+      (115, `{"dublin":115}`, `{"dublin":5}`, 0, [120, 5, 0, 0]),
+      (130, `{"dublin":120}`, `{}`, 10, [120, 0, 0, 0]),
+      (100, `{"dublin":100}`, `{"dublin":20}`, 0, [120, 20, 0, 0]),
+      (51, `{"dublin":51}`, `{"dublin":11}`, 0, [62, 11, 0, 58]),
+    ] {
+      paris_with(web).report()
+      expect (paris.shares(), paris.headroom(), paris.unserved()) == (assigned, headroom, unserved)
+      expect load_at("dublin") == load
+    }
+  })
+}
+
+test "demand that wavers within its headroom is never unserved" {
+  with_paris_settled(() => {
+    for step in 1..=20 {
+      site = paris_with(if step % 2 == 1 { 115 } else { 100 })
+      site.report()
+      expect site.unserved() == 0
+      step_with([site])
+      expect site.unserved() == 0
+    }
+  })
+}
+
+test "an evacuation uses a warming limit before headroom does" {
+  with_paris_settled(() => {
+    set_ohio_limit(30)
+    evacuate_dublin()
+    expect paris.headroom() == `{}` and load_at("dublin") == [100, 0, 0, 20]
+    if each(true, false) {
+      paris_with(110).report()
+      expect paris.unserved() == 10
+    }
+
+    for step in 1..=3 {
+      step_with([paris_with(100)])
+      expect planned_at("ohio") == 30 * step and paris.headroom() == `{}`
+    }
+
+    step_with([paris_with(100)])
+    expect (paris.shares(), paris.headroom()) == (`{"ohio":100}`, `{"ohio":20}`)
+  })
+}
+
+test "a lower percentage takes headroom away at once, and a bad one changes nothing" {
+  with_paris_settled(() => {
+    before = fleet_status().body
+    for percent in ["101", "-1", "2.5"] { expect define_web(percent).status() == 400 }
+    expect fleet_status().body == before
+    expect define_web("5").status() == 204
+    expect paris.headroom() == `{"dublin":5}` and load_at("dublin") == [105, 5, 0, 15]
+  })
+}
+
+// Paris fills Dublin with 100, and has 20 of headroom at Ohio, which warms up by 30 a step.
+fn with_headroom_at_ohio(scene: fn()) {
+  with_headroom(() => {
+    set_capacity("dublin", 100)
+    set_ohio_limit(30)
+    for _ in 0..2 { step_with([paris_with(100)]) }
+    expect (paris.shares(), paris.headroom()) == (`{"dublin":100}`, `{"ohio":20}`)
+    scene()
+  })
+}
+
+test "headroom at another center serves a rise, or those whose center goes out of reach" {
+  with_headroom_at_ohio(() => {
+    (site, assigned, headroom, unserved) = each(
+      (paris_with(110), `{"dublin":100,"ohio":10}`, `{"ohio":10}`, 0),
+      (near_ohio("paris", 100), `{"ohio":20}`, `{}`, 80),
+    )
+
+    site.report()
+    expect (paris.shares(), paris.headroom(), paris.unserved()) == (assigned, headroom, unserved)
+  })
+}
+
+test "headroom is restricted as visitors are, and keeps its center in use" {
+  with_headroom_at_ohio(() => {
+    expect engineer().delete("/centers/ohio").status() == 409
+    expect define_web("20", regions: `["eu"]`).status() == 204
+    for _ in 0..3 {
+      expect (paris.shares(), paris.headroom()) == (`{"dublin":100}`, `{}`)
+      step_with([paris_with(100)])
+    }
+  })
+}

@@ -3,7 +3,7 @@ import ./headroom
 import ./topology { Center, Rate }
 
 fn step(edit fleet: Fleet, least_gain: DelayMs = 0) {
-  plan = headroom.complete(fleet, next_step(fleet, least_gain))
+  plan = headroom.complete(fleet, next_step(fleet, least_gain), least_gain)
   version = next_version(fleet)
   fleet.step(plan, version)
 }

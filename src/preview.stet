@@ -29,7 +29,7 @@ pub fn of_losing(take fleet: Fleet, lost: [Text], least_gain: DelayMs) -> Previe
   now = outcome(fleet, target.list_streams(fleet, _ => true))
 
   for name in lost { fleet.topology.centers[name].capacity = 0 }
-  plan = headroom.complete(fleet, planner.next_step(fleet, least_gain))
+  plan = headroom.complete(fleet, planner.next_step(fleet, least_gain), least_gain)
   fleet.step(plan, version: Int.max_value() - versions_per_step)  // They only have to be new.
   after_first_step = outcome(fleet, target.list_streams(fleet, _ => true))
 

@@ -165,7 +165,7 @@ fn World.step(edit self, is_plan_stale: Bool) {
     if site.newest() > site.confirmed { site.unconfirmed_steps += 1 }
   }
 
-  plan = headroom.complete(@fleet, proposal)
+  plan = headroom.complete(@fleet, proposal, @least_gain)
   @fleet.step(plan, version)
   @observe()
   for edit site in @sites { site.keep_promises() }

@@ -194,7 +194,7 @@ pub fn State.restrict_edges(edit self) {
   }
 }
 
-pub fn State.take_step(edit self, proposal: Proposal) {
+pub fn State.take_step(edit self, proposal: Proposal, least_gain: DelayMs) {
   claim every name: Text { @has_no_word_from(old self, name) }
   claim if (old self).is_in_regions() { @is_in_regions() }
   claim @steps_taken == old @steps_taken + 1
@@ -205,7 +205,7 @@ pub fn State.take_step(edit self, proposal: Proposal) {
 
   var stepped = @fleet()
   spec loaded = stepped
-  plan = headroom.complete(stepped, proposal)
+  plan = headroom.complete(stepped, proposal, least_gain)
   stepped.step(plan, @last_version + 1)
   @last_version += versions_per_step
   @steps_taken = stepped.steps_taken

@@ -25,5 +25,5 @@ fn step(least_gain: DelayMs) {
   // Planning is done outside the change, so that reports don't wait for it.
   fleet = database.state().fleet()
   proposal = cores.compute(() => planner.next_step(fleet, least_gain)) else return
-  database.change(rules.no_caller(), (state, _) => state.take_step(proposal))
+  database.change(rules.no_caller(), (state, _) => state.take_step(proposal, least_gain))
 }
