@@ -22,7 +22,7 @@ data Movers { stream: Int, leaving: List<Arc>, arriving: List<Arc> }
 
 // Changes the streams' `current` and `moved_in`.
 pub fn make_moves(fleet: Fleet, edit streams: [Stream]) {
-  spare = spare_capacity(fleet, streams)
+  spare = target.spare_capacity(fleet, streams)
   wanted = wanted_by_unserved(streams, spare)
 
   // With nobody unserved, the planner puts evacuations first by itself.
@@ -54,17 +54,6 @@ pub fn make_moves(fleet: Fleet, edit streams: [Stream]) {
 
   solution = network.solve()
   for group in groups { apply(group, solution, edit streams[group.stream].links) }
-}
-
-// It's negative for a center that's over its capacity.
-fn spare_capacity(fleet: Fleet, streams: [Stream]) -> Map<Text, Int> {
-  var spare = Map<Text, Int>()
-  for name, _ in fleet.topology.centers { spare[name] = fleet.plannable_capacity(name) }
-  for stream in streams {
-    for link in stream.links { spare[link.center] -= link.current }
-  }
-
-  spare
 }
 
 // The most that each center could be asked to take for visitors who are unserved, or may be shed.

@@ -14,6 +14,10 @@ data Holder { edge: Text, class: Text, assigned: Shares, wanted: Rate, places: L
 
 data Place { center: Text, delay_ms: DelayMs, headroom: Rate }
 
+fn Holder.place_at(self, center: Str) -> edit Place? {
+  @places.first_where(place => place.center == center)
+}
+
 fn Holder.held(self) -> Int { @places.sum(place => place.headroom) }
 
 fn Holder.held_beyond(self, delay_ms: Int) -> Int {
@@ -54,6 +58,10 @@ pub fn complete(fleet: Fleet, proposal: Proposal, least_gain: DelayMs) -> Plan {
 
   allowed = most_allowed(fleet, holders, proposal.needs)
   held = headroom_by_center(fleet, holders)
+  for center, most in allowed {
+    if held[center] > most { take_back(edit holders, center, most) }
+  }
+
   var offers = Map.of_pairs(rooms.map((center, room) => {
     (center, min(room, max(allowed[center] - held[center], 0)))
   }))
@@ -108,6 +116,14 @@ fn most_allowed(fleet: Fleet, holders: [Holder], needs: ByCenter) -> ByCenter {
   }
 
   allowed
+}
+
+// Leaves `most` headroom at a center, in proportion to what each holder has there.
+fn take_back(edit holders: [Holder], center: Str, most: Rate) {
+  kept = share_out(most, holders.map(holder => holder.place_at(center)?.headroom else 0))
+  for i, edit holder in holders {
+    if edit holder.place_at(center) is some(place) { place.headroom = kept[i] }
+  }
 }
 
 // Every holder asks its nearest center for what `ask` says, then its next nearest, and so on.

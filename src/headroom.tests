@@ -108,3 +108,54 @@ test "visitors who use headroom while a step is being planned keep their place" 
   apply(edit fleet, proposal)
   expect fleet.edges["paris"].splits["web"].unserved == 0
 }
+
+fn served_at(fleet: Fleet, name: Str, center: Str) -> Int {
+  fleet.edges[name].splits["web"].rate_to(center)
+}
+
+test "headroom gives way to visitors who would lower their delay, and is asked for elsewhere" {
+  var fleet = three_centers()
+  fleet.topology.centers["dublin"].capacity = 120
+  want_headroom(edit fleet, 20)
+  report(edit fleet, "paris", [("web", 100)], [("dublin", 10), ("cork", 90)])
+  report(edit fleet, "rome", [("web", 15)], [("ohio", 90)])
+  run(edit fleet, 1)
+  report(edit fleet, "rome", [("web", 15)], [("dublin", 10), ("ohio", 90)])
+  run(edit fleet, 1)
+  expect headroom_of(fleet, "paris") == [15, 5, 0] and served_at(fleet, "rome", "dublin") == 0
+  run(edit fleet, 1)
+  expect headroom_of(fleet, "paris") == [15, 5, 0] and served_at(fleet, "rome", "dublin") == 15
+}
+
+test "headroom gives way to a trade, whether it fills the two centers or their detour" {
+  var fleet = three_centers()
+  (trading, detour) = each((120, 0), (100, 40))
+  for center in ["cork", "dublin"] { fleet.topology.centers[center].capacity = trading }
+  fleet.topology.centers["ohio"].capacity = detour
+  want_headroom(edit fleet, 20)
+  for (near, far) in [("cork", "dublin"), ("dublin", "cork")] {
+    expect fleet.topology.centers.all((center, _) => fleet.room(center) == 0)
+      or fleet.edges.is_empty()
+    report(edit fleet, "paris", [("web", 100)], [(near, 10), (far, 50), ("ohio", 90)])
+    report(edit fleet, "rome", [("web", 100)], [(near, 50), (far, 10), ("ohio", 90)])
+    run(edit fleet, 12)
+    expect served_at(fleet, "paris", near) == 100 and served_at(fleet, "rome", far) == 100
+    expect headroom_of(fleet, "paris").sum() == 20 and headroom_of(fleet, "rome").sum() == 20
+  }
+}
+
+test "headroom stays out of the capacity that an evacuation will need later" {
+  var fleet = three_centers()
+  fleet.topology.centers["ohio"].capacity = 150
+  report(edit fleet, "boston", [("web", 45)], [("ohio", 20)])
+  report(edit fleet, "paris", [("web", 100)], [("dublin", 10), ("ohio", 90)])
+  run(edit fleet, 1)
+  want_headroom(edit fleet, 20)
+  grant(edit fleet, "boston", "web", "ohio", 9)
+  fleet.topology.centers["ohio"].warming_limit = 30
+  fleet.topology.centers["dublin"].is_evacuated = true
+  for moved in [30, 60, 90, 100, 100] {
+    run(edit fleet, 1)
+    expect served_at(fleet, "paris", "ohio") == moved and fleet.headroom("ohio") == 5
+  }
+}

@@ -1126,3 +1126,44 @@ test "headroom is restricted as visitors are, and keeps its center in use" {
     }
   })
 }
+
+// Ohio can take 130, and Boston has confirmed 100 there with 20 of headroom.
+fn with_boston_in_ohio(scene: fn(Site)) {
+  with_headroom(() => {
+    boston = near_ohio("boston", 100)
+    set_capacity("ohio", 130)
+    for _ in 0..2 { step_with([boston]) }
+    expect load_at("ohio") == [120, 20, 0, 0]
+    scene(boston)
+  })
+}
+
+test "headroom gives way to visitors, who get its capacity once the edge confirms" {
+  with_boston_in_ohio(boston => {
+    denver = near_ohio("denver", 25)
+    for _ in 0..4 {
+      step_with([denver])
+      boston.report()
+      expect (denver.shares(), boston.headroom()) == (`{"ohio":10}`, `{"ohio":5}`)
+    }
+
+    for _ in 0..3 {
+      step_with([boston, denver])
+      expect (denver.shares(), denver.headroom()) == (`{"ohio":25}`, `{}`)
+      expect boston.headroom() == `{"ohio":5}`
+    }
+  })
+}
+
+test "a center that loses capacity loses headroom before visitors" {
+  with_boston_in_ohio(boston => {
+    (capacity, expected) = each(
+      (105, `{"demand":100,"assigned":{"ohio":100},"headroom":{"ohio":5},"unserved":0}`),
+      (90, `{"demand":100,"assigned":{"ohio":90},"headroom":{},"unserved":10}`),
+    )
+
+    set_capacity("ohio", capacity)
+    step_with([boston])
+    expect boston.split() == expected
+  })
+}

@@ -31,6 +31,12 @@ pub fn next_step(fleet: Fleet, least_gain: DelayMs) -> Proposal {
   var streams = target.solve(fleet, least_gain)
   first_call.make_moves(fleet, edit streams)
   rooms = rooms_left(fleet, streams)
+  advance(fleet, edit streams, rooms, least_gain)
+  Proposal { plan: plan_of(streams), needs: capacity_needed(fleet, streams, least_gain) }
+}
+
+// Changes the streams' `current` to where they are after a step that has these rooms.
+fn advance(fleet: Fleet, edit streams: [Stream], rooms: Map<Text, Int>, least_gain: DelayMs) {
   may_stay = traffic_that_may_stay(fleet, streams)
   to_clear = space_to_clear(fleet, streams)
   var network = Network.new(), centers = Map<Text, CenterNodes>()
@@ -50,18 +56,53 @@ pub fn next_step(fleet: Fleet, least_gain: DelayMs) -> Proposal {
 
   arcs = streams.map(stream => add_stream(edit network, stream, centers))
   solution = network.solve()
-  var plan: Plan = Map(), needs = Map<Text, Int>()
-  for i, stream in streams {
+  for i, edit stream in streams {
+    for j, edit link in stream.links {
+      link.current = solution.total_on(arcs[i][j])
+      link.moved_in = 0
+    }
+  }
+}
+
+fn plan_of(streams: [Stream]) -> Plan {
+  var plan: Plan = Map()
+  for stream in streams {
     edit shares = plan.get_or_insert(stream.edge, Map()).get_or_insert(stream.class, Allotment {})
-    for j, link in stream.links {
-      rate = solution.total_on(arcs[i][j])
-      if rate > 0 { shares.assigned[link.center] = rate }
+    for link in stream.links {
+      if link.current > 0 { shares.assigned[link.center] = link.current }
       if link.headroom > 0 { shares.headroom[link.center] = link.headroom }
-      needs.get_or_insert(link.center, 0) += link.target
     }
   }
 
-  Proposal { plan, needs }
+  plan
+}
+
+// Visitors need the capacity that they'll have once they're on target. On the way, a trade or a
+// detour can take more. Headroom that's taken back now is only free for the next step, so this
+// looks at what that step would do if there were none, and every edge confirmed.
+fn capacity_needed(fleet: Fleet, streams: [Stream], least_gain: DelayMs) -> Map<Text, Int> {
+  if not fleet.topology.wants_headroom() { return Map() }
+
+  var later = copy streams
+  if streams.any(stream => stream.links.any(link => link.current != link.target)) {
+    rooms = target.spare_capacity(fleet, streams).map((name, spare) => {
+      limit = fleet.topology.centers[name].warming_limit
+      (name, if fleet.topology.is_evacuated(name) { 0 } else { min(spare, limit) })
+    })
+
+    advance(fleet, edit later, Map.of_pairs(rooms), least_gain)
+  }
+
+  // Traffic that leaves in a step holds its capacity while other traffic arrives.
+  var peaks = Map<Text, Int>(), targets = Map<Text, Int>()
+  for i, stream in streams {
+    for j, link in stream.links {
+      peaks.get_or_insert(link.center, 0) += max(link.current, later[i].links[j].current)
+      targets.get_or_insert(link.center, 0) += link.target
+    }
+  }
+
+  Map.of_pairs(peaks.map((name, peak) => (name, max(peak, targets[name]))))
 }
 
 fn rooms_left(fleet: Fleet, streams: [Stream]) -> Map<Text, Int> {

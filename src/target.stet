@@ -75,6 +75,18 @@ pub fn list_streams(fleet: Fleet, is_chosen: fn(Edge) -> Bool) -> List<Stream> {
   streams
 }
 
+// The capacity that these streams' visitors leave free, which headroom may be holding. It's
+// negative for a center that they overload.
+pub fn spare_capacity(fleet: Fleet, streams: [Stream]) -> Map<Text, Int> {
+  var spare = Map<Text, Int>()
+  for name, _ in fleet.topology.centers { spare[name] = fleet.plannable_capacity(name) }
+  for stream in streams {
+    for link in stream.links { spare[link.center] -= link.current }
+  }
+
+  spare
+}
+
 // Only as many of a center's visitors count as settled as it has capacity for. The excess is about
 // to be shed, so it mustn't take the place of anyone who could go on being served.
 fn add_center(edit network: Network, fleet: Fleet, name: Str) -> CenterNodes {
