@@ -51,7 +51,7 @@
 - Versions rise but skip numbers. Confirming an older one changes nothing, and one above the edge's newest gets 409.
 - A preview is of a failure right now. Silent edges stay silent, and its first step is taken before anything more is confirmed. An evacuation ends with as many served, apart from the share that silent edges keep.
 - A preview's `settled` takes those who still wait after the first step straight to their best centers. So it has the right totals, but the real steps may spread them more widely, and so finish before `min_steps`.
-- A preview's totals and loads count only visitors. Its `after_first_step` and `min_steps` allow for the headroom that those who lose their place would use, and for no other.
+- A preview's totals and loads count only visitors. Its `after_first_step` and `min_steps` allow for the headroom that's already granted, but only for visitors of the edge and class that hold it.
 - Reports and confirmations ignore an `idempotency-key` header. Any other write that repeats one within a day gets the first reply.
 - After a restart, the first step waits a whole interval.
 - Names are 1 to 40 lower-case letters, digits, hyphens or underscores. A rate is at most 1,000,000,000, a warming limit at least 1, and a delay at most 60,000 ms. A class names at most 32 regions, which needn't have centers yet. One edge, center or class over the largest fleet gets 409.

@@ -1,4 +1,4 @@
-import ./fixtures { confirm, fleet_of, grant, next_version, report, want_headroom }
+import ./fixtures { confirm, fleet_of, grant, next_version, report, step_to, want_headroom }
 import ./planner
 
 fn apply(edit fleet: Fleet, proposal: Proposal) {
@@ -158,4 +158,59 @@ test "headroom stays out of the capacity that an evacuation will need later" {
     run(edit fleet, 1)
     expect served_at(fleet, "paris", "ohio") == moved and fleet.headroom("ohio") == 5
   }
+}
+
+// Paris and Rome each have 30 at Dublin, and Ohio is their only other center.
+fn two_in_dublin() -> Fleet {
+  var fleet = three_centers()
+  for name in ["paris", "rome"] {
+    report(edit fleet, name, [("web", 30)], [("dublin", 10), ("ohio", 90)])
+  }
+
+  run(edit fleet, 1)
+  want_headroom(edit fleet, 50)
+  fleet
+}
+
+fn unserved(fleet: Fleet) -> List<Int> {
+  fleet.edges.map((_, edge) => Int(edge.splits["web"].unserved))
+}
+
+test "a failed center's visitors use their headroom before they take any warming" {
+  var fleet = two_in_dublin()
+  for name in ["paris", "rome"] { grant(edit fleet, name, "web", "ohio", 15) }
+  fleet.topology.centers["ohio"].warming_limit = 30
+  fleet.topology.centers["dublin"].capacity = 0
+  run(edit fleet, 1)
+  expect unserved(fleet) == [0, 0]
+}
+
+test "a center sheds first those who have headroom elsewhere, and only as many as it has to" {
+  var fleet = two_in_dublin()
+  name = each("paris", "rome")
+  grant(edit fleet, name, "web", "ohio", 15)
+  fleet.topology.centers["ohio"].warming_limit = 1
+  fleet.topology.centers["dublin"].capacity = 50
+  run(edit fleet, 1)
+  expect unserved(fleet) == [0, 0] and served_at(fleet, name, "ohio") == 10
+}
+
+test "those who lose their place don't use headroom that would cost another visitor theirs" {
+  var fleet = two_in_dublin()
+  report(edit fleet, "boston", [("web", 40)], [("ohio", 20)])
+  step_to(edit fleet, [("boston", "web", "ohio", 40)])
+  grant(edit fleet, "paris", "web", "ohio", 15)
+  if each(true, false) {
+    fleet.topology.centers["dublin"].capacity = 0
+  } else {
+    fleet.topology.centers["dublin"].is_evacuated = true
+  }
+
+  fleet.topology.centers["ohio"].capacity = 45
+  fleet.steps_taken += 1
+  confirm(edit fleet, "boston")  // It would be the first to give way.
+  run(edit fleet, 1)
+  expect served_at(fleet, "boston", "ohio") == 40 and fleet.planned("ohio") <= 45
+  run(edit fleet, 1)
+  expect served_at(fleet, "boston", "ohio") == 40 and unserved(fleet).sum() == 55
 }

@@ -1167,3 +1167,27 @@ test "a center that loses capacity loses headroom before visitors" {
     expect boston.split() == expected
   })
 }
+
+test "a preview counts only visitors, and allows for their headroom" {
+  with_headroom_at_ohio(() => {
+    shown = engineer().get("/centers/dublin/preview")
+    expect shown.int_at("now.served") == 100 and shown.int_at("now.loads.ohio") == 0
+    expect shown.int_at("after_first_step.served") == 50
+    expect shown.int_at("settled.served") == 100 and shown.int_at("min_steps") == 3
+
+    set_capacity("dublin", 0)
+    for unserved in [50, 20, 0] {
+      step_with([paris_with(100)])
+      expect paris.unserved() == unserved
+    }
+  })
+}
+
+test "a preview doesn't count on another edge's headroom" {
+  with_paris_settled(() => {
+    step_with([paris_with(100), near_ohio("boston", 50)])
+    set_ohio_limit(30)
+    expect load_at("ohio") == [60, 10, 0, 0]
+    expect engineer().get("/centers/dublin/preview").int_at("min_steps") == 4
+  })
+}

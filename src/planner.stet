@@ -2,6 +2,7 @@
 // gain as much as it has room for. The planner only proposes: `Fleet.take_step` decides what's
 // safe.
 import ./edge { DelayMs, max_delay_ms }
+import ./fallback
 import ./first_call
 import ./fleet { Fleet, Plan }
 import ./flow { Arc, Network, Node }
@@ -32,6 +33,7 @@ pub fn next_step(fleet: Fleet, least_gain: DelayMs) -> Proposal {
   first_call.make_moves(fleet, edit streams)
   rooms = rooms_left(fleet, streams)
   advance(fleet, edit streams, rooms, least_gain)
+  fallback.use_headroom(fleet, edit streams)
   Proposal { plan: plan_of(streams), needs: capacity_needed(fleet, streams, least_gain) }
 }
 

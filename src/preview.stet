@@ -26,7 +26,8 @@ pub Outcome is Json { writes_null = true }
 
 // Silent edges count, and are taken to stay silent, so they neither move nor make way.
 pub fn of_losing(take fleet: Fleet, lost: [Text], least_gain: DelayMs) -> Preview {
-  now = outcome(fleet, target.list_streams(fleet, _ => true))
+  start = target.list_streams(fleet, _ => true)
+  now = outcome(fleet, start)
 
   for name in lost { fleet.topology.centers[name].capacity = 0 }
   plan = headroom.complete(fleet, planner.next_step(fleet, least_gain), least_gain)
@@ -34,12 +35,31 @@ pub fn of_losing(take fleet: Fleet, lost: [Text], least_gain: DelayMs) -> Previe
   after_first_step = outcome(fleet, target.list_streams(fleet, _ => true))
 
   silent = target.list_streams(fleet, edge => fleet.is_silent(edge))
-  settled = outcome(fleet, target.solve(fleet, least_gain) + silent)
+  end = target.solve(fleet, least_gain) + silent
+  settled = outcome(fleet, end)
+  warm = gains_within_headroom(start, end)
   steps = fleet.topology.centers.map((name, center) => {
-    max(settled.loads[name] - now.loads[name], 0).ceil_div(center.warming_limit)
+    rise = settled.loads[name] - now.loads[name] - (warm.get(name) else 0)
+    max(rise, 0).ceil_div(center.warming_limit)
   })
 
   Preview { now, after_first_step, settled, min_steps: steps.max() else 0 }
+}
+
+// The visitors that each center may gain with no warming, since their own streams have headroom
+// there.
+fn gains_within_headroom(start: [Stream], end: [Stream]) -> Map<Text, Int> {
+  var positions = Map<(Text, Text), Int>(), gains = Map<Text, Int>()
+  for i, stream in end { positions[(stream.edge, stream.class)] = i }
+  for stream in start {
+    later = end[positions[(stream.edge, stream.class)]]
+    for i, link in stream.links {
+      gain = max(later.links[i].target - link.current, 0)
+      gains.get_or_insert(link.center, 0) += min(gain, link.headroom)
+    }
+  }
+
+  gains
 }
 
 // The outcome if every stream is on its targets.

@@ -1,5 +1,6 @@
 // Works out where the traffic should end up, however many steps it takes to get there.
 import ./edge { DelayMs, Edge, max_delay_ms }
+import ./fallback
 import ./fleet { Fleet }
 import ./flow { Arc, Network, Node }
 import ./topology { Rate, max_centers }
@@ -8,6 +9,8 @@ import ./topology { Rate, max_centers }
 pub data Stream { edge: Text, class: Text, demand: Rate, links: List<Link> }
 
 pub fn Stream.total_target(self) -> Int { @links.sum(link => link.target) }
+
+pub fn Stream.unserved(self) -> Int { @demand - @links.sum(link => link.current) }
 
 pub data Link {
   center: Text,
@@ -36,12 +39,13 @@ data CenterNodes { origin: Node, destination: Node }
 
 // Returns every stream with its targets. They serve as much as the centers' capacities allow, don't
 // drop anyone to serve someone else, and within that have the least total delay, counting
-// `least_gain` more for each request that moves.
+// `least_gain` more for each request that moves. Headroom gives way, so it doesn't count.
 pub fn solve(fleet: Fleet, least_gain: DelayMs) -> List<Stream> {
   var network = Network.new(), centers = Map<Text, CenterNodes>()
   for name, _ in fleet.topology.centers { centers[name] = add_center(edit network, fleet, name) }
 
   var streams = list_streams(fleet, edge => not fleet.is_silent(edge))
+  fallback.use_headroom(fleet, edit streams)
   arcs = streams.map(stream => add_stream(edit network, stream, centers, least_gain))
   solution = network.solve()
   for i, edit stream in streams {
@@ -112,8 +116,7 @@ fn add_stream(
   least_gain: DelayMs,
 ) -> List<[Arc; 2]> {
   node = network.add_node()
-  served = stream.links.sum(link => link.current)
-  network.add_arc(flow.source, node, stream.demand - served, newcomer_cost)
+  network.add_arc(flow.source, node, stream.unserved(), newcomer_cost)
   stream.links.map(link => {
     center = centers[link.center]
     if link.current > 0 { network.add_arc(center.origin, node, link.current, 0) }
