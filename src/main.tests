@@ -5,6 +5,7 @@ import server/scenarios {
   Reply, TestClient, anonymous, as_user, becomes_true, kill, move_clock, power_loss, run_command,
   set_disk_fault, start, wait,
 }
+import ./topology { Percent }
 
 with scenarios
 
@@ -542,7 +543,7 @@ type Action =
   | confirm(edge: Bool)
   | set_capacity(center: Bool, capacity: u8)
   | set_warming_limit(center: Bool, limit: u8)
-  | restrict(region: Bool?)
+  | restrict(region: Bool?, percent: Percent)
   | evacuate(region: Bool, is_on: Bool)
   | remove(edge: Bool)
   | fall_silent
@@ -588,9 +589,9 @@ fn perform(action: Action) {
       expect define_center(center_named(center), region_named(center), Int(limit) + 1).status()
         == 204
     }
-    :restrict(region) => {
+    :restrict(region, percent) => {
       regions = if region is some(is_eu) { "[\"{region_named(is_eu)}\"]" } else { "null" }
-      expect engineer().put("/classes/web", "\{\"regions\":{regions}\}").status() == 204
+      expect define_web("{percent}", regions).status() == 204
     }
     :evacuate(region, is_on) => {
       path = "/regions/{region_named(region)}/evacuation"
@@ -614,8 +615,12 @@ fn perform(action: Action) {
 }
 
 // A rule in `State.rules` that was too strict would refuse a request here, or stop the steps.
-test "every fair request and step is saved, and a crash loses none" (actions: List<Action>) {
+test "every fair request and step is saved, and a crash loses none" (
+  percent: Percent,
+  actions: List<Action>,
+) {
   with_two_centers(() => {
+    perform(:restrict(none, percent))
     perform(:report(true, 90, 40))
     perform(:report(false, 60, 20))
     for action in actions {
@@ -1189,5 +1194,25 @@ test "a preview doesn't count on another edge's headroom" {
     set_ohio_limit(30)
     expect load_at("ohio") == [60, 10, 0, 0]
     expect engineer().get("/centers/dublin/preview").int_at("min_steps") == 4
+  })
+}
+
+// The slow disk keeps the callers' changes from being seen until the step has been planned.
+test "edges that use their headroom together, while a step takes it back, keep their visitors" {
+  with_boston_in_ohio(boston => {
+    denver = near_ohio("denver", 5)
+    step_with([boston, denver])
+    near_ohio("omaha", 24).report()
+    steps = steps_taken()
+    wait(9s)
+    set_disk_fault(:slow(2s))
+    _ = simulate(
+      only: [],
+      () => tasks.map([near_ohio("boston", 115), near_ohio("denver", 6)], site => site.report()),
+    )
+    set_disk_fault(:ok)
+    expect becomes_true(5s, () => steps_taken() == steps + 1)
+    expect (boston.shares(), denver.shares()) == (`{"ohio":115}`, `{"ohio":6}`)
+    expect load_at("ohio")[0] + load_at("ohio")[3] <= 130
   })
 }

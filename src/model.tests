@@ -1,6 +1,8 @@
 // Says how well a small fleet could be served, by trying every case. It only reads the fleet's
 // fields, so it shares no mistakes with the planner, the flow solver or `Fleet.room`.
+import ./edge { DelayMs, Edge }
 import ./fleet { Fleet }
+import ./split { Split }
 
 // One edge's traffic of one class. `delays` has just the centers where it may end up.
 pub data Traffic { demand: Int, sent: Map<Text, Int>, delays: Map<Text, Int> }
@@ -15,6 +17,34 @@ pub fn is_evacuated(fleet: Fleet, name: Str) -> Bool {
 pub fn permits(fleet: Fleet, class: Str, center: Str) -> Bool {
   regions = fleet.topology.classes[class].regions else return true
   regions.has(fleet.topology.centers[center].region)
+}
+
+// The delay to each center where an edge may have headroom in a class.
+pub fn headroom_places(fleet: Fleet, edge: Edge, class: Str) -> Map<Text, DelayMs> {
+  edge.delays.filter((to, _) => permits(fleet, class, to) and not is_evacuated(fleet, to))
+}
+
+// How much less headroom a split has than it wants.
+pub fn lacking(fleet: Fleet, class: Str, split: Split) -> Int {
+  wanted = (split.demand * fleet.topology.classes[class].headroom_percent + 99) / 100
+  wanted - split.headroom.values().sum()
+}
+
+// No center has room for headroom that a split lacks, or has at a center that's worth moving from.
+pub fn has_placed_headroom(fleet: Fleet, least_gain: Int) -> Bool {
+  splits = fleet.edges.values().flat_map(edge => edge.splits.values())
+  roomy = fleet.topology.centers.filter((name, center) => {
+    held = splits.sum(split => split.headroom.get(name) else 0)
+    held < center.warming_limit
+      and held + splits.sum(split => split.assigned.get(name) else 0) < center.capacity
+  })
+
+  fleet.edges.all((_, edge) => edge.splits.all((class, split) => {
+    headroom_places(fleet, edge, class).filter((to, _) => roomy.has(to)).all((_, delay) => {
+      lacking(fleet, class, split) == 0
+        and split.headroom.all((from, _) => edge.delays[from] - delay <= least_gain)
+    })
+  }))
 }
 
 pub fn Model.of(fleet: Fleet) -> Model {

@@ -1,6 +1,6 @@
-import ./fixtures { confirm, fleet_of, next_version, report, step_to }
+import ./fixtures { confirm, fleet_of, next_version, report, step_to, want_headroom }
 import ./headroom
-import ./topology { Center, Rate }
+import ./topology { Center, Percent, Rate }
 
 fn step(edit fleet: Fleet, least_gain: DelayMs = 0) {
   plan = headroom.complete(fleet, next_step(fleet, least_gain), least_gain)
@@ -208,8 +208,10 @@ fn expect_evacuation_to_finish(
   rival_gain: DelayMs,
   bystanders: [Bystander; 2],
   head_start: Lag,
+  percent: Percent = 0,
 ) {
   var fleet = settled_chain(hops, waiting, rival_gain)
+  want_headroom(edit fleet, percent)
   var versions = List.filled(bystanders.size, List<Int>()), was_held = false
   prompt = fleet.edges.keys()
   while fleet.planned("c0") > 0 {
@@ -232,8 +234,9 @@ test "an evacuation finishes, whatever other edges report or fail to confirm" (
   rival_gain: DelayMs,
   bystanders: [Bystander; 2],
   head_start: Lag,
+  percent: Percent,
 ) {
-  expect_evacuation_to_finish(hops, waiting, rival_gain, bystanders, head_start)
+  expect_evacuation_to_finish(hops, waiting, rival_gain, bystanders, head_start, each(0, percent))
 }
 
 test "an evacuation finishes, though other edges keep falling silent and coming back" {

@@ -2,14 +2,14 @@
 // versions and fall silent. It judges by what the edges really send, and not by the backlogs.
 import random
 import ./edge { DelayMs, Splits }
-import ./fixtures { fleet_of, next_version, report }
+import ./fixtures { fleet_of, next_version, report, want_headroom }
 import ./fleet { Fleet }
 import ./headroom
 import ./model { Model }
 import ./planner
 import ./preview
 import ./target
-import ./topology { Class, Name, Rate }
+import ./topology { Class, Name, Percent, Rate }
 
 const centers: List<Text> = ["dublin", "lulea", "ohio", "utah"]
 const regions: List<Name> = ["eu", "us"]
@@ -69,12 +69,13 @@ data World {
   rng: random.Rng,
   least_gain: DelayMs,
   has_rare_events: Bool = true,
+  has_headroom: Bool = false,
 }
 
 // Most delays here are below 200 ms, so it's the small gains that matter.
 type Gain = DelayMs where it <= 100 or it == 60_000
 
-fn new_world(seed: u32, least_gain: DelayMs = 0) -> World {
+fn new_world(seed: u32, least_gain: DelayMs = 0, has_headroom: Bool = false) -> World {
   places: List<(Text, Name, Rate)> = [
     ("dublin", "eu", 0),
     ("lulea", "eu", 0),
@@ -87,6 +88,7 @@ fn new_world(seed: u32, least_gain: DelayMs = 0) -> World {
     sites: List.filled_by(edge_count, i => Site { name: "e{i}" }),
     rng: random.new(seed),
     least_gain,
+    has_headroom,
   }
 
   for _, edit center in world.fleet.topology.centers {
@@ -94,12 +96,35 @@ fn new_world(seed: u32, least_gain: DelayMs = 0) -> World {
     center.warming_limit = 10 + world.rng.below(40)
   }
 
+  want_headroom(edit world.fleet, world.draw_percent())
   for i in 0..edge_count { world.send_report(i) }
   world
 }
 
-fn sent_to(splits: Splits, center: Str) -> Int {
+// Each generated test is run both with headroom and without.
+fn either_world(seed: u32, least_gain: DelayMs = 0) -> World {
+  new_world(seed, least_gain, each(false, true))
+}
+
+fn World.draw_percent(edit self) -> Percent {
+  if @has_headroom { @rng.below(101) } else { 0 }
+}
+
+fn assigned_to(splits: Splits, center: Str) -> Int {
   splits.values().sum(split => split.assigned.get(center) else 0)
+}
+
+fn headroom_at(splits: Splits, center: Str) -> Int {
+  splits.values().sum(split => split.headroom.get(center) else 0)
+}
+
+// Every edge is taken to use all of its headroom.
+fn sent_to(splits: Splits, center: Str) -> Int {
+  assigned_to(splits, center) + headroom_at(splits, center)
+}
+
+fn visitors_at(fleet: Fleet, center: Str) -> Int {
+  fleet.edges.values().sum(edge => assigned_to(edge.splits, center))
 }
 
 fn Site.loads(self, center: Str) -> List<Int> {
@@ -172,12 +197,14 @@ fn World.step(edit self, is_plan_stale: Bool) {
   expect_visitors_kept(start, @fleet, were_healthy.filter(center => is_healthy(start, center)))
   if not is_plan_stale and not @fleet.edges.any((_, edge) => @fleet.is_silent(edge)) {
     expect_nobody_dropped(Model.of(start), Model.of(@fleet))
+    expect_no_faster_for_headroom(start, @fleet)
   }
 
   for i, name in centers {
     center = @fleet.topology.centers[name]
     after = @exposure(name)
     expect after.newest.sum() <= center.capacity
+    expect @fleet.edges.values().sum(edge => headroom_at(edge.splits, name)) <= center.warming_limit
     if after.is_raised_from(before[i]) {
       expect not model.is_evacuated(@fleet, name)
       expect after.load <= center.capacity and after.jump <= center.warming_limit
@@ -185,10 +212,15 @@ fn World.step(edit self, is_plan_stale: Bool) {
   }
 }
 
-// It isn't evacuated, and has the capacity for its load and for what silent edges may still send.
+// It isn't evacuated, and has the capacity for its visitors and for what silent edges may still
+// send.
 fn is_healthy(fleet: Fleet, center: Str) -> Bool {
   load = fleet.edges.values().sum(edge => {
-    sent_to(edge.splits, center) + if fleet.is_silent(edge) { edge.leaving(center) } else { 0 }
+    if fleet.is_silent(edge) {
+      sent_to(edge.splits, center) + edge.leaving(center)
+    } else {
+      assigned_to(edge.splits, center)
+    }
   })
 
   load <= fleet.topology.centers[center].capacity and not model.is_evacuated(fleet, center)
@@ -211,6 +243,29 @@ fn expect_nobody_dropped(before: Model, after: Model) {
   expect before.needlessly_dropped(after, traffic => traffic.settled()) <= before.overload()
 }
 
+// Visitors move within the warming limits, unless their own center can't keep them.
+fn expect_no_faster_for_headroom(before: Fleet, after: Fleet) {
+  start = Model.of(before)
+  is_short = start.most_served(it => it.served()) < start.traffic.sum(it => it.served())
+  for name, center in before.topology.centers {
+    var moved = 0
+    for key, edge in before.edges {
+      for class, was in edge.splits {
+        split = after.edges[key].splits[class]
+        may_fall_back = was.assigned.any((to, _) => {
+          before.planned(to) > before.topology.centers[to].capacity
+            or (model.is_evacuated(before, to) and is_short)
+        })
+
+        free = if may_fall_back { was.headroom_at(name) } else { 0 }
+        moved += max(split.rate_to(name) - was.rate_to(name) - free, 0)
+      }
+    }
+
+    expect moved <= center.warming_limit
+  }
+}
+
 // Makes something other than a step happen.
 fn World.disturb(edit self) {
   i = @rng.below(edge_count)
@@ -219,7 +274,7 @@ fn World.disturb(edit self) {
   before = centers.map(name => @exposure(name))
   match @rng.below(if @has_rare_events { 12 } else { 10 }) {
     0 => @fleet.topology.centers[center].capacity = @rng.below(250)
-    1 => @fleet.topology.centers[center].is_evacuated = @rng.below(3) == 0
+    1 => @set_evacuated(center, @rng.below(3) == 0)
     2..=3 => if can_call { @send_report(i) }
     4..=9 => @switch(i, can_call)
     else => @rare_event(i, center)
@@ -246,7 +301,10 @@ fn World.rare_event(edit self, i: Int, center: Str) {
   match @rng.below(10) {
     0..=1 => @restrict(if @rng.below(2) == 0 { "web" } else { "private" }, region)
     2..=3 => @fleet.topology.centers[center].warming_limit = 1 + @rng.below(50)
-    4 => @fleet.topology.evacuated_regions.add(region)
+    4 => {
+      @fleet.topology.evacuated_regions.add(region)
+      @refit()
+    }
     5..=7 => @fleet.topology.evacuated_regions.swap_remove(region)
     8 => @sites[i].cut_off_until_step = @fleet.steps_taken + 8 + @rng.below(12)
     else => {
@@ -259,7 +317,20 @@ fn World.rare_event(edit self, i: Int, center: Str) {
 
 fn World.restrict(edit self, class: Str, region: Name) {
   choices: List<List<Name>?> = [none, some([region]), some(regions)]
-  @fleet.topology.classes[class] = Class { regions: choices[@rng.below(choices.size)] }
+  @fleet.topology.classes[class] = Class {
+    regions: choices[@rng.below(choices.size)],
+    headroom_percent: @draw_percent(),
+  }
+
+  @refit()
+}
+
+fn World.set_evacuated(edit self, center: Str, is_evacuated: Bool) {
+  @fleet.topology.centers[center].is_evacuated = is_evacuated
+  @refit()
+}
+
+fn World.refit(edit self) {
   version = next_version(@fleet)
   for _, edit edge in @fleet.edges { edge.restrict(@fleet.topology, version) }
 }
@@ -285,6 +356,9 @@ fn World.observe(edit self) {
   for _, edge in @fleet.edges {
     for class, split in edge.splits {
       expect split.assigned.all((to, _) => model.permits(@fleet, class, to))
+      expect split.headroom.all((to, _) => model.headroom_places(@fleet, edge, class).has(to))
+      expect model.lacking(@fleet, class, split) >= 0
+        and (split.unserved == 0 or split.headroom.is_empty())
     }
   }
 }
@@ -306,7 +380,7 @@ test "edges that lag never push a center past its capacity or its warming limit"
   seed: u32,
   least_gain: Gain,
 ) {
-  var world = new_world(seed, least_gain)
+  var world = either_world(seed, least_gain)
   world.run_wild(40)
 }
 
@@ -314,13 +388,13 @@ test "nor do edges that report but stop confirming, which fall silent" (
   seed: u32,
   least_gain: Gain,
 ) {
-  var world = new_world(seed, least_gain)
+  var world = either_world(seed, least_gain)
   for edit site in world.sites { site.stops_confirming_until_step = world.rng.below(30) }
   world.run_wild(40)
 }
 
 test "as centers fail one by one, the others keep their visitors" (seed: u32, least_gain: Gain) {
-  var world = new_world(seed, least_gain)
+  var world = either_world(seed, least_gain)
   for center in centers {
     for _ in 0..10 {
       world.step(false)
@@ -335,7 +409,7 @@ test "evacuations finish and the most are served, though the delays never settle
   seed: u32,
   least_gain: Gain,
 ) {
-  var world = new_world(seed, least_gain)
+  var world = either_world(seed, least_gain)
   world.run_wild(10)
   while not Model.of(world.fleet).has_placed_everyone() {
     expect world.fleet.steps_taken <= 2000
@@ -360,10 +434,10 @@ test "evacuations finish, though every edge's demand and delays keep changing" (
   seed: u32,
   least_gain: Gain,
 ) {
-  var world = new_world(seed, least_gain)
+  var world = either_world(seed, least_gain)
   world.run_wild(10)
   lost = centers[world.rng.below(centers.size)]
-  world.fleet.topology.centers[lost].is_evacuated = true
+  world.set_evacuated(lost, true)
 
   floors = copy world.sites  // A fall below these would empty the center without any step.
   while world.fleet.planned(lost) > 0 {
@@ -397,7 +471,7 @@ test "a preview says what a failure then does, whichever edges are silent" (
   seed: u32,
   least_gain: Gain,
 ) {
-  var world = new_world(seed, least_gain)
+  var world = either_world(seed, least_gain)
   world.run_wild(5)
   for edit site in world.sites {
     if world.rng.below(3) == 0 { site.cut_off_until_step = Int.max_value() }
@@ -407,11 +481,13 @@ test "a preview says what a failure then does, whichever edges are silent" (
   world.run_wild(15)
   lost = centers.filter(_ => world.rng.below(3) == 0)
   shown = preview.of_losing(world.fleet, lost, least_gain)
-  expect centers.all(center => shown.now.loads[center] == world.fleet.planned(center))
+  expect centers.all(center => shown.now.loads[center] == visitors_at(world.fleet, center))
 
   for center in lost { world.fleet.topology.centers[center].capacity = 0 }
   world.step_without_silent()
-  expect centers.all(center => shown.after_first_step.loads[center] == world.fleet.planned(center))
+  expect centers.all(
+    center => shown.after_first_step.loads[center] == visitors_at(world.fleet, center)
+  )
 
   var steps = 1, version = 0
   while version != next_version(world.fleet) {
@@ -452,7 +528,7 @@ fn expect_to_settle(take world: World) {
   }
 
   end = Model.of(world.fleet)
-  expect end.has_placed_everyone()
+  expect end.has_placed_everyone() and model.has_placed_headroom(world.fleet, world.least_gain)
   expect not end.can_lower_delay(world.least_gain, traffic => end.has_detour(traffic))
 
   // No worthwhile move is left, so at 0 the delay is the least possible, unless that takes a trade
@@ -474,11 +550,11 @@ fn expect_to_settle(take world: World) {
 }
 
 test "once things are calm, the steps reach the target without dropping anyone" (seed: u32) {
-  expect_to_settle(new_world(seed))
+  expect_to_settle(either_world(seed))
 }
 
 test "with a least gain, they leave no move that's worth it" (seed: u32, least_gain: Gain) {
-  expect_to_settle(new_world(seed, least_gain))
+  expect_to_settle(either_world(seed, least_gain))
 }
 
 test "it settles with no spare capacity, with an overloaded center, and with one spare unit" {
@@ -513,11 +589,13 @@ test "nothing moves unless some move or trade is worth the least gain" (
   seed: u32,
   least_gain: Gain,
 ) {
-  var world = new_world(seed, least_gain)
+  var world = either_world(seed, least_gain)
   for _ in 0..5 {
     world.settle_and_stir(min(2 * least_gain + 3, 60_000))
-    if not Model.of(world.fleet).can_lower_delay(least_gain, _ => true) {
-      expect not world.take_calm_step()
+    before = Model.of(world.fleet)
+    if not before.can_lower_delay(least_gain, _ => true) {
+      is_placed = model.has_placed_headroom(world.fleet, least_gain)
+      expect world.take_calm_step() != is_placed and Model.of(world.fleet) == before
     }
   }
 }
@@ -526,7 +604,7 @@ test "where no center is full, each edge's move is worth the least gain by itsel
   seed: u32,
   least_gain: Gain,
 ) {
-  var world = new_world(seed, least_gain)
+  var world = either_world(seed, least_gain)
   for _, edit center in world.fleet.topology.centers { center.capacity = 9999 }
   for _ in 0..3 {
     world.settle_and_stir(min(4 * least_gain + 3, 60_000))
