@@ -56,7 +56,7 @@ pub fn complete(fleet: Fleet, proposal: Proposal, least_gain: DelayMs) -> Plan {
     }
   }
 
-  allowed = most_allowed(fleet, holders, proposal.needs)
+  allowed = most_allowed(fleet, holders, proposal.reserved)
   held = headroom_by_center(fleet, holders)
   for center, most in allowed {
     if held[center] > most { take_back(edit holders, center, most) }
@@ -102,14 +102,14 @@ fn headroom_by_center(fleet: Fleet, holders: [Holder]) -> ByCenter {
 }
 
 // The most headroom that each center may have, apart from what silent edges keep.
-fn most_allowed(fleet: Fleet, holders: [Holder], needs: ByCenter) -> ByCenter {
+fn most_allowed(fleet: Fleet, holders: [Holder], reserved: Map<Text, Int>) -> ByCenter {
   var visitors = zeros(fleet), allowed = zeros(fleet)
   for holder in holders {
     for center, rate in holder.assigned { visitors[center] += rate }
   }
 
   for name, center in fleet.topology.centers {
-    needed = max(visitors[name], needs.get(name) else 0)  // It may be newer than the plan.
+    needed = visitors[name] + (reserved.get(name) else 0)
     kept = fleet.silent_headroom(name)
     allowed[name] =
       max(min(fleet.plannable_capacity(name) - needed, center.warming_limit - kept), 0)

@@ -1213,6 +1213,6 @@ test "edges that use their headroom together, while a step takes it back, keep t
     set_disk_fault(:ok)
     expect becomes_true(5s, () => steps_taken() == steps + 1)
     expect (boston.shares(), denver.shares()) == (`{"ohio":115}`, `{"ohio":6}`)
-    expect load_at("ohio")[0] + load_at("ohio")[3] <= 130
+    expect load_at("ohio") == [125, 0, 4, 5]  // Omaha has the last 4, and needs all that's leaving.
   })
 }

@@ -24,7 +24,7 @@ data CenterNodes { gate: Node, stay: Node }
 pub data Proposal {
   // It leaves headroom where it is, since visitors may be using that by the time of the step.
   plan: Plan,
-  needs: Map<Text, Int>,  // How much of each center's capacity visitors will need.
+  reserved: Map<Text, Int>,  // How much more of each center's capacity visitors will need later.
 }
 
 // A move that only lowers delay has to save more than `least_gain` for each request.
@@ -34,7 +34,7 @@ pub fn next_step(fleet: Fleet, least_gain: DelayMs) -> Proposal {
   rooms = rooms_left(fleet, streams)
   advance(fleet, edit streams, rooms, least_gain)
   fallback.use_headroom(fleet, edit streams)
-  Proposal { plan: plan_of(streams), needs: capacity_needed(fleet, streams, least_gain) }
+  Proposal { plan: plan_of(streams), reserved: capacity_to_reserve(fleet, streams, least_gain) }
 }
 
 // Changes the streams' `current` to where they are after a step that has these rooms.
@@ -82,7 +82,7 @@ fn plan_of(streams: [Stream]) -> Plan {
 // Visitors need the capacity that they'll have once they're on target. On the way, a trade or a
 // detour can take more. Headroom that's taken back now is only free for the next step, so this
 // looks at what that step would do if there were none, and every edge confirmed.
-fn capacity_needed(fleet: Fleet, streams: [Stream], least_gain: DelayMs) -> Map<Text, Int> {
+fn capacity_to_reserve(fleet: Fleet, streams: [Stream], least_gain: DelayMs) -> Map<Text, Int> {
   if not fleet.topology.wants_headroom() { return Map() }
 
   var later = copy streams
@@ -96,15 +96,15 @@ fn capacity_needed(fleet: Fleet, streams: [Stream], least_gain: DelayMs) -> Map<
   }
 
   // Traffic that leaves in a step holds its capacity while other traffic arrives.
-  var peaks = Map<Text, Int>(), targets = Map<Text, Int>()
+  var arrivals = Map<Text, Int>(), shortfalls = Map<Text, Int>()
   for i, stream in streams {
     for j, link in stream.links {
-      peaks.get_or_insert(link.center, 0) += max(link.current, later[i].links[j].current)
-      targets.get_or_insert(link.center, 0) += link.target
+      arrivals.get_or_insert(link.center, 0) += max(later[i].links[j].current - link.current, 0)
+      shortfalls.get_or_insert(link.center, 0) += link.target - link.current
     }
   }
 
-  Map.of_pairs(peaks.map((name, peak) => (name, max(peak, targets[name]))))
+  Map.of_pairs(arrivals.map((name, rate) => (name, max(rate, shortfalls[name]))))
 }
 
 fn rooms_left(fleet: Fleet, streams: [Stream]) -> Map<Text, Int> {
