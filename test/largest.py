@@ -66,8 +66,10 @@ def report_and_confirm(edge):
     for name, demand in DEMAND[edge].items():
         split = issued["splits"][name]
         assert sum(split["assigned"].values()) + split["unserved"] == demand
+        assert split["unserved"] == 0 or not split["headroom"]
         if name in RESTRICTED:
-            assert all(REGIONS[center] in RESTRICTED[name] for center in split["assigned"])
+            used = [*split["assigned"], *split["headroom"]]
+            assert all(REGIONS[center] in RESTRICTED[name] for center in used)
     call("POST", f"/edges/{edge}/confirm", {"version": issued["version"]}, 204)
 
 
@@ -101,6 +103,34 @@ def is_emptied_as_demand_grows(status):
         for name in CLASSES:
             demand[name] += rng.randrange(1000)
     return status["centers"][BUSY]["planned"] == 0
+
+
+def has_most_headroom(status):
+    def is_full(center):
+        return center["planned"] == CAPACITY or center["headroom"] == WARMING_LIMIT
+
+    return unserved(status) == 0 and all(map(is_full, status["centers"].values()))
+
+
+def serve_with_headroom():
+    """Every edge wants more headroom than there's room for, so each asks every center."""
+    RESTRICTED.clear()
+    for name in CLASSES:
+        call("PUT", f"/classes/{name}", {"regions": None, "headroom_percent": 100}, 204)
+    call("DELETE", "/regions/region-0/evacuation", expected=204)
+    call("DELETE", f"/centers/{BUSY}/evacuation", expected=204)
+    run_until("granted all the headroom that fits", has_most_headroom)
+
+    began = time.monotonic()
+    assert call("GET", "/regions/region-0/preview")["settled"]["unserved"] == 0
+    print(f"previewed with headroom in {time.monotonic() - began:.1f} s")
+
+    began = time.monotonic()
+    call("PUT", "/regions/region-0/evacuation", expected=204)
+    print(f"began an evacuation with headroom in {time.monotonic() - began:.2f} s")
+    centers = call("GET", "/status")["centers"].values()
+    assert all(center["headroom"] == 0 for center in centers if center["is_evacuated"])
+    run_until("emptied the region into what was headroom", is_emptied)
 
 
 server = start()
@@ -139,6 +169,8 @@ try:
     RESTRICTED[CLASSES[1]] = ["region-7"]
     call("PUT", f"/classes/{CLASSES[1]}", {"regions": ["region-7"]}, 204)
     run_until("restricted a class", lambda _: True)
+
+    serve_with_headroom()
 
     server.terminate()
     assert server.wait(30) == 0, "the server didn't stop cleanly"
