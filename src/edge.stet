@@ -298,11 +298,21 @@ pub spec fn Edge.keeps_serving(self, before: Splits, topology: Topology) -> Bool
   }
 }
 
+// No split has more headroom than it wants, or any at a center that's evacuated or out of reach.
+pub spec fn Edge.has_fair_headroom(self, splits: Splits, topology: Topology) -> Bool {
+  every name, split in splits {
+    percent = topology.classes.get(name)?.headroom_percent else 0
+    100 * split.headroom.values().sum() < percent * split.demand + 100
+      and every to, _ in split.headroom { @delays.has(to) and not topology.is_evacuated(to) }
+  }
+}
+
 // Splits `demand` as `wanted` says, as far as the restrictions and the edge's reach allow.
 pub fn Edge.fit(self, demand: Demand, wanted: Assignment, topology: Topology) -> Splits {
   claim adds_up_to(result, demand)
   claim stays_in_regions(result, topology)
   claim @serves(result, wanted, topology)
+  claim @has_fair_headroom(result, topology)
   claim every class, split in result {
     every center: Text {
       split.load_on(center) <= (wanted.get(class)?.load_on(center) else 0)
@@ -319,10 +329,26 @@ pub fn Edge.fit(self, demand: Demand, wanted: Assignment, topology: Topology) ->
   best_first = @delays.keys().sorted_by(center => (topology.is_evacuated(center), @delays[center]))
   in_service =
     nearest_first(best_first.filter(center => not topology.is_evacuated(center)), @delays)
+  prove every center: Text { best_first.has(center) == @delays.has(center) }
+  prove every center: Text {
+    in_service.has(center) == (@delays.has(center) and not topology.is_evacuated(center))
+  }
+
   var splits: Splits = Map()
   for class, rate in demand {
+    invariant @serves(splits, wanted, topology)
+    invariant @has_fair_headroom(splits, topology)
+
     usable = best_first.filter(center => topology.permits(class, center))
     open = in_service.filter(center => topology.permits(class, center))
+    prove every center: Text {
+      usable.has(center) == (@delays.has(center) and topology.permits(class, center))
+    }
+
+    prove every center: Text {
+      open.has(center) == (usable.has(center) and not topology.is_evacuated(center))
+    }
+
     most_headroom = topology.wanted_headroom(class, rate)
     splits[class] =
       Split.fit(rate, wanted.get(class) else Allotment {}, usable, open, most_headroom)
@@ -421,7 +447,7 @@ pub fn Edge.report(
   topology: Topology,
   version: Int,
 ) {
-  claim adds_up_to(@splits, demand)
+  claim adds_up_to(@splits, demand) and @has_fair_headroom(@splits, topology)
   claim identical(@delays, old delays) and @keeps_serving(old @splits, topology)
   claim stays_in_regions(@splits, topology)
 
@@ -433,7 +459,7 @@ pub fn Edge.report(
 // Takes traffic away from the centers that the restrictions no longer permit, and any headroom
 // that's no longer wanted or allowed.
 pub fn Edge.restrict(edit self, topology: Topology, version: Int) {
-  claim has_same_demand(@splits, old @splits)
+  claim has_same_demand(@splits, old @splits) and @has_fair_headroom(@splits, topology)
   claim identical(@delays, old @delays) and @keeps_serving(old @splits, topology)
   claim stays_in_regions(@splits, topology)
 

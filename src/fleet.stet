@@ -137,6 +137,13 @@ pub spec fn Fleet.follows(self, before: Fleet) -> Bool {
   }
 }
 
+proof fn following_chains(first: Fleet, second: Fleet, third: Fleet) {
+  require second.follows(first), third.follows(second)
+  require first.steps_taken == second.steps_taken == third.steps_taken
+
+  claim third.follows(first)
+}
+
 pub spec fn Fleet.keeps_to_regions(self) -> Bool {
   every _, edge in @edges { stays_in_regions(edge.splits, @topology) }
 }
@@ -185,6 +192,12 @@ pub spec fn Fleet.is_within_capacity(self) -> Bool {
 // A surge could use all of a center's headroom at once.
 pub spec fn Fleet.can_warm_for_headroom(self) -> Bool {
   every name, center in @topology.centers { @exact_headroom(name) <= center.warming_limit }
+}
+
+proof fn stays_within_capacity(before: Fleet, after: Fleet) {
+  require after.is_safe_step_from(before), identical(after.topology, before.topology)
+
+  claim if before.is_within_capacity() { after.is_within_capacity() }
 }
 
 proof fn stays_safe(before: Fleet, safe: Fleet, after: Fleet) {
@@ -521,7 +534,31 @@ fn Fleet.shed_headroom(edit self, names: [Text], excess: Amounts, version: Int) 
 
   if excess.is_empty() { return }
   var left = excess
-  for name in names { left = @edges[name].shed_headroom(left, version) }
+  for done, name in names {
+    invariant every key, _ in @edges { (old @edges).has(key) }
+    invariant every to: Text {
+      @exact_headroom(to) - (left.get(to) else 0)
+        == (old self).exact_headroom(to) - (excess.get(to) else 0)
+    }
+
+    invariant every to: Text {
+      (left.get(to) else 0) == 0 or every i in 0..done {
+        @edges.get(names[i]) is some(edge) and exact_headroom_at(edge.splits, to) == 0
+      }
+    }
+
+    left = @edges[name].shed_headroom(left, version)
+  }
+
+  prove every to: Text {
+    if (left.get(to) else 0) > 0 and (every name, _ in old @edges { names.has(name) }) {
+      @exact_headroom(to) == 0
+    }
+  } by {
+    prove if (left.get(to) else 0) > 0 and (every name, _ in old @edges { names.has(name) }) {
+      every _, edge in @edges { exact_headroom_at(edge.splits, to) == 0 }
+    }
+  }
 }
 
 // The planner relieves a center too, but not of silent edges, nor of a loss that came after it had
@@ -581,8 +618,12 @@ fn Fleet.cut_to_limits(edit self, version: Int) {
 
   listening = @first_to_give_way().filter(name => not @is_silent(@edges[name]))
   @shed_headroom(listening, @excess(), version)
+  spec trimmed = self
   @shed_excess(version + 1)
+  proof following_chains(old self, trimmed, self)
+  spec relieved = self
   @shed_headroom(@first_to_give_way(), @excess_headroom(), version + 2)
+  proof following_chains(old self, relieved, self)
 }
 
 // Issues the plan, and then the cuts that silence and lowered limits call for.
@@ -613,7 +654,7 @@ fn Fleet.issue_step(edit self, plan: Plan, version: Int) {
     totals_dont_rise(issued, self, center)
   }
 
-  prove if (old self).is_within_capacity() { issued.is_within_capacity() }
+  proof stays_within_capacity(old self, issued)
   prove if (old self).is_within_capacity() { @is_within_capacity() }
   @cut_to_limits(version + 2)
   prove if (old self).is_within_capacity() {

@@ -32,6 +32,8 @@ pub Split is store.Row
 
 // Equal delays go by name.
 pub fn nearest_first(centers: [Text], delays: Map<Text, DelayMs>) -> List<Text> {
+  claim every center: Text { result.has(center) == centers.has(center) }
+
   centers.sorted_by(center => (delays[center], center[..]))
 }
 
@@ -57,13 +59,24 @@ pub fn Split.fit(
   }
 
   // Only those who would be unserved use headroom.
+  claim every center: Text {
+    open.has(center) or result.rate_to(center) <= wanted.rate_to(center)
+  }
+
   claim if result.unserved > 0
       or any center, rate in result.assigned { rate > wanted.rate_to(center) } {
     every center in usable { result.rate_to(center) >= wanted.rate_to(center) }
   }
 
   var assigned: Shares = Map(), unserved: Rate = demand
-  for center in usable {
+  for done, center in usable {
+    invariant assigned.values().sum() + unserved == demand
+    invariant every name, rate in assigned { 0 < rate <= wanted.rate_to(name) and usable.has(name) }
+    invariant unserved == 0 or every name, rate in assigned { rate == wanted.rate_to(name) }
+    invariant unserved == 0 or every i in 0..done {
+      (assigned.get(usable[i]) else 0) == wanted.rate_to(usable[i])
+    }
+
     rate = min(wanted.rate_to(center), unserved)
     if rate == 0 or assigned.has(center) { continue }
     assigned[center] = rate
@@ -71,7 +84,24 @@ pub fn Split.fit(
   }
 
   var headroom: Shares = Map(), lacking: Rate = most_headroom
-  for center in open {
+  spec first = assigned
+  spec is_short = unserved > 0
+  for done, center in open {
+    invariant assigned.values().sum() + unserved == demand
+    invariant headroom.values().sum() + lacking == most_headroom
+    invariant every name, rate in assigned { rate > 0 and (usable.has(name) or open.has(name)) }
+    invariant every name, rate in headroom { rate > 0 and open.has(name) and unserved == 0 }
+    invariant every name: Text { open.has(name) or assigned.get(name) == first.get(name) }
+    invariant is_short or (unserved == 0 and identical(assigned, first))
+    invariant every name: Text {
+      (first.get(name) else 0) <= (assigned.get(name) else 0)
+        and (assigned.get(name) else 0) + (headroom.get(name) else 0) <= wanted.load_on(name)
+    }
+
+    invariant (unserved == 0 and lacking == 0) or every i in 0..done {
+      (assigned.get(open[i]) else 0) + (headroom.get(open[i]) else 0) == wanted.load_on(open[i])
+    }
+
     (rate, held) = (assigned.get(center) else 0, headroom.get(center) else 0)
     spare = wanted.load_on(center) - rate - held
     used = min(spare, unserved)
@@ -126,7 +156,19 @@ pub fn Split.cut(edit self, center: Str, most: Size, delays: Map<Text, DelayMs>)
   taken = @cut_headroom(center, most)
   dropped = lower(edit @assigned, center, most - taken)
   @unserved += dropped
-  for name in nearest_first(@headroom.keys(), delays) {
+  spec assigned = @assigned
+  spec headroom = @headroom
+  centers = nearest_first(@headroom.keys(), delays)
+  for done, name in centers {
+    invariant @assigned.values().sum() + @unserved == @demand and @demand == old @demand
+    invariant every _, rate in @assigned { rate > 0 }
+    invariant every key, rate in @headroom { rate > 0 and centers.has(key) }
+    invariant @unserved == 0 or every i in 0..done { not @headroom.has(centers[i]) }
+    invariant every key: Text {
+      (@assigned.get(key) else 0) + (@headroom.get(key) else 0)
+        == (assigned.get(key) else 0) + (headroom.get(key) else 0)
+    }
+
     used = lower(edit @headroom, name, @unserved)
     if used > 0 { @assigned[name] = (@assigned.get(name) else 0) + used }
     @unserved -= used

@@ -3,7 +3,8 @@ import server/saved_state { Tx }
 import server/store
 import ./callers { ForEdge }
 import ./edge {
-  DelayMs, Demand, Edge, exact_load_on, has_same_demand, silent_after_steps, stays_in_regions,
+  DelayMs, Demand, Edge, exact_headroom_at, exact_load_on, has_same_demand, silent_after_steps,
+  stays_in_regions,
 }
 import ./fleet { Fleet, versions_per_step }
 import ./headroom
@@ -50,6 +51,10 @@ spec fn State.planned(self, center: Str) -> Int {
   @total(site => exact_load_on(site.splits, center))
 }
 
+spec fn State.headroom(self, center: Str) -> Int {
+  @total(site => exact_headroom_at(site.splits, center))
+}
+
 spec fn State.arriving(self, center: Str) -> Int { @total(site => site.exact_arriving(center)) }
 
 spec fn State.leaving(self, center: Str) -> Int { @total(site => site.exact_leaving(center)) }
@@ -62,12 +67,14 @@ spec fn State.adds_nothing(self, before: State, center: Str) -> Bool {
   }
 }
 
-// No center is left over its capacity. One where any edge gains isn't evacuated, and is within both
-// of its limits whichever splits the edges are using.
+// No center is left over its capacity, or with more headroom than its warming limit. One where any
+// edge gains isn't evacuated, and is within both of its limits whichever splits the edges are
+// using.
 spec fn State.is_safe_step_from(self, before: State) -> Bool {
   every name: Text {
     if @centers.row(name) is some(center) {
       @planned(name) <= center.capacity
+        and @headroom(name) <= center.warming_limit
         and (@adds_nothing(before, name)
           or (not center.is_evacuated
             and not @evacuated_regions.has(center.region)

@@ -57,9 +57,7 @@ pub fn Topology.wants_headroom(self) -> Bool {
 
 // The headroom that an edge with this demand wants in a class.
 pub fn Topology.wanted_headroom(self, class_name: Str, demand: Rate) -> Rate {
-  claim if @classes.get(class_name) is some(class) {
-    0 <= 100 * result - demand * class.headroom_percent < 100
-  }
+  claim 0 <= 100 * result - (@classes.get(class_name)?.headroom_percent else 0) * demand < 100
 
   class = @classes.get(class_name) else return 0
   (demand * class.headroom_percent).ceil_div(100)

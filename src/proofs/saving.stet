@@ -16,6 +16,13 @@ proof fn equal_edges_agree(a: Edge, b: Edge) {
     sum_le_by_key(b.splits, a.splits, split => split.load_on(center))
   }
 
+  claim every center: Text {
+    exact_headroom_at(a.splits, center) == exact_headroom_at(b.splits, center)
+  } by {
+    sum_le_by_key(a.splits, b.splits, split => split.headroom_at(center))
+    sum_le_by_key(b.splits, a.splits, split => split.headroom_at(center))
+  }
+
   claim every center: Text { not a.adds_to(b, center) }
   claim every was: Edge {
     if b.follows(was) { a.follows(was) }
@@ -43,17 +50,20 @@ proof fn totals_agree(state: State, stepped: Fleet, center: Str) {
   require state.has_edges_of(stepped)
 
   claim state.planned(center) == stepped.exact_planned(center)
+  claim state.headroom(center) == stepped.exact_headroom(center)
   claim state.arriving(center) == stepped.exact_arriving(center)
   claim state.leaving(center) == stepped.exact_leaving(center)
 
   prove every name, site in stepped.edges {
     state.edges.row(name) is some(row)
       and exact_load_on(row.splits, center) == exact_load_on(site.splits, center)
+      and exact_headroom_at(row.splits, center) == exact_headroom_at(site.splits, center)
   } by {
     if state.edges.row(name) is some(row) { equal_edges_agree(row, site) }
   }
 
   total_agrees(state, stepped, site => exact_load_on(site.splits, center))
+  total_agrees(state, stepped, site => exact_headroom_at(site.splits, center))
   total_agrees(state, stepped, site => site.exact_arriving(center))
   total_agrees(state, stepped, site => site.exact_leaving(center))
 }
@@ -68,6 +78,7 @@ proof fn step_is_saved(before: State, after: State, loaded: Fleet, stepped: Flee
   require after.has_edges_of(stepped), after.steps_taken == stepped.steps_taken
   require before.steps_taken == loaded.steps_taken
   require stepped.follows(loaded), stepped.is_safe_step_from(loaded), stepped.is_within_capacity()
+  require stepped.can_warm_for_headroom()
 
   claim after.follows(before)
   claim after.is_safe_step_from(before)
@@ -85,6 +96,7 @@ proof fn step_is_saved(before: State, after: State, loaded: Fleet, stepped: Flee
   prove every center: Text {
     before.planned(center) == loaded.exact_planned(center)
       and after.planned(center) == stepped.exact_planned(center)
+      and after.headroom(center) == stepped.exact_headroom(center)
       and after.arriving(center) == stepped.exact_arriving(center)
       and after.leaving(center) == stepped.exact_leaving(center)
   } by {
