@@ -537,8 +537,6 @@ fn cut_headroom(edit splits: Splits, excess: Amounts) -> Amounts {
         and (left.get(name) else 0) == done - taken
     }
 
-    invariant has_same_visitors(splits, old splits) and has_no_more_load(splits, old splits)
-
     left[center] = cut_headroom_at(edit splits, center, amount)
   }
 

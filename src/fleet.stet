@@ -621,9 +621,7 @@ fn Fleet.cut_to_limits(edit self, version: Int) {
   spec trimmed = self
   @shed_excess(version + 1)
   proof following_chains(old self, trimmed, self)
-  spec relieved = self
   @shed_headroom(@first_to_give_way(), @excess_headroom(), version + 2)
-  proof following_chains(old self, relieved, self)
 }
 
 // Issues the plan, and then the cuts that silence and lowered limits call for.

@@ -3,8 +3,8 @@ import server/saved_state { Tx }
 import server/store
 import ./callers { ForEdge }
 import ./edge {
-  DelayMs, Demand, Edge, exact_headroom_at, exact_load_on, has_same_demand, silent_after_steps,
-  stays_in_regions,
+  DelayMs, Demand, Edge, Splits, exact_headroom_at, exact_load_on, has_same_demand,
+  silent_after_steps, stays_in_regions,
 }
 import ./fleet { Fleet, versions_per_step }
 import ./headroom

@@ -16,13 +16,6 @@ proof fn equal_edges_agree(a: Edge, b: Edge) {
     sum_le_by_key(b.splits, a.splits, split => split.load_on(center))
   }
 
-  claim every center: Text {
-    exact_headroom_at(a.splits, center) == exact_headroom_at(b.splits, center)
-  } by {
-    sum_le_by_key(a.splits, b.splits, split => split.headroom_at(center))
-    sum_le_by_key(b.splits, a.splits, split => split.headroom_at(center))
-  }
-
   claim every center: Text { not a.adds_to(b, center) }
   claim every was: Edge {
     if b.follows(was) { a.follows(was) }
@@ -31,6 +24,15 @@ proof fn equal_edges_agree(a: Edge, b: Edge) {
   claim every was: Edge {
     if b.keeps_arrivals_of(was) { a.keeps_arrivals_of(was) }
   }
+}
+
+proof fn equal_splits_agree(a: Splits, b: Splits, center: Str) {
+  require a == b
+
+  claim exact_headroom_at(a, center) == exact_headroom_at(b, center)
+
+  sum_le_by_key(a, b, split => split.headroom_at(center))
+  sum_le_by_key(b, a, split => split.headroom_at(center))
 }
 
 proof fn total_agrees(state: State, stepped: Fleet, amount: fn(Edge) -> Int) {
@@ -59,7 +61,10 @@ proof fn totals_agree(state: State, stepped: Fleet, center: Str) {
       and exact_load_on(row.splits, center) == exact_load_on(site.splits, center)
       and exact_headroom_at(row.splits, center) == exact_headroom_at(site.splits, center)
   } by {
-    if state.edges.row(name) is some(row) { equal_edges_agree(row, site) }
+    if state.edges.row(name) is some(row) {
+      equal_edges_agree(row, site)
+      equal_splits_agree(row.splits, site.splits, center)
+    }
   }
 
   total_agrees(state, stepped, site => exact_load_on(site.splits, center))
