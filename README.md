@@ -2,7 +2,7 @@
 
 An HTTP service that tells edge sites how to split visitors among data centers. It keeps delays low, and empties a center or a region at a pace that the others can absorb.
 
-Edges report demand and delays, and centers report capacity. Every few seconds the service solves a minimum-cost flow for where the traffic should be, and takes one *step* toward it. A step adds no more to a center than its *warming limit*. Until an edge confirms a change, traffic that's *leaving* a center still uses its capacity, and traffic that's *arriving* still uses its warming limit.
+Edges report demand and delays, and centers report capacity. Every few seconds the service solves a minimum-cost flow for where the traffic should be, and takes one *step* toward it. A step adds no more to a center than its *warming limit*. Until an edge confirms a change, traffic that's *leaving* a center still uses its capacity, and traffic that's *arriving* still uses its warming limit. A rise in demand waits for a step, unless the edge has *headroom* for it.
 
 ## Running it
 
@@ -39,8 +39,24 @@ Everything goes to Dublin. Now see what losing it would do, and evacuate it:
 
 The reply has a `version` and these `splits`. Ohio gets another 30 once Paris confirms that version.
 
-    "web":     {"demand":70,"assigned":{"ohio":30,"dublin":40},"unserved":0}
-    "private": {"demand":20,"assigned":{},"unserved":20}
+    "web":     {"demand":70,"assigned":{"ohio":30,"dublin":40},"headroom":{},"unserved":0}
+    "private": {"demand":20,"assigned":{},"headroom":{},"unserved":20}
+
+## Headroom
+
+Headroom is traffic that an edge may send to a center beyond what's assigned, without asking first. Give a class a `headroom_percent`, and each edge wants that percentage of its demand in the class, rounded up:
+
+    call PUT /classes/web '{"regions":null,"headroom_percent":20}'
+
+Once the steps have moved Paris and granted it, its split is:
+
+    "web": {"demand":70,"assigned":{"ohio":70},"headroom":{"ohio":14},"unserved":0}
+
+When demand rises, the edge sends the extra visitors into that class's `headroom`, nearest center first. The reply to its next report shows them as assigned. A fall in demand turns back into headroom.
+
+Headroom is part of a center's planned load. So only a step grants it, within both limits, and it arrives, leaves and is restricted like assigned traffic. It only gets what visitors leave over, a step takes it back when they need the capacity, and an evacuated center has none. NOTES.md has the details.
+
+**A surge into headroom can come on top of a step's rise.** Using headroom takes no more warming, and edges may use all of it at once. No step leaves a center with more headroom than its warming limit, but the next step may add as much again, so a center can see twice its limit within moments. Between steps, falls in demand can leave it with more headroom than that, where it was serving those visitors before.
 
 ## Routes
 
@@ -53,11 +69,11 @@ An engineer may call all of them.
 | `POST /edges/E/confirm` | edge E | `{"version":N}` says that it has switched to that version |
 | `PUT /centers/C/report` | center C | Its `capacity`, which is 0 until it reports |
 | `PUT /centers/C` | | Its `region` and `warming_limit` |
-| `PUT /classes/K` | | The `regions` that a class is restricted to, or null for anywhere |
+| `PUT /classes/K` | | The `regions` that a class is restricted to, or null for anywhere, and its `headroom_percent`, a whole number from 0 to 100. Left out, that's 0 |
 | `DELETE /edges/E`, `/centers/C`, `/classes/K` | | Removes it. A center or a class that's in use gets 409 |
 | `PUT` or `DELETE /centers/C/evacuation`, `/regions/R/evacuation` | | Starts or ends an evacuation |
-| `GET /centers/C/preview`, `/regions/R/preview` | | Loads, unserved traffic and mean delay `now`, `after_first_step` of a sudden loss, and once `settled`, with `min_steps`, a lower bound on the steps that it takes to reach those loads. Real steps serve as many, but may leave some at a center that isn't worth moving from |
-| `GET /status` | | Every center, class and edge. A center is empty when `planned` and `leaving` are both 0 |
+| `GET /centers/C/preview`, `/regions/R/preview` | | Loads, unserved traffic and mean delay `now`, `after_first_step` of a sudden loss, and once `settled`, with `min_steps`, a lower bound on the steps that it takes to reach those loads. Real steps serve as many, but may leave some at a center that isn't worth moving from. Only visitors are counted, but `after_first_step` and `min_steps` allow for the headroom that they have |
+| `GET /status` | | Every center, class and edge, with each center's and edge's total `headroom`. A center's `planned` includes that, and it's empty when `planned` and `leaving` are both 0 |
 | `GET /healthz` | anyone | |
 
 An edge should report, switch to the splits that it gets, and confirm them, at least once a step. One that isn't heard from for 12 steps, or that's behind and confirms nothing new for as long, is *silent*: it gets no more traffic, and loses the rises that it hadn't confirmed. The limits rely on three promises from each edge:
@@ -70,21 +86,23 @@ An edge that only ever switches to the reply to a report that it has just made k
 ## What's checked
 
 **Proved of every change that a route or the stepper saves,** taking the store's own code on trust:
-- In each split, assigned and unserved traffic add up exactly to its demand.
-- No restricted class is assigned to a center outside its regions. This starts from an empty store, and relies on the first two run-time checks below.
+- In each split, assigned and unserved traffic add up exactly to its demand. No split has both unserved visitors and headroom.
+- No restricted class is assigned or has headroom at a center outside its regions. This starts from an empty store, and relies on the first two run-time checks below.
 - An edge that's added, or added again, starts on a version above the counter that all versions come from.
 - Nothing but a step gives any edge more at a center, whether as planned load, as planned plus leaving, or as arriving.
-- After a step, whatever the planner proposed, no center's planned load is over its capacity. If any edge gained at a center, then that isn't evacuated, its planned plus leaving traffic is within its capacity, and both the rise and all arriving traffic are within its warming limit.
-- An edge goes on being allowed for in every version from the one that it last confirmed. Whichever of those it's using, it sends a center no more than its planned plus leaving traffic, and switching to a later one adds no more than its arriving traffic. The one exception is a switch that a silent edge has promised not to make.
+- After a step, whatever the planner proposed, no center's planned load is over its capacity, nor its headroom over its warming limit. If any edge gained at a center, then that isn't evacuated, its planned plus leaving traffic is within its capacity, and both the rise and all arriving traffic are within its warming limit.
+- An edge goes on being allowed for in every version from the one that it last confirmed. Whichever of those it's using, and even with all of its headroom, it sends a center no more than its planned plus leaving traffic, and switching to a later one adds no more than its arriving traffic to what it may send. The one exception is a switch that a silent edge has promised not to make.
 - An edge's count of steps without a new confirmation rises by one at each step that finds it with a version to confirm, up to 12. A new confirmation clears it, and nothing else changes it.
 
 Those proofs take a confirmation, and an engineer's removal of an edge, at their word. They say nothing of an edge that breaks the promises above. And a center that lowers a limit can be over it until its edges catch up.
 
 **Proved of the functions that take a report, apply a restriction and take a step:**
 - An edge's splits have exactly the demand that it reported, and a restriction or a step doesn't change that.
-- A report or a restriction leaves a class with unserved traffic only if it keeps all of its share of each center that it may still use.
-- If no center is over its capacity, and the plan is within the limits, the restrictions and the edges' reach, then every edge that isn't silent gets its part, as far as it has the demand. One that the plan leaves out keeps its splits.
-- The cut that ends a step takes just what's over a center's capacity.
+- A report or a restriction leaves a class with unserved traffic only if its visitors fill all of its share of each center that it may still use, including the headroom.
+- Neither leaves a split with more headroom than it wants, or with any at a center that's evacuated or out of reach.
+- If no center is over its capacity, and the plan is within the limits, the restrictions and the edges' reach, then every edge that isn't silent gets no more than its part, and has unserved visitors only if it fills that. One that the plan leaves out keeps its visitors where they are.
+- The cut that drops visitors at the end of a step takes just what's over a center's capacity, and the cuts to headroom alone move no visitor.
+- A center with too little headroom to give shares all of it in proportion to what it's asked for, to within 1. Who asks it, and for how much, is only tested.
 
 That the routes give those functions what was sent, and reply with what was saved, is only tested.
 
@@ -92,10 +110,12 @@ That the routes give those functions what was sent, and reply with what was save
 - Only the stepper takes steps, and it pauses before each one. That there's one stepper, and that its pause lasts `STEP_SECONDS`, is only tested.
 - Only the routes for a report and a confirmation count as hearing from an edge, and only the first changes its demand. Neither does so for any edge but the one in its path.
 
-**Checked at run time,** before any change is saved: that a center stays in its region, that a center or a class that's in use isn't removed, and the restrictions and the limits on a gain again, by separate code.
+**Checked at run time,** before any change is saved: that a center stays in its region, that a center or a class that's in use isn't removed, that an evacuated center has no headroom, and the restrictions and the limits on a gain again, by separate code.
 
 **Only tested:**
 - The planner. The proofs would pass one that served nobody, or that dropped every evacuated visitor. Random runs with lagging and silent edges, restrictions, evacuations and removals check that steps settle on serving the most traffic, and that nobody is dropped who has somewhere to go. They also check that no move worth the least gain is left, which at 0 means the least delay, unless that takes a trade which NOTES.md rules out, and that a settled fleet stays put when no move is worth it. They judge by a model that shares no code with the planner. Every step has to keep the visitors of healthy centers, but other dropped visitors are looked for only in steps with a fresh plan and no silent edge.
+- That headroom never costs a visitor a place. The random runs are made both with headroom and without, and take every edge to be using all of it. They also check that it doesn't speed up a move, and that a settled fleet lacks none that a center has room for.
+- Where headroom is granted, moved and taken back, that it's used nearest first, and that it goes before visitors. The proofs would pass steps that granted none.
 - That the promises cover every switch that a silent edge can make.
 - That evacuations finish while delays and demand keep changing, and while other edges confirm late or never. That they get their half of each warming limit, and that a fall in demand comes off evacuated centers first.
 - That a silent edge loses no more than it has to.
