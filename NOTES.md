@@ -1,8 +1,8 @@
 # Notes
 
 ## Open questions about the spec
-- **Does a silent edge keep its headroom when the center is evacuated, or has more than its warming limit?** No. The ticket says that such an edge keeps its headroom, but also that an evacuated center loses all of it, and that no step leaves more than the limit. Those two win, though for the limit a silent edge gives way last. What it loses counts as leaving, so it still holds the capacity.
-- **Whose headroom is taken back, when only some has to go?** Every edge that isn't silent loses the same proportion of what it has at that center. The alternative is to take it first from those that could get it elsewhere.
+- **What if a center is corrected to a region that some of its visitors may not be sent to?** It gets 409, and nothing changes. The ticket asks for 204, but keeping them there would break rule 4, and taking them off would break rule 15. So they go on using the misfiled center until an engineer evacuates it or changes their class. The alternative is to drop them at once, as a tighter restriction does.
+- **Does a corrected center keep headroom that its new region rules out?** No. The ticket says that it keeps its headroom, with nothing new to confirm, but rules 4 and 5 win. It loses all of it if the new region is evacuated, and otherwise that of any class that may not go there. That counts as leaving, and only the edges that held it get a new version. The alternative is to refuse the correction.
 
 ## Rules that must always hold
 1. An edge's assigned and unserved traffic add up exactly to the demand that it last reported.
@@ -11,7 +11,7 @@
 4. Traffic that's restricted to certain regions is never assigned or given headroom anywhere else, even during an evacuation.
 5. An evacuated center gets no more traffic, has no headroom, and it empties without dropping visitors whom the other centers have room for. An evacuation finishes if they have room that no silent edge holds, and its own edges keep confirming, whatever other edges report or fail to confirm.
 6. The splits settle on serving as many visitors as possible, with low delay.
-7. A split that an edge was given, and an evacuation that was accepted, survive a crash.
+7. A split that an edge was given, and an evacuation or a correction of a region that was accepted, survive a crash.
 8. Whatever happens to other centers, a step drops no visitor whose own center is within its capacity and isn't evacuated, unless their edge is silent.
 9. While nobody is unserved, evacuated or on a detour, nothing moves unless it's worth the least gain.
 10. Only the passing of `STEP_SECONDS` brings a step.
@@ -19,6 +19,7 @@
 12. No split has both unserved visitors and headroom.
 13. No step leaves a center with more headroom than its warming limit.
 14. Headroom never costs a visitor a place. Steps settle on serving as many as without it, and evacuations still finish, unless a silent edge holds the room.
+15. Correcting a center's region doesn't itself drop or move a visitor, and a correction that's refused changes nothing.
 
 ## Other rules
 - When capacity is short, visitors who are settled come first, then those being evacuated, then those whose center has lost the capacity for them, and then new ones. Delay decides within each group, and no class outranks another.
@@ -36,17 +37,20 @@
 - If a center reports less capacity than its load, the next step sheds the excess, even if it can't be placed yet. Headroom goes before any visitor. The plan chooses whose visitors: first those who have headroom elsewhere, and then by where else they can go and by delay. Any that the plan didn't know of comes off the edges that were heard from last. Silent edges give way last, and may not obey until their silence ends. So to fail a center at once, report a capacity of 0.
 - A lower warming limit, or an evacuation, stops further rises. An edge may still make those that it was given before.
 - An edge is silent after 12 steps without being heard from. It's also silent, however often it reports, once it has had a version to confirm for 12 steps without confirming anything new. The step that issues a version isn't one of the 12. Only confirming a version above its last starts that count again, and a restart doesn't. A silent edge's reports still take effect.
-- A silent edge keeps its share of capacity, including its headroom, until its silence ends or an engineer removes it, even on an evacuated center. That share is only cut if the center reports too little capacity for it. Whenever it's cut, its headroom goes before its own visitors. Fetching splits doesn't count as being heard from, so an edge that only fetches is never evacuated.
+- A silent edge keeps its visitors' share of capacity until its silence ends or an engineer removes it, even on an evacuated center. That share is only cut if the center reports too little capacity for it. Whenever it's cut, its headroom goes before its own visitors. Fetching splits doesn't count as being heard from, so an edge that only fetches is never evacuated.
+- A silent edge keeps its headroom when other visitors need the capacity. It loses it when the center is evacuated and, last of all the edges, when the center has more headroom than its warming limit. What it loses counts as leaving, so it still holds the capacity.
 - A silent edge's share of the warming limits is freed, by taking back the rises that it hadn't confirmed. At each center, it's left with the least that any of its versions sent there, from the one that it confirmed. So a move that it hadn't confirmed becomes unserved. It may be left with less after more than 16 unconfirmed changes.
 - A fall in demand comes off evacuated centers first, and then off the edge's slowest, at once. It stays there as headroom, as far as that's wanted and the center isn't evacuated. So a center can have more headroom than its warming limit until the next step.
 - An edge wants its class's percentage of its demand as headroom, rounded up. Any excess goes at once, slowest center first.
 - Unserved visitors use their own split's headroom at once, nearest center first, whatever left them unserved. Nobody else uses it, so it doesn't speed up a move.
 - A step grants headroom only from the warming limit that visitors leave over, and from capacity that they won't need. They need what they'd use once the steps have settled, and what they'd use at the next step if every edge confirmed and there were no headroom. Headroom that's in that capacity is taken back, and they get it once the edge confirms.
+- When only some of a center's headroom has to go, every edge that isn't silent loses the same proportion of what it has there.
 - Each edge asks its nearest usable center for the headroom that it lacks in each class. A center with too little shares it in proportion to what they lack, to within 1, and they ask their next nearest for the rest. A center is usable if it's in reach, permitted and not evacuated, even if it's full, so it answers those who ask it first before those who were turned away elsewhere. For headroom, equal delays always go by name.
 - After that, headroom moves, slowest first, to a center with room that's nearer by more than the least gain. That room is shared in the same way. None is taken back just to give others headroom.
 - A center that's left out of an edge's delays is out of its reach, and loses that edge's traffic and headroom at once. A delay to an unknown center is ignored, and demand in an unknown class gets 422.
 - A tighter restriction changes every split at once, but an edge only obeys it once it has fetched the new version.
-- A center stays evacuated until both its own evacuation and its region's have ended. A center that's added to an evacuated region is evacuated too. A center can't change region.
+- A center stays evacuated until both its own evacuation and its region's have ended. A center that's added to an evacuated region is evacuated too.
+- Only visitors in an edge's newest splits can get a correction refused, even if that edge is silent. Restricted traffic that's already leaving the center doesn't, and may reach it until its edge switches.
 - Removing an edge frees its capacity at once. It comes back, with nothing assigned, if it reports again.
 - Versions rise but skip numbers. Confirming an older one changes nothing, and one above the edge's newest gets 409.
 - A preview is of a failure right now. Silent edges stay silent, and its first step is taken before anything more is confirmed. An evacuation ends with as many served, apart from the share that silent edges keep.
