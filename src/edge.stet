@@ -467,6 +467,19 @@ pub fn Edge.restrict(edit self, topology: Topology, version: Int) {
   @issue(splits, version)
 }
 
+// Takes away the headroom that it may no longer keep at a center. Unlike `restrict`, this never
+// touches a visitor.
+pub fn Edge.restrict_headroom(edit self, center: Str, topology: Topology, version: Int) {
+  var splits = @splits
+  for class, edit split in splits {
+    if topology.is_evacuated(center) or not topology.permits(class, center) {
+      _ = split.cut_headroom(center, split.headroom_at(center))
+    }
+  }
+
+  @issue(splits, version)
+}
+
 pub fn Edge.mark_heard(edit self, step: Int) { @last_heard_step = step }
 
 // The count stops once it's silent, so that a dead edge isn't saved again at every step.

@@ -30,7 +30,13 @@ claim never uses State.take_report except [edges.report]
 claim never uses State.take_confirmation except [edges.confirm]
 claim never uses Edge.mark_heard except [State.take_report, State.take_confirmation]
 claim never uses Edge.confirm except [State.take_confirmation]
-claim never uses Edge.issue except [State.take_report, Edge.restrict, Fleet.step]
+
+claim never uses Edge.issue except [
+  State.take_report,
+  Edge.restrict,
+  Edge.restrict_headroom,
+  Fleet.step,
+]
 
 fn add_routes(edit router: http.Router<Text>, step_interval: Duration, least_gain: DelayMs) {
   centers.add_routes(edit router)

@@ -45,13 +45,14 @@ test "only an engineer defines a center" {
   })
 }
 
-test "a center stays in its region, even after a crash" {
+test "a center keeps its region through a crash, until it's corrected" {
   with_server(() => {
     expect define_center("dublin", "eu", 100).status() == 204
     kill()
     start([])
-    expect define_center("dublin", "us", 100).status() == 409
+    expect region_of("dublin") == "eu"
     expect define_center("dublin", "eu", 50).status() == 204
+    expect define_center("dublin", "us", 100).status() == 204 and region_of("dublin") == "us"
   })
 }
 
@@ -1214,5 +1215,103 @@ test "edges that use their headroom together, while a step takes it back, keep t
     expect becomes_true(5s, () => steps_taken() == steps + 1)
     expect (boston.shares(), denver.shares()) == (`{"ohio":115}`, `{"ohio":6}`)
     expect load_at("ohio") == [125, 0, 4, 5]  // Omaha has the last 4, and needs all that's leaving.
+  })
+}
+
+fn region_of(center: Str) -> Text { fleet_status().text_at("centers.{center}.region") }
+
+fn is_evacuated(center: Str) -> Bool {
+  fleet_status().json_at("centers.{center}.is_evacuated") == "true"
+}
+
+fn correct_dublin() { expect define_center("dublin", "eu", 100).status() == 204 }
+
+// Dublin is filed under "ue". It and Ohio can each take 1,000, and warm up by 100 a step.
+fn with_dublin_misfiled(scene: fn()) {
+  with_server(() => {
+    for (name, region) in [("dublin", "ue"), ("ohio", "us")] {
+      expect define_center(name, region, 100).status() == 204
+      set_capacity(name, 1000)
+    }
+
+    expect define_web("0").status() == 204
+    scene()
+  })
+}
+
+// Paris confirms 100 at Dublin, and the headroom that it wants there.
+fn settle_in_dublin(percent: Int = 0, regions: Str = "null") {
+  expect define_web("{percent}", regions).status() == 204
+  for _ in 0..2 { step_with([paris_with(100)]) }
+  expect load_at("dublin") == [100 + percent, percent, 0, 0]
+}
+
+// Its only center is Cork, which is empty.
+fn evacuate_eu() {
+  add_center("cork", "eu", 1000)
+  expect engineer().put("/regions/eu/evacuation", "").status() == 204
+}
+
+test "a corrected center keeps all that it had, through a restart and a step" {
+  with_dublin_misfiled(() => {
+    percent = each(0, 20)
+    settle_in_dublin(percent, regions: each("null", `["ue","eu"]`))
+    (before, splits) = (fleet_status().body, paris_splits().body)
+    correct_dublin()
+    for _ in 0..2 {
+      expect fleet_status().body == before.replace(`"region":"ue"`, `"region":"eu"`)
+      expect region_of("dublin") == "eu" and paris_splits().body == splits
+      power_loss()
+      start([])
+    }
+
+    step_with([paris_with(100)])
+    expect paris_splits().body == splits
+  })
+}
+
+test "a correction is refused while it would take visitors out of their regions" {
+  with_dublin_misfiled(() => {
+    settle_in_dublin(20, regions: `["ue","us"]`)
+    (before, splits) = (fleet_status().body, paris_splits().body)
+    refusal = define_center("dublin", "eu", 50)
+    expect refusal.status() == 409 and refusal.text_at("error") == "restricted_visitors"
+    expect fleet_status().body == before and paris_splits().body == splits
+
+    evacuate_dublin()
+    step_with([])
+    correct_dublin()
+    expect load_at("dublin") == [0, 0, 0, 120]
+  })
+}
+
+test "a center that joins an evacuation loses its headroom at once, even a silent edge's" {
+  with_dublin_misfiled(() => {
+    settle_in_dublin(20)
+    evacuate_eu()
+    is_silent = each(false, true)
+    if is_silent { expect_steps(12) }
+    version = paris_splits().int_at("version")
+    correct_dublin()
+    expect paris.split() == `{"demand":100,"assigned":{"dublin":100},"headroom":{},"unserved":0}`
+    expect load_at("dublin") == [100, 0, 0, 20] and paris_splits().int_at("version") > version
+    expect paris.is_silent() == is_silent
+  })
+}
+
+test "a corrected center loses only the headroom of classes that may not go to its new region" {
+  with_headroom_at_ohio(() => {
+    expect define_web("20", regions: `["eu","us"]`).status() == 204
+    expect engineer().put("/classes/api", `{"regions":null,"headroom_percent":50}`).status() == 204
+    body = `{"demand":{"api":10},"delays_ms":{"ohio":20}}`
+    expect engineer().put("/edges/boston/report", body).status() == 200
+    step_with([paris_with(100)])
+    expect load_at("ohio") == [35, 25, 15, 0]
+
+    boston = engineer().get("/edges/boston/splits").body
+    expect define_center("ohio", "ca", 30).status() == 204
+    expect paris.split() == `{"demand":100,"assigned":{"dublin":100},"headroom":{},"unserved":0}`
+    expect load_at("ohio") == [15, 5, 15, 20]
+    expect engineer().get("/edges/boston/splits").body == boston
   })
 }

@@ -10,7 +10,7 @@ import ./fleet { Fleet, versions_per_step }
 import ./headroom
 import ./planner { Proposal }
 import ./sums { entries_sum_le, sum_le_by_key }
-import ./topology { Center, Class, Topology }
+import ./topology { Center, Class, Name, Topology }
 
 part proofs/saving
 
@@ -201,6 +201,32 @@ pub fn State.restrict_edges(edit self) {
   }
 }
 
+// Whether every visitor who's assigned to the center may be sent to this region.
+fn State.may_refile(self, center: Str, region: Name) -> Bool {
+  @edges.all().values().all(site => {
+    site.splits.all((class, split) => {
+      regions = @classes.get(class)?.regions else return true
+      split.rate_to(center) == 0 or regions.has(region)
+    })
+  })
+}
+
+// Puts a center in another region, with all of its visitors and whatever headroom may stay. Returns
+// false if some of those visitors are restricted from going there, since it may not drop them.
+pub fn State.correct_region(edit self, center: Str, region: Name) -> Bool {
+  filed = @centers.get(center) else panic("an unknown center has no region to correct")
+  if not @may_refile(center, region) { return false }
+
+  @centers.put(center, Center { ..filed, region })
+  known = @topology()
+  version = @new_version()
+  for name in @edges.all().keys() {
+    _ = @edges.update(name, site => site.restrict_headroom(center, known, version))
+  }
+
+  true
+}
+
 pub fn State.take_step(edit self, proposal: Proposal, least_gain: DelayMs) {
   claim every name: Text { @has_no_word_from(old self, name) }
   claim if (old self).is_in_regions() { @is_in_regions() }
@@ -245,16 +271,6 @@ pub State is saved_state.Stored {
   fn rules(before: State, after: State, edit tx: Tx) {
     State { centers, classes, edges, evacuated_regions: _, steps_taken: _, last_version: _ } = after
 
-    stay_put = centers.all_changes(before.centers, (_, old_center, new_center) => {
-      old_center is none or new_center is none or old_center?.region == new_center?.region
-    })
-
-    tx.guard_rule(
-      "a center stays in its region",
-      stay_put,
-      message: "A center can't change region.",
-    )
-
     none_stranded = after.strands_nothing(before)
     tx.guard_rule(
       "a center in use is never removed",
@@ -278,6 +294,12 @@ pub State is saved_state.Stored {
       and classes.all_changes(before.classes, (_, _, _) => {
         edges.all().values().all(site => after.keeps_to_regions(site))
       })
+      and centers.all_changes(before.centers, (_, old_center, new_center) => {
+        old_center is none
+          or new_center is none
+          or old_center?.region == new_center?.region
+          or edges.all().values().all(site => after.keeps_to_regions(site))
+      })
 
     tx.guard_rule("restricted traffic stays in its regions", in_regions)
 
@@ -290,9 +312,7 @@ pub State is saved_state.Stored {
 
     // These never run. They're proved of every change that a route or the stepper can make.
     if not tx.skips_proof {
-      proved require if before.is_in_regions() and stay_put and none_stranded {
-        after.is_in_regions()
-      }
+      proved require if before.is_in_regions() and none_stranded { after.is_in_regions() }
 
       proved require after.follows(before)
       proved require after.starts_edges_ahead_of(before)

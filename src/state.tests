@@ -49,6 +49,18 @@ test "a restriction can't leave traffic outside its regions" {
   expect allows(before, after) == (region == "us")
 }
 
+fn State.with_region(take self, name: Str, region: Name) -> State {
+  expect @centers.update(name, center => { center.region = region })
+  self
+}
+
+test "nor can a change to a center's region" {
+  region: Name = each("west", "eu")
+  var before = one_center().sending("paris", 10)
+  before.classes.put("web", Class { regions: some(["us", "west"]) })
+  expect allows(before, (copy before).with_region("ohio", region)) == (region == "west")
+}
+
 fn State.confirmed_by(take self, name: Str) -> State {
   expect @edges.update(name, site => site.confirm(site.version))
   self
@@ -151,6 +163,13 @@ test "an evacuated center neither keeps headroom nor gets any" {
   expect not allows(spare, both) and not allows(evacuated, both)
 }
 
+test "a center can't take headroom into an evacuated region" {
+  region: Name = each("west", "eu")
+  var before = one_center().sending("paris", 20).with_headroom()
+  before.evacuated_regions.add("eu")
+  expect allows(before, (copy before).with_region("ohio", region)) == (region == "west")
+}
+
 test "a restriction can't leave headroom outside its regions" {
   var before = one_center().sending("paris", 20), known = one_center().topology()
   known.classes["web"].headroom_percent = 100
@@ -166,4 +185,7 @@ test "a restriction can't leave headroom outside its regions" {
   site.issue(site.fit(site.demand(), Map.of_pairs([("web", wanted)]), known), 9)
   before.edges.put("paris", site)
   expect allows(before, (copy before).restricted_to("us")) == (wanted.headroom["utah"] == 0)
+
+  before.classes.put("web", Class { regions: some(["us", "west"]) })
+  expect allows(before, (copy before).with_region("utah", "eu")) == (wanted.headroom["utah"] == 0)
 }

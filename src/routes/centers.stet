@@ -19,7 +19,13 @@ fn define(caller: Engineer, request: Request, center: Name, given: Definition) -
   database.write(request, caller, (state, _) => {
     Definition { region, warming_limit } = given
     if state.centers.get(center) is some(known) {
-      state.centers.put(center, Center { ..known, region, warming_limit })
+      state.centers.put(center, Center { ..known, warming_limit })
+      if region != known.region and not state.correct_region(center, region) {
+        fail error.conflict(
+          "Some of its visitors may not be sent to that region. Evacuate it, or change their class.",
+          code: "restricted_visitors",
+        )
+      }
     } else {
       if state.centers.size() >= max_centers { fail error.conflict(code: "too_many_centers") }
       state.centers.insert(center, Center { region, warming_limit })
