@@ -1315,3 +1315,112 @@ test "a corrected center loses only the headroom of classes that may not go to i
     expect engineer().get("/edges/boston/splits").body == boston
   })
 }
+
+test "what's arriving at a corrected center is confirmed by the version from before" {
+  with_dublin_misfiled(() => {
+    paris_with(100).keep_up()
+    step_with([])
+    version = paris_splits().int_at("version")
+    correct_dublin()
+    expect load_at("dublin") == [100, 0, 100, 0]
+    paris.confirm(version)
+    expect load_at("dublin") == [100, 0, 0, 0]
+  })
+}
+
+test "a corrected center counts in its new region, and no longer in its old one" {
+  with_dublin_misfiled(() => {
+    settle_in_dublin()
+    expect engineer().get("/regions/eu/preview").status() == 404
+    correct_dublin()
+    shown = engineer().get("/regions/eu/preview")
+    expect shown.status() == 200
+    expect shown.int_at("now.loads.dublin") == 100 and shown.int_at("settled.loads.ohio") == 100
+    expect engineer().get("/regions/ue/preview").status() == 404
+    expect engineer().put("/regions/ue/evacuation", "").status() == 404
+  })
+}
+
+test "a corrected center joins its new region's evacuation" {
+  with_dublin_misfiled(() => {
+    settle_in_dublin()
+    set_ohio_limit(30)
+    evacuate_eu()
+    splits = paris_splits().body
+    correct_dublin()
+    expect is_evacuated("dublin") and planned_at("dublin") == 100 and paris_splits().body == splits
+    for left in [70, 40, 10, 0] {
+      step_with([paris_with(100)])
+      expect planned_at("dublin") == left and paris.unserved() == 0
+    }
+  })
+}
+
+// Starts this evacuation, and takes one step of it.
+fn move_30_to_ohio(evacuation: Str) {
+  settle_in_dublin()
+  set_ohio_limit(30)
+  expect engineer().put(evacuation, "").status() == 204
+  step_with([paris_with(100)])
+  expect paris.shares() == `{"ohio":30,"dublin":70}`
+}
+
+test "a corrected center leaves its old region's evacuation, which outlasts its last center" {
+  with_dublin_misfiled(() => {
+    move_30_to_ohio("/regions/ue/evacuation")
+    correct_dublin()
+    expect not is_evacuated("dublin")
+    step_with([paris_with(100)])
+    expect paris.shares() == `{"dublin":100}`
+    expect fleet_status().json_at("evacuated_regions") == `["ue"]`
+    expect engineer().delete("/regions/ue/evacuation").status() == 204
+    expect fleet_status().json_at("evacuated_regions") == `[]`
+  })
+}
+
+test "a corrected center keeps its own evacuation" {
+  with_dublin_misfiled(() => {
+    move_30_to_ohio("/centers/dublin/evacuation")
+    correct_dublin()
+    expect is_evacuated("dublin")
+    step_with([paris_with(100)])
+    expect planned_at("dublin") == 40
+  })
+}
+
+test "a bad correction changes nothing, and a good one may change the warming limit too" {
+  with_dublin_misfiled(() => {
+    settle_in_dublin()
+    before = fleet_status().body
+    body = `{"region":"eu","warming_limit":50}`
+    expect define_center("dublin", "eu", 0).status() == 400
+    expect define_center("dublin", "EU", 50).status() == 400
+    expect client("dublin").put("/centers/dublin", body).status() == 403
+    expect fleet_status().body == before
+    expect engineer().put("/centers/dublin", body).status() == 204
+    expect region_of("dublin") == "eu"
+    expect fleet_status().int_at("centers.dublin.warming_limit") == 50
+  })
+}
+
+// The slow disk keeps the callers' changes from being seen until the step has been planned.
+test "a step that was planned before two corrections at once keeps to the new regions" {
+  with_dublin_misfiled(() => {
+    boston = near_ohio("boston", 50)
+    expect define_web("20", regions: `["ue","us","eu"]`).status() == 204
+    evacuate_eu()
+    step_with([boston])
+    paris_with(10).report()
+    near_ohio("boston", 55).report()
+    steps = steps_taken()
+    wait(9s)
+    set_disk_fault(:slow(2s))
+    statuses = simulate(only: [], () => tasks.map_index(2, i => {
+      define_center(["dublin", "ohio"][i], ["uk", "eu"][i], 100).status()
+    }))
+
+    set_disk_fault(:ok)
+    expect statuses == [204, 204] and becomes_true(5s, () => steps_taken() == steps + 1)
+    expect load_at("dublin") == [0, 0, 0, 0] and load_at("ohio") == [55, 0, 0, 5]
+  })
+}
