@@ -544,6 +544,7 @@ type Action =
   | confirm(edge: Bool)
   | set_capacity(center: Bool, capacity: u8)
   | set_warming_limit(center: Bool, limit: u8)
+  | correct(center: Bool, region: Bool)
   | restrict(region: Bool?, percent: Percent)
   | evacuate(region: Bool, is_on: Bool)
   | remove(edge: Bool)
@@ -571,6 +572,36 @@ fn expect_steps(count: Int) {
   }
 }
 
+// For each of the edges' splits, its class and its visitors at each center.
+fn visitors() -> List<(Text, Map<Text, Int>)> {
+  var found = List<(Text, Map<Text, Int>)>()
+  for edge in [true, false] {
+    issued = engineer().get("{edge_path(edge)}/splits")
+    if issued.status() == 404 { continue }
+    for class in ["web", "private"] {
+      found.push((class, json.decode<Map<Text, Int>>(issued.json_at("splits.{class}.assigned"))))
+    }
+  }
+
+  found
+}
+
+fn try_correction(center: Str, region: Str) {
+  (shown, before) = (fleet_status(), visitors())
+  is_barred = before.any(((class, assigned)) => {
+    regions = shown.json_at("classes.{class}.regions")
+    assigned.has(center) and regions != "null" and not regions.contains(json.quote(region))
+  })
+
+  answer = define_center(center, region, shown.int_at("centers.{center}.warming_limit")).status()
+  expect visitors() == before
+  if is_barred {
+    expect answer == 409 and fleet_status().body == shown.body
+  } else {
+    expect answer == 204 and region_of(center) == region
+  }
+}
+
 fn perform(action: Action) {
   match action {
     :report(edge, web, private) => {
@@ -587,9 +618,10 @@ fn perform(action: Action) {
       expect engineer().put("/centers/{center_named(center)}/report", body).status() == 204
     }
     :set_warming_limit(center, limit) => {
-      expect define_center(center_named(center), region_named(center), Int(limit) + 1).status()
-        == 204
+      name = center_named(center)
+      expect define_center(name, region_of(name), Int(limit) + 1).status() == 204
     }
+    :correct(center, region) => try_correction(center_named(center), region_named(region))
     :restrict(region, percent) => {
       regions = if region is some(is_eu) { "[\"{region_named(is_eu)}\"]" } else { "null" }
       expect define_web("{percent}", regions).status() == 204

@@ -70,6 +70,7 @@ data World {
   least_gain: DelayMs,
   has_rare_events: Bool = true,
   has_headroom: Bool = false,
+  has_corrections: Bool = false,  // The tests with fixed seeds need this off to reach their fleets.
 }
 
 // Most delays here are below 200 ms, so it's the small gains that matter.
@@ -103,7 +104,7 @@ fn new_world(seed: u32, least_gain: DelayMs = 0, has_headroom: Bool = false) -> 
 
 // Each generated test is run both with headroom and without.
 fn either_world(seed: u32, least_gain: DelayMs = 0) -> World {
-  new_world(seed, least_gain, each(false, true))
+  World { ..new_world(seed, least_gain, each(false, true)), has_corrections: true }
 }
 
 fn World.draw_percent(edit self) -> Percent {
@@ -298,7 +299,7 @@ fn World.switch(edit self, i: Int, can_call: Bool) {
 
 fn World.rare_event(edit self, i: Int, center: Str) {
   region = regions[@rng.below(regions.size)]
-  match @rng.below(10) {
+  match @rng.below(if @has_corrections { 13 } else { 10 }) {
     0..=1 => @restrict(if @rng.below(2) == 0 { "web" } else { "private" }, region)
     2..=3 => @fleet.topology.centers[center].warming_limit = 1 + @rng.below(50)
     4 => {
@@ -307,6 +308,7 @@ fn World.rare_event(edit self, i: Int, center: Str) {
     }
     5..=7 => @fleet.topology.evacuated_regions.swap_remove(region)
     8 => @sites[i].cut_off_until_step = @fleet.steps_taken + 8 + @rng.below(12)
+    10..=12 => @correct_region(center, region)
     else => {
       // An edge is only removed once it has stopped. It comes back if it reports again.
       @fleet.edges.swap_remove(@sites[i].name)
@@ -328,6 +330,23 @@ fn World.restrict(edit self, class: Str, region: Name) {
 fn World.set_evacuated(edit self, center: Str, is_evacuated: Bool) {
   @fleet.topology.centers[center].is_evacuated = is_evacuated
   @refit()
+}
+
+fn World.correct_region(edit self, center: Str, region: Name) {
+  var corrected = @fleet
+  corrected.topology.centers[center].region = region
+  for _, edge in @fleet.edges {
+    for class, split in edge.splits {
+      if split.assigned.has(center) and not model.permits(corrected, class, center) { return }
+    }
+  }
+
+  version = next_version(@fleet)
+  for _, edit edge in corrected.edges {
+    edge.restrict_headroom(center, corrected.topology, version)
+  }
+
+  @fleet = corrected
 }
 
 fn World.refit(edit self) {
