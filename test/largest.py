@@ -10,6 +10,7 @@ import subprocess
 import time
 import urllib.error
 import urllib.request
+from collections import Counter
 from concurrent.futures import ThreadPoolExecutor
 
 TOKEN = "a-token-that-is-only-for-this-test"
@@ -112,6 +113,13 @@ def has_most_headroom(status):
     return unserved(status) == 0 and all(map(is_full, status["centers"].values()))
 
 
+def correct(center, region, expected=204):
+    began = time.monotonic()
+    call("PUT", f"/centers/{center}", {"region": region, "warming_limit": WARMING_LIMIT}, expected)
+    print(f"a correction to {region} got {expected} in {time.monotonic() - began:.3f} s")
+    return call("GET", "/status")["centers"][center]
+
+
 def serve_with_headroom():
     """Every edge wants more headroom than there's room for, so each asks every center."""
     RESTRICTED.clear()
@@ -131,6 +139,12 @@ def serve_with_headroom():
     centers = call("GET", "/status")["centers"].values()
     assert all(center["headroom"] == 0 for center in centers if center["is_evacuated"])
     run_until("emptied the region into what was headroom", is_emptied)
+
+    centers = call("GET", "/status")["centers"]
+    roomiest = max(centers, key=lambda name: centers[name]["headroom"])
+    assert correct(roomiest, "region-8")["headroom"] > 0
+    joined = correct(roomiest, "region-0")
+    assert joined["is_evacuated"] and joined["headroom"] == 0
 
 
 server = start()
@@ -154,6 +168,11 @@ try:
     server.wait()
     server = start()
     run_until("emptied the region", is_emptied)
+
+    restricted = Counter()
+    for edge in EDGES:
+        restricted.update(call("GET", f"/edges/{edge}/splits")["splits"][CLASSES[0]]["assigned"])
+    assert correct(max(restricted, key=restricted.get), "region-7", 409)["region"] == "region-1"
 
     # Every edge has unserved visitors, who want the same warming limits as the evacuation.
     assert not is_emptied_as_demand_grows(call("GET", "/status"))
