@@ -467,16 +467,50 @@ pub fn Edge.restrict(edit self, topology: Topology, version: Int) {
   @issue(splits, version)
 }
 
-// Takes away the headroom that it may no longer keep at a center. Unlike `restrict`, this never
-// touches a visitor.
-pub fn Edge.restrict_headroom(edit self, center: Str, topology: Topology, version: Int) {
-  var splits = @splits
+// `after` has lost the headroom that an evacuation or a restriction bars from `center`, and no
+// other.
+pub spec fn has_lost_barred_headroom(
+  after: Splits,
+  before: Splits,
+  center: Str,
+  topology: Topology,
+) -> Bool {
+  every class, split in after {
+    is_barred = topology.is_evacuated(center) or not topology.permits(class, center)
+    before.get(class) is some(was) and every to: Text {
+      split.headroom_at(to) == if is_barred and to == center { 0 } else { was.headroom_at(to) }
+    }
+  }
+}
+
+fn cut_barred_headroom(edit splits: Splits, center: Str, topology: Topology) {
+  claim has_same_visitors(splits, old splits)
+  claim has_lost_barred_headroom(splits, old splits, center, topology)
+  claim every to: Text { exact_load_on(splits, to) <= exact_load_on(old splits, to) }
+
   for class, edit split in splits {
+    invariant every name, now in splits {
+      is_cut = not _rest.has(name)
+        and (topology.is_evacuated(center) or not topology.permits(name, center))
+      (old splits).get(name) is some(was) and every to: Text {
+        now.headroom_at(to) == if is_cut and to == center { 0 } else { was.headroom_at(to) }
+      }
+    }
+
     if topology.is_evacuated(center) or not topology.permits(class, center) {
       _ = split.cut_headroom(center, split.headroom_at(center))
     }
   }
+}
 
+// Takes away the headroom that it may no longer keep at a center. Unlike `restrict`, this never
+// touches a visitor.
+pub fn Edge.restrict_headroom(edit self, center: Str, topology: Topology, version: Int) {
+  claim has_same_visitors(@splits, old @splits)
+  claim has_lost_barred_headroom(@splits, old @splits, center, topology)
+
+  var splits = @splits
+  cut_barred_headroom(edit splits, center, topology)
   @issue(splits, version)
 }
 

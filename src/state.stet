@@ -3,8 +3,8 @@ import server/saved_state { Tx }
 import server/store
 import ./callers { ForEdge }
 import ./edge {
-  DelayMs, Demand, Edge, Splits, exact_headroom_at, exact_load_on, has_same_demand,
-  silent_after_steps, stays_in_regions,
+  DelayMs, Demand, Edge, Splits, exact_headroom_at, exact_load_on, has_lost_barred_headroom,
+  has_same_demand, has_same_visitors, silent_after_steps, stays_in_regions,
 }
 import ./fleet { Fleet, versions_per_step }
 import ./headroom
@@ -201,8 +201,30 @@ pub fn State.restrict_edges(edit self) {
   }
 }
 
-// Whether every visitor who's assigned to the center may be sent to this region.
+// Every visitor who's assigned to the center may be sent to this region.
+spec fn State.visitors_may_go(self, center: Str, region: Name) -> Bool {
+  every name: Text {
+    if @edges.row(name) is some(site) {
+      every key, split in site.splits {
+        if @classes.row(key) is some(class) and class.regions is some(regions) {
+          split.rate_to(center) == 0 or regions.has(region)
+        }
+      }
+    }
+  }
+}
+
+spec fn State.keeps_visitors_of(self, before: State) -> Bool {
+  every name: Text {
+    if before.edges.row(name) is some(was) {
+      @edges.row(name) is some(site) and has_same_visitors(site.splits, was.splits)
+    }
+  }
+}
+
 fn State.may_refile(self, center: Str, region: Name) -> Bool {
+  claim result == @visitors_may_go(center, region)
+
   @edges.all().values().all(site => {
     site.splits.all((class, split) => {
       regions = @classes.get(class)?.regions else return true
@@ -214,13 +236,37 @@ fn State.may_refile(self, center: Str, region: Name) -> Bool {
 // Puts a center in another region, with all of its visitors and whatever headroom may stay. Returns
 // false if some of those visitors are restricted from going there, since it may not drop them.
 pub fn State.correct_region(edit self, center: Str, region: Name) -> Bool {
+  claim result == (old self).visitors_may_go(center, region)
+  claim result or identical(self, old self)
+  claim if result and (old @centers).row(center) is some(was) {
+    @centers.row(center) == Center { ..was, region }
+  }
+
+  claim @keeps_visitors_of(old self)
+  claim every name: Text { @has_no_word_from(old self, name) }
+  claim if (old self).is_in_regions() { @is_in_regions() }
+  claim @follows(old self) and @steps_taken == old @steps_taken
+  claim every to: Text { @adds_nothing(old self, to) }
+
   filed = @centers.get(center) else panic("an unknown center has no region to correct")
   if not @may_refile(center, region) { return false }
 
   @centers.put(center, Center { ..filed, region })
   known = @topology()
   version = @new_version()
-  for name in @edges.all().keys() {
+  names = @edges.all().keys()
+  for done, name in names {
+    invariant every key: Text {
+      if names[..done].has(key) {
+        @edges.row(key) is some(site)
+          and (old @edges).row(key) is some(was)
+          and has_same_visitors(site.splits, was.splits)
+          and has_lost_barred_headroom(site.splits, was.splits, center, known)
+      } else {
+        identical(@edges.row(key), (old @edges).row(key))
+      }
+    }
+
     _ = @edges.update(name, site => site.restrict_headroom(center, known, version))
   }
 
