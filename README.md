@@ -58,6 +58,12 @@ Headroom is part of a center's planned load. So only a step grants it, within bo
 
 **A surge into headroom can come on top of a step's rise.** Using headroom takes no more warming, and edges may use all of it at once. No step leaves a center with more headroom than its warming limit, but the next step may add as much again, so a center can see twice its limit within moments. Between steps, falls in demand can leave it with more headroom than that, where it was serving those visitors before.
 
+## Correcting a region
+
+`PUT /centers/C` with another `region` puts the center there at once. It keeps its capacity, its own evacuation, its visitors and its headroom, so nothing has to be confirmed or warmed up again. It joins an evacuation of the new region and leaves one of the old, which stays evacuated until an engineer ends that, even with no centers. There are two exceptions:
+- If it has visitors whose class may not go to the new region, the call gets 409 `restricted_visitors`, and changes nothing. First add that region to the class, or evacuate the center.
+- It loses the headroom of such a class at once, and all of its headroom if the new region is evacuated. The edges that held it get a new version.
+
 ## Routes
 
 An engineer may call all of them.
@@ -68,7 +74,7 @@ An engineer may call all of them.
 | `GET /edges/E/splits` | edge E | Its newest splits, and their `version` |
 | `POST /edges/E/confirm` | edge E | `{"version":N}` says that it has switched to that version |
 | `PUT /centers/C/report` | center C | Its `capacity`, which is 0 until it reports |
-| `PUT /centers/C` | | Its `region` and `warming_limit` |
+| `PUT /centers/C` | | Adds it, or changes its `region` and `warming_limit` |
 | `PUT /classes/K` | | The `regions` that a class is restricted to, or null for anywhere, and its `headroom_percent`, a whole number from 0 to 100. Left out, that's 0 |
 | `DELETE /edges/E`, `/centers/C`, `/classes/K` | | Removes it. A center or a class that's in use gets 409 |
 | `PUT` or `DELETE /centers/C/evacuation`, `/regions/R/evacuation` | | Starts or ends an evacuation |
@@ -87,7 +93,7 @@ An edge that only ever switches to the reply to a report that it has just made k
 
 **Proved of every change that a route or the stepper saves,** taking the store's own code on trust:
 - In each split, assigned and unserved traffic add up exactly to its demand. No split has both unserved visitors and headroom.
-- No restricted class is assigned or has headroom at a center outside its regions. This starts from an empty store, and relies on the first two run-time checks below.
+- No restricted class is assigned or has headroom at a center outside its regions, even when a center's region is corrected. This starts from an empty store, and relies on the run-time check that a center in use isn't removed.
 - An edge that's added, or added again, starts on a version above the counter that all versions come from.
 - Nothing but a step gives any edge more at a center, whether as planned load, as planned plus leaving, or as arriving.
 - After a step, whatever the planner proposed, no center's planned load is over its capacity, nor its headroom over its warming limit. If any edge gained at a center, then that isn't evacuated, its planned plus leaving traffic is within its capacity, and both the rise and all arriving traffic are within its warming limit.
@@ -96,10 +102,11 @@ An edge that only ever switches to the reply to a report that it has just made k
 
 Those proofs take a confirmation, and an engineer's removal of an edge, at their word. They say nothing of an edge that breaks the promises above. And a center that lowers a limit can be over it until its edges catch up.
 
-**Proved of the functions that take a report, apply a restriction and take a step:**
+**Proved of the functions that take a report, apply a restriction, correct a region and take a step:**
 - An edge's splits have exactly the demand that it reported, and a restriction or a step doesn't change that.
 - A report or a restriction leaves a class with unserved traffic only if its visitors fill all of its share of each center that it may still use, including the headroom.
 - Neither leaves a split with more headroom than it wants, or with any at a center that's evacuated or out of reach.
+- A correction leaves every edge's assigned and unserved visitors as they were. It's refused just when some at that center may not go to the new region, and then changes nothing. Otherwise the center has the new region, with the same capacity and its own evacuation.
 - If no center is over its capacity, and the plan is within the limits, the restrictions and the edges' reach, then every edge that isn't silent gets no more than its part, and has unserved visitors only if it fills that. One that the plan leaves out keeps its visitors where they are.
 - The cut that drops visitors at the end of a step takes just what's over a center's capacity, and the cuts to headroom alone move no visitor.
 - A center with too little headroom to give shares all of it in proportion to what it's asked for, to within 1. Who asks it, and for how much, is only tested.
@@ -110,12 +117,13 @@ That the routes give those functions what was sent, and reply with what was save
 - Only the stepper takes steps, and it pauses before each one. That there's one stepper, and that its pause lasts `STEP_SECONDS`, is only tested.
 - Only the routes for a report and a confirmation count as hearing from an edge, and only the first changes its demand. Neither does so for any edge but the one in its path.
 
-**Checked at run time,** before any change is saved: that a center stays in its region, that a center or a class that's in use isn't removed, that an evacuated center has no headroom, and the restrictions and the limits on a gain again, by separate code.
+**Checked at run time,** before any change is saved: that a center or a class that's in use isn't removed, that an evacuated center has no headroom, and the restrictions and the limits on a gain again, by separate code.
 
 **Only tested:**
-- The planner. The proofs would pass one that served nobody, or that dropped every evacuated visitor. Random runs with lagging and silent edges, restrictions, evacuations and removals check that steps settle on serving the most traffic, and that nobody is dropped who has somewhere to go. They also check that no move worth the least gain is left, which at 0 means the least delay, unless that takes a trade which NOTES.md rules out, and that a settled fleet stays put when no move is worth it. They judge by a model that shares no code with the planner. Every step has to keep the visitors of healthy centers, but other dropped visitors are looked for only in steps with a fresh plan and no silent edge.
+- The planner. The proofs would pass one that served nobody, or that dropped every evacuated visitor. Random runs with lagging and silent edges, restrictions, evacuations, corrections and removals check that steps settle on serving the most traffic, and that nobody is dropped who has somewhere to go. They also check that no move worth the least gain is left, which at 0 means the least delay, unless that takes a trade which NOTES.md rules out, and that a settled fleet stays put when no move is worth it. They judge by a model that shares no code with the planner. Every step has to keep the visitors of healthy centers, but other dropped visitors are looked for only in steps with a fresh plan and no silent edge.
 - That headroom never costs a visitor a place. The random runs are made both with headroom and without, and take every edge to be using all of it. They also check that it doesn't speed up a move, and that a settled fleet lacks none that a center has room for.
 - Where headroom is granted, moved and taken back, that it's used nearest first, and that it goes before visitors. The proofs would pass steps that granted none.
+- That a correction keeps all the headroom that may stay, and the versions and unconfirmed changes of edges that lose none. That the center then counts in its new region's previews and evacuation, and not its old one's.
 - That the promises cover every switch that a silent edge can make.
 - That evacuations finish while delays and demand keep changing, and while other edges confirm late or never. That they get their half of each warming limit, and that a fall in demand comes off evacuated centers first.
 - That a silent edge loses no more than it has to.
