@@ -627,9 +627,12 @@ fn perform(action: Action) {
       expect define_web("{percent}", regions).status() == 204
     }
     :evacuate(region, is_on) => {
-      path = "/regions/{region_named(region)}/evacuation"
+      name = region_named(region)
+      path = "/regions/{name}/evacuation"
+      is_known = ["dublin", "ohio"].any(center => region_of(center) == name)
+        or (not is_on and fleet_status().json_at("evacuated_regions").contains(json.quote(name)))
       expect (if is_on { engineer().put(path, "") } else { engineer().delete(path) }).status()
-        == 204
+        == if is_known { 204 } else { 404 }
     }
     :remove(edge) => {
       is_known = engineer().get("{edge_path(edge)}/splits").status() == 200
