@@ -655,6 +655,7 @@ test "every fair request and step is saved, and a crash loses none" (
   percent: Percent,
   actions: List<Action>,
 ) {
+  set_time_limit(120s)
   with_two_centers(() => {
     perform(:restrict(none, percent))
     perform(:report(true, 90, 40))
