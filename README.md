@@ -93,25 +93,28 @@ An edge that only ever switches to the reply to a report that it has just made k
 
 **Proved of every change that a route or the stepper saves,** taking the store's own code on trust:
 - In each split, assigned and unserved traffic add up exactly to its demand. No split has both unserved visitors and headroom.
-- No restricted class is assigned or has headroom at a center outside its regions, even when a center's region is corrected. This starts from an empty store, and relies on the run-time check that a center in use isn't removed.
-- An edge that's added, or added again, starts on a version above the counter that all versions come from.
-- Nothing but a step gives any edge more at a center, whether as planned load, as planned plus leaving, or as arriving.
-- After a step, whatever the planner proposed, no center's planned load is over its capacity, nor its headroom over its warming limit. If any edge gained at a center, then that isn't evacuated, its planned plus leaving traffic is within its capacity, and both the rise and all arriving traffic are within its warming limit.
-- An edge goes on being allowed for in every version from the one that it last confirmed. Whichever of those it's using, and even with all of its headroom, it sends a center no more than its planned plus leaving traffic, and switching to a later one adds no more than its arriving traffic to what it may send. The one exception is a switch that a silent edge has promised not to make.
+- In an edge's newest splits, no restricted class has visitors or headroom outside its regions, even when a center's region is corrected. An edge that's still using older splits may send it elsewhere. This starts from an empty store, and relies on the run-time check that a center in use isn't removed.
+- An edge that's added, or added again, starts on a version above the service's version counter. That this is above every version it had before is only tested.
+- Nothing but a step gives an edge more at a center, whether as planned load, as planned plus leaving, or as arriving.
+- After a step, whatever the planner proposed, no center's planned load is over its capacity, nor its headroom over its warming limit.
+- A step gives an edge more only at a center that isn't evacuated. That center's planned plus leaving traffic is then within its capacity, and both its rise and all that's arriving are within its warming limit.
+- An edge may be using any version from the one that it last confirmed. Whichever that is, and even with all of its headroom, it sends a center no more than its planned plus leaving traffic. Switching to a later version adds no more than its arriving traffic, unless it fell silent and switches to one from before its rises were taken back.
 - An edge's count of steps without a new confirmation rises by one at each step that finds it with a version to confirm, up to 12. A new confirmation clears it, and nothing else changes it.
 
-Those proofs take a confirmation, and an engineer's removal of an edge, at their word. They say nothing of an edge that breaks the promises above. And a center that lowers a limit can be over it until its edges catch up.
+What an edge has at a center is counted with all of its classes together. Arriving and leaving traffic are upper bounds, and can be many times what an edge could really send. The proofs take a confirmation, and an engineer's removal of an edge, at their word, and say nothing of an edge that breaks the promises above. A center that lowers a limit can be over it until its edges catch up.
 
 **Proved of the functions that take a report, apply a restriction, correct a region and take a step:**
 - An edge's splits have exactly the demand that it reported, and a restriction or a step doesn't change that.
 - A report or a restriction leaves a class with unserved traffic only if its visitors fill all of its share of each center that it may still use, including the headroom.
 - Neither leaves a split with more headroom than it wants, or with any at a center that's evacuated or out of reach.
-- A correction leaves every edge's assigned and unserved visitors as they were. It's refused just when some at that center may not go to the new region, and then changes nothing. Otherwise the center has the new region, with the same capacity and its own evacuation.
-- If no center is over its capacity, and the plan is within the limits, the restrictions and the edges' reach, then every edge that isn't silent gets no more than its part, and has unserved visitors only if it fills that. One that the plan leaves out keeps its visitors where they are.
-- The cut that drops visitors at the end of a step takes just what's over a center's capacity, and the cuts to headroom alone move no visitor.
-- A center with too little headroom to give shares all of it in proportion to what it's asked for, to within 1. Who asks it, and for how much, is only tested.
+- A correction leaves every edge's assigned and unserved visitors as they were. It's refused just when some of the center's visitors may not go to the new region. Otherwise the center has the new region, and keeps its capacity and its own evacuation. A refused correction changes nothing. That it also discards a warming limit sent in the same call is only tested.
+- A step carries out its plan, if no center is over its capacity and the whole plan still fits the limits, the restrictions and the edges' reach. Each edge that isn't silent then gets no more than the plan gives it, and has unserved visitors only if it fills that. One that the plan leaves out keeps its visitors where they are.
+- After the plan, a step's last cut to visitors takes just what's still over a center's capacity. A cut to headroom alone moves no visitor.
+- A center with too little headroom to give shares all of it in proportion to what it's asked for, to within 1. How much it has to give, who asks it, and for how much, are only tested.
 
 That the routes give those functions what was sent, and reply with what was saved, is only tested.
+
+**It isn't proved that a step keeps the visitors of a healthy center, or that an evacuation finishes.** Both depend on the plan, which may itself drop visitors, or be out of date by the time of its step. REVIEWS.md has cases where each fails.
 
 **Proved of the whole program:**
 - Only the stepper takes steps, and it pauses before each one. That there's one stepper, and that its pause lasts `STEP_SECONDS`, is only tested.
