@@ -1,8 +1,7 @@
 # Notes
 
 ## Open questions about the spec
-- **What if a center is corrected to a region that some of its visitors may not be sent to?** It gets 409, and nothing changes. The ticket asks for 204, but keeping them there would break rule 4, and taking them off would break rule 15. So they go on using the misfiled center until an engineer evacuates it or changes their class. The alternative is to drop them at once, as a tighter restriction does.
-- **Does a corrected center keep headroom that its new region rules out?** No. The ticket says that it keeps its headroom, with nothing new to confirm, but rules 4 and 5 win. It loses all of it if the new region is evacuated, and otherwise that of any class that may not go there. That counts as leaving, and only the edges that held it get a new version. The alternative is to refuse the correction.
+None.
 
 ## Rules that must always hold
 1. An edge's assigned and unserved traffic add up exactly to the demand that it last reported.
@@ -50,6 +49,8 @@
 - A center that's left out of an edge's delays is out of its reach, and loses that edge's traffic and headroom at once. A delay to an unknown center is ignored, and demand in an unknown class gets 422.
 - A tighter restriction changes every split at once, but an edge only obeys it once it has fetched the new version.
 - A center stays evacuated until both its own evacuation and its region's have ended. A center that's added to an evacuated region is evacuated too.
+- A center can't be corrected to a region that some of its visitors may not be sent to. That gets 409, and they go on using the misfiled center until an engineer evacuates it or changes their class.
+- A corrected center loses the headroom that its new region rules out: all of it if that region is evacuated, and otherwise that of any class that may not go there. That counts as leaving, and only the edges that held it get a new version.
 - Only visitors in an edge's newest splits can get a correction refused, even if that edge is silent. Restricted traffic that's already leaving the center doesn't, and may reach it until its edge switches.
 - Removing an edge frees its capacity at once. It comes back, with nothing assigned, if it reports again.
 - Versions rise but skip numbers. Confirming an older one changes nothing, and one above the edge's newest gets 409.
