@@ -1460,3 +1460,48 @@ test "a step that was planned before two corrections at once keeps to the new re
     expect load_at("dublin") == [0, 0, 0, 0] and load_at("ohio") == [55, 0, 0, 5]
   })
 }
+
+// Paris ends with 100 at Dublin, all of it confirmed.
+fn change_paris_demand(times: Int) {
+  for i in reverse 0..times { paris_with(100 + i).report() }
+  paris_with(100).keep_up()
+}
+
+test "confirming numbers between an edge's versions doesn't put off its silence" {
+  with_paris_in_dublin(() => {
+    new_york = near_ohio("new-york", 30)
+    first = new_york.report()
+    new_york.confirm(first)
+    change_paris_demand(30)
+    step_with([paris_with(100)])
+    expect new_york.shares() == `{"ohio":30}`
+    given = new_york.report()
+    evacuate_dublin()
+    for step in 2..=17 {
+      next = first + step - 1
+      new_york.confirm(if next < given { next } else { first })
+      step_with([paris_with(100)])
+      expect new_york.is_silent() == (step >= 13)
+      expect planned_at("dublin") == max(100 - 30 * max(step - 13, 0), 0)
+    }
+  })
+}
+
+test "nor does confirming numbers below its first version" {
+  with_paris_in_dublin(() => {
+    change_paris_demand(200)
+    new_york = near_ohio("new-york", 30)
+    expect new_york.report() > 200
+    step_with([paris_with(100)])
+    expect new_york.shares() == `{"ohio":30}`
+    evacuate_dublin()
+    for step in 2..=16 {
+      new_york.confirm(step - 1)
+      step_with([paris_with(100)])
+      expect new_york.is_silent() == (step >= 12)
+      expect planned_at("dublin") == max(100 - 30 * max(step - 12, 0), 0)
+    }
+
+    expect fleet_status().int_at("edges.new-york.confirmed") == 0
+  })
+}
