@@ -148,3 +148,38 @@ test "headroom over a warming limit is cut whatever the plan, and a silent edge'
     expect cut_at_dublin(edit fleet) == [(30, paris), (30, rome)]
   }
 }
+
+type Call = paris_reports(u8) | rome_reports(u8) | rome_confirms(u8)
+
+test "a confirmation is new only if it reaches one of the edge's own unconfirmed versions" (
+  head_start: List<u8>,
+  calls: List<Call>,
+) {
+  var fleet = fleet_of([], 1)
+  for web in head_start { report(edit fleet, "paris", [("web", web)], []) }
+  report(edit fleet, "rome", [], [])
+
+  var unconfirmed: List<Int> = [fleet.edges["rome"].version], steps_behind = 0
+  for call in calls {
+    before = fleet.edges["rome"]
+    match call {
+      :paris_reports(web) => report(edit fleet, "paris", [("web", web)], [])
+      :rome_reports(web) => report(edit fleet, "rome", [("web", web)], [])
+      :rome_confirms(choice) => {
+        number = Int(choice) % (before.version + 1)
+        fleet.edges["rome"].confirm(number)
+        is_new = unconfirmed.any(own => own <= number)
+        expect is_new or fleet.edges["rome"] == before
+        if is_new { steps_behind = 0 }
+        unconfirmed.retain(own => own > number)
+      }
+    }
+
+    newest = fleet.edges["rome"].version
+    if newest != before.version { unconfirmed.push(newest) }
+    if not unconfirmed.is_empty() { steps_behind += 1 }
+    version = next_version(fleet)
+    fleet.step(Map(), version)
+    expect fleet.edges["rome"].steps_behind == min(steps_behind, 12)
+  }
+}
