@@ -35,7 +35,7 @@ None.
 - A center's report doesn't expire. Its last capacity stands until it, or an engineer, reports another.
 - If a center reports less capacity than its load, the next step sheds the excess, even if it can't be placed yet. Headroom goes before any visitor. The plan chooses whose visitors: first those who have headroom elsewhere, and then by where else they can go and by delay. Any that the plan didn't know of comes off the edges that were heard from last. Silent edges give way last, and may not obey until their silence ends. So to fail a center at once, report a capacity of 0.
 - A lower warming limit, or an evacuation, stops further rises. An edge may still make those that it was given before.
-- An edge is silent after 12 steps without being heard from. It's also silent, however often it reports, once it has had a version to confirm for 12 steps without confirming anything new. The step that issues a version isn't one of the 12. Only confirming a version above its last starts that count again, and a restart doesn't. A silent edge's reports still take effect.
+- An edge is silent after 12 steps without being heard from. It's also silent, however often it reports, once it has had a version to confirm for 12 steps without confirming anything new. The step that issues a version isn't one of the 12. Only a new confirmation starts that count again, and a restart doesn't. A silent edge's reports still take effect.
 - A silent edge keeps its visitors' share of capacity until its silence ends or an engineer removes it, even on an evacuated center. That share is only cut if the center reports too little capacity for it. Whenever it's cut, its headroom goes before its own visitors. Fetching splits doesn't count as being heard from, so an edge that only fetches is never evacuated.
 - A silent edge keeps its headroom when other visitors need the capacity. It loses it when the center is evacuated and, last of all the edges, when the center has more headroom than its warming limit. What it loses counts as leaving, so it still holds the capacity.
 - A silent edge's share of the warming limits is freed, by taking back the rises that it hadn't confirmed. At each center, it's left with the least that any of its versions sent there, from the one that it confirmed. So a move that it hadn't confirmed becomes unserved. It may be left with less after more than 16 unconfirmed changes.
@@ -53,7 +53,9 @@ None.
 - A corrected center loses the headroom that its new region rules out: all of it if that region is evacuated, and otherwise that of any class that may not go there. That counts as leaving, and only the edges that held it get a new version.
 - Only visitors in an edge's newest splits can get a correction refused, even if that edge is silent. Restricted traffic that's already leaving the center doesn't, and may reach it until its edge switches.
 - Removing an edge frees its capacity at once. It comes back, with nothing assigned, if it reports again.
-- Versions rise but skip numbers. Confirming an older one changes nothing, and one above the edge's newest gets 409.
+- An edge's first version is above every version that any edge has had, and its later ones count up from there. One step may use more than one.
+- A confirmation is new only if it reaches a version of that edge's own which it hadn't yet confirmed. Any other, up to its newest version, only counts as hearing from it, and one above that gets 409.
+- Older builds skipped numbers, and didn't save which. Among the versions that one of them left unconfirmed, every number counts as the edge's own, since taking a real confirmation for a false one could break rule 3.
 - A preview is of a failure right now. Silent edges stay silent, and its first step is taken before anything more is confirmed. An evacuation ends with as many served, apart from the share that silent edges keep.
 - A preview's `settled` takes those who still wait after the first step straight to their best centers. So it has the right totals, but the real steps may spread them more widely, and so finish before `min_steps`.
 - A preview's totals and loads count only visitors. Its `after_first_step` and `min_steps` allow for the headroom that's already granted, but only for visitors of the edge and class that hold it.

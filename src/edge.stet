@@ -32,7 +32,12 @@ pub type Edge {
   backlogs: Map<Text, Backlog> = Map(),  // by center
   // For how many steps it has had a version to confirm, and has confirmed nothing new.
   pub readonly steps_behind: Int = 0,
+  // Its own versions are all the numbers above this, up to `version`, so they needn't be listed.
+  pub readonly joined_after: Int = 0,
 }
+  claim every method {
+    @version <= old @version + 1 and @joined_after == old @joined_after
+  }
   claim every method { @follows(old self) }
   claim every method except [withdraw_arrivals] { @keeps_arrivals_of(old self) }
   claim every method except [confirm] { @confirmed == old @confirmed }
@@ -45,7 +50,7 @@ pub type Edge {
 
 pub Edge is store.Row
 
-pub fn Edge.new() -> Edge { Edge {} }
+pub fn Edge.new(joined_after: Int = 0) -> Edge { Edge { version: joined_after, joined_after } }
 
 // Every class that was reported is accounted for exactly, and no other is.
 pub spec fn adds_up_to(splits: Splits, demand: Demand) -> Bool {
@@ -388,18 +393,17 @@ fn add_centers(edit centers: Set<Text>, splits: Splits) {
   }
 }
 
-// Makes these the edge's splits. They only get the new version if they're its first, or differ from
+// Makes these the edge's splits. They only get a new version if they're its first, or differ from
 // the last.
-pub fn Edge.issue(edit self, take splits: Splits, version: Int) {
-  // Or else confirming the splits that it has now would count as confirming these.
-  require version > @version
-
+pub fn Edge.issue(edit self, take splits: Splits) {
   claim identical(@splits, old splits)
+  claim if old @version == @joined_after { @version > @joined_after }
   claim every center: Text {
     rise = exact_load_on(@splits, center) - exact_load_on(old @splits, center)
     @has_recorded(old self, center, rise)
   }
 
+  version = @version + 1
   var centers = Set<Text>()
   add_centers(edit centers, @splits)
   add_centers(edit centers, splits)
@@ -434,37 +438,31 @@ pub fn Edge.issue(edit self, take splits: Splits, version: Int) {
     }
   }
 
-  if @version == 0 or splits != @splits { @version = version }
+  if @version == @joined_after or splits != @splits { @version = version }
   @splits = splits
 }
 
 // Fits the splits to a new report. Only a step may raise a center's load, so any extra demand
 // that the headroom doesn't cover is unserved until then.
-pub fn Edge.report(
-  edit self,
-  demand: Demand,
-  take delays: Map<Text, DelayMs>,
-  topology: Topology,
-  version: Int,
-) {
+pub fn Edge.report(edit self, demand: Demand, take delays: Map<Text, DelayMs>, topology: Topology) {
   claim adds_up_to(@splits, demand) and @has_fair_headroom(@splits, topology)
   claim identical(@delays, old delays) and @keeps_serving(old @splits, topology)
   claim stays_in_regions(@splits, topology)
 
   @delays = delays
   splits = @refit(demand, topology)
-  @issue(splits, version)
+  @issue(splits)
 }
 
 // Takes traffic away from the centers that the restrictions no longer permit, and any headroom
 // that's no longer wanted or allowed.
-pub fn Edge.restrict(edit self, topology: Topology, version: Int) {
+pub fn Edge.restrict(edit self, topology: Topology) {
   claim has_same_demand(@splits, old @splits) and @has_fair_headroom(@splits, topology)
   claim identical(@delays, old @delays) and @keeps_serving(old @splits, topology)
   claim stays_in_regions(@splits, topology)
 
   splits = @refit(@demand(), topology)
-  @issue(splits, version)
+  @issue(splits)
 }
 
 // `after` has lost the headroom that an evacuation or a restriction bars from `center`, and no
@@ -505,13 +503,13 @@ fn cut_barred_headroom(edit splits: Splits, center: Str, topology: Topology) {
 
 // Takes away the headroom that it may no longer keep at a center. Unlike `restrict`, this never
 // touches a visitor.
-pub fn Edge.restrict_headroom(edit self, center: Str, topology: Topology, version: Int) {
+pub fn Edge.restrict_headroom(edit self, center: Str, topology: Topology) {
   claim has_same_visitors(@splits, old @splits)
   claim has_lost_barred_headroom(@splits, old @splits, center, topology)
 
   var splits = @splits
   cut_barred_headroom(edit splits, center, topology)
-  @issue(splits, version)
+  @issue(splits)
 }
 
 pub fn Edge.mark_heard(edit self, step: Int) { @last_heard_step = step }
@@ -535,18 +533,20 @@ pub fn Edge.count_step(edit self) {
   if @version > @confirmed { @steps_behind = min(@steps_behind + 1, silent_after_steps) }
 }
 
-// A confirmation that arrives after a later one changes nothing.
+// A confirmation changes nothing unless it reaches a version of its own that it hadn't confirmed.
 pub fn Edge.confirm(edit self, version: Int) {
   require version <= @version
 
-  claim identical(@splits, old @splits) and @confirmed == max(old @confirmed, version)
-  claim @steps_behind == if version > old @confirmed { 0 } else { old @steps_behind }
+  spec is_new = version > (old @confirmed) and version > (old @joined_after)
+  claim identical(@splits, old @splits)
+  claim @confirmed == if is_new { version } else { old @confirmed }
+  claim @steps_behind == if is_new { 0 } else { old @steps_behind }
   claim every center: Text {
     @exact_arriving(center) == (old self).arriving_after(center, version)
       and @exact_leaving(center) == (old self).leaving_after(center, version)
   }
 
-  if version > @confirmed {
+  if version > max(@confirmed, @joined_after) {
     @confirmed = version
     @steps_behind = 0
   }
@@ -591,12 +591,12 @@ fn cut_headroom(edit splits: Splits, excess: Amounts) -> Amounts {
 }
 
 // Takes as much of `excess` as it can out of the edge's headroom, and returns the rest.
-pub fn Edge.shed_headroom(edit self, excess: Amounts, version: Int) -> Amounts {
+pub fn Edge.shed_headroom(edit self, excess: Amounts) -> Amounts {
   claim has_lost_headroom(@splits, old @splits, excess, result)
 
   var splits = @splits
   left = cut_headroom(edit splits, excess)
-  @issue(splits, version)
+  @issue(splits)
   left
 }
 
@@ -618,7 +618,7 @@ fn cut(edit splits: Splits, center: Str, amount: Size, delays: Map<Text, DelayMs
 
 // Takes as much of `excess` as it can off the edge's loads, and returns the rest. The headroom goes
 // from every center first, so that no visitor is moved into any that's about to be cut.
-pub fn Edge.shed(edit self, excess: Amounts, version: Int) -> Amounts {
+pub fn Edge.shed(edit self, excess: Amounts) -> Amounts {
   claim every center: Text {
     load = exact_load_on(old @splits, center)
     amount = excess.get(center) else 0
@@ -645,13 +645,13 @@ pub fn Edge.shed(edit self, excess: Amounts, version: Int) -> Amounts {
     left[center] = cut(edit splits, center, amount, @delays)
   }
 
-  @issue(splits, version)
+  @issue(splits)
   left
 }
 
 // Cuts each load to the least that the edge may be sending, so that a dead edge can't hold a
 // center's warming limit for ever. It may have made its rises, so they go on holding capacity.
-pub fn Edge.withdraw_arrivals(edit self, version: Int) {
+pub fn Edge.withdraw_arrivals(edit self) {
   claim every center: Text {
     exact_load_on(@splits, center)
       == max(exact_load_on(old @splits, center) - (old self).exact_rise(center), 0)
@@ -669,6 +669,6 @@ pub fn Edge.withdraw_arrivals(edit self, version: Int) {
     rises[center] = backlog.rise()
   }
 
-  _ = @shed(rises, version)
+  _ = @shed(rises)
   for _, edit backlog in @backlogs { backlog.forget_arrivals() }
 }

@@ -25,8 +25,8 @@ fn shares(dublin: Rate, ohio: Rate) -> Assignment {
 // It has confirmed version 2, which sends 60 to Dublin and 40 to Ohio.
 fn busy_edge() -> Edge {
   var edge = Edge.new()
-  edge.report(web(100), delays, anywhere, 1)
-  edge.issue(edge.fit(web(100), shares(60, 40), anywhere), 2)
+  edge.report(web(100), delays, anywhere)
+  edge.issue(edge.fit(web(100), shares(60, 40), anywhere))
   edge.confirm(2)
   edge
 }
@@ -37,9 +37,9 @@ fn Edge.summary(self) -> (Int, Int, Int) {
 
 test "extra demand is unserved, and a fall comes off the slowest center" {
   var edge = busy_edge()
-  edge.report(web(130), delays, anywhere, 3)
+  edge.report(web(130), delays, anywhere)
   expect edge.summary() == (60, 40, 30)
-  edge.report(web(70), delays, anywhere, 4)
+  edge.report(web(70), delays, anywhere)
   expect edge.summary() == (60, 10, 0)
 }
 
@@ -59,40 +59,40 @@ test "a fall in demand takes all that it can off evacuated centers" (places: [Pl
 
   total = sent.values().sum()
   var edge = Edge.new()
-  edge.report(web(total), reach, known, 1)
-  edge.issue(edge.fit(web(total), Map.of_pairs([("web", Allotment { assigned: sent })]), known), 2)
-  edge.report(web(max(total - fall, 0)), reach, known, 3)
+  edge.report(web(total), reach, known)
+  edge.issue(edge.fit(web(total), Map.of_pairs([("web", Allotment { assigned: sent })]), known))
+  edge.report(web(max(total - fall, 0)), reach, known)
   expect evacuated.sum(name => edge.planned(name))
     == max(evacuated.sum(name => sent[name]) - fall, 0)
 }
 
 test "a report that changes nothing keeps the version" {
   var edge = busy_edge()
-  edge.report(web(100), delays, anywhere, 3)
+  edge.report(web(100), delays, anywhere)
   expect edge.version == 2
 }
 
 test "a center that's left out of the delays gets nothing" {
   var edge = busy_edge()
-  edge.report(web(100), Map.of_pairs([("ohio", 90)]), anywhere, 3)
+  edge.report(web(100), Map.of_pairs([("ohio", 90)]), anywhere)
   expect edge.summary() == (0, 40, 60)
 }
 
 test "a class that's left out of a report still counts as leaving" {
   var edge = busy_edge()
-  edge.report(Map(), delays, anywhere, 3)
+  edge.report(Map(), delays, anywhere)
   expect edge.splits.is_empty() and edge.leaving("dublin") == 60
 }
 
 test "a tighter restriction applies at once" {
   var edge = busy_edge()
-  edge.restrict(topology_with(some(["eu"])), 3)
+  edge.restrict(topology_with(some(["eu"])))
   expect edge.summary() == (60, 0, 40) and edge.version == 3
 }
 
 test "a move counts at both ends until it's confirmed" {
   var edge = busy_edge()
-  edge.issue(edge.fit(web(100), shares(85, 15), anywhere), 3)
+  edge.issue(edge.fit(web(100), shares(85, 15), anywhere))
   edge.confirm(2)
   expect (edge.arriving("dublin"), edge.leaving("ohio")) == (25, 25)
   edge.confirm(3)
@@ -102,17 +102,17 @@ test "a move counts at both ends until it's confirmed" {
 
 test "withdrawing takes back just the rises, which then count as leaving" {
   var edge = busy_edge()
-  edge.issue(edge.fit(web(100), shares(85, 15), anywhere), 3)
-  edge.withdraw_arrivals(4)
+  edge.issue(edge.fit(web(100), shares(85, 15), anywhere))
+  edge.withdraw_arrivals()
   expect edge.summary() == (60, 15, 25) and edge.version == 4
   expect (edge.arriving("dublin"), edge.leaving("dublin"), edge.leaving("ohio")) == (0, 25, 25)
 }
 
 test "withdrawing doesn't take back a rise that's already been undone" {
   var edge = busy_edge()
-  edge.issue(edge.fit(web(130), shares(60, 70), anywhere), 3)
-  edge.report(web(100), delays, anywhere, 4)
-  edge.withdraw_arrivals(5)
+  edge.issue(edge.fit(web(130), shares(60, 70), anywhere))
+  edge.report(web(100), delays, anywhere)
+  edge.withdraw_arrivals()
   expect edge.summary() == (60, 40, 0)
 }
 
@@ -122,7 +122,7 @@ type Changes = List<(u8, u8)> where it.size <= 16
 test "withdrawing leaves the least that the edge may be sending" (changes: Changes, choice: u8) {
   var edge = busy_edge(), sent: List<(Int, Int)> = [(60, 40)]
   for i, (dublin, ohio) in changes {
-    edge.issue(edge.fit(web(999), shares(dublin, ohio), anywhere), 3 + i)
+    edge.issue(edge.fit(web(999), shares(dublin, ohio), anywhere))
     if i == choice % 16 {
       edge.confirm(edge.version)
       sent.clear()
@@ -131,7 +131,7 @@ test "withdrawing leaves the least that the edge may be sending" (changes: Chang
     sent.push((dublin, ohio))
   }
 
-  edge.withdraw_arrivals(99)
+  edge.withdraw_arrivals()
   expect edge.planned("dublin") == sent.map(loads => loads.0).min()
   expect edge.planned("ohio") == sent.map(loads => loads.1).min()
 }
@@ -147,8 +147,8 @@ fn wanting(percent: Percent) -> Topology {
 fn edge_with_headroom() -> Edge {
   var edge = Edge.new(), wanted = shares(100, 0)
   wanted["web"].headroom["ohio"] = 20
-  edge.report(web(100), delays, wanting(20), 1)
-  edge.issue(edge.fit(web(100), wanted, wanting(20)), 2)
+  edge.report(web(100), delays, wanting(20))
+  edge.issue(edge.fit(web(100), wanted, wanting(20)))
   edge.confirm(2)
   edge
 }
@@ -156,26 +156,26 @@ fn edge_with_headroom() -> Edge {
 test "headroom is part of the load, so using it takes no warming" {
   var edge = edge_with_headroom()
   expect edge.summary() == (100, 20, 0)
-  edge.report(web(130), delays, wanting(20), 3)
+  edge.report(web(130), delays, wanting(20))
   expect edge.summary() == (100, 20, 10) and edge.version == 3 and edge.arriving("ohio") == 0
 }
 
 test "headroom that's no longer wanted or permitted counts as leaving" {
   var edge = edge_with_headroom()
-  edge.restrict(wanting(5), 3)
+  edge.restrict(wanting(5))
   expect (edge.planned("ohio"), edge.leaving("ohio")) == (5, 15)
 
   var restricted = wanting(20)
   restricted.classes["web"].regions = some(["eu"])
-  edge.restrict(restricted, 4)
+  edge.restrict(restricted)
   expect (edge.planned("ohio"), edge.leaving("ohio")) == (0, 20)
 }
 
 test "of two centers that are as near, the first by name has its headroom used first" {
   var edge = edge_with_headroom()
   tied: Map<Text, DelayMs> = Map.of_pairs([("ohio", 10), ("dublin", 10)])
-  edge.report(web(90), tied, wanting(100), 3)
-  edge.report(web(95), tied, wanting(100), 4)
+  edge.report(web(90), tied, wanting(100))
+  edge.report(web(95), tied, wanting(100))
   expect edge.splits["web"].assigned == Map.of_pairs([("dublin", 95)])
 }
 
@@ -189,8 +189,8 @@ test "withdrawing takes headroom in any class before visitors, who use what's le
     headroom: Map.of_pairs([("dublin", 5)]),
   }
 
-  edge.issue(edge.fit(demand, wanted, known), 3)
-  edge.withdraw_arrivals(4)
+  edge.issue(edge.fit(demand, wanted, known))
+  edge.withdraw_arrivals()
   expect edge.summary() == (100, 20, 10) and edge.splits["api"].unserved == 0
   expect edge.splits.all((_, split) => split.headroom.is_empty())
 }

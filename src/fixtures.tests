@@ -18,9 +18,8 @@ pub fn fleet_of(centers: [(Text, Name, Rate)], warming_limit: Rate) -> Fleet {
   Fleet { topology: Topology { centers: named, classes }, edges: Map() }
 }
 
-pub fn next_version(fleet: Fleet) -> Int {
-  (fleet.edges.map((_, edge) => edge.version).max() else 0) + 1
-}
+// This rises whenever any edge gets a new version.
+pub fn sum_of_versions(fleet: Fleet) -> Int { fleet.edges.map((_, edge) => edge.version).sum() }
 
 pub fn report(
   edit fleet: Fleet,
@@ -28,8 +27,8 @@ pub fn report(
   demand: List<(Text, Rate)>,
   delays: List<(Text, DelayMs)>,
 ) {
-  var edge = fleet.edges.get(name) else Edge.new()
-  edge.report(Map.of_pairs(demand), Map.of_pairs(delays), fleet.topology, next_version(fleet))
+  var edge = fleet.edges.get(name) else Edge.new(joined_after: sum_of_versions(fleet))
+  edge.report(Map.of_pairs(demand), Map.of_pairs(delays), fleet.topology)
   edge.mark_heard(fleet.steps_taken)
   fleet.edges[name] = edge
 }
@@ -47,8 +46,7 @@ pub fn step_to(edit fleet: Fleet, shares: [(Text, Text, Text, Rate)]) {
     plan.get_or_insert(name, Map()).get_or_insert(class, Allotment {}).assigned[center] = rate
   }
 
-  version = next_version(fleet)
-  fleet.take_step(plan, version)
+  fleet.take_step(plan)
 }
 
 pub fn want_headroom(edit fleet: Fleet, percent: Percent) {
@@ -57,11 +55,10 @@ pub fn want_headroom(edit fleet: Fleet, percent: Percent) {
 
 // Gives an edge headroom in a class, whatever the limits, and has it confirm that.
 pub fn grant(edit fleet: Fleet, name: Str, class: Str, center: Str, rate: Rate) {
-  version = next_version(fleet)
   edit edge = fleet.edges[name]
   var wanted = Map.of_pairs(edge.splits.map((key, split) => (key, split.allotment())))
   wanted[class].headroom[center] = rate
-  edge.issue(edge.fit(edge.demand(), wanted, fleet.topology), version)
+  edge.issue(edge.fit(edge.demand(), wanted, fleet.topology))
   expect edge.splits[class].headroom_at(center) == rate
   confirm(edit fleet, name)
 }

@@ -7,8 +7,6 @@ import ./edge {
 import ./sums { sum_le_by_key }
 import ./topology { Center, Topology }
 
-pub const versions_per_step = 5
-
 pub data Fleet { topology: Topology, edges: Map<Text, Edge>, steps_taken: Int = 0 }
 
 // Where each edge's traffic should go, by the edge's name.
@@ -262,7 +260,7 @@ spec fn Fleet.allows(self, plan: Plan) -> Bool {
 
 // Issues as much of a plan as is safe. It may have been made before the latest reports, so nothing
 // in it is trusted. An edge whose part doesn't fit keeps the splits that it has.
-pub fn Fleet.take_step(edit self, plan: Plan, version: Int) {
+pub fn Fleet.take_step(edit self, plan: Plan) {
   claim @is_safe_step_from(old self)
   claim @keeps_demand_of(old self)
   claim @follows(old self) and @steps_taken == old @steps_taken
@@ -313,7 +311,7 @@ pub fn Fleet.take_step(edit self, plan: Plan, version: Int) {
         == @gain(name, wanted, center) + (old self).total_gain(parts[done + 1..], center)
     }
 
-    @issue_if_it_fits(name, wanted, edit rooms, version)
+    @issue_if_it_fits(name, wanted, edit rooms)
     spec done += 1
   }
 }
@@ -333,13 +331,7 @@ pub fn Fleet.rooms(self) -> Rooms {
   rooms
 }
 
-fn Fleet.issue_if_it_fits(
-  edit self,
-  name: Str,
-  wanted: Assignment,
-  edit rooms: Rooms,
-  version: Int,
-) {
+fn Fleet.issue_if_it_fits(edit self, name: Str, wanted: Assignment, edit rooms: Rooms) {
   claim @has_spent(old self, old rooms, rooms)
   claim every key, was in old @edges { key == name or identical(@edges.get(key), some(was)) }
   claim every center, left in rooms {
@@ -358,7 +350,7 @@ fn Fleet.issue_if_it_fits(
 
   edit edge = @edges.get(name) else return
   splits = fitting_splits(edge, wanted, @topology, edit rooms) else return
-  edge.issue(splits, version)
+  edge.issue(splits)
 }
 
 // Returns the splits that an edge's part gives it, and takes the room that they need. Returns none
@@ -447,7 +439,7 @@ proof fn counting_moves_nothing(before: Fleet, after: Fleet, plan: Plan) {
 }
 
 // Frees the warming limit that silent edges hold for the next step.
-fn Fleet.withdraw_from_silent(edit self, version: Int) {
+fn Fleet.withdraw_from_silent(edit self) {
   claim every name, edge in @edges {
     @counts_as_silent(edge) or identical((old @edges).get(name), some(edge))
   }
@@ -458,7 +450,7 @@ fn Fleet.withdraw_from_silent(edit self, version: Int) {
   claim if (old self).keeps_to_regions() { @keeps_to_regions() }
 
   for name in @edges.keys() {
-    if @is_silent(@edges[name]) { @edges[name].withdraw_arrivals(version) }
+    if @is_silent(@edges[name]) { @edges[name].withdraw_arrivals() }
   }
 }
 
@@ -518,7 +510,7 @@ spec fn Fleet.keeps_visitors_of(self, before: Fleet) -> Bool {
 }
 
 // Takes `excess` out of these edges' headroom, in turn, as far as they have any.
-fn Fleet.shed_headroom(edit self, names: [Text], excess: Amounts, version: Int) {
+fn Fleet.shed_headroom(edit self, names: [Text], excess: Amounts) {
   claim if excess.is_empty() { identical(self, old self) }
   claim every center: Text { @adds_nothing(old self, center) }
   claim if (every name, _ in old @edges { names.has(name) }) {
@@ -547,7 +539,7 @@ fn Fleet.shed_headroom(edit self, names: [Text], excess: Amounts, version: Int) 
       }
     }
 
-    left = @edges[name].shed_headroom(left, version)
+    left = @edges[name].shed_headroom(left)
   }
 
   prove every to: Text {
@@ -563,7 +555,7 @@ fn Fleet.shed_headroom(edit self, names: [Text], excess: Amounts, version: Int) 
 
 // The planner relieves a center too, but not of silent edges, nor of a loss that came after it had
 // planned.
-fn Fleet.shed_excess(edit self, version: Int) {
+fn Fleet.shed_excess(edit self) {
   claim if (old self).is_within_capacity() { identical(self, old self) }
   claim every center: Text { @adds_nothing(old self, center) }
   claim every name, center in @topology.centers {
@@ -590,7 +582,7 @@ fn Fleet.shed_excess(edit self, version: Int) {
       }
     }
 
-    excess = @edges[name].shed(excess, version)
+    excess = @edges[name].shed(excess)
   }
 
   prove every to, _ in @topology.centers {
@@ -604,7 +596,7 @@ fn Fleet.shed_excess(edit self, version: Int) {
 
 // Cuts each center's load to its capacity, and its headroom to its warming limit. Headroom goes
 // before any visitor, except that a silent edge's only goes before its own.
-fn Fleet.cut_to_limits(edit self, version: Int) {
+fn Fleet.cut_to_limits(edit self) {
   claim @is_within_capacity() and @can_warm_for_headroom()
   claim if (old self).is_within_capacity() { @keeps_visitors_of(old self) }
   claim if (old self).is_within_capacity() and (old self).can_warm_for_headroom() {
@@ -617,15 +609,15 @@ fn Fleet.cut_to_limits(edit self, version: Int) {
   claim if (old self).keeps_to_regions() { @keeps_to_regions() }
 
   listening = @first_to_give_way().filter(name => not @is_silent(@edges[name]))
-  @shed_headroom(listening, @excess(), version)
+  @shed_headroom(listening, @excess())
   spec trimmed = self
-  @shed_excess(version + 1)
+  @shed_excess()
   proof following_chains(old self, trimmed, self)
-  @shed_headroom(@first_to_give_way(), @excess_headroom(), version + 2)
+  @shed_headroom(@first_to_give_way(), @excess_headroom())
 }
 
 // Issues the plan, and then the cuts that silence and lowered limits call for.
-fn Fleet.issue_step(edit self, plan: Plan, version: Int) {
+fn Fleet.issue_step(edit self, plan: Plan) {
   claim @is_safe_step_from(old self)
   claim @is_within_capacity() and @can_warm_for_headroom()
   claim @keeps_demand_of(old self)
@@ -643,9 +635,9 @@ fn Fleet.issue_step(edit self, plan: Plan, version: Int) {
     }
   }
 
-  @take_step(plan, version)
+  @take_step(plan)
   spec issued = self
-  @withdraw_from_silent(version + 1)
+  @withdraw_from_silent()
   prove every center, _ in @topology.centers {
     @exact_planned(center) <= issued.exact_planned(center)
   } by {
@@ -654,7 +646,7 @@ fn Fleet.issue_step(edit self, plan: Plan, version: Int) {
 
   proof stays_within_capacity(old self, issued)
   prove if (old self).is_within_capacity() { @is_within_capacity() }
-  @cut_to_limits(version + 2)
+  @cut_to_limits()
   prove if (old self).is_within_capacity() {
     every name, edge in @edges {
       @counts_as_silent(edge)
@@ -667,9 +659,8 @@ fn Fleet.issue_step(edit self, plan: Plan, version: Int) {
   proof stays_safe(old self, issued, self)
 }
 
-// Takes a whole step. Each of its parts may change an edge, so it uses `versions_per_step`
-// versions, starting at `version`.
-pub fn Fleet.step(edit self, plan: Plan, version: Int) {
+// Takes a whole step. Each of its parts may give an edge a new version.
+pub fn Fleet.step(edit self, plan: Plan) {
   claim @is_safe_step_from(old self)
   claim @is_within_capacity() and @can_warm_for_headroom()
   claim @keeps_demand_of(old self)
@@ -690,5 +681,5 @@ pub fn Fleet.step(edit self, plan: Plan, version: Int) {
 
   @count_step()
   proof counting_moves_nothing(old self, self, plan)
-  @issue_step(plan, version)
+  @issue_step(plan)
 }

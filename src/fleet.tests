@@ -1,4 +1,4 @@
-import ./fixtures { confirm, fleet_of, grant, next_version, report, step_to, want_headroom }
+import ./fixtures { confirm, fleet_of, grant, report, step_to, want_headroom }
 import ./topology { Rate }
 
 fn two_edges(warming_limit: Rate) -> Fleet {
@@ -67,8 +67,7 @@ test "an edge that's silent gives way last, however lately it reported" {
     confirm(edit fleet, "rome")
     if step == 12 { fleet.topology.centers["dublin"].capacity = 90 }
     report(edit fleet, "paris", [("web", 100 + step)], [("dublin", 10)])
-    version = next_version(fleet)
-    fleet.step(Map(), version)
+    fleet.step(Map())
   }
 
   expect fleet.edges.map((_, edge) => edge.planned("dublin")) == [60, 30]
@@ -84,8 +83,7 @@ test "a step sheds just what's over capacity, from the edge that was heard from 
   // The plan says nothing of the loss, as if it had been made before it.
   fleet.topology.centers["dublin"].capacity = each(90, 30)
   before = fleet.edges[other].planned("dublin")
-  version = next_version(fleet)
-  fleet.step(Map(), version)
+  fleet.step(Map())
 
   capacity = fleet.topology.centers["dublin"].capacity
   expect (fleet.planned("dublin"), fleet.leaving("dublin")) == (capacity, 100 - capacity)
@@ -113,8 +111,7 @@ fn silence_paris(edit fleet: Fleet) {
 
 // Takes a step with an empty plan, and returns each edge's visitors and headroom at Dublin.
 fn cut_at_dublin(edit fleet: Fleet) -> List<(Int, Int)> {
-  version = next_version(fleet)
-  fleet.step(Map(), version)
+  fleet.step(Map())
   fleet.edges.map((_, edge) => (Int(edge.splits["web"].rate_to("dublin")), edge.headroom("dublin")))
 }
 
@@ -178,8 +175,7 @@ test "a confirmation is new only if it reaches one of the edge's own unconfirmed
     newest = fleet.edges["rome"].version
     if newest != before.version { unconfirmed.push(newest) }
     if not unconfirmed.is_empty() { steps_behind += 1 }
-    version = next_version(fleet)
-    fleet.step(Map(), version)
+    fleet.step(Map())
     expect fleet.edges["rome"].steps_behind == min(steps_behind, 12)
   }
 }

@@ -1,10 +1,9 @@
-import ./fixtures { confirm, fleet_of, grant, next_version, report, step_to, want_headroom }
+import ./fixtures { confirm, fleet_of, grant, report, step_to, want_headroom }
 import ./planner
 
 fn apply(edit fleet: Fleet, proposal: Proposal) {
   plan = complete(fleet, proposal, 5)
-  version = next_version(fleet)
-  fleet.step(plan, version)
+  fleet.step(plan)
 }
 
 // Takes steps that every edge confirms.

@@ -1,11 +1,10 @@
-import ./fixtures { confirm, fleet_of, next_version, report, step_to, want_headroom }
+import ./fixtures { confirm, fleet_of, report, step_to, want_headroom }
 import ./headroom
 import ./topology { Center, Percent, Rate }
 
 fn step(edit fleet: Fleet, least_gain: DelayMs = 0) {
   plan = headroom.complete(fleet, next_step(fleet, least_gain), least_gain)
-  version = next_version(fleet)
-  fleet.step(plan, version)
+  fleet.step(plan)
 }
 
 // Takes steps that every edge confirms, and returns the centers' loads after each.

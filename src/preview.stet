@@ -1,7 +1,7 @@
 // What would happen if some centers were lost, worked out on a copy of the fleet.
 import json { Json }
 import ./edge { DelayMs }
-import ./fleet { Fleet, versions_per_step }
+import ./fleet { Fleet }
 import ./headroom
 import ./planner
 import ./target { Stream }
@@ -31,7 +31,7 @@ pub fn of_losing(take fleet: Fleet, lost: [Text], least_gain: DelayMs) -> Previe
 
   for name in lost { fleet.topology.centers[name].capacity = 0 }
   plan = headroom.complete(fleet, planner.next_step(fleet, least_gain), least_gain)
-  fleet.step(plan, version: Int.max_value() - versions_per_step)  // They only have to be new.
+  fleet.step(plan)
   after_first_step = outcome(fleet, target.list_streams(fleet, _ => true))
 
   silent = target.list_streams(fleet, edge => fleet.is_silent(edge))

@@ -2,7 +2,7 @@
 // versions and fall silent. It judges by what the edges really send, and not by the backlogs.
 import random
 import ./edge { DelayMs, Splits }
-import ./fixtures { fleet_of, next_version, report, want_headroom }
+import ./fixtures { fleet_of, report, sum_of_versions, want_headroom }
 import ./fleet { Fleet }
 import ./headroom
 import ./model { Model }
@@ -185,14 +185,13 @@ fn World.step(edit self, is_plan_stale: Bool) {
 
   before = centers.map(center => @exposure(center))
   start = @fleet
-  version = next_version(@fleet)
   for edit site in @sites {
     site.quiet_steps += 1
     if site.newest() > site.confirmed { site.unconfirmed_steps += 1 }
   }
 
   plan = headroom.complete(@fleet, proposal, @least_gain)
-  @fleet.step(plan, version)
+  @fleet.step(plan)
   @observe()
   for edit site in @sites { site.keep_promises() }
   expect_visitors_kept(start, @fleet, were_healthy.filter(center => is_healthy(start, center)))
@@ -341,17 +340,13 @@ fn World.correct_region(edit self, center: Str, region: Name) {
     }
   }
 
-  version = next_version(@fleet)
-  for _, edit edge in corrected.edges {
-    edge.restrict_headroom(center, corrected.topology, version)
-  }
+  for _, edit edge in corrected.edges { edge.restrict_headroom(center, corrected.topology) }
 
   @fleet = corrected
 }
 
 fn World.refit(edit self) {
-  version = next_version(@fleet)
-  for _, edit edge in @fleet.edges { edge.restrict(@fleet.topology, version) }
+  for _, edit edge in @fleet.edges { edge.restrict(@fleet.topology) }
 }
 
 // Notes any new versions, and checks the rules that hold at all times.
@@ -509,8 +504,8 @@ test "a preview says what a failure then does, whichever edges are silent" (
   )
 
   var steps = 1, version = 0
-  while version != next_version(world.fleet) {
-    version = next_version(world.fleet)
+  while version != sum_of_versions(world.fleet) {
+    version = sum_of_versions(world.fleet)
     world.step_without_silent()
     steps += 1
     expect steps <= 2000
@@ -532,7 +527,7 @@ fn expect_to_settle(take world: World) {
   loop {
     steps += 1
     expect steps <= 2000
-    version = next_version(world.fleet)
+    version = sum_of_versions(world.fleet)
     world.step(false)
     world.catch_up()
     dropped = goal.sum(stream => {
@@ -543,7 +538,7 @@ fn expect_to_settle(take world: World) {
 
     expect dropped <= start.overload()
     expect_nobody_dropped(start, Model.of(world.fleet))
-    if next_version(world.fleet) == version { break }
+    if sum_of_versions(world.fleet) == version { break }
   }
 
   end = Model.of(world.fleet)
@@ -587,10 +582,10 @@ test "it settles when the best trade is blocked, though a lesser one could be ma
 
 // Takes a step that every edge confirms, and returns whether it changed anything.
 fn World.take_calm_step(edit self) -> Bool {
-  version = next_version(@fleet)
+  version = sum_of_versions(@fleet)
   @step(false)
   @catch_up()
-  next_version(@fleet) != version
+  sum_of_versions(@fleet) != version
 }
 
 // Lets the steps settle, and then gives every edge new delays that are below `bound`.

@@ -6,7 +6,7 @@ import ./edge {
   DelayMs, Demand, Edge, Splits, exact_headroom_at, exact_load_on, has_lost_barred_headroom,
   has_same_demand, has_same_visitors, silent_after_steps, stays_in_regions,
 }
-import ./fleet { Fleet, versions_per_step }
+import ./fleet { Fleet }
 import ./headroom
 import ./planner { Proposal }
 import ./sums { entries_sum_le, sum_le_by_key }
@@ -20,7 +20,7 @@ pub type State {
   pub readonly edges: store.Table<Text, Edge> = store.Table(),
   pub evacuated_regions: Set<Text> = Set(),
   pub readonly steps_taken: Int = 0,
-  last_version: Int = 0,
+  last_version: Int = 0,  // No edge that has been removed had a version above this.
 }
 
 pub State is store.Tables
@@ -103,9 +103,11 @@ spec fn State.follows(self, before: State) -> Bool {
 
 // An edge that's added may have been here before, and would ignore a version older than its last.
 spec fn State.starts_edges_ahead_of(self, before: State) -> Bool {
-  every name: Text {
-    if @edges.row(name) is some(site) and before.edges.row(name) is none {
-      site.version > before.last_version
+  @last_version >= before.last_version and every name: Text {
+    if @edges.row(name) is some(site) {
+      before.edges.row(name) is not none or site.version > site.joined_after >= before.last_version
+    } else if before.edges.row(name) is some(removed) {
+      removed.version <= @last_version
     }
   }
 }
@@ -153,9 +155,8 @@ pub fn State.take_report(
   claim every name: Text { name == caller.edge or @has_no_word_from(old self, name) }
   claim @edges.row(caller.edge)?.last_heard_step == @steps_taken
 
-  var site = @edges.get(caller.edge) else Edge.new()
-  version = @new_version()
-  site.report(demand, delays, @topology(), version)
+  var site = @edges.get(caller.edge) else Edge.new(joined_after: @highest_version())
+  site.report(demand, delays, @topology())
   site.mark_heard(@steps_taken)
   @edges.put(caller.edge, site)
 }
@@ -174,6 +175,8 @@ pub fn State.take_confirmation(edit self, caller: ForEdge, version: Int) {
 pub fn State.remove_edge(edit self, removed: Str) {
   claim every name: Text { @has_no_word_from(old self, name) }
 
+  site = @edges.get(removed) else panic("an unknown edge can't be removed")
+  @last_version = max(@last_version, site.version)
   @edges.remove(removed)
 }
 
@@ -188,7 +191,6 @@ pub fn State.restrict_edges(edit self) {
   }
 
   known = @topology()
-  version = @new_version()
   names = @edges.all().keys()
   for done, name in names {
     invariant every i in 0..done {
@@ -197,7 +199,7 @@ pub fn State.restrict_edges(edit self) {
 
     invariant every key: Text { (@edges.row(key) is none) == ((old @edges).row(key) is none) }
 
-    _ = @edges.update(name, site => site.restrict(known, version))
+    _ = @edges.update(name, site => site.restrict(known))
   }
 }
 
@@ -253,7 +255,6 @@ pub fn State.correct_region(edit self, center: Str, region: Name) -> Bool {
 
   @centers.put(center, Center { ..filed, region })
   known = @topology()
-  version = @new_version()
   names = @edges.all().keys()
   for done, name in names {
     invariant every key: Text {
@@ -267,7 +268,7 @@ pub fn State.correct_region(edit self, center: Str, region: Name) -> Bool {
       }
     }
 
-    _ = @edges.update(name, site => site.restrict_headroom(center, known, version))
+    _ = @edges.update(name, site => site.restrict_headroom(center, known))
   }
 
   true
@@ -285,8 +286,7 @@ pub fn State.take_step(edit self, proposal: Proposal, least_gain: DelayMs) {
   var stepped = @fleet()
   spec loaded = stepped
   plan = headroom.complete(stepped, proposal, least_gain)
-  stepped.step(plan, @last_version + 1)
-  @last_version += versions_per_step
+  stepped.step(plan)
   @steps_taken = stepped.steps_taken
   for name, site in stepped.edges {
     invariant every key: Text {
@@ -305,11 +305,14 @@ pub fn State.take_step(edit self, proposal: Proposal, least_gain: DelayMs) {
   proof regions_agree(self, stepped)
 }
 
-// All edges share one counter, so that if one is removed and comes back, a late confirmation of an
-// old version can't be taken for a new one.
-fn State.new_version(edit self) -> Int {
-  @last_version += 1
-  @last_version
+// An edge starts above every version so far, so that if one is removed and comes back, a late
+// confirmation of an old version can't be taken for a new one.
+fn State.highest_version(self) -> Int {
+  claim result >= @last_version
+
+  var highest = @last_version
+  for site in @edges.all().values() { highest = max(highest, site.version) }
+  highest
 }
 
 // The rules don't call `Topology.permits` or `Fleet.room`, so that one slip can't get past both.

@@ -16,9 +16,8 @@ fn State.sending(take self, name: Str, rate: Rate) -> State {
   demand: edge.Demand = Map.of_pairs([("web", 1000)])
   wanted: edge.Assignment =
     Map.of_pairs([("web", Allotment { assigned: Map.of_pairs([("ohio", rate)]) })])
-  version = @new_version()
-  site.report(demand, Map.of_pairs([("ohio", 5)]), @topology(), version)
-  site.issue(site.fit(demand, wanted, one_center().topology()), @new_version())
+  site.report(demand, Map.of_pairs([("ohio", 5)]), @topology())
+  site.issue(site.fit(demand, wanted, one_center().topology()))
   @edges.put(name, site)
   @steps_taken += 1
   self
@@ -135,9 +134,8 @@ test "a rise counts even if the same step takes it back" {
 fn State.with_headroom(take self) -> State {
   var known = one_center().topology()
   known.classes["web"].headroom_percent = 100
-  version = @new_version()
   expect @edges.update("paris", site => {
-    site.report(Map.of_pairs([("web", 10)]), copy site.delays, known, version)
+    site.report(Map.of_pairs([("web", 10)]), copy site.delays, known)
   })
 
   expect @fleet().headroom("ohio") == 10
@@ -181,8 +179,8 @@ test "a restriction can't leave headroom outside its regions" {
     headroom: Map.of_pairs([("utah", each(0, 5))]),
   }
 
-  site.report(Map.of_pairs([("web", 20)]), Map.of_pairs([("ohio", 5), ("utah", 9)]), known, 8)
-  site.issue(site.fit(site.demand(), Map.of_pairs([("web", wanted)]), known), 9)
+  site.report(Map.of_pairs([("web", 20)]), Map.of_pairs([("ohio", 5), ("utah", 9)]), known)
+  site.issue(site.fit(site.demand(), Map.of_pairs([("web", wanted)]), known))
   before.edges.put("paris", site)
   expect allows(before, (copy before).restricted_to("us")) == (wanted.headroom["utah"] == 0)
 
