@@ -1505,3 +1505,32 @@ test "nor does confirming numbers below its first version" {
     expect fleet_status().int_at("edges.new-york.confirmed") == 0
   })
 }
+
+fn near_dublin(name: Str, web: Int) -> Site { Site { name, web, delays: [("dublin", 10)] } }
+
+test "a silent edge whose demand swung holds only the most that it was given" {
+  with_paris_in_dublin(() => {
+    local = near_dublin("paris", 300)
+    for _ in 0..15 {
+      for web in [0, 100] { near_dublin("rome", web).report() }
+      step_with([local])
+    }
+
+    expect near_dublin("rome", 100).is_silent() and load_at("dublin") == [300, 0, 0, 100]
+    for (capacity, unserved) in [(700, 0), (400, 0), (350, 50)] {
+      set_capacity("dublin", capacity)
+      step_with([local])
+      expect local.unserved() == unserved
+    }
+  })
+}
+
+test "the step that makes an edge silent gives it nothing more to hold" {
+  with_paris_in_dublin(() => {
+    for _ in 0..11 { step_with([]) }
+    evacuate_dublin()
+    step_with([])
+    expect paris.is_silent() and load_at("ohio") == [0, 0, 0, 0]
+    expect paris.shares() == `{"dublin":300}`
+  })
+}
