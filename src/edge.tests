@@ -194,3 +194,27 @@ test "withdrawing takes headroom in any class before visitors, who use what's le
   expect edge.summary() == (100, 20, 10) and edge.splits["api"].unserved == 0
   expect edge.splits.all((_, split) => split.headroom.is_empty())
 }
+
+// None is a withdrawal.
+fn Edge.send_to_dublin(edit self, rate: u8?) {
+  if rate is some(given) {
+    @issue(@fit(web(999), shares(given, 0), anywhere))
+  } else {
+    @withdraw_arrivals()
+  }
+}
+
+test "it holds the most that any one version sent, however long it goes without confirming" (
+  early: [u8?; 16],
+  choice: u8,
+  later: [u8?; 40],
+) {
+  var edge = busy_edge(), sent: List<(Int, Int)> = [(2, 60)]
+  for i, rate in early[..] + later[..] {
+    if i == early.size { edge.confirm(sent[Int(choice) % sent.size].0) }
+    edge.send_to_dublin(rate)
+    sent.push((edge.version, edge.planned("dublin")))
+    sent.retain(((version, _)) => version >= edge.confirmed)
+    expect edge.planned("dublin") + edge.leaving("dublin") == sent.map(((_, load)) => load).max()
+  }
+}

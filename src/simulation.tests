@@ -24,6 +24,9 @@ data Site {
   cut_off_until_step: Int = 0,
   stops_confirming_until_step: Int = 0,
   confirmed: Int = 0,
+  // Every version that it could have fetched, from the one that it confirmed.
+  given: List<(Int, Splits)> = [(0, Map())],
+  has_confirmed_part_of_long_run: Bool = false,
   // The steps since it was heard from, and those for which it has confirmed nothing new, though it
   // had something to confirm.
   quiet_steps: Int = 0,
@@ -44,6 +47,9 @@ fn Site.confirm(edit self, edit fleet: Fleet, version: Int) {
   if version > @confirmed {
     @confirmed = version
     @unconfirmed_steps = 0
+    if @newest() - @given[0].0 > 16 { @has_confirmed_part_of_long_run = true }
+    if version == @newest() { @has_confirmed_part_of_long_run = false }
+    @given.retain(((number, _)) => number >= version)
   }
 }
 
@@ -353,7 +359,18 @@ fn World.refit(edit self) {
 fn World.observe(edit self) {
   for edit site in @sites {
     edge = @fleet.edges.get(site.name) else continue
-    if site.versions.last()?.0 != edge.version { site.versions.push((edge.version, edge.splits)) }
+    if site.newest() != edge.version {
+      site.versions.push((edge.version, edge.splits))
+      site.given.push((edge.version, edge.splits))
+    }
+
+    if @fleet.is_silent(edge) and not site.has_confirmed_part_of_long_run {
+      for center in centers {
+        expect edge.planned(center) + edge.leaving(center)
+          == site.given.map(((_, splits)) => sent_to(splits, center)).max()
+      }
+    }
+
     expect site.versions.last()?.1 == edge.splits
     expect @fleet.is_silent(edge) == (site.quiet_steps >= 12 or site.unconfirmed_steps >= 12)
 
