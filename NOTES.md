@@ -37,6 +37,7 @@ None.
 - A lower warming limit, or an evacuation, stops further rises. An edge may still make those that it was given before.
 - An edge is silent after 12 steps without being heard from. It's also silent, however often it reports, once it has had a version to confirm for 12 steps without confirming anything new. The step that issues a version isn't one of the 12. Only a new confirmation starts that count again, and a restart doesn't. A silent edge's reports still take effect.
 - A silent edge keeps its visitors' share of capacity until its silence ends or an engineer removes it, even on an evacuated center. That share is only cut if the center reports too little capacity for it. Whenever it's cut, its headroom goes before its own visitors. Fetching splits doesn't count as being heard from, so an edge that only fetches is never evacuated.
+- At each center, an edge holds the most that any one of its versions sent there, from the one that it confirmed, headroom included. README.md says when it holds more. The step that makes an edge silent gives it nothing new.
 - A silent edge keeps its headroom when other visitors need the capacity. It loses it when the center is evacuated and, last of all the edges, when the center has more headroom than its warming limit. What it loses counts as leaving, so it still holds the capacity.
 - A silent edge's share of the warming limits is freed, by taking back the rises that it hadn't confirmed. At each center, it's left with the least that any of its versions sent there, from the one that it confirmed. So a move that it hadn't confirmed becomes unserved. It may be left with less after more than 16 unconfirmed changes.
 - A fall in demand comes off evacuated centers first, and then off the edge's slowest, at once. It stays there as headroom, as far as that's wanted and the center isn't evacuated. So a center can have more headroom than its warming limit until the next step.

@@ -7,7 +7,10 @@ import server/store
 
 const max_moves = 16
 
-data Move { version: Int, added: Size, removed: Size }
+// `restored` is the part of `removed` that later rises have put back.
+data Move { version: Int, added: Size, removed: Size, restored: Size = 0 } where restored <= removed
+
+fn Move.leaving(self) -> Size { @removed - @restored }
 
 pub type Backlog { moves: List<Move> = [] }
 
@@ -26,12 +29,13 @@ pub fn Backlog.arriving(self) -> Int {
   @moves.sum(move => move.added)
 }
 
-pub spec fn Backlog.exact_leaving(self) -> Int { @moves.sum(move => move.removed) }
+pub spec fn Backlog.exact_leaving(self) -> Int { @moves.sum(move => move.leaving()) }
 
+// How far the load is below its highest point.
 pub fn Backlog.leaving(self) -> Int {
   claim result == @exact_leaving()
 
-  @moves.sum(move => move.removed)
+  @moves.sum(move => move.leaving())
 }
 
 // These two count only the changes that an edge on `version` hasn't made.
@@ -44,7 +48,11 @@ pub spec fn Backlog.arriving_after(self, version: Int) -> Int {
 pub spec fn Backlog.leaving_after(self, version: Int) -> Int {
   claim 0 <= result <= @exact_leaving()
 
-  @moves.sum(move => if move.version > version { move.removed } else { 0 })
+  leaving_since(@moves, version)
+}
+
+spec fn leaving_since(moves: [Move], version: Int) -> Int {
+  moves.sum(move => if move.version > version { move.leaving() } else { 0 })
 }
 
 // How far the load may be above its lowest point. A merged move may have fallen before it rose.
@@ -94,14 +102,51 @@ proof fn confirming_keeps_later_rises(moves: [Move], confirmed: Int, using: Int)
   }
 }
 
+spec fn has_same_changes(a: [Move], b: [Move]) -> Bool {
+  a.size == b.size and every i, move in a {
+    move.version == b[i].version and move.added == b[i].added and move.removed == b[i].removed
+  }
+}
+
+proof fn same_changes_rise_alike(a: [Move], b: [Move]) {
+  require has_same_changes(a, b)
+
+  claim every using: Int { rise_since(a, using) == rise_since(b, using) }
+
+  if a.size > 0 { same_changes_rise_alike(a[..a.size - 1], b[..b.size - 1]) }
+}
+
+// A rise puts back the latest falls first, since those are the last that a confirmation releases.
+fn restore(edit moves: [Move], rise: Size) {
+  claim has_same_changes(moves, old moves)
+  claim moves.sum(move => move.leaving()) == max((old moves).sum(move => move.leaving()) - rise, 0)
+  claim every using: Int {
+    leaving_since(moves, using) >= leaving_since(old moves, using) - rise
+  }
+
+  var left = rise
+  for at, edit move in reverse moves {
+    invariant has_same_changes(moves, old moves) and left <= rise
+    invariant left == 0 or every i in at..moves.size { moves[i].leaving() == 0 }
+    invariant moves.sum(it => it.leaving()) == (old moves).sum(it => it.leaving()) - (rise - left)
+    invariant every using: Int {
+      leaving_since(moves, using) >= leaving_since(old moves, using) - (rise - left)
+    }
+
+    rate = min(move.leaving(), left)
+    move.restored += rate
+    left -= rate
+  }
+}
+
 // Notes that `version` changed the load by `change`. Versions have to come in order.
 pub fn Backlog.record(edit self, version: Int, change: Int) {
   claim @exact_arriving() == (old self).exact_arriving() + max(change, 0)
-  claim @exact_leaving() == (old self).exact_leaving() + max(-change, 0)
+  claim @exact_leaving() == max((old self).exact_leaving() - change, 0)
   claim every using: Int {
     if using < version {
       @arriving_after(using) >= (old self).arriving_after(using) + max(change, 0)
-        and @leaving_after(using) >= (old self).leaving_after(using) + max(-change, 0)
+        and @leaving_after(using) >= (old self).leaving_after(using) - change
     }
   }
 
@@ -110,12 +155,15 @@ pub fn Backlog.record(edit self, version: Int, change: Int) {
   }
 
   var move = Move { version, added: max(change, 0), removed: max(-change, 0) }
+  restore(edit @moves, move.added)
+  proof same_changes_rise_alike(@moves, old @moves)
 
   // Merging two moves only holds the earlier one for longer. It's the newest that are merged, since
   // an edge that's always far behind has to be able to release the oldest.
   if @moves.size >= max_moves and @moves.pop() is some(last) {
     move.added += last.added
     move.removed += last.removed
+    move.restored += last.restored
   }
 
   @moves.push(move)

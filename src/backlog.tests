@@ -30,9 +30,9 @@ test "confirming a version releases the moves up to it" {
   backlog.record(1, 50)
   backlog.record(2, -20)
   backlog.record(3, 5)
-  expect (backlog.arriving(), backlog.leaving()) == (55, 20)
+  expect (backlog.arriving(), backlog.leaving()) == (55, 15)
   backlog.confirm(1)
-  expect (backlog.arriving(), backlog.leaving()) == (5, 20)
+  expect (backlog.arriving(), backlog.leaving()) == (5, 15)
   backlog.confirm(3)
   expect backlog.is_empty()
 }

@@ -375,10 +375,10 @@ fn Edge.refit(self, demand: Demand, topology: Topology) -> Splits {
   @fit(demand, @assignment(), topology)
 }
 
-// A rise counts as arriving, and a fall as leaving.
+// A rise counts as arriving, and takes the place of what was leaving. A fall counts as leaving.
 pub spec fn Edge.has_recorded(self, before: Edge, center: Str, rise: Int) -> Bool {
   @exact_arriving(center) == before.exact_arriving(center) + max(rise, 0)
-    and @exact_leaving(center) == before.exact_leaving(center) + max(-rise, 0)
+    and @exact_leaving(center) == max(before.exact_leaving(center) - rise, 0)
 }
 
 // Adds each center that the splits send to.
@@ -427,7 +427,7 @@ pub fn Edge.issue(edit self, take splits: Splits) {
 
       if using < version {
         @arriving_after(name, using) >= (old self).arriving_after(name, using) + max(rise, 0)
-          and @leaving_after(name, using) >= (old self).leaving_after(name, using) + max(-rise, 0)
+          and @leaving_after(name, using) >= (old self).leaving_after(name, using) - rise
           and @rise_after(name, using) >= (old self).rise_after(name, using) + rise
       }
     }

@@ -219,7 +219,7 @@ spec fn Fleet.has_gained(self, before: Fleet, center: Str, gain: Int) -> Bool {
   @exact_arriving(center) == before.exact_arriving(center) + gain
     and @exact_planned(center) <= before.exact_planned(center) + gain
     and @exact_planned(center) + @exact_leaving(center)
-      == before.exact_planned(center) + before.exact_leaving(center) + gain
+      <= before.exact_planned(center) + before.exact_leaving(center) + gain
     and gain >= 0
     and (gain > 0 or @adds_nothing(before, center))
 }
@@ -259,7 +259,7 @@ spec fn Fleet.allows(self, plan: Plan) -> Bool {
 }
 
 // Issues as much of a plan as is safe. It may have been made before the latest reports, so nothing
-// in it is trusted. An edge whose part doesn't fit keeps the splits that it has.
+// in it is trusted. An edge that's silent, or whose part doesn't fit, keeps the splits that it has.
 pub fn Fleet.take_step(edit self, plan: Plan) {
   claim @is_safe_step_from(old self)
   claim @keeps_demand_of(old self)
@@ -269,7 +269,9 @@ pub fn Fleet.take_step(edit self, plan: Plan) {
   claim every name, was in old @edges { plan.has(name) or identical(@edges.get(name), some(was)) }
   claim if (old self).allows(plan) {
     every name, edge in @edges {
-      if plan.get(name) is some(wanted) { carries_out(edge.splits, wanted) }
+      if plan.get(name) is some(wanted) {
+        @counts_as_silent(edge) or carries_out(edge.splits, wanted)
+      }
     }
   }
 
@@ -291,7 +293,9 @@ pub fn Fleet.take_step(edit self, plan: Plan) {
 
     invariant if (old self).allows(plan) {
       every key, edge in @edges {
-        if plan.get(key) is some(part) and not _rest.has(key) { carries_out(edge.splits, part) }
+        if plan.get(key) is some(part) and not _rest.has(key) {
+          @counts_as_silent(edge) or carries_out(edge.splits, part)
+        }
       }
     }
 
@@ -339,6 +343,7 @@ fn Fleet.issue_if_it_fits(edit self, name: Str, wanted: Assignment, edit rooms: 
   }
 
   claim if (old @edges).get(name) is some(was)
+      and not @counts_as_silent(was)
       and was.may_use(wanted, @topology)
       and (every center, room in old rooms { (old self).gain(name, wanted, center) <= room }) {
     @edges.get(name) is some(edge) and carries_out(edge.splits, wanted)
@@ -348,7 +353,9 @@ fn Fleet.issue_if_it_fits(edit self, name: Str, wanted: Assignment, edit rooms: 
   claim @follows(old self) and @steps_taken == old @steps_taken
   claim if (old self).keeps_to_regions() { @keeps_to_regions() }
 
-  edit edge = @edges.get(name) else return
+  // It may have fallen silent in this step, and would go on holding any rise that it was given.
+  if @is_silent(@edges.get(name) else return) { return }
+  edit edge = @edges[name]
   splits = fitting_splits(edge, wanted, @topology, edit rooms) else return
   edge.issue(splits)
 }
