@@ -539,18 +539,17 @@ pub fn Edge.confirm(edit self, version: Int) {
 
   spec is_new = version > (old @confirmed) and version > (old @joined_after)
   claim identical(@splits, old @splits)
-  claim @confirmed == if is_new { version } else { old @confirmed }
-  claim @steps_behind == if is_new { 0 } else { old @steps_behind }
-  claim every center: Text {
-    @exact_arriving(center) == (old self).arriving_after(center, version)
-      and @exact_leaving(center) == (old self).leaving_after(center, version)
+  claim is_new or identical(self, old self)
+  claim if is_new {
+    @confirmed == version and @steps_behind == 0 and every center: Text {
+      @exact_arriving(center) == (old self).arriving_after(center, version)
+        and @exact_leaving(center) == (old self).leaving_after(center, version)
+    }
   }
 
-  if version > max(@confirmed, @joined_after) {
-    @confirmed = version
-    @steps_behind = 0
-  }
-
+  if version <= max(@confirmed, @joined_after) { return }
+  @confirmed = version
+  @steps_behind = 0
   for _, edit backlog in @backlogs { backlog.confirm(version) }
   @backlogs.retain((_, backlog) => not backlog.is_empty())
 }
