@@ -1534,3 +1534,36 @@ test "the step that makes an edge silent gives it nothing more to hold" {
     expect paris.shares() == `{"dublin":300}`
   })
 }
+
+// Takes the next step, when the last has just been taken. The slow disk keeps the calls from being
+// seen until the step has been planned.
+fn step_during(calls: fn()) {
+  steps = steps_taken()
+  wait(9s)
+  set_disk_fault(:slow(2s))
+  calls()
+  set_disk_fault(:ok)
+  expect becomes_true(5s, () => steps_taken() == steps + 1)
+}
+
+type Recovery = evacuation_ends | region_is_corrected | capacity_returns
+
+test "a step keeps the visitors of a center that recovered while it was being planned" {
+  with_paris_in_dublin(() => {
+    (local, recovery) = (near_dublin("paris", 100), each(Recovery.all))
+    step_with([local])
+    if recovery is :capacity_returns {
+      set_capacity("dublin", 0)
+    } else {
+      expect engineer().put("/regions/earth/evacuation", "").status() == 204
+    }
+
+    step_during(() => match recovery {
+      :evacuation_ends => expect engineer().delete("/regions/earth/evacuation").status() == 204
+      :region_is_corrected => expect define_center("dublin", "ie", 1000).status() == 204
+      :capacity_returns => set_capacity("dublin", 1000)
+    })
+
+    expect local.shares() == `{"dublin":100}`
+  })
+}
