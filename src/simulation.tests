@@ -76,7 +76,9 @@ data World {
   least_gain: DelayMs,
   has_rare_events: Bool = true,
   has_headroom: Bool = false,
-  has_corrections: Bool = false,  // The tests with fixed seeds need this off to reach their fleets.
+  // The tests with fixed seeds need these defaults to reach their fleets.
+  has_corrections: Bool = false,
+  calls_during_step: Int = 1,
 }
 
 // Most delays here are below 200 ms, so it's the small gains that matter.
@@ -110,7 +112,11 @@ fn new_world(seed: u32, least_gain: DelayMs = 0, has_headroom: Bool = false) -> 
 
 // Each generated test is run both with headroom and without.
 fn either_world(seed: u32, least_gain: DelayMs = 0) -> World {
-  World { ..new_world(seed, least_gain, each(false, true)), has_corrections: true }
+  World {
+    ..new_world(seed, least_gain, each(false, true)),
+    has_corrections: true,
+    calls_during_step: 1 + seed % 16,
+  }
 }
 
 fn World.draw_percent(edit self) -> Percent {
@@ -186,8 +192,9 @@ fn World.send_report(edit self, i: Int) {
 
 fn World.step(edit self, is_plan_stale: Bool) {
   proposal = planner.next_step(@fleet, @least_gain)
-  were_healthy = centers.filter(center => is_healthy(@fleet, center))
-  if is_plan_stale { @disturb() }
+  if is_plan_stale {
+    for _ in 0..@calls_during_step { @disturb() }
+  }
 
   before = centers.map(center => @exposure(center))
   start = @fleet
@@ -200,7 +207,7 @@ fn World.step(edit self, is_plan_stale: Bool) {
   @fleet.step(plan)
   @observe()
   for edit site in @sites { site.keep_promises() }
-  expect_visitors_kept(start, @fleet, were_healthy.filter(center => is_healthy(start, center)))
+  expect_visitors_kept(start, @fleet, centers.filter(center => is_healthy(start, center)))
   if not is_plan_stale and not @fleet.edges.any((_, edge) => @fleet.is_silent(edge)) {
     expect_nobody_dropped(Model.of(start), Model.of(@fleet))
     expect_no_faster_for_headroom(start, @fleet)
