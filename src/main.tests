@@ -1567,3 +1567,25 @@ test "a step keeps the visitors of a center that recovered while it was being pl
     expect local.shares() == `{"dublin":100}`
   })
 }
+
+test "another edge's dip during each step doesn't slow an evacuation" {
+  with_paris_in_dublin(() => {
+    name = each("new-york", "washington")  // A step takes the edges in order of name.
+    set_center("dublin", capacity: 10_000, warming_limit: 1000)
+    set_center("ohio", capacity: 100_000, warming_limit: 1000)
+    sites = [paris_with(1000), near_ohio(name, 1000)]
+    step_with(sites)
+    set_center("ohio", capacity: 100_000, warming_limit: 30)
+    evacuate_dublin()
+    for _ in 0..20 {
+      before = planned_at("dublin")
+      step_during(() => _ = tasks.map_index(2, i => {
+        _ = tasks.sleep(100ms * i)
+        near_ohio(name, 999 + i).report()
+      }))
+
+      for site in sites { site.keep_up() }
+      expect planned_at("dublin") <= before - 15 and paris.unserved() == 0
+    }
+  })
+}
