@@ -1,3 +1,4 @@
+import random
 import ./fixtures { confirm, fleet_of, report, step_to, want_headroom }
 import ./headroom
 import ./topology { Center, Percent, Rate }
@@ -259,6 +260,48 @@ test "traffic that makes way for an evacuation gets half of a limit that new vis
     moved = min(taken * limit.ceil_div(2), waiting)
     expect fleet.edges["e{hops.size - 1}"].planned(last) == moved
     expect fleet.edges["crowd"].planned(last) == taken * limit - moved
+  }
+}
+
+// Two edges that reach only this center each make a few reports.
+fn make_noise(edit fleet: Fleet, center: Str, edit rng: random.Rng) {
+  for name in ["n0", "n1"] {
+    for _ in 0..=rng.below(3) {
+      report(edit fleet, name, [("web", rng.below(80))], [(center, 0)])
+    }
+  }
+}
+
+fn step_in_noise(edit fleet: Fleet, center: Str, edit rng: random.Rng) {
+  make_noise(edit fleet, center, edit rng)
+  for name in fleet.edges.keys() { confirm(edit fleet, name) }
+  var names = fleet.edges.keys()
+  rng.shuffle(edit names)
+  fleet.edges = Map.of(names, name => (name, fleet.edges[name]))
+
+  proposal = next_step(fleet, 0)
+  make_noise(edit fleet, center, edit rng)
+  plan = headroom.complete(fleet, proposal, 0)
+  fleet.step(plan)
+}
+
+test "an evacuation gets its half of a limit, whenever other edges' reports arrive" (
+  hops: Chain,
+  waiting: Amount,
+  rival_gain: DelayMs,
+  seed: u32,
+) {
+  var fleet = settled_chain(hops, waiting, rival_gain), rng = random.new(seed)
+  fleet.topology.centers["c0"].is_evacuated = true
+  (mover, last) = ("e{hops.size - 1}", "c{hops.size}")
+  half = fleet.topology.centers[last].warming_limit.ceil_div(2)
+  while fleet.planned("c0") > 0 {
+    expect fleet.steps_taken <= 200
+    due = min(fleet.edges[mover].planned(last) + half, waiting)
+    report_chain(edit fleet, hops, waiting, rival_gain)
+    step_in_noise(edit fleet, last, edit rng)
+    expect due <= fleet.edges[mover].planned(last) <= waiting
+    expect every i in 0..hops.size { fleet.edges["e{i}"].splits["web"].unserved == 0 }
   }
 }
 
