@@ -11,7 +11,7 @@ None.
 5. An evacuated center gets no more traffic, has no headroom, and it empties without dropping visitors whom the other centers have room for. An evacuation finishes if they have room that no silent edge holds, and its own edges keep confirming, whatever other edges report or fail to confirm.
 6. The splits settle on serving as many visitors as possible, with low delay.
 7. A split that an edge was given, and an evacuation or a correction of a region that was accepted, survive a crash.
-8. Whatever happens to other centers, a step drops no visitor whose own center is within its capacity and isn't evacuated, unless their edge is silent.
+8. Whatever happens to other centers, and whenever calls arrive, a step drops no visitor whose own center is within its capacity and isn't evacuated when the step is taken, unless their edge is silent.
 9. While nobody is unserved, evacuated or on a detour, nothing moves unless it's worth the least gain.
 10. Only the passing of `STEP_SECONDS` brings a step.
 11. Only an edge's own report or confirmation counts as hearing from it, and only its report changes its demand. An engineer may send either for it.

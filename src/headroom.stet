@@ -4,7 +4,6 @@
 // is when the step is taken. Like the planner, it only proposes.
 import ./edge { DelayMs }
 import ./fleet { Fleet, Plan, fitting_splits }
-import ./planner { Proposal }
 import ./proportion { share_out }
 import ./split { Allotment, Shares, Split, nearest_first }
 import ./topology { Rate, max_centers }
@@ -37,14 +36,20 @@ fn Holder.receive(edit self, rank: Int, rate: Int) {
 // An amount for every center.
 type ByCenter = Map<Text, Int>
 
-// Returns the plan for the whole step.
-pub fn complete(fleet: Fleet, proposal: Proposal, least_gain: DelayMs) -> Plan {
-  if not fleet.topology.wants_headroom() { return proposal.plan }
+// Adds headroom to a plan for the visitors, who will need `reserved` more of each center's
+// capacity.
+pub fn complete(
+  fleet: Fleet,
+  take plan: Plan,
+  reserved: Map<Text, Int>,
+  least_gain: DelayMs,
+) -> Plan {
+  if not fleet.topology.wants_headroom() { return plan }
 
   var holders = List<Holder>(), rooms = fleet.rooms()
   for name, edge in fleet.edges {
     if fleet.is_silent(edge) { continue }
-    planned = if proposal.plan.get(name) is some(wanted) {
+    planned = if plan.get(name) is some(wanted) {
       fitting_splits(edge, wanted, fleet.topology, edit rooms)
     } else {
       none
@@ -56,7 +61,7 @@ pub fn complete(fleet: Fleet, proposal: Proposal, least_gain: DelayMs) -> Plan {
     }
   }
 
-  allowed = most_allowed(fleet, holders, proposal.reserved)
+  allowed = most_allowed(fleet, holders, reserved)
   held = headroom_by_center(fleet, holders)
   for center, most in allowed {
     if held[center] > most { take_back(edit holders, center, most) }

@@ -1,8 +1,9 @@
 import ./fixtures { confirm, fleet_of, grant, report, step_to, want_headroom }
-import ./planner
+import ./dispatch
+import ./planner { Proposal }
 
 fn apply(edit fleet: Fleet, proposal: Proposal) {
-  plan = complete(fleet, proposal, 5)
+  plan = dispatch.complete(fleet, proposal, 5)
   fleet.step(plan)
 }
 

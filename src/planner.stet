@@ -4,9 +4,9 @@
 import ./edge { DelayMs, max_delay_ms }
 import ./fallback
 import ./first_call
-import ./fleet { Fleet, Plan }
+import ./fleet { Fleet }
 import ./flow { Arc, Network, Node }
-import ./split { Allotment }
+import ./moves { Move }
 import ./target { Stream }
 
 // The costs of a unit of traffic, from what matters least to what matters most.
@@ -20,21 +20,22 @@ const evacuated_cost = 3 * in_the_way_cost
 // Traffic that stays at a center flows to `stay`. New traffic has to pass through `gate`.
 data CenterNodes { gate: Node, stay: Node }
 
-// The visitors' part of a step, which `headroom.complete` finishes.
+// The visitors' part of a step, which `dispatch.complete` finishes.
 pub data Proposal {
-  // It leaves headroom where it is, since visitors may be using that by the time of the step.
-  plan: Plan,
+  moves: List<Move>,
   reserved: Map<Text, Int>,  // How much more of each center's capacity visitors will need later.
 }
 
 // A move that only lowers delay has to save more than `least_gain` for each request.
 pub fn next_step(fleet: Fleet, least_gain: DelayMs) -> Proposal {
   var streams = target.solve(fleet, least_gain)
+  start = streams
   first_call.make_moves(fleet, edit streams)
   rooms = rooms_left(fleet, streams)
   advance(fleet, edit streams, rooms, least_gain)
+  planned = moves.between(fleet, start, streams)
   fallback.use_headroom(fleet, edit streams)
-  Proposal { plan: plan_of(streams), reserved: capacity_to_reserve(fleet, streams, least_gain) }
+  Proposal { moves: planned, reserved: capacity_to_reserve(fleet, streams, least_gain) }
 }
 
 // Changes the streams' `current` to where they are after a step that has these rooms.
@@ -64,19 +65,6 @@ fn advance(fleet: Fleet, edit streams: [Stream], rooms: Map<Text, Int>, least_ga
       link.moved_in = 0
     }
   }
-}
-
-fn plan_of(streams: [Stream]) -> Plan {
-  var plan: Plan = Map()
-  for stream in streams {
-    edit shares = plan.get_or_insert(stream.edge, Map()).get_or_insert(stream.class, Allotment {})
-    for link in stream.links {
-      if link.current > 0 { shares.assigned[link.center] = link.current }
-      if link.headroom > 0 { shares.headroom[link.center] = link.headroom }
-    }
-  }
-
-  plan
 }
 
 // Visitors need the capacity that they'll have once they're on target. On the way, a trade or a

@@ -1,10 +1,10 @@
 import random
 import ./fixtures { confirm, fleet_of, report, step_to, want_headroom }
-import ./headroom
+import ./dispatch
 import ./topology { Center, Percent, Rate }
 
 fn step(edit fleet: Fleet, least_gain: DelayMs = 0) {
-  plan = headroom.complete(fleet, next_step(fleet, least_gain), least_gain)
+  plan = dispatch.complete(fleet, next_step(fleet, least_gain), least_gain)
   fleet.step(plan)
 }
 
@@ -281,7 +281,7 @@ fn step_in_noise(edit fleet: Fleet, center: Str, edit rng: random.Rng) {
 
   proposal = next_step(fleet, 0)
   make_noise(edit fleet, center, edit rng)
-  plan = headroom.complete(fleet, proposal, 0)
+  plan = dispatch.complete(fleet, proposal, 0)
   fleet.step(plan)
 }
 

@@ -2,7 +2,7 @@
 import json { Json }
 import ./edge { DelayMs }
 import ./fleet { Fleet }
-import ./headroom
+import ./dispatch
 import ./planner
 import ./target { Stream }
 
@@ -30,7 +30,7 @@ pub fn of_losing(take fleet: Fleet, lost: [Text], least_gain: DelayMs) -> Previe
   now = outcome(fleet, start)
 
   for name in lost { fleet.topology.centers[name].capacity = 0 }
-  plan = headroom.complete(fleet, planner.next_step(fleet, least_gain), least_gain)
+  plan = dispatch.complete(fleet, planner.next_step(fleet, least_gain), least_gain)
   fleet.step(plan)
   after_first_step = outcome(fleet, target.list_streams(fleet, _ => true))
 

@@ -4,7 +4,7 @@ import random
 import ./edge { DelayMs, Splits }
 import ./fixtures { fleet_of, report, sum_of_versions, want_headroom }
 import ./fleet { Fleet }
-import ./headroom
+import ./dispatch
 import ./model { Model }
 import ./planner
 import ./preview
@@ -203,7 +203,7 @@ fn World.step(edit self, is_plan_stale: Bool) {
     if site.newest() > site.confirmed { site.unconfirmed_steps += 1 }
   }
 
-  plan = headroom.complete(@fleet, proposal, @least_gain)
+  plan = dispatch.complete(@fleet, proposal, @least_gain)
   @fleet.step(plan)
   @observe()
   for edit site in @sites { site.keep_promises() }

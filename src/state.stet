@@ -7,7 +7,7 @@ import ./edge {
   has_same_demand, has_same_visitors, silent_after_steps, stays_in_regions,
 }
 import ./fleet { Fleet }
-import ./headroom
+import ./dispatch
 import ./planner { Proposal }
 import ./sums { entries_sum_le, sum_le_by_key }
 import ./topology { Center, Class, Name, Topology }
@@ -285,7 +285,7 @@ pub fn State.take_step(edit self, proposal: Proposal, least_gain: DelayMs) {
 
   var stepped = @fleet()
   spec loaded = stepped
-  plan = headroom.complete(stepped, proposal, least_gain)
+  plan = dispatch.complete(stepped, proposal, least_gain)
   stepped.step(plan)
   @steps_taken = stepped.steps_taken
   for name, site in stepped.edges {

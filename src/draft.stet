@@ -1,0 +1,138 @@
+// The splits of the edges that aren't silent, while a step's moves are made on them one by one.
+import ./edge { DelayMs, Edge }
+import ./fleet { Fleet, Plan }
+import ./split { Allotment, Shares, nearest_first }
+import ./topology { max_centers }
+
+// Here a center is known by its position, and this has an amount for each.
+pub type PerCenter = [Int; max_centers]
+
+// A center that some traffic may be moved to.
+pub data Choice { center: Int, delay_ms: DelayMs }
+
+// One edge's traffic of one class.
+pub data Traffic {
+  edge: Text,
+  class: Text,
+  assigned: PerCenter,
+  headroom: PerCenter,
+  unserved: Int,
+  choices: List<Choice>,  // nearest first
+}
+
+// Its visitors at a center, or with none, those who are unserved.
+pub fn Traffic.visitors_at(self, place: Int?) -> Int {
+  if place is some(center) { @assigned[center] } else { @unserved }
+}
+
+pub fn Traffic.add_visitors(edit self, place: Int?, change: Int) {
+  require @visitors_at(place) + change >= 0
+
+  if place is some(center) { @assigned[center] += change } else { @unserved += change }
+}
+
+pub fn Traffic.delay_to(self, center: Int) -> DelayMs? {
+  @choices.first_where(choice => choice.center == center)?.delay_ms
+}
+
+pub type Draft {
+  pub readonly centers: Map<Text, Int> = Map(),
+  pub readonly traffic: List<Traffic> = [],
+  pub readonly rooms: PerCenter = [0; max_centers],  // What this step may still add.
+  // The capacity that visitors leave free, which is negative at a center that they overload.
+  pub readonly spare: PerCenter = [0; max_centers],
+  changed_edges: Set<Text> = Set(),
+}
+
+pub fn Draft.of(fleet: Fleet) -> Draft {
+  var draft = Draft {}
+  for center, name in fleet.topology.centers.keys() {
+    draft.centers[name] = center
+    draft.rooms[center] = fleet.room(name)
+    draft.spare[center] = fleet.plannable_capacity(name)
+  }
+
+  for name, edge in fleet.edges {
+    if not fleet.is_silent(edge) { draft.add_edge(fleet, name, edge) }
+  }
+
+  draft
+}
+
+fn Draft.add_edge(edit self, fleet: Fleet, name: Str, edge: Edge) {
+  in_service = nearest_first(edge.delays.keys(), edge.delays)
+    .filter(to => @centers.has(to) and not fleet.topology.is_evacuated(to))
+    .map(to => (to, Choice { center: @centers[to], delay_ms: edge.delays[to] }))
+
+  for class, split in edge.splits {
+    for to, rate in split.assigned { @spare[@centers[to]] -= rate }
+    @traffic.push(Traffic {
+      edge: name,
+      class,
+      assigned: @by_position(split.assigned),
+      headroom: @by_position(split.headroom),
+      unserved: split.unserved,
+      choices: in_service.filter_map(((to, choice)) => {
+        if fleet.topology.permits(class, to) { some(choice) } else { none }
+      }),
+    })
+  }
+}
+
+fn Draft.by_position(self, shares: Shares) -> PerCenter {
+  var rates: PerCenter = [0; max_centers]
+  for name, rate in shares { rates[@centers[name]] = rate }
+  rates
+}
+
+fn Draft.shift(edit self, traffic: Int, from: Int?, to: Int?, rate: Size) {
+  if rate == 0 { return }
+  @traffic[traffic].add_visitors(from, -rate)
+  @traffic[traffic].add_visitors(to, rate)
+  if from is some(center) { @spare[center] += rate }
+  if to is some(center) { @spare[center] -= rate }
+  @changed_edges.add(@traffic[traffic].edge)
+}
+
+pub fn Draft.move(edit self, traffic: Int, from: Int?, to: Int, rate: Size) {
+  require rate <= @rooms[to]
+
+  @rooms[to] -= rate
+  @shift(traffic, from, to, rate)
+}
+
+// Leaves some of a center's visitors unserved.
+pub fn Draft.shed(edit self, traffic: Int, center: Int, rate: Size) {
+  @shift(traffic, center, none, rate)
+}
+
+// Unserved visitors use their own headroom, unless its center needs that capacity for others.
+pub fn Draft.use_headroom(edit self) {
+  for i in 0..@traffic.size {
+    if @traffic[i].unserved == 0 { continue }
+    for Choice { center, .. } in copy @traffic[i].choices {
+      rate = min(min(@traffic[i].unserved, @traffic[i].headroom[center]), max(@spare[center], 0))
+      @traffic[i].headroom[center] -= rate
+      @shift(i, none, center, rate)
+    }
+  }
+}
+
+// It leaves out the edges that haven't changed.
+pub fn Draft.plan(self) -> Plan {
+  var plan: Plan = Map()
+  for traffic in @traffic {
+    if not @changed_edges.has(traffic.edge) { continue }
+    var shares = Allotment {}
+    for name, center in @centers {
+      if traffic.assigned[center] > 0 { shares.assigned[name] = traffic.assigned[center] }
+      if traffic.headroom[center] > 0 and traffic.unserved == 0 {
+        shares.headroom[name] = traffic.headroom[center]
+      }
+    }
+
+    plan.get_or_insert(traffic.edge, Map())[traffic.class] = shares
+  }
+
+  plan
+}
