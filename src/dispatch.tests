@@ -1,0 +1,78 @@
+import ./fixtures { confirm, fleet_of, report, step_to, want_headroom }
+import ./topology { Rate }
+
+// Takes a step, and makes these calls after it has been planned.
+fn step_during(edit fleet: Fleet, calls: fn(edit Fleet)) {
+  proposal = planner.next_step(fleet, 5)
+  calls(edit fleet)
+  plan = complete(fleet, proposal, 5)
+  fleet.step(plan)
+}
+
+fn keep_up_near_ohio(edit fleet: Fleet, name: Str, web: Rate) {
+  report(edit fleet, name, [("web", web)], [("ohio", 10)])
+  confirm(edit fleet, name)
+}
+
+// Paris has 300 at Dublin. Boston has 100 at Ohio, which warms up by 30 a step.
+fn paris_and_boston() -> Fleet {
+  var fleet = fleet_of([("dublin", "eu", 1000), ("ohio", "us", 1000)], 1000)
+  report(edit fleet, "paris", [("web", 300)], [("dublin", 10), ("ohio", 90)])
+  keep_up_near_ohio(edit fleet, "boston", 100)
+  step_to(edit fleet, [("paris", "web", "dublin", 300), ("boston", "web", "ohio", 100)])
+  for name in ["paris", "boston"] { confirm(edit fleet, name) }
+  fleet.topology.centers["ohio"].warming_limit = 30
+  fleet
+}
+
+// Paris's visitors at Dublin and at Ohio, and those who are unserved.
+fn paris(fleet: Fleet) -> (Int, Int, Int) {
+  split = fleet.edges["paris"].splits["web"]
+  (split.rate_to("dublin"), split.rate_to("ohio"), split.unserved)
+}
+
+test "nobody is moved off a center that recovered during the step, or only its excess" {
+  var fleet = paris_and_boston()
+  (capacity, expected) = each((300, (300, 0, 0)), (260, (260, 30, 10)))
+  fleet.topology.centers["dublin"].capacity = 0
+  step_during(edit fleet, it => it.topology.centers["dublin"].capacity = capacity)
+  expect paris(fleet) == expected
+}
+
+test "an evacuation gets half of the room that a confirmation frees during the step" {
+  var fleet = paris_and_boston()
+  keep_up_near_ohio(edit fleet, "boston", 500)
+  step_to(edit fleet, [("boston", "web", "ohio", each(110, 130))])
+  fleet.topology.centers["dublin"].is_evacuated = true
+  step_during(edit fleet, it => confirm(edit it, "boston"))
+  expect paris(fleet) == (285, 15, 0) and fleet.edges["boston"].arriving("ohio") == 15
+}
+
+test "evacuated visitors aren't dropped if capacity for them comes during the step" {
+  var fleet = paris_and_boston()
+  fleet.topology.centers["ohio"].capacity = 100
+  fleet.topology.centers["dublin"].is_evacuated = true
+  is_raised = each(true, false)
+  step_during(edit fleet, it => if is_raised {
+    it.topology.centers["ohio"].capacity = 200
+  } else {
+    keep_up_near_ohio(edit it, "boston", 0)
+  })
+
+  expect paris(fleet) == (70, 30, 200)
+}
+
+test "an evacuation finishes, though another edge's headroom comes and goes during each step" {
+  var fleet = paris_and_boston()
+  want_headroom(edit fleet, 100)
+  fleet.topology.centers["ohio"].capacity = 100
+  fleet.topology.centers["dublin"].is_evacuated = true
+  (between, during) = each((80, 100), (100, 80))
+  for _ in 0..3 {
+    keep_up_near_ohio(edit fleet, "boston", between)
+    step_during(edit fleet, it => keep_up_near_ohio(edit it, "boston", during))
+    confirm(edit fleet, "paris")
+  }
+
+  expect paris(fleet) == (0, 100 - during, 200 + during)
+}
