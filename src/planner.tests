@@ -272,15 +272,20 @@ fn make_noise(edit fleet: Fleet, center: Str, edit rng: random.Rng) {
   }
 }
 
+// Every edge confirms before the step is taken, but some only after it has been planned.
 fn step_in_noise(edit fleet: Fleet, center: Str, edit rng: random.Rng) {
   make_noise(edit fleet, center, edit rng)
-  for name in fleet.edges.keys() { confirm(edit fleet, name) }
   var names = fleet.edges.keys()
   rng.shuffle(edit names)
   fleet.edges = Map.of(names, name => (name, fleet.edges[name]))
 
+  for name in names {
+    if rng.below(2) == 0 { confirm(edit fleet, name) }
+  }
+
   proposal = next_step(fleet, 0)
   make_noise(edit fleet, center, edit rng)
+  for name in names { confirm(edit fleet, name) }
   plan = dispatch.complete(fleet, proposal, 0)
   fleet.step(plan)
 }

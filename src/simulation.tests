@@ -208,7 +208,7 @@ fn World.step(edit self, is_plan_stale: Bool) {
   @observe()
   for edit site in @sites { site.keep_promises() }
   expect_visitors_kept(start, @fleet, centers.filter(center => is_healthy(start, center)))
-  if not is_plan_stale and not @fleet.edges.any((_, edge) => @fleet.is_silent(edge)) {
+  if not @fleet.edges.any((_, edge) => @fleet.is_silent(edge)) {
     expect_nobody_dropped(Model.of(start), Model.of(@fleet))
     expect_no_faster_for_headroom(start, @fleet)
   }
