@@ -8,7 +8,7 @@ None.
 2. No step raises a center's planned load, which includes headroom, beyond its capacity, or by more than its warming limit. Nothing but a step raises it at all, and no step leaves it above its capacity.
 3. Edges that keep README.md's promises never push a center past either limit, even if they're still using old splits. Nor do they push it past its capacity by using all of their headroom. But such a surge can come on top of a step's rise.
 4. Traffic that's restricted to certain regions is never assigned or given headroom anywhere else, even during an evacuation.
-5. An evacuated center gets no more traffic, has no headroom, and it empties without dropping visitors whom the other centers have room for. An evacuation finishes if they have room that no silent edge holds, and its own edges keep confirming, whatever other edges report or fail to confirm.
+5. An evacuated center gets no more traffic, has no headroom, and it empties without dropping visitors whom the other centers have room for. An evacuation finishes if they have room that no silent edge holds, and its own edges keep confirming, whatever other edges report or fail to confirm, and whenever their calls arrive.
 6. The splits settle on serving as many visitors as possible, with low delay.
 7. A split that an edge was given, and an evacuation or a correction of a region that was accepted, survive a crash.
 8. Whatever happens to other centers, and whenever calls arrive, a step drops no visitor whose own center is within its capacity and isn't evacuated when the step is taken, unless their edge is silent.
@@ -22,10 +22,10 @@ None.
 
 ## Other rules
 - When capacity is short, visitors who are settled come first, then those being evacuated, then those whose center has lost the capacity for them, and then new ones. Delay decides within each group, and no class outranks another.
-- Evacuated traffic that has nowhere to go becomes unserved at the next step, so that an evacuation really empties the center. Traffic that does have somewhere to go stays put until that center has warmed up.
+- Evacuated traffic that has nowhere to go becomes unserved at the next step, so that an evacuation really empties the center. A step that was already under way when the evacuation began doesn't count. Traffic that does have somewhere to go stays put until that center has warmed up.
 - A rise in demand that headroom doesn't cover is unserved until a step places it. Splits are rates and not fractions, and what an edge does with unserved visitors is up to it.
 - A warming limit is for each step, and not for any period of that length. If an edge switches and confirms just before a step, and switches again just after it, the center gets twice its limit within moments.
-- While an evacuated center has traffic that could move, that traffic, and then any that has to make way for it, has first call on half of what a step may add to each center, rounded up. Nobody who is being served is dropped for this.
+- While an evacuated center has traffic that could move, that traffic, and then any that has to make way for it, has first call on half of what a step may add to each center, rounded up. That's as of when the step is taken, whenever other edges' reports and confirmations arrive. Nobody who is being served is dropped for this.
 - For the rest of a warming limit, and any of that half that's left, unserved visitors come first, then those being evacuated, then traffic that has to make way for either, and then traffic that would only lower its delay.
 - A move that only lowers delay has to save more than `LEAST_GAIN_MS` for each request moved, so a tie moves nothing even at 0. Moves that depend on each other, such as a trade, are judged together, from where the traffic is to where it would end up, whatever detour it takes. The setting never holds back unserved or evacuated visitors, or traffic that has to make way for them. Previews follow it too.
 - Visitors whose center has lost the capacity for them count as unserved. So if a center fails during another's evacuation, they come first for only half of each warming limit.

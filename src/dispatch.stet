@@ -1,35 +1,37 @@
 // Decides a step from the planner's proposal, and the fleet as it is when the step is taken.
 //
-// Any number of calls may have come in between, so each move is only made as far as it's still
-// needed and still fits. Reports wait for this, so it has to be far quicker than the planner.
-import ./draft { Draft }
+// Any number of calls may have come in between. So a move is only made as far as it's still needed
+// and still fits, and those who have first call get their share whatever was planned. Reports wait
+// for this, so it has to be far quicker than the planner.
+import ./bookings { Departure }
+import ./draft { Draft, Traffic }
 import ./edge { DelayMs }
 import ./fleet { Fleet, Plan }
 import ./headroom
 import ./moves { Move }
 import ./planner { Proposal }
-
-// What's still to be done of a move.
-data Transfer { traffic: Int, from: Int?, to: Int?, rate: Size }
+import ./topology { max_centers }
+import ./turns { Transfer, Turns }
 
 // Returns the plan for the whole step.
 pub fn complete(fleet: Fleet, proposal: Proposal, least_gain: DelayMs) -> Plan {
-  var draft = Draft.of(fleet)
-  is_evacuated = fleet.topology.centers.map((name, _) => fleet.topology.is_evacuated(name))
-  var transfers = still_needed(fleet, draft, proposal.moves)
+  var draft = Draft.of(fleet), transfers = still_needed(fleet, draft, proposal.moves)
   shed_overload(edit draft, edit transfers)
   draft.use_headroom()
-  for Transfer { traffic, from, to, rate } in transfers {
-    most = min(rate, draft.traffic[traffic].visitors_at(from))
-    if to is some(center) {
-      draft.move(traffic, from, center, min(most, draft.rooms[center]))
-    } else if from is some(center) and is_evacuated[center] {
-      draft.shed(traffic, center, most)
-    }
-  }
 
-  draft.use_headroom()
-  headroom.complete(fleet, draft.plan(), proposal.reserved, least_gain)
+  var queues = line_up(fleet, draft, transfers)
+  var turns = Turns.new(draft, take queues.staying, take queues.departures)
+  call_evacuees(edit turns, edit queues.evacuees, proposal.evacuated)
+  book_unserved(edit turns, edit queues.unserved)
+  share_the_rest(edit turns, edit queues.unserved, edit queues.evacuees)
+  turns.draft.use_headroom()
+
+  reserved = Map.of_pairs(turns.draft.centers.map((name, center) => {
+    next_step = min(turns.booked_ahead(center), fleet.topology.centers[name].warming_limit)
+    (name, max(proposal.reserved.get(name) else 0, next_step))
+  }))
+
+  headroom.complete(fleet, turns.draft.plan(), reserved, least_gain)
 }
 
 // Leaves out the moves from a center that has recovered, and any destination that can't be used.
@@ -72,4 +74,84 @@ fn shed_overload(edit draft: Draft, edit transfers: List<Transfer>) {
   }
 
   transfers.append(unserved)
+}
+
+// Each visitor is in just one of these.
+data Queues {
+  evacuees: List<Transfer> = [],
+  unserved: List<Transfer> = [],
+  departures: List<Departure> = [],
+  staying: List<Traffic>,
+}
+
+fn line_up(fleet: Fleet, draft: Draft, planned: [Transfer]) -> Queues {
+  is_evacuated = fleet.topology.centers.map((name, _) => fleet.topology.is_evacuated(name))
+  var queues = Queues { staying: draft.traffic }, given_up = List<Transfer>()
+  for Transfer { traffic, from, to, rate: wanted } in planned.sorted_by(it => it.to is none) {
+    rate = min(wanted, queues.staying[traffic].visitors_at(from))
+    transfer = Transfer { traffic, from, to, rate }
+    match (from, to) {
+      (none, _) => queues.unserved.push(transfer)
+      (some(center), some(_)) if is_evacuated[center] => queues.evacuees.push(transfer)
+      (some(center), none) if is_evacuated[center] => given_up.push(transfer)
+      (some(center), some(destination)) => {
+        queues.departures.push(Departure { traffic, from: center, to: destination, rate })
+      }
+      (some(_), none) => continue  // Their center can keep them after all.
+    }
+
+    queues.staying[traffic].add_visitors(from, -rate)
+  }
+
+  for traffic, edit rest in queues.staying {
+    if rest.unserved > 0 {
+      queues.unserved.push(Transfer { traffic, from: none, to: none, rate: rest.unserved })
+    }
+
+    for center, has_to_leave in is_evacuated {
+      if not has_to_leave or rest.assigned[center] == 0 { continue }
+      rate = replace(edit rest.assigned[center], 0)
+      queues.evacuees.push(Transfer { traffic, from: center, to: none, rate })
+    }
+  }
+
+  // The planner chose by delay who would have no capacity, so they're the last to ask for any.
+  queues.evacuees.append(given_up)
+  queues
+}
+
+// Evacuations have first call on half of each room. Visitors for whom there's no capacity become
+// unserved, if their center was `evacuated` when the step began.
+fn call_evacuees(edit turns: Turns, edit evacuees: [Transfer], evacuated: [Text]) {
+  due = evacuated.filter_map(name => turns.draft.centers.get(name))
+  for center, room in turns.draft.rooms { turns.share[center] = room.ceil_div(2) }
+  for edit transfer in evacuees {
+    lacking = turns.book(edit transfer)
+    if transfer.from is some(center) and due.has(center) {
+      turns.draft.shed(transfer.traffic, center, lacking)
+    }
+
+    turns.send_as_planned(edit transfer)
+  }
+
+  turns.send_all(edit evacuees)
+}
+
+// To the center that was planned for it, or else to its nearest.
+fn delay_of(draft: Draft, transfer: Transfer) -> Int {
+  choices = draft.traffic[transfer.traffic].choices
+  choices.first_where(it => transfer.to is none or transfer.to == it.center)?.delay_ms else 0
+}
+
+fn book_unserved(edit turns: Turns, edit unserved: [Transfer]) {
+  turns.share = [0; max_centers]
+  unserved.sort_by(it => (it.to is none, delay_of(turns.draft, it)))
+  for edit transfer in unserved { turns.book(edit transfer) }
+}
+
+fn share_the_rest(edit turns: Turns, edit unserved: [Transfer], edit evacuees: [Transfer]) {
+  turns.share = turns.draft.rooms
+  turns.send_all(edit unserved)
+  turns.send_all(edit evacuees)
+  turns.make_departures()
 }

@@ -1,7 +1,8 @@
 // Makes the moves that evacuations have first call on, before the rest of a step is planned.
 //
 // It finds a whole way to empty the evacuated centers, as a minimum-cost flow that leaves as few
-// moves as it can for later steps. So any other traffic that it moves has to make way.
+// moves as it can for later steps. So any other traffic that it moves has to make way. `dispatch`
+// makes up any of that first call that's lost to calls during the step.
 import ./edge { max_delay_ms }
 import ./fleet { Fleet }
 import ./flow { Arc, Network, Node }

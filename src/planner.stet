@@ -23,6 +23,7 @@ data CenterNodes { gate: Node, stay: Node }
 // The visitors' part of a step, which `dispatch.complete` finishes.
 pub data Proposal {
   moves: List<Move>,
+  evacuated: List<Text>,     // The centers that it was to empty.
   reserved: Map<Text, Int>,  // How much more of each center's capacity visitors will need later.
 }
 
@@ -35,7 +36,8 @@ pub fn next_step(fleet: Fleet, least_gain: DelayMs) -> Proposal {
   advance(fleet, edit streams, rooms, least_gain)
   planned = moves.between(fleet, start, streams)
   fallback.use_headroom(fleet, edit streams)
-  Proposal { moves: planned, reserved: capacity_to_reserve(fleet, streams, least_gain) }
+  evacuated = fleet.topology.centers.keys().filter(name => fleet.topology.is_evacuated(name))
+  Proposal { moves: planned, evacuated, reserved: capacity_to_reserve(fleet, streams, least_gain) }
 }
 
 // Changes the streams' `current` to where they are after a step that has these rooms.

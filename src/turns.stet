@@ -1,0 +1,86 @@
+// Makes a step's moves for one group of visitors after another, each within its share of the rooms.
+import ./bookings { Bookings, Departure }
+import ./draft { Draft, PerCenter, Traffic }
+import ./topology { max_centers }
+
+// What's still to be done of a move. With no `from`, its visitors are unserved. With no `to`, the
+// planner had no place for them in this step.
+pub data Transfer { traffic: Int, from: Int?, to: Int?, rate: Size }
+
+pub type Turns {
+  pub draft: Draft,
+  pub share: PerCenter = [0; max_centers],  // What those whose turn it is may still add.
+  bookings: Bookings,
+  departures: List<Departure>,
+  // What's still to come of the planned moves of evacuated and unserved visitors.
+  promised: PerCenter = [0; max_centers],
+}
+
+pub fn Turns.new(
+  take draft: Draft,
+  take staying: List<Traffic>,
+  take departures: List<Departure>,
+) -> Turns {
+  bookings = Bookings.new(staying, departures, draft.spare)
+  Turns { draft, bookings, departures }
+}
+
+// Returns how much of `most` it moved.
+fn Turns.move(edit self, traffic: Int, from: Int?, to: Int, most: Size) -> Size {
+  rate = min(most, @share[to])
+  @share[to] -= rate
+  @draft.move(traffic, from, to, rate)
+  rate
+}
+
+// Cuts a transfer to what there's capacity for, and returns how much it lost. Any traffic that has
+// to make way for it moves now, as far as the share allows.
+pub fn Turns.book(edit self, edit transfer: Transfer) -> ignorable Size {
+  var left = transfer.rate
+  while left > 0 and @bookings.book(transfer.traffic, transfer.to, left, @share) is some(booking) {
+    left -= booking.rate
+    for it in booking.displaced {
+      moved = @move(it.traffic, it.from, it.to, booking.rate)
+      if it.departure is some(position) { @departures[position].rate -= moved }
+    }
+  }
+
+  transfer.rate -= left
+  if transfer.to is some(planned) { @promised[planned] += transfer.rate }
+  left
+}
+
+// Makes what's left of the planned departures.
+pub fn Turns.make_departures(edit self) {
+  for it in replace(edit @departures, []) { _ = @move(it.traffic, it.from, it.to, it.rate) }
+}
+
+fn Turns.send(edit self, edit transfer: Transfer, to: Int, most: Size) {
+  moved = @move(transfer.traffic, transfer.from, to, most)
+  transfer.rate -= moved
+  if transfer.to is some(planned) { @promised[planned] -= moved }
+}
+
+pub fn Turns.send_as_planned(edit self, edit transfer: Transfer) {
+  (to, rate) = (transfer.to else return, transfer.rate)
+  @send(edit transfer, to, rate)
+}
+
+// Sends visitors who have been booked. Those who have no planned place, or may lose it, take any
+// that the others leave, nearest first.
+pub fn Turns.send_all(edit self, edit transfers: [Transfer]) {
+  for edit transfer in transfers { @send_as_planned(edit transfer) }
+  for edit transfer in transfers {
+    if transfer.rate == 0 { continue }
+    for choice in copy @draft.traffic[transfer.traffic].choices {
+      var rate = transfer.rate
+      if transfer.to is some(to) { rate = min(rate, max(@promised[to] - @draft.rooms[to], 0)) }
+      @send(edit transfer, choice.center, rate)
+    }
+  }
+}
+
+// How much more of a center's capacity is booked than its visitors use so far.
+pub fn Turns.booked_ahead(self, center: Int) -> Int {
+  @draft.spare[center] - @bookings.spare_in_the_end(center)
+}
