@@ -1,3 +1,4 @@
+import random
 import ./fixtures { confirm, fleet_of, report, step_to, want_headroom }
 import ./topology { Rate }
 
@@ -75,4 +76,33 @@ test "an evacuation finishes, though another edge's headroom comes and goes duri
   }
 
   expect paris(fleet) == (0, 100 - during, 200 + during)
+}
+
+fn step_and_confirm(edit fleet: Fleet) {
+  step_during(edit fleet, _ => {})
+  for name in fleet.edges.keys() { confirm(edit fleet, name) }
+}
+
+test "a failed center's visitors are served, though forty nearer edges waver by 3%" {
+  var fleet = fleet_of([("dublin", "eu", 10_000), ("ohio", "us", 100_000)], 100_000)
+  report(edit fleet, "paris", [("web", 10_000)], [("dublin", 10), ("ohio", 90)])
+  for i in 0..40 {
+    report(edit fleet, "e{i}", [("web", 1000)], [("ohio", 10 + i)])
+  }
+
+  step_and_confirm(edit fleet)
+  expect paris(fleet) == (10_000, 0, 0)
+
+  fleet.topology.centers["ohio"].warming_limit = 300
+  fleet.topology.centers["dublin"].capacity = 0
+  var rng = random.new(1)
+  for _ in 0..75 {
+    for i in 0..40 {
+      report(edit fleet, "e{i}", [("web", 970 + rng.below(61))], [("ohio", 10 + i)])
+    }
+
+    step_and_confirm(edit fleet)
+  }
+
+  expect paris(fleet) == (0, 10_000, 0)
 }

@@ -1589,3 +1589,53 @@ test "another edge's dip during each step doesn't slow an evacuation" {
     }
   })
 }
+
+// Boston and Denver swap their demands of 100 and 130 at each step.
+fn swapping(step: Int) -> List<Site> {
+  web = if step % 2 == 0 { 100 } else { 130 }
+  [near_ohio("boston", web), near_ohio("denver", 230 - web)]
+}
+
+fn settle_boston_and_denver() {
+  set_center("ohio", capacity: 1000, warming_limit: 1000)
+  step_with(swapping(0) + [paris])
+  set_center("ohio", capacity: 1000, warming_limit: 30)
+}
+
+test "those who have waited longest get half of a limit while nearer edges' demand wavers" {
+  with_paris_in_dublin(() => {
+    (is_new, restarts) = each((false, false), (false, true), (true, false))
+    settle_boston_and_denver()
+    set_capacity("dublin", 0)
+    if is_new {
+      for path in ["/edges/paris", "/centers/dublin"] {
+        expect engineer().delete(path).status() == 204
+      }
+    }
+
+    for step in 1..=21 {
+      step_with(swapping(step) + [paris])
+      expect paris.unserved() == 300 - 15 * (step - 1)
+      if restarts {
+        power_loss()
+        start([])
+      }
+    }
+  })
+}
+
+test "so does traffic that has to make way for them" {
+  with_paris_in_dublin(() => {
+    settle_boston_and_denver()
+    expect define_center("dublin", "eu", 1000).status() == 204
+    set_capacity("dublin", 300)
+    for step in 1..=10 {
+      paris.confirm(paris_reports(300, 100).int_at("version"))
+      step_with(swapping(step))
+      expect paris_splits().int_at("splits.web.unserved") == 0
+    }
+
+    expect paris_splits().json_at("splits.private.assigned") == `{"dublin":100}`
+    expect paris.shares() == `{"dublin":200,"ohio":100}`
+  })
+}
