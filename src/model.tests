@@ -103,6 +103,13 @@ pub fn Model.needlessly_dropped(self, later: Model, visitors: fn(Traffic) -> Int
   @most_served(visitors) - kept
 }
 
+// Whether one more of this traffic could be served, without dropping anyone.
+pub fn Model.has_capacity_for(self, traffic: Traffic) -> Bool {
+  extra = Traffic { ..traffic, sent: Map.of_pairs([("anywhere", 1)]) }
+  Model { ..self, traffic: @traffic + [extra] }.most_served(it => it.served())
+    > @most_served(it => it.served())
+}
+
 pub fn Model.has_detour(self, traffic: Traffic) -> Bool {
   traffic.delays.any((to, _) => @spare(to) > 0)
 }

@@ -264,17 +264,17 @@ test "traffic that makes way for an evacuation gets half of a limit that new vis
 }
 
 // Two edges that reach only this center each make a few reports.
-fn make_noise(edit fleet: Fleet, center: Str, edit rng: random.Rng) {
+fn make_noise(edit fleet: Fleet, center: Str, most: Rate, edit rng: random.Rng) {
   for name in ["n0", "n1"] {
     for _ in 0..=rng.below(3) {
-      report(edit fleet, name, [("web", rng.below(80))], [(center, 0)])
+      report(edit fleet, name, [("web", rng.below(most))], [(center, 0)])
     }
   }
 }
 
 // Every edge confirms before the step is taken, but some only after it has been planned.
-fn step_in_noise(edit fleet: Fleet, center: Str, edit rng: random.Rng) {
-  make_noise(edit fleet, center, edit rng)
+fn step_in_noise(edit fleet: Fleet, center: Str, most: Rate, edit rng: random.Rng) {
+  make_noise(edit fleet, center, most, edit rng)
   var names = fleet.edges.keys()
   rng.shuffle(edit names)
   fleet.edges = Map.of(names, name => (name, fleet.edges[name]))
@@ -284,7 +284,7 @@ fn step_in_noise(edit fleet: Fleet, center: Str, edit rng: random.Rng) {
   }
 
   proposal = next_step(fleet, 0)
-  make_noise(edit fleet, center, edit rng)
+  make_noise(edit fleet, center, most, edit rng)
   for name in names { confirm(edit fleet, name) }
   plan = dispatch.complete(fleet, proposal, 0)
   fleet.step(plan)
@@ -304,9 +304,42 @@ test "an evacuation gets its half of a limit, whenever other edges' reports arri
     expect fleet.steps_taken <= 200
     due = min(fleet.edges[mover].planned(last) + half, waiting)
     report_chain(edit fleet, hops, waiting, rival_gain)
-    step_in_noise(edit fleet, last, edit rng)
+    step_in_noise(edit fleet, last, 80, edit rng)
     expect due <= fleet.edges[mover].planned(last) <= waiting
     expect every i in 0..hops.size { fleet.edges["e{i}"].splits["web"].unserved == 0 }
+  }
+}
+
+test "so do those who have waited longest, with all that has to make way for them" (
+  hops: Chain,
+  waiting: Amount,
+  rival_gain: DelayMs,
+  is_new: Bool,
+  seed: u32,
+) {
+  var fleet = settled_chain(hops, if is_new { 0 } else { waiting }, rival_gain)
+  var rng = random.new(seed)
+
+  // These have waited longer still, but for a center of their own.
+  fleet.topology.centers["slow"] = Center { region: "us", warming_limit: 1, capacity: 9999 }
+  report(edit fleet, "patient", [("web", 9999)], [("slow", 0)])
+  _ = run(edit fleet, 1)
+
+  fleet.topology.centers["c0"].capacity = 0
+  report_chain(edit fleet, hops, waiting, rival_gain)
+  _ = run(edit fleet, 1)
+
+  // The larger noise asks for more than the last center's capacity, though it never gets that far.
+  most = each(80, 20_000)
+  (mover, last) = ("e{hops.size - 1}", "c{hops.size}")
+  half = fleet.topology.centers[last].warming_limit.ceil_div(2)
+  while fleet.edges["e0"].splits["web"].unserved > 0 {
+    expect fleet.steps_taken <= 200
+    due = min(fleet.edges[mover].planned(last) + half, waiting)
+    report_chain(edit fleet, hops, waiting, rival_gain)
+    step_in_noise(edit fleet, last, most, edit rng)
+    expect due <= fleet.edges[mover].planned(last) <= waiting
+    expect every i in 1..hops.size { fleet.edges["e{i}"].splits["web"].unserved == 0 }
   }
 }
 

@@ -35,6 +35,7 @@ data Site {
   // next.
   newest_at_step: Int = 0,
   oldest_allowed: Int = 0,
+  steps_waited: Map<Text, Int> = Map(),  // for each class, since it last had nobody unserved
 }
 
 fn Site.newest(self) -> Int { @versions[@versions.size - 1].0 }
@@ -198,6 +199,7 @@ fn World.step(edit self, is_plan_stale: Bool) {
 
   before = centers.map(center => @exposure(center))
   start = @fleet
+  waits = @steps_waited()
   for edit site in @sites {
     site.quiet_steps += 1
     if site.newest() > site.confirmed { site.unconfirmed_steps += 1 }
@@ -206,11 +208,18 @@ fn World.step(edit self, is_plan_stale: Bool) {
   plan = dispatch.complete(@fleet, proposal, @least_gain)
   @fleet.step(plan)
   @observe()
-  for edit site in @sites { site.keep_promises() }
+  for edit site in @sites {
+    site.keep_promises()
+    for class, split in @fleet.edges.get(site.name)?.splits else continue {
+      if split.unserved > 0 { site.steps_waited.increment(class) }
+    }
+  }
+
   expect_visitors_kept(start, @fleet, centers.filter(center => is_healthy(start, center)))
   if not @fleet.edges.any((_, edge) => @fleet.is_silent(edge)) {
     expect_nobody_dropped(Model.of(start), Model.of(@fleet))
     expect_no_faster_for_headroom(start, @fleet)
+    expect_nobody_overtaken(start, Model.of(@fleet), waits)
   }
 
   for i, name in centers {
@@ -254,6 +263,39 @@ fn expect_visitors_kept(before: Fleet, after: Fleet, healthy: [Text]) {
 fn expect_nobody_dropped(before: Model, after: Model) {
   expect before.needlessly_dropped(after, traffic => traffic.served()) <= before.overload()
   expect before.needlessly_dropped(after, traffic => traffic.settled()) <= before.overload()
+}
+
+// For each split, in the model's order.
+fn World.steps_waited(self) -> List<Int> {
+  var waits = List<Int>()
+  for name, edge in @fleet.edges {
+    site = @sites.first_where(it => it.name == name) else panic("every edge has a site")
+    for class, _ in edge.splits { waits.push(site.steps_waited.get(class) else 0) }
+  }
+
+  waits
+}
+
+// While there's capacity for visitors who are still waiting, those who have waited less get no more
+// than half of the warming limit of any center that they could use.
+fn expect_nobody_overtaken(fleet: Fleet, after: Model, waits: [Int]) {
+  before = Model.of(fleet)
+  splits = fleet.edges.values().flat_map(edge => edge.splits.values())
+  for i, waiting in after.traffic {
+    is_waiting = before.traffic[i].served() <= waiting.served() < waiting.demand
+    if not is_waiting or before.overload() > 0 or not after.has_capacity_for(waiting) { continue }
+    for center, _ in waiting.delays {
+      var overtaking = 0
+      for j, other in after.traffic {
+        if waits[j] >= waits[i] { continue }
+        moved =
+          splits[j].assigned.map((to, rate) => max(rate - (other.sent.get(to) else 0), 0)).sum()
+        overtaking += max((other.sent.get(center) else 0) - splits[j].load_on(center) - moved, 0)
+      }
+
+      expect overtaking <= fleet.topology.centers[center].warming_limit / 2
+    }
+  }
 }
 
 // Visitors move within the warming limits, unless their own center can't keep them.
@@ -388,6 +430,7 @@ fn World.observe(edit self) {
 
     for (class, demand) in [("web", site.web), ("private", site.private)] {
       expect edge.splits[class].assigned.values().sum() + edge.splits[class].unserved == demand
+      if edge.splits[class].unserved == 0 { site.steps_waited.swap_remove(class) }
     }
   }
 
