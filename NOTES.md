@@ -1,7 +1,7 @@
 # Notes
 
 ## Open questions about the spec
-None.
+- **When capacity is short, is there capacity for distant visitors who have waited longest?** Yes, if some would still be idle after the step. So while a center is warming up they get their half, and keep it, though nearer visitors could have filled it later. Otherwise nearer demand that kept coming and going could break rule 16. Delay still decides who gets capacity that one step uses up. The alternative is to let waiting decide that too.
 
 ## Rules that must always hold
 1. An edge's assigned and unserved traffic add up exactly to the demand that it last reported.
@@ -19,14 +19,17 @@ None.
 13. No step leaves a center with more headroom than its warming limit.
 14. Headroom never costs a visitor a place. Steps settle on serving as many as without it, and evacuations still finish, unless a silent edge holds the room.
 15. Correcting a center's region doesn't itself drop or move a visitor, and a correction that's refused changes nothing.
+16. Unserved visitors for whom there's room that no silent edge holds are served in the end, however other edges' demand wavers, so long as edges confirm.
 
 ## Other rules
-- When capacity is short, visitors who are settled come first, then those being evacuated, then those whose center has lost the capacity for them, and then new ones. Delay decides within each group, and no class outranks another.
+- When capacity is short, visitors who are settled come first, then those being evacuated, then those whose center has lost the capacity for them, and then new ones. Delay decides within each group, apart from the first call of those who have waited longest, and no class outranks another.
 - Evacuated traffic that has nowhere to go becomes unserved at the next step, so that an evacuation really empties the center. A step that was already under way when the evacuation began doesn't count. Traffic that does have somewhere to go stays put until that center has warmed up.
 - A rise in demand that headroom doesn't cover is unserved until a step places it. Splits are rates and not fractions, and what an edge does with unserved visitors is up to it.
 - A warming limit is for each step, and not for any period of that length. If an edge switches and confirms just before a step, and switches again just after it, the center gets twice its limit within moments.
 - While an evacuated center has traffic that could move, that traffic, and then any that has to make way for it, has first call on half of what a step may add to each center, rounded up. That's as of when the step is taken, whenever other edges' reports and confirmations arrive. Nobody who is being served is dropped for this.
-- For the rest of a warming limit, and any of that half that's left, unserved visitors come first, then those being evacuated, then traffic that has to make way for either, and then traffic that would only lower its delay.
+- A split has been waiting since it last had nobody unserved, counted in steps. That includes the step that shed its visitors, and goes on through a restart or a silence.
+- Of the unserved visitors for whom there's capacity, those who have waited longest, with any traffic that has to make way for them, have first call on half of what evacuations leave of each warming limit, rounded up, as far as the step may add that much. What they don't use of it goes to the next longest, and equal waits go by delay. Nobody who is being served is dropped for this.
+- For the rest of a warming limit, and any of those halves that's left, unserved visitors come first, then those being evacuated, then traffic that has to make way for either, and then traffic that would only lower its delay.
 - A move that only lowers delay has to save more than `LEAST_GAIN_MS` for each request moved, so a tie moves nothing even at 0. Moves that depend on each other, such as a trade, are judged together, from where the traffic is to where it would end up, whatever detour it takes. The setting never holds back unserved or evacuated visitors, or traffic that has to make way for them. Previews follow it too.
 - Visitors whose center has lost the capacity for them count as unserved. So if a center fails during another's evacuation, they come first for only half of each warming limit.
 - Each step judges moves afresh. Traffic on a detour, or waiting for a nearer center to warm up, stays where it is unless moving on is worth the least gain. So a trade can end up saving less than it was judged to.
@@ -58,7 +61,7 @@ None.
 - A confirmation is new only if it reaches a version of that edge's own which it hadn't yet confirmed. Any other, up to its newest version, only counts as hearing from it, and one above that gets 409.
 - Older builds skipped numbers, and didn't save which. Among the versions that one of them left unconfirmed, every number counts as the edge's own, since taking a real confirmation for a false one could break rule 3.
 - A preview is of a failure right now. Silent edges stay silent, and its first step is taken before anything more is confirmed. An evacuation ends with as many served, apart from the share that silent edges keep.
-- A preview's `settled` takes those who still wait after the first step straight to their best centers. So it has the right totals, but the real steps may spread them more widely, and so finish before `min_steps`.
+- A preview's `settled` takes those who still wait after the first step straight to their best centers. So it has the right totals, but the real steps may spread them more widely, and so finish before `min_steps`. If capacity is short, they may also give more of it to those who have waited longest.
 - A preview's totals and loads count only visitors. Its `after_first_step` and `min_steps` allow for the headroom that's already granted, but only for visitors of the edge and class that hold it.
 - Reports and confirmations ignore an `idempotency-key` header. Any other write that repeats one within a day gets the first reply.
 - After a restart, the first step waits a whole interval.

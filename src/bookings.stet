@@ -17,8 +17,7 @@ const move_cost = 2 * planned_move_cost
 // A move of traffic that its center could keep.
 pub data Departure { traffic: Int, from: Int, to: Int, rate: Size }
 
-// A departure is known by its position among those that were planned.
-type Standing = booked | staying | departing(position: Int, to: Int)
+type Standing = booked | staying | departing(to: Int)
 
 data Group { traffic: Int, center: Int, rate: Size, standing: Standing }
 
@@ -33,15 +32,11 @@ data Hop { group: Int, to: Int }
 // spare.
 data Path { start: Int, hops: List<Hop> = [], end: Int }
 
-// Traffic that has to make way, and the planned departure that it's part of, if any.
-pub data Displaced { traffic: Int, from: Int, to: Int, departure: Int? }
-
-// As much as was booked has to move, of each of `displaced`.
-pub data Booking { rate: Size, displaced: List<Displaced> }
+pub data Booking { rate: Size, making_way: List<Departure> }
 
 pub type Bookings {
   traffic: List<Traffic>,
-  spare: PerCenter,
+  pub readonly spare: PerCenter,
   groups: List<Group> = [],
   // From each center to each other. Most are never searched, so groups wait in `unlisted`.
   exits: List<List<Heap<Exit>>> = List.filled(max_centers, List.filled(max_centers, Heap<Exit>())),
@@ -64,8 +59,8 @@ pub fn Bookings.new(
     }
   }
 
-  for position, Departure { traffic, from, to, rate } in departures {
-    bookings.add(Group { traffic, center: from, rate, standing: :departing(position, to) })
+  for Departure { traffic, from, to, rate } in departures {
+    bookings.add(Group { traffic, center: from, rate, standing: :departing(to) })
   }
 
   bookings.traffic = staying
@@ -77,12 +72,11 @@ fn Bookings.add(edit self, group: Group) {
   @groups.push(group)
 }
 
-// What a center would have to spare once every booking and departure had been made.
-pub fn Bookings.spare_in_the_end(self, center: Int) -> Int {
-  @spare[center] + @groups.sum(group => match group.standing {
-    :departing(_, to) if to == center => -group.rate
-    :departing(_, _) if group.center == center => group.rate
-    else => 0
+// The planned departures that no booking has needed.
+pub fn Bookings.other_departures(self) -> List<Departure> {
+  @groups.filter_map(group => {
+    :departing(to) = group.standing else return none
+    some(Departure { traffic: group.traffic, from: group.center, to, rate: group.rate })
   })
 }
 
@@ -96,7 +90,7 @@ pub fn Bookings.book(
   rooms: PerCenter,
 ) -> Booking? {
   path = try (@direct_path(traffic, preferred) else @cheapest_path(traffic, rooms))
-  var rate = min(most, @spare[path.end]), displaced = List<Displaced>()
+  var rate = min(most, @spare[path.end]), making_way = List<Departure>()
   for Hop { group, to } in path.hops {
     rate = min(rate, @groups[group].rate)
 
@@ -108,18 +102,14 @@ pub fn Bookings.book(
     @groups[hop.group].rate -= rate
     group = @groups[hop.group]
     @add(Group { traffic: group.traffic, center: hop.to, rate, standing: :booked })
-    departure = match group.standing {
-      :booked => continue
-      :staying => none
-      :departing(position, _) => some(position)
+    if group.standing is not :booked {
+      making_way.push(Departure { traffic: group.traffic, from: group.center, to: hop.to, rate })
     }
-
-    displaced.push(Displaced { traffic: group.traffic, from: group.center, to: hop.to, departure })
   }
 
   @add(Group { traffic, center: path.start, rate, standing: :booked })
   @spare[path.end] -= rate
-  Booking { rate, displaced }
+  Booking { rate, making_way }
 }
 
 fn Bookings.direct_path(self, traffic: Int, preferred: Int?) -> Path? {
@@ -182,8 +172,8 @@ fn Bookings.list_exits(edit self, from: Int) {
     for choice in traffic.choices {
       cost = match @groups[group].standing {
         :booked => 0  // Nobody has to move for a booking to change.
-        :departing(_, to) if to == choice.center => planned_move_cost
-        :departing(_, _) | :staying => move_cost + choice.delay_ms - delay_ms
+        :departing(to) if to == choice.center => planned_move_cost
+        :departing(_) | :staying => move_cost + choice.delay_ms - delay_ms
       }
 
       @exits[from][choice.center].push(Exit { cost, group }, is_cheaper)

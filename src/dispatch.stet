@@ -4,7 +4,7 @@
 // and still fits, and those who have first call get their share whatever was planned. Reports wait
 // for this, so it has to be far quicker than the planner.
 import ./bookings { Departure }
-import ./draft { Draft, Traffic }
+import ./draft { Draft, PerCenter, Traffic }
 import ./edge { DelayMs }
 import ./fleet { Fleet, Plan }
 import ./headroom
@@ -19,15 +19,22 @@ pub fn complete(fleet: Fleet, proposal: Proposal, least_gain: DelayMs) -> Plan {
   shed_overload(edit draft, edit transfers)
   draft.use_headroom()
 
+  first_rooms = draft.rooms
   var queues = line_up(fleet, draft, transfers)
   var turns = Turns.new(draft, take queues.staying, take queues.departures)
   call_evacuees(edit turns, edit queues.evacuees, proposal.evacuated)
-  book_unserved(edit turns, edit queues.unserved)
+  limits_left = fleet.topology.centers.map((name, center) => {
+    at = turns.draft.centers[name]
+    center.warming_limit - (first_rooms[at] - turns.draft.rooms[at])
+  })
+
+  call_longest_waiting(edit turns, edit queues.unserved, limits_left)
   share_the_rest(edit turns, edit queues.unserved, edit queues.evacuees)
   turns.draft.use_headroom()
 
+  to_come = turns.still_to_come()
   reserved = Map.of_pairs(turns.draft.centers.map((name, center) => {
-    next_step = min(turns.booked_ahead(center), fleet.topology.centers[name].warming_limit)
+    next_step = min(to_come[center], fleet.topology.centers[name].warming_limit)
     (name, max(proposal.reserved.get(name) else 0, next_step))
   }))
 
@@ -87,8 +94,9 @@ data Queues {
 fn line_up(fleet: Fleet, draft: Draft, planned: [Transfer]) -> Queues {
   is_evacuated = fleet.topology.centers.map((name, _) => fleet.topology.is_evacuated(name))
   var queues = Queues { staying: draft.traffic }, given_up = List<Transfer>()
-  for Transfer { traffic, from, to, rate: wanted } in planned.sorted_by(it => it.to is none) {
+  for Transfer { traffic, from, to, rate: wanted, .. } in planned.sorted_by(it => it.to is none) {
     rate = min(wanted, queues.staying[traffic].visitors_at(from))
+    if rate == 0 { continue }
     transfer = Transfer { traffic, from, to, rate }
     match (from, to) {
       (none, _) => queues.unserved.push(transfer)
@@ -143,14 +151,69 @@ fn delay_of(draft: Draft, transfer: Transfer) -> Int {
   choices.first_where(it => transfer.to is none or transfer.to == it.center)?.delay_ms else 0
 }
 
-fn book_unserved(edit turns: Turns, edit unserved: [Transfer]) {
+// Unserved visitors have first call on half of each of `limits`, in order of how long they've
+// waited.
+fn call_longest_waiting(edit turns: Turns, edit unserved: List<Transfer>, limits: [Int]) {
+  var halves: PerCenter = [0; max_centers]
+  for center, limit in limits {
+    halves[center] = min(limit.ceil_div(2), turns.draft.rooms[center])
+  }
+
+  book_nearest(edit turns, edit unserved, halves)
+
+  turns.share = halves
+  unserved.sort_by(it => (-steps_waited(turns.draft, it), delay_of(turns.draft, it)))
+  var start = 0
+  for size in unserved.chunks_by(it => steps_waited(turns.draft, it)).map(tied => tied.size) {
+    call_together(edit turns, edit unserved[start..start + size])
+    start += size
+  }
+}
+
+// The first call is on warming and not on capacity. So those whom the planner chose by delay keep
+// the capacity for the rest of each room, and all of it at a center that this step fills.
+fn book_nearest(edit turns: Turns, edit unserved: List<Transfer>, halves: PerCenter) {
+  var kept: PerCenter = [0; max_centers], booked = List<Transfer>()
+  for transfer in unserved { kept[transfer.to else continue] += transfer.rate }
+  for center, edit rate in kept {
+    if rate < turns.bookings.spare[center] { rate = turns.draft.rooms[center] - halves[center] }
+  }
+
   turns.share = [0; max_centers]
-  unserved.sort_by(it => (it.to is none, delay_of(turns.draft, it)))
-  for edit transfer in unserved { turns.book(edit transfer) }
+  unserved.sort_by(it => delay_of(turns.draft, it))
+  for edit transfer in unserved {
+    center = transfer.to else continue
+    var part = Transfer { ..transfer, rate: min(transfer.rate, kept[center]) }
+    transfer.rate -= part.rate
+    kept[center] -= part.rate
+    turns.book(edit part)
+    booked.push(part)
+  }
+
+  unserved = booked + unserved
+}
+
+fn steps_waited(draft: Draft, transfer: Transfer) -> Int {
+  draft.traffic[transfer.traffic].steps_waited
+}
+
+fn call_together(edit turns: Turns, edit unserved: [Transfer]) {
+  for edit transfer in unserved {
+    if transfer.to is none { continue }
+    if not transfer.is_booked { turns.book(edit transfer) }
+    turns.send_as_planned(edit transfer)
+  }
+
+  for edit transfer in unserved {
+    if transfer.to is none { turns.book(edit transfer) }
+  }
+
+  turns.send_all(edit unserved)
 }
 
 fn share_the_rest(edit turns: Turns, edit unserved: [Transfer], edit evacuees: [Transfer]) {
   turns.share = turns.draft.rooms
+  unserved.sort_by(it => delay_of(turns.draft, it))
   turns.send_all(edit unserved)
   turns.send_all(edit evacuees)
   turns.make_departures()

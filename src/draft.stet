@@ -17,6 +17,7 @@ pub data Traffic {
   assigned: PerCenter,
   headroom: PerCenter,
   unserved: Int,
+  steps_waited: Int,      // since it last had nobody unserved
   choices: List<Choice>,  // nearest first
 }
 
@@ -72,6 +73,8 @@ fn Draft.add_edge(edit self, fleet: Fleet, name: Str, edge: Edge) {
       assigned: @by_position(split.assigned),
       headroom: @by_position(split.headroom),
       unserved: split.unserved,
+      steps_waited: edge.waiting_since.get(class).map(first => fleet.steps_taken - first + 1)
+        else 0,
       choices: in_service.filter_map(((to, choice)) => {
         if fleet.topology.permits(class, to) { some(choice) } else { none }
       }),

@@ -34,6 +34,8 @@ pub type Edge {
   pub readonly steps_behind: Int = 0,
   // Its own versions are all the numbers above this, up to `version`, so they needn't be listed.
   pub readonly joined_after: Int = 0,
+  // For each class, the first step to leave it with unserved visitors since it last had none.
+  pub readonly waiting_since: Map<Text, Int> = Map(),
 }
   claim every method {
     @version <= old @version + 1 and @joined_after == old @joined_after
@@ -42,6 +44,7 @@ pub type Edge {
   claim every method except [withdraw_arrivals] { @keeps_arrivals_of(old self) }
   claim every method except [confirm] { @confirmed == old @confirmed }
   claim every method except [confirm, count_step] { @steps_behind == old @steps_behind }
+  claim every method except [report, mark_waiting] { identical(@waiting_since, old @waiting_since) }
   claim every method except [mark_heard] { @last_heard_step == old @last_heard_step }
   claim every method except [issue, report] { has_same_demand(@splits, old @splits) }
   claim every method except [issue] {
@@ -448,10 +451,15 @@ pub fn Edge.report(edit self, demand: Demand, take delays: Map<Text, DelayMs>, t
   claim adds_up_to(@splits, demand) and @has_fair_headroom(@splits, topology)
   claim identical(@delays, old delays) and @keeps_serving(old @splits, topology)
   claim stays_in_regions(@splits, topology)
+  claim every class: Text {
+    @waiting_since.get(class)
+      == if @has_unserved(class) { (old @waiting_since).get(class) } else { none }
+  }
 
   @delays = delays
   splits = @refit(demand, topology)
   @issue(splits)
+  @waiting_since = @waiting_since.filter((class, _) => @has_unserved(class))
 }
 
 // Takes traffic away from the centers that the restrictions no longer permit, and any headroom
@@ -523,14 +531,35 @@ pub spec fn Edge.steps_behind_after(self, steps: Int) -> Int {
   }
 }
 
-pub spec fn Edge.differs_only_in_count(self, other: Edge) -> Bool {
-  identical(self, Edge { ..other, steps_behind: @steps_behind })
+pub spec fn Edge.differs_only_in_counts(self, other: Edge) -> Bool {
+  identical(self, Edge { ..other, steps_behind: @steps_behind, waiting_since: @waiting_since })
 }
 
 pub fn Edge.count_step(edit self) {
-  claim @steps_behind == (old self).steps_behind_after(1) and @differs_only_in_count(old self)
+  claim @steps_behind == (old self).steps_behind_after(1)
+  claim identical(self, Edge { ..old self, steps_behind: @steps_behind })
 
   if @version > @confirmed { @steps_behind = min(@steps_behind + 1, silent_after_steps) }
+}
+
+fn Edge.has_unserved(self, class: Str) -> Bool {
+  @splits.get(class) is some(split) and split.unserved > 0
+}
+
+// Notes which classes this step has left with unserved visitors.
+pub fn Edge.mark_waiting(edit self, step: Int) {
+  claim identical(self, Edge { ..old self, waiting_since: @waiting_since })
+  claim every class: Text {
+    @waiting_since.get(class)
+      == if @has_unserved(class) { some((old @waiting_since).get(class) else step) } else { none }
+  }
+
+  var waiting = Map<Text, Int>()
+  for class, split in @splits {
+    if split.unserved > 0 { waiting[class] = @waiting_since.get(class) else step }
+  }
+
+  @waiting_since = waiting
 }
 
 // A confirmation changes nothing unless it reaches a version of its own that it hadn't confirmed.

@@ -408,7 +408,7 @@ spec fn Fleet.has_same_splits(self, other: Fleet) -> Bool {
   identical(@topology, other.topology)
     and (every name, _ in other.edges { @edges.has(name) })
     and every name, edge in @edges {
-      other.edges.get(name) is some(was) and edge.differs_only_in_count(was)
+      other.edges.get(name) is some(was) and edge.differs_only_in_counts(was)
     }
 }
 
@@ -666,6 +666,21 @@ fn Fleet.issue_step(edit self, plan: Plan) {
   proof stays_safe(old self, issued, self)
 }
 
+// This comes last, so that visitors whom a step sheds have waited longer than any who come after
+// it.
+fn Fleet.mark_waiting(edit self) {
+  claim @has_same_splits(old self) and @keeps_demand_of(old self)
+  claim @follows(old self) and @steps_taken == old @steps_taken
+  claim if (old self).keeps_to_regions() { @keeps_to_regions() }
+  claim every center: Text {
+    @adds_nothing(old self, center)
+      and @exact_planned(center) == (old self).exact_planned(center)
+      and @exact_headroom(center) == (old self).exact_headroom(center)
+  }
+
+  for _, edit edge in @edges { edge.mark_waiting(@steps_taken) }
+}
+
 // Takes a whole step. Each of its parts may give an edge a new version.
 pub fn Fleet.step(edit self, plan: Plan) {
   claim @is_safe_step_from(old self)
@@ -689,4 +704,7 @@ pub fn Fleet.step(edit self, plan: Plan) {
   @count_step()
   proof counting_moves_nothing(old self, self, plan)
   @issue_step(plan)
+  spec issued = self
+  @mark_waiting()
+  proof stays_safe(old self, issued, self)
 }

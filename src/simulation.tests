@@ -281,15 +281,26 @@ fn World.steps_waited(self) -> List<Int> {
 fn expect_nobody_overtaken(fleet: Fleet, after: Model, waits: [Int]) {
   before = Model.of(fleet)
   splits = fleet.edges.values().flat_map(edge => edge.splits.values())
+  evacuees = before.traffic.sum(it => it.served() - it.settled())
   for i, waiting in after.traffic {
     is_waiting = before.traffic[i].served() <= waiting.served() < waiting.demand
     if not is_waiting or before.overload() > 0 or not after.has_capacity_for(waiting) { continue }
     for center, _ in waiting.delays {
+      // Delay decides who gets capacity that one step uses up.
+      if before.spare(center) - evacuees <= fleet.topology.centers[center].warming_limit {
+        continue
+      }
+
       var overtaking = 0
       for j, other in after.traffic {
         if waits[j] >= waits[i] { continue }
-        moved =
-          splits[j].assigned.map((to, rate) => max(rate - (other.sent.get(to) else 0), 0)).sum()
+
+        // Some may have made way at another center, while others of the same split arrived there.
+        moved = splits[j].assigned.keys().filter(to => to != center).sum(to => {
+          splits[j].rate_to(to)
+            - min(max((other.sent.get(to) else 0) - fleet.room(to), 0), splits[j].rate_to(to))
+        })
+
         overtaking += max((other.sent.get(center) else 0) - splits[j].load_on(center) - moved, 0)
       }
 

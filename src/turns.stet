@@ -5,24 +5,20 @@ import ./topology { max_centers }
 
 // What's still to be done of a move. With no `from`, its visitors are unserved. With no `to`, the
 // planner had no place for them in this step.
-pub data Transfer { traffic: Int, from: Int?, to: Int?, rate: Size }
+pub data Transfer { traffic: Int, from: Int?, to: Int?, rate: Size, is_booked: Bool = false }
 
 pub type Turns {
   pub draft: Draft,
   pub share: PerCenter = [0; max_centers],  // What those whose turn it is may still add.
-  bookings: Bookings,
-  departures: List<Departure>,
+  pub readonly bookings: Bookings,
+  making_way: List<Departure> = [],  // What the shares had no room for.
   // What's still to come of the planned moves of evacuated and unserved visitors.
   promised: PerCenter = [0; max_centers],
 }
 
-pub fn Turns.new(
-  take draft: Draft,
-  take staying: List<Traffic>,
-  take departures: List<Departure>,
-) -> Turns {
+pub fn Turns.new(take draft: Draft, take staying: List<Traffic>, departures: [Departure]) -> Turns {
   bookings = Bookings.new(staying, departures, draft.spare)
-  Turns { draft, bookings, departures }
+  Turns { draft, bookings }
 }
 
 // Returns how much of `most` it moved.
@@ -36,23 +32,28 @@ fn Turns.move(edit self, traffic: Int, from: Int?, to: Int, most: Size) -> Size 
 // Cuts a transfer to what there's capacity for, and returns how much it lost. Any traffic that has
 // to make way for it moves now, as far as the share allows.
 pub fn Turns.book(edit self, edit transfer: Transfer) -> ignorable Size {
+  require not transfer.is_booked
+
   var left = transfer.rate
   while left > 0 and @bookings.book(transfer.traffic, transfer.to, left, @share) is some(booking) {
     left -= booking.rate
-    for it in booking.displaced {
-      moved = @move(it.traffic, it.from, it.to, booking.rate)
-      if it.departure is some(position) { @departures[position].rate -= moved }
+    for it in booking.making_way {
+      moved = @move(it.traffic, it.from, it.to, it.rate)
+      if moved < it.rate { @making_way.push(Departure { ..it, rate: it.rate - moved }) }
     }
   }
 
   transfer.rate -= left
+  transfer.is_booked = true
   if transfer.to is some(planned) { @promised[planned] += transfer.rate }
   left
 }
 
-// Makes what's left of the planned departures.
+// Moves the traffic that still has to make way, and then any that would only lower its delay.
 pub fn Turns.make_departures(edit self) {
-  for it in replace(edit @departures, []) { _ = @move(it.traffic, it.from, it.to, it.rate) }
+  for it in @making_way + @bookings.other_departures() {
+    _ = @move(it.traffic, it.from, it.to, it.rate)
+  }
 }
 
 fn Turns.send(edit self, edit transfer: Transfer, to: Int, most: Size) {
@@ -80,7 +81,14 @@ pub fn Turns.send_all(edit self, edit transfers: [Transfer]) {
   }
 }
 
-// How much more of a center's capacity is booked than its visitors use so far.
-pub fn Turns.booked_ahead(self, center: Int) -> Int {
-  @draft.spare[center] - @bookings.spare_in_the_end(center)
+// How much more of each center's capacity would be in use, if every booking and departure were
+// made.
+pub fn Turns.still_to_come(self) -> List<Int> {
+  var rates = List.filled_by(max_centers, center => @draft.spare[center] - @bookings.spare[center])
+  for it in @bookings.other_departures() {
+    rates[it.from] -= it.rate
+    rates[it.to] += it.rate
+  }
+
+  rates
 }
