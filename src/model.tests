@@ -103,11 +103,17 @@ pub fn Model.needlessly_dropped(self, later: Model, visitors: fn(Traffic) -> Int
   @most_served(visitors) - kept
 }
 
-// Whether one more of this traffic could be served, without dropping anyone.
-pub fn Model.has_capacity_for(self, traffic: Traffic) -> Bool {
-  extra = Traffic { ..traffic, sent: Map.of_pairs([("anywhere", 1)]) }
-  Model { ..self, traffic: @traffic + [extra] }.most_served(it => it.served())
-    > @most_served(it => it.served())
+// How much more of this traffic could be served, without dropping anyone or taking capacity that
+// the traffic ahead of it could use.
+pub fn Model.capacity_for(self, position: Int, is_ahead: fn(Int) -> Bool) -> Int {
+  var asking = copy self
+  for i, edit traffic in asking.traffic {
+    if i == position or not is_ahead(i) { traffic.demand = traffic.served() }
+  }
+
+  without = asking.most_served(it => it.demand)
+  asking.traffic[position].demand += @capacities.values().sum()
+  asking.most_served(it => it.demand) - without
 }
 
 pub fn Model.has_detour(self, traffic: Traffic) -> Bool {

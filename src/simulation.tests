@@ -282,15 +282,17 @@ fn expect_nobody_overtaken(fleet: Fleet, after: Model, waits: [Int]) {
   before = Model.of(fleet)
   splits = fleet.edges.values().flat_map(edge => edge.splits.values())
   evacuees = before.traffic.sum(it => it.served() - it.settled())
+
+  // Delay decides who gets capacity that one step uses up.
+  scarce = centers.sum(center => {
+    if before.spare(center) - evacuees <= fleet.room(center) { fleet.room(center) } else { 0 }
+  })
+
   for i, waiting in after.traffic {
     is_waiting = before.traffic[i].served() <= waiting.served() < waiting.demand
-    if not is_waiting or before.overload() > 0 or not after.has_capacity_for(waiting) { continue }
+    if not is_waiting or before.overload() > 0 { continue }
+    if after.capacity_for(i, j => waits[j] >= waits[i]) <= scarce { continue }
     for center, _ in waiting.delays {
-      // Delay decides who gets capacity that one step uses up.
-      if before.spare(center) - evacuees <= fleet.topology.centers[center].warming_limit {
-        continue
-      }
-
       var overtaking = 0
       for j, other in after.traffic {
         if waits[j] >= waits[i] { continue }
@@ -706,4 +708,8 @@ test "where no center is full, each edge's move is worth the least gain by itsel
       expect before.traffic[i].gains_enough(after, least_gain)
     }
   }
+}
+
+test "the longest waiting get their half beside a center that fills, and others who waited as long" {
+  expect_to_settle(either_world(each(120, 1040, 1593)))
 }
