@@ -2,7 +2,7 @@
 import ./edge { DelayMs, Edge }
 import ./fleet { Fleet, Plan }
 import ./split { Allotment, Shares, nearest_first }
-import ./topology { max_centers }
+import ./topology { Topology, max_centers }
 
 // Here a center is known by its position, and this has an amount for each.
 pub type PerCenter = [Int; max_centers]
@@ -53,31 +53,45 @@ pub fn Draft.of(fleet: Fleet) -> Draft {
     draft.spare[center] = fleet.plannable_capacity(name)
   }
 
+  Topology { centers, classes, .. } = fleet.topology
+  is_usable = Map.of(classes.keys(), class => {
+    (
+      class,
+      centers.map(
+        (to, _) => fleet.topology.permits(class, to) and not fleet.topology.is_evacuated(to)
+      ),
+    )
+  })
+
   for name, edge in fleet.edges {
-    if not fleet.is_silent(edge) { draft.add_edge(fleet, name, edge) }
+    if not fleet.is_silent(edge) { draft.add_edge(name, edge, is_usable, fleet.steps_taken) }
   }
 
   draft
 }
 
-fn Draft.add_edge(edit self, fleet: Fleet, name: Str, edge: Edge) {
-  in_service = nearest_first(edge.delays.keys(), edge.delays)
-    .filter(to => @centers.has(to) and not fleet.topology.is_evacuated(to))
-    .map(to => (to, Choice { center: @centers[to], delay_ms: edge.delays[to] }))
+// `is_usable` says which centers each class may be moved to.
+fn Draft.add_edge(
+  edit self,
+  name: Str,
+  edge: Edge,
+  is_usable: Map<Text, List<Bool>>,
+  steps_taken: Int,
+) {
+  in_reach = nearest_first(edge.delays.keys(), edge.delays)
+    .filter_map(to => @centers.get(to).map(center => Choice { center, delay_ms: edge.delays[to] }))
 
   for class, split in edge.splits {
     for to, rate in split.assigned { @spare[@centers[to]] -= rate }
+    may_use = is_usable[class]
     @traffic.push(Traffic {
       edge: name,
       class,
       assigned: @by_position(split.assigned),
       headroom: @by_position(split.headroom),
       unserved: split.unserved,
-      steps_waited: edge.waiting_since.get(class).map(first => fleet.steps_taken - first + 1)
-        else 0,
-      choices: in_service.filter_map(((to, choice)) => {
-        if fleet.topology.permits(class, to) { some(choice) } else { none }
-      }),
+      steps_waited: edge.waiting_since.get(class).map(first => steps_taken - first + 1) else 0,
+      choices: in_reach.filter(choice => may_use[choice.center]),
     })
   }
 }

@@ -355,8 +355,7 @@ pub State is saved_state.Stored {
     cleared = centers.all().keys().all(name => keeps_clear(before, after, name))
     tx.guard_rule("an evacuated center has no headroom", cleared)
 
-    in_limits =
-      centers.all().to_list().all(((name, center)) => keeps_to_limits(before, after, name, center))
+    in_limits = keeps_to_limits(before, after)
     tx.guard_rule("only a step raises a center's load, and only within its limits", in_limits)
 
     // These never run. They're proved of every change that a route or the stepper can make.
@@ -434,25 +433,23 @@ fn is_raised(before: Edge, after: Edge, center: Str) -> Bool {
     or after.arriving(center) > before.arriving(center)
 }
 
-fn keeps_to_limits(before: State, after: State, name: Str, center: Center) -> Bool {
-  none_raised = after.edges.all_changes(before.edges, (_, old_edge, new_edge) => {
-    not is_raised(old_edge else Edge.new(), new_edge else return true, name)
+fn keeps_to_limits(before: State, after: State) -> Bool {
+  raised = after.centers.all().to_list().filter(((name, _)) => {
+    not after.edges.all_changes(before.edges, (_, old_edge, new_edge) => {
+      not is_raised(old_edge else Edge.new(), new_edge else return true, name)
+    })
   })
 
-  if none_raised { return true }
+  if raised.is_empty() { return true }
 
-  var worst_load = 0, worst_jump = 0
-  for row in after.edges.all() {
-    site = row.value()
-    worst_load += site.planned(name) + site.leaving(name)
-    worst_jump += site.arriving(name)
-  }
-
-  rise = after.edges.total_change(before.edges, site => site.planned(name))
-  after.steps_taken == before.steps_taken + 1
-    and not center.is_evacuated
-    and not after.evacuated_regions.has(center.region)
-    and rise <= center.warming_limit
-    and worst_jump <= center.warming_limit
-    and worst_load <= center.capacity
+  // Reading the rows is slow, and reports are waiting, so it's done once for all of the centers.
+  (old_edges, new_edges) = (before.edges.all().values(), after.edges.all().values())
+  after.steps_taken == before.steps_taken + 1 and raised.all(((name, center)) => {
+    planned = new_edges.sum(site => site.planned(name))
+    not center.is_evacuated
+      and not after.evacuated_regions.has(center.region)
+      and planned - old_edges.sum(site => site.planned(name)) <= center.warming_limit
+      and new_edges.sum(site => site.arriving(name)) <= center.warming_limit
+      and planned + new_edges.sum(site => site.leaving(name)) <= center.capacity
+  })
 }
