@@ -106,3 +106,33 @@ test "a failed center's visitors are served, though forty nearer edges waver by 
 
   expect paris(fleet) == (0, 10_000, 0)
 }
+
+test "delay decides who gets capacity that one step uses up, however long others have waited" {
+  var fleet = paris_and_boston()
+  fleet.topology.centers["dublin"].capacity = 0
+  fleet.topology.centers["ohio"].capacity = 100
+  step_and_confirm(edit fleet)
+
+  (capacity, for_paris) = each((130, 0), (131, 15))
+  fleet.topology.centers["ohio"].capacity = capacity
+  keep_up_near_ohio(edit fleet, "boston", 500)
+  step_and_confirm(edit fleet)
+  expect paris(fleet) == (0, for_paris, 300 - for_paris) and fleet.planned("ohio") == 130
+}
+
+test "the longest waiting get half of what an evacuation leaves, and pass on what they don't use" {
+  var fleet = paris_and_boston()
+  (web, expected) = each((50, [8, 0, 7]), (3, [3, 5, 7]))
+  fleet.topology.centers["ohio"].capacity = 100
+  for (name, demand) in [("lima", web), ("perth", 50)] {
+    report(edit fleet, name, [("web", demand)], [("ohio", 200)])
+    step_and_confirm(edit fleet)
+  }
+
+  fleet.topology.centers["ohio"].capacity = 1000
+  fleet.topology.centers["dublin"].is_evacuated = true
+  keep_up_near_ohio(edit fleet, "denver", 50)
+  step_and_confirm(edit fleet)
+  expect paris(fleet) == (285, 15, 0)
+  expect ["lima", "perth", "denver"].map(name => fleet.edges[name].planned("ohio")) == expected
+}

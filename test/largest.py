@@ -113,6 +113,30 @@ def has_most_headroom(status):
     return unserved(status) == 0 and all(map(is_full, status["centers"].values()))
 
 
+def fail_center_as_demand_wavers():
+    """Half of the edges waver by more than the warming limits, and the rest have to be served."""
+    steady, wavering = EDGES[::2], {edge: dict(DEMAND[edge]) for edge in EDGES[1::2]}
+
+    def set_limits(limit):
+        for center, region in REGIONS.items():
+            call("PUT", f"/centers/{center}", {"region": region, "warming_limit": limit}, 204)
+
+    def are_steady_served(status):
+        for edge, most in wavering.items():
+            DEMAND[edge] = {name: rng.randint(rate // 2, rate) for name, rate in most.items()}
+        is_shed = status["centers"][failed]["planned"] == 0
+        return is_shed and all(status["edges"][edge]["unserved"] == 0 for edge in steady)
+
+    failed = list(REGIONS)[3]
+    set_limits(WARMING_LIMIT // 12)
+    call("PUT", f"/centers/{failed}/report", {"capacity": 0}, 204)
+    run_until("served a failed center's visitors as demand wavered", are_steady_served)
+
+    DEMAND.update(wavering)
+    set_limits(WARMING_LIMIT)
+    call("PUT", f"/centers/{failed}/report", {"capacity": CAPACITY}, 204)
+
+
 def correct(center, region, expected=204):
     began = time.monotonic()
     call("PUT", f"/centers/{center}", {"region": region, "warming_limit": WARMING_LIMIT}, expected)
@@ -183,6 +207,8 @@ try:
     assert call("GET", "/regions/region-7/preview")["now"]["served"] > 0
     print(f"previewed during an evacuation in {time.monotonic() - began:.1f} s")
     run_until("emptied a center as demand grew", is_emptied_as_demand_grows)
+
+    fail_center_as_demand_wavers()
 
     # This one change rewrites every edge.
     RESTRICTED[CLASSES[1]] = ["region-7"]
