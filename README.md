@@ -4,6 +4,8 @@ An HTTP service that tells edge sites how to split visitors among data centers. 
 
 Edges report demand and delays, and centers report capacity. Every few seconds the service solves a minimum-cost flow for where the traffic should be, and takes one *step* toward it. A step adds no more to a center than its *warming limit*. Until an edge confirms a change, traffic that's *leaving* a center still uses its capacity, and traffic that's *arriving* still uses its warming limit. A rise in demand waits for a step, unless the edge has *headroom* for it.
 
+Evacuations have first call on half of each warming limit, and the unserved visitors who have waited longest on half of what's left, so nearer edges' changing demand can't hold up either. Calls don't wait while a step is planned. Its moves are then fitted to the fleet as it is when the step is taken.
+
 ## Running it
 
     stet build
@@ -82,7 +84,7 @@ An engineer may call all of them.
 | `GET /status` | | Every center, class and edge, with each center's and edge's total `headroom`. A center's `planned` includes that, and it's empty when `planned` and `leaving` are both 0 |
 | `GET /healthz` | anyone | |
 
-An edge should report, switch to the splits that it gets, and confirm them, at least once a step. One that isn't heard from for 12 steps, or that's behind and confirms nothing new for as long, is *silent*: it gets no more traffic, and loses the rises that it hadn't confirmed. The limits rely on three promises from each edge:
+An edge should report, switch to the splits that it gets, and confirm them, at least once a step. One that isn't heard from for 12 steps, or that's behind and confirms nothing new for as long, is *silent*: it gets no more traffic, and loses the rises that it hadn't confirmed. A confirmation is new only if it reaches one of that edge's own versions which it hadn't yet confirmed. The limits rely on three promises from each edge:
 1. It never goes back to an older version.
 2. After 12 steps without a report or a confirmation, it reports before it switches again, and then skips any version older than the reply's.
 3. Once it has had a version to confirm for 12 steps without confirming anything new, it switches only to splits that it fetched within the last step, that is, less than `STEP_SECONDS` ago. That holds, whatever it confirms, until it's using splits that it fetched after those 12 steps.
@@ -98,17 +100,19 @@ At each center, an edge's planned plus leaving traffic is the most that any one 
 **Proved of every change that a route or the stepper saves,** taking the store's own code on trust:
 - In each split, assigned and unserved traffic add up exactly to its demand. No split has both unserved visitors and headroom.
 - In an edge's newest splits, no restricted class has visitors or headroom outside its regions, even when a center's region is corrected. An edge that's still using older splits may send it elsewhere. This starts from an empty store, and relies on the run-time check that a center in use isn't removed.
-- An edge that's added, or added again, starts on a version above the service's version counter. That this is above every version it had before is only tested.
+- An edge that's removed and added again starts on a version above every one that it had before.
 - Nothing but a step gives an edge more at a center, whether as planned load, as planned plus leaving, or as arriving.
 - After a step, whatever the planner proposed, no center's planned load is over its capacity, nor its headroom over its warming limit.
 - A step gives an edge more only at a center that isn't evacuated. That center's planned plus leaving traffic is then within its capacity, and both its rise and all that's arriving are within its warming limit.
 - An edge may be using any version from the one that it last confirmed. Whichever that is, and even with all of its headroom, it sends a center no more than its planned plus leaving traffic. Switching to a later version adds no more than its arriving traffic, unless it fell silent and switches to one from before its rises were taken back.
 - An edge's count of steps without a new confirmation rises by one at each step that finds it with a version to confirm, up to 12. A new confirmation clears it, and nothing else changes it.
 
-What an edge has at a center is counted with all of its classes together. Arriving and leaving traffic are upper bounds, and can be many times what an edge could really send. The proofs take a confirmation, and an engineer's removal of an edge, at their word, and say nothing of an edge that breaks the promises above. A center that lowers a limit can be over it until its edges catch up.
+What an edge has at a center is counted with all of its classes together. Arriving traffic is an upper bound, and can be many times what an edge could really add. The proofs take a confirmation, and an engineer's removal of an edge, at their word, and say nothing of an edge that breaks the promises above. A center that lowers a limit can be over it until its edges catch up.
 
-**Proved of the functions that take a report, apply a restriction, correct a region and take a step:**
+**Proved of the functions that take a report or a confirmation, apply a restriction, correct a region and take a step:**
 - An edge's splits have exactly the demand that it reported, and a restriction or a step doesn't change that.
+- A confirmation is new just when it's above the edge's last one, and reaches its first version. New splits raise its version by at most 1, so every number from there on is its own.
+- New splits leave an edge's planned plus leaving traffic at each center as it was, unless they send more than that, and then it's just what they send.
 - A report or a restriction leaves a class with unserved traffic only if its visitors fill all of its share of each center that it may still use, including the headroom.
 - Neither leaves a split with more headroom than it wants, or with any at a center that's evacuated or out of reach.
 - A correction leaves every edge's assigned and unserved visitors as they were. It's refused just when some of the center's visitors may not go to the new region. Otherwise the center has the new region, and keeps its capacity and its own evacuation. A refused correction changes nothing. That it also discards a warming limit sent in the same call is only tested.
@@ -118,7 +122,7 @@ What an edge has at a center is counted with all of its classes together. Arrivi
 
 That the routes give those functions what was sent, and reply with what was saved, is only tested.
 
-**It isn't proved that a step keeps the visitors of a healthy center, or that an evacuation finishes.** Both depend on the plan, which may itself drop visitors, or be out of date by the time of its step. REVIEWS.md has cases where each fails.
+**It isn't proved that a step keeps the visitors of a healthy center, that an evacuation finishes, or that unserved visitors are served in the end.** Those depend on the plan, and are only tested.
 
 **Proved of the whole program:**
 - Only the stepper takes steps, and it pauses before each one. That there's one stepper, and that its pause lasts `STEP_SECONDS`, is only tested.
@@ -127,15 +131,16 @@ That the routes give those functions what was sent, and reply with what was save
 **Checked at run time,** before any change is saved: that a center or a class that's in use isn't removed, that an evacuated center has no headroom, and the restrictions and the limits on a gain again, by separate code.
 
 **Only tested:**
-- The planner. The proofs would pass one that served nobody, or that dropped every evacuated visitor. Random runs with lagging and silent edges, restrictions, evacuations, corrections and removals check that steps settle on serving the most traffic, and that nobody is dropped who has somewhere to go. They also check that no move worth the least gain is left, which at 0 means the least delay, unless that takes a trade which NOTES.md rules out, and that a settled fleet stays put when no move is worth it. They judge by a model that shares no code with the planner. Every step has to keep the visitors of healthy centers, but other dropped visitors are looked for only in steps with a fresh plan and no silent edge.
+- The planner. The proofs would pass one that served nobody, or that dropped every evacuated visitor. Random runs with lagging and silent edges, restrictions, evacuations, corrections and removals check that steps settle on serving the most traffic, and that nobody is dropped who has somewhere to go. They also check that no move worth the least gain is left, which at 0 means the least delay, unless that takes a trade which NOTES.md rules out, and that a settled fleet stays put when no move is worth it. They judge by a model that shares no code with the planner. Up to 16 calls arrive while a step is being planned. Every step has to keep the visitors of centers that are healthy when it's taken, but other dropped visitors are looked for only in steps with no silent edge.
 - That headroom never costs a visitor a place. The random runs are made both with headroom and without, and take every edge to be using all of it. They also check that it doesn't speed up a move, and that a settled fleet lacks none that a center has room for.
 - Where headroom is granted, moved and taken back, that it's used nearest first, and that it goes before visitors. The proofs would pass steps that granted none.
 - That a correction keeps all the headroom that may stay, and the versions and unconfirmed changes of edges that lose none. That the center then counts in its new region's previews and evacuation, and not its old one's.
 - That the promises cover every switch that a silent edge can make.
-- That evacuations finish while delays and demand keep changing, and while other edges confirm late or never. That they get their half of each warming limit, and that a fall in demand comes off evacuated centers first.
-- That a silent edge loses no more than it has to.
+- That evacuations finish while delays and demand keep changing, and while other edges confirm late or never. That they get their half of each warming limit whenever reports and confirmations arrive, and that a fall in demand comes off evacuated centers first.
+- That those who have waited longest get their half too, with the traffic that has to make way for them, and that their wait survives a restart.
+- That a silent edge loses no more than it has to, and holds no more than the most that one of its versions sent.
 - That the run-time checks refuse no fair request or step.
 - That an edge is silent in the status, in plans and in previews just when it should be, and which edges give way when a center is over its capacity.
 - Previews, whose first step and final totals are compared with real failures in the random runs.
 - The routes and who may call them, races, and crashes.
-- The largest fleet: 256 edges, 32 centers and 8 classes. A preview of that takes about a second.
+- The largest fleet: 256 edges, 32 centers and 8 classes. A preview of that takes about a second. Measured by hand, a report that arrives just as one of its steps is taken waits up to about 0.15 s. That rose to 0.7 s with every split spread over all 32 centers, and half of the traffic having to make way.

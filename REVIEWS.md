@@ -1,4 +1,5 @@
 # Reviews
+These are the findings that still stand. Those that have been fixed are in the history.
 
 ## 2027-01-08, of 01f95b0
 
@@ -8,35 +9,13 @@ All of it was over HTTP, on the built program. These found nothing:
 - Strangers and the wrong tokens, odd JSON and paths, a repeated idempotency key, and a second server on the same data.
 - The largest fleet, with tied, ranked and random delays, and with splits spread over all 32 centers. A step or a preview took up to 2.4 s, and an engineer's change up to 1.6 s.
 
-The bugs came from silent edges, and from calls made while a step is being planned.
-
 ### Bugs, worst first
-Unless it says otherwise, capacities are 1,000, classes may go anywhere and have no headroom, and edges report and confirm between steps. Bugs 2 and 3 were seen with `STEP_SECONDS=2`, beside 250 other edges with 7 classes on 30 other centers. A step then takes about 0.6 s, and "during a step" means just over 2 s after `steps_taken` last rose.
+Unless it says otherwise, capacities are 1,000, classes may go anywhere and have no headroom, and edges report and confirm between steps.
 
-1. **One small silent edge gets every visitor dropped from a healthy center.**
-   - Input: Dublin's warming limit is 1,000, and Paris has 300 there. Before each of 15 steps, Rome reports a demand of 0 and then 100. It never confirms, so it falls silent. Dublin then reports a capacity of 700.
-   - Right: Paris keeps its 300, by rule 8. No version ever gave Rome more than 100, so Dublin can't be getting more than 400.
-   - Seen: Dublin has `planned` 300 and `leaving` 700. The next step leaves it with `planned` 0, and all 300 of Paris's visitors unserved.
-2. **A step empties a center that's no longer evacuated.**
-   - Input: Paris has 100 at Dublin, the only center in its reach. Evacuate Dublin's region, `ue`. During the next step, correct Dublin to `eu`. The status then shows `is_evacuated` false, `planned` 100, and that step not yet taken.
-   - Right: Paris keeps its 100. By rule 8, a step drops nobody whose center is within its capacity and isn't evacuated, and the ticket has the center leave the evacuation at once.
-   - Seen: the step leaves all 100 unserved, to be warmed up again. The same happens after `DELETE /regions/ue/evacuation`, and when Dublin reports a capacity of 0 and then, during the step, 1,000.
-3. **Another edge's dip of one request stops an evacuation.**
-   - Input: Paris has 1,000 at Dublin, whose capacity is 10,000, and can reach Ohio. New York, which was added before Paris, has 1,000 at Ohio, whose capacity is 100,000 and warming limit 30. Evacuate Dublin. During each step, New York reports 999 and then 1,000, and confirms both.
-   - Right: at least 15 leave Dublin at each step. An evacuation has first call on half of a warming limit, and by rule 5 it finishes whatever other edges report.
-   - Seen: all 1,000 are still at Dublin after 20 steps. Without the dip, 30 leave at every step.
-4. **An edge that confirms versions it was never given holds up an evacuation, and isn't shown as silent.**
-   - Input: Paris has 100 at Dublin, can reach Ohio, and has reported 200 times. New York joins on version 207, and version 208 gives it 30 at Ohio, whose warming limit is 30. Evacuate Dublin. Every ten steps, New York confirms the next of 1, 2, 3 and so on, as an edge that sent its own counter would.
-   - Right: New York has confirmed none of its versions, so it's silent after 12 steps, and Dublin empties. Rule 5 holds whatever other edges fail to confirm.
-   - Seen: each confirmation gets 204. After 60 steps, New York's `is_silent` is false, and Dublin still has all 100.
-5. **A silent edge loses the class that it confirmed, and keeps the one that it didn't.**
+1. **A silent edge loses the class that it confirmed, and keeps the one that it didn't.**
    - Input: Paris has confirmed 100 of `web` at Dublin. It reports `{"web":100,"video":100}`, and a step assigns the `video` there too. It isn't heard from for 13 more steps.
    - Right: `web` keeps its 100, and `video` is unserved. README.md says that it "loses the rises that it hadn't confirmed".
    - Seen: its splits have all of `web` unserved, and 100 of `video` at Dublin. Only the total is right.
-6. **An edge that has confirmed everything loses it all in the step that makes it silent.**
-   - Input: Paris has confirmed 100 at Ohio, 90 ms away. Dublin is 10 ms away, with a warming limit of 100 and no capacity. Paris isn't heard from for 11 steps, and then Dublin reports 1,000.
-   - Right: Paris keeps its 100 at Ohio. A silent edge keeps its share, and no splits that it could have fetched ever moved any.
-   - Seen: the 12th step takes it straight from 100 at Ohio to 100 unserved. Dublin, where it never sent anything, has 100 `leaving` too.
 
 ### For the owner to decide
 README.md or NOTES.md names each of these gaps. Each was seen, and could hurt a user.
@@ -48,7 +27,7 @@ README.md or NOTES.md names each of these gaps. Each was seen, and could hurt a 
 - **Is twice the warming limit in one interval safe?** With a limit of 100, a surge into headroom and the next step took a center from 100 visitors to 300.
 
 ## 2027-01-08, a second review, of 0cc6fb3
-The code is the same, so the bugs and gaps above stand, and aren't repeated here.
+The code was the same, so the findings above aren't repeated here.
 
 ### What was tried
 All of it was over HTTP, on the built program. These found no bug:
@@ -59,16 +38,9 @@ All of it was over HTTP, on the built program. These found no bug:
 - The largest fleet, with the longest names, lagging edges, and visitors and headroom spread over all 32 centers. Evacuations were accepted beside 32 previews at once, and beside 256 reports at once.
 
 ### Bugs, worst first
-Unless it says otherwise, capacities are 1,000, classes may go anywhere and have no headroom, and edges report and confirm between steps. Paris is 10 ms from Dublin and 90 from Ohio. Boston and Denver reach only Ohio, at 10 ms. Nothing here needs a call during a step.
+Unless it says otherwise, capacities are 1,000, classes may go anywhere and have no headroom, and edges report and confirm between steps. Paris is 10 ms from Dublin and 90 from Ohio. Boston reaches only Ohio, at 10 ms. Nothing here needs a call during a step.
 
-1. **While nearer edges' demand wavers, a failed center's visitors are never served, though another center is mostly idle.**
-   - Input: Paris has 300 at Dublin. Boston has 100 and Denver 130 at Ohio, whose warming limit is 30. Dublin reports a capacity of 0. Before each step, Boston and Denver swap demands.
-   - Right: Ohio warms up and takes Paris's 300. It has room for 770 more, rule 6 is to serve as many as possible, and the preview says that all are served, with `min_steps` 10. The owner called this same input a fault when it stopped an evacuation (the ticket in 1ad29a0).
-   - Seen: after 60 steps, all 300 are unserved, and Ohio still has its 230.
-   - Ordinary noise does it too. Ohio has a capacity of 100,000 and a limit of 300, and 40 edges 10 to 49 ms away, each with 1,000 give or take 3%. Paris has 10,000 when Dublin fails. After 100 steps, 9,970 are unserved, and Ohio is 40% full. With steady demand, all are served in 34 steps.
-   - Headroom doesn't always cure it. At 20% it cures the first input, and leaves 1,778 of the 10,000 unserved after 100 steps. With noise of 5%, it leaves all 10,000.
-   - It also happens with no failure. In the first input, give Dublin a capacity of 300, and have Paris add 100 of a class that only Dublin may serve. They're all unserved after 60 steps, where with steady demand they're served within five.
-2. **New visitors take scarce capacity from a failed center's visitors.**
+1. **New visitors take scarce capacity from a failed center's visitors.**
    - Input: Paris has 100 at Dublin. Ohio is empty, with a capacity of 100 and a warming limit of 10. Dublin reports a capacity of 0, and Boston first reports, with a demand of 100.
    - Right: Paris ends with all of Ohio. NOTES.md says that when capacity is short, those whose center has lost the capacity for them come before new ones. With a limit of 100, that's what happens.
    - Seen: it settles with 10 for Paris and 90 for Boston. The order holds only for the first step. If that's meant, NOTES.md should say so.
