@@ -673,6 +673,8 @@ pub fn Edge.shed(edit self, excess: Amounts) -> Amounts {
     left[center] = cut(edit splits, center, amount, @delays)
   }
 
+  prove every name: Text { exact_load_on(splits, name) <= exact_load_on(@splits, name) }
+  prove has_same_demand(splits, @splits)
   @issue(splits)
   left
 }
