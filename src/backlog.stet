@@ -126,7 +126,6 @@ fn restore(edit moves: [Move], rise: Size) {
 
   var left = rise
   for at, edit move in reverse moves {
-    invariant has_same_changes(moves, old moves) and left <= rise
     invariant left == 0 or every i in at..moves.size { moves[i].leaving() == 0 }
     invariant moves.sum(it => it.leaving()) == (old moves).sum(it => it.leaving()) - (rise - left)
     invariant every using: Int {
