@@ -111,7 +111,7 @@ What an edge has at a center is counted with all of its classes together. Arrivi
 
 **Proved of the functions that take a report or a confirmation, apply a restriction, correct a region and take a step:**
 - An edge's splits have exactly the demand that it reported, and a restriction or a step doesn't change that.
-- A confirmation is new just when it's above the edge's last one, and reaches its first version. New splits raise its version by at most 1, so every number from there on is its own.
+- A confirmation is new just when it's above the edge's last one, and reaches its first version. New splits raise its version by at most 1, so it skips no number. Older builds did, and NOTES.md says how those count.
 - New splits leave an edge's planned plus leaving traffic at each center as it was, unless they send more than that, and then it's just what they send.
 - A report or a restriction leaves a class with unserved traffic only if its visitors fill all of its share of each center that it may still use, including the headroom.
 - Neither leaves a split with more headroom than it wants, or with any at a center that's evacuated or out of reach.
