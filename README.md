@@ -91,10 +91,6 @@ An edge should report, switch to the splits that it gets, and confirm them, at l
 
 An edge that only ever switches to the reply to a report that it has just made keeps the last two without counting steps.
 
-At each center, an edge's planned plus leaving traffic is the most that any one of its versions sent there, from the one that it confirmed, headroom included. That's all the capacity that a silent edge holds. It can be too high in two cases, and is never too low:
-- Only 16 unconfirmed changes to an edge's load on a center are kept apart, and further ones are merged with the last of those. An edge that confirms part of a merged run holds the most that it sent from just before that run, until it has confirmed the whole run.
-- Falls that an older build saved are added up, even if that build then undid them, until the edge confirms them or is removed.
-
 ## What's checked
 
 **Proved of every change that a route or the stepper saves,** taking the store's own code on trust:
