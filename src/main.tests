@@ -5,13 +5,26 @@ import server/scenarios {
   Reply, TestClient, anonymous, as_user, becomes_true, kill, move_clock, power_loss, run_command,
   set_disk_fault, start, wait,
 }
+import ./scenes/helpers/calls {
+  add_center, client, define_center, define_classes, define_web, end_evacuation, engineer, evacuate,
+  fleet_status, is_evacuated, load_at, planned_at, region_of, set_capacity, set_region,
+  set_warming_limit, set_web, steps_taken, warming_limit_of,
+}
+import ./scenes/helpers/fleets {
+  with_centers, with_headroom, with_headroom_at_dublin, with_headroom_at_ohio, with_paris_in_dublin,
+  with_small_centers,
+}
+import ./scenes/helpers/sites {
+  Site, dublin_edge, near_dublin, near_ohio, paris, paris_at, paris_with,
+}
+import ./scenes/helpers/steps { expect_steps, follow_steps, step_during, step_together, step_with }
 import ./topology { Percent }
 
 with scenarios
 
-fn token_of(name: Str) -> Text { "a-long-test-token-for-{name}" }
+pub fn token_of(name: Str) -> Text { "a-long-test-token-for-{name}" }
 
-fn with_server(scene: fn()) {
+pub fn with_server(scene: fn()) {
   scenarios.run(
     main,
     settings: [
@@ -21,17 +34,6 @@ fn with_server(scene: fn()) {
     ],
     scene,
   )
-}
-
-fn client(name: Str) -> TestClient {
-  as_user(name).with_header("authorization", "Bearer {token_of(name)}")
-}
-
-fn engineer() -> TestClient { client("ann") }
-
-fn define_center(name: Str, region: Str, warming_limit: Int) -> Reply {
-  body = json.object().put("region", region).put("warming_limit", warming_limit).finish()
-  engineer().put("/centers/{name}", body)
 }
 
 test "only an engineer defines a center" {
@@ -68,39 +70,15 @@ test "a bad center is refused, and so is one too many" {
   })
 }
 
-// "web" may go anywhere, and "private" has to stay in the EU.
-fn define_classes() {
-  expect engineer().put("/classes/web", `{"regions":null}`).status() == 204
-  expect engineer().put("/classes/private", `{"regions":["eu"]}`).status() == 204
-}
-
-fn report_body(web: Int, private: Int) -> Text {
-  json
-    .object()
-    .object("demand", json.object().put("web", web).put("private", private))
-    .object("delays_ms", json.object().put("dublin", 10).put("lulea", 30).put("ohio", 90))
-    .finish()
-}
-
-fn paris_reports(web: Int, private: Int) -> Reply {
-  client("paris").put("/edges/paris/report", report_body(web, private))
-}
-
-fn paris_splits() -> Reply { client("paris").get("/edges/paris/splits") }
-
-fn paris_confirms(version: Int) -> Reply {
-  client("paris").post("/edges/paris/confirm", json.object().put("version", version).finish())
-}
-
 test "an edge reports, reads its splits and confirms them" {
   with_server(() => {
     define_classes()
-    expect paris_splits().status() == 404 and paris_confirms(0).status() == 404
-    reply = paris_reports(70, 30)
+    expect paris.splits().status() == 404 and paris.try_confirm(0).status() == 404
+    reply = paris_with(70, 30).try_report()
     expect reply.json_at("splits.web") == `{"demand":70,"assigned":{},"headroom":{},"unserved":70}`
-    expect paris_splits().body == reply.body
-    expect paris_confirms(reply.int_at("version") + 1).status() == 409
-    expect paris_confirms(reply.int_at("version")).status() == 204
+    expect paris.splits().body == reply.body
+    expect paris.try_confirm(reply.int_at("version") + 1).status() == 409
+    expect paris.try_confirm(reply.int_at("version")).status() == 204
   })
 }
 
@@ -113,12 +91,8 @@ test "only an edge or an engineer speaks for that edge" {
       ("dublin-edge", true),
       ("ann", true),
     ] {
-      statuses = [
-        client(name).put("/edges/dublin/report", report_body(1, 1)).status(),
-        client(name).get("/edges/dublin/splits").status(),
-        client(name).post("/edges/dublin/confirm", `{"version":0}`).status(),
-      ]
-
+      site = Site { ..dublin_edge(1, 1), caller: name }
+      statuses = [site.try_report().status(), site.splits().status(), site.try_confirm(0).status()]
       expect statuses == if is_allowed { [200, 200, 204] } else { [403, 403, 403] }
     }
   })
@@ -126,12 +100,13 @@ test "only an edge or an engineer speaks for that edge" {
 
 test "a bad report is refused" {
   with_server(() => {
-    expect paris_reports(1, 1).status() == 422
+    expect paris_with(1, 1).try_report().status() == 422
     define_classes()
-    expect paris_reports(-1, 0).status() == 400 and paris_reports(1_000_000_001, 0).status() == 400
+    expect paris_with(-1, 0).try_report().status() == 400
+      and paris_with(1_000_000_001, 0).try_report().status() == 400
     slow = `{"demand":{},"delays_ms":{"dublin":60001}}`
     expect client("paris").put("/edges/paris/report", slow).status() == 400
-    expect paris_splits().status() == 404
+    expect paris.splits().status() == 404
   })
 }
 
@@ -154,37 +129,8 @@ test "a class may name as many regions as there can be, and no more" {
   })
 }
 
-fn add_center(name: Str, region: Str, capacity: Int) {
-  expect define_center(name, region, 30).status() == 204
-  body = json.object().put("capacity", capacity).finish()
-  expect engineer().put("/centers/{name}/report", body).status() == 204
-}
-
-// Dublin and Ohio can each take 100, and warm up by 30 a step. The scene starts between two steps.
-fn with_two_centers(scene: fn()) {
-  with_server(() => {
-    define_classes()
-    add_center("dublin", "eu", 100)
-    add_center("ohio", "us", 100)
-    wait(3s)
-    scene()
-  })
-}
-
-// Waits for each step, and has Paris confirm it. Returns the last splits.
-fn follow_steps(count: Int) -> Reply {
-  for _ in 0..count {
-    wait(10s)
-    expect paris_confirms(paris_splits().int_at("version")).status() == 204
-  }
-
-  paris_splits()
-}
-
-fn web_shares(splits: Reply) -> Text { splits.json_at("splits.web.assigned") }
-
 test "only a center or an engineer reports its capacity" {
-  with_two_centers(() => {
+  with_small_centers(() => {
     body = `{"capacity":5}`
     expect client("dublin").put("/centers/dublin/report", body).status() == 204
     expect client("dublin").put("/centers/ohio/report", body).status() == 403
@@ -194,9 +140,9 @@ test "only a center or an engineer reports its capacity" {
 }
 
 test "no edge or center may use an engineer's route, even on itself" {
-  with_two_centers(() => {
+  with_small_centers(() => {
     caller = client(each("dublin", "dublin-edge"))
-    expect client("dublin-edge").put("/edges/dublin/report", report_body(1, 1)).status() == 200
+    dublin_edge(1, 1).report()
     before = fleet_status().body
     for path in ["/status", "/centers/dublin/preview", "/regions/eu/preview"] {
       expect caller.get(path).status() == 403
@@ -214,65 +160,65 @@ test "no edge or center may use an engineer's route, even on itself" {
 }
 
 test "traffic moves to the nearest center a step at a time" {
-  with_two_centers(() => {
-    _ = paris_reports(80, 0)
-    expect web_shares(follow_steps(1)) == `{"dublin":30,"ohio":30}`
-    expect web_shares(follow_steps(1)) == `{"dublin":60,"ohio":20}`
-    expect web_shares(follow_steps(1)) == `{"dublin":80}`
-    expect paris_reports(85, 0).int_at("splits.web.unserved") == 5
+  with_small_centers(() => {
+    paris_with(80, 0).report()
+    follow_steps(1)
+    expect paris.shares() == `{"dublin":30,"ohio":30}`
+    follow_steps(1)
+    expect paris.shares() == `{"dublin":60,"ohio":20}`
+    follow_steps(1)
+    expect paris.shares() == `{"dublin":80}`
+    expect paris_with(85, 0).try_report().int_at("splits.web.unserved") == 5
   })
 }
 
 test "a new restriction doesn't wait for a step" {
-  with_two_centers(() => {
-    _ = paris_reports(80, 0)
-    _ = follow_steps(1)
+  with_small_centers(() => {
+    paris_with(80, 0).report()
+    follow_steps(1)
     expect engineer().put("/classes/web", `{"regions":["us"]}`).status() == 204
-    expect paris_splits().json_at("splits.web")
-      == `{"demand":80,"assigned":{"ohio":30},"headroom":{},"unserved":50}`
+    expect paris.split() == `{"demand":80,"assigned":{"ohio":30},"headroom":{},"unserved":50}`
   })
 }
 
 test "neither a restart nor a change of date brings the next step forward" {
-  with_two_centers(() => {
-    _ = paris_reports(80, 0)
-    first = follow_steps(1)
+  with_small_centers(() => {
+    paris_with(80, 0).report()
+    follow_steps(1)
+    first = paris.splits()
     move_clock(1h)
     wait(2s)
     power_loss()
     start([])
     wait(3s)
-    expect paris_splits().body == first.body
-    expect web_shares(follow_steps(1)) == `{"dublin":60,"ohio":20}`
+    expect paris.splits().body == first.body
+    follow_steps(1)
+    expect paris.shares() == `{"dublin":60,"ohio":20}`
   })
 }
 
 test "whatever fails, a step that was seen is kept, and isn't added to until it's confirmed" {
-  with_two_centers(() => {
-    _ = paris_reports(80, 0)
+  with_small_centers(() => {
+    paris_with(80, 0).report()
     seen = simulate(() => {
       wait(8s)
-      paris_splits()
+      paris.splits()
     })
 
     power_loss()
     start([])
-    if seen.end is :status(200) {
-      expect paris_splits().int_at("version") >= seen.int_at("version")
-    }
+    if seen.end is :status(200) { expect paris.version() >= seen.int_at("version") }
 
     wait(25s)
-    expect web_shares(paris_splits()) == `{"dublin":30,"ohio":30}`
+    expect paris.shares() == `{"dublin":30,"ohio":30}`
   })
 }
 
-fn fleet_status() -> Reply { engineer().get("/status") }
-
 test "the status shows traffic that's on the move, and who hasn't confirmed it" {
-  with_two_centers(() => {
-    _ = paris_reports(80, 0)
-    _ = follow_steps(1)
-    expect fleet_status().int_at("edges.paris.unserved") == 20
+  with_small_centers(() => {
+    paris_with(80, 0).report()
+    follow_steps(1)
+    expect paris.unserved() == 20
     wait(10s)
     shown = fleet_status()
     expect shown.int_at("steps_taken") == 2
@@ -287,30 +233,30 @@ test "the status shows traffic that's on the move, and who hasn't confirmed it" 
 }
 
 test "a region is emptied through a power loss, and its restricted traffic never leaves" {
-  with_two_centers(() => {
-    _ = paris_reports(50, 20)
-    expect web_shares(follow_steps(3)) == `{"dublin":50}`
-    expect engineer().put("/regions/eu/evacuation", "").status() == 204
+  with_small_centers(() => {
+    paris_with(50, 20).report()
+    follow_steps(3)
+    expect paris.shares() == `{"dublin":50}`
+    evacuate("/regions/eu")
     power_loss()
     start([])
     wait(3s)
 
     for expected in [`{"ohio":30,"dublin":20}`, `{"ohio":50}`] {
-      splits = follow_steps(1)
-      expect web_shares(splits) == expected
-      expect splits.json_at("splits.private")
-        == `{"demand":20,"assigned":{},"headroom":{},"unserved":20}`
+      follow_steps(1)
+      expect paris.shares() == expected
+      expect paris.split("private") == `{"demand":20,"assigned":{},"headroom":{},"unserved":20}`
     }
 
-    expect engineer().delete("/regions/eu/evacuation").status() == 204
-    splits = follow_steps(1)
-    expect splits.json_at("splits.private.assigned") == `{"dublin":20}`
-    expect web_shares(splits) == `{"dublin":10,"ohio":40}`
+    end_evacuation("/regions/eu")
+    follow_steps(1)
+    expect paris.shares("private") == `{"dublin":20}`
+    expect paris.shares() == `{"dublin":10,"ohio":40}`
   })
 }
 
 test "a center is evacuated until both its own evacuation and its region's have ended" {
-  with_two_centers(() => {
+  with_small_centers(() => {
     paths = ["/centers/dublin/evacuation", "/regions/eu/evacuation"]
     first = each(0, 1)
     for path in paths {
@@ -320,14 +266,14 @@ test "a center is evacuated until both its own evacuation and its region's have 
     }
 
     expect engineer().delete(paths[first]).status() == 204
-    expect fleet_status().json_at("centers.dublin.is_evacuated") == "true"
+    expect is_evacuated("dublin")
     expect engineer().delete(paths[1 - first]).status() == 204
-    expect fleet_status().json_at("centers.dublin.is_evacuated") == "false"
+    expect not is_evacuated("dublin")
   })
 }
 
 test "a misspelled evacuation is refused" {
-  with_two_centers(() => {
+  with_small_centers(() => {
     for path in ["/centers/dubln/evacuation", "/regions/europe/evacuation"] {
       expect engineer().put(path, "").status() == 404 and engineer().delete(path).status() == 404
     }
@@ -335,62 +281,63 @@ test "a misspelled evacuation is refused" {
 }
 
 test "a silent edge keeps what it confirmed, and is planned for again once it confirms more" {
-  with_two_centers(() => {
-    _ = paris_reports(0, 100)
-    _ = follow_steps(1)
+  with_small_centers(() => {
+    paris_with(0, 100).report()
+    follow_steps(1)
     wait(110s)
-    expect fleet_status().json_at("edges.paris.is_silent") == "false"
-    expect paris_splits().json_at("splits.private.assigned") == `{"dublin":60}`
+    expect not paris.is_silent()
+    expect paris.shares("private") == `{"dublin":60}`
     wait(30s)
-    expect fleet_status().json_at("edges.paris.is_silent") == "true"
-    splits = paris_splits()
+    expect paris.is_silent()
+    splits = paris.splits()
     expect splits.json_at("splits.private.assigned") == `{"dublin":30}`
 
-    _ = paris_reports(0, 100)
+    paris_with(0, 100).report()
     wait(10s)
-    expect paris_splits().body == splits.body
-    _ = paris_confirms(splits.int_at("version"))
+    expect paris.splits().body == splits.body
+    paris.confirm(splits.int_at("version"))
     wait(10s)
-    expect paris_splits().json_at("splits.private.assigned") == `{"dublin":60}`
+    expect paris.shares("private") == `{"dublin":60}`
   })
 }
 
 test "a silent edge that has nothing to confirm is planned for again once it's heard from" {
-  with_two_centers(() => {
-    _ = paris_reports(0, 20)
-    version = follow_steps(1).int_at("version")
+  with_small_centers(() => {
+    paris_with(0, 20).report()
+    follow_steps(1)
+    version = paris.version()
     wait(130s)
-    expect fleet_status().json_at("edges.paris.is_silent") == "true"
-    _ = if each(true, false) { paris_reports(0, 20) } else { paris_confirms(version) }
-    expect engineer().put("/centers/dublin/evacuation", "").status() == 204
+    expect paris.is_silent()
+    if each(true, false) { paris_with(0, 20).report() } else { paris.confirm(version) }
+    evacuate("/centers/dublin")
     wait(10s)
-    expect paris_splits().json_at("splits.private.assigned") == `{}`
+    expect paris.shares("private") == `{}`
   })
 }
 
 test "a silent edge keeps its share of an evacuated center, but only as far as there's capacity" {
-  with_two_centers(() => {
-    _ = paris_reports(0, 80)
-    _ = follow_steps(3)
+  with_small_centers(() => {
+    paris_with(0, 80).report()
+    follow_steps(3)
     wait(130s)
-    expect engineer().put("/centers/dublin/evacuation", "").status() == 204
+    evacuate("/centers/dublin")
     wait(20s)
-    expect paris_splits().json_at("splits.private.assigned") == `{"dublin":80}`
+    expect paris.shares("private") == `{"dublin":80}`
 
     for (capacity, assigned) in [(50, `{"dublin":50}`), (0, `{}`)] {
-      body = json.object().put("capacity", capacity).finish()
-      expect client("dublin").put("/centers/dublin/report", body).status() == 204
+      set_capacity("dublin", capacity, client("dublin"))
       wait(10s)
-      expect paris_splits().json_at("splits.private.assigned") == assigned
+      expect paris.shares("private") == assigned
       expect fleet_status().int_at("centers.dublin.leaving") == 80 - capacity
     }
   })
 }
 
 test "a preview changes nothing, and foretells both a failure and an evacuation" {
-  with_two_centers(() => {
-    _ = paris_reports(70, 20)
-    before = follow_steps(4)
+  with_small_centers(() => {
+    paris_with(70, 20).report()
+    follow_steps(4)
+    before = paris.splits()
     shown = engineer().get("/centers/dublin/preview")
     expect shown.json_at("now.loads") == `{"dublin":90,"ohio":0}`
     expect shown.json_at("after_first_step.unserved_by_class") == `{"private":20,"web":40}`
@@ -398,97 +345,102 @@ test "a preview changes nothing, and foretells both a failure and an evacuation"
     expect shown.json_at("settled.mean_delay_ms").to_float() == 90.0
     expect shown.int_at("min_steps") == 3
     expect engineer().get("/regions/eu/preview").body == shown.body
-    expect follow_steps(1).body == before.body
+    follow_steps(1)
+    expect paris.splits().body == before.body
 
     if each(true, false) {
-      expect client("dublin").put("/centers/dublin/report", `{"capacity":0}`).status() == 204
-      _ = follow_steps(1)
-      expect fleet_status().int_at("edges.paris.unserved")
-        == shown.int_at("after_first_step.unserved")
+      set_capacity("dublin", 0, client("dublin"))
+      follow_steps(1)
+      expect paris.unserved() == shown.int_at("after_first_step.unserved")
     } else {
-      expect engineer().put("/centers/dublin/evacuation", "").status() == 204
-      _ = follow_steps(1)
+      evacuate("/centers/dublin")
+      follow_steps(1)
     }
 
-    _ = follow_steps(2)
-    expect fleet_status().int_at("centers.ohio.planned") == shown.int_at("settled.loads.ohio")
-    expect fleet_status().int_at("edges.paris.unserved") == shown.int_at("settled.unserved")
+    follow_steps(2)
+    expect planned_at("ohio") == shown.int_at("settled.loads.ohio")
+    expect paris.unserved() == shown.int_at("settled.unserved")
   })
 }
 
 test "a preview is for engineers, needs a known name, and counts silent edges" {
-  with_two_centers(() => {
+  with_small_centers(() => {
     expect client("dublin").get("/centers/dublin/preview").status() == 403
     expect engineer().get("/centers/mars/preview").status() == 404
     expect engineer().get("/regions/mars/preview").status() == 404
     expect engineer().get("/regions/eu/preview").json_at("now.mean_delay_ms") == "null"
-    _ = paris_reports(0, 20)
-    _ = follow_steps(1)
+    paris_with(0, 20).report()
+    follow_steps(1)
     wait(3m)
     expect engineer().get("/regions/eu/preview").int_at("settled.unserved") == 20
   })
 }
 
 test "a preview doesn't count on capacity that a silent edge is holding" {
-  with_two_centers(() => {
+  with_small_centers(() => {
     dead = `{"demand":{"web":30},"delays_ms":{"ohio":5}}`
     expect engineer().put("/edges/dead/report", dead).status() == 200
     wait(10s)
     expect engineer().put("/edges/dead/report", dead.replace("30", "0")).status() == 200
-    _ = paris_reports(90, 0)
-    expect web_shares(follow_steps(13)) == `{"dublin":90}`
+    paris_with(90, 0).report()
+    follow_steps(13)
+    expect paris.shares() == `{"dublin":90}`
 
     shown = engineer().get("/centers/dublin/preview")
-    expect engineer().put("/centers/dublin/evacuation", "").status() == 204
-    expect follow_steps(4).int_at("splits.web.unserved") == 20
+    evacuate("/centers/dublin")
+    follow_steps(4)
+    expect paris.splits().int_at("splits.web.unserved") == 20
     expect shown.int_at("settled.unserved") == 20
   })
 }
 
 test "a center can't be removed until the last edge has confirmed leaving it" {
-  with_two_centers(() => {
-    _ = paris_reports(20, 0)
-    _ = follow_steps(1)
-    expect engineer().put("/centers/dublin/evacuation", "").status() == 204
+  with_small_centers(() => {
+    paris_with(20, 0).report()
+    follow_steps(1)
+    evacuate("/centers/dublin")
     expect engineer().delete("/centers/dublin").status() == 409
     wait(10s)
     expect engineer().delete("/centers/dublin").status() == 409
-    _ = follow_steps(1)
+    follow_steps(1)
     expect client("dublin").delete("/centers/dublin").status() == 403
     expect engineer().delete("/centers/dublin").status() == 204
-    expect web_shares(follow_steps(1)) == `{"ohio":20}`
-    expect web_shares(paris_reports(20, 0)) == `{"ohio":20}`
+    follow_steps(1)
+    expect paris.shares() == `{"ohio":20}`
+    expect paris_with(20, 0).try_report().json_at("splits.web.assigned") == `{"ohio":20}`
   })
 }
 
 test "removing an edge frees its capacity and its classes" {
-  with_two_centers(() => {
-    _ = paris_reports(20, 0)
-    _ = follow_steps(1)
+  with_small_centers(() => {
+    paris_with(20, 0).report()
+    follow_steps(1)
     expect engineer().delete("/classes/web").status() == 409
     expect client("paris").delete("/edges/paris").status() == 403
     expect engineer().delete("/edges/paris").status() == 204
-    expect fleet_status().int_at("centers.dublin.planned") == 0
+    expect planned_at("dublin") == 0
     expect engineer().delete("/classes/web").status() == 204
   })
 }
 
 test "a confirmation from before an edge was removed releases nothing" {
-  with_two_centers(() => {
-    _ = paris_reports(20, 0)
-    version = follow_steps(1).int_at("version")
+  with_small_centers(() => {
+    paris_with(20, 0).report()
+    follow_steps(1)
+    version = paris.version()
     expect engineer().delete("/edges/paris").status() == 204
-    _ = paris_reports(20, 0)
+    paris_with(20, 0).report()
     wait(10s)
-    _ = paris_confirms(version)
+    paris.confirm(version)
     expect fleet_status().int_at("centers.dublin.arriving") == 20
   })
 }
 
 test "an edge that comes back with no demand gets a newer version" {
-  with_two_centers(() => {
-    _ = paris_reports(20, 0)
-    version = follow_steps(1).int_at("version")
+  with_small_centers(() => {
+    paris_with(20, 0).report()
+    follow_steps(1)
+    version = paris.version()
     expect engineer().delete("/edges/paris").status() == 204
     reply = client("paris").put("/edges/paris/report", `{"demand":{},"delays_ms":{}}`)
     expect reply.int_at("version") > version
@@ -496,46 +448,33 @@ test "an edge that comes back with no demand gets a newer version" {
 }
 
 test "what an edge or a center sends is always acted on, even under a used idempotency key" {
-  with_two_centers(() => {
+  with_small_centers(() => {
     edge = client("paris").with_header("idempotency-key", "a-key-that-is-used-again")
     dublin = client("dublin").with_header("idempotency-key", "a-key-that-is-used-again")
     for capacity in [50, 60] {
-      reply = edge.put("/edges/paris/report", report_body(80, 0))
-      expect reply.body == paris_splits().body
+      reply = edge.put("/edges/paris/report", paris_with(80, 0).report_body())
+      expect reply.body == paris.splits().body
       confirmation = json.object().put("version", reply.int_at("version")).finish()
       expect edge.post("/edges/paris/confirm", confirmation).status() == 204
-      report = json.object().put("capacity", capacity).finish()
-      expect dublin.put("/centers/dublin/report", report).status() == 204
+      set_capacity("dublin", capacity, dublin)
       wait(10s)
     }
   })
 }
 
-// The slow disk keeps the callers' changes from being seen until the step has been planned.
 test "callers who act together during a step all get what they asked for" {
-  with_two_centers(() => {
-    _ = paris_reports(80, 20)
-    _ = follow_steps(1)
-    expect fleet_status().int_at("centers.ohio.planned") == 30
-    wait(6s)
-    set_disk_fault(:slow(2s))
-    statuses = simulate(only: [], () => tasks.map_index(4, i => {
-      reply = match i {
-        0 => paris_reports(65, 3)
-        1 => client("dublin-edge").put("/edges/dublin/report", report_body(9, 9))
-        2 => engineer().put("/centers/ohio/evacuation", "")
-        else => engineer().put("/classes/web", `{"regions":["us"]}`)
-      }
+  with_small_centers(() => {
+    step_with([paris_with(80, 20)])
+    expect planned_at("ohio") == 30
+    step_together(4, i => match i {
+      0 => paris_with(65, 3).report()
+      1 => dublin_edge(9, 9).report()
+      2 => evacuate("/centers/ohio")
+      else => set_web(0, regions: `["us"]`)
+    })
 
-      reply.status()
-    }))
-
-    set_disk_fault(:ok)
-    expect statuses == [200, 200, 204, 204]
-    expect becomes_true(5s, () => fleet_status().int_at("steps_taken") == 2)
-    expect paris_splits().json_at("splits.web")
-      == `{"demand":65,"assigned":{"ohio":30},"headroom":{},"unserved":35}`
-    expect paris_splits().int_at("splits.private.demand") == 3
+    expect paris.split() == `{"demand":65,"assigned":{"ohio":30},"headroom":{},"unserved":35}`
+    expect paris.splits().int_at("splits.private.demand") == 3
   })
 }
 
@@ -551,8 +490,8 @@ type Action =
   | fall_silent
   | crash
 
-fn edge_path(edge: Bool) -> Text {
-  if edge { "/edges/paris" } else { "/edges/rome" }
+fn edge_named(is_paris: Bool, web: Int = 0, private: Int = 0) -> Site {
+  Site { ..paris_with(web, private), name: if is_paris { "paris" } else { "rome" }, caller: "ann" }
 }
 
 fn center_named(is_eu: Bool) -> Text {
@@ -563,20 +502,11 @@ fn region_named(is_eu: Bool) -> Text {
   if is_eu { "eu" } else { "us" }
 }
 
-// The pause starts when a step ends, so steps are a little over 10 seconds apart.
-fn expect_steps(count: Int) {
-  before = fleet_status().int_at("steps_taken")
-  for taken in 1..=count {
-    wait(9900ms)
-    expect becomes_true(1s, () => fleet_status().int_at("steps_taken") == before + taken)
-  }
-}
-
 // For each of the edges' splits, its class and its visitors at each center.
 fn visitors() -> List<(Text, Map<Text, Int>)> {
   var found = List<(Text, Map<Text, Int>)>()
   for edge in [true, false] {
-    issued = engineer().get("{edge_path(edge)}/splits")
+    issued = edge_named(edge).splits()
     if issued.status() == 404 { continue }
     for class in ["web", "private"] {
       found.push((class, json.decode<Map<Text, Int>>(issued.json_at("splits.{class}.assigned"))))
@@ -604,27 +534,17 @@ fn try_correction(center: Str, region: Str) {
 
 fn perform(action: Action) {
   match action {
-    :report(edge, web, private) => {
-      expect engineer().put("{edge_path(edge)}/report", report_body(web, private)).status() == 200
-    }
+    :report(edge, web, private) => edge_named(edge, web, private).report()
     :confirm(edge) => {
-      issued = engineer().get("{edge_path(edge)}/splits")
-      if issued.status() == 404 { return }
-      body = json.object().put("version", issued.int_at("version")).finish()
-      expect engineer().post("{edge_path(edge)}/confirm", body).status() == 204
+      site = edge_named(edge)
+      if site.splits().status() != 404 { site.confirm(site.version()) }
     }
-    :set_capacity(center, capacity) => {
-      body = json.object().put("capacity", Int(capacity)).finish()
-      expect engineer().put("/centers/{center_named(center)}/report", body).status() == 204
-    }
-    :set_warming_limit(center, limit) => {
-      name = center_named(center)
-      expect define_center(name, region_of(name), Int(limit) + 1).status() == 204
-    }
+    :set_capacity(center, capacity) => set_capacity(center_named(center), capacity)
+    :set_warming_limit(center, limit) => set_warming_limit(center_named(center), Int(limit) + 1)
     :correct(center, region) => try_correction(center_named(center), region_named(region))
     :restrict(region, percent) => {
       regions = if region is some(is_eu) { "[\"{region_named(is_eu)}\"]" } else { "null" }
-      expect define_web("{percent}", regions).status() == 204
+      set_web(percent, regions)
     }
     :evacuate(region, is_on) => {
       name = region_named(region)
@@ -635,8 +555,9 @@ fn perform(action: Action) {
         == if is_known { 204 } else { 404 }
     }
     :remove(edge) => {
-      is_known = engineer().get("{edge_path(edge)}/splits").status() == 200
-      expect engineer().delete(edge_path(edge)).status() == if is_known { 204 } else { 404 }
+      is_known = edge_named(edge).splits().status() == 200
+      expect engineer().delete("/edges/{edge_named(edge).name}").status()
+        == if is_known { 204 } else { 404 }
     }
     :fall_silent => expect_steps(12)
     :crash => {
@@ -656,7 +577,7 @@ test "every fair request and step is saved, and a crash loses none" (
   actions: List<Action>,
 ) {
   set_time_limit(120s)
-  with_two_centers(() => {
+  with_small_centers(() => {
     perform(:restrict(none, percent))
     perform(:report(true, 90, 40))
     perform(:report(false, 60, 20))
@@ -667,72 +588,6 @@ test "every fair request and step is saved, and a crash loses none" (
   })
 }
 
-// An edge's demand, and its delay to each center that it can reach.
-data Site { name: Text, web: Int, delays: List<(Text, Int)> }
-
-const paris = Site { name: "paris", web: 300, delays: [("dublin", 10), ("ohio", 90)] }
-
-fn near_ohio(name: Str, web: Int) -> Site { Site { name, web, delays: [("ohio", 20)] } }
-
-// Returns the version that it's given.
-fn Site.report(self) -> ignorable Int {
-  body = json
-    .object()
-    .object("demand", json.object().put("web", @web))
-    .put("delays_ms", Map.of_pairs(@delays))
-    .finish()
-
-  engineer().put("/edges/{@name}/report", body).int_at("version")
-}
-
-fn Site.confirm(self, version: Int) {
-  body = json.object().put("version", version).finish()
-  expect engineer().post("/edges/{@name}/confirm", body).status() == 204
-}
-
-fn Site.keep_up(self) { @confirm(@report()) }
-
-fn Site.shares(self) -> Text { web_shares(engineer().get("/edges/{@name}/splits")) }
-
-fn Site.is_silent(self) -> Bool { fleet_status().json_at("edges.{@name}.is_silent") == "true" }
-
-fn Site.unserved(self) -> Int { fleet_status().int_at("edges.{@name}.unserved") }
-
-fn planned_at(center: Str) -> Int { fleet_status().int_at("centers.{center}.planned") }
-
-fn steps_taken() -> Int { fleet_status().int_at("steps_taken") }
-
-fn set_center(name: Str, capacity: Int, warming_limit: Int) {
-  expect define_center(name, "earth", warming_limit).status() == 204
-  body = json.object().put("capacity", capacity).finish()
-  expect engineer().put("/centers/{name}/report", body).status() == 204
-}
-
-fn evacuate_dublin() {
-  expect engineer().put("/centers/dublin/evacuation", "").status() == 204
-}
-
-// Waits for one step, which these sites report and confirm both before and after.
-fn step_with(sites: [Site]) {
-  for site in sites { site.keep_up() }
-  before = steps_taken()
-  expect becomes_true(61s, () => steps_taken() > before) and steps_taken() == before + 1
-  for site in sites { site.keep_up() }
-}
-
-// Dublin and Ohio can each take 1,000, and Ohio warms up by 30 a step. Paris has confirmed 300 at
-// Dublin. The scene starts just after a step.
-fn with_paris_in_dublin(scene: fn()) {
-  with_server(() => {
-    define_classes()
-    set_center("dublin", capacity: 1000, warming_limit: 1000)
-    set_center("ohio", capacity: 1000, warming_limit: 30)
-    step_with([paris])
-    expect paris.shares() == `{"dublin":300}`
-    scene()
-  })
-}
-
 test "an edge that reports but never confirms holds up an evacuation for only 12 steps" {
   with_paris_in_dublin(() => {
     (restarts, confirms_zero) = each((false, false), (true, false), (false, true))
@@ -740,7 +595,7 @@ test "an edge that reports but never confirms holds up an evacuation for only 12
     boston.report()
     step_with([paris])
     expect boston.shares() == `{"ohio":30}`
-    evacuate_dublin()
+    evacuate("/centers/dublin")
 
     for step in 2..=22 {
       boston.report()
@@ -771,7 +626,7 @@ test "an edge that always confirms five steps late is never silent" {
       versions.push(boston.report())
       if step >= 5 { boston.confirm(versions[step - 5]) }
       step_with([paris])
-      if step == 0 { evacuate_dublin() }
+      if step == 0 { evacuate("/centers/dublin") }
       expect not boston.is_silent()
     }
   })
@@ -784,7 +639,7 @@ test "an evacuation gets half of a warming limit while other edges' demand waver
     }
 
     expect planned_at("ohio") == 230
-    evacuate_dublin()
+    evacuate("/centers/dublin")
 
     for step in 1..=20 {
       boston = near_ohio("boston", if step % 2 == 1 { 130 } else { 100 })
@@ -804,16 +659,12 @@ test "an evacuation's half is rounded up, and unserved visitors get what it leav
       (300, false, `{"dublin":300}`, `{"ohio":31}`),
     )
 
-    set_center("ohio", capacity: 1000, warming_limit: 31)
-    if is_evacuated { evacuate_dublin() }
+    set_warming_limit("ohio", 31)
+    if is_evacuated { evacuate("/centers/dublin") }
     boston = near_ohio("boston", 100)
     step_with([Site { ..paris, web }, boston])
     expect (paris.shares(), boston.shares()) == (for_paris, for_boston)
   })
-}
-
-fn paris_at(dublin_ms: Int, ohio_ms: Int) -> Site {
-  Site { ..paris, delays: [("dublin", dublin_ms), ("ohio", ohio_ms)] }
 }
 
 test "a move has to save more than 5 ms" {
@@ -832,7 +683,10 @@ fn trader(name: Str, dublin_ms: Int, cork_ms: Int) -> Site {
 test "a trade has to save more than 5 ms for each request that it moves" {
   with_server(() => {
     define_classes()
-    for name in ["dublin", "cork", "ohio"] { set_center(name, capacity: 100, warming_limit: 100) }
+    for name in ["dublin", "cork", "ohio"] {
+      add_center(name, "earth", capacity: 100, warming_limit: 100)
+    }
+
     step_with([trader("paris", 10, 11), trader("rome", 11, 10)])
 
     rome = trader("rome", 10, 11)
@@ -861,7 +715,7 @@ test "with a least gain of 0, every gain counts" {
 test "the largest least gain doesn't hold back an evacuation" {
   with_paris_in_dublin(() => {
     start(["LEAST_GAIN_MS=60000"])
-    evacuate_dublin()
+    evacuate("/centers/dublin")
     for step in 1..=10 {
       step_with([paris])
       expect planned_at("ohio") == 30 * step and paris.unserved() == 0
@@ -873,9 +727,9 @@ test "a preview follows the least gain" {
   with_paris_in_dublin(() => {
     (least_gain, first, settled) = each((6, 30, 300), (7, 0, 0))
     start(["LEAST_GAIN_MS={least_gain}"])
-    expect define_center("cork", "eu", 1).status() == 204
+    expect define_center("cork", "ie", 1).status() == 204
     paris_at(17, 10).keep_up()
-    shown = engineer().get(each("/centers/cork/preview", "/regions/eu/preview"))
+    shown = engineer().get(each("/centers/cork/preview", "/regions/ie/preview"))
     expect shown.int_at("after_first_step.loads.ohio") == first
     expect shown.int_at("settled.loads.ohio") == settled
   })
@@ -891,16 +745,16 @@ test "a bad least gain stops the server from starting" {
 test "a center that reports no capacity doesn't bring a step forward" {
   with_paris_in_dublin(() => {
     start(["STEP_SECONDS=60"])
-    evacuate_dublin()
+    evacuate("/centers/dublin")
     wait(55s)
     step_with([paris])
     expect paris.shares() == `{"ohio":30,"dublin":270}`
 
-    (steps, splits) = (steps_taken(), paris_splits().body)
+    (steps, splits) = (steps_taken(), paris.splits().body)
     for _ in 0..3 {
-      expect client("dublin").put("/centers/dublin/report", `{"capacity":0}`).status() == 204
+      set_capacity("dublin", 0, client("dublin"))
       wait(18s)
-      expect (steps_taken(), paris_splits().body) == (steps, splits)
+      expect (steps_taken(), paris.splits().body) == (steps, splits)
     }
 
     wait(7s)
@@ -923,10 +777,6 @@ test "defining a class again doesn't count as hearing from an edge" {
   })
 }
 
-fn define_web(percent: Str, regions: Str = "null") -> Reply {
-  engineer().put("/classes/web", "\{\"regions\":{regions},\"headroom_percent\":{percent}\}")
-}
-
 test "a class's headroom is a whole percentage, which is 0 if it's left out" {
   with_server(() => {
     for percent in ["0", "100", "20"] {
@@ -946,67 +796,28 @@ test "a class's headroom is a whole percentage, which is 0 if it's left out" {
   })
 }
 
-fn paris_with(web: Int) -> Site { Site { ..paris, web } }
-
-fn Site.split(self) -> Text {
-  engineer().get("/edges/{@name}/splits").json_at("splits.web")
-}
-
-fn Site.headroom(self) -> Text {
-  engineer().get("/edges/{@name}/splits").json_at("splits.web.headroom")
-}
-
-// A center's planned load, and its headroom, arriving and leaving traffic.
-fn load_at(center: Str) -> List<Int> {
-  shown = fleet_status()
-  ["planned", "headroom", "arriving", "leaving"].map(
-    part => shown.int_at("centers.{center}.{part}")
-  )
-}
-
 test "a fall in demand stays as headroom, until the center is evacuated" {
   with_paris_in_dublin(() => {
-    expect define_web("20").status() == 204
+    set_web(20)
     paris_with(100).keep_up()
     expect paris.headroom() == `{"dublin":20}` and load_at("dublin") == [120, 20, 0, 0]
     expect fleet_status().int_at("edges.paris.headroom") == 20
 
-    path = each("/centers/dublin/evacuation", "/regions/earth/evacuation")
-    expect engineer().put(path, "").status() == 204
+    evacuate(each("/centers/dublin", "/regions/eu"))
     expect paris.headroom() == `{}` and load_at("dublin") == [100, 0, 0, 20]
     paris_with(90).report()
     expect paris.headroom() == `{}` and load_at("dublin") == [90, 0, 0, 30]
   })
 }
 
-// Dublin and Ohio can each take 1,000, and warm up by 100 a step. The class wants 20% of headroom.
-fn with_headroom(scene: fn()) {
-  with_server(() => {
-    for (name, region) in [("dublin", "eu"), ("ohio", "us")] {
-      expect define_center(name, region, 100).status() == 204
-      set_capacity(name, 1000)
-    }
-
-    expect define_web("20").status() == 204
-    scene()
-  })
-}
-
-fn set_capacity(center: Str, capacity: Int) {
-  body = json.object().put("capacity", capacity).finish()
-  expect engineer().put("/centers/{center}/report", body).status() == 204
-}
-
-fn set_ohio_limit(limit: Int) { expect define_center("ohio", "us", limit).status() == 204 }
-
 test "edges share headroom in proportion, up to the center's warming limit" {
-  with_headroom(() => {
+  with_headroom(20, () => {
     (boston, denver) = (near_ohio("boston", 100), near_ohio("denver", 200))
-    expect define_web("0").status() == 204
+    set_web(0)
     for _ in 0..3 { step_with([boston, denver]) }
-    set_ohio_limit(30)
+    set_warming_limit("ohio", 30)
     before = (boston.report(), denver.report())
-    expect define_web("20").status() == 204
+    set_web(20)
     expect (boston.report(), denver.report()) == before and load_at("ohio") == [300, 0, 0, 0]
 
     for _ in 0..3 {
@@ -1014,7 +825,7 @@ test "edges share headroom in proportion, up to the center's warming limit" {
       expect (boston.headroom(), denver.headroom()) == (`{"ohio":10}`, `{"ohio":20}`)
     }
 
-    set_ohio_limit(15)
+    set_warming_limit("ohio", 15)
     step_with([boston, denver])
     expect load_at("ohio") == [315, 15, 0, 0]
     expect boston.unserved() == 0 and denver.unserved() == 0
@@ -1022,11 +833,11 @@ test "edges share headroom in proportion, up to the center's warming limit" {
 }
 
 test "an edge that falls silent loses the headroom that it hadn't confirmed" {
-  with_headroom(() => {
+  with_headroom(20, () => {
     boston = near_ohio("boston", 100)
-    expect define_web("0").status() == 204
+    set_web(0)
     step_with([boston])
-    expect define_web("20").status() == 204
+    set_web(20)
     for _ in 1..=12 {
       step_with([])
       boston.report()
@@ -1039,16 +850,8 @@ test "an edge that falls silent loses the headroom that it hadn't confirmed" {
   })
 }
 
-// Paris has confirmed 100 assigned and 20 of headroom, all at Dublin.
-fn with_paris_settled(scene: fn()) {
-  with_headroom(() => {
-    for _ in 0..2 { step_with([paris_with(100)]) }
-    scene()
-  })
-}
-
 test "headroom is granted where there's warming to spare, and then moves nearer" {
-  with_headroom(() => {
+  with_headroom(20, () => {
     step_with([paris_with(100)])
     expect (paris.shares(), paris.headroom()) == (`{"dublin":100}`, `{"ohio":20}`)
     step_with([paris_with(100)])
@@ -1063,7 +866,7 @@ test "headroom is granted where there's warming to spare, and then moves nearer"
 }
 
 test "headroom only moves to save more than the least gain" {
-  with_headroom(() => {
+  with_headroom(20, () => {
     (ohio_ms, expected) = each((15, `{"ohio":20}`), (16, `{"dublin":20}`))
     for _ in 0..3 { step_with([Site { ..paris_at(10, ohio_ms), web: 100 }]) }
     expect paris.headroom() == expected
@@ -1071,7 +874,7 @@ test "headroom only moves to save more than the least gain" {
 }
 
 test "a class that leaves the percentage out gets no headroom" {
-  with_headroom(() => {
+  with_headroom(20, () => {
     define_classes()
     for _ in 0..2 { step_with([paris_with(100)]) }
     expect paris.headroom() == `{}` and planned_at("dublin") == 100
@@ -1079,7 +882,7 @@ test "a class that leaves the percentage out gets no headroom" {
 }
 
 test "headroom serves a rise at once, and a fall gives it back" {
-  with_paris_settled(() => {
+  with_headroom_at_dublin(() => {
     for (web, assigned, headroom, unserved, load) in [
       (115, `{"dublin":115}`, `{"dublin":5}`, 0, [120, 5, 0, 0]),
       (130, `{"dublin":120}`, `{}`, 10, [120, 0, 0, 0]),
@@ -1094,7 +897,7 @@ test "headroom serves a rise at once, and a fall gives it back" {
 }
 
 test "demand that wavers within its headroom is never unserved" {
-  with_paris_settled(() => {
+  with_headroom_at_dublin(() => {
     for step in 1..=20 {
       site = paris_with(if step % 2 == 1 { 115 } else { 100 })
       site.report()
@@ -1106,9 +909,9 @@ test "demand that wavers within its headroom is never unserved" {
 }
 
 test "an evacuation uses a warming limit before headroom does" {
-  with_paris_settled(() => {
-    set_ohio_limit(30)
-    evacuate_dublin()
+  with_headroom_at_dublin(() => {
+    set_warming_limit("ohio", 30)
+    evacuate("/centers/dublin")
     expect paris.headroom() == `{}` and load_at("dublin") == [100, 0, 0, 20]
     if each(true, false) {
       paris_with(110).report()
@@ -1126,23 +929,12 @@ test "an evacuation uses a warming limit before headroom does" {
 }
 
 test "a lower percentage takes headroom away at once, and a bad one changes nothing" {
-  with_paris_settled(() => {
+  with_headroom_at_dublin(() => {
     before = fleet_status().body
     for percent in ["101", "-1", "2.5"] { expect define_web(percent).status() == 400 }
     expect fleet_status().body == before
-    expect define_web("5").status() == 204
+    set_web(5)
     expect paris.headroom() == `{"dublin":5}` and load_at("dublin") == [105, 5, 0, 15]
-  })
-}
-
-// Paris fills Dublin with 100, and has 20 of headroom at Ohio, which warms up by 30 a step.
-fn with_headroom_at_ohio(scene: fn()) {
-  with_headroom(() => {
-    set_capacity("dublin", 100)
-    set_ohio_limit(30)
-    for _ in 0..2 { step_with([paris_with(100)]) }
-    expect (paris.shares(), paris.headroom()) == (`{"dublin":100}`, `{"ohio":20}`)
-    scene()
   })
 }
 
@@ -1161,7 +953,7 @@ test "headroom at another center serves a rise, or those whose center goes out o
 test "headroom is restricted as visitors are, and keeps its center in use" {
   with_headroom_at_ohio(() => {
     expect engineer().delete("/centers/ohio").status() == 409
-    expect define_web("20", regions: `["eu"]`).status() == 204
+    set_web(20, regions: `["eu"]`)
     for _ in 0..3 {
       expect (paris.shares(), paris.headroom()) == (`{"dublin":100}`, `{}`)
       step_with([paris_with(100)])
@@ -1171,7 +963,7 @@ test "headroom is restricted as visitors are, and keeps its center in use" {
 
 // Ohio can take 130, and Boston has confirmed 100 there with 20 of headroom.
 fn with_boston_in_ohio(scene: fn(Site)) {
-  with_headroom(() => {
+  with_headroom(20, () => {
     boston = near_ohio("boston", 100)
     set_capacity("ohio", 130)
     for _ in 0..2 { step_with([boston]) }
@@ -1226,97 +1018,76 @@ test "a preview counts only visitors, and allows for their headroom" {
 }
 
 test "a preview doesn't count on another edge's headroom" {
-  with_paris_settled(() => {
+  with_headroom_at_dublin(() => {
     step_with([paris_with(100), near_ohio("boston", 50)])
-    set_ohio_limit(30)
+    set_warming_limit("ohio", 30)
     expect load_at("ohio") == [60, 10, 0, 0]
     expect engineer().get("/centers/dublin/preview").int_at("min_steps") == 4
   })
 }
 
-// The slow disk keeps the callers' changes from being seen until the step has been planned.
 test "edges that use their headroom together, while a step takes it back, keep their visitors" {
   with_boston_in_ohio(boston => {
     denver = near_ohio("denver", 5)
     step_with([boston, denver])
     near_ohio("omaha", 24).report()
-    steps = steps_taken()
-    wait(9s)
-    set_disk_fault(:slow(2s))
-    _ = simulate(
-      only: [],
-      () => tasks.map([near_ohio("boston", 115), near_ohio("denver", 6)], site => site.report()),
-    )
-    set_disk_fault(:ok)
-    expect becomes_true(5s, () => steps_taken() == steps + 1)
+    surging = [near_ohio("boston", 115), near_ohio("denver", 6)]
+    step_together(2, i => surging[i].report())
     expect (boston.shares(), denver.shares()) == (`{"ohio":115}`, `{"ohio":6}`)
     expect load_at("ohio") == [125, 0, 4, 5]  // Omaha has the last 4, and needs all that's leaving.
   })
 }
 
-fn region_of(center: Str) -> Text { fleet_status().text_at("centers.{center}.region") }
-
-fn is_evacuated(center: Str) -> Bool {
-  fleet_status().json_at("centers.{center}.is_evacuated") == "true"
-}
-
-fn correct_dublin() { expect define_center("dublin", "eu", 100).status() == 204 }
-
-// Dublin is filed under "ue". It and Ohio can each take 1,000, and warm up by 100 a step.
+// Dublin is filed under "ue".
 fn with_dublin_misfiled(scene: fn()) {
-  with_server(() => {
-    for (name, region) in [("dublin", "ue"), ("ohio", "us")] {
-      expect define_center(name, region, 100).status() == 204
-      set_capacity(name, 1000)
-    }
-
-    expect define_web("0").status() == 204
+  with_headroom(0, () => {
+    set_region("dublin", "ue")
     scene()
   })
 }
 
 // Paris confirms 100 at Dublin, and the headroom that it wants there.
 fn settle_in_dublin(percent: Int = 0, regions: Str = "null") {
-  expect define_web("{percent}", regions).status() == 204
+  set_web(percent, regions)
   for _ in 0..2 { step_with([paris_with(100)]) }
   expect load_at("dublin") == [100 + percent, percent, 0, 0]
 }
 
 // Its only center is Cork, which is empty.
 fn evacuate_eu() {
-  add_center("cork", "eu", 1000)
-  expect engineer().put("/regions/eu/evacuation", "").status() == 204
+  add_center("cork", "eu", capacity: 1000, warming_limit: 30)
+  evacuate("/regions/eu")
 }
 
 test "a corrected center keeps all that it had, through a restart and a step" {
   with_dublin_misfiled(() => {
     percent = each(0, 20)
     settle_in_dublin(percent, regions: each("null", `["ue","eu"]`))
-    (before, splits) = (fleet_status().body, paris_splits().body)
-    correct_dublin()
+    (before, splits) = (fleet_status().body, paris.splits().body)
+    set_region("dublin", "eu")
     for _ in 0..2 {
       expect fleet_status().body == before.replace(`"region":"ue"`, `"region":"eu"`)
-      expect region_of("dublin") == "eu" and paris_splits().body == splits
+      expect region_of("dublin") == "eu" and paris.splits().body == splits
       power_loss()
       start([])
     }
 
     step_with([paris_with(100)])
-    expect paris_splits().body == splits
+    expect paris.splits().body == splits
   })
 }
 
 test "a correction is refused while it would take visitors out of their regions" {
   with_dublin_misfiled(() => {
     settle_in_dublin(20, regions: `["ue","us"]`)
-    (before, splits) = (fleet_status().body, paris_splits().body)
+    (before, splits) = (fleet_status().body, paris.splits().body)
     refusal = define_center("dublin", "eu", 50)
     expect refusal.status() == 409 and refusal.text_at("error") == "restricted_visitors"
-    expect fleet_status().body == before and paris_splits().body == splits
+    expect fleet_status().body == before and paris.splits().body == splits
 
-    evacuate_dublin()
+    evacuate("/centers/dublin")
     step_with([])
-    correct_dublin()
+    set_region("dublin", "eu")
     expect load_at("dublin") == [0, 0, 0, 120]
   })
 }
@@ -1327,17 +1098,17 @@ test "a center that joins an evacuation loses its headroom at once, even a silen
     evacuate_eu()
     is_silent = each(false, true)
     if is_silent { expect_steps(12) }
-    version = paris_splits().int_at("version")
-    correct_dublin()
+    version = paris.version()
+    set_region("dublin", "eu")
     expect paris.split() == `{"demand":100,"assigned":{"dublin":100},"headroom":{},"unserved":0}`
-    expect load_at("dublin") == [100, 0, 0, 20] and paris_splits().int_at("version") > version
+    expect load_at("dublin") == [100, 0, 0, 20] and paris.version() > version
     expect paris.is_silent() == is_silent
   })
 }
 
 test "a corrected center loses only the headroom of classes that may not go to its new region" {
   with_headroom_at_ohio(() => {
-    expect define_web("20", regions: `["eu","us"]`).status() == 204
+    set_web(20, regions: `["eu","us"]`)
     expect engineer().put("/classes/api", `{"regions":null,"headroom_percent":50}`).status() == 204
     body = `{"demand":{"api":10},"delays_ms":{"ohio":20}}`
     expect engineer().put("/edges/boston/report", body).status() == 200
@@ -1345,7 +1116,7 @@ test "a corrected center loses only the headroom of classes that may not go to i
     expect load_at("ohio") == [35, 25, 15, 0]
 
     boston = engineer().get("/edges/boston/splits").body
-    expect define_center("ohio", "ca", 30).status() == 204
+    set_region("ohio", "ca")
     expect paris.split() == `{"demand":100,"assigned":{"dublin":100},"headroom":{},"unserved":0}`
     expect load_at("ohio") == [15, 5, 15, 20]
     expect engineer().get("/edges/boston/splits").body == boston
@@ -1356,8 +1127,8 @@ test "what's arriving at a corrected center is confirmed by the version from bef
   with_dublin_misfiled(() => {
     paris_with(100).keep_up()
     step_with([])
-    version = paris_splits().int_at("version")
-    correct_dublin()
+    version = paris.version()
+    set_region("dublin", "eu")
     expect load_at("dublin") == [100, 0, 100, 0]
     paris.confirm(version)
     expect load_at("dublin") == [100, 0, 0, 0]
@@ -1368,7 +1139,7 @@ test "a corrected center counts in its new region, and no longer in its old one"
   with_dublin_misfiled(() => {
     settle_in_dublin()
     expect engineer().get("/regions/eu/preview").status() == 404
-    correct_dublin()
+    set_region("dublin", "eu")
     shown = engineer().get("/regions/eu/preview")
     expect shown.status() == 200
     expect shown.int_at("now.loads.dublin") == 100 and shown.int_at("settled.loads.ohio") == 100
@@ -1380,11 +1151,11 @@ test "a corrected center counts in its new region, and no longer in its old one"
 test "a corrected center joins its new region's evacuation" {
   with_dublin_misfiled(() => {
     settle_in_dublin()
-    set_ohio_limit(30)
+    set_warming_limit("ohio", 30)
     evacuate_eu()
-    splits = paris_splits().body
-    correct_dublin()
-    expect is_evacuated("dublin") and planned_at("dublin") == 100 and paris_splits().body == splits
+    splits = paris.splits().body
+    set_region("dublin", "eu")
+    expect is_evacuated("dublin") and planned_at("dublin") == 100 and paris.splits().body == splits
     for left in [70, 40, 10, 0] {
       step_with([paris_with(100)])
       expect planned_at("dublin") == left and paris.unserved() == 0
@@ -1392,32 +1163,32 @@ test "a corrected center joins its new region's evacuation" {
   })
 }
 
-// Starts this evacuation, and takes one step of it.
-fn move_30_to_ohio(evacuation: Str) {
+// Evacuates this center or region, and takes one step of that.
+fn move_30_to_ohio(place: Str) {
   settle_in_dublin()
-  set_ohio_limit(30)
-  expect engineer().put(evacuation, "").status() == 204
+  set_warming_limit("ohio", 30)
+  evacuate(place)
   step_with([paris_with(100)])
   expect paris.shares() == `{"ohio":30,"dublin":70}`
 }
 
 test "a corrected center leaves its old region's evacuation, which outlasts its last center" {
   with_dublin_misfiled(() => {
-    move_30_to_ohio("/regions/ue/evacuation")
-    correct_dublin()
+    move_30_to_ohio("/regions/ue")
+    set_region("dublin", "eu")
     expect not is_evacuated("dublin")
     step_with([paris_with(100)])
     expect paris.shares() == `{"dublin":100}`
     expect fleet_status().json_at("evacuated_regions") == `["ue"]`
-    expect engineer().delete("/regions/ue/evacuation").status() == 204
+    end_evacuation("/regions/ue")
     expect fleet_status().json_at("evacuated_regions") == `[]`
   })
 }
 
 test "a corrected center keeps its own evacuation" {
   with_dublin_misfiled(() => {
-    move_30_to_ohio("/centers/dublin/evacuation")
-    correct_dublin()
+    move_30_to_ohio("/centers/dublin")
+    set_region("dublin", "eu")
     expect is_evacuated("dublin")
     step_with([paris_with(100)])
     expect planned_at("dublin") == 40
@@ -1435,28 +1206,22 @@ test "a bad correction changes nothing, and a good one may change the warming li
     expect fleet_status().body == before
     expect engineer().put("/centers/dublin", body).status() == 204
     expect region_of("dublin") == "eu"
-    expect fleet_status().int_at("centers.dublin.warming_limit") == 50
+    expect warming_limit_of("dublin") == 50
   })
 }
 
-// The slow disk keeps the callers' changes from being seen until the step has been planned.
 test "a step that was planned before two corrections at once keeps to the new regions" {
   with_dublin_misfiled(() => {
     boston = near_ohio("boston", 50)
-    expect define_web("20", regions: `["ue","us","eu"]`).status() == 204
+    set_web(20, regions: `["ue","us","eu"]`)
     evacuate_eu()
     step_with([boston])
     paris_with(10).report()
     near_ohio("boston", 55).report()
-    steps = steps_taken()
-    wait(9s)
-    set_disk_fault(:slow(2s))
-    statuses = simulate(only: [], () => tasks.map_index(2, i => {
-      define_center(["dublin", "ohio"][i], ["uk", "eu"][i], 100).status()
-    }))
+    step_together(2, i => {
+      expect define_center(["dublin", "ohio"][i], ["uk", "eu"][i], 100).status() == 204
+    })
 
-    set_disk_fault(:ok)
-    expect statuses == [204, 204] and becomes_true(5s, () => steps_taken() == steps + 1)
     expect load_at("dublin") == [0, 0, 0, 0] and load_at("ohio") == [55, 0, 0, 5]
   })
 }
@@ -1476,7 +1241,7 @@ test "confirming numbers between an edge's versions doesn't put off its silence"
     step_with([paris_with(100)])
     expect new_york.shares() == `{"ohio":30}`
     given = new_york.report()
-    evacuate_dublin()
+    evacuate("/centers/dublin")
     for step in 2..=17 {
       next = first + step - 1
       new_york.confirm(if next < given { next } else { first })
@@ -1494,7 +1259,7 @@ test "nor does confirming numbers below its first version" {
     expect new_york.report() > 200
     step_with([paris_with(100)])
     expect new_york.shares() == `{"ohio":30}`
-    evacuate_dublin()
+    evacuate("/centers/dublin")
     for step in 2..=16 {
       new_york.confirm(step - 1)
       step_with([paris_with(100)])
@@ -1505,8 +1270,6 @@ test "nor does confirming numbers below its first version" {
     expect fleet_status().int_at("edges.new-york.confirmed") == 0
   })
 }
-
-fn near_dublin(name: Str, web: Int) -> Site { Site { name, web, delays: [("dublin", 10)] } }
 
 test "a silent edge whose demand swung holds only the most that it was given" {
   with_paris_in_dublin(() => {
@@ -1528,22 +1291,11 @@ test "a silent edge whose demand swung holds only the most that it was given" {
 test "the step that makes an edge silent gives it nothing more to hold" {
   with_paris_in_dublin(() => {
     for _ in 0..11 { step_with([]) }
-    evacuate_dublin()
+    evacuate("/centers/dublin")
     step_with([])
     expect paris.is_silent() and load_at("ohio") == [0, 0, 0, 0]
     expect paris.shares() == `{"dublin":300}`
   })
-}
-
-// Takes the next step, when the last has just been taken. The slow disk keeps the calls from being
-// seen until the step has been planned.
-fn step_during(calls: fn()) {
-  steps = steps_taken()
-  wait(9s)
-  set_disk_fault(:slow(2s))
-  calls()
-  set_disk_fault(:ok)
-  expect becomes_true(5s, () => steps_taken() == steps + 1)
 }
 
 type Recovery = evacuation_ends | region_is_corrected | capacity_returns
@@ -1552,15 +1304,11 @@ test "a step keeps the visitors of a center that recovered while it was being pl
   with_paris_in_dublin(() => {
     (local, recovery) = (near_dublin("paris", 100), each(Recovery.all))
     step_with([local])
-    if recovery is :capacity_returns {
-      set_capacity("dublin", 0)
-    } else {
-      expect engineer().put("/regions/earth/evacuation", "").status() == 204
-    }
+    if recovery is :capacity_returns { set_capacity("dublin", 0) } else { evacuate("/regions/eu") }
 
     step_during(() => match recovery {
-      :evacuation_ends => expect engineer().delete("/regions/earth/evacuation").status() == 204
-      :region_is_corrected => expect define_center("dublin", "ie", 1000).status() == 204
+      :evacuation_ends => end_evacuation("/regions/eu")
+      :region_is_corrected => set_region("dublin", "ie")
       :capacity_returns => set_capacity("dublin", 1000)
     })
 
@@ -1571,12 +1319,13 @@ test "a step keeps the visitors of a center that recovered while it was being pl
 test "another edge's dip during each step doesn't slow an evacuation" {
   with_paris_in_dublin(() => {
     name = each("new-york", "washington")  // A step takes the edges in order of name.
-    set_center("dublin", capacity: 10_000, warming_limit: 1000)
-    set_center("ohio", capacity: 100_000, warming_limit: 1000)
+    set_capacity("dublin", 10_000)
+    set_capacity("ohio", 100_000)
+    set_warming_limit("ohio", 1000)
     sites = [paris_with(1000), near_ohio(name, 1000)]
     step_with(sites)
-    set_center("ohio", capacity: 100_000, warming_limit: 30)
-    evacuate_dublin()
+    set_warming_limit("ohio", 30)
+    evacuate("/centers/dublin")
     for _ in 0..20 {
       before = planned_at("dublin")
       step_during(() => _ = tasks.map_index(2, i => {
@@ -1597,9 +1346,9 @@ fn swapping(step: Int) -> List<Site> {
 }
 
 fn settle_boston_and_denver() {
-  set_center("ohio", capacity: 1000, warming_limit: 1000)
+  set_warming_limit("ohio", 1000)
   step_with(swapping(0) + [paris])
-  set_center("ohio", capacity: 1000, warming_limit: 30)
+  set_warming_limit("ohio", 30)
 }
 
 test "those who have waited longest get half of a limit while nearer edges' demand wavers" {
@@ -1627,15 +1376,14 @@ test "those who have waited longest get half of a limit while nearer edges' dema
 test "so does traffic that has to make way for them" {
   with_paris_in_dublin(() => {
     settle_boston_and_denver()
-    expect define_center("dublin", "eu", 1000).status() == 204
     set_capacity("dublin", 300)
     for step in 1..=10 {
-      paris.confirm(paris_reports(300, 100).int_at("version"))
+      paris_with(300, 100).keep_up()
       step_with(swapping(step))
-      expect paris_splits().int_at("splits.web.unserved") == 0
+      expect paris.splits().int_at("splits.web.unserved") == 0
     }
 
-    expect paris_splits().json_at("splits.private.assigned") == `{"dublin":100}`
+    expect paris.shares("private") == `{"dublin":100}`
     expect paris.shares() == `{"dublin":200,"ohio":100}`
   })
 }
