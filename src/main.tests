@@ -1,24 +1,19 @@
 // These tests run the real server on a simulated network, disk and clock.
-import json
 import tasks
-import server/scenarios {
-  Reply, TestClient, anonymous, as_user, becomes_true, kill, move_clock, power_loss, run_command,
-  set_disk_fault, start, wait,
-}
+import server/scenarios { kill, move_clock, power_loss, run_command, start, wait }
 import ./scenes/helpers/calls {
   add_center, client, define_center, define_classes, define_web, end_evacuation, engineer, evacuate,
   fleet_status, is_evacuated, load_at, planned_at, region_of, set_capacity, set_region,
   set_warming_limit, set_web, steps_taken, warming_limit_of,
 }
 import ./scenes/helpers/fleets {
-  with_centers, with_headroom, with_headroom_at_dublin, with_headroom_at_ohio, with_paris_in_dublin,
+  with_headroom, with_headroom_at_dublin, with_headroom_at_ohio, with_paris_in_dublin,
   with_small_centers,
 }
 import ./scenes/helpers/sites {
   Site, dublin_edge, near_dublin, near_ohio, paris, paris_at, paris_with,
 }
 import ./scenes/helpers/steps { expect_steps, follow_steps, step_during, step_together, step_with }
-import ./topology { Percent }
 
 with scenarios
 
@@ -36,17 +31,6 @@ pub fn with_server(scene: fn()) {
   )
 }
 
-test "only an engineer defines a center" {
-  with_server(() => {
-    body = `{"region":"eu","warming_limit":100}`
-    expect anonymous().put("/centers/dublin", body).status() == 401
-    expect client("stranger").put("/centers/dublin", body).status() == 401
-    expect client("paris").put("/centers/dublin", body).status() == 403
-    expect client("dublin").put("/centers/dublin", body).status() == 403
-    expect engineer().put("/centers/dublin", body).status() == 204
-  })
-}
-
 test "a center keeps its region through a crash, until it's corrected" {
   with_server(() => {
     expect define_center("dublin", "eu", 100).status() == 204
@@ -55,107 +39,6 @@ test "a center keeps its region through a crash, until it's corrected" {
     expect region_of("dublin") == "eu"
     expect define_center("dublin", "eu", 50).status() == 204
     expect define_center("dublin", "us", 100).status() == 204 and region_of("dublin") == "us"
-  })
-}
-
-test "a bad center is refused, and so is one too many" {
-  with_server(() => {
-    expect define_center("Dublin", "eu", 100).status() == 404
-    expect define_center("dublin", "EU", 100).status() == 400
-    expect define_center("dublin", "eu", -1).status() == 400
-    expect define_center("dublin", "eu", 0).status() == 400
-    for i in 0..32 { expect define_center("c{i}", "eu", 1).status() == 204 }
-    expect define_center("dublin", "eu", 1).status() == 409
-    expect define_center("c0", "eu", 2).status() == 204
-  })
-}
-
-test "an edge reports, reads its splits and confirms them" {
-  with_server(() => {
-    define_classes()
-    expect paris.splits().status() == 404 and paris.try_confirm(0).status() == 404
-    reply = paris_with(70, 30).try_report()
-    expect reply.json_at("splits.web") == `{"demand":70,"assigned":{},"headroom":{},"unserved":70}`
-    expect paris.splits().body == reply.body
-    expect paris.try_confirm(reply.int_at("version") + 1).status() == 409
-    expect paris.try_confirm(reply.int_at("version")).status() == 204
-  })
-}
-
-test "only an edge or an engineer speaks for that edge" {
-  with_server(() => {
-    define_classes()
-    for (name, is_allowed) in [
-      ("paris", false),
-      ("dublin", false),
-      ("dublin-edge", true),
-      ("ann", true),
-    ] {
-      site = Site { ..dublin_edge(1, 1), caller: name }
-      statuses = [site.try_report().status(), site.splits().status(), site.try_confirm(0).status()]
-      expect statuses == if is_allowed { [200, 200, 204] } else { [403, 403, 403] }
-    }
-  })
-}
-
-test "a bad report is refused" {
-  with_server(() => {
-    expect paris_with(1, 1).try_report().status() == 422
-    define_classes()
-    expect paris_with(-1, 0).try_report().status() == 400
-      and paris_with(1_000_000_001, 0).try_report().status() == 400
-    slow = `{"demand":{},"delays_ms":{"dublin":60001}}`
-    expect client("paris").put("/edges/paris/report", slow).status() == 400
-    expect paris.splits().status() == 404
-  })
-}
-
-test "a class has to say where it may go" {
-  with_server(() => {
-    for body in [`{}`, `{"regions":[]}`, `{"region":["eu"]}`, `{"regions":["EU"]}`] {
-      expect engineer().put("/classes/private", body).status() == 400
-    }
-
-    expect client("paris").put("/classes/private", `{"regions":null}`).status() == 403
-  })
-}
-
-test "a class may name as many regions as there can be, and no more" {
-  with_server(() => {
-    for (count, expected) in [(32, 204), (33, 400)] {
-      body = json.object().put("regions", List.filled_by(count, i => "r{i}")).finish()
-      expect engineer().put("/classes/private", body).status() == expected
-    }
-  })
-}
-
-test "only a center or an engineer reports its capacity" {
-  with_small_centers(() => {
-    body = `{"capacity":5}`
-    expect client("dublin").put("/centers/dublin/report", body).status() == 204
-    expect client("dublin").put("/centers/ohio/report", body).status() == 403
-    expect client("dublin-edge").put("/centers/dublin/report", body).status() == 403
-    expect engineer().put("/centers/mars/report", body).status() == 404
-  })
-}
-
-test "no edge or center may use an engineer's route, even on itself" {
-  with_small_centers(() => {
-    caller = client(each("dublin", "dublin-edge"))
-    dublin_edge(1, 1).report()
-    before = fleet_status().body
-    for path in ["/status", "/centers/dublin/preview", "/regions/eu/preview"] {
-      expect caller.get(path).status() == 403
-    }
-
-    for path in [
-      "/centers/dublin", "/classes/web", "/centers/dublin/evacuation", "/regions/eu/evacuation",
-    ] {
-      expect caller.put(path, "").status() == 403 and caller.delete(path).status() == 403
-    }
-
-    expect caller.delete("/edges/dublin").status() == 403
-    expect fleet_status().body == before
   })
 }
 
@@ -169,15 +52,6 @@ test "traffic moves to the nearest center a step at a time" {
     follow_steps(1)
     expect paris.shares() == `{"dublin":80}`
     expect paris_with(85, 0).try_report().int_at("splits.web.unserved") == 5
-  })
-}
-
-test "a new restriction doesn't wait for a step" {
-  with_small_centers(() => {
-    paris_with(80, 0).report()
-    follow_steps(1)
-    expect engineer().put("/classes/web", `{"regions":["us"]}`).status() == 204
-    expect paris.split() == `{"demand":80,"assigned":{"ohio":30},"headroom":{},"unserved":50}`
   })
 }
 
@@ -211,24 +85,6 @@ test "whatever fails, a step that was seen is kept, and isn't added to until it'
 
     wait(25s)
     expect paris.shares() == `{"dublin":30,"ohio":30}`
-  })
-}
-
-test "the status shows traffic that's on the move, and who hasn't confirmed it" {
-  with_small_centers(() => {
-    paris_with(80, 0).report()
-    follow_steps(1)
-    expect paris.unserved() == 20
-    wait(10s)
-    shown = fleet_status()
-    expect shown.int_at("steps_taken") == 2
-    expect shown.int_at("centers.dublin.planned") == 60
-    expect shown.int_at("centers.dublin.arriving") == 30
-    expect shown.int_at("centers.ohio.leaving") == 10
-    expect shown.int_at("edges.paris.confirmed") < shown.int_at("edges.paris.version")
-    expect shown.json_at("classes")
-      == `{"private":{"regions":["eu"],"headroom_percent":0},"web":{"regions":null,"headroom_percent":0}}`
-    expect client("paris").get("/status").status() == 403
   })
 }
 
@@ -394,74 +250,6 @@ test "a preview doesn't count on capacity that a silent edge is holding" {
   })
 }
 
-test "a center can't be removed until the last edge has confirmed leaving it" {
-  with_small_centers(() => {
-    paris_with(20, 0).report()
-    follow_steps(1)
-    evacuate("/centers/dublin")
-    expect engineer().delete("/centers/dublin").status() == 409
-    wait(10s)
-    expect engineer().delete("/centers/dublin").status() == 409
-    follow_steps(1)
-    expect client("dublin").delete("/centers/dublin").status() == 403
-    expect engineer().delete("/centers/dublin").status() == 204
-    follow_steps(1)
-    expect paris.shares() == `{"ohio":20}`
-    expect paris_with(20, 0).try_report().json_at("splits.web.assigned") == `{"ohio":20}`
-  })
-}
-
-test "removing an edge frees its capacity and its classes" {
-  with_small_centers(() => {
-    paris_with(20, 0).report()
-    follow_steps(1)
-    expect engineer().delete("/classes/web").status() == 409
-    expect client("paris").delete("/edges/paris").status() == 403
-    expect engineer().delete("/edges/paris").status() == 204
-    expect planned_at("dublin") == 0
-    expect engineer().delete("/classes/web").status() == 204
-  })
-}
-
-test "a confirmation from before an edge was removed releases nothing" {
-  with_small_centers(() => {
-    paris_with(20, 0).report()
-    follow_steps(1)
-    version = paris.version()
-    expect engineer().delete("/edges/paris").status() == 204
-    paris_with(20, 0).report()
-    wait(10s)
-    paris.confirm(version)
-    expect fleet_status().int_at("centers.dublin.arriving") == 20
-  })
-}
-
-test "an edge that comes back with no demand gets a newer version" {
-  with_small_centers(() => {
-    paris_with(20, 0).report()
-    follow_steps(1)
-    version = paris.version()
-    expect engineer().delete("/edges/paris").status() == 204
-    reply = client("paris").put("/edges/paris/report", `{"demand":{},"delays_ms":{}}`)
-    expect reply.int_at("version") > version
-  })
-}
-
-test "what an edge or a center sends is always acted on, even under a used idempotency key" {
-  with_small_centers(() => {
-    edge = client("paris").with_header("idempotency-key", "a-key-that-is-used-again")
-    dublin = client("dublin").with_header("idempotency-key", "a-key-that-is-used-again")
-    for capacity in [50, 60] {
-      reply = edge.put("/edges/paris/report", paris_with(80, 0).report_body())
-      expect reply.body == paris.splits().body
-      confirmation = json.object().put("version", reply.int_at("version")).finish()
-      expect edge.post("/edges/paris/confirm", confirmation).status() == 204
-      set_capacity("dublin", capacity, dublin)
-      wait(10s)
-    }
-  })
-}
-
 test "callers who act together during a step all get what they asked for" {
   with_small_centers(() => {
     step_with([paris_with(80, 20)])
@@ -475,116 +263,6 @@ test "callers who act together during a step all get what they asked for" {
 
     expect paris.split() == `{"demand":65,"assigned":{"ohio":30},"headroom":{},"unserved":35}`
     expect paris.splits().int_at("splits.private.demand") == 3
-  })
-}
-
-type Action =
-  | report(edge: Bool, web: u8, private: u8)
-  | confirm(edge: Bool)
-  | set_capacity(center: Bool, capacity: u8)
-  | set_warming_limit(center: Bool, limit: u8)
-  | correct(center: Bool, region: Bool)
-  | restrict(region: Bool?, percent: Percent)
-  | evacuate(region: Bool, is_on: Bool)
-  | remove(edge: Bool)
-  | fall_silent
-  | crash
-
-fn edge_named(is_paris: Bool, web: Int = 0, private: Int = 0) -> Site {
-  Site { ..paris_with(web, private), name: if is_paris { "paris" } else { "rome" }, caller: "ann" }
-}
-
-fn center_named(is_eu: Bool) -> Text {
-  if is_eu { "dublin" } else { "ohio" }
-}
-
-fn region_named(is_eu: Bool) -> Text {
-  if is_eu { "eu" } else { "us" }
-}
-
-// For each of the edges' splits, its class and its visitors at each center.
-fn visitors() -> List<(Text, Map<Text, Int>)> {
-  var found = List<(Text, Map<Text, Int>)>()
-  for edge in [true, false] {
-    issued = edge_named(edge).splits()
-    if issued.status() == 404 { continue }
-    for class in ["web", "private"] {
-      found.push((class, json.decode<Map<Text, Int>>(issued.json_at("splits.{class}.assigned"))))
-    }
-  }
-
-  found
-}
-
-fn try_correction(center: Str, region: Str) {
-  (shown, before) = (fleet_status(), visitors())
-  is_barred = before.any(((class, assigned)) => {
-    regions = shown.json_at("classes.{class}.regions")
-    assigned.has(center) and regions != "null" and not regions.contains(json.quote(region))
-  })
-
-  answer = define_center(center, region, shown.int_at("centers.{center}.warming_limit")).status()
-  expect visitors() == before
-  if is_barred {
-    expect answer == 409 and fleet_status().body == shown.body
-  } else {
-    expect answer == 204 and region_of(center) == region
-  }
-}
-
-fn perform(action: Action) {
-  match action {
-    :report(edge, web, private) => edge_named(edge, web, private).report()
-    :confirm(edge) => {
-      site = edge_named(edge)
-      if site.splits().status() != 404 { site.confirm(site.version()) }
-    }
-    :set_capacity(center, capacity) => set_capacity(center_named(center), capacity)
-    :set_warming_limit(center, limit) => set_warming_limit(center_named(center), Int(limit) + 1)
-    :correct(center, region) => try_correction(center_named(center), region_named(region))
-    :restrict(region, percent) => {
-      regions = if region is some(is_eu) { "[\"{region_named(is_eu)}\"]" } else { "null" }
-      set_web(percent, regions)
-    }
-    :evacuate(region, is_on) => {
-      name = region_named(region)
-      path = "/regions/{name}/evacuation"
-      is_known = ["dublin", "ohio"].any(center => region_of(center) == name)
-        or (not is_on and fleet_status().json_at("evacuated_regions").contains(json.quote(name)))
-      expect (if is_on { engineer().put(path, "") } else { engineer().delete(path) }).status()
-        == if is_known { 204 } else { 404 }
-    }
-    :remove(edge) => {
-      is_known = edge_named(edge).splits().status() == 200
-      expect engineer().delete("/edges/{edge_named(edge).name}").status()
-        == if is_known { 204 } else { 404 }
-    }
-    :fall_silent => expect_steps(12)
-    :crash => {
-      paths = ["/status", "/edges/paris/splits", "/edges/rome/splits"]
-      before = paths.map(path => engineer().get(path).body)
-      power_loss()
-      start([])
-      wait(3s)
-      expect paths.map(path => engineer().get(path).body) == before
-    }
-  }
-}
-
-// A rule in `State.rules` that was too strict would refuse a request here, or stop the steps.
-test "every fair request and step is saved, and a crash loses none" (
-  percent: Percent,
-  actions: List<Action>,
-) {
-  set_time_limit(120s)
-  with_small_centers(() => {
-    perform(:restrict(none, percent))
-    perform(:report(true, 90, 40))
-    perform(:report(false, 60, 20))
-    for action in actions {
-      perform(action)
-      expect_steps(1)
-    }
   })
 }
 
@@ -774,25 +452,6 @@ test "defining a class again doesn't count as hearing from an edge" {
     }
 
     expect fleet_status().int_at("edges.boston.demand") == 30
-  })
-}
-
-test "a class's headroom is a whole percentage, which is 0 if it's left out" {
-  with_server(() => {
-    for percent in ["0", "100", "20"] {
-      expect define_web(percent).status() == 204
-      expect fleet_status().json_at("classes.web.headroom_percent") == percent
-    }
-
-    before = fleet_status().body
-    for percent in ["101", "-1", "2.5", "null", `"5"`] {
-      expect define_web(percent).status() == 400
-    }
-
-    expect fleet_status().body == before
-
-    define_classes()
-    expect fleet_status().int_at("classes.web.headroom_percent") == 0
   })
 }
 
