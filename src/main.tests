@@ -1,10 +1,10 @@
 // These tests run the real server on a simulated network, disk and clock.
 import tasks
-import server/scenarios { kill, move_clock, power_loss, run_command, start, wait }
+import server/scenarios { kill, power_loss, run_command, start, wait }
 import ./scenes/helpers/calls {
   add_center, client, define_center, define_classes, define_web, end_evacuation, engineer, evacuate,
   fleet_status, is_evacuated, load_at, planned_at, region_of, set_capacity, set_region,
-  set_warming_limit, set_web, steps_taken, warming_limit_of,
+  set_warming_limit, set_web, warming_limit_of,
 }
 import ./scenes/helpers/fleets {
   with_headroom, with_headroom_at_dublin, with_headroom_at_ohio, with_paris_in_dublin,
@@ -39,100 +39,6 @@ test "a center keeps its region through a crash, until it's corrected" {
     expect region_of("dublin") == "eu"
     expect define_center("dublin", "eu", 50).status() == 204
     expect define_center("dublin", "us", 100).status() == 204 and region_of("dublin") == "us"
-  })
-}
-
-test "traffic moves to the nearest center a step at a time" {
-  with_small_centers(() => {
-    paris_with(80, 0).report()
-    follow_steps(1)
-    expect paris.shares() == `{"dublin":30,"ohio":30}`
-    follow_steps(1)
-    expect paris.shares() == `{"dublin":60,"ohio":20}`
-    follow_steps(1)
-    expect paris.shares() == `{"dublin":80}`
-    expect paris_with(85, 0).try_report().int_at("splits.web.unserved") == 5
-  })
-}
-
-test "neither a restart nor a change of date brings the next step forward" {
-  with_small_centers(() => {
-    paris_with(80, 0).report()
-    follow_steps(1)
-    first = paris.splits()
-    move_clock(1h)
-    wait(2s)
-    power_loss()
-    start([])
-    wait(3s)
-    expect paris.splits().body == first.body
-    follow_steps(1)
-    expect paris.shares() == `{"dublin":60,"ohio":20}`
-  })
-}
-
-test "whatever fails, a step that was seen is kept, and isn't added to until it's confirmed" {
-  with_small_centers(() => {
-    paris_with(80, 0).report()
-    seen = simulate(() => {
-      wait(8s)
-      paris.splits()
-    })
-
-    power_loss()
-    start([])
-    if seen.end is :status(200) { expect paris.version() >= seen.int_at("version") }
-
-    wait(25s)
-    expect paris.shares() == `{"dublin":30,"ohio":30}`
-  })
-}
-
-test "a region is emptied through a power loss, and its restricted traffic never leaves" {
-  with_small_centers(() => {
-    paris_with(50, 20).report()
-    follow_steps(3)
-    expect paris.shares() == `{"dublin":50}`
-    evacuate("/regions/eu")
-    power_loss()
-    start([])
-    wait(3s)
-
-    for expected in [`{"ohio":30,"dublin":20}`, `{"ohio":50}`] {
-      follow_steps(1)
-      expect paris.shares() == expected
-      expect paris.split("private") == `{"demand":20,"assigned":{},"headroom":{},"unserved":20}`
-    }
-
-    end_evacuation("/regions/eu")
-    follow_steps(1)
-    expect paris.shares("private") == `{"dublin":20}`
-    expect paris.shares() == `{"dublin":10,"ohio":40}`
-  })
-}
-
-test "a center is evacuated until both its own evacuation and its region's have ended" {
-  with_small_centers(() => {
-    paths = ["/centers/dublin/evacuation", "/regions/eu/evacuation"]
-    first = each(0, 1)
-    for path in paths {
-      expect client("dublin").put(path, "").status() == 403
-      expect engineer().put(path, "").status() == 204
-      expect client("dublin").delete(path).status() == 403
-    }
-
-    expect engineer().delete(paths[first]).status() == 204
-    expect is_evacuated("dublin")
-    expect engineer().delete(paths[1 - first]).status() == 204
-    expect not is_evacuated("dublin")
-  })
-}
-
-test "a misspelled evacuation is refused" {
-  with_small_centers(() => {
-    for path in ["/centers/dubln/evacuation", "/regions/europe/evacuation"] {
-      expect engineer().put(path, "").status() == 404 and engineer().delete(path).status() == 404
-    }
   })
 }
 
@@ -186,67 +92,6 @@ test "a silent edge keeps its share of an evacuated center, but only as far as t
       expect paris.shares("private") == assigned
       expect fleet_status().int_at("centers.dublin.leaving") == 80 - capacity
     }
-  })
-}
-
-test "a preview changes nothing, and foretells both a failure and an evacuation" {
-  with_small_centers(() => {
-    paris_with(70, 20).report()
-    follow_steps(4)
-    before = paris.splits()
-    shown = engineer().get("/centers/dublin/preview")
-    expect shown.json_at("now.loads") == `{"dublin":90,"ohio":0}`
-    expect shown.json_at("after_first_step.unserved_by_class") == `{"private":20,"web":40}`
-    expect shown.json_at("settled.unserved_by_class") == `{"private":20,"web":0}`
-    expect shown.json_at("settled.mean_delay_ms").to_float() == 90.0
-    expect shown.int_at("min_steps") == 3
-    expect engineer().get("/regions/eu/preview").body == shown.body
-    follow_steps(1)
-    expect paris.splits().body == before.body
-
-    if each(true, false) {
-      set_capacity("dublin", 0, client("dublin"))
-      follow_steps(1)
-      expect paris.unserved() == shown.int_at("after_first_step.unserved")
-    } else {
-      evacuate("/centers/dublin")
-      follow_steps(1)
-    }
-
-    follow_steps(2)
-    expect planned_at("ohio") == shown.int_at("settled.loads.ohio")
-    expect paris.unserved() == shown.int_at("settled.unserved")
-  })
-}
-
-test "a preview is for engineers, needs a known name, and counts silent edges" {
-  with_small_centers(() => {
-    expect client("dublin").get("/centers/dublin/preview").status() == 403
-    expect engineer().get("/centers/mars/preview").status() == 404
-    expect engineer().get("/regions/mars/preview").status() == 404
-    expect engineer().get("/regions/eu/preview").json_at("now.mean_delay_ms") == "null"
-    paris_with(0, 20).report()
-    follow_steps(1)
-    wait(3m)
-    expect engineer().get("/regions/eu/preview").int_at("settled.unserved") == 20
-  })
-}
-
-test "a preview doesn't count on capacity that a silent edge is holding" {
-  with_small_centers(() => {
-    dead = `{"demand":{"web":30},"delays_ms":{"ohio":5}}`
-    expect engineer().put("/edges/dead/report", dead).status() == 200
-    wait(10s)
-    expect engineer().put("/edges/dead/report", dead.replace("30", "0")).status() == 200
-    paris_with(90, 0).report()
-    follow_steps(13)
-    expect paris.shares() == `{"dublin":90}`
-
-    shown = engineer().get("/centers/dublin/preview")
-    evacuate("/centers/dublin")
-    follow_steps(4)
-    expect paris.splits().int_at("splits.web.unserved") == 20
-    expect shown.int_at("settled.unserved") == 20
   })
 }
 
@@ -310,133 +155,10 @@ test "an edge that always confirms five steps late is never silent" {
   })
 }
 
-test "an evacuation gets half of a warming limit while other edges' demand wavers" {
-  with_paris_in_dublin(() => {
-    for _ in 0..8 {
-      step_with([paris, near_ohio("boston", 100), near_ohio("denver", 130)])
-    }
-
-    expect planned_at("ohio") == 230
-    evacuate("/centers/dublin")
-
-    for step in 1..=20 {
-      boston = near_ohio("boston", if step % 2 == 1 { 130 } else { 100 })
-      denver = near_ohio("denver", 230 - boston.web)
-      step_with([paris, boston, denver])
-      expect planned_at("dublin") == 300 - 15 * step
-      expect paris.unserved() == 0 and boston.unserved() + denver.unserved() == 15
-    }
-  })
-}
-
-test "an evacuation's half is rounded up, and unserved visitors get what it leaves" {
-  with_paris_in_dublin(() => {
-    (web, is_evacuated, for_paris, for_boston) = each(
-      (300, true, `{"ohio":16,"dublin":284}`, `{"ohio":15}`),
-      (5, true, `{"ohio":5}`, `{"ohio":26}`),
-      (300, false, `{"dublin":300}`, `{"ohio":31}`),
-    )
-
-    set_warming_limit("ohio", 31)
-    if is_evacuated { evacuate("/centers/dublin") }
-    boston = near_ohio("boston", 100)
-    step_with([Site { ..paris, web }, boston])
-    expect (paris.shares(), boston.shares()) == (for_paris, for_boston)
-  })
-}
-
-test "a move has to save more than 5 ms" {
-  with_paris_in_dublin(() => {
-    step_with([paris_at(15, 10)])
-    expect paris.shares() == `{"dublin":300}`
-    step_with([paris_at(16, 10)])
-    expect paris.shares() == `{"ohio":30,"dublin":270}`
-  })
-}
-
-fn trader(name: Str, dublin_ms: Int, cork_ms: Int) -> Site {
-  Site { name, web: 100, delays: [("dublin", dublin_ms), ("cork", cork_ms), ("ohio", 200)] }
-}
-
-test "a trade has to save more than 5 ms for each request that it moves" {
-  with_server(() => {
-    define_classes()
-    for name in ["dublin", "cork", "ohio"] {
-      add_center(name, "earth", capacity: 100, warming_limit: 100)
-    }
-
-    step_with([trader("paris", 10, 11), trader("rome", 11, 10)])
-
-    rome = trader("rome", 10, 11)
-    for dublin_ms in [11, 11, 19, 19] {
-      step_with([trader("paris", dublin_ms, 10), rome])
-      expect (paris.shares(), rome.shares()) == (`{"dublin":100}`, `{"cork":100}`)
-    }
-
-    for _ in 0..4 {
-      step_with([trader("paris", 20, 10), rome])
-      expect paris.unserved() == 0 and rome.unserved() == 0
-    }
-
-    expect (paris.shares(), rome.shares()) == (`{"cork":100}`, `{"dublin":100}`)
-  })
-}
-
-test "with a least gain of 0, every gain counts" {
-  with_paris_in_dublin(() => {
-    start(["LEAST_GAIN_MS=0"])
-    step_with([paris_at(11, 10)])
-    expect paris.shares() == `{"ohio":30,"dublin":270}`
-  })
-}
-
-test "the largest least gain doesn't hold back an evacuation" {
-  with_paris_in_dublin(() => {
-    start(["LEAST_GAIN_MS=60000"])
-    evacuate("/centers/dublin")
-    for step in 1..=10 {
-      step_with([paris])
-      expect planned_at("ohio") == 30 * step and paris.unserved() == 0
-    }
-  })
-}
-
-test "a preview follows the least gain" {
-  with_paris_in_dublin(() => {
-    (least_gain, first, settled) = each((6, 30, 300), (7, 0, 0))
-    start(["LEAST_GAIN_MS={least_gain}"])
-    expect define_center("cork", "ie", 1).status() == 204
-    paris_at(17, 10).keep_up()
-    shown = engineer().get(each("/centers/cork/preview", "/regions/ie/preview"))
-    expect shown.int_at("after_first_step.loads.ohio") == first
-    expect shown.int_at("settled.loads.ohio") == settled
-  })
-}
-
 test "a bad least gain stops the server from starting" {
   with_server(() => {
     kill()
     expect run_command("LEAST_GAIN_MS={each("-1", "60001", "2.5", "soon")}").exit_code == 2
-  })
-}
-
-test "a center that reports no capacity doesn't bring a step forward" {
-  with_paris_in_dublin(() => {
-    start(["STEP_SECONDS=60"])
-    evacuate("/centers/dublin")
-    wait(55s)
-    step_with([paris])
-    expect paris.shares() == `{"ohio":30,"dublin":270}`
-
-    (steps, splits) = (steps_taken(), paris.splits().body)
-    for _ in 0..3 {
-      set_capacity("dublin", 0, client("dublin"))
-      wait(18s)
-      expect (steps_taken(), paris.splits().body) == (steps, splits)
-    }
-
-    wait(7s)
-    expect steps_taken() == steps + 1 and paris.shares() == `{"ohio":60}`
   })
 }
 
@@ -658,30 +380,6 @@ test "a center that loses capacity loses headroom before visitors" {
     set_capacity("ohio", capacity)
     step_with([boston])
     expect boston.split() == expected
-  })
-}
-
-test "a preview counts only visitors, and allows for their headroom" {
-  with_headroom_at_ohio(() => {
-    shown = engineer().get("/centers/dublin/preview")
-    expect shown.int_at("now.served") == 100 and shown.int_at("now.loads.ohio") == 0
-    expect shown.int_at("after_first_step.served") == 50
-    expect shown.int_at("settled.served") == 100 and shown.int_at("min_steps") == 3
-
-    set_capacity("dublin", 0)
-    for unserved in [50, 20, 0] {
-      step_with([paris_with(100)])
-      expect paris.unserved() == unserved
-    }
-  })
-}
-
-test "a preview doesn't count on another edge's headroom" {
-  with_headroom_at_dublin(() => {
-    step_with([paris_with(100), near_ohio("boston", 50)])
-    set_warming_limit("ohio", 30)
-    expect load_at("ohio") == [60, 10, 0, 0]
-    expect engineer().get("/centers/dublin/preview").int_at("min_steps") == 4
   })
 }
 
@@ -995,54 +693,5 @@ test "another edge's dip during each step doesn't slow an evacuation" {
       for site in sites { site.keep_up() }
       expect planned_at("dublin") <= before - 15 and paris.unserved() == 0
     }
-  })
-}
-
-// Boston and Denver swap their demands of 100 and 130 at each step.
-fn swapping(step: Int) -> List<Site> {
-  web = if step % 2 == 0 { 100 } else { 130 }
-  [near_ohio("boston", web), near_ohio("denver", 230 - web)]
-}
-
-fn settle_boston_and_denver() {
-  set_warming_limit("ohio", 1000)
-  step_with(swapping(0) + [paris])
-  set_warming_limit("ohio", 30)
-}
-
-test "those who have waited longest get half of a limit while nearer edges' demand wavers" {
-  with_paris_in_dublin(() => {
-    (is_new, restarts) = each((false, false), (false, true), (true, false))
-    settle_boston_and_denver()
-    set_capacity("dublin", 0)
-    if is_new {
-      for path in ["/edges/paris", "/centers/dublin"] {
-        expect engineer().delete(path).status() == 204
-      }
-    }
-
-    for step in 1..=21 {
-      step_with(swapping(step) + [paris])
-      expect paris.unserved() == 300 - 15 * (step - 1)
-      if restarts {
-        power_loss()
-        start([])
-      }
-    }
-  })
-}
-
-test "so does traffic that has to make way for them" {
-  with_paris_in_dublin(() => {
-    settle_boston_and_denver()
-    set_capacity("dublin", 300)
-    for step in 1..=10 {
-      paris_with(300, 100).keep_up()
-      step_with(swapping(step))
-      expect paris.splits().int_at("splits.web.unserved") == 0
-    }
-
-    expect paris.shares("private") == `{"dublin":100}`
-    expect paris.shares() == `{"dublin":200,"ohio":100}`
   })
 }

@@ -1,0 +1,57 @@
+// The first call of the unserved visitors who have waited longest.
+import server/scenarios { power_loss, start }
+import ./helpers/calls { engineer, set_capacity, set_warming_limit }
+import ./helpers/fleets { with_paris_in_dublin }
+import ./helpers/sites { Site, near_ohio, paris, paris_with }
+import ./helpers/steps { step_with }
+
+with scenarios
+
+// Boston and Denver swap their demands of 100 and 130 at each step.
+fn swapping(step: Int) -> List<Site> {
+  web = if step % 2 == 0 { 100 } else { 130 }
+  [near_ohio("boston", web), near_ohio("denver", 230 - web)]
+}
+
+fn settle_boston_and_denver() {
+  set_warming_limit("ohio", 1000)
+  step_with(swapping(0) + [paris])
+  set_warming_limit("ohio", 30)
+}
+
+test "those who have waited longest get half of a limit while nearer edges' demand wavers" {
+  with_paris_in_dublin(() => {
+    (is_new, restarts) = each((false, false), (false, true), (true, false))
+    settle_boston_and_denver()
+    set_capacity("dublin", 0)
+    if is_new {
+      for path in ["/edges/paris", "/centers/dublin"] {
+        expect engineer().delete(path).status() == 204
+      }
+    }
+
+    for step in 1..=21 {
+      step_with(swapping(step) + [paris])
+      expect paris.unserved() == 300 - 15 * (step - 1)
+      if restarts {
+        power_loss()
+        start([])
+      }
+    }
+  })
+}
+
+test "so does traffic that has to make way for them" {
+  with_paris_in_dublin(() => {
+    settle_boston_and_denver()
+    set_capacity("dublin", 300)
+    for step in 1..=10 {
+      paris_with(300, 100).keep_up()
+      step_with(swapping(step))
+      expect paris.splits().int_at("splits.web.unserved") == 0
+    }
+
+    expect paris.shares("private") == `{"dublin":100}`
+    expect paris.shares() == `{"dublin":200,"ohio":100}`
+  })
+}
