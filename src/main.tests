@@ -24,3 +24,10 @@ test "a bad least gain stops the server from starting" {
     expect run_command("LEAST_GAIN_MS={each("-1", "60001", "2.5", "soon")}").exit_code == 2
   })
 }
+
+test "the server doesn't start with a token that's used twice, or with no pause between steps" {
+  with_server(() => {
+    kill()
+    expect run_command(each("EDGE_TOKENS=paris:{token_of("ann")}", "STEP_SECONDS=0")).exit_code == 2
+  })
+}

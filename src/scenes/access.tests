@@ -63,3 +63,7 @@ test "no edge or center may use an engineer's route, even on itself" {
     expect fleet_status().body == before
   })
 }
+
+test "the health check needs no token" {
+  with_server(() => expect anonymous().get("/healthz").status() == 200)
+}

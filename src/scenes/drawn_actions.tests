@@ -3,8 +3,7 @@ import json
 import server/scenarios { power_loss, start, wait }
 import ../topology { Percent }
 import ./helpers/calls {
-  define_center, engineer, evacuate, fleet_status, region_of, set_capacity, set_warming_limit,
-  set_web,
+  define_center, engineer, fleet_status, region_of, set_capacity, set_warming_limit, set_web,
 }
 import ./helpers/fleets { with_small_centers }
 import ./helpers/sites { Site, paris_with }

@@ -1,10 +1,11 @@
 // Emptying a center or a region.
 import server/scenarios { power_loss, start, wait }
 import ./helpers/calls {
-  client, end_evacuation, engineer, evacuate, is_evacuated, planned_at, set_warming_limit,
+  add_center, client, end_evacuation, engineer, evacuate, is_evacuated, planned_at,
+  set_warming_limit,
 }
-import ./helpers/fleets { with_paris_in_dublin, with_small_centers }
-import ./helpers/sites { Site, near_ohio, paris, paris_with }
+import ./helpers/fleets { with_centers, with_paris_in_dublin, with_small_centers }
+import ./helpers/sites { Site, near_ohio, paris, paris_near_cork, paris_with }
 import ./helpers/steps { follow_steps, step_with }
 
 with scenarios
@@ -100,5 +101,31 @@ test "the largest least gain doesn't hold back an evacuation" {
       step_with([paris])
       expect planned_at("ohio") == 30 * step and paris.unserved() == 0
     }
+  })
+}
+
+test "a center that's added to an evacuated region gets nothing until the evacuation ends" {
+  with_centers(capacity: 1000, warming_limit: 1000, () => {
+    step_with([paris_with(100)])
+    evacuate("/regions/eu")
+    add_center("cork", "eu", capacity: 1000, warming_limit: 1000)
+    site = paris_near_cork(cork_ms: 5)
+    site.keep_up()
+    expect is_evacuated("cork")
+    step_with([site])
+    expect paris.shares() == `{"ohio":100}`
+    end_evacuation("/regions/eu")
+    step_with([site])
+    expect paris.shares() == `{"cork":100}`
+  })
+}
+
+test "an evacuation that's sent again with its idempotency key doesn't start again" {
+  with_paris_in_dublin(() => {
+    keyed = engineer().with_header("idempotency-key", "evacuate-dublin-0001")
+    expect keyed.put("/centers/dublin/evacuation", "").status() == 204 and is_evacuated("dublin")
+    end_evacuation("/centers/dublin")
+    expect keyed.put("/centers/dublin/evacuation", "").status() == 204
+    expect not is_evacuated("dublin")
   })
 }

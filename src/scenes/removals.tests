@@ -59,3 +59,9 @@ test "an edge that comes back with no demand gets a newer version" {
     expect reply.int_at("version") > version
   })
 }
+
+test "an unknown edge, center or class can't be removed" {
+  with_small_centers(() => {
+    expect engineer().delete(each("/edges/mars", "/centers/mars", "/classes/mars")).status() == 404
+  })
+}

@@ -3,11 +3,12 @@ import json
 import server/scenarios { wait }
 import ../main { with_server }
 import ./helpers/calls {
-  client, define_center, define_classes, define_web, engineer, fleet_status, set_capacity,
+  add_center, client, define_center, define_classes, define_web, engineer, fleet_status,
+  set_capacity, steps_taken,
 }
-import ./helpers/fleets { with_small_centers }
-import ./helpers/sites { paris, paris_with }
-import ./helpers/steps { follow_steps }
+import ./helpers/fleets { with_centers, with_small_centers }
+import ./helpers/sites { paris, paris_near_cork, paris_with }
+import ./helpers/steps { follow_steps, step_with }
 
 with scenarios
 
@@ -124,5 +125,27 @@ test "the status shows traffic that's on the move, and who hasn't confirmed it" 
     expect shown.json_at("classes")
       == `{"private":{"regions":["eu"],"headroom_percent":0},"web":{"regions":null,"headroom_percent":0}}`
     expect client("paris").get("/status").status() == 403
+  })
+}
+
+test "a delay to an unknown center is ignored, until it's reported again once there is one" {
+  with_centers(capacity: 1000, warming_limit: 1000, () => {
+    step_with([paris_with(100)])
+    site = paris_near_cork(cork_ms: 1)
+    site.keep_up()
+    add_center("cork", "eu", capacity: 1000, warming_limit: 1000)
+    follow_steps(2)
+    expect steps_taken() == 3 and paris.shares() == `{"dublin":100}`
+    step_with([site])
+    expect paris.shares() == `{"cork":100}`
+  })
+}
+
+test "a center's name and its region may each have 40 letters, and no more" {
+  with_server(() => {
+    (longest, too_long) = ("a".repeat(40), "a".repeat(41))
+    expect define_center(longest, longest, 1000).status() == 204
+    expect define_center(too_long, longest, 1000).status() == 404
+    expect define_center(longest, too_long, 1000).status() == 400
   })
 }

@@ -1,6 +1,7 @@
 // The first call of the unserved visitors who have waited longest.
 import server/scenarios { power_loss, start }
-import ./helpers/calls { engineer, set_capacity, set_warming_limit }
+import ../main { with_server }
+import ./helpers/calls { add_center, define_classes, engineer, set_capacity, set_warming_limit }
 import ./helpers/fleets { with_paris_in_dublin }
 import ./helpers/sites { Site, near_ohio, paris, paris_with }
 import ./helpers/steps { step_with }
@@ -53,5 +54,43 @@ test "so does traffic that has to make way for them" {
 
     expect paris.shares("private") == `{"dublin":100}`
     expect paris.shares() == `{"dublin":200,"ohio":100}`
+  })
+}
+
+const perth = Site { name: "perth", web: 100, delays: [("ohio", 200)] }
+const lima = Site { name: "lima", web: 100, delays: [("ohio", 100)] }
+
+// Ohio is the only center, and has no capacity. Perth has waited for two steps, and Lima for one.
+fn with_perth_ahead_of_lima(scene: fn()) {
+  with_server(() => {
+    define_classes()
+    add_center("ohio", "us", capacity: 0, warming_limit: 30)
+    step_with([perth])
+    step_with([perth, lima])
+    scene()
+  })
+}
+
+// Boston first reports, and Ohio gets capacity. Returns what a step gives Perth, Lima and Boston.
+fn open_ohio() -> List<Int> {
+  sites = [perth, lima, Site { name: "boston", web: 100, delays: [("ohio", 10)] }]
+  set_capacity("ohio", 1000)
+  step_with(sites)
+  sites.map(site => site.web - site.unserved())
+}
+
+test "an edge's wait starts again once it has had nobody unserved" {
+  with_perth_ahead_of_lima(() => {
+    has_dipped = each(false, true)
+    if has_dipped { Site { ..perth, web: 0 }.report() }
+    expect open_ohio() == if has_dipped { [0, 15, 15] } else { [15, 0, 15] }
+  })
+}
+
+test "an edge keeps its wait through a silence" {
+  with_perth_ahead_of_lima(() => {
+    for _ in 0..12 { step_with([lima]) }
+    expect perth.is_silent()
+    expect open_ohio() == [15, 0, 15]
   })
 }

@@ -25,6 +25,10 @@ pub fn paris_at(dublin_ms: Int, ohio_ms: Int) -> Site {
   Site { ..paris, delays: [("dublin", dublin_ms), ("ohio", ohio_ms)] }
 }
 
+pub fn paris_near_cork(cork_ms: Int) -> Site {
+  Site { ..paris_with(100), delays: paris.delays + [("cork", cork_ms)] }
+}
+
 pub fn near_dublin(name: Str, web: Int) -> Site { Site { name, web, delays: [("dublin", 10)] } }
 
 pub fn near_ohio(name: Str, web: Int) -> Site { Site { name, web, delays: [("ohio", 20)] } }
