@@ -1,14 +1,8 @@
 import random
-import ./fixtures { confirm, fleet_of, report, step_to, want_headroom }
+import ./fixtures { Runner, confirm, confirm_all, fleet_of, report, step_to, want_headroom }
 import ./topology { Rate }
 
-// Takes a step, and makes these calls after it has been planned.
-fn step_during(edit fleet: Fleet, calls: fn(edit Fleet)) {
-  proposal = planner.next_step(fleet, 5)
-  calls(edit fleet)
-  plan = complete(fleet, proposal, 5)
-  fleet.step(plan)
-}
+const runner = Runner { least_gain: 5 }
 
 fn keep_up_near_ohio(edit fleet: Fleet, name: Str, web: Rate) {
   report(edit fleet, name, [("web", web)], [("ohio", 10)])
@@ -21,7 +15,7 @@ fn paris_and_boston() -> Fleet {
   report(edit fleet, "paris", [("web", 300)], [("dublin", 10), ("ohio", 90)])
   keep_up_near_ohio(edit fleet, "boston", 100)
   step_to(edit fleet, [("paris", "web", "dublin", 300), ("boston", "web", "ohio", 100)])
-  for name in ["paris", "boston"] { confirm(edit fleet, name) }
+  confirm_all(edit fleet)
   fleet.topology.centers["ohio"].warming_limit = 30
   fleet
 }
@@ -36,7 +30,7 @@ test "nobody is moved off a center that recovered during the step, or only its e
   var fleet = paris_and_boston()
   (capacity, expected) = each((300, (300, 0, 0)), (260, (260, 30, 10)))
   fleet.topology.centers["dublin"].capacity = 0
-  step_during(edit fleet, it => it.topology.centers["dublin"].capacity = capacity)
+  runner.step_during(edit fleet, it => it.topology.centers["dublin"].capacity = capacity)
   expect paris(fleet) == expected
 }
 
@@ -45,7 +39,7 @@ test "an evacuation gets half of the room that a confirmation frees during the s
   keep_up_near_ohio(edit fleet, "boston", 500)
   step_to(edit fleet, [("boston", "web", "ohio", each(110, 130))])
   fleet.topology.centers["dublin"].is_evacuated = true
-  step_during(edit fleet, it => confirm(edit it, "boston"))
+  runner.step_during(edit fleet, it => confirm(edit it, "boston"))
   expect paris(fleet) == (285, 15, 0) and fleet.edges["boston"].arriving("ohio") == 15
 }
 
@@ -54,7 +48,7 @@ test "evacuated visitors aren't dropped if capacity for them comes during the st
   fleet.topology.centers["ohio"].capacity = 100
   fleet.topology.centers["dublin"].is_evacuated = true
   is_raised = each(true, false)
-  step_during(edit fleet, it => if is_raised {
+  runner.step_during(edit fleet, it => if is_raised {
     it.topology.centers["ohio"].capacity = 200
   } else {
     keep_up_near_ohio(edit it, "boston", 0)
@@ -71,16 +65,11 @@ test "an evacuation finishes, though another edge's headroom comes and goes duri
   (between, during) = each((80, 100), (100, 80))
   for _ in 0..3 {
     keep_up_near_ohio(edit fleet, "boston", between)
-    step_during(edit fleet, it => keep_up_near_ohio(edit it, "boston", during))
+    runner.step_during(edit fleet, it => keep_up_near_ohio(edit it, "boston", during))
     confirm(edit fleet, "paris")
   }
 
   expect paris(fleet) == (0, 100 - during, 200 + during)
-}
-
-fn step_and_confirm(edit fleet: Fleet) {
-  step_during(edit fleet, _ => {})
-  for name in fleet.edges.keys() { confirm(edit fleet, name) }
 }
 
 test "a failed center's visitors are served, though forty nearer edges waver by 3%" {
@@ -90,7 +79,7 @@ test "a failed center's visitors are served, though forty nearer edges waver by 
     report(edit fleet, "e{i}", [("web", 1000)], [("ohio", 10 + i)])
   }
 
-  step_and_confirm(edit fleet)
+  runner.run(edit fleet, 1)
   expect paris(fleet) == (10_000, 0, 0)
 
   fleet.topology.centers["ohio"].warming_limit = 300
@@ -101,7 +90,7 @@ test "a failed center's visitors are served, though forty nearer edges waver by 
       report(edit fleet, "e{i}", [("web", 970 + rng.below(61))], [("ohio", 10 + i)])
     }
 
-    step_and_confirm(edit fleet)
+    runner.run(edit fleet, 1)
   }
 
   expect paris(fleet) == (0, 10_000, 0)
@@ -111,12 +100,12 @@ test "delay decides who gets capacity that one step uses up, however long others
   var fleet = paris_and_boston()
   fleet.topology.centers["dublin"].capacity = 0
   fleet.topology.centers["ohio"].capacity = 100
-  step_and_confirm(edit fleet)
+  runner.run(edit fleet, 1)
 
   (capacity, for_paris) = each((130, 0), (131, 15))
   fleet.topology.centers["ohio"].capacity = capacity
   keep_up_near_ohio(edit fleet, "boston", 500)
-  step_and_confirm(edit fleet)
+  runner.run(edit fleet, 1)
   expect paris(fleet) == (0, for_paris, 300 - for_paris) and fleet.planned("ohio") == 130
 }
 
@@ -126,13 +115,13 @@ test "the longest waiting get half of what an evacuation leaves, and pass on wha
   fleet.topology.centers["ohio"].capacity = 100
   for (name, demand) in [("lima", web), ("perth", 50)] {
     report(edit fleet, name, [("web", demand)], [("ohio", 200)])
-    step_and_confirm(edit fleet)
+    runner.run(edit fleet, 1)
   }
 
   fleet.topology.centers["ohio"].capacity = 1000
   fleet.topology.centers["dublin"].is_evacuated = true
   keep_up_near_ohio(edit fleet, "denver", 50)
-  step_and_confirm(edit fleet)
+  runner.run(edit fleet, 1)
   expect paris(fleet) == (285, 15, 0)
   expect ["lima", "perth", "denver"].map(name => fleet.edges[name].planned("ohio")) == expected
 }

@@ -1,6 +1,8 @@
-// Helpers that set up a fleet, for the tests of steps and plans.
+// Helpers that set up a fleet and step it, for the tests of steps and plans.
+import ./dispatch
 import ./edge { DelayMs, Edge }
 import ./fleet { Fleet, Plan }
+import ./planner
 import ./split { Allotment }
 import ./topology { Center, Class, Name, Percent, Rate, Topology }
 
@@ -39,6 +41,10 @@ pub fn confirm(edit fleet: Fleet, name: Str) {
   edge.mark_heard(fleet.steps_taken)
 }
 
+pub fn confirm_all(edit fleet: Fleet) {
+  for name in fleet.edges.keys() { confirm(edit fleet, name) }
+}
+
 // Each share is an edge, a class, a center and a rate.
 pub fn step_to(edit fleet: Fleet, shares: [(Text, Text, Text, Rate)]) {
   var plan: Plan = Map()
@@ -61,4 +67,28 @@ pub fn grant(edit fleet: Fleet, name: Str, class: Str, center: Str, rate: Rate) 
   edge.issue(edge.fit(edge.demand(), wanted, fleet.topology))
   expect edge.splits[class].headroom_at(center) == rate
   confirm(edit fleet, name)
+}
+
+// Takes whole steps, as the server does.
+pub data Runner { least_gain: DelayMs }
+
+// Takes a step, and makes these calls after it has been planned.
+pub fn Runner.step_during(self, edit fleet: Fleet, calls: fn(edit Fleet)) {
+  proposal = planner.next_step(fleet, @least_gain)
+  calls(edit fleet)
+  plan = dispatch.complete(fleet, proposal, @least_gain)
+  fleet.step(plan)
+}
+
+pub fn Runner.step(self, edit fleet: Fleet) {
+  @step_during(edit fleet, _ => {})
+}
+
+// Takes steps that every edge confirms, and returns the centers' loads after each.
+pub fn Runner.run(self, edit fleet: Fleet, steps: Size) -> ignorable List<List<Int>> {
+  List.filled_by(steps, _ => {
+    @step(edit fleet)
+    confirm_all(edit fleet)
+    fleet.topology.centers.map((name, _) => fleet.planned(name))
+  })
 }

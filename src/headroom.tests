@@ -1,19 +1,6 @@
-import ./fixtures { confirm, fleet_of, grant, report, step_to, want_headroom }
-import ./dispatch
-import ./planner { Proposal }
+import ./fixtures { Runner, confirm, fleet_of, grant, report, step_to, want_headroom }
 
-fn apply(edit fleet: Fleet, proposal: Proposal) {
-  plan = dispatch.complete(fleet, proposal, 5)
-  fleet.step(plan)
-}
-
-// Takes steps that every edge confirms.
-fn run(edit fleet: Fleet, steps: Int) {
-  for _ in 0..steps {
-    apply(edit fleet, planner.next_step(fleet, 5))
-    for name in fleet.edges.keys() { confirm(edit fleet, name) }
-  }
-}
+const runner = Runner { least_gain: 5 }
 
 fn headroom_of(fleet: Fleet, name: Str) -> List<Int> {
   fleet.topology.centers.map((center, _) => fleet.edges[name].headroom(center))
@@ -28,11 +15,11 @@ test "those whom a center can't satisfy ask their next nearest, after those who 
   report(edit fleet, "paris", [("web", 100)], [("cork", 10), ("dublin", 20), ("ohio", 90)])
   report(edit fleet, "rome", [("web", 300)], [("cork", 10), ("ohio", 90)])
   report(edit fleet, "oslo", [("private", 50)], [("dublin", 20), ("ohio", 10)])
-  run(edit fleet, 1)
+  runner.run(edit fleet, 1)
   want_headroom(edit fleet, 20)
   fleet.topology.centers["cork"].capacity = 420
   fleet.topology.centers["dublin"].warming_limit = 14
-  run(edit fleet, 1)
+  runner.run(edit fleet, 1)
   expect fleet.edges.keys().map(name => headroom_of(fleet, name))
     == [[5, 4, 11], [15, 0, 45], [0, 10, 0]]
 }
@@ -41,7 +28,7 @@ test "equal delays go by name" {
   var fleet = three_centers()
   want_headroom(edit fleet, 20)
   report(edit fleet, "azores", [("web", 101)], [("ohio", 40), ("dublin", 40), ("cork", 41)])
-  run(edit fleet, 2)
+  runner.run(edit fleet, 2)
   expect headroom_of(fleet, "azores") == [0, 21, 0]
 }
 
@@ -51,7 +38,7 @@ test "none is taken back just to give others headroom" {
   fleet.topology.centers["ohio"].warming_limit = 20
   for name in ["boston", "denver"] {
     report(edit fleet, name, [("web", 100)], [("ohio", 20)])
-    run(edit fleet, 8)
+    runner.run(edit fleet, 8)
   }
 
   expect (headroom_of(fleet, "boston"), headroom_of(fleet, "denver")) == ([0, 0, 20], [0, 0, 0])
@@ -60,12 +47,10 @@ test "none is taken back just to give others headroom" {
 test "headroom takes no room from visitors, even if there's less than when the step was planned" {
   var fleet = three_centers()
   report(edit fleet, "boston", [("web", 100)], [("ohio", 20)])
-  run(edit fleet, 1)
+  runner.run(edit fleet, 1)
   want_headroom(edit fleet, 20)
   report(edit fleet, "denver", [("web", 25)], [("ohio", 20)])
-  proposal = planner.next_step(fleet, 5)
-  fleet.topology.centers["ohio"].warming_limit = 30
-  apply(edit fleet, proposal)
+  runner.step_during(edit fleet, it => it.topology.centers["ohio"].warming_limit = 30)
   expect fleet.edges["denver"].splits["web"].unserved == 0 and fleet.headroom("ohio") == 5
 }
 
@@ -73,11 +58,11 @@ test "the slowest headroom moves first, into what's left once others have what t
   var fleet = three_centers()
   report(edit fleet, "paris", [("web", 100)], [("cork", 10), ("dublin", 20), ("ohio", 90)])
   report(edit fleet, "rome", [("web", 50)], [("cork", 10)])
-  run(edit fleet, 1)
+  runner.run(edit fleet, 1)
   want_headroom(edit fleet, 20)
   for center in ["dublin", "ohio"] { grant(edit fleet, "paris", "web", center, 10) }
   fleet.topology.centers["cork"].warming_limit = 23
-  run(edit fleet, 1)
+  runner.run(edit fleet, 1)
   expect (headroom_of(fleet, "paris"), headroom_of(fleet, "rome")) == ([13, 7, 0], [10, 0, 0])
 }
 
@@ -85,12 +70,12 @@ test "headroom doesn't speed up a move or an evacuation" {
   var fleet = three_centers()
   want_headroom(edit fleet, 20)
   report(edit fleet, "paris", [("web", 100)], [("dublin", 10), ("ohio", 90)])
-  run(edit fleet, 1)
+  runner.run(edit fleet, 1)
   report(edit fleet, "paris", [("web", 100)], [("dublin", 90), ("ohio", 10)])
   grant(edit fleet, "paris", "web", "ohio", 20)
   fleet.topology.centers["ohio"].warming_limit = 30
   fleet.topology.centers["dublin"].is_evacuated = each(false, true)
-  run(edit fleet, 1)
+  runner.run(edit fleet, 1)
   expect fleet.edges["paris"].splits["web"].rate_to("ohio") == 30
   expect headroom_of(fleet, "paris") == [0, 0, 20]
 }
@@ -99,13 +84,14 @@ test "visitors who use headroom while a step is being planned keep their place" 
   var fleet = three_centers()
   want_headroom(edit fleet, 20)
   report(edit fleet, "paris", [("web", 100)], [("dublin", 10), ("ohio", 90)])
-  run(edit fleet, 1)
+  runner.run(edit fleet, 1)
   report(edit fleet, "rome", [("web", 25)], [("dublin", 10)])
   fleet.topology.centers["dublin"].capacity = 130
-  proposal = planner.next_step(fleet, 5)
-  report(edit fleet, "paris", [("web", 115)], [("dublin", 10), ("ohio", 90)])
-  fleet.topology.centers["dublin"].is_evacuated = each(false, true)
-  apply(edit fleet, proposal)
+  runner.step_during(edit fleet, it => {
+    report(edit it, "paris", [("web", 115)], [("dublin", 10), ("ohio", 90)])
+    it.topology.centers["dublin"].is_evacuated = each(false, true)
+  })
+
   expect fleet.edges["paris"].splits["web"].unserved == 0
 }
 
@@ -119,11 +105,11 @@ test "headroom gives way to visitors who would lower their delay, and is asked f
   want_headroom(edit fleet, 20)
   report(edit fleet, "paris", [("web", 100)], [("dublin", 10), ("cork", 90)])
   report(edit fleet, "rome", [("web", 15)], [("ohio", 90)])
-  run(edit fleet, 1)
+  runner.run(edit fleet, 1)
   report(edit fleet, "rome", [("web", 15)], [("dublin", 10), ("ohio", 90)])
-  run(edit fleet, 1)
+  runner.run(edit fleet, 1)
   expect headroom_of(fleet, "paris") == [15, 5, 0] and served_at(fleet, "rome", "dublin") == 0
-  run(edit fleet, 1)
+  runner.run(edit fleet, 1)
   expect headroom_of(fleet, "paris") == [15, 5, 0] and served_at(fleet, "rome", "dublin") == 15
 }
 
@@ -138,7 +124,7 @@ test "headroom gives way to a trade, whether it fills the two centers or their d
       or fleet.edges.is_empty()
     report(edit fleet, "paris", [("web", 100)], [(near, 10), (far, 50), ("ohio", 90)])
     report(edit fleet, "rome", [("web", 100)], [(near, 50), (far, 10), ("ohio", 90)])
-    run(edit fleet, 12)
+    runner.run(edit fleet, 12)
     expect served_at(fleet, "paris", near) == 100 and served_at(fleet, "rome", far) == 100
     expect headroom_of(fleet, "paris").sum() == 20 and headroom_of(fleet, "rome").sum() == 20
   }
@@ -149,13 +135,13 @@ test "headroom stays out of the capacity that an evacuation will need later" {
   fleet.topology.centers["ohio"].capacity = 150
   report(edit fleet, "boston", [("web", 45)], [("ohio", 20)])
   report(edit fleet, "paris", [("web", 100)], [("dublin", 10), ("ohio", 90)])
-  run(edit fleet, 1)
+  runner.run(edit fleet, 1)
   want_headroom(edit fleet, 20)
   grant(edit fleet, "boston", "web", "ohio", 9)
   fleet.topology.centers["ohio"].warming_limit = 30
   fleet.topology.centers["dublin"].is_evacuated = true
   for moved in [30, 60, 90, 100, 100] {
-    run(edit fleet, 1)
+    runner.run(edit fleet, 1)
     expect served_at(fleet, "paris", "ohio") == moved and fleet.headroom("ohio") == 5
   }
 }
@@ -167,7 +153,7 @@ fn two_in_dublin() -> Fleet {
     report(edit fleet, name, [("web", 30)], [("dublin", 10), ("ohio", 90)])
   }
 
-  run(edit fleet, 1)
+  runner.run(edit fleet, 1)
   want_headroom(edit fleet, 50)
   fleet
 }
@@ -181,7 +167,7 @@ test "a failed center's visitors use their headroom before they take any warming
   for name in ["paris", "rome"] { grant(edit fleet, name, "web", "ohio", 15) }
   fleet.topology.centers["ohio"].warming_limit = 30
   fleet.topology.centers["dublin"].capacity = 0
-  run(edit fleet, 1)
+  runner.run(edit fleet, 1)
   expect unserved(fleet) == [0, 0]
 }
 
@@ -191,7 +177,7 @@ test "a center sheds first those who have headroom elsewhere, and only as many a
   grant(edit fleet, name, "web", "ohio", 15)
   fleet.topology.centers["ohio"].warming_limit = 1
   fleet.topology.centers["dublin"].capacity = 50
-  run(edit fleet, 1)
+  runner.run(edit fleet, 1)
   expect unserved(fleet) == [0, 0] and served_at(fleet, name, "ohio") == 10
 }
 
@@ -209,8 +195,8 @@ test "those who lose their place don't use headroom that would cost another visi
   fleet.topology.centers["ohio"].capacity = 45
   fleet.steps_taken += 1
   confirm(edit fleet, "boston")  // It would be the first to give way.
-  run(edit fleet, 1)
+  runner.run(edit fleet, 1)
   expect served_at(fleet, "boston", "ohio") == 40 and fleet.planned("ohio") <= 45
-  run(edit fleet, 1)
+  runner.run(edit fleet, 1)
   expect served_at(fleet, "boston", "ohio") == 40 and unserved(fleet).sum() == 55
 }

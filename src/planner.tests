@@ -1,21 +1,8 @@
 import random
-import ./fixtures { confirm, fleet_of, report, step_to, want_headroom }
-import ./dispatch
+import ./fixtures { Runner, confirm, confirm_all, fleet_of, report, step_to, want_headroom }
 import ./topology { Center, Percent, Rate }
 
-fn step(edit fleet: Fleet, least_gain: DelayMs = 0) {
-  plan = dispatch.complete(fleet, next_step(fleet, least_gain), least_gain)
-  fleet.step(plan)
-}
-
-// Takes steps that every edge confirms, and returns the centers' loads after each.
-fn run(edit fleet: Fleet, steps: Size, least_gain: DelayMs = 0) -> List<List<Int>> {
-  List.filled_by(steps, _ => {
-    step(edit fleet, least_gain)
-    for name in fleet.edges.keys() { confirm(edit fleet, name) }
-    fleet.topology.centers.map((name, _) => fleet.planned(name))
-  })
-}
+const runner = Runner { least_gain: 0 }
 
 fn paris_reports(edit fleet: Fleet, web: Int, private: Int) {
   report(edit fleet, "paris", [("web", web), ("private", private)], [("dublin", 10), ("ohio", 90)])
@@ -26,56 +13,56 @@ fn two_centers() -> Fleet { fleet_of([("dublin", "eu", 100), ("ohio", "us", 100)
 test "a slower center helps out while the nearest warms up" {
   var fleet = two_centers()
   paris_reports(edit fleet, 100, 0)
-  expect run(edit fleet, 5) == [[30, 30], [60, 40], [90, 10], [100, 0], [100, 0]]
+  expect runner.run(edit fleet, 5) == [[30, 30], [60, 40], [90, 10], [100, 0], [100, 0]]
 }
 
 test "other traffic moves out of a full center before restricted traffic moves in" {
   var fleet = two_centers()
   paris_reports(edit fleet, 100, 0)
-  _ = run(edit fleet, 4)
+  runner.run(edit fleet, 4)
   paris_reports(edit fleet, 100, 50)
-  expect run(edit fleet, 4) == [[70, 30], [80, 50], [100, 50], [100, 50]]
+  expect runner.run(edit fleet, 4) == [[70, 30], [80, 50], [100, 50], [100, 50]]
 }
 
 test "a center that loses capacity is relieved in one step" {
   var fleet = two_centers()
   paris_reports(edit fleet, 100, 0)
-  _ = run(edit fleet, 4)
+  runner.run(edit fleet, 4)
   fleet.topology.centers["dublin"].capacity = 20
-  expect run(edit fleet, 3) == [[20, 30], [20, 60], [20, 80]]
+  expect runner.run(edit fleet, 3) == [[20, 30], [20, 60], [20, 80]]
 }
 
 test "a center that fails takes nobody's place at a healthy one" {
   var fleet = two_centers()
   paris_reports(edit fleet, 100, 0)
   report(edit fleet, "lima", [("web", 100)], [("ohio", 120)])
-  expect run(edit fleet, 8)[7] == [100, 100]
+  expect runner.run(edit fleet, 8)[7] == [100, 100]
   fleet.topology.centers["dublin"].capacity = 0
-  expect run(edit fleet, 2) == [[0, 100], [0, 100]]
+  expect runner.run(edit fleet, 2) == [[0, 100], [0, 100]]
   expect fleet.edges["lima"].planned("ohio") == 100
 }
 
 test "steps wait for an edge to confirm" {
   var fleet = two_centers()
   paris_reports(edit fleet, 100, 0)
-  for _ in 0..3 { step(edit fleet) }
+  for _ in 0..3 { runner.step(edit fleet) }
   expect (fleet.planned("dublin"), fleet.planned("ohio")) == (30, 30)
 }
 
 test "an evacuation goes at the pace that the others warm up, and drops nobody" {
   var fleet = two_centers()
   paris_reports(edit fleet, 100, 0)
-  _ = run(edit fleet, 4)
+  runner.run(edit fleet, 4)
   fleet.topology.evacuated_regions.add("eu")
-  expect run(edit fleet, 4) == [[70, 30], [40, 60], [10, 90], [0, 100]]
+  expect runner.run(edit fleet, 4) == [[70, 30], [40, 60], [10, 90], [0, 100]]
 }
 
 test "every center that has room helps to empty an evacuated one" {
   var fleet = fleet_of([("dublin", "eu", 100), ("lulea", "eu", 100), ("ohio", "us", 100)], 30)
   report(edit fleet, "paris", [("web", 100)], [("dublin", 10), ("lulea", 30), ("ohio", 90)])
-  _ = run(edit fleet, 4)
+  runner.run(edit fleet, 4)
   fleet.topology.centers["dublin"].is_evacuated = true
-  expect run(edit fleet, 4) == [[40, 30, 30], [0, 60, 40], [0, 90, 10], [0, 100, 0]]
+  expect runner.run(edit fleet, 4) == [[40, 30, 30], [0, 60, 40], [0, 90, 10], [0, 100, 0]]
 }
 
 test "delays that waver by a millisecond don't hold up an evacuation" {
@@ -85,7 +72,7 @@ test "delays that waver by a millisecond don't hold up an evacuation" {
   )
   report(edit fleet, "paris", [("private", 60)], [("dublin", 10), ("lulea", 30)])
   report(edit fleet, "oslo", [("web", 60)], [("lulea", 10), ("ohio", 90)])
-  expect run(edit fleet, 6)[5] == [60, 60, 0, 0]
+  expect runner.run(edit fleet, 6)[5] == [60, 60, 0, 0]
 
   // Oslo has to move to Ohio to make way for Paris, but Dallas or Omaha always wants to as well.
   for turn in 0..10 {
@@ -93,7 +80,7 @@ test "delays that waver by a millisecond don't hold up an evacuation" {
     report(edit fleet, "dallas", [("web", 60)], [("ohio", a), ("utah", b)])
     report(edit fleet, "omaha", [("web", 60)], [("ohio", b), ("utah", a)])
     if turn == 4 { fleet.topology.centers["dublin"].is_evacuated = true }
-    _ = run(edit fleet, 1)
+    runner.run(edit fleet, 1)
   }
 
   expect fleet.edges["paris"].planned("lulea") == 60
@@ -102,12 +89,12 @@ test "delays that waver by a millisecond don't hold up an evacuation" {
 test "dips in demand don't undo an evacuation" {
   var fleet = two_centers()
   paris_reports(edit fleet, 100, 0)
-  _ = run(edit fleet, 4)
+  runner.run(edit fleet, 4)
   fleet.topology.evacuated_regions.add("eu")
   loads = List.filled_by(4, _ => {
     for web in [70, 100] { paris_reports(edit fleet, web, 0) }
     confirm(edit fleet, "paris")
-    run(edit fleet, 1)[0]
+    runner.run(edit fleet, 1)[0]
   })
 
   expect loads == [[55, 30], [25, 60], [0, 90], [0, 100]]
@@ -146,7 +133,7 @@ fn settled_chain(hops: Chain, first_demand: Rate, rival_gain: DelayMs) -> Fleet 
   }
 
   report_chain(edit fleet, hops, first_demand, rival_gain)
-  _ = run(edit fleet, 1)
+  runner.run(edit fleet, 1)
   for i, hop in hops {
     fleet.topology.centers["c{i + 1}"].warming_limit = hop.warming_limit
   }
@@ -170,7 +157,7 @@ test "traffic makes way at the pace of the warming limits, whatever else could l
 
   for _ in 0..hops.sum(hop => waiting.ceil_div(hop.warming_limit)) {
     report_chain(edit fleet, hops, waiting, rival_gain)
-    _ = run(edit fleet, 1, least_gain)
+    Runner { least_gain }.run(edit fleet, 1)
   }
 
   expect fleet.edges["e0"].planned("c1") == waiting
@@ -219,7 +206,7 @@ fn expect_evacuation_to_finish(
     if fleet.steps_taken > head_start { fleet.topology.centers["c0"].is_evacuated = true }
     for i, bystander in bystanders { bystander.call(edit fleet, "b{i}", hops, edit versions[i]) }
     report_chain(edit fleet, hops, waiting, rival_gain)
-    step(edit fleet)
+    runner.step(edit fleet)
     for name in prompt { confirm(edit fleet, name) }
 
     // Evacuated visitors only have nowhere to go if a silent edge holds some of the chain.
@@ -256,7 +243,7 @@ test "traffic that makes way for an evacuation gets half of a limit that new vis
   for taken in 1..=waiting.ceil_div(limit.ceil_div(2)) {
     report_chain(edit fleet, hops, waiting, rival_gain)
     report(edit fleet, "crowd", [("web", 5000)], [(last, 0)])
-    _ = run(edit fleet, 1)
+    runner.run(edit fleet, 1)
     moved = min(taken * limit.ceil_div(2), waiting)
     expect fleet.edges["e{hops.size - 1}"].planned(last) == moved
     expect fleet.edges["crowd"].planned(last) == taken * limit - moved
@@ -283,11 +270,10 @@ fn step_in_noise(edit fleet: Fleet, center: Str, most: Rate, edit rng: random.Rn
     if rng.below(2) == 0 { confirm(edit fleet, name) }
   }
 
-  proposal = next_step(fleet, 0)
-  make_noise(edit fleet, center, most, edit rng)
-  for name in names { confirm(edit fleet, name) }
-  plan = dispatch.complete(fleet, proposal, 0)
-  fleet.step(plan)
+  runner.step_during(edit fleet, it => {
+    make_noise(edit it, center, most, edit rng)
+    confirm_all(edit it)
+  })
 }
 
 test "an evacuation gets its half of a limit, whenever other edges' reports arrive" (
@@ -323,11 +309,11 @@ test "so do those who have waited longest, with all that has to make way for the
   // These have waited longer still, but for a center of their own.
   fleet.topology.centers["slow"] = Center { region: "us", warming_limit: 1, capacity: 9999 }
   report(edit fleet, "patient", [("web", 9999)], [("slow", 0)])
-  _ = run(edit fleet, 1)
+  runner.run(edit fleet, 1)
 
   fleet.topology.centers["c0"].capacity = 0
   report_chain(edit fleet, hops, waiting, rival_gain)
-  _ = run(edit fleet, 1)
+  runner.run(edit fleet, 1)
 
   // The larger noise asks for more than the last center's capacity, though it never gets that far.
   most = each(80, 20_000)
@@ -365,14 +351,14 @@ test "evacuated and unserved visitors each get half of a limit, and what the oth
     report(edit fleet, "e{i}", [("web", it.demand)], [("lost", 0)])
   }
 
-  _ = run(edit fleet, 1)
+  runner.run(edit fleet, 1)
   fleet.topology.centers["lost"].is_evacuated = true
   for i, it in evacuees {
     report(edit fleet, "e{i}", [("web", it.demand)], it.links() + [("lost", 0)])
   }
 
   for i, it in newcomers { report(edit fleet, "n{i}", [("web", it.demand)], it.links()) }
-  step(edit fleet, least_gain)
+  Runner { least_gain }.step(edit fleet)
 
   moving = [fleet.edges["e0"], fleet.edges["e1"]]
   new = [fleet.edges["n0"], fleet.edges["n1"]]
@@ -394,11 +380,11 @@ test "evacuated and unserved visitors each get half of a limit, and what the oth
 test "a dead edge gives up the warming limit, but not the capacity that it may be using" {
   var fleet = fleet_of([("dublin", "eu", 100)], 30)
   report(edit fleet, "dead", [("web", 30)], [("dublin", 1)])
-  step(edit fleet)
+  runner.step(edit fleet)
 
   served = List.filled_by(16, _ => {
     report(edit fleet, "paris", [("web", 100)], [("dublin", 10)])
-    step(edit fleet)
+    runner.step(edit fleet)
     confirm(edit fleet, "paris")
     fleet.edges["paris"].planned("dublin")
   })
@@ -414,10 +400,10 @@ test "two full centers trade traffic by way of a third" {
   report(edit fleet, "miami", [("web", 60)], [("dublin", 90), ("ohio", 10), ("tokyo", 150)])
   for rate in [30, 60] {
     step_to(edit fleet, [("paris", "web", "ohio", rate), ("miami", "web", "dublin", rate)])
-    for name in ["paris", "miami"] { confirm(edit fleet, name) }
+    confirm_all(edit fleet)
   }
 
-  expect run(edit fleet, 6).all(loads => loads.sum() == 120)
+  expect runner.run(edit fleet, 6).all(loads => loads.sum() == 120)
   expect fleet.edges["paris"].planned("dublin") == 60 and fleet.edges["miami"].planned("ohio") == 60
 }
 
@@ -426,7 +412,7 @@ test "a trade is judged by where it ends, however slow its detour and large the 
   report(edit fleet, "paris", [("web", 60)], [("dublin", 0), ("ohio", 60_000)])
   report(edit fleet, "miami", [("web", 60)], [("dublin", 2), ("ohio", 0), ("tokyo", 60_000)])
   step_to(edit fleet, [("paris", "web", "ohio", 60), ("miami", "web", "dublin", 60)])
-  for name in ["paris", "miami"] { confirm(edit fleet, name) }
-  expect run(edit fleet, 1, least_gain: 30_001) == [[60, 60, 0]]
-  expect run(edit fleet, 3, least_gain: 30_000) == [[0, 60, 60], [60, 0, 60], [60, 60, 0]]
+  confirm_all(edit fleet)
+  expect Runner { least_gain: 30_001 }.run(edit fleet, 1) == [[60, 60, 0]]
+  expect Runner { least_gain: 30_000 }.run(edit fleet, 3) == [[0, 60, 60], [60, 0, 60], [60, 60, 0]]
 }
