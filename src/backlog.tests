@@ -1,6 +1,9 @@
 type Event = issue(u8) | confirm(u8)
 
-test "it covers every version that the edge may be using" (start: [u8; 20], events: List<Event>) {
+test "a backlog covers every version that the edge may be using" (
+  start: [u8; 20],
+  events: List<Event>,
+) {
   var backlog = Backlog.new(), loads: List<Int> = [0], confirmed = 0
   for event in start.map(load => Event.issue(load)) + events {
     match event {

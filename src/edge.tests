@@ -100,7 +100,7 @@ test "a move counts at both ends until it's confirmed" {
   expect (edge.arriving("dublin"), edge.leaving("ohio"), edge.confirmed) == (0, 0, 3)
 }
 
-test "withdrawing takes back just the rises, which then count as leaving" {
+test "withdrawing arrivals takes back just the rises, which then count as leaving" {
   var edge = busy_edge()
   edge.issue(edge.fit(web(100), shares(85, 15), anywhere))
   edge.withdraw_arrivals()
@@ -108,7 +108,7 @@ test "withdrawing takes back just the rises, which then count as leaving" {
   expect (edge.arriving("dublin"), edge.leaving("dublin"), edge.leaving("ohio")) == (0, 25, 25)
 }
 
-test "withdrawing doesn't take back a rise that's already been undone" {
+test "withdrawing arrivals doesn't take back a rise that's already been undone" {
   var edge = busy_edge()
   edge.issue(edge.fit(web(130), shares(60, 70), anywhere))
   edge.report(web(100), delays, anywhere)
@@ -119,7 +119,10 @@ test "withdrawing doesn't take back a rise that's already been undone" {
 // A backlog keeps this many changes apart.
 type Changes = List<(u8, u8)> where it.size <= 16
 
-test "withdrawing leaves the least that the edge may be sending" (changes: Changes, choice: u8) {
+test "withdrawing arrivals leaves the least that the edge may be sending" (
+  changes: Changes,
+  choice: u8,
+) {
   var edge = busy_edge(), sent: List<(Int, Int)> = [(60, 40)]
   for i, (dublin, ohio) in changes {
     edge.issue(edge.fit(web(999), shares(dublin, ohio), anywhere))
@@ -179,7 +182,7 @@ test "of two centers that are as near, the first by name has its headroom used f
   expect edge.splits["web"].assigned == Map.of_pairs([("dublin", 95)])
 }
 
-test "withdrawing takes headroom in any class before visitors, who use what's left" {
+test "withdrawing arrivals takes headroom in any class before visitors, who use what's left" {
   var known = wanting(100), edge = edge_with_headroom()
   known.classes["api"] = known.classes["web"]
   demand: Demand = Map.of_pairs([("web", 100), ("api", 30)])
@@ -204,7 +207,7 @@ fn Edge.send_to_dublin(edit self, rate: u8?) {
   }
 }
 
-test "it holds the most that any one version sent, however long it goes without confirming" (
+test "an edge holds the most that any one version sent, however long it goes without confirming" (
   early: [u8?; 16],
   choice: u8,
   later: [u8?; 40],

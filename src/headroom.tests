@@ -10,7 +10,7 @@ fn three_centers() -> Fleet {
   fleet_of([("cork", "eu", 1000), ("dublin", "eu", 1000), ("ohio", "us", 1000)], 1000)
 }
 
-test "those whom a center can't satisfy ask their next nearest, after those who asked it first" {
+test "edges that a center can't give headroom ask their next nearest, after those who asked it first" {
   var fleet = three_centers()
   report(edit fleet, "paris", [("web", 100)], [("cork", 10), ("dublin", 20), ("ohio", 90)])
   report(edit fleet, "rome", [("web", 300)], [("cork", 10), ("ohio", 90)])
@@ -24,7 +24,7 @@ test "those whom a center can't satisfy ask their next nearest, after those who 
     == [[5, 4, 11], [15, 0, 45], [0, 10, 0]]
 }
 
-test "equal delays go by name" {
+test "of two centers that are as near, the first by name is asked for headroom first" {
   var fleet = three_centers()
   want_headroom(edit fleet, 20)
   report(edit fleet, "azores", [("web", 101)], [("ohio", 40), ("dublin", 40), ("cork", 41)])
@@ -32,7 +32,7 @@ test "equal delays go by name" {
   expect headroom_of(fleet, "azores") == [0, 21, 0]
 }
 
-test "none is taken back just to give others headroom" {
+test "no edge's headroom is taken back just to give it to others" {
   var fleet = three_centers()
   want_headroom(edit fleet, 20)
   fleet.topology.centers["ohio"].warming_limit = 20

@@ -296,7 +296,7 @@ test "an evacuation gets its half of a limit, whenever other edges' reports arri
   }
 }
 
-test "so do those who have waited longest, with all that has to make way for them" (
+test "the longest waiting and those who make way get their half, whenever other edges' reports arrive" (
   hops: Chain,
   waiting: Amount,
   rival_gain: DelayMs,

@@ -478,7 +478,7 @@ test "edges that lag never push a center past its capacity or its warming limit"
   world.run_wild(40)
 }
 
-test "nor do edges that report but stop confirming, which fall silent" (
+test "edges that report but stop confirming fall silent, and never push a center past a limit" (
   seed: u32,
   least_gain: Gain,
 ) {
@@ -647,16 +647,19 @@ test "once things are calm, the steps reach the target without dropping anyone" 
   expect_to_settle(either_world(seed))
 }
 
-test "with a least gain, they leave no move that's worth it" (seed: u32, least_gain: Gain) {
+test "once things are calm, the steps leave no move that's worth the least gain" (
+  seed: u32,
+  least_gain: Gain,
+) {
   expect_to_settle(either_world(seed, least_gain))
 }
 
-test "it settles with no spare capacity, with an overloaded center, and with one spare unit" {
+test "steps settle with no spare capacity, with an overloaded center, and with one spare unit" {
   // These seeds only lead to those fleets without the rare events.
   expect_to_settle(World { ..new_world(each(30, 784, 2176)), has_rare_events: false })
 }
 
-test "it settles when the best trade is blocked, though a lesser one could be made" {
+test "steps settle when the best trade is blocked, though a lesser one could be made" {
   expect_to_settle(new_world(2913568306))
 }
 

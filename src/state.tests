@@ -53,7 +53,7 @@ fn State.with_region(take self, name: Str, region: Name) -> State {
   self
 }
 
-test "nor can a change to a center's region" {
+test "a change to a center's region can't leave traffic outside its regions" {
   region: Name = each("west", "eu")
   var before = one_center().sending("paris", 10)
   before.classes.put("web", Class { regions: some(["us", "west"]) })

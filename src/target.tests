@@ -28,7 +28,7 @@ test "visitors aren't dropped to serve nearer ones" {
   expect targets(fleet, each(0, 60_000)) == [[20], [80]]
 }
 
-test "a tie moves nothing" {
+test "traffic stays where it is when two centers are as near" {
   var fleet = two_centers()
   report(edit fleet, "azores", [("web", 100)], [("dublin", 40), ("ohio", 40)])
   step_to(edit fleet, [("azores", "web", "dublin", 30), ("azores", "web", "ohio", 70)])

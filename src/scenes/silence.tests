@@ -129,7 +129,7 @@ test "confirming numbers between an edge's versions doesn't put off its silence"
   })
 }
 
-test "nor does confirming numbers below its first version" {
+test "confirming numbers below an edge's first version doesn't put off its silence" {
   with_paris_in_dublin(() => {
     change_paris_demand(200)
     new_york = near_ohio("new-york", 30)

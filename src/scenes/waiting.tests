@@ -42,7 +42,7 @@ test "those who have waited longest get half of a limit while nearer edges' dema
   })
 }
 
-test "so does traffic that has to make way for them" {
+test "traffic that makes way for the longest waiting moves, though nearer edges' demand wavers" {
   with_paris_in_dublin(() => {
     settle_boston_and_denver()
     set_capacity("dublin", 300)
