@@ -20,8 +20,7 @@ pub fn fleet_of(centers: [(Text, Name, Rate)], warming_limit: Rate) -> Fleet {
   Fleet { topology: Topology { centers: named, classes }, edges: Map() }
 }
 
-// This rises whenever any edge gets a new version.
-pub fn sum_of_versions(fleet: Fleet) -> Int { fleet.edges.map((_, edge) => edge.version).sum() }
+fn highest_version(fleet: Fleet) -> Int { fleet.edges.map((_, edge) => edge.version).max() else 0 }
 
 pub fn report(
   edit fleet: Fleet,
@@ -29,7 +28,7 @@ pub fn report(
   demand: List<(Text, Rate)>,
   delays: List<(Text, DelayMs)>,
 ) {
-  var edge = fleet.edges.get(name) else Edge.new(joined_after: sum_of_versions(fleet))
+  var edge = fleet.edges.get(name) else Edge.new(joined_after: highest_version(fleet))
   edge.report(Map.of_pairs(demand), Map.of_pairs(delays), fleet.topology)
   edge.mark_heard(fleet.steps_taken)
   fleet.edges[name] = edge

@@ -2,7 +2,7 @@
 // versions and fall silent. It judges by what the edges really send, and not by the backlogs.
 import random
 import ./edge { DelayMs, Splits }
-import ./fixtures { fleet_of, report, sum_of_versions, want_headroom }
+import ./fixtures { fleet_of, report, want_headroom }
 import ./fleet { Fleet }
 import ./dispatch
 import ./model { Model }
@@ -14,6 +14,9 @@ import ./topology { Class, Name, Percent, Rate }
 const centers: List<Text> = ["dublin", "lulea", "ohio", "utah"]
 const regions: List<Name> = ["eu", "us"]
 const edge_count = 4
+
+// With one unit of spare capacity, a trade takes two steps for each unit of traffic.
+const most_steps = 2000
 
 // An edge, as it knows itself. `versions[0]` is the one in use, and the rest were issued since.
 data Site {
@@ -470,6 +473,35 @@ fn World.catch_up(edit self) {
   for edit site in @sites { site.catch_up(edit @fleet) }
 }
 
+// Takes a step that every edge confirms.
+fn World.calm_step(edit self) {
+  @step(false)
+  @catch_up()
+}
+
+fn World.versions(self) -> List<Int> { @fleet.edges.map((_, edge) => edge.version) }
+
+// Takes steps until one gives no edge a new version.
+fn World.settle(edit self, take_step: fn(edit World)) {
+  loop {
+    before = @versions()
+    take_step(edit self)
+    expect @fleet.steps_taken <= most_steps
+    if @versions() == before { return }
+  }
+}
+
+// Every edge reports the demand that it had, with new delays that are below `bound`.
+fn World.redraw_delays(edit self, bound: Int) {
+  for name, edge in copy @fleet.edges {
+    delays = edge.delays.map((center, _) => (center, DelayMs(@rng.below(bound))))
+    report(edit @fleet, name, edge.splits.map((class, split) => (class, split.demand)), delays)
+  }
+
+  for edit site in @sites { site.quiet_steps = 0 }
+  @observe()
+}
+
 test "edges that lag never push a center past its capacity or its warming limit" (
   seed: u32,
   least_gain: Gain,
@@ -490,11 +522,7 @@ test "edges that report but stop confirming fall silent, and never push a center
 test "as centers fail one by one, the others keep their visitors" (seed: u32, least_gain: Gain) {
   var world = either_world(seed, least_gain)
   for center in centers {
-    for _ in 0..10 {
-      world.step(false)
-      world.catch_up()
-    }
-
+    for _ in 0..10 { world.calm_step() }
     world.fleet.topology.centers[center].capacity = 0
   }
 }
@@ -506,19 +534,8 @@ test "evacuations finish and the most are served, though the delays never settle
   var world = either_world(seed, least_gain)
   world.run_wild(10)
   while not Model.of(world.fleet).has_placed_everyone() {
-    expect world.fleet.steps_taken <= 2000
-    for name, site in copy world.fleet.edges {
-      delays = site.delays.map((center, _) => (center, DelayMs(world.rng.below(200))))
-      report(
-        edit world.fleet,
-        name,
-        site.splits.map((class, split) => (class, split.demand)),
-        delays,
-      )
-    }
-
-    for edit site in world.sites { site.quiet_steps = 0 }
-    world.observe()
+    expect world.fleet.steps_taken <= most_steps
+    world.redraw_delays(200)
     world.catch_up()
     world.step(false)
   }
@@ -535,7 +552,7 @@ test "evacuations finish, though every edge's demand and delays keep changing" (
 
   floors = copy world.sites  // A fall below these would empty the center without any step.
   while world.fleet.planned(lost) > 0 {
-    expect world.fleet.steps_taken <= 2000
+    expect world.fleet.steps_taken <= most_steps
     for i, edit site in world.sites {
       if not world.fleet.edges.has(site.name) { continue }
       site.web = floors[i].web + world.rng.below(200)
@@ -583,14 +600,7 @@ test "a preview says what a failure then does, whichever edges are silent" (
     center => shown.after_first_step.loads[center] == visitors_at(world.fleet, center)
   )
 
-  var steps = 1, version = 0
-  while version != sum_of_versions(world.fleet) {
-    version = sum_of_versions(world.fleet)
-    world.step_without_silent()
-    steps += 1
-    expect steps <= 2000
-  }
-
+  world.settle(it => it.step_without_silent())
   end = Model.of(world.fleet)
   expect shown.settled.served == end.traffic.sum(traffic => traffic.served())
   expect shown.settled.unserved == end.traffic.sum(traffic => traffic.demand - traffic.served())
@@ -602,24 +612,17 @@ fn expect_to_settle(take world: World) {
   goal = target.solve(world.fleet, world.least_gain)
   start = Model.of(world.fleet)
 
-  // With one unit of spare capacity, a trade takes two steps for each unit of traffic.
-  var steps = 0
-  loop {
-    steps += 1
-    expect steps <= 2000
-    version = sum_of_versions(world.fleet)
-    world.step(false)
-    world.catch_up()
+  world.settle(it => {
+    it.calm_step()
     dropped = goal.sum(stream => {
-      split = world.fleet.edges[stream.edge].splits[stream.class]
+      split = it.fleet.edges[stream.edge].splits[stream.class]
       promised = min(stream.links.sum(link => link.current), stream.links.sum(link => link.target))
       max(promised - (split.demand - split.unserved), 0)
     })
 
     expect dropped <= start.overload()
-    expect_nobody_dropped(start, Model.of(world.fleet))
-    if sum_of_versions(world.fleet) == version { break }
-  }
+    expect_nobody_dropped(start, Model.of(it.fleet))
+  })
 
   end = Model.of(world.fleet)
   expect end.has_placed_everyone() and model.has_placed_headroom(world.fleet, world.least_gain)
@@ -663,23 +666,10 @@ test "steps settle when the best trade is blocked, though a lesser one could be 
   expect_to_settle(new_world(2913568306))
 }
 
-// Takes a step that every edge confirms, and returns whether it changed anything.
-fn World.take_calm_step(edit self) -> Bool {
-  version = sum_of_versions(@fleet)
-  @step(false)
-  @catch_up()
-  sum_of_versions(@fleet) != version
-}
-
 // Lets the steps settle, and then gives every edge new delays that are below `bound`.
 fn World.settle_and_stir(edit self, bound: Int) {
-  while @take_calm_step() { expect @fleet.steps_taken <= 2000 }
-  for name, site in copy @fleet.edges {
-    delays = site.delays.map((center, _) => (center, DelayMs(@rng.below(bound))))
-    report(edit @fleet, name, site.splits.map((class, split) => (class, split.demand)), delays)
-  }
-
-  @observe()
+  @settle(it => it.calm_step())
+  @redraw_delays(bound)
 }
 
 test "nothing moves unless some move or trade is worth the least gain" (
@@ -692,7 +682,9 @@ test "nothing moves unless some move or trade is worth the least gain" (
     before = Model.of(world.fleet)
     if not before.can_lower_delay(least_gain, _ => true) {
       is_placed = model.has_placed_headroom(world.fleet, least_gain)
-      expect world.take_calm_step() != is_placed and Model.of(world.fleet) == before
+      versions = world.versions()
+      world.calm_step()
+      expect (world.versions() == versions) == is_placed and Model.of(world.fleet) == before
     }
   }
 }
@@ -706,7 +698,7 @@ test "where no center is full, each edge's move is worth the least gain by itsel
   for _ in 0..3 {
     world.settle_and_stir(min(4 * least_gain + 3, 60_000))
     before = Model.of(world.fleet)
-    _ = world.take_calm_step()
+    world.calm_step()
     for i, after in Model.of(world.fleet).traffic {
       expect before.traffic[i].gains_enough(after, least_gain)
     }
