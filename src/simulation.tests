@@ -2,7 +2,7 @@
 // versions and fall silent. It judges by what the edges really send, and not by the backlogs.
 import random
 import ./edge { DelayMs, Splits }
-import ./fixtures { fleet_of, report, want_headroom }
+import ./fixtures { fleet_of, report, step_to, want_headroom }
 import ./fleet { Fleet }
 import ./dispatch
 import ./model { Model }
@@ -76,32 +76,37 @@ fn Site.keep_promises(edit self) {
 data World {
   fleet: Fleet,
   sites: List<Site>,
-  rng: random.Rng,
-  least_gain: DelayMs,
-  has_rare_events: Bool = true,
+  rng: random.Rng = random.new(0),
+  least_gain: DelayMs = 0,
   has_headroom: Bool = false,
-  // The tests with fixed seeds need these defaults to reach their fleets.
-  has_corrections: Bool = false,
-  calls_during_step: Int = 1,
+  calls_during_step: Int = 0,  // How many come while a step is being planned, if any do.
 }
 
 // Most delays here are below 200 ms, so it's the small gains that matter.
 type Gain = DelayMs where it <= 100 or it == 60_000
 
-fn new_world(seed: u32, least_gain: DelayMs = 0, has_headroom: Bool = false) -> World {
+// No edge has reported yet, and the centers have room for anything.
+fn empty_world() -> World {
   places: List<(Text, Name, Rate)> = [
-    ("dublin", "eu", 0),
-    ("lulea", "eu", 0),
-    ("ohio", "us", 0),
-    ("utah", "us", 0),
+    ("dublin", "eu", 9999),
+    ("lulea", "eu", 9999),
+    ("ohio", "us", 9999),
+    ("utah", "us", 9999),
   ]
 
-  var world = World {
-    fleet: fleet_of(places, 1),
+  World {
+    fleet: fleet_of(places, 9999),
     sites: List.filled_by(edge_count, i => Site { name: "e{i}" }),
+  }
+}
+
+fn drawn_world(seed: u32, least_gain: DelayMs, has_headroom: Bool) -> World {
+  var world = World {
+    ..empty_world(),
     rng: random.new(seed),
     least_gain,
     has_headroom,
+    calls_during_step: 1 + seed % 16,
   }
 
   for _, edit center in world.fleet.topology.centers {
@@ -110,17 +115,13 @@ fn new_world(seed: u32, least_gain: DelayMs = 0, has_headroom: Bool = false) -> 
   }
 
   want_headroom(edit world.fleet, world.draw_percent())
-  for i in 0..edge_count { world.send_report(i) }
+  for i in 0..edge_count { world.draw_report(i) }
   world
 }
 
-// Each generated test is run both with headroom and without.
+// Each drawn test is run both with headroom and without.
 fn either_world(seed: u32, least_gain: DelayMs = 0) -> World {
-  World {
-    ..new_world(seed, least_gain, each(false, true)),
-    has_corrections: true,
-    calls_during_step: 1 + seed % 16,
-  }
+  drawn_world(seed, least_gain, each(false, true))
 }
 
 fn World.draw_percent(edit self) -> Percent {
@@ -181,17 +182,25 @@ fn Exposure.is_raised_from(self, before: Exposure) -> Bool {
   @load > before.load or @jump > before.jump or any i, load in @newest { load > before.newest[i] }
 }
 
-fn World.send_report(edit self, i: Int) {
+// `delays` is in the order of `centers`, and has none for one that's out of reach.
+fn World.send_report(edit self, i: Int, web: Rate, private: Rate, delays: [DelayMs?]) {
   edit site = @sites[i]
-  site.web = @rng.below(120)
-  site.private = @rng.below(50)
-  var delays = List<(Text, DelayMs)>()
-  for center in centers {
-    if @rng.below(8) > 0 { delays.push((center, @rng.below(200))) }
+  site.web = web
+  site.private = private
+  site.quiet_steps = 0
+  var reach = List<(Text, DelayMs)>()
+  for at, delay in delays { reach.push((centers[at], delay else continue)) }
+  report(edit @fleet, site.name, [("web", web), ("private", private)], reach)
+}
+
+fn World.draw_report(edit self, i: Int) {
+  (web, private) = (@rng.below(120), @rng.below(50))
+  var delays = List<DelayMs?>()
+  for _ in centers {
+    delays.push(if @rng.below(8) > 0 { some(@rng.below(200)) } else { none })
   }
 
-  site.quiet_steps = 0
-  report(edit @fleet, site.name, [("web", site.web), ("private", site.private)], delays)
+  @send_report(i, web, private, delays)
 }
 
 fn World.step(edit self, is_plan_stale: Bool) {
@@ -343,10 +352,10 @@ fn World.disturb(edit self) {
   center = centers[@rng.below(centers.size)]
   can_call = @fleet.steps_taken >= @sites[i].cut_off_until_step
   before = centers.map(name => @exposure(name))
-  match @rng.below(if @has_rare_events { 12 } else { 10 }) {
+  match @rng.below(12) {
     0 => @fleet.topology.centers[center].capacity = @rng.below(250)
     1 => @set_evacuated(center, @rng.below(3) == 0)
-    2..=3 => if can_call { @send_report(i) }
+    2..=3 => if can_call { @draw_report(i) }
     4..=9 => @switch(i, can_call)
     else => @rare_event(i, center)
   }
@@ -369,7 +378,7 @@ fn World.switch(edit self, i: Int, can_call: Bool) {
 
 fn World.rare_event(edit self, i: Int, center: Str) {
   region = regions[@rng.below(regions.size)]
-  match @rng.below(if @has_corrections { 13 } else { 10 }) {
+  match @rng.below(13) {
     0..=1 => @restrict(if @rng.below(2) == 0 { "web" } else { "private" }, region)
     2..=3 => @fleet.topology.centers[center].warming_limit = 1 + @rng.below(50)
     4 => {
@@ -606,8 +615,7 @@ test "a preview says what a failure then does, whichever edges are silent" (
   expect shown.settled.unserved == end.traffic.sum(traffic => traffic.demand - traffic.served())
 }
 
-fn expect_to_settle(take world: World) {
-  world.run_wild(10)
+fn expect_to_settle(edit world: World) {
   world.catch_up()
   goal = target.solve(world.fleet, world.least_gain)
   start = Model.of(world.fleet)
@@ -647,23 +655,18 @@ fn expect_to_settle(take world: World) {
 }
 
 test "once things are calm, the steps reach the target without dropping anyone" (seed: u32) {
-  expect_to_settle(either_world(seed))
+  var world = either_world(seed)
+  world.run_wild(10)
+  expect_to_settle(edit world)
 }
 
 test "once things are calm, the steps leave no move that's worth the least gain" (
   seed: u32,
   least_gain: Gain,
 ) {
-  expect_to_settle(either_world(seed, least_gain))
-}
-
-test "steps settle with no spare capacity, with an overloaded center, and with one spare unit" {
-  // These seeds only lead to those fleets without the rare events.
-  expect_to_settle(World { ..new_world(each(30, 784, 2176)), has_rare_events: false })
-}
-
-test "steps settle when the best trade is blocked, though a lesser one could be made" {
-  expect_to_settle(new_world(2913568306))
+  var world = either_world(seed, least_gain)
+  world.run_wild(10)
+  expect_to_settle(edit world)
 }
 
 // Lets the steps settle, and then gives every edge new delays that are below `bound`.
@@ -706,5 +709,90 @@ test "where no center is full, each edge's move is worth the least gain by itsel
 }
 
 test "the longest waiting get their half beside a center that fills, and others who waited as long" {
-  expect_to_settle(either_world(each(120, 1040, 1593)))
+  var world = either_world(each(120, 1040, 1593))
+  world.run_wild(10)
+  expect_to_settle(edit world)
+}
+
+// An edge of a fleet that's written out. Each array is in the order of `centers`, and each class
+// has its demand and what's assigned.
+data Row { delays: [DelayMs?; 4], web: (Rate, [Rate; 4]), private: (Rate, [Rate; 4]) }
+
+fn written_world(capacities: [Rate; 4], limits: [Rate; 4], rows: [Row; edge_count]) -> World {
+  var world = empty_world()
+  for i, Row { delays, web, private } in rows {
+    world.send_report(i, web.0, private.0, delays)
+    var shares = List<(Text, Text, Text, Rate)>()
+    for at, center in centers {
+      for (class, rate) in [("web", web.1[at]), ("private", private.1[at])] {
+        if rate > 0 { shares.push((world.sites[i].name, class, center, rate)) }
+      }
+    }
+
+    step_to(edit world.fleet, shares)
+    expect Model.of(world.fleet).traffic[2 * i..].map(it => it.served())
+      == [web.1.sum(), private.1.sum()]
+  }
+
+  for at, center in centers {
+    world.fleet.topology.centers[center].capacity = capacities[at]
+    world.fleet.topology.centers[center].warming_limit = limits[at]
+  }
+
+  world.observe()
+  world
+}
+
+fn spare_capacities(world: World) -> List<Int> {
+  centers.map(center => Model.of(world.fleet).spare(center))
+}
+
+test "steps settle with no spare capacity" {
+  var world = written_world(capacities: [24, 65, 73, 89], limits: [17, 42, 16, 44], [
+    Row { delays: [36, 26, 24, 69], web: (95, [0, 0, 0, 0]), private: (34, [7, 0, 0, 0]) },
+    Row { delays: [27, 61, none, 123], web: (3, [0, 0, 0, 0]), private: (41, [11, 0, 0, 0]) },
+    Row { delays: [118, none, 139, 172], web: (78, [0, 0, 8, 0]), private: (30, [6, 0, 0, 0]) },
+    Row { delays: [27, 3, 122, none], web: (107, [0, 0, 16, 0]), private: (35, [0, 35, 0, 0]) },
+  ])
+
+  expect_to_settle(edit world)
+  expect spare_capacities(world) == [0, 0, 0, 0]
+}
+
+test "steps settle from an overloaded center" {
+  var world = written_world(capacities: [5, 64, 97, 0], limits: [40, 34, 25, 22], [
+    Row { delays: [118, 110, 43, none], web: (114, [0, 0, 47, 0]), private: (46, [0, 0, 0, 0]) },
+    Row { delays: [151, 128, 33, 161], web: (44, [27, 0, 17, 0]), private: (37, [4, 30, 0, 0]) },
+    Row { delays: [65, 125, 139, 81], web: (34, [0, 34, 0, 0]), private: (18, [0, 0, 0, 0]) },
+    Row { delays: [92, 74, 177, 112], web: (68, [0, 0, 33, 0]), private: (27, [0, 0, 0, 0]) },
+  ])
+
+  expect spare_capacities(world) == [-26, 0, 0, 0]
+  expect_to_settle(edit world)
+}
+
+test "steps settle with one unit of spare capacity to trade through" {
+  var world = written_world(capacities: [22, 240, 53, 167], limits: [11, 17, 34, 40], [
+    Row { delays: [none, 151, 184, 198], web: (31, [0, 0, 0, 26]), private: (25, [0, 0, 0, 0]) },
+    Row { delays: [116, 196, 131, 184], web: (59, [0, 0, 0, 26]), private: (32, [2, 0, 0, 0]) },
+    Row { delays: [15, 72, 193, 120], web: (72, [0, 0, 0, 72]), private: (10, [10, 0, 0, 0]) },
+    Row { delays: [145, 181, 97, 136], web: (57, [0, 0, 53, 4]), private: (13, [0, 0, 0, 0]) },
+  ])
+
+  world.set_evacuated("lulea", true)
+  expect_to_settle(edit world)
+  expect spare_capacities(world) == [0, 240, 0, 1] and world.fleet.steps_taken > 50
+}
+
+test "steps settle when the best trade is blocked, though a lesser one could be made" {
+  var world = written_world(capacities: [184, 77, 4, 242], limits: [49, 8, 13, 24], [
+    Row { delays: [80, none, 17, 30], web: (41, [0, 0, 0, 41]), private: (31, [31, 0, 0, 0]) },
+    Row { delays: [72, 2, 17, 66], web: (26, [0, 0, 0, 26]), private: (35, [32, 3, 0, 0]) },
+    Row { delays: [103, 123, 43, 164], web: (37, [9, 0, 4, 24]), private: (37, [8, 29, 0, 0]) },
+    Row { delays: [67, 23, 56, none], web: (107, [73, 34, 0, 0]), private: (42, [31, 11, 0, 0]) },
+  ])
+
+  expect_to_settle(edit world)
+  end = Model.of(world.fleet)
+  expect end.can_lower_delay(0, traffic => not end.has_detour(traffic))
 }
