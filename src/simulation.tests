@@ -1,12 +1,12 @@
 // Runs a small fleet through random events, with edges that switch to their splits late, skip
 // versions and fall silent. It judges by what the edges really send, and not by the backlogs.
 import random
-import ./edge { DelayMs, Splits }
+import ./edge { DelayMs, Edge, Splits }
 import ./fixtures { fleet_of, report, step_to, want_headroom }
 import ./fleet { Fleet }
 import ./dispatch
 import ./model { Model }
-import ./planner
+import ./planner { Proposal }
 import ./preview
 import ./target
 import ./topology { Class, Name, Percent, Rate }
@@ -79,7 +79,7 @@ data World {
   rng: random.Rng = random.new(0),
   least_gain: DelayMs = 0,
   has_headroom: Bool = false,
-  calls_during_step: Int = 0,  // How many come while a step is being planned, if any do.
+  events_during_step: Int = 0,  // How many come while a step is being planned, if any do.
 }
 
 // Most delays here are below 200 ms, so it's the small gains that matter.
@@ -106,7 +106,7 @@ fn drawn_world(seed: u32, least_gain: DelayMs, has_headroom: Bool) -> World {
     rng: random.new(seed),
     least_gain,
     has_headroom,
-    calls_during_step: 1 + seed % 16,
+    events_during_step: 1 + seed % 16,
   }
 
   for _, edit center in world.fleet.topology.centers {
@@ -150,13 +150,13 @@ fn Site.loads(self, center: Str) -> List<Int> {
 }
 
 // The load if each edge is using whichever of its versions is worst for the center.
-fn World.worst_load(self, center: Str) -> Int {
-  @sites.sum(site => site.loads(center).max() else 0)
+fn worst_load(world: World, center: Str) -> Int {
+  world.sites.sum(site => site.loads(center).max() else 0)
 }
 
 // The rise if each edge makes whichever switch is worst for the center, all at once.
-fn World.worst_jump(self, center: Str) -> Int {
-  @sites.sum(site => {
+fn worst_jump(world: World, center: Str) -> Int {
+  world.sites.sum(site => {
     loads = site.loads(center)
     var jump = 0
     for i, from in loads {
@@ -170,13 +170,15 @@ fn World.worst_jump(self, center: Str) -> Int {
 // The most that the edges could do to a center, and what each of them has been told to send it.
 data Exposure { load: Int, jump: Int, newest: List<Int> }
 
-fn World.exposure(self, center: Str) -> Exposure {
+fn exposure(world: World, center: Str) -> Exposure {
   Exposure {
-    load: @worst_load(center),
-    jump: @worst_jump(center),
-    newest: @sites.map(site => site.loads(center)[site.versions.size - 1]),
+    load: worst_load(world, center),
+    jump: worst_jump(world, center),
+    newest: world.sites.map(site => site.loads(center)[site.versions.size - 1]),
   }
 }
+
+fn exposures(world: World) -> List<Exposure> { centers.map(center => exposure(world, center)) }
 
 fn Exposure.is_raised_from(self, before: Exposure) -> Bool {
   @load > before.load or @jump > before.jump or any i, load in @newest { load > before.newest[i] }
@@ -203,15 +205,7 @@ fn World.draw_report(edit self, i: Int) {
   @send_report(i, web, private, delays)
 }
 
-fn World.step(edit self, is_plan_stale: Bool) {
-  proposal = planner.next_step(@fleet, @least_gain)
-  if is_plan_stale {
-    for _ in 0..@calls_during_step { @disturb() }
-  }
-
-  before = centers.map(center => @exposure(center))
-  start = @fleet
-  waits = @steps_waited()
+fn World.take_step(edit self, proposal: Proposal) {
   for edit site in @sites {
     site.quiet_steps += 1
     if site.newest() > site.confirmed { site.unconfirmed_steps += 1 }
@@ -219,31 +213,57 @@ fn World.step(edit self, is_plan_stale: Bool) {
 
   plan = dispatch.complete(@fleet, proposal, @least_gain)
   @fleet.step(plan)
-  @observe()
+  @update_sites()
   for edit site in @sites {
     site.keep_promises()
     for class, split in @fleet.edges.get(site.name)?.splits else continue {
       if split.unserved > 0 { site.steps_waited.increment(class) }
     }
   }
+}
 
-  expect_visitors_kept(start, @fleet, centers.filter(center => is_healthy(start, center)))
-  if not @fleet.edges.any((_, edge) => @fleet.is_silent(edge)) {
-    expect_nobody_dropped(Model.of(start), Model.of(@fleet))
-    expect_no_faster_for_headroom(start, @fleet)
-    expect_nobody_overtaken(start, Model.of(@fleet), waits)
-  }
+fn expect_fair_step(before: World, after: World) {
+  expect_within_limits(before, after)
+  expect_visitors_kept(before.fleet, after.fleet)
+  if after.fleet.edges.any((_, edge) => after.fleet.is_silent(edge)) { return }
+  expect_nobody_dropped(Model.of(before.fleet), Model.of(after.fleet))
+  expect_no_faster_for_headroom(before.fleet, after.fleet)
+  expect_nobody_overtaken(before, Model.of(after.fleet))
+}
 
-  for i, name in centers {
-    center = @fleet.topology.centers[name]
-    after = @exposure(name)
-    expect after.newest.sum() <= center.capacity
-    expect @fleet.edges.values().sum(edge => headroom_at(edge.splits, name)) <= center.warming_limit
-    if after.is_raised_from(before[i]) {
-      expect not model.is_evacuated(@fleet, name)
-      expect after.load <= center.capacity and after.jump <= center.warming_limit
+fn expect_within_limits(before: World, after: World) {
+  for name, center in after.fleet.topology.centers {
+    now = exposure(after, name)
+    headroom = after.fleet.edges.values().sum(edge => headroom_at(edge.splits, name))
+    expect now.newest.sum() <= center.capacity and headroom <= center.warming_limit
+    if now.is_raised_from(exposure(before, name)) {
+      expect not model.is_evacuated(after.fleet, name)
+      expect now.load <= center.capacity and now.jump <= center.warming_limit
     }
   }
+}
+
+// Only a step may add to what the edges could do to a center.
+fn expect_nothing_raised(before: [Exposure], after: World) {
+  for i, now in exposures(after) { expect not now.is_raised_from(before[i]) }
+}
+
+// Takes a step, with this many other events after it has been planned.
+fn step(edit world: World, events_during: Int = 0) {
+  proposal = planner.next_step(world.fleet, world.least_gain)
+  for _ in 0..events_during { disturb(edit world) }
+  before = world
+  world.take_step(proposal)
+  expect_sound(world)
+  expect_fair_step(before, world)
+}
+
+// Makes something other than a step happen.
+fn disturb(edit world: World) {
+  before = exposures(world)
+  world.draw_event()
+  expect_sound(world)
+  expect_nothing_raised(before, world)
 }
 
 // It isn't evacuated, and has the capacity for its visitors and for what silent edges may still
@@ -261,7 +281,8 @@ fn is_healthy(fleet: Fleet, center: Str) -> Bool {
 }
 
 // Whatever has happened to other centers, a step drops no visitor who was at a healthy one.
-fn expect_visitors_kept(before: Fleet, after: Fleet, healthy: [Text]) {
+fn expect_visitors_kept(before: Fleet, after: Fleet) {
+  healthy = centers.filter(center => is_healthy(before, center))
   for name, edge in after.edges {
     if after.is_silent(edge) { continue }
     for class, split in edge.splits {
@@ -278,32 +299,25 @@ fn expect_nobody_dropped(before: Model, after: Model) {
 }
 
 // For each split, in the model's order.
-fn World.steps_waited(self) -> List<Int> {
+fn steps_waited(world: World) -> List<Int> {
   var waits = List<Int>()
-  for name, edge in @fleet.edges {
-    site = @sites.first_where(it => it.name == name) else panic("every edge has a site")
+  for name, edge in world.fleet.edges {
+    site = world.sites.first_where(it => it.name == name) else panic("every edge has a site")
     for class, _ in edge.splits { waits.push(site.steps_waited.get(class) else 0) }
   }
 
   waits
 }
 
-// While there's capacity for visitors who are still waiting, those who have waited less get no more
-// than half of the warming limit of any center that they could use.
-fn expect_nobody_overtaken(fleet: Fleet, after: Model, waits: [Int]) {
-  before = Model.of(fleet)
+// The positions of the splits that are still waiting after a step, though those who have waited
+// less got more than half of the warming limit of a center that they could use.
+fn overtaken(world: World, after: Model) -> List<Int> {
+  (fleet, before, waits) = (world.fleet, Model.of(world.fleet), steps_waited(world))
   splits = fleet.edges.values().flat_map(edge => edge.splits.values())
-  evacuees = before.traffic.sum(it => it.served() - it.settled())
-
-  // Delay decides who gets capacity that one step uses up.
-  scarce = centers.sum(center => {
-    if before.spare(center) - evacuees <= fleet.room(center) { fleet.room(center) } else { 0 }
-  })
-
+  var found = List<Int>()
   for i, waiting in after.traffic {
     is_waiting = before.traffic[i].served() <= waiting.served() < waiting.demand
     if not is_waiting or before.overload() > 0 { continue }
-    if after.capacity_for(i, j => waits[j] >= waits[i]) <= scarce { continue }
     for center, _ in waiting.delays {
       var overtaking = 0
       for j, other in after.traffic {
@@ -318,8 +332,25 @@ fn expect_nobody_overtaken(fleet: Fleet, after: Model, waits: [Int]) {
         overtaking += max((other.sent.get(center) else 0) - splits[j].load_on(center) - moved, 0)
       }
 
-      expect overtaking <= fleet.topology.centers[center].warming_limit / 2
+      if overtaking > fleet.topology.centers[center].warming_limit / 2 { found.push_unique(i) }
     }
+  }
+
+  found
+}
+
+// Nobody is overtaken while there's capacity for them.
+fn expect_nobody_overtaken(world: World, after: Model) {
+  (fleet, before, waits) = (world.fleet, Model.of(world.fleet), steps_waited(world))
+  evacuees = before.traffic.sum(it => it.served() - it.settled())
+
+  // Delay decides who gets capacity that one step uses up.
+  scarce = centers.sum(center => {
+    if before.spare(center) - evacuees <= fleet.room(center) { fleet.room(center) } else { 0 }
+  })
+
+  for i in overtaken(world, after) {
+    expect after.capacity_for(i, j => waits[j] >= waits[i]) <= scarce
   }
 }
 
@@ -347,11 +378,10 @@ fn expect_no_faster_for_headroom(before: Fleet, after: Fleet) {
 }
 
 // Makes something other than a step happen.
-fn World.disturb(edit self) {
+fn World.draw_event(edit self) {
   i = @rng.below(edge_count)
   center = centers[@rng.below(centers.size)]
   can_call = @fleet.steps_taken >= @sites[i].cut_off_until_step
-  before = centers.map(name => @exposure(name))
   match @rng.below(12) {
     0 => @fleet.topology.centers[center].capacity = @rng.below(250)
     1 => @set_evacuated(center, @rng.below(3) == 0)
@@ -360,8 +390,7 @@ fn World.disturb(edit self) {
     else => @rare_event(i, center)
   }
 
-  @observe()
-  for at, name in centers { expect not @exposure(name).is_raised_from(before[at]) }
+  @update_sites()
 }
 
 // The edge switches to any of the versions that it was given, and usually confirms it.
@@ -429,52 +458,59 @@ fn World.refit(edit self) {
   for _, edit edge in @fleet.edges { edge.restrict(@fleet.topology) }
 }
 
-// Notes any new versions, and checks the rules that hold at all times.
-fn World.observe(edit self) {
-  for edit site in @sites {
-    edge = @fleet.edges.get(site.name) else continue
-    if site.newest() != edge.version {
-      site.versions.push((edge.version, edge.splits))
-      site.given.push((edge.version, edge.splits))
-    }
+// Lets each site see what has become of its edge.
+fn World.update_sites(edit self) {
+  for edit site in @sites { site.update(@fleet.edges.get(site.name) else continue) }
+}
 
-    if @fleet.is_silent(edge) and not site.has_confirmed_part_of_long_run {
-      for center in centers {
-        expect edge.planned(center) + edge.leaving(center)
-          == site.given.map(((_, splits)) => sent_to(splits, center)).max()
-      }
-    }
-
-    expect site.versions.last()?.1 == edge.splits
-    expect @fleet.is_silent(edge) == (site.quiet_steps >= 12 or site.unconfirmed_steps >= 12)
-
-    // An edge that hasn't been heard from may only switch to the newest version.
-    if site.quiet_steps >= 12 and site.versions.size > 2 {
-      site.versions.remove_range(1, site.versions.size - 1)
-    }
-
-    for (class, demand) in [("web", site.web), ("private", site.private)] {
-      expect edge.splits[class].assigned.values().sum() + edge.splits[class].unserved == demand
-      if edge.splits[class].unserved == 0 { site.steps_waited.swap_remove(class) }
-    }
+fn Site.update(edit self, edge: Edge) {
+  if @newest() != edge.version {
+    @versions.push((edge.version, edge.splits))
+    @given.push((edge.version, edge.splits))
   }
 
-  for _, edge in @fleet.edges {
+  // An edge that hasn't been heard from may only switch to the newest version.
+  if @quiet_steps >= 12 and @versions.size > 2 { @versions.remove_range(1, @versions.size - 1) }
+  for class, split in edge.splits {
+    if split.unserved == 0 { @steps_waited.swap_remove(class) }
+  }
+}
+
+// The rules that hold at all times.
+fn expect_sound(world: World) {
+  for site in world.sites {
+    edge = world.fleet.edges.get(site.name) else continue
+    expect_edge_to_match(world.fleet, edge, site)
     for class, split in edge.splits {
-      expect split.assigned.all((to, _) => model.permits(@fleet, class, to))
-      expect split.headroom.all((to, _) => model.headroom_places(@fleet, edge, class).has(to))
-      expect model.lacking(@fleet, class, split) >= 0
+      expect split.assigned.all((to, _) => model.permits(world.fleet, class, to))
+      expect split.headroom.all((to, _) => model.headroom_places(world.fleet, edge, class).has(to))
+      expect model.lacking(world.fleet, class, split) >= 0
         and (split.unserved == 0 or split.headroom.is_empty())
     }
   }
 }
 
-fn World.run_wild(edit self, steps: Int) {
-  events_per_step = 1 + @rng.below(12)
+// The service knows an edge as its site knows itself.
+fn expect_edge_to_match(fleet: Fleet, edge: Edge, site: Site) {
+  expect site.versions.last()?.1 == edge.splits
+  for (class, demand) in [("web", site.web), ("private", site.private)] {
+    expect edge.splits[class].assigned.values().sum() + edge.splits[class].unserved == demand
+  }
+
+  expect fleet.is_silent(edge) == (site.quiet_steps >= 12 or site.unconfirmed_steps >= 12)
+  if fleet.is_silent(edge) and not site.has_confirmed_part_of_long_run {
+    for center in centers {
+      expect edge.planned(center) + edge.leaving(center)
+        == site.given.map(((_, splits)) => sent_to(splits, center)).max()
+    }
+  }
+}
+
+fn run_wild(edit world: World, steps: Int) {
+  events_per_step = 1 + world.rng.below(12)
   for _ in 0..steps {
-    for _ in 0..events_per_step { @disturb() }
-    is_plan_stale = @rng.below(3) == 0
-    @step(is_plan_stale)
+    for _ in 0..events_per_step { disturb(edit world) }
+    step(edit world, if world.rng.below(3) == 0 { world.events_during_step } else { 0 })
   }
 }
 
@@ -483,20 +519,20 @@ fn World.catch_up(edit self) {
 }
 
 // Takes a step that every edge confirms.
-fn World.calm_step(edit self) {
-  @step(false)
-  @catch_up()
+fn calm_step(edit world: World) {
+  step(edit world)
+  world.catch_up()
 }
 
 fn World.versions(self) -> List<Int> { @fleet.edges.map((_, edge) => edge.version) }
 
 // Takes steps until one gives no edge a new version.
-fn World.settle(edit self, take_step: fn(edit World)) {
+fn settle(edit world: World, take_step: fn(edit World)) {
   loop {
-    before = @versions()
-    take_step(edit self)
-    expect @fleet.steps_taken <= most_steps
-    if @versions() == before { return }
+    before = world.versions()
+    take_step(edit world)
+    expect world.fleet.steps_taken <= most_steps
+    if world.versions() == before { return }
   }
 }
 
@@ -508,7 +544,7 @@ fn World.redraw_delays(edit self, bound: Int) {
   }
 
   for edit site in @sites { site.quiet_steps = 0 }
-  @observe()
+  @update_sites()
 }
 
 test "edges that lag never push a center past its capacity or its warming limit" (
@@ -516,7 +552,7 @@ test "edges that lag never push a center past its capacity or its warming limit"
   least_gain: Gain,
 ) {
   var world = either_world(seed, least_gain)
-  world.run_wild(40)
+  run_wild(edit world, 40)
 }
 
 test "edges that report but stop confirming fall silent, and never push a center past a limit" (
@@ -525,13 +561,13 @@ test "edges that report but stop confirming fall silent, and never push a center
 ) {
   var world = either_world(seed, least_gain)
   for edit site in world.sites { site.stops_confirming_until_step = world.rng.below(30) }
-  world.run_wild(40)
+  run_wild(edit world, 40)
 }
 
 test "as centers fail one by one, the others keep their visitors" (seed: u32, least_gain: Gain) {
   var world = either_world(seed, least_gain)
   for center in centers {
-    for _ in 0..10 { world.calm_step() }
+    for _ in 0..10 { calm_step(edit world) }
     world.fleet.topology.centers[center].capacity = 0
   }
 }
@@ -541,12 +577,13 @@ test "evacuations finish and the most are served, though the delays never settle
   least_gain: Gain,
 ) {
   var world = either_world(seed, least_gain)
-  world.run_wild(10)
+  run_wild(edit world, 10)
   while not Model.of(world.fleet).has_placed_everyone() {
     expect world.fleet.steps_taken <= most_steps
     world.redraw_delays(200)
+    expect_sound(world)
     world.catch_up()
-    world.step(false)
+    step(edit world)
   }
 }
 
@@ -555,7 +592,7 @@ test "evacuations finish, though every edge's demand and delays keep changing" (
   least_gain: Gain,
 ) {
   var world = either_world(seed, least_gain)
-  world.run_wild(10)
+  run_wild(edit world, 10)
   lost = centers[world.rng.below(centers.size)]
   world.set_evacuated(lost, true)
 
@@ -572,18 +609,19 @@ test "evacuations finish, though every edge's demand and delays keep changing" (
       report(edit world.fleet, site.name, [("web", site.web), ("private", site.private)], delays)
     }
 
-    world.observe()
+    world.update_sites()
+    expect_sound(world)
     world.catch_up()
-    world.step(false)
+    step(edit world)
   }
 }
 
 // Takes a step, which every edge confirms unless it's silent.
-fn World.step_without_silent(edit self) {
-  @step(false)
-  for edit site in @sites {
-    if @fleet.is_silent(@fleet.edges.get(site.name) else continue) { continue }
-    site.catch_up(edit @fleet)
+fn step_without_silent(edit world: World) {
+  step(edit world)
+  for edit site in world.sites {
+    if world.fleet.is_silent(world.fleet.edges.get(site.name) else continue) { continue }
+    site.catch_up(edit world.fleet)
   }
 }
 
@@ -592,24 +630,24 @@ test "a preview says what a failure then does, whichever edges are silent" (
   least_gain: Gain,
 ) {
   var world = either_world(seed, least_gain)
-  world.run_wild(5)
+  run_wild(edit world, 5)
   for edit site in world.sites {
     if world.rng.below(3) == 0 { site.cut_off_until_step = Int.max_value() }
     if world.rng.below(4) == 0 { site.stops_confirming_until_step = Int.max_value() }
   }
 
-  world.run_wild(15)
+  run_wild(edit world, 15)
   lost = centers.filter(_ => world.rng.below(3) == 0)
   shown = preview.of_losing(world.fleet, lost, least_gain)
   expect centers.all(center => shown.now.loads[center] == visitors_at(world.fleet, center))
 
   for center in lost { world.fleet.topology.centers[center].capacity = 0 }
-  world.step_without_silent()
+  step_without_silent(edit world)
   expect centers.all(
     center => shown.after_first_step.loads[center] == visitors_at(world.fleet, center)
   )
 
-  world.settle(it => it.step_without_silent())
+  settle(edit world, it => step_without_silent(edit it))
   end = Model.of(world.fleet)
   expect shown.settled.served == end.traffic.sum(traffic => traffic.served())
   expect shown.settled.unserved == end.traffic.sum(traffic => traffic.demand - traffic.served())
@@ -620,8 +658,8 @@ fn expect_to_settle(edit world: World) {
   goal = target.solve(world.fleet, world.least_gain)
   start = Model.of(world.fleet)
 
-  world.settle(it => {
-    it.calm_step()
+  settle(edit world, it => {
+    calm_step(edit it)
     dropped = goal.sum(stream => {
       split = it.fleet.edges[stream.edge].splits[stream.class]
       promised = min(stream.links.sum(link => link.current), stream.links.sum(link => link.target))
@@ -656,7 +694,7 @@ fn expect_to_settle(edit world: World) {
 
 test "once things are calm, the steps reach the target without dropping anyone" (seed: u32) {
   var world = either_world(seed)
-  world.run_wild(10)
+  run_wild(edit world, 10)
   expect_to_settle(edit world)
 }
 
@@ -665,14 +703,15 @@ test "once things are calm, the steps leave no move that's worth the least gain"
   least_gain: Gain,
 ) {
   var world = either_world(seed, least_gain)
-  world.run_wild(10)
+  run_wild(edit world, 10)
   expect_to_settle(edit world)
 }
 
 // Lets the steps settle, and then gives every edge new delays that are below `bound`.
-fn World.settle_and_stir(edit self, bound: Int) {
-  @settle(it => it.calm_step())
-  @redraw_delays(bound)
+fn settle_and_stir(edit world: World, bound: Int) {
+  settle(edit world, it => calm_step(edit it))
+  world.redraw_delays(bound)
+  expect_sound(world)
 }
 
 test "nothing moves unless some move or trade is worth the least gain" (
@@ -681,12 +720,12 @@ test "nothing moves unless some move or trade is worth the least gain" (
 ) {
   var world = either_world(seed, least_gain)
   for _ in 0..5 {
-    world.settle_and_stir(min(2 * least_gain + 3, 60_000))
+    settle_and_stir(edit world, min(2 * least_gain + 3, 60_000))
     before = Model.of(world.fleet)
     if not before.can_lower_delay(least_gain, _ => true) {
       is_placed = model.has_placed_headroom(world.fleet, least_gain)
       versions = world.versions()
-      world.calm_step()
+      calm_step(edit world)
       expect (world.versions() == versions) == is_placed and Model.of(world.fleet) == before
     }
   }
@@ -699,19 +738,37 @@ test "where no center is full, each edge's move is worth the least gain by itsel
   var world = either_world(seed, least_gain)
   for _, edit center in world.fleet.topology.centers { center.capacity = 9999 }
   for _ in 0..3 {
-    world.settle_and_stir(min(4 * least_gain + 3, 60_000))
+    settle_and_stir(edit world, min(4 * least_gain + 3, 60_000))
     before = Model.of(world.fleet)
-    world.calm_step()
+    calm_step(edit world)
     for i, after in Model.of(world.fleet).traffic {
       expect before.traffic[i].gains_enough(after, least_gain)
     }
   }
 }
 
+// Whether a step on the way to settling overtakes visitors for whom there seems to be capacity.
+fn overtakes_beside_capacity(take world: World) -> Bool {
+  var is_seen = false
+  world.catch_up()
+  settle(edit world, it => {
+    before = it
+    calm_step(edit it)
+    after = Model.of(it.fleet)
+    if overtaken(before, after).any(i => after.capacity_for(i, _ => false) > 0) { is_seen = true }
+  })
+
+  is_seen
+}
+
 test "the longest waiting get their half beside a center that fills, and others who waited as long" {
-  var world = either_world(each(120, 1040, 1593))
-  world.run_wild(10)
-  expect_to_settle(edit world)
+  seed: u32 = each(12, 1040, 1593)
+  var worlds = [false, true].map(has_headroom => drawn_world(seed, 0, has_headroom))
+  for edit world in worlds { run_wild(edit world, 10) }
+
+  // If a change to the draws or the planner makes this fail, look for seeds that pass it again.
+  expect worlds.any(world => overtakes_beside_capacity(world))
+  for edit world in worlds { expect_to_settle(edit world) }
 }
 
 // An edge of a fleet that's written out. Each array is in the order of `centers`, and each class
@@ -730,8 +787,8 @@ fn written_world(capacities: [Rate; 4], limits: [Rate; 4], rows: [Row; edge_coun
     }
 
     step_to(edit world.fleet, shares)
-    expect Model.of(world.fleet).traffic[2 * i..].map(it => it.served())
-      == [web.1.sum(), private.1.sum()]
+    splits = world.fleet.edges[world.sites[i].name].splits
+    expect shares.all(((_, class, center, rate)) => splits[class].rate_to(center) == rate)
   }
 
   for at, center in centers {
@@ -739,7 +796,7 @@ fn written_world(capacities: [Rate; 4], limits: [Rate; 4], rows: [Row; edge_coun
     world.fleet.topology.centers[center].warming_limit = limits[at]
   }
 
-  world.observe()
+  world.update_sites()
   world
 }
 
