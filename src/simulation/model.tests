@@ -1,8 +1,8 @@
 // Says how well a small fleet could be served, by trying every case. It only reads the fleet's
 // fields, so it shares no mistakes with the planner, the flow solver or `Fleet.room`.
-import ./edge { DelayMs, Edge }
-import ./fleet { Fleet }
-import ./split { Split }
+import ../edge { DelayMs, Edge }
+import ../fleet { Fleet }
+import ../split { Split }
 
 // One edge's traffic of one class. `delays` has just the centers where it may end up.
 pub data Traffic { demand: Int, sent: Map<Text, Int>, delays: Map<Text, Int> }
