@@ -1,8 +1,8 @@
 // Helpers that set up a fleet and step it, for the tests of steps and plans.
-import ./dispatch
+import ./dispatch/dispatch
 import ./edge { DelayMs, Edge }
 import ./fleet { Fleet, Plan }
-import ./planner
+import ./planning/planner
 import ./split { Allotment }
 import ./topology { Center, Class, Name, Percent, Rate, Topology }
 

@@ -1,10 +1,11 @@
 // What would happen if some centers were lost, worked out on a copy of the fleet.
 import json { Json }
+import ./dispatch/dispatch
 import ./edge { DelayMs }
 import ./fleet { Fleet }
-import ./dispatch
-import ./planner
-import ./target { Stream }
+import ./planning/planner
+import ./planning/stream { Stream, list_streams }
+import ./planning/target
 
 pub data Preview is Json {
   now: Outcome,
@@ -26,15 +27,15 @@ pub Outcome is Json { writes_null = true }
 
 // Silent edges count, and are taken to stay silent, so they neither move nor make way.
 pub fn of_losing(take fleet: Fleet, lost: [Text], least_gain: DelayMs) -> Preview {
-  start = target.list_streams(fleet, _ => true)
+  start = list_streams(fleet, _ => true)
   now = outcome(fleet, start)
 
   for name in lost { fleet.topology.centers[name].capacity = 0 }
   plan = dispatch.complete(fleet, planner.next_step(fleet, least_gain), least_gain)
   fleet.step(plan)
-  after_first_step = outcome(fleet, target.list_streams(fleet, _ => true))
+  after_first_step = outcome(fleet, list_streams(fleet, _ => true))
 
-  silent = target.list_streams(fleet, edge => fleet.is_silent(edge))
+  silent = list_streams(fleet, edge => fleet.is_silent(edge))
   end = target.solve(fleet, least_gain) + silent
   settled = outcome(fleet, end)
   warm = gains_within_headroom(start, end)

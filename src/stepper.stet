@@ -3,7 +3,7 @@ import cores
 import tasks
 import server/rules
 import ./edge { DelayMs }
-import ./planner
+import ./planning/planner
 import ./state { State, database }
 
 // It waits a whole interval before each step, and never catches up on missed ones. So neither a

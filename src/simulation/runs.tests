@@ -1,6 +1,6 @@
 // Moves a world on, and has it judged after every event and every step.
-import ../planner
-import ../target
+import ../planning/planner
+import ../planning/target
 import ./checks {
   expect_fair_step, expect_nobody_dropped, expect_nothing_raised, expect_sound, exposures,
 }

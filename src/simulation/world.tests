@@ -1,10 +1,10 @@
 // A small fleet, its edges, and all that can happen to them. Nothing here judges the service.
 import random
-import ../dispatch
+import ../dispatch/dispatch
 import ../edge { DelayMs }
 import ../fixtures { fleet_of, report, want_headroom }
 import ../fleet { Fleet }
-import ../planner { Proposal }
+import ../planning/proposal { Proposal }
 import ../topology { Class, Name, Percent, Rate }
 import ./model
 import ./site { Site }

@@ -1,4 +1,4 @@
-import ./fixtures { Runner, confirm, fleet_of, grant, report, step_to, want_headroom }
+import ../fixtures { Runner, confirm, fleet_of, grant, report, step_to, want_headroom }
 
 const runner = Runner { least_gain: 5 }
 

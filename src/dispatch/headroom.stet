@@ -2,11 +2,11 @@
 //
 // Reports use up headroom while a step is being planned. So this is worked out from the fleet as it
 // is when the step is taken. Like the planner, it only proposes.
-import ./edge { DelayMs }
-import ./fleet { Fleet, Plan, fitting_splits }
+import ../edge { DelayMs }
+import ../fleet { Fleet, Plan, fitting_splits }
+import ../split { Allotment, Shares, Split, nearest_first }
+import ../topology { Rate, max_centers }
 import ./proportion { share_out }
-import ./split { Allotment, Shares, Split, nearest_first }
-import ./topology { Rate, max_centers }
 
 // One edge's traffic of one class, with the centers where it may have headroom, nearest first.
 data Holder { edge: Text, class: Text, assigned: Shares, wanted: Rate, places: List<Place> }

@@ -1,5 +1,5 @@
 // Shares an amount among those who ask for it.
-import ./topology { Rate }
+import ../topology { Rate }
 
 // Each gets all that they ask if there's enough, and otherwise the same proportion, to within 1.
 pub fn share_out(amount: Rate, asks: [Rate]) -> List<Int> {

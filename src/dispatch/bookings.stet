@@ -4,9 +4,9 @@
 // This is a maximum flow that's found one path at a time. So a booking is never lost to a later
 // one, though it may be moved to another center, and one is only refused if no moves could make
 // room. The paths are searched for among the centers alone, which is what keeps it quick.
+import ../edge { max_delay_ms }
+import ../topology { max_centers }
 import ./draft { PerCenter, Traffic }
-import ./edge { max_delay_ms }
-import ./topology { max_centers }
 
 // A path should move the least traffic, and that as planned if it can. Then it should leave the
 // fewest moves for later steps, and then add the least delay.

@@ -1,8 +1,8 @@
 // The splits of the edges that aren't silent, while a step's moves are made on them one by one.
-import ./edge { DelayMs, Edge }
-import ./fleet { Fleet, Plan }
-import ./split { Allotment, Shares, nearest_first }
-import ./topology { Topology, max_centers }
+import ../edge { DelayMs, Edge }
+import ../fleet { Fleet, Plan }
+import ../split { Allotment, Shares, nearest_first }
+import ../topology { Topology, max_centers }
 
 // Here a center is known by its position, and this has an amount for each.
 pub type PerCenter = [Int; max_centers]

@@ -1,7 +1,7 @@
 // Makes a step's moves for one group of visitors after another, each within its share of the rooms.
+import ../topology { max_centers }
 import ./bookings { Bookings, Departure }
 import ./draft { Draft, PerCenter, Traffic }
-import ./topology { max_centers }
 
 // What's still to be done of a move. With no `from`, its visitors are unserved. With no `to`, the
 // planner had no place for them in this step.

@@ -3,11 +3,11 @@
 // It finds a whole way to empty the evacuated centers, as a minimum-cost flow that leaves as few
 // moves as it can for later steps. So any other traffic that it moves has to make way. `dispatch`
 // makes up any of that first call that's lost to calls during the step.
-import ./edge { max_delay_ms }
-import ./fleet { Fleet }
+import ../edge { max_delay_ms }
+import ../fleet { Fleet }
+import ../topology { max_centers }
 import ./flow { Arc, Network, Node }
-import ./target { Link, Stream }
-import ./topology { max_centers }
+import ./stream { Link, Stream, spare_capacity }
 
 // The costs of a unit of traffic. Each outweighs what the one before can save at every center.
 const move_cost = (max_centers + 1) * (max_delay_ms + 1)
@@ -23,7 +23,7 @@ data Movers { stream: Int, leaving: List<Arc>, arriving: List<Arc> }
 
 // Changes the streams' `current` and `moved_in`.
 pub fn make_moves(fleet: Fleet, edit streams: [Stream]) {
-  spare = target.spare_capacity(fleet, streams)
+  spare = spare_capacity(fleet, streams)
   wanted = wanted_by_unserved(streams, spare)
 
   // With nobody unserved, the planner puts evacuations first by itself.

@@ -1,13 +1,14 @@
 // Plans one step toward the target, as a second minimum-cost flow in which each center can only
 // gain as much as it has room for. The planner only proposes: `Fleet.take_step` decides what's
 // safe.
-import ./edge { DelayMs, max_delay_ms }
+import ../edge { DelayMs, max_delay_ms }
+import ../fleet { Fleet }
+import ./evacuation
 import ./fallback
-import ./first_call
-import ./fleet { Fleet }
 import ./flow { Arc, Network, Node }
-import ./moves { Move }
-import ./target { Stream }
+import ./proposal { Proposal, moves_between }
+import ./stream { Stream, spare_capacity }
+import ./target
 
 // The costs of a unit of traffic, from what matters least to what matters most.
 const move_cost = 1
@@ -20,21 +21,14 @@ const evacuated_cost = 3 * in_the_way_cost
 // Traffic that stays at a center flows to `stay`. New traffic has to pass through `gate`.
 data CenterNodes { gate: Node, stay: Node }
 
-// The visitors' part of a step, which `dispatch.complete` finishes.
-pub data Proposal {
-  moves: List<Move>,
-  evacuated: List<Text>,     // The centers that it was to empty.
-  reserved: Map<Text, Int>,  // How much more of each center's capacity visitors will need later.
-}
-
 // A move that only lowers delay has to save more than `least_gain` for each request.
 pub fn next_step(fleet: Fleet, least_gain: DelayMs) -> Proposal {
   var streams = target.solve(fleet, least_gain)
   start = streams
-  first_call.make_moves(fleet, edit streams)
-  rooms = rooms_left(fleet, streams)
+  evacuation.make_moves(fleet, edit streams)
+  rooms = rooms_after_evacuation(fleet, streams)
   advance(fleet, edit streams, rooms, least_gain)
-  planned = moves.between(fleet, start, streams)
+  planned = moves_between(fleet, start, streams)
   fallback.use_headroom(fleet, edit streams)
   evacuated = fleet.topology.centers.keys().filter(name => fleet.topology.is_evacuated(name))
   Proposal { moves: planned, evacuated, reserved: capacity_to_reserve(fleet, streams, least_gain) }
@@ -77,7 +71,7 @@ fn capacity_to_reserve(fleet: Fleet, streams: [Stream], least_gain: DelayMs) -> 
 
   var later = copy streams
   if streams.any(stream => stream.links.any(link => link.current != link.target)) {
-    rooms = target.spare_capacity(fleet, streams).map((name, spare) => {
+    rooms = spare_capacity(fleet, streams).map((name, spare) => {
       limit = fleet.topology.centers[name].warming_limit
       (name, if fleet.topology.is_evacuated(name) { 0 } else { min(spare, limit) })
     })
@@ -97,7 +91,7 @@ fn capacity_to_reserve(fleet: Fleet, streams: [Stream], least_gain: DelayMs) -> 
   Map.of_pairs(arrivals.map((name, rate) => (name, max(rate, shortfalls[name]))))
 }
 
-fn rooms_left(fleet: Fleet, streams: [Stream]) -> Map<Text, Int> {
+fn rooms_after_evacuation(fleet: Fleet, streams: [Stream]) -> Map<Text, Int> {
   var rooms = Map<Text, Int>()
   for name, _ in fleet.topology.centers { rooms[name] = fleet.room(name) }
   for stream in streams {

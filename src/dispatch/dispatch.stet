@@ -3,14 +3,13 @@
 // Any number of calls may have come in between. So a move is only made as far as it's still needed
 // and still fits, and those who have first call get their share whatever was planned. Reports wait
 // for this, so it has to be far quicker than the planner.
+import ../edge { DelayMs }
+import ../fleet { Fleet, Plan }
+import ../planning/proposal { Proposal, ProposedMove }
+import ../topology { max_centers }
 import ./bookings { Departure }
 import ./draft { Draft, PerCenter, Traffic }
-import ./edge { DelayMs }
-import ./fleet { Fleet, Plan }
 import ./headroom
-import ./moves { Move }
-import ./planner { Proposal }
-import ./topology { max_centers }
 import ./turns { Transfer, Turns }
 
 // Returns the plan for the whole step.
@@ -42,7 +41,7 @@ pub fn complete(fleet: Fleet, proposal: Proposal, least_gain: DelayMs) -> Plan {
 }
 
 // Leaves out the moves from a center that has recovered, and any destination that can't be used.
-fn still_needed(fleet: Fleet, draft: Draft, moves: [Move]) -> List<Transfer> {
+fn still_needed(fleet: Fleet, draft: Draft, moves: [ProposedMove]) -> List<Transfer> {
   var positions = Map<(Text, Text), Int>()
   for i, traffic in draft.traffic { positions[(traffic.edge, traffic.class)] = i }
   moves.filter_map(move => {

@@ -1,4 +1,5 @@
-import ./fixtures { fleet_of, report, step_to }
+import ../fixtures { fleet_of, report, step_to }
+import ../topology { Rate }
 
 fn targets(fleet: Fleet, least_gain: DelayMs = 0) -> List<List<Int>> {
   solve(fleet, least_gain).map(stream => stream.links.map(link => Int(link.target)))

@@ -2,11 +2,11 @@
 //
 // Their splits would do that anyway. But this way they leave the warming limits to others, and stay
 // out of headroom at a center that needs all of its capacity for the visitors that it has.
-import ./edge { max_delay_ms }
-import ./fleet { Fleet }
+import ../edge { max_delay_ms }
+import ../fleet { Fleet }
+import ../topology { max_centers }
 import ./flow { Arc, Network, Node }
-import ./target { Stream }
-import ./topology { max_centers }
+import ./stream { Stream, spare_capacity }
 
 const ms_cost = max_centers  // This leaves room to break ties by name.
 
@@ -18,7 +18,7 @@ data Users { stream: Int, shed: List<Arc>, used: List<Arc> }
 pub fn use_headroom(fleet: Fleet, edit streams: [Stream]) {
   if not fleet.topology.wants_headroom() { return }
 
-  spare = target.spare_capacity(fleet, streams)
+  spare = spare_capacity(fleet, streams)
   var network = Network.new(), centers = Map<Text, Node>()
   for name, rate in spare {
     centers[name] = network.add_node()

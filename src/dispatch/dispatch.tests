@@ -1,6 +1,6 @@
 import random
-import ./fixtures { Runner, confirm, confirm_all, fleet_of, report, step_to, want_headroom }
-import ./topology { Rate }
+import ../fixtures { Runner, confirm, confirm_all, fleet_of, report, step_to, want_headroom }
+import ../topology { Rate }
 
 const runner = Runner { least_gain: 5 }
 
