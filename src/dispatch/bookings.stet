@@ -6,7 +6,7 @@
 // room. The paths are searched for among the centers alone, which is what keeps it quick.
 import ../edge { max_delay_ms }
 import ../topology { max_centers }
-import ./draft { PerCenter, Traffic }
+import ./draft { DraftStream, Move, PerCenter }
 
 // A path should move the least traffic, and that as planned if it can. Then it should leave the
 // fewest moves for later steps, and then add the least delay.
@@ -14,12 +14,9 @@ const later_cost = 2 * max_centers * max_delay_ms
 const planned_move_cost = 2 * max_centers * later_cost
 const move_cost = 2 * planned_move_cost
 
-// A move of traffic that its center could keep.
-pub data Departure { traffic: Int, from: Int, to: Int, rate: Size }
-
 type Standing = booked | staying | departing(to: Int)
 
-data Group { traffic: Int, center: Int, rate: Size, standing: Standing }
+data Group { stream: Int, center: Int, rate: Size, standing: Standing }
 
 // What it costs to move a group to some other center.
 data Exit { cost: Int, group: Int }
@@ -32,10 +29,10 @@ data Hop { group: Int, to: Int }
 // spare.
 data Path { start: Int, hops: List<Hop> = [], end: Int }
 
-pub data Booking { rate: Size, making_way: List<Departure> }
+pub data Booking { rate: Size, making_way: List<Move> }
 
 pub type Bookings {
-  traffic: List<Traffic>,
+  streams: List<DraftStream>,
   pub readonly spare: PerCenter,
   groups: List<Group> = [],
   // From each center to each other. Most are never searched, so groups wait in `unlisted`.
@@ -44,26 +41,29 @@ pub type Bookings {
   is_dead_end: [Bool; max_centers] = [false; max_centers],
 }
 
-// `staying` has just the visitors whom the plan leaves where they are.
+// `staying` has just the visitors whom the plan leaves where they are. `departures` are its moves
+// of visitors whom their centers could keep.
 pub fn Bookings.new(
-  take staying: List<Traffic>,
-  departures: [Departure],
+  take staying: List<DraftStream>,
+  departures: [Move],
   spare: PerCenter,
 ) -> Bookings {
-  var bookings = Bookings { traffic: [], spare }
-  for traffic, it in staying {
+  var bookings = Bookings { streams: [], spare }
+  for stream, it in staying {
     for center, rate in it.assigned {
       if rate > 0 {
-        bookings.add(Group { traffic, center, rate, standing: :staying })
+        bookings.add(Group { stream, center, rate, standing: :staying })
       }
     }
   }
 
-  for Departure { traffic, from, to, rate } in departures {
-    bookings.add(Group { traffic, center: from, rate, standing: :departing(to) })
+  for departure in departures {
+    Move { stream, rate, .. } = departure
+    (from, to) = departure.ends()
+    bookings.add(Group { stream, center: from, rate, standing: :departing(to) })
   }
 
-  bookings.traffic = staying
+  bookings.streams = staying
   bookings
 }
 
@@ -73,24 +73,24 @@ fn Bookings.add(edit self, group: Group) {
 }
 
 // The planned departures that no booking has needed.
-pub fn Bookings.other_departures(self) -> List<Departure> {
+pub fn Bookings.other_departures(self) -> List<Move> {
   @groups.filter_map(group => {
     :departing(to) = group.standing else return none
-    some(Departure { traffic: group.traffic, from: group.center, to, rate: group.rate })
+    some(Move { stream: group.stream, from: group.center, to, rate: group.rate })
   })
 }
 
-// Books up to `most` of some traffic, or returns none if there's no capacity for any of it. `rooms`
+// Books up to `most` of a stream, or returns none if there's no capacity for any of it. `rooms`
 // is how much may make way into each center in this step.
 pub fn Bookings.book(
   edit self,
-  traffic: Int,
+  stream: Int,
   preferred: Int?,
   most: Size,
   rooms: PerCenter,
 ) -> Booking? {
-  path = try (@direct_path(traffic, preferred) else @cheapest_path(traffic, rooms))
-  var rate = min(most, @spare[path.end]), making_way = List<Departure>()
+  path = try (@direct_path(stream, preferred) else @cheapest_path(stream, rooms))
+  var rate = min(most, @spare[path.end]), making_way = List<Move>()
   for Hop { group, to } in path.hops {
     rate = min(rate, @groups[group].rate)
 
@@ -101,28 +101,28 @@ pub fn Bookings.book(
   for hop in path.hops {
     @groups[hop.group].rate -= rate
     group = @groups[hop.group]
-    @add(Group { traffic: group.traffic, center: hop.to, rate, standing: :booked })
+    @add(Group { stream: group.stream, center: hop.to, rate, standing: :booked })
     if group.standing is not :booked {
-      making_way.push(Departure { traffic: group.traffic, from: group.center, to: hop.to, rate })
+      making_way.push(Move { stream: group.stream, from: group.center, to: hop.to, rate })
     }
   }
 
-  @add(Group { traffic, center: path.start, rate, standing: :booked })
+  @add(Group { stream, center: path.start, rate, standing: :booked })
   @spare[path.end] -= rate
   Booking { rate, making_way }
 }
 
-fn Bookings.direct_path(self, traffic: Int, preferred: Int?) -> Path? {
+fn Bookings.direct_path(self, stream: Int, preferred: Int?) -> Path? {
   if preferred is some(center) and @spare[center] > 0 { return Path { start: center, end: center } }
-  nearest = try @traffic[traffic].choices.first_where(choice => @spare[choice.center] > 0)
+  nearest = try @streams[stream].choices.first_where(choice => @spare[choice.center] > 0)
   Path { start: nearest.center, end: nearest.center }
 }
 
-// This is Dijkstra's search, from all of the centers that the traffic may use.
-fn Bookings.cheapest_path(edit self, traffic: Int, rooms: PerCenter) -> Path? {
+// This is Dijkstra's search, from all of the centers that the stream may use.
+fn Bookings.cheapest_path(edit self, stream: Int, rooms: PerCenter) -> Path? {
   var costs: [Int?; max_centers] = [none; max_centers], is_done = @is_dead_end
   var entering: [Int?; max_centers] = [none; max_centers]  // The group that would move to each.
-  for choice in @traffic[traffic].choices { costs[choice.center] = 0 }
+  for choice in @streams[stream].choices { costs[choice.center] = 0 }
 
   while cheapest_left(costs, is_done) is some((cost, from)) {
     if @spare[from] > 0 { return @path_to(from, entering) }
@@ -167,9 +167,9 @@ fn Bookings.path_to(self, end: Int, entering: [Int?]) -> Path {
 
 fn Bookings.list_exits(edit self, from: Int) {
   while @unlisted[from].pop() is some(group) {
-    traffic = @traffic[@groups[group].traffic]
-    delay_ms = traffic.delay_to(from) else panic("traffic is only at centers that it may use")
-    for choice in traffic.choices {
+    stream = @streams[@groups[group].stream]
+    delay_ms = stream.delay_to(from) else panic("traffic is only at centers that it may use")
+    for choice in stream.choices {
       cost = match @groups[group].standing {
         :booked => 0  // Nobody has to move for a booking to change.
         :departing(to) if to == choice.center => planned_move_cost

@@ -7,11 +7,12 @@ import ../topology { Topology, max_centers }
 // Here a center is known by its position, and this has an amount for each.
 pub type PerCenter = [Int; max_centers]
 
-// A center that some traffic may be moved to.
+// A center that a stream may be moved to.
 pub data Choice { center: Int, delay_ms: DelayMs }
 
-// One edge's traffic of one class.
-pub data Traffic {
+// What planning calls a `Stream`, in a shape that's quicker to change, since reports are waiting.
+// It finds a center by position, where a `Stream` would search its links for the name.
+pub data DraftStream {
   edge: Text,
   class: Text,
   assigned: PerCenter,
@@ -22,23 +23,33 @@ pub data Traffic {
 }
 
 // Its visitors at a center, or with none, those who are unserved.
-pub fn Traffic.visitors_at(self, place: Int?) -> Int {
+pub fn DraftStream.visitors_at(self, place: Int?) -> Int {
   if place is some(center) { @assigned[center] } else { @unserved }
 }
 
-pub fn Traffic.add_visitors(edit self, place: Int?, change: Int) {
+pub fn DraftStream.add_visitors(edit self, place: Int?, change: Int) {
   require @visitors_at(place) + change >= 0
 
   if place is some(center) { @assigned[center] += change } else { @unserved += change }
 }
 
-pub fn Traffic.delay_to(self, center: Int) -> DelayMs? {
+pub fn DraftStream.delay_to(self, center: Int) -> DelayMs? {
   @choices.first_where(choice => choice.center == center)?.delay_ms
+}
+
+// What's still to be done of a `ProposedMove`, with positions in place of its names. With no
+// `from`, its visitors are unserved. With no `to`, the planner had no place for them in this step.
+pub data Move { stream: Int, from: Int?, to: Int?, rate: Size, is_booked: Bool = false }
+
+// The centers of a departure, which is a move from one center to another.
+pub fn Move.ends(self) -> (Int, Int) {
+  (some(from), some(to)) = (@from, @to) else panic("a departure has a center at each end")
+  (from, to)
 }
 
 pub type Draft {
   pub readonly centers: Map<Text, Int> = Map(),
-  pub readonly traffic: List<Traffic> = [],
+  pub readonly streams: List<DraftStream> = [],
   pub readonly rooms: PerCenter = [0; max_centers],  // What this step may still add.
   // The capacity that visitors leave free, which is negative at a center that they overload.
   pub readonly spare: PerCenter = [0; max_centers],
@@ -84,7 +95,7 @@ fn Draft.add_edge(
   for class, split in edge.splits {
     for to, rate in split.assigned { @spare[@centers[to]] -= rate }
     may_use = is_usable[class]
-    @traffic.push(Traffic {
+    @streams.push(DraftStream {
       edge: name,
       class,
       assigned: @by_position(split.assigned),
@@ -102,34 +113,34 @@ fn Draft.by_position(self, shares: Shares) -> PerCenter {
   rates
 }
 
-fn Draft.shift(edit self, traffic: Int, from: Int?, to: Int?, rate: Size) {
+fn Draft.shift(edit self, stream: Int, from: Int?, to: Int?, rate: Size) {
   if rate == 0 { return }
-  @traffic[traffic].add_visitors(from, -rate)
-  @traffic[traffic].add_visitors(to, rate)
+  @streams[stream].add_visitors(from, -rate)
+  @streams[stream].add_visitors(to, rate)
   if from is some(center) { @spare[center] += rate }
   if to is some(center) { @spare[center] -= rate }
-  @changed_edges.add(@traffic[traffic].edge)
+  @changed_edges.add(@streams[stream].edge)
 }
 
-pub fn Draft.move(edit self, traffic: Int, from: Int?, to: Int, rate: Size) {
+pub fn Draft.move(edit self, stream: Int, from: Int?, to: Int, rate: Size) {
   require rate <= @rooms[to]
 
   @rooms[to] -= rate
-  @shift(traffic, from, to, rate)
+  @shift(stream, from, to, rate)
 }
 
 // Leaves some of a center's visitors unserved.
-pub fn Draft.shed(edit self, traffic: Int, center: Int, rate: Size) {
-  @shift(traffic, center, none, rate)
+pub fn Draft.shed(edit self, stream: Int, center: Int, rate: Size) {
+  @shift(stream, center, none, rate)
 }
 
 // Unserved visitors use their own headroom, unless its center needs that capacity for others.
 pub fn Draft.use_headroom(edit self) {
-  for i in 0..@traffic.size {
-    if @traffic[i].unserved == 0 { continue }
-    for Choice { center, .. } in copy @traffic[i].choices {
-      rate = min(min(@traffic[i].unserved, @traffic[i].headroom[center]), max(@spare[center], 0))
-      @traffic[i].headroom[center] -= rate
+  for i in 0..@streams.size {
+    if @streams[i].unserved == 0 { continue }
+    for Choice { center, .. } in copy @streams[i].choices {
+      rate = min(min(@streams[i].unserved, @streams[i].headroom[center]), max(@spare[center], 0))
+      @streams[i].headroom[center] -= rate
       @shift(i, none, center, rate)
     }
   }
@@ -138,17 +149,17 @@ pub fn Draft.use_headroom(edit self) {
 // It leaves out the edges that haven't changed.
 pub fn Draft.plan(self) -> Plan {
   var plan: Plan = Map()
-  for traffic in @traffic {
-    if not @changed_edges.has(traffic.edge) { continue }
+  for stream in @streams {
+    if not @changed_edges.has(stream.edge) { continue }
     var shares = Allotment {}
     for name, center in @centers {
-      if traffic.assigned[center] > 0 { shares.assigned[name] = traffic.assigned[center] }
-      if traffic.headroom[center] > 0 and traffic.unserved == 0 {
-        shares.headroom[name] = traffic.headroom[center]
+      if stream.assigned[center] > 0 { shares.assigned[name] = stream.assigned[center] }
+      if stream.headroom[center] > 0 and stream.unserved == 0 {
+        shares.headroom[name] = stream.headroom[center]
       }
     }
 
-    plan.get_or_insert(traffic.edge, Map())[traffic.class] = shares
+    plan.get_or_insert(stream.edge, Map())[stream.class] = shares
   }
 
   plan

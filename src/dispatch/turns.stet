@@ -1,82 +1,81 @@
 // Makes a step's moves for one group of visitors after another, each within its share of the rooms.
 import ../topology { max_centers }
-import ./bookings { Bookings, Departure }
-import ./draft { Draft, PerCenter, Traffic }
-
-// What's still to be done of a move. With no `from`, its visitors are unserved. With no `to`, the
-// planner had no place for them in this step.
-pub data Transfer { traffic: Int, from: Int?, to: Int?, rate: Size, is_booked: Bool = false }
+import ./bookings { Bookings }
+import ./draft { Draft, DraftStream, Move, PerCenter }
 
 pub type Turns {
   pub draft: Draft,
   pub share: PerCenter = [0; max_centers],  // What those whose turn it is may still add.
   pub readonly bookings: Bookings,
-  making_way: List<Departure> = [],  // What the shares had no room for.
+  making_way: List<Move> = [],  // What the shares had no room for.
   // What's still to come of the planned moves of evacuated and unserved visitors.
   promised: PerCenter = [0; max_centers],
 }
 
-pub fn Turns.new(take draft: Draft, take staying: List<Traffic>, departures: [Departure]) -> Turns {
+pub fn Turns.new(take draft: Draft, take staying: List<DraftStream>, departures: [Move]) -> Turns {
   bookings = Bookings.new(staying, departures, draft.spare)
   Turns { draft, bookings }
 }
 
 // Returns how much of `most` it moved.
-fn Turns.move(edit self, traffic: Int, from: Int?, to: Int, most: Size) -> Size {
+fn Turns.shift(edit self, stream: Int, from: Int?, to: Int, most: Size) -> Size {
   rate = min(most, @share[to])
   @share[to] -= rate
-  @draft.move(traffic, from, to, rate)
+  @draft.move(stream, from, to, rate)
   rate
 }
 
-// Cuts a transfer to what there's capacity for, and returns how much it lost. Any traffic that has
-// to make way for it moves now, as far as the share allows.
-pub fn Turns.book(edit self, edit transfer: Transfer) -> ignorable Size {
-  require not transfer.is_booked
+fn Turns.depart(edit self, departure: Move) -> Size {
+  (from, to) = departure.ends()
+  @shift(departure.stream, from, to, departure.rate)
+}
 
-  var left = transfer.rate
-  while left > 0 and @bookings.book(transfer.traffic, transfer.to, left, @share) is some(booking) {
+// Cuts a move to what there's capacity for, and returns how much it lost. Any traffic that has
+// to make way for it moves now, as far as the share allows.
+pub fn Turns.book(edit self, edit move: Move) -> ignorable Size {
+  require not move.is_booked
+
+  var left = move.rate
+  while left > 0 and @bookings.book(move.stream, move.to, left, @share) is some(booking) {
     left -= booking.rate
-    for it in booking.making_way {
-      moved = @move(it.traffic, it.from, it.to, it.rate)
-      if moved < it.rate { @making_way.push(Departure { ..it, rate: it.rate - moved }) }
+    for other in booking.making_way {
+      moved = @depart(other)
+      if moved < other.rate { @making_way.push(Move { ..other, rate: other.rate - moved }) }
     }
   }
 
-  transfer.rate -= left
-  transfer.is_booked = true
-  if transfer.to is some(planned) { @promised[planned] += transfer.rate }
+  move.rate -= left
+  move.is_booked = true
+  if move.to is some(planned) { @promised[planned] += move.rate }
   left
 }
 
 // Moves the traffic that still has to make way, and then any that would only lower its delay.
 pub fn Turns.make_departures(edit self) {
-  for it in @making_way + @bookings.other_departures() {
-    _ = @move(it.traffic, it.from, it.to, it.rate)
-  }
+  for departure in @making_way + @bookings.other_departures() { _ = @depart(departure) }
 }
 
-fn Turns.send(edit self, edit transfer: Transfer, to: Int, most: Size) {
-  moved = @move(transfer.traffic, transfer.from, to, most)
-  transfer.rate -= moved
-  if transfer.to is some(planned) { @promised[planned] -= moved }
+fn Turns.send(edit self, edit move: Move, to: Int, most: Size) {
+  moved = @shift(move.stream, move.from, to, most)
+  move.rate -= moved
+  if move.to is some(planned) { @promised[planned] -= moved }
 }
 
-pub fn Turns.send_as_planned(edit self, edit transfer: Transfer) {
-  (to, rate) = (transfer.to else return, transfer.rate)
-  @send(edit transfer, to, rate)
+pub fn Turns.send_as_planned(edit self, edit move: Move) {
+  (to, rate) = (move.to else return, move.rate)
+  @send(edit move, to, rate)
 }
 
 // Sends visitors who have been booked. Those who have no planned place, or may lose it, take any
 // that the others leave, nearest first.
-pub fn Turns.send_all(edit self, edit transfers: [Transfer]) {
-  for edit transfer in transfers { @send_as_planned(edit transfer) }
-  for edit transfer in transfers {
-    if transfer.rate == 0 { continue }
-    for choice in copy @draft.traffic[transfer.traffic].choices {
-      var rate = transfer.rate
-      if transfer.to is some(to) { rate = min(rate, max(@promised[to] - @draft.rooms[to], 0)) }
-      @send(edit transfer, choice.center, rate)
+pub fn Turns.send_all(edit self, edit moves: [Move]) {
+  for edit move in moves { @send_as_planned(edit move) }
+  for edit move in moves {
+    if move.rate == 0 { continue }
+    for choice in copy @draft.streams[move.stream].choices {
+      var rate = move.rate
+      if move.to is some(to) { rate = min(rate, max(@promised[to] - @draft.rooms[to], 0)) }
+      @send(edit move, choice.center, rate)
     }
   }
 }
@@ -85,9 +84,10 @@ pub fn Turns.send_all(edit self, edit transfers: [Transfer]) {
 // made.
 pub fn Turns.still_to_come(self) -> List<Int> {
   var rates = List.filled_by(max_centers, center => @draft.spare[center] - @bookings.spare[center])
-  for it in @bookings.other_departures() {
-    rates[it.from] -= it.rate
-    rates[it.to] += it.rate
+  for departure in @bookings.other_departures() {
+    (from, to) = departure.ends()
+    rates[from] -= departure.rate
+    rates[to] += departure.rate
   }
 
   rates

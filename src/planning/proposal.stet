@@ -11,7 +11,8 @@ pub data Proposal {
   reserved: Map<Text, Int>,  // How much more of each center's capacity visitors will need later.
 }
 
-// Some of one edge's visitors in one class. Where there's no center, they're unserved.
+// Some of a stream's visitors. Where there's no center, they're unserved. It has names and not
+// positions, since edges and centers may come and go before the step is taken.
 pub data ProposedMove {
   edge: Text,
   class: Text,

@@ -4,6 +4,7 @@ import ../fleet { Fleet }
 import ../topology { Rate }
 
 // One edge's traffic of one class, with the centers that it can reach and is permitted to use.
+// The links are in the order that the edge reported them, which is how the flows break ties.
 pub data Stream { edge: Text, class: Text, demand: Rate, links: List<Link> }
 
 pub fn Stream.total_target(self) -> Int { @links.sum(link => link.target) }
