@@ -31,12 +31,14 @@ pub fn complete(fleet: Fleet, proposal: Proposal, least_gain: DelayMs) -> Plan {
   turns.draft.use_headroom()
 
   to_come = turns.still_to_come()
-  reserved = Map.of_pairs(turns.draft.centers.map((name, center) => {
+  var reserved: PerCenter = [0; max_centers]
+  for name, center in turns.draft.centers {
     next_step = min(to_come[center], fleet.topology.centers[name].warming_limit)
-    (name, max(proposal.reserved.get(name) else 0, next_step))
-  }))
+    reserved[center] = max(proposal.reserved.get(name) else 0, next_step)
+  }
 
-  headroom.complete(fleet, turns.draft.plan(), reserved, least_gain)
+  headroom.decide(fleet, edit turns.draft, reserved, least_gain)
+  turns.draft.plan()
 }
 
 // Leaves out the moves from a center that has recovered, and any destination that can't be used.

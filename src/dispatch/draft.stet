@@ -1,13 +1,13 @@
 // The splits of the edges that aren't silent, while a step's moves are made on them one by one.
-import ../edge { DelayMs, Edge }
-import ../fleet { Fleet, Plan }
-import ../split { Allotment, Shares, nearest_first }
-import ../topology { Topology, max_centers }
+import ../edge { DelayMs, Edge, Splits }
+import ../fleet { Fleet, Plan, fitting_splits }
+import ../split { Allotment, Shares, Split, nearest_first }
+import ../topology { Rate, Topology, max_centers }
 
 // Here a center is known by its position, and this has an amount for each.
 pub type PerCenter = [Int; max_centers]
 
-// A center that a stream may be moved to.
+// A center that a stream may be moved to, or have headroom at.
 pub data Choice { center: Int, delay_ms: DelayMs }
 
 // What planning calls a `Stream`, in a shape that's quicker to change, since reports are waiting.
@@ -15,6 +15,7 @@ pub data Choice { center: Int, delay_ms: DelayMs }
 pub data DraftStream {
   edge: Text,
   class: Text,
+  demand: Rate,
   assigned: PerCenter,
   headroom: PerCenter,
   unserved: Int,
@@ -98,6 +99,7 @@ fn Draft.add_edge(
     @streams.push(DraftStream {
       edge: name,
       class,
+      demand: split.demand,
       assigned: @by_position(split.assigned),
       headroom: @by_position(split.headroom),
       unserved: split.unserved,
@@ -143,6 +145,50 @@ pub fn Draft.use_headroom(edit self) {
       @streams[i].headroom[center] -= rate
       @shift(i, none, center, rate)
     }
+  }
+}
+
+// Gives every edge the splits that the fleet would issue to it for this draft, and puts it in the
+// plan. One whose part doesn't fit goes back to the splits that it has.
+pub fn Draft.fit_every_edge(edit self, fleet: Fleet) {
+  var rooms = fleet.rooms(), fitted = Map<Text, Splits>()
+  for name, wanted in @plan() {
+    splits = fitting_splits(fleet.edges[name], wanted, fleet.topology, edit rooms) else continue
+    fitted[name] = splits
+  }
+
+  for name, center in @centers { @rooms[center] = rooms[name] }
+  for i in 0..@streams.size {
+    DraftStream { edge, class, .. } = @streams[i]
+    @set_split(i, fitted.get(edge)?.get(class) else fleet.edges[edge].splits[class])
+  }
+}
+
+// It keeps only the headroom that's at the stream's choices.
+fn Draft.set_split(edit self, stream: Int, split: Split) {
+  (assigned, headroom) = (@by_position(split.assigned), @by_position(split.headroom))
+  edit it = @streams[stream]
+  for center, rate in assigned { @spare[center] += it.assigned[center] - rate }
+  it.assigned = assigned
+  it.unserved = split.unserved
+  it.headroom = [0; max_centers]
+  for Choice { center, .. } in it.choices { it.headroom[center] = headroom[center] }
+  @changed_edges.add(it.edge)
+}
+
+// This and `add_headroom` come after `fit_every_edge`.
+pub fn Draft.set_headroom(edit self, stream: Int, center: Int, rate: Size) {
+  @streams[stream].headroom[center] = rate
+}
+
+// Whatever that gives the stream beyond `most` comes off its slowest centers.
+pub fn Draft.add_headroom(edit self, stream: Int, center: Int, rate: Size, most: Rate) {
+  edit it = @streams[stream]
+  it.headroom[center] += rate
+  var left: Int = most
+  for choice in it.choices {
+    it.headroom[choice.center] = min(it.headroom[choice.center], left)
+    left -= it.headroom[choice.center]
   }
 }
 
