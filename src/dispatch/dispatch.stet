@@ -9,7 +9,8 @@ import ../planning/proposal { Proposal, ProposedMove }
 import ../topology { max_centers }
 import ./draft { Draft, DraftStream, Move, PerCenter }
 import ./headroom
-import ./turns { Turns }
+import ./mover { Mover }
+import ./turns
 
 // Returns the plan for the whole step.
 pub fn complete(fleet: Fleet, proposal: Proposal, least_gain: DelayMs) -> Plan {
@@ -17,28 +18,16 @@ pub fn complete(fleet: Fleet, proposal: Proposal, least_gain: DelayMs) -> Plan {
   shed_overload(edit draft, edit moves)
   draft.use_headroom()
 
-  first_rooms = draft.rooms
   var queues = line_up(fleet, draft, moves)
-  var turns = Turns.new(draft, take queues.staying, take queues.departures)
-  call_evacuees(edit turns, edit queues.evacuees, proposal.evacuated)
-  limits_left = fleet.topology.centers.map((name, center) => {
-    at = turns.draft.centers[name]
-    center.warming_limit - (first_rooms[at] - turns.draft.rooms[at])
-  })
+  var mover = Mover.new(draft, take queues.staying, take queues.departures)
+  turns.call_evacuees(edit mover, edit queues.evacuees, proposal.evacuated)
+  turns.call_longest_waiting(edit mover, edit queues.unserved)
+  turns.share_the_rest(edit mover, edit queues.unserved, edit queues.evacuees)
+  mover.draft.use_headroom()
 
-  call_longest_waiting(edit turns, edit queues.unserved, limits_left)
-  share_the_rest(edit turns, edit queues.unserved, edit queues.evacuees)
-  turns.draft.use_headroom()
-
-  to_come = turns.still_to_come()
-  var reserved: PerCenter = [0; max_centers]
-  for name, center in turns.draft.centers {
-    next_step = min(to_come[center], fleet.topology.centers[name].warming_limit)
-    reserved[center] = max(proposal.reserved.get(name) else 0, next_step)
-  }
-
-  headroom.decide(fleet, edit turns.draft, reserved, least_gain)
-  turns.draft.plan()
+  reserved = reserved_for_visitors(fleet, proposal, mover)
+  headroom.decide(fleet, edit mover.draft, reserved, least_gain)
+  mover.draft.plan()
 }
 
 // Leaves out the moves from a center that has recovered, and any destination that can't be used.
@@ -83,7 +72,8 @@ fn shed_overload(edit draft: Draft, edit moves: List<Move>) {
   moves.append(unserved)
 }
 
-// Each visitor is in just one of these.
+// Each visitor is in just one of these. Departures are planned moves from a center that could keep
+// them.
 data Queues {
   evacuees: List<Move> = [],
   unserved: List<Move> = [],
@@ -126,91 +116,15 @@ fn line_up(fleet: Fleet, draft: Draft, planned: [Move]) -> Queues {
   queues
 }
 
-// Evacuations have first call on half of each room. Visitors for whom there's no capacity become
-// unserved, if their center was `evacuated` when the step began.
-fn call_evacuees(edit turns: Turns, edit evacuees: [Move], evacuated: [Text]) {
-  due = evacuated.filter_map(name => turns.draft.centers.get(name))
-  for center, room in turns.draft.rooms { turns.share[center] = room.ceil_div(2) }
-  for edit move in evacuees {
-    lacking = turns.book(edit move)
-    if move.from is some(center) and due.has(center) {
-      turns.draft.shed(move.stream, center, lacking)
-    }
-
-    turns.send_as_planned(edit move)
+// The capacity that headroom has to stay out of. That's what the planner reserved, or if it's more,
+// what the next step can add of the moves that this one has left unfinished.
+fn reserved_for_visitors(fleet: Fleet, proposal: Proposal, mover: Mover) -> PerCenter {
+  to_come = mover.still_to_come()
+  var reserved: PerCenter = [0; max_centers]
+  for name, center in mover.draft.centers {
+    next_step = min(to_come[center], fleet.topology.centers[name].warming_limit)
+    reserved[center] = max(proposal.reserved.get(name) else 0, next_step)
   }
 
-  turns.send_all(edit evacuees)
-}
-
-// To the center that was planned for it, or else to its nearest.
-fn delay_of(draft: Draft, move: Move) -> Int {
-  choices = draft.streams[move.stream].choices
-  choices.first_where(it => move.to is none or move.to == it.center)?.delay_ms else 0
-}
-
-// Unserved visitors have first call on half of each of `limits`, in order of how long they've
-// waited.
-fn call_longest_waiting(edit turns: Turns, edit unserved: List<Move>, limits: [Int]) {
-  var halves: PerCenter = [0; max_centers]
-  for center, limit in limits {
-    halves[center] = min(limit.ceil_div(2), turns.draft.rooms[center])
-  }
-
-  book_nearest(edit turns, edit unserved, halves)
-
-  turns.share = halves
-  unserved.sort_by(it => (-steps_waited(turns.draft, it), delay_of(turns.draft, it)))
-  var start = 0
-  for size in unserved.chunks_by(it => steps_waited(turns.draft, it)).map(tied => tied.size) {
-    call_together(edit turns, edit unserved[start..start + size])
-    start += size
-  }
-}
-
-// The first call is on warming and not on capacity. So those whom the planner chose by delay keep
-// the capacity for the rest of each room, and all of it at a center that this step fills.
-fn book_nearest(edit turns: Turns, edit unserved: List<Move>, halves: PerCenter) {
-  var kept: PerCenter = [0; max_centers], booked = List<Move>()
-  for move in unserved { kept[move.to else continue] += move.rate }
-  for center, edit rate in kept {
-    if rate < turns.bookings.spare[center] { rate = turns.draft.rooms[center] - halves[center] }
-  }
-
-  turns.share = [0; max_centers]
-  unserved.sort_by(it => delay_of(turns.draft, it))
-  for edit move in unserved {
-    center = move.to else continue
-    var part = Move { ..move, rate: min(move.rate, kept[center]) }
-    move.rate -= part.rate
-    kept[center] -= part.rate
-    turns.book(edit part)
-    booked.push(part)
-  }
-
-  unserved = booked + unserved
-}
-
-fn steps_waited(draft: Draft, move: Move) -> Int { draft.streams[move.stream].steps_waited }
-
-fn call_together(edit turns: Turns, edit unserved: [Move]) {
-  for edit move in unserved {
-    if move.to is none { continue }
-    if not move.is_booked { turns.book(edit move) }
-    turns.send_as_planned(edit move)
-  }
-
-  for edit move in unserved {
-    if move.to is none { turns.book(edit move) }
-  }
-
-  turns.send_all(edit unserved)
-}
-
-fn share_the_rest(edit turns: Turns, edit unserved: [Move], edit evacuees: [Move]) {
-  turns.share = turns.draft.rooms
-  unserved.sort_by(it => delay_of(turns.draft, it))
-  turns.send_all(edit unserved)
-  turns.send_all(edit evacuees)
-  turns.make_departures()
+  reserved
 }

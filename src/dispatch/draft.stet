@@ -52,6 +52,8 @@ pub type Draft {
   pub readonly centers: Map<Text, Int> = Map(),
   pub readonly streams: List<DraftStream> = [],
   pub readonly rooms: PerCenter = [0; max_centers],  // What this step may still add.
+  // Each warming limit, less what this step has added. Unlike a room, it ignores older arrivals.
+  pub readonly limits_left: PerCenter = [0; max_centers],
   // The capacity that visitors leave free, which is negative at a center that they overload.
   pub readonly spare: PerCenter = [0; max_centers],
   changed_edges: Set<Text> = Set(),
@@ -62,6 +64,7 @@ pub fn Draft.of(fleet: Fleet) -> Draft {
   for center, name in fleet.topology.centers.keys() {
     draft.centers[name] = center
     draft.rooms[center] = fleet.room(name)
+    draft.limits_left[center] = fleet.topology.centers[name].warming_limit
     draft.spare[center] = fleet.plannable_capacity(name)
   }
 
@@ -128,6 +131,7 @@ pub fn Draft.move(edit self, stream: Int, from: Int?, to: Int, rate: Size) {
   require rate <= @rooms[to]
 
   @rooms[to] -= rate
+  @limits_left[to] -= rate
   @shift(stream, from, to, rate)
 }
 

@@ -1,94 +1,102 @@
-// Makes a step's moves for one group of visitors after another, each within its share of the rooms.
+// The three turns in which a step shares out the centers' rooms, which NOTES.md numbers under "Who
+// gets a warming limit". Each turn works out its own share, and can add no more than that. What it
+// leaves of its queue waits for the last turn.
+import arrays
 import ../topology { max_centers }
-import ./bookings { Bookings }
-import ./draft { Draft, DraftStream, Move, PerCenter }
+import ./draft { Draft, Move, PerCenter }
+import ./mover { Mover }
 
-pub type Turns {
-  pub draft: Draft,
-  pub share: PerCenter = [0; max_centers],  // What those whose turn it is may still add.
-  pub readonly bookings: Bookings,
-  making_way: List<Move> = [],  // What the shares had no room for.
-  // What's still to come of the planned moves of evacuated and unserved visitors.
-  promised: PerCenter = [0; max_centers],
-}
-
-pub fn Turns.new(take draft: Draft, take staying: List<DraftStream>, departures: [Move]) -> Turns {
-  bookings = Bookings.new(staying, departures, draft.spare)
-  Turns { draft, bookings }
-}
-
-// Returns how much of `most` it moved.
-fn Turns.shift(edit self, stream: Int, from: Int?, to: Int, most: Size) -> Size {
-  rate = min(most, @share[to])
-  @share[to] -= rate
-  @draft.move(stream, from, to, rate)
-  rate
-}
-
-fn Turns.depart(edit self, departure: Move) -> Size {
-  (from, to) = departure.ends()
-  @shift(departure.stream, from, to, departure.rate)
-}
-
-// Cuts a move to what there's capacity for, and returns how much it lost. Any traffic that has
-// to make way for it moves now, as far as the share allows.
-pub fn Turns.book(edit self, edit move: Move) -> ignorable Size {
-  require not move.is_booked
-
-  var left = move.rate
-  while left > 0 and @bookings.book(move.stream, move.to, left, @share) is some(booking) {
-    left -= booking.rate
-    for other in booking.making_way {
-      moved = @depart(other)
-      if moved < other.rate { @making_way.push(Move { ..other, rate: other.rate - moved }) }
+// Turn 1: evacuations have first call on half of each room, rounded up. Visitors for whom there's
+// no capacity become unserved, if their center was `evacuated` when the step began.
+//
+// The planner aimed for this half too, but calls may have changed the rooms since. It's this turn
+// that keeps the rule.
+pub fn call_evacuees(edit mover: Mover, edit evacuees: [Move], evacuated: [Text]) {
+  var share = arrays.map(mover.draft.rooms, room => room.ceil_div(2))
+  due = evacuated.filter_map(name => mover.draft.centers.get(name))
+  for edit move in evacuees {
+    lacking = mover.book(edit move, edit share)
+    if move.from is some(center) and due.has(center) {
+      mover.draft.shed(move.stream, center, lacking)
     }
+
+    mover.send_as_planned(edit move, edit share)
   }
 
-  move.rate -= left
-  move.is_booked = true
-  if move.to is some(planned) { @promised[planned] += move.rate }
-  left
+  mover.send_all(edit evacuees, edit share)
 }
 
-// Moves the traffic that still has to make way, and then any that would only lower its delay.
-pub fn Turns.make_departures(edit self) {
-  for departure in @making_way + @bookings.other_departures() { _ = @depart(departure) }
-}
+// Turn 2: those who have waited longest have first call on half of what evacuations left of each
+// warming limit, rounded up, as far as there's room. What they don't use goes to the next longest,
+// and equal waits go by delay.
+pub fn call_longest_waiting(edit mover: Mover, edit unserved: List<Move>) {
+  var share: PerCenter = [0; max_centers]
+  for center, left in mover.draft.limits_left {
+    share[center] = min(left.ceil_div(2), mover.draft.rooms[center])
+  }
 
-fn Turns.send(edit self, edit move: Move, to: Int, most: Size) {
-  moved = @shift(move.stream, move.from, to, most)
-  move.rate -= moved
-  if move.to is some(planned) { @promised[planned] -= moved }
-}
-
-pub fn Turns.send_as_planned(edit self, edit move: Move) {
-  (to, rate) = (move.to else return, move.rate)
-  @send(edit move, to, rate)
-}
-
-// Sends visitors who have been booked. Those who have no planned place, or may lose it, take any
-// that the others leave, nearest first.
-pub fn Turns.send_all(edit self, edit moves: [Move]) {
-  for edit move in moves { @send_as_planned(edit move) }
-  for edit move in moves {
-    if move.rate == 0 { continue }
-    for choice in copy @draft.streams[move.stream].choices {
-      var rate = move.rate
-      if move.to is some(to) { rate = min(rate, max(@promised[to] - @draft.rooms[to], 0)) }
-      @send(edit move, choice.center, rate)
-    }
+  book_nearest(edit mover, edit unserved, share)
+  unserved.sort_by(it => (-steps_waited(mover.draft, it), delay_of(mover.draft, it)))
+  var start = 0
+  for size in unserved.chunks_by(it => steps_waited(mover.draft, it)).map(tied => tied.size) {
+    call_together(edit mover, edit unserved[start..start + size], edit share)
+    start += size
   }
 }
 
-// How much more of each center's capacity would be in use, if every booking and departure were
-// made.
-pub fn Turns.still_to_come(self) -> List<Int> {
-  var rates = List.filled_by(max_centers, center => @draft.spare[center] - @bookings.spare[center])
-  for departure in @bookings.other_departures() {
-    (from, to) = departure.ends()
-    rates[from] -= departure.rate
-    rates[to] += departure.rate
+// The first call is on warming and not on capacity. So those whom the planner chose by delay keep
+// the capacity for the rest of each room, and all of it at a center that this step fills.
+fn book_nearest(edit mover: Mover, edit unserved: List<Move>, first_call: PerCenter) {
+  var kept: PerCenter = [0; max_centers], booked = List<Move>()
+  for move in unserved { kept[move.to else continue] += move.rate }
+  for center, edit rate in kept {
+    if rate < mover.bookings.spare[center] { rate = mover.draft.rooms[center] - first_call[center] }
   }
 
-  rates
+  // Being near gives them no first call, so whoever has to make way for them waits for turn 3.
+  var no_share: PerCenter = [0; max_centers]
+  unserved.sort_by(it => delay_of(mover.draft, it))
+  for edit move in unserved {
+    center = move.to else continue
+    var part = Move { ..move, rate: min(move.rate, kept[center]) }
+    move.rate -= part.rate
+    kept[center] -= part.rate
+    mover.book(edit part, edit no_share)
+    booked.push(part)
+  }
+
+  unserved = booked + unserved
+}
+
+// Among those who have waited equally long, any whom the planner had a place for go first.
+fn call_together(edit mover: Mover, edit unserved: [Move], edit share: PerCenter) {
+  for edit move in unserved {
+    if move.to is none { continue }
+    if not move.is_booked { mover.book(edit move, edit share) }
+    mover.send_as_planned(edit move, edit share)
+  }
+
+  for edit move in unserved {
+    if not move.is_booked { mover.book(edit move, edit share) }
+  }
+
+  mover.send_all(edit unserved, edit share)
+}
+
+// Turn 3: the rest of each room goes to unserved visitors, nearest first, then to evacuated ones,
+// then to traffic that has to make way for either, and then to any that would only lower its delay.
+pub fn share_the_rest(edit mover: Mover, edit unserved: [Move], edit evacuees: [Move]) {
+  var share = copy mover.draft.rooms
+  unserved.sort_by(it => delay_of(mover.draft, it))
+  mover.send_all(edit unserved, edit share)
+  mover.send_all(edit evacuees, edit share)
+  mover.make_departures(edit share)
+}
+
+fn steps_waited(draft: Draft, move: Move) -> Int { draft.streams[move.stream].steps_waited }
+
+// To the center that was planned for it, or else to its nearest.
+fn delay_of(draft: Draft, move: Move) -> Int {
+  choices = draft.streams[move.stream].choices
+  choices.first_where(it => move.to is none or move.to == it.center)?.delay_ms else 0
 }
