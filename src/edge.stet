@@ -4,7 +4,7 @@ import server/store
 import ./backlog { Backlog }
 import ./split { Allotment, Split, nearest_first }
 import ./sums { sum_le_across, sum_le_by_key }
-import ./topology { Rate, Topology }
+import ./topology { Amounts, Rate, Topology }
 
 part proofs/lagging
 
@@ -18,9 +18,6 @@ pub type DelayMs = Int where 0 <= it <= max_delay_ms
 pub type Demand = Map<Text, Rate>
 pub type Assignment = Map<Text, Allotment>
 pub type Splits = Map<Text, Split>
-
-// An amount of traffic for each center.
-pub type Amounts = Map<Text, Size>
 
 pub type Edge {
   pub readonly delays: Map<Text, DelayMs> = Map(),  // It can't reach a center that isn't here.

@@ -1,19 +1,16 @@
 // All of the edges and centers together, and the limits on one step.
 import ./edge {
-  exact_headroom_at, Amounts, Assignment, Edge, Splits, carries_out, wanted_load_on, exact_load_on,
+  exact_headroom_at, Assignment, Edge, Splits, carries_out, wanted_load_on, exact_load_on,
   has_same_demand, has_same_visitors, has_no_more_load, load_on, silent_after_steps,
   stays_in_regions,
 }
 import ./sums { sum_le_by_key }
-import ./topology { Center, Topology }
+import ./topology { Amounts, Center, Topology }
 
 pub data Fleet { topology: Topology, edges: Map<Text, Edge>, steps_taken: Int = 0 }
 
 // Where each edge's traffic should go, by the edge's name.
 pub type Plan = Map<Text, Assignment>
-
-// How much more each center may be given in this step.
-pub type Rooms = Map<Text, Size>
 
 pub spec fn Fleet.exact_planned(self, center: Str) -> Int {
   @edges.values().sum(edge => exact_load_on(edge.splits, center))
@@ -225,7 +222,7 @@ spec fn Fleet.has_gained(self, before: Fleet, center: Str, gain: Int) -> Bool {
 }
 
 // Each center has gained exactly the room that it has lost.
-spec fn Fleet.has_spent(self, before: Fleet, rooms_before: Rooms, rooms: Rooms) -> Bool {
+spec fn Fleet.has_spent(self, before: Fleet, rooms_before: Amounts, rooms: Amounts) -> Bool {
   every center, _ in before.topology.centers {
     if rooms_before.get(center) is some(room) {
       rooms.get(center) is some(left) and @has_gained(before, center, room - left)
@@ -320,7 +317,8 @@ pub fn Fleet.take_step(edit self, plan: Plan) {
   }
 }
 
-pub fn Fleet.rooms(self) -> Rooms {
+// How much more each center may be given in this step.
+pub fn Fleet.rooms(self) -> Amounts {
   claim every center, room in result {
     @topology.centers.has(center) and not @can_absorb(center, room + 1)
   }
@@ -329,13 +327,13 @@ pub fn Fleet.rooms(self) -> Rooms {
     result.get(center) is some(room) and @can_absorb(center, room)
   }
 
-  var rooms: Rooms = Map()
+  var rooms: Amounts = Map()
   for center, _ in @topology.centers { rooms[center] = @room(center) }
 
   rooms
 }
 
-fn Fleet.issue_if_it_fits(edit self, name: Str, wanted: Assignment, edit rooms: Rooms) {
+fn Fleet.issue_if_it_fits(edit self, name: Str, wanted: Assignment, edit rooms: Amounts) {
   claim @has_spent(old self, old rooms, rooms)
   claim every key, was in old @edges { key == name or identical(@edges.get(key), some(was)) }
   claim every center, left in rooms {
@@ -366,7 +364,7 @@ pub fn fitting_splits(
   edge: Edge,
   wanted: Assignment,
   topology: Topology,
-  edit rooms: Rooms,
+  edit rooms: Amounts,
 ) -> Splits? {
   // Half of a move, with its destination taken out, would drop visitors.
   if not edge.can_follow(wanted, topology) { return none }
@@ -376,7 +374,7 @@ pub fn fitting_splits(
 }
 
 // Returns none if the change needs more room than a center has.
-fn rooms_left(rooms: Rooms, before: Splits, after: Splits) -> Rooms? {
+fn rooms_left(rooms: Amounts, before: Splits, after: Splits) -> Amounts? {
   claim if result is none {
     any center, room in rooms {
       exact_load_on(after, center) - exact_load_on(before, center) > room
@@ -394,7 +392,7 @@ fn rooms_left(rooms: Rooms, before: Splits, after: Splits) -> Rooms? {
     }
   }
 
-  var left: Rooms = Map()
+  var left: Amounts = Map()
   for center, room in rooms {
     gain = max(load_on(after, center) - load_on(before, center), 0)
     if gain > room { return none }

@@ -15,6 +15,9 @@ fn is_name(text: Str) -> Bool {
 // An amount of traffic, in requests a second.
 pub type Rate = Int where 0 <= it <= 1_000_000_000
 
+// An amount of traffic for each center, by its name.
+pub type Amounts = Map<Text, Size>
+
 // A center that could never warm up would count toward a target that no step could reach.
 pub type WarmingLimit = Rate where it >= 1
 

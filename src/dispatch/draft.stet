@@ -4,14 +4,15 @@ import ../fleet { Fleet, Plan, fitting_splits }
 import ../split { Allotment, Shares, Split, nearest_first }
 import ../topology { Rate, Topology, max_centers }
 
-// Here a center is known by its position, and this has an amount for each.
+// Here a center is known by its position. This has an amount for each, like `Amounts`, but needs no
+// name to be looked up. Reports wait for a draft, and that's much of what keeps it quick.
 pub type PerCenter = [Int; max_centers]
 
 // A center that a stream may be moved to, or have headroom at.
 pub data Choice { center: Int, delay_ms: DelayMs }
 
 // What planning calls a `Stream`, in a shape that's quicker to change, since reports are waiting.
-// It finds a center by position, where a `Stream` would search its links for the name.
+// It goes straight to a center, where a `Stream` would have to search its links.
 pub data DraftStream {
   edge: Text,
   class: Text,

@@ -5,7 +5,7 @@
 // makes up any of that first call that's lost to calls during the step.
 import ../edge { max_delay_ms }
 import ../fleet { Fleet }
-import ../topology { max_centers }
+import ../topology { Amounts, max_centers }
 import ./flow { Arc, Network, Node }
 import ./stream { Link, Stream, spare_capacity }
 
@@ -58,8 +58,8 @@ pub fn make_moves(fleet: Fleet, edit streams: [Stream]) {
 }
 
 // The most that each center could be asked to take for visitors who are unserved, or may be shed.
-fn wanted_by_unserved(streams: [Stream], spare: Map<Text, Int>) -> Map<Text, Int> {
-  var wanted = Map<Text, Int>()
+fn wanted_by_unserved(streams: [Stream], spare: Map<Text, Int>) -> Amounts {
+  var wanted: Amounts = Map()
   for stream in streams {
     placed = stream.links.sum(link => if spare[link.center] >= 0 { link.current } else { 0 })
     if placed >= stream.total_target() { continue }

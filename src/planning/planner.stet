@@ -3,6 +3,7 @@
 // safe.
 import ../edge { DelayMs, max_delay_ms }
 import ../fleet { Fleet }
+import ../topology { Amounts }
 import ./evacuation
 import ./fallback
 import ./flow { Arc, Network, Node }
@@ -35,7 +36,7 @@ pub fn next_step(fleet: Fleet, least_gain: DelayMs) -> Proposal {
 }
 
 // Changes the streams' `current` to where they are after a step that has these rooms.
-fn advance(fleet: Fleet, edit streams: [Stream], rooms: Map<Text, Int>, least_gain: DelayMs) {
+fn advance(fleet: Fleet, edit streams: [Stream], rooms: Amounts, least_gain: DelayMs) {
   may_stay = traffic_that_may_stay(fleet, streams)
   to_clear = space_to_clear(fleet, streams)
   var network = Network.new(), centers = Map<Text, CenterNodes>()
@@ -66,17 +67,18 @@ fn advance(fleet: Fleet, edit streams: [Stream], rooms: Map<Text, Int>, least_ga
 // Visitors need the capacity that they'll have once they're on target. On the way, a trade or a
 // detour can take more. Headroom that's taken back now is only free for the next step, so this
 // looks at what that step would do if there were none, and every edge confirmed.
-fn capacity_to_reserve(fleet: Fleet, streams: [Stream], least_gain: DelayMs) -> Map<Text, Int> {
+fn capacity_to_reserve(fleet: Fleet, streams: [Stream], least_gain: DelayMs) -> Amounts {
   if not fleet.topology.wants_headroom() { return Map() }
 
   var later = copy streams
   if streams.any(stream => stream.links.any(link => link.current != link.target)) {
-    rooms = spare_capacity(fleet, streams).map((name, spare) => {
+    var rooms: Amounts = Map()
+    for name, spare in spare_capacity(fleet, streams) {
       limit = fleet.topology.centers[name].warming_limit
-      (name, if fleet.topology.is_evacuated(name) { 0 } else { min(spare, limit) })
-    })
+      rooms[name] = if fleet.topology.is_evacuated(name) { 0 } else { min(spare, limit) }
+    }
 
-    advance(fleet, edit later, Map.of_pairs(rooms), least_gain)
+    advance(fleet, edit later, rooms, least_gain)
   }
 
   // Traffic that leaves in a step holds its capacity while other traffic arrives.
@@ -88,12 +90,11 @@ fn capacity_to_reserve(fleet: Fleet, streams: [Stream], least_gain: DelayMs) -> 
     }
   }
 
-  Map.of_pairs(arrivals.map((name, rate) => (name, max(rate, shortfalls[name]))))
+  Map.of_pairs(arrivals.map((name, rate) => (name, Size(max(rate, shortfalls[name])))))
 }
 
-fn rooms_after_evacuation(fleet: Fleet, streams: [Stream]) -> Map<Text, Int> {
-  var rooms = Map<Text, Int>()
-  for name, _ in fleet.topology.centers { rooms[name] = fleet.room(name) }
+fn rooms_after_evacuation(fleet: Fleet, streams: [Stream]) -> Amounts {
+  var rooms = fleet.rooms()
   for stream in streams {
     for link in stream.links { rooms[link.center] -= link.moved_in }
   }
@@ -129,7 +130,7 @@ fn add_stream(
 // How much of each center's traffic stays, if as little as possible moves to make way for evacuated
 // and unserved visitors. The rest has to move before any that would only lower its delay, or else
 // delays that kept changing could use up the warming limits at every step.
-fn traffic_that_may_stay(fleet: Fleet, streams: [Stream]) -> Map<Text, Int> {
+fn traffic_that_may_stay(fleet: Fleet, streams: [Stream]) -> Amounts {
   var network = Network.new(), centers = Map<Text, Node>()
   for name, _ in fleet.topology.centers {
     centers[name] = network.add_node()
@@ -149,12 +150,12 @@ fn traffic_that_may_stay(fleet: Fleet, streams: [Stream]) -> Map<Text, Int> {
   }
 
   solution = network.solve()
-  Map.of_pairs(staying.map((name, arcs) => (name, solution.total_on(arcs))))
+  Map.of_pairs(staying.map((name, arcs) => (name, Size(solution.total_on(arcs)))))
 }
 
 // Full centers that should trade traffic would each wait for the other to make room. This finds
 // them, and how much space each should clear by sending traffic on a detour to some other center.
-fn space_to_clear(fleet: Fleet, streams: [Stream]) -> Map<Text, Int> {
+fn space_to_clear(fleet: Fleet, streams: [Stream]) -> Amounts {
   var present = Map<Text, Int>(), waiting = Map<Text, Int>()
   for stream in streams {
     for link in stream.links {
@@ -163,7 +164,7 @@ fn space_to_clear(fleet: Fleet, streams: [Stream]) -> Map<Text, Int> {
     }
   }
 
-  var stuck = Map<Text, Int>()
+  var stuck: Amounts = Map()
   for name, rate in waiting {
     needed = min(rate, fleet.topology.centers[name].warming_limit)
     if present[name] + needed > fleet.plannable_capacity(name) { stuck[name] = needed }

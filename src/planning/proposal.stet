@@ -1,14 +1,14 @@
 // A planned step as a list of moves. Unlike whole splits, those still make sense after the reports
 // that arrive while it's being planned.
 import ../fleet { Fleet }
-import ../topology { Rate }
+import ../topology { Amounts, Rate }
 import ./stream { Stream, list_streams, spare_capacity }
 
 // The visitors' part of a step, which `dispatch.complete` finishes.
 pub data Proposal {
   moves: List<ProposedMove>,
-  evacuated: List<Text>,     // The centers that it was to empty.
-  reserved: Map<Text, Int>,  // How much more of each center's capacity visitors will need later.
+  evacuated: List<Text>,  // The centers that it was to empty.
+  reserved: Amounts,      // How much more of each center's capacity visitors will need later.
 }
 
 // Some of a stream's visitors. Where there's no center, they're unserved. It has names and not

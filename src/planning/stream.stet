@@ -50,7 +50,7 @@ pub fn list_streams(fleet: Fleet, is_chosen: fn(Edge) -> Bool) -> List<Stream> {
 }
 
 // The capacity that these streams' visitors leave free, which headroom may be holding. It's
-// negative for a center that they overload.
+// negative for a center that they overload, so it can't be `Amounts`.
 pub fn spare_capacity(fleet: Fleet, streams: [Stream]) -> Map<Text, Int> {
   var spare = Map<Text, Int>()
   for name, _ in fleet.topology.centers { spare[name] = fleet.plannable_capacity(name) }
