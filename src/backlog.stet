@@ -5,110 +5,111 @@
 // by at most `arriving`.
 import server/store
 
-const max_moves = 16
+const max_changes = 16
 
 // `restored` is the part of `removed` that later rises have put back.
-data Move { version: Int, added: Size, removed: Size, restored: Size = 0 } where restored <= removed
+data Change { version: Int, added: Size, removed: Size, restored: Size = 0 }
+  where restored <= removed
 
-fn Move.leaving(self) -> Size { @removed - @restored }
+fn Change.leaving(self) -> Size { @removed - @restored }
 
-pub type Backlog { moves: List<Move> = [] }
+pub type Backlog { changes: List<Change> = [] }
 
-pub Backlog is store.Row
+pub Backlog is store.Row { changes as "moves" }
 
 pub fn Backlog.new() -> Backlog { Backlog {} }
 
-pub fn Backlog.is_empty(self) -> Bool { @moves.is_empty() }
+pub fn Backlog.is_empty(self) -> Bool { @changes.is_empty() }
 
 // Each `exact_` function is a total as claims see it, where it can't overflow.
-pub spec fn Backlog.exact_arriving(self) -> Int { @moves.sum(move => move.added) }
+pub spec fn Backlog.exact_arriving(self) -> Int { @changes.sum(change => change.added) }
 
 pub fn Backlog.arriving(self) -> Int {
   claim result == @exact_arriving()
 
-  @moves.sum(move => move.added)
+  @changes.sum(change => change.added)
 }
 
-pub spec fn Backlog.exact_leaving(self) -> Int { @moves.sum(move => move.leaving()) }
+pub spec fn Backlog.exact_leaving(self) -> Int { @changes.sum(change => change.leaving()) }
 
 // How far the load is below its highest point.
 pub fn Backlog.leaving(self) -> Int {
   claim result == @exact_leaving()
 
-  @moves.sum(move => move.leaving())
+  @changes.sum(change => change.leaving())
 }
 
 // These two count only the changes that an edge on `version` hasn't made.
 pub spec fn Backlog.arriving_after(self, version: Int) -> Int {
   claim 0 <= result <= @exact_arriving()
 
-  @moves.sum(move => if move.version > version { move.added } else { 0 })
+  @changes.sum(change => if change.version > version { change.added } else { 0 })
 }
 
 pub spec fn Backlog.leaving_after(self, version: Int) -> Int {
   claim 0 <= result <= @exact_leaving()
 
-  leaving_since(@moves, version)
+  leaving_since(@changes, version)
 }
 
-spec fn leaving_since(moves: [Move], version: Int) -> Int {
-  moves.sum(move => if move.version > version { move.leaving() } else { 0 })
+spec fn leaving_since(changes: [Change], version: Int) -> Int {
+  changes.sum(change => if change.version > version { change.leaving() } else { 0 })
 }
 
-// How far the load may be above its lowest point. A merged move may have fallen before it rose.
-spec fn rise_over(moves: [Move]) -> Int {
-  claim 0 <= result <= moves.sum(move => move.added)
+// How far the load may be above its lowest point. A merged change may have fallen before it rose.
+spec fn rise_over(changes: [Change]) -> Int {
+  claim 0 <= result <= changes.sum(change => change.added)
 
-  last = moves.last() else return 0
-  max(rise_over(moves[..moves.size - 1]) - last.removed, 0) + last.added
+  last = changes.last() else return 0
+  max(rise_over(changes[..changes.size - 1]) - last.removed, 0) + last.added
 }
 
-pub spec fn Backlog.exact_rise(self) -> Int { rise_over(@moves) }
+pub spec fn Backlog.exact_rise(self) -> Int { rise_over(@changes) }
 
 // What's arriving, less any of it that later changes have undone.
 pub fn Backlog.rise(self) -> Int {
   claim result == @exact_rise()
 
   var rise = 0
-  for move in @moves { rise = max(rise - move.removed, 0) + move.added }
+  for change in @changes { rise = max(rise - change.removed, 0) + change.added }
 
   rise
 }
 
 // The same, for an edge on `version`.
-spec fn rise_since(moves: [Move], version: Int) -> Int {
-  claim 0 <= result <= rise_over(moves)
-  claim result <= moves.sum(move => if move.version > version { move.added } else { 0 })
+spec fn rise_since(changes: [Change], version: Int) -> Int {
+  claim 0 <= result <= rise_over(changes)
+  claim result <= changes.sum(change => if change.version > version { change.added } else { 0 })
 
-  last = moves.last() else return 0
+  last = changes.last() else return 0
   if last.version <= version { return 0 }
-  max(rise_since(moves[..moves.size - 1], version) - last.removed, 0) + last.added
+  max(rise_since(changes[..changes.size - 1], version) - last.removed, 0) + last.added
 }
 
 pub spec fn Backlog.rise_after(self, version: Int) -> Int {
   claim 0 <= result <= min(@exact_rise(), @arriving_after(version))
 
-  rise_since(@moves, version)
+  rise_since(@changes, version)
 }
 
-proof fn confirming_keeps_later_rises(moves: [Move], confirmed: Int, using: Int) {
+proof fn confirming_keeps_later_rises(changes: [Change], confirmed: Int, using: Int) {
   require confirmed <= using
 
-  claim rise_since(moves.filter(move => move.version > confirmed), using)
-    >= rise_since(moves, using)
+  claim rise_since(changes.filter(change => change.version > confirmed), using)
+    >= rise_since(changes, using)
 
-  if moves.size > 0 {
-    confirming_keeps_later_rises(moves[..moves.size - 1], confirmed, using)
+  if changes.size > 0 {
+    confirming_keeps_later_rises(changes[..changes.size - 1], confirmed, using)
   }
 }
 
-spec fn has_same_changes(a: [Move], b: [Move]) -> Bool {
-  a.size == b.size and every i, move in a {
-    move.version == b[i].version and move.added == b[i].added and move.removed == b[i].removed
+spec fn has_same_changes(a: [Change], b: [Change]) -> Bool {
+  a.size == b.size and every i, change in a {
+    change.version == b[i].version and change.added == b[i].added and change.removed == b[i].removed
   }
 }
 
-proof fn same_changes_rise_alike(a: [Move], b: [Move]) {
+proof fn same_changes_rise_alike(a: [Change], b: [Change]) {
   require has_same_changes(a, b)
 
   claim every using: Int { rise_since(a, using) == rise_since(b, using) }
@@ -117,55 +118,57 @@ proof fn same_changes_rise_alike(a: [Move], b: [Move]) {
 }
 
 // A rise puts back the latest falls first, since those are the last that a confirmation releases.
-fn restore(edit moves: [Move], rise: Size) {
-  claim has_same_changes(moves, old moves)
-  claim moves.sum(move => move.leaving()) == max((old moves).sum(move => move.leaving()) - rise, 0)
+fn restore(edit changes: [Change], rise: Size) {
+  claim has_same_changes(changes, old changes)
+  claim changes.sum(change => change.leaving())
+    == max((old changes).sum(change => change.leaving()) - rise, 0)
   claim every using: Int {
-    leaving_since(moves, using) >= leaving_since(old moves, using) - rise
+    leaving_since(changes, using) >= leaving_since(old changes, using) - rise
   }
 
   var left = rise
-  for at, edit move in reverse moves {
-    invariant left == 0 or every i in at..moves.size { moves[i].leaving() == 0 }
-    invariant moves.sum(it => it.leaving()) == (old moves).sum(it => it.leaving()) - (rise - left)
+  for at, edit change in reverse changes {
+    invariant left == 0 or every i in at..changes.size { changes[i].leaving() == 0 }
+    invariant changes.sum(it => it.leaving())
+      == (old changes).sum(it => it.leaving()) - (rise - left)
     invariant every using: Int {
-      leaving_since(moves, using) >= leaving_since(old moves, using) - (rise - left)
+      leaving_since(changes, using) >= leaving_since(old changes, using) - (rise - left)
     }
 
-    rate = min(move.leaving(), left)
-    move.restored += rate
+    rate = min(change.leaving(), left)
+    change.restored += rate
     left -= rate
   }
 }
 
-// Notes that `version` changed the load by `change`. Versions have to come in order.
-pub fn Backlog.record(edit self, version: Int, change: Int) {
-  claim @exact_arriving() == (old self).exact_arriving() + max(change, 0)
-  claim @exact_leaving() == max((old self).exact_leaving() - change, 0)
+// Notes that `version` changed the load by `amount`. Versions have to come in order.
+pub fn Backlog.record(edit self, version: Int, amount: Int) {
+  claim @exact_arriving() == (old self).exact_arriving() + max(amount, 0)
+  claim @exact_leaving() == max((old self).exact_leaving() - amount, 0)
   claim every using: Int {
     if using < version {
-      @arriving_after(using) >= (old self).arriving_after(using) + max(change, 0)
-        and @leaving_after(using) >= (old self).leaving_after(using) - change
+      @arriving_after(using) >= (old self).arriving_after(using) + max(amount, 0)
+        and @leaving_after(using) >= (old self).leaving_after(using) - amount
     }
   }
 
   claim every using: Int {
-    if using < version { @rise_after(using) >= (old self).rise_after(using) + change }
+    if using < version { @rise_after(using) >= (old self).rise_after(using) + amount }
   }
 
-  var move = Move { version, added: max(change, 0), removed: max(-change, 0) }
-  restore(edit @moves, move.added)
-  proof same_changes_rise_alike(@moves, old @moves)
+  var change = Change { version, added: max(amount, 0), removed: max(-amount, 0) }
+  restore(edit @changes, change.added)
+  proof same_changes_rise_alike(@changes, old @changes)
 
-  // Merging two moves only holds the earlier one for longer. It's the newest that are merged, since
-  // an edge that's always far behind has to be able to release the oldest.
-  if @moves.size >= max_moves and @moves.pop() is some(last) {
-    move.added += last.added
-    move.removed += last.removed
-    move.restored += last.restored
+  // Merging two changes only holds the earlier one for longer. It's the newest that are merged,
+  // since an edge that's always far behind has to be able to release the oldest.
+  if @changes.size >= max_changes and @changes.pop() is some(last) {
+    change.added += last.added
+    change.removed += last.removed
+    change.restored += last.restored
   }
 
-  @moves.push(move)
+  @changes.push(change)
 }
 
 // The edge is using `version`, and will never go back to an earlier one.
@@ -182,10 +185,10 @@ pub fn Backlog.confirm(edit self, version: Int) {
   claim every using: Int {
     if using >= version { @rise_after(using) >= (old self).rise_after(using) }
   } by {
-    if using >= version { confirming_keeps_later_rises(old @moves, version, using) }
+    if using >= version { confirming_keeps_later_rises(old @changes, version, using) }
   }
 
-  @moves.retain(move => move.version > version)
+  @changes.retain(change => change.version > version)
 }
 
 // For when the newest version has taken back the whole `rise`, so that skipping to it can't
@@ -194,5 +197,5 @@ pub fn Backlog.forget_arrivals(edit self) {
   claim @exact_arriving() == 0 and @exact_leaving() == (old self).exact_leaving()
   claim every using: Int { @leaving_after(using) == (old self).leaving_after(using) }
 
-  for edit move in @moves { move.added = 0 }
+  for edit change in @changes { change.added = 0 }
 }

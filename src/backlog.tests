@@ -24,11 +24,11 @@ test "a backlog covers every version that the edge may be using" (
       expect loads[using..].all(later => later - loads[using] <= backlog.arriving())
     }
 
-    expect backlog.moves.size <= 16
+    expect backlog.changes.size <= 16
   }
 }
 
-test "confirming a version releases the moves up to it" {
+test "confirming a version releases the changes up to it" {
   var backlog = Backlog.new()
   backlog.record(1, 50)
   backlog.record(2, -20)
