@@ -3,6 +3,11 @@
 import server/store
 import ./backlog { Backlog }
 import ./split { Allotment, Split, nearest_first }
+import ./splits {
+  Assignment, Demand, Splits, add_centers, adds_up_to, cut, cut_barred_headroom, cut_headroom,
+  exact_headroom_at, exact_load_on, has_lost_barred_headroom, has_lost_headroom, has_no_new_center,
+  has_same_demand, has_same_visitors, load_on, stays_in_regions, wanted_load_on,
+}
 import ./sums { sum_le_across, sum_le_by_key }
 import ./topology { Amounts, Rate, Topology }
 
@@ -13,11 +18,6 @@ pub const max_delay_ms = 60_000
 pub const silent_after_steps = 12
 
 pub type DelayMs = Int where 0 <= it <= max_delay_ms
-
-// These three are by the name of a class.
-pub type Demand = Map<Text, Rate>
-pub type Assignment = Map<Text, Allotment>
-pub type Splits = Map<Text, Split>
 
 pub type Edge {
   pub readonly delays: Map<Text, DelayMs> = Map(),  // It can't reach a center that isn't here.
@@ -51,89 +51,6 @@ pub type Edge {
 pub Edge is store.Row
 
 pub fn Edge.new(joined_after: Int = 0) -> Edge { Edge { version: joined_after, joined_after } }
-
-// Every class that was reported is accounted for exactly, and no other is.
-pub spec fn adds_up_to(splits: Splits, demand: Demand) -> Bool {
-  (every class, _ in demand { splits.has(class) }) and every class, split in splits {
-    demand.get(class) is some(rate) and split.assigned.values().sum() + split.unserved == rate
-  }
-}
-
-pub spec fn has_same_demand(a: Splits, b: Splits) -> Bool {
-  every class: Text { a.get(class)?.demand == b.get(class)?.demand }
-}
-
-// Only their headroom may differ.
-pub spec fn has_same_visitors(a: Splits, b: Splits) -> Bool {
-  every class: Text {
-    a.get(class)?.demand == b.get(class)?.demand
-      and a.get(class)?.unserved == b.get(class)?.unserved
-      and identical(a.get(class)?.assigned, b.get(class)?.assigned)
-  }
-}
-
-pub spec fn has_no_more_load(after: Splits, before: Splits) -> Bool {
-  every class, split in after {
-    before.get(class) is some(was) and every to: Text { split.load_on(to) <= was.load_on(to) }
-  }
-}
-
-// `after` has lost as much of `excess` as `before` had in headroom, and `left` is the rest.
-pub spec fn has_lost_headroom(
-  after: Splits,
-  before: Splits,
-  excess: Amounts,
-  left: Amounts,
-) -> Bool {
-  has_same_visitors(after, before) and has_no_more_load(after, before) and every center: Text {
-    taken = min(exact_headroom_at(before, center), excess.get(center) else 0)
-    exact_headroom_at(after, center) == exact_headroom_at(before, center) - taken
-      and exact_load_on(after, center) == exact_load_on(before, center) - taken
-      and (left.get(center) else 0) == (excess.get(center) else 0) - taken
-  }
-}
-
-pub spec fn has_no_new_center(after: Splits, before: Splits) -> Bool {
-  every class, split in after {
-    before.get(class) is some(was)
-      and every to: Text { split.load_on(to) == 0 or was.load_on(to) > 0 }
-  }
-}
-
-// No restricted class has a share or headroom outside its regions.
-pub spec fn stays_in_regions(splits: Splits, topology: Topology) -> Bool {
-  every name, split in splits {
-    if topology.classes.get(name) is some(class) and class.regions is some(regions) {
-      every to: Text {
-        split.load_on(to) == 0
-          or (topology.centers.get(to) is some(center) and regions.has(center.region))
-      }
-    }
-  }
-}
-
-// A load is all that the splits let an edge send, so it includes their headroom.
-pub spec fn exact_load_on(splits: Splits, center: Str) -> Int {
-  splits.values().sum(split => split.load_on(center))
-}
-
-pub spec fn exact_headroom_at(splits: Splits, center: Str) -> Int {
-  splits.values().sum(split => split.headroom_at(center))
-}
-
-pub spec fn wanted_load_on(wanted: Assignment, center: Str) -> Int {
-  wanted.values().sum(shares => shares.load_on(center))
-}
-
-// Each class has the shares that were wanted for it, unless they're more than its demand.
-pub spec fn carries_out(splits: Splits, wanted: Assignment) -> Bool {
-  every class, split in splits {
-    every center: Text {
-      load = wanted.get(class)?.load_on(center) else 0
-      split.load_on(center) <= load and (split.rate_to(center) == load or split.unserved == 0)
-    }
-  }
-}
 
 pub spec fn Edge.exact_arriving(self, center: Str) -> Int {
   claim result >= 0
@@ -200,15 +117,6 @@ pub spec fn Edge.adds_to(self, before: Edge, center: Str) -> Bool {
   rise > 0
     or rise + @exact_leaving(center) > before.exact_leaving(center)
     or @exact_arriving(center) > before.exact_arriving(center)
-}
-
-pub fn load_on(splits: Splits, center: Str) -> Int {
-  claim result == exact_load_on(splits, center)
-  claim result > 0 or every _, split in splits { split.load_on(center) == 0 }
-
-  var load = 0
-  for _, split in splits { load += split.load_on(center) }
-  load
 }
 
 pub fn Edge.planned(self, center: Str) -> Int { load_on(@splits, center) }
@@ -381,18 +289,6 @@ pub spec fn Edge.has_recorded(self, before: Edge, center: Str, rise: Int) -> Boo
     and @exact_leaving(center) == max(before.exact_leaving(center) - rise, 0)
 }
 
-// Adds each center that the splits send to.
-fn add_centers(edit centers: Set<Text>, splits: Splits) {
-  claim every center: Text {
-    centers.has(center) or (not (old centers).has(center) and exact_load_on(splits, center) == 0)
-  }
-
-  for _, split in splits {
-    for center, _ in split.assigned { centers.add(center) }
-    for center, _ in split.headroom { centers.add(center) }
-  }
-}
-
 // Makes these the edge's splits. They only get a new version if they're its first, or differ from
 // the last.
 pub fn Edge.issue(edit self, take splits: Splits) {
@@ -470,42 +366,6 @@ pub fn Edge.restrict(edit self, topology: Topology) {
   @issue(splits)
 }
 
-// `after` has lost the headroom that an evacuation or a restriction bars from `center`, and no
-// other.
-pub spec fn has_lost_barred_headroom(
-  after: Splits,
-  before: Splits,
-  center: Str,
-  topology: Topology,
-) -> Bool {
-  every class, split in after {
-    is_barred = topology.is_evacuated(center) or not topology.permits(class, center)
-    before.get(class) is some(was) and every to: Text {
-      split.headroom_at(to) == if is_barred and to == center { 0 } else { was.headroom_at(to) }
-    }
-  }
-}
-
-fn cut_barred_headroom(edit splits: Splits, center: Str, topology: Topology) {
-  claim has_same_visitors(splits, old splits)
-  claim has_lost_barred_headroom(splits, old splits, center, topology)
-  claim every to: Text { exact_load_on(splits, to) <= exact_load_on(old splits, to) }
-
-  for class, edit split in splits {
-    invariant every name, now in splits {
-      is_cut = not _rest.has(name)
-        and (topology.is_evacuated(center) or not topology.permits(name, center))
-      (old splits).get(name) is some(was) and every to: Text {
-        now.headroom_at(to) == if is_cut and to == center { 0 } else { was.headroom_at(to) }
-      }
-    }
-
-    if topology.is_evacuated(center) or not topology.permits(class, center) {
-      _ = split.cut_headroom(center, split.headroom_at(center))
-    }
-  }
-}
-
 // Takes away the headroom that it may no longer keep at a center. Unlike `restrict`, this never
 // touches a visitor.
 pub fn Edge.restrict_headroom(edit self, center: Str, topology: Topology) {
@@ -580,41 +440,6 @@ pub fn Edge.confirm(edit self, version: Int) {
   @backlogs.retain((_, backlog) => not backlog.is_empty())
 }
 
-// Returns how much of `amount` it couldn't cut, for lack of headroom at the center.
-fn cut_headroom_at(edit splits: Splits, center: Str, amount: Size) -> Size {
-  claim result == max(amount - exact_headroom_at(old splits, center), 0)
-  claim every name: Text {
-    taken = if name == center { amount - result } else { 0 }
-    exact_headroom_at(splits, name) == exact_headroom_at(old splits, name) - taken
-      and exact_load_on(splits, name) == exact_load_on(old splits, name) - taken
-  }
-
-  claim has_same_visitors(splits, old splits) and has_no_more_load(splits, old splits)
-
-  var left = amount
-  for _, edit split in splits { left -= split.cut_headroom(center, left) }
-  left
-}
-
-fn cut_headroom(edit splits: Splits, excess: Amounts) -> Amounts {
-  claim has_lost_headroom(splits, old splits, excess, result)
-
-  var left: Amounts = Map()
-  for center, amount in excess {
-    invariant every name: Text {
-      done = if _rest.has(name) { 0 } else { excess.get(name) else 0 }
-      taken = min(exact_headroom_at(old splits, name), done)
-      exact_headroom_at(splits, name) == exact_headroom_at(old splits, name) - taken
-        and exact_load_on(splits, name) == exact_load_on(old splits, name) - taken
-        and (left.get(name) else 0) == done - taken
-    }
-
-    left[center] = cut_headroom_at(edit splits, center, amount)
-  }
-
-  left
-}
-
 // Takes as much of `excess` as it can out of the edge's headroom, and returns the rest.
 pub fn Edge.shed_headroom(edit self, excess: Amounts) -> Amounts {
   claim has_lost_headroom(@splits, old @splits, excess, result)
@@ -622,22 +447,6 @@ pub fn Edge.shed_headroom(edit self, excess: Amounts) -> Amounts {
   var splits = @splits
   left = cut_headroom(edit splits, excess)
   @issue(splits)
-  left
-}
-
-// Returns how much of `amount` it couldn't cut, for lack of traffic on the center.
-fn cut(edit splits: Splits, center: Str, amount: Size, delays: Map<Text, DelayMs>) -> Size {
-  claim exact_load_on(splits, center) == exact_load_on(old splits, center) - (amount - result)
-  claim result == max(amount - exact_load_on(old splits, center), 0)
-  claim every other: Text {
-    other == center or exact_load_on(splits, other) == exact_load_on(old splits, other)
-  }
-
-  claim has_same_demand(splits, old splits)
-  claim has_no_new_center(splits, old splits)
-
-  var left = amount
-  for _, edit split in splits { left -= split.cut(center, left, delays) }
   left
 }
 

@@ -1,8 +1,8 @@
 // All of the edges and centers together, and the limits on one step.
-import ./edge {
-  exact_headroom_at, Assignment, Edge, Splits, carries_out, wanted_load_on, exact_load_on,
-  has_same_demand, has_same_visitors, has_no_more_load, load_on, silent_after_steps,
-  stays_in_regions,
+import ./edge { Edge, silent_after_steps }
+import ./splits {
+  Assignment, Splits, carries_out, exact_headroom_at, exact_load_on, has_no_more_load,
+  has_same_demand, has_same_visitors, load_on, stays_in_regions, wanted_load_on,
 }
 import ./sums { sum_le_by_key }
 import ./topology { Amounts, Center, Topology }

@@ -3,12 +3,13 @@ import server/saved_state { Tx }
 import server/store
 import ./callers { ForEdge }
 import ./dispatch/dispatch
-import ./edge {
-  DelayMs, Demand, Edge, Splits, exact_headroom_at, exact_load_on, has_lost_barred_headroom,
-  has_same_demand, has_same_visitors, silent_after_steps, stays_in_regions,
-}
+import ./edge { DelayMs, Edge, silent_after_steps }
 import ./fleet { Fleet }
 import ./planning/proposal { Proposal }
+import ./splits {
+  Demand, Splits, exact_headroom_at, exact_load_on, has_lost_barred_headroom, has_same_demand,
+  has_same_visitors, stays_in_regions,
+}
 import ./sums { entries_sum_le, sum_le_by_key }
 import ./topology { Center, Class, Name, Topology }
 

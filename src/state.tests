@@ -1,6 +1,7 @@
 // Each test breaks a rule in `State.rules` on purpose, so that it's noticed if the rule is weakened
 // or removed.
 import ./split { Allotment }
+import ./splits { Assignment }
 import ./topology { Name, Rate }
 
 fn one_center() -> State {
@@ -13,8 +14,8 @@ fn one_center() -> State {
 // Takes a step that tells an edge to send this much to Ohio, whether or not that's safe.
 fn State.sending(take self, name: Str, rate: Rate) -> State {
   var site = @edges.get(name) else Edge.new()
-  demand: edge.Demand = Map.of_pairs([("web", 1000)])
-  wanted: edge.Assignment =
+  demand: Demand = Map.of_pairs([("web", 1000)])
+  wanted: Assignment =
     Map.of_pairs([("web", Allotment { assigned: Map.of_pairs([("ohio", rate)]) })])
   site.report(demand, Map.of_pairs([("ohio", 5)]), @topology())
   site.issue(site.fit(demand, wanted, one_center().topology()))

@@ -1,7 +1,8 @@
 // The splits of the edges that aren't silent, while a step's moves are made on them one by one.
-import ../edge { DelayMs, Edge, Splits }
+import ../edge { DelayMs, Edge }
 import ../fleet { Fleet, Plan, fitting_splits }
 import ../split { Allotment, Shares, Split, nearest_first }
+import ../splits { Splits }
 import ../topology { Rate, Topology, max_centers }
 
 // Here a center is known by its position. This has an amount for each, like `Amounts`, but needs no

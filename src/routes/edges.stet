@@ -4,7 +4,8 @@ import json { Json }
 import server/http { Request, Response }
 import server/verbs { Verbs }
 import ../callers { Engineer, ForEdge }
-import ../edge { DelayMs, Demand, Edge, Splits, max_edges }
+import ../edge { DelayMs, Edge, max_edges }
+import ../splits { Demand, Splits }
 import ../state { database }
 import ../topology { Name }
 

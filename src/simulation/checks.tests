@@ -1,6 +1,7 @@
 // Judges a world, by what its edges really send and not by the backlogs. Nothing here changes it.
-import ../edge { Edge, Splits }
+import ../edge { Edge }
 import ../fleet { Fleet }
+import ../splits { Splits }
 import ./model { Model }
 import ./site { Site }
 import ./world { World, centers }

@@ -1,6 +1,7 @@
 // An edge as it knows itself, which keeps README.md's three promises and no more.
-import ../edge { Edge, Splits }
+import ../edge { Edge }
 import ../fleet { Fleet }
+import ../splits { Splits }
 import ../topology { Rate }
 
 // `versions[0]` is the one in use, and the rest were issued since.
