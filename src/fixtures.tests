@@ -44,14 +44,14 @@ pub fn confirm_all(edit fleet: Fleet) {
   for name in fleet.edges.keys() { confirm(edit fleet, name) }
 }
 
-// Each share is an edge, a class, a center and a rate.
-pub fn step_to(edit fleet: Fleet, shares: [(Text, Text, Text, Rate)]) {
+// Issues a plan, without the rest of a step. Each share is an edge, a class, a center and a rate.
+pub fn issue_shares(edit fleet: Fleet, shares: [(Text, Text, Text, Rate)]) {
   var plan: Plan = Map()
   for (name, class, center, rate) in shares {
     plan.get_or_insert(name, Map()).get_or_insert(class, Allotment {}).assigned[center] = rate
   }
 
-  fleet.take_step(plan)
+  fleet.issue_plan(plan)
 }
 
 pub fn want_headroom(edit fleet: Fleet, percent: Percent) {
@@ -76,7 +76,7 @@ pub fn Runner.step_during(self, edit fleet: Fleet, calls: fn(edit Fleet)) {
   proposal = planner.next_step(fleet, @least_gain)
   calls(edit fleet)
   plan = dispatch.complete(fleet, proposal, @least_gain)
-  fleet.step(plan)
+  fleet.take_step(plan)
 }
 
 pub fn Runner.step(self, edit fleet: Fleet) {

@@ -1,4 +1,4 @@
-import ./fixtures { confirm, fleet_of, grant, report, step_to, want_headroom }
+import ./fixtures { confirm, fleet_of, grant, report, issue_shares, want_headroom }
 import ./topology { Rate }
 
 fn two_edges(warming_limit: Rate) -> Fleet {
@@ -13,13 +13,13 @@ fn two_edges(warming_limit: Rate) -> Fleet {
 test "edges share a center's warming limit" {
   var fleet = two_edges(30)
   rate: Rate = each(10, 11)
-  step_to(edit fleet, [("paris", "web", "dublin", 20), ("rome", "web", "dublin", rate)])
+  issue_shares(edit fleet, [("paris", "web", "dublin", 20), ("rome", "web", "dublin", rate)])
   expect fleet.planned("dublin") == if rate == 10 { 30 } else { 20 }
 }
 
 test "a center isn't taken to be warm until its traffic is confirmed" {
   var fleet = two_edges(30)
-  step_to(edit fleet, [("paris", "web", "dublin", 30)])
+  issue_shares(edit fleet, [("paris", "web", "dublin", 30)])
   expect fleet.room("dublin") == 0
   confirm(edit fleet, "paris")
   expect fleet.room("dublin") == 30
@@ -27,21 +27,21 @@ test "a center isn't taken to be warm until its traffic is confirmed" {
 
 test "capacity isn't given to another edge until the first has left" {
   var fleet = two_edges(1000)
-  step_to(edit fleet, [("paris", "web", "dublin", 100)])
+  issue_shares(edit fleet, [("paris", "web", "dublin", 100)])
   confirm(edit fleet, "paris")
   for _ in 0..2 {
-    step_to(edit fleet, [("paris", "web", "ohio", 100), ("rome", "web", "dublin", 100)])
+    issue_shares(edit fleet, [("paris", "web", "ohio", 100), ("rome", "web", "dublin", 100)])
     expect (fleet.planned("dublin"), fleet.leaving("dublin")) == (0, 100)
   }
 
   confirm(edit fleet, "paris")
-  step_to(edit fleet, [("rome", "web", "dublin", 100)])
+  issue_shares(edit fleet, [("rome", "web", "dublin", 100)])
   expect fleet.planned("dublin") == 100
 }
 
 test "a plan that's out of date can't break a restriction or exceed the demand" {
   var fleet = two_edges(1000)
-  step_to(edit fleet, [
+  issue_shares(edit fleet, [
     ("paris", "private", "ohio", 50),
     ("paris", "web", "gone", 50),
     ("gone", "web", "ohio", 50),
@@ -53,21 +53,21 @@ test "a plan that's out of date can't break a restriction or exceed the demand" 
 
 test "a move is skipped if its destination went out of reach after it was planned" {
   var fleet = two_edges(1000)
-  step_to(edit fleet, [("paris", "web", "ohio", 100)])
+  issue_shares(edit fleet, [("paris", "web", "ohio", 100)])
   report(edit fleet, "paris", [("web", 100)], [("ohio", 90)])
-  step_to(edit fleet, [("paris", "web", "dublin", 100)])
+  issue_shares(edit fleet, [("paris", "web", "dublin", 100)])
   expect fleet.planned("ohio") == 100
 }
 
 test "an edge that's silent gives way last, however lately it reported" {
   var fleet = two_edges(1000)
-  step_to(edit fleet, [("paris", "web", "dublin", 60), ("rome", "web", "dublin", 40)])
+  issue_shares(edit fleet, [("paris", "web", "dublin", 60), ("rome", "web", "dublin", 40)])
   for name in ["paris", "rome"] { confirm(edit fleet, name) }
   for step in 1..=12 {
     confirm(edit fleet, "rome")
     if step == 12 { fleet.topology.centers["dublin"].capacity = 90 }
     report(edit fleet, "paris", [("web", 100 + step)], [("dublin", 10)])
-    fleet.step(Map())
+    fleet.take_step(Map())
   }
 
   expect fleet.edges.map((_, edge) => edge.planned("dublin")) == [60, 30]
@@ -75,7 +75,7 @@ test "an edge that's silent gives way last, however lately it reported" {
 
 test "a step sheds just what's over capacity, from the edge that was heard from last" {
   var fleet = two_edges(1000)
-  step_to(edit fleet, [("paris", "web", "dublin", 60), ("rome", "private", "dublin", 40)])
+  issue_shares(edit fleet, [("paris", "web", "dublin", 60), ("rome", "private", "dublin", 40)])
   fleet.steps_taken += 1
   (heard, other) = each(("paris", "rome"), ("rome", "paris"))
   confirm(edit fleet, heard)
@@ -83,7 +83,7 @@ test "a step sheds just what's over capacity, from the edge that was heard from 
   // The plan says nothing of the loss, as if it had been made before it.
   fleet.topology.centers["dublin"].capacity = each(90, 30)
   before = fleet.edges[other].planned("dublin")
-  fleet.step(Map())
+  fleet.take_step(Map())
 
   capacity = fleet.topology.centers["dublin"].capacity
   expect (fleet.planned("dublin"), fleet.leaving("dublin")) == (capacity, 100 - capacity)
@@ -91,12 +91,12 @@ test "a step sheds just what's over capacity, from the edge that was heard from 
 }
 
 // Paris and Rome each have 30 at Dublin, and 20 of headroom there. Paris has 10 more at Ohio.
-fn with_headroom() -> Fleet {
+fn two_edges_with_headroom() -> Fleet {
   var fleet = fleet_of([("dublin", "eu", 100), ("ohio", "us", 100)], 1000)
   want_headroom(edit fleet, 100)
   for name in ["paris", "rome"] {
     report(edit fleet, name, [("web", 30)], [("dublin", 10), ("ohio", 90)])
-    step_to(edit fleet, [(name, "web", "dublin", 30)])
+    issue_shares(edit fleet, [(name, "web", "dublin", 30)])
     grant(edit fleet, name, "web", "dublin", 20)
   }
 
@@ -111,12 +111,12 @@ fn silence_paris(edit fleet: Fleet) {
 
 // Takes a step with an empty plan, and returns each edge's visitors and headroom at Dublin.
 fn cut_at_dublin(edit fleet: Fleet) -> List<(Int, Int)> {
-  fleet.step(Map())
+  fleet.take_step(Map())
   fleet.edges.map((_, edge) => (Int(edge.splits["web"].rate_to("dublin")), edge.headroom("dublin")))
 }
 
 test "at a center that's over its capacity, every edge's headroom goes before any visitor" {
-  var fleet = with_headroom()
+  var fleet = two_edges_with_headroom()
   fleet.topology.centers["dublin"].capacity = 65
   expect cut_at_dublin(edit fleet) == [(30, 0), (30, 5)]
   fleet.topology.centers["dublin"].capacity = 56
@@ -125,7 +125,7 @@ test "at a center that's over its capacity, every edge's headroom goes before an
 }
 
 test "a silent edge's headroom goes after others' visitors, and before its own" {
-  var fleet = with_headroom()
+  var fleet = two_edges_with_headroom()
   silence_paris(edit fleet)
   for (capacity, paris, rome) in [
     (60, (30, 20), (10, 0)),
@@ -138,7 +138,7 @@ test "a silent edge's headroom goes after others' visitors, and before its own" 
 }
 
 test "headroom over a warming limit is cut whatever the plan, and a silent edge's last" {
-  var fleet = with_headroom()
+  var fleet = two_edges_with_headroom()
   silence_paris(edit fleet)
   for (limit, paris, rome) in [(40, 20, 20), (25, 20, 5), (15, 15, 0)] {
     fleet.topology.centers["dublin"].warming_limit = limit
@@ -175,7 +175,7 @@ test "a confirmation is new only if it reaches one of the edge's own unconfirmed
     newest = fleet.edges["rome"].version
     if newest != before.version { unconfirmed.push(newest) }
     if not unconfirmed.is_empty() { steps_behind += 1 }
-    fleet.step(Map())
+    fleet.take_step(Map())
     expect fleet.edges["rome"].steps_behind == min(steps_behind, 12)
   }
 }

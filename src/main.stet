@@ -22,7 +22,7 @@ import ./stepper
 
 // Only the passing of STEP_SECONDS brings a step, or else a warming limit would mean nothing.
 claim never uses State.take_step except [stepper.run]
-claim never uses Fleet.take_step except [State.take_step, preview.of_losing]
+claim never uses Fleet.issue_plan except [State.take_step, preview.of_losing]
 
 // Only an edge's own report or confirmation counts as hearing from it, and only its report changes
 // its demand. Each of State's methods that edits an edge claims what it leaves alone.
@@ -35,7 +35,7 @@ claim never uses Edge.issue except [
   State.take_report,
   Edge.restrict,
   Edge.restrict_headroom,
-  Fleet.step,
+  Fleet.take_step,
 ]
 
 fn add_routes(edit router: http.Router<Text>, step_interval: Duration, least_gain: DelayMs) {

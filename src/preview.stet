@@ -32,7 +32,7 @@ pub fn of_losing(take fleet: Fleet, lost: [Text], least_gain: DelayMs) -> Previe
 
   for name in lost { fleet.topology.centers[name].capacity = 0 }
   plan = dispatch.complete(fleet, planner.next_step(fleet, least_gain), least_gain)
-  fleet.step(plan)
+  fleet.take_step(plan)
   after_first_step = outcome(fleet, list_streams(fleet, _ => true))
 
   silent = list_streams(fleet, edge => fleet.is_silent(edge))

@@ -287,7 +287,7 @@ pub fn State.take_step(edit self, proposal: Proposal, least_gain: DelayMs) {
   var stepped = @fleet()
   spec loaded = stepped
   plan = dispatch.complete(stepped, proposal, least_gain)
-  stepped.step(plan)
+  stepped.take_step(plan)
   @steps_taken = stepped.steps_taken
   for name, site in stepped.edges {
     invariant every key: Text {

@@ -1,5 +1,5 @@
 import random
-import ../fixtures { Runner, confirm, confirm_all, fleet_of, report, step_to, want_headroom }
+import ../fixtures { Runner, confirm, confirm_all, fleet_of, report, issue_shares, want_headroom }
 import ../topology { Rate }
 
 const runner = Runner { least_gain: 5 }
@@ -14,7 +14,7 @@ fn paris_and_boston() -> Fleet {
   var fleet = fleet_of([("dublin", "eu", 1000), ("ohio", "us", 1000)], 1000)
   report(edit fleet, "paris", [("web", 300)], [("dublin", 10), ("ohio", 90)])
   keep_up_near_ohio(edit fleet, "boston", 100)
-  step_to(edit fleet, [("paris", "web", "dublin", 300), ("boston", "web", "ohio", 100)])
+  issue_shares(edit fleet, [("paris", "web", "dublin", 300), ("boston", "web", "ohio", 100)])
   confirm_all(edit fleet)
   fleet.topology.centers["ohio"].warming_limit = 30
   fleet
@@ -37,7 +37,7 @@ test "nobody is moved off a center that recovered during the step, or only its e
 test "an evacuation gets half of the room that a confirmation frees during the step" {
   var fleet = paris_and_boston()
   keep_up_near_ohio(edit fleet, "boston", 500)
-  step_to(edit fleet, [("boston", "web", "ohio", each(110, 130))])
+  issue_shares(edit fleet, [("boston", "web", "ohio", each(110, 130))])
   fleet.topology.centers["dublin"].is_evacuated = true
   runner.step_during(edit fleet, it => confirm(edit it, "boston"))
   expect paris(fleet) == (285, 15, 0) and fleet.edges["boston"].arriving("ohio") == 15

@@ -1,4 +1,4 @@
-import ../fixtures { Runner, confirm, fleet_of, grant, report, step_to, want_headroom }
+import ../fixtures { Runner, confirm, fleet_of, grant, report, issue_shares, want_headroom }
 
 const runner = Runner { least_gain: 5 }
 
@@ -184,7 +184,7 @@ test "a center sheds first those who have headroom elsewhere, and only as many a
 test "those who lose their place don't use headroom that would cost another visitor theirs" {
   var fleet = two_in_dublin()
   report(edit fleet, "boston", [("web", 40)], [("ohio", 20)])
-  step_to(edit fleet, [("boston", "web", "ohio", 40)])
+  issue_shares(edit fleet, [("boston", "web", "ohio", 40)])
   grant(edit fleet, "paris", "web", "ohio", 15)
   if each(true, false) {
     fleet.topology.centers["dublin"].capacity = 0

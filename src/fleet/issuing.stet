@@ -47,7 +47,7 @@ spec fn Fleet.allows(self, plan: Plan) -> Bool {
 
 // Issues as much of a plan as is safe. It may have been made before the latest reports, so nothing
 // in it is trusted. An edge that's silent, or whose part doesn't fit, keeps the splits that it has.
-pub fn Fleet.take_step(edit self, plan: Plan) {
+pub fn Fleet.issue_plan(edit self, plan: Plan) {
   claim @is_safe_step_from(old self)
   claim @keeps_demand_of(old self)
   claim @follows(old self) and @steps_taken == old @steps_taken

@@ -2,7 +2,7 @@
 part of fleet
 
 // Takes a whole step. Each of its parts may give an edge a new version.
-pub fn Fleet.step(edit self, plan: Plan) {
+pub fn Fleet.take_step(edit self, plan: Plan) {
   claim @is_safe_step_from(old self)
   claim @is_within_capacity() and @can_warm_for_headroom()
   claim @keeps_demand_of(old self)
@@ -23,7 +23,7 @@ pub fn Fleet.step(edit self, plan: Plan) {
 
   @count_step()
   proof counting_moves_nothing(old self, self, plan)
-  @issue_step(plan)
+  @issue_and_cut(plan)
   spec issued = self
   @mark_waiting()
   proof stays_safe(old self, issued, self)
@@ -40,7 +40,7 @@ fn Fleet.count_step(edit self) {
 }
 
 // Issues the plan, and then the cuts that silence and lowered limits call for.
-fn Fleet.issue_step(edit self, plan: Plan) {
+fn Fleet.issue_and_cut(edit self, plan: Plan) {
   claim @is_safe_step_from(old self)
   claim @is_within_capacity() and @can_warm_for_headroom()
   claim @keeps_demand_of(old self)
@@ -58,7 +58,7 @@ fn Fleet.issue_step(edit self, plan: Plan) {
     }
   }
 
-  @take_step(plan)
+  @issue_plan(plan)
   spec issued = self
   @withdraw_from_silent()
   prove every center, _ in @topology.centers {

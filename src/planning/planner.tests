@@ -1,5 +1,5 @@
 import random
-import ../fixtures { Runner, confirm, confirm_all, fleet_of, report, step_to, want_headroom }
+import ../fixtures { Runner, confirm, confirm_all, fleet_of, report, issue_shares, want_headroom }
 import ../topology { Center, Percent, Rate }
 
 const runner = Runner { least_gain: 0 }
@@ -399,7 +399,7 @@ test "two full centers trade traffic by way of a third" {
   report(edit fleet, "paris", [("web", 60)], [("dublin", 10), ("ohio", 90), ("tokyo", 200)])
   report(edit fleet, "miami", [("web", 60)], [("dublin", 90), ("ohio", 10), ("tokyo", 150)])
   for rate in [30, 60] {
-    step_to(edit fleet, [("paris", "web", "ohio", rate), ("miami", "web", "dublin", rate)])
+    issue_shares(edit fleet, [("paris", "web", "ohio", rate), ("miami", "web", "dublin", rate)])
     confirm_all(edit fleet)
   }
 
@@ -411,7 +411,7 @@ test "a trade is judged by where it ends, however slow its detour and large the 
   var fleet = fleet_of([("dublin", "eu", 60), ("ohio", "us", 60), ("tokyo", "jp", 60)], 60)
   report(edit fleet, "paris", [("web", 60)], [("dublin", 0), ("ohio", 60_000)])
   report(edit fleet, "miami", [("web", 60)], [("dublin", 2), ("ohio", 0), ("tokyo", 60_000)])
-  step_to(edit fleet, [("paris", "web", "ohio", 60), ("miami", "web", "dublin", 60)])
+  issue_shares(edit fleet, [("paris", "web", "ohio", 60), ("miami", "web", "dublin", 60)])
   confirm_all(edit fleet)
   expect Runner { least_gain: 30_001 }.run(edit fleet, 1) == [[60, 60, 0]]
   expect Runner { least_gain: 30_000 }.run(edit fleet, 3) == [[0, 60, 60], [60, 0, 60], [60, 60, 0]]

@@ -1,4 +1,4 @@
-import ../fixtures { fleet_of, report, step_to }
+import ../fixtures { fleet_of, report, issue_shares }
 import ../topology { Rate }
 
 fn targets(fleet: Fleet, least_gain: DelayMs = 0) -> List<List<Int>> {
@@ -17,7 +17,7 @@ test "the nearest center goes to the edge that gains most from it" {
 test "traffic that can go anywhere makes way for restricted traffic" {
   var fleet = two_centers()
   report(edit fleet, "paris", [("web", 100), ("private", 130)], [("dublin", 0), ("ohio", 60_000)])
-  step_to(edit fleet, [("paris", "web", "dublin", 100)])
+  issue_shares(edit fleet, [("paris", "web", "dublin", 100)])
   expect targets(fleet, each(0, 60_000)) == [[0, 100], [100]]
 }
 
@@ -25,14 +25,14 @@ test "visitors aren't dropped to serve nearer ones" {
   var fleet = two_centers()
   report(edit fleet, "paris", [("web", 100)], [("dublin", 0)])
   report(edit fleet, "perth", [("web", 80)], [("dublin", 60_000)])
-  step_to(edit fleet, [("perth", "web", "dublin", 80)])
+  issue_shares(edit fleet, [("perth", "web", "dublin", 80)])
   expect targets(fleet, each(0, 60_000)) == [[20], [80]]
 }
 
 test "traffic stays where it is when two centers are as near" {
   var fleet = two_centers()
   report(edit fleet, "azores", [("web", 100)], [("dublin", 40), ("ohio", 40)])
-  step_to(edit fleet, [("azores", "web", "dublin", 30), ("azores", "web", "ohio", 70)])
+  issue_shares(edit fleet, [("azores", "web", "dublin", 30), ("azores", "web", "ohio", 70)])
   expect targets(fleet) == [[30, 70]]
 }
 
@@ -84,7 +84,7 @@ test "evacuated visitors come after those who are settled, and before new ones" 
   report(edit fleet, "settled", [("web", 70)], [("ohio", 60_000)])
   report(edit fleet, "evacuated", [("web", 50)], [("dublin", 0), ("ohio", 30_000)])
   report(edit fleet, "new", [("web", 50)], [("ohio", 0)])
-  step_to(edit fleet, [("settled", "web", "ohio", 70), ("evacuated", "web", "dublin", 50)])
+  issue_shares(edit fleet, [("settled", "web", "ohio", 70), ("evacuated", "web", "dublin", 50)])
   fleet.topology.centers["dublin"].is_evacuated = true
   expect targets(fleet, each(0, 60_000)) == [[70], [0, 30], [0]]
 }
@@ -94,7 +94,7 @@ test "a failed center's visitors come after evacuated ones, and before new ones"
   report(edit fleet, "evacuated", [("web", 70)], [("dublin", 0), ("ohio", 60_000)])
   report(edit fleet, "failed", [("web", 50)], [("lulea", 0), ("ohio", 30_000)])
   report(edit fleet, "new", [("web", 50)], [("ohio", 0)])
-  step_to(edit fleet, [("evacuated", "web", "dublin", 70), ("failed", "web", "lulea", 50)])
+  issue_shares(edit fleet, [("evacuated", "web", "dublin", 70), ("failed", "web", "lulea", 50)])
   fleet.topology.centers["dublin"].is_evacuated = true
   fleet.topology.centers["lulea"].is_evacuated = each(true, false)
   fleet.topology.centers["lulea"].capacity = 0

@@ -1,6 +1,6 @@
 // Fleets that drawn runs have found to be hard. Each test checks that its fleet still is.
 import ../edge { DelayMs }
-import ../fixtures { step_to }
+import ../fixtures { issue_shares }
 import ../topology { Rate }
 import ./checks { overtaken }
 import ./model { Model }
@@ -22,7 +22,7 @@ fn written_world(capacities: [Rate; 4], limits: [Rate; 4], rows: [Row; edge_coun
       }
     }
 
-    step_to(edit world.fleet, shares)
+    issue_shares(edit world.fleet, shares)
     splits = world.fleet.edges[world.sites[i].name].splits
     expect shares.all(((_, class, center, rate)) => splits[class].rate_to(center) == rate)
   }

@@ -69,7 +69,7 @@ pub fn World.take_step(edit self, proposal: Proposal) {
   }
 
   plan = dispatch.complete(@fleet, proposal, @least_gain)
-  @fleet.step(plan)
+  @fleet.take_step(plan)
   @update_sites()
   for edit site in @sites {
     site.keep_promises()
