@@ -94,4 +94,4 @@ A step shares out each center's warming limit in three turns. Nobody who is bein
 ### Stored data
 - `/healthz` gives 200 even when nothing can be saved. Writes then get 503 or 507, and no step is taken.
 - After a backup is restored, edges can be offered versions older than theirs, which their first promise forbids them to use. Their confirmations get 409, and the status may not show them as silent.
-- An older build's data opens, but an older build can't open this one's. Older builds skipped version numbers and didn't save which, so among the versions that one left unconfirmed, every number counts as the edge's own. Taking a real confirmation for a false one could break rule 3. Falls that one saved are added up, even if it then undid them, until the edge confirms them or is removed.
+- An older build's data opens, but going back to a build that saved less is refused. Older builds skipped version numbers and didn't save which, so among the versions that one left unconfirmed, every number counts as the edge's own. Taking a real confirmation for a false one could break rule 3. Falls that one saved are added up, even if it then undid them, until the edge confirms them or is removed.

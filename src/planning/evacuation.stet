@@ -1,8 +1,12 @@
-// Makes the moves that evacuations have first call on, before the rest of a step is planned.
+// Chooses the moves that evacuations have first call on, before the rest of a step is planned.
 //
 // It finds a whole way to empty the evacuated centers, as a minimum-cost flow that leaves as few
-// moves as it can for later steps. So any other traffic that it moves has to make way. `dispatch`
-// makes up any of that first call that's lost to calls during the step.
+// moves as it can for later steps. So any other traffic that it moves has to make way.
+//
+// It's `turns.call_evacuees` that guarantees the half, since calls can change the rooms after this
+// has run. But that has no time to solve a flow, and only takes one move after another. So the half
+// is worked out here too, to propose the best moves for it, and to plan the rest of the step around
+// them. The longest waiting have no such stage, and get their first call in `turns` alone.
 import ../edge { max_delay_ms }
 import ../fleet { Fleet }
 import ../topology { Amounts, max_centers }
@@ -21,7 +25,8 @@ data CenterNodes { gate: Node, inside: Node }
 // one for what arrives in this step.
 data Movers { stream: Int, leaving: List<Arc>, arriving: List<Arc> }
 
-// Changes the streams' `current` and `moved_in`.
+// Changes the streams' `current` and `moved_in`. Evacuations get half of each room, and whatever
+// unserved visitors couldn't use of the other half.
 pub fn make_moves(fleet: Fleet, edit streams: [Stream]) {
   spare = spare_capacity(fleet, streams)
   wanted = wanted_by_unserved(streams, spare)
@@ -34,7 +39,8 @@ pub fn make_moves(fleet: Fleet, edit streams: [Stream]) {
     gate = network.add_node()
     inside = network.add_node()
     room = fleet.room(name)
-    network.add_arc(gate, inside, room - min(room / 2, wanted.get(name) else 0), 0)
+    half_or_more = max(room.ceil_div(2), room - (wanted.get(name) else 0))
+    network.add_arc(gate, inside, half_or_more, 0)
     network.add_arc(inside, flow.sink, max(spare[name], 0), 0)
     centers[name] = CenterNodes { gate, inside }
   }
