@@ -1,7 +1,6 @@
 // The three turns in which a step shares out the centers' rooms, which NOTES.md numbers under "Who
 // gets a warming limit". Each turn works out its own share, and can add no more than that. What it
 // leaves of its queue waits for the last turn.
-import arrays
 import ../topology { max_centers }
 import ./draft { Draft, Move, PerCenter }
 import ./mover { Mover }
@@ -12,7 +11,8 @@ import ./mover { Mover }
 // The planner aimed for this half too, but calls may have changed the rooms since. It's this turn
 // that keeps the rule.
 pub fn call_evacuees(edit mover: Mover, edit evacuees: [Move], evacuated: [Text]) {
-  var share = arrays.map(mover.draft.rooms, room => room.ceil_div(2))
+  var share: PerCenter = [0; max_centers]
+  for center, room in mover.draft.rooms { share[center] = room.ceil_div(2) }
   due = evacuated.filter_map(name => mover.draft.centers.get(name))
   for edit move in evacuees {
     lacking = mover.book(edit move, edit share)
