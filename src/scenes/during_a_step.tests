@@ -4,15 +4,17 @@ import server/scenarios
 import ./helpers/calls {
   end_evacuation, evacuate, planned_at, set_capacity, set_region, set_warming_limit, set_web,
 }
-import ./helpers/fleets { with_paris_in_dublin, with_small_centers }
+import ./helpers/fleets { with_centers, with_paris_in_dublin }
 import ./helpers/sites { dublin_edge, near_dublin, near_ohio, paris, paris_with }
-import ./helpers/steps { step_during, step_together, step_with }
+import ./helpers/steps { expect_steps, step_during, step_together, step_with }
 
 with scenarios
 
 test "callers who act together during a step all get what they asked for" {
-  with_small_centers(() => {
-    step_with([paris_with(80, 20)])
+  with_centers(capacity: 100, warming_limit: 30, () => {
+    paris_with(80, 20).report()
+    expect_steps(1)
+    paris.confirm(paris.version())
     expect planned_at("ohio") == 30
     step_together(4, i => match i {
       0 => paris_with(65, 3).report()
